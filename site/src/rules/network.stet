@@ -1,0 +1,81 @@
+// What staff enter: a branching network of channels, and the users who draw from it.
+import json { Json }
+
+// All water is counted in whole liters a second, so that every total is exact. The most is about
+// what the Rhine brings into the country in a dry summer.
+pub const max_flow = 1_000_000
+
+// The page shares the water again at each move of the pointer, which takes too long beyond these.
+pub const max_channels = 60
+pub const max_users = 100
+
+pub type Flow = Int where 0 <= it <= max_flow, "Enter a whole number from 0 to 1,000,000."
+pub type Demand = Int where 1 <= it <= max_flow, "Enter a whole number from 1 to 1,000,000."
+pub type LossPercent = Int where 0 <= it <= 99, "Enter a whole number from 0 to 99."
+
+pub type Name = Text
+  where not it.is_blank() and it.char_count() <= 40, "Enter a name of up to 40 characters."
+
+// A column of the board. Column 0 is served first, so a larger number is a lower priority.
+pub const column_count = 4
+pub type Column = Int where 0 <= it < column_count
+
+pub table Kind | label: Str {
+  dike         | "Dike"
+  nature       | "Nature reserve"
+  farm         | "Farm"
+  industry     | "Industry"
+  town         | "Town"
+}
+
+// A channel begins at the end of its source. Its capacity limits what enters it, and it loses a
+// part of that on the way.
+pub data Channel { name: Name, source: Size, capacity: Flow, loss_percent: LossPercent }
+
+// A user draws at the end of a channel. `place` only orders the cards within a column.
+pub data User {
+  key id: Size,
+  name: Name,
+  kind: Kind,
+  channel: Size,
+  demand: Demand,
+  column: Column,
+  place: Size = 0,
+}
+
+// The river is the first channel, and its capacity is the available supply. That way the river and
+// a narrow channel are the same kind of limit.
+pub const river: Size = 0
+
+pub data Network { title: Name, channels: List<Channel>, users: List<User> }
+  where 1 <= channels.size <= max_channels + 1, "must have a river, and at most 60 channels",
+    users.size <= max_users, "must have at most 100 users",
+    channels[river].loss_percent == 0, "must have a river that loses nothing",
+    every at in 1..channels.size { channels[at].source < at },
+    "must list each channel after its source",
+    every user in users { user.channel < channels.size }, "must have every user on a channel",
+    every later in 0..users.size {
+      every at in 0..later { users[at].id != users[later].id }
+    }, "must give each user a different id"
+
+pub Network is Json
+
+pub fn Network.supply(self) -> Flow { @channels[river].capacity }
+
+// Whether water has to pass through `upstream` to reach the end of `channel`.
+pub fn Network.passes(self, channel: Size, upstream: Size) -> Bool {
+  require channel < @channels.size
+  decreases channel
+
+  channel == upstream or (channel != river and @passes(@channels[channel].source, upstream))
+}
+
+// The channels that begin at the end of this one.
+pub fn Network.branches(self, channel: Size) -> List<Size> {
+  var found = List<Size>()
+  for at in 1..@channels.size {
+    if @channels[at].source == channel { found.push(at) }
+  }
+
+  found
+}

@@ -1,0 +1,40 @@
+import json
+import ./samples { sample }
+
+fn forked() -> Network {
+  sample(100, [(0, 50, 0), (1, 20, 0), (0, 30, 0)], [(2, 10, 0), (3, 10, 1)])
+}
+
+test "water passes through each channel between the river and its end, and no other" {
+  network = forked()
+  expect network.passes(2, 2) and network.passes(2, 1) and network.passes(2, river)
+  expect not network.passes(2, 3) and not network.passes(1, 2) and not network.passes(river, 1)
+}
+
+test "a channel's branches are those that begin at its end" {
+  expect forked().branches(river) == [1, 3]
+  expect forked().branches(1) == [2]
+  expect forked().branches(2).is_empty()
+}
+
+test "a saved network reads back" {
+  expect json.decode<Network>(json.encode(forked())) == forked()
+}
+
+test "a file is refused if it has a loop, a stray user, a repeated id or a bad number" {
+  saved = json.encode(forked())
+  for (good, bad) in [
+    (`"source":1`, `"source":2`),
+    (`"channel":3`, `"channel":4`),
+    (`"id":1`, `"id":0`),
+    (`"demand":10`, `"demand":0`),
+    (`"capacity":50`, `"capacity":-1`),
+    (`"column":1`, `"column":4`),
+    (`"loss_percent":0`, `"loss_percent":5`),
+  ] {
+    expect saved.contains(good)
+    expect json.try_decode<Network>(saved.replace(good, bad)) is none
+  }
+
+  expect json.try_decode<Network>(`{"title":"Dry","channels":[],"users":[]}`) is none
+}
