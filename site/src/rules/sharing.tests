@@ -1,0 +1,44 @@
+import ./samples { sample }
+
+test "each column is served before the next gets anything" {
+  users: List<(Size, Demand, Column)> = [(0, 60, 3), (0, 60, 0), (0, 60, 1)]
+  expect share(sample(200, [], users)).deliveries == [60, 60, 60]
+  expect share(sample(100, [], users)).deliveries == [0, 60, 40]
+  expect share(sample(0, [], users)).deliveries == [0, 0, 0]
+}
+
+test "a column's shortage is the same part of each user's demand" {
+  expect share(sample(200, [], [(0, 100, 0), (0, 300, 0)])).deliveries == [50, 150]
+}
+
+test "a far user gets the same share as a near one, and the river pays for the loss" {
+  water = share(sample(150, [(0, 999, 50)], [(0, 100, 0), (1, 100, 0)]))
+  expect water.deliveries == [50, 50]
+  expect water.flows == [150, 100]
+}
+
+test "what a narrow channel can't carry goes to the rest of the column" {
+  network = sample(150, [(0, 40, 0)], [(1, 50, 0), (1, 150, 0), (0, 200, 0)])
+  expect share(network).deliveries == [10, 30, 110]
+}
+
+test "a lower column gets water that can't reach a higher one, but not behind the same bottleneck" {
+  network = sample(150, [(0, 40, 0)], [(1, 100, 0), (1, 10, 1), (0, 200, 2)])
+  expect share(network).deliveries == [40, 0, 110]
+}
+
+test "a last liter that's too little to arrive isn't handed to a lower column" {
+  water = share(sample(101, [(0, 999, 50)], [(1, 100, 0), (0, 100, 1)]))
+  expect water.deliveries == [50, 0]
+  expect water.flows == [101, 101]
+}
+
+test "the largest flows and the worst losses are shared exactly" {
+  network =
+    sample(1_000_000, [(0, 1_000_000, 99), (1, 1_000_000, 99)], [(2, 1_000_000, 0), (0, 1, 0)])
+  expect share(network).deliveries == [99, 1]
+}
+
+test "a network with no users leaves the river alone" {
+  expect share(sample(50, [(0, 10, 5)], [])).flows == [0, 0]
+}
