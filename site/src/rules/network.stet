@@ -79,3 +79,6 @@ pub fn Network.branches(self, channel: Size) -> List<Size> {
 
   found
 }
+
+// Where the user with this id is in `users`.
+pub fn Network.position_of(self, id: Size) -> Size? { @users.find_where(user => user.id == id) }

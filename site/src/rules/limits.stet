@@ -1,0 +1,80 @@
+// Says what keeps each user short.
+import ./allocation { Allocation }
+import ./network { Column, Network, column_count, river }
+import ./sharing
+
+// A case's number is the channel that's full, which for a higher priority may be the river.
+pub type Limit = served | river_supply | narrow_channel(Size) | higher_priority(Size)
+
+// Each user's limit, in the network's order.
+pub fn limits(shared: Allocation) -> List<Limit> {
+  claim result.size == shared.network.users.size
+  claim every user, limit in result { is_true_of(shared, user, limit) }
+
+  unopposed = unopposed_deliveries(shared.network)
+  var found = List<Limit>()
+  for at, user in shared.network.users {
+    found.push(limit_of(shared, at, unopposed[at] == user.demand))
+  }
+
+  found
+}
+
+// Something is always full when a user is short. The blame goes to the higher columns that draw
+// through it if they leave the user nothing, or if the user would lack nothing without them.
+fn limit_of(shared: Allocation, user: Size, is_served_unopposed: Bool) -> Limit {
+  require user < shared.network.users.size
+  claim is_true_of(shared, user, result)
+
+  full = shared.held_at(user) else return :served
+  is_outranked = is_used_by_higher(shared, full, shared.network.users[user].column)
+  if is_outranked and (shared.delivery(user) == 0 or is_served_unopposed) {
+    return :higher_priority(full)
+  }
+
+  if full == river { :river_supply } else { :narrow_channel(full) }
+}
+
+fn is_used_by_higher(shared: Allocation, channel: Size, column: Column) -> Bool {
+  for at, user in shared.network.users {
+    is_drawing = shared.delivery(at) > 0 and shared.network.passes(user.channel, channel)
+    if user.column < column and is_drawing { return true }
+  }
+
+  false
+}
+
+// What each user would receive if the columns above its own were empty.
+fn unopposed_deliveries(network: Network) -> List<Int> {
+  var deliveries = List.filled(network.users.size, 0)
+  for column in 0..column_count {
+    alone = only_column(network, column)
+    for at, delivery in sharing.share(alone).deliveries {
+      user = network.position_of(alone.users[at].id) else panic("the user came from this network")
+      deliveries[user] = delivery
+    }
+  }
+
+  deliveries
+}
+
+fn only_column(network: Network, column: Column) -> Network {
+  Network { ..network, users: network.users.filter(user => user.column == column) }
+}
+
+// A card never blames something that isn't in the user's way.
+spec fn is_true_of(shared: Allocation, user: Size, limit: Limit) -> Bool {
+  require user < shared.network.users.size
+
+  users = shared.network.users
+  match limit {
+    :served => shared.delivery(user) == users[user].demand
+    :river_supply => shared.held_at(user) == river
+    :narrow_channel(full) => shared.held_at(user) == full and full != river
+    :higher_priority(full) => shared.held_at(user) == full and any other in 0..users.size {
+      users[other].column < users[user].column
+        and shared.delivery(other) > 0
+        and shared.network.passes(users[other].channel, full)
+    }
+  }
+}

@@ -1,0 +1,33 @@
+import ./samples { sample }
+
+test "the first column can only be held by the river or a channel" {
+  shared = Allocation(sample(100, [(0, 10, 0)], [(0, 200, 0), (1, 200, 0)]))
+  expect limits(shared) == [:river_supply, :narrow_channel(1)]
+}
+
+test "a higher priority is the limit of a user who would otherwise have enough" {
+  expect limits(Allocation(sample(100, [], [(0, 60, 0), (0, 60, 1)])))
+    == [:served, :higher_priority(0)]
+  behind_a_culvert = sample(999, [(0, 100, 0)], [(1, 60, 2), (1, 60, 1)])
+  expect limits(Allocation(behind_a_culvert)) == [:higher_priority(1), :served]
+}
+
+test "a higher priority is the limit of a user for whom it leaves nothing" {
+  shared = Allocation(sample(100, [], [(0, 100, 0), (0, 500, 1)]))
+  expect limits(shared) == [:served, :higher_priority(0)]
+}
+
+test "a small higher priority isn't blamed for a river or a channel that's too small anyway" {
+  expect limits(Allocation(sample(100, [], [(0, 1, 0), (0, 500, 1)]))) == [:served, :river_supply]
+  behind_a_culvert = sample(999, [(0, 100, 0)], [(1, 1, 0), (1, 500, 1)])
+  expect limits(Allocation(behind_a_culvert)) == [:served, :narrow_channel(1)]
+}
+
+test "a closed channel is the limit, even when a higher priority has the whole river" {
+  shared = Allocation(sample(100, [(0, 0, 0)], [(0, 100, 0), (1, 5, 1)]))
+  expect limits(shared) == [:served, :narrow_channel(1)]
+}
+
+test "a dry river is everybody's limit" {
+  expect limits(Allocation(sample(0, [], [(0, 5, 0), (0, 5, 3)]))) == [:river_supply, :river_supply]
+}
