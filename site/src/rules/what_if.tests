@@ -1,0 +1,40 @@
+import ./samples { sample, seeded }
+
+test "a move's water goes to the next in line, less what's lost on the longer way" {
+  shared = Allocation(sample(100, [(0, 999, 50)], [(0, 100, 0), (1, 80, 1), (0, 10, 2)]))
+  trial = try_move(shared, 0, 3)
+  expect trial.effect == Effect { changes: [-100, 50, 0], lost: 50, unused: 0 }
+  expect trial.freed() == 100 and trial.effect.gainers() == [1] and trial.effect.losers() == [0]
+  expect trial.bystanders == [Bystander { user: 2, obstacle: :taken_by_others }]
+}
+
+test "the next in line gains nothing if its own channel is full" {
+  shared = Allocation(sample(100, [(0, 20, 0)], [(0, 80, 0), (1, 50, 1), (0, 30, 2)]))
+  trial = try_move(shared, 0, 3)
+  expect trial.effect.changes == [-30, 0, 30]
+  expect trial.bystanders == [Bystander { user: 1, obstacle: :other_channel(1) }]
+}
+
+test "a user that was already ahead of the mover gains nothing" {
+  shared = Allocation(sample(100, [(0, 20, 0)], [(1, 50, 0), (0, 80, 1), (0, 30, 2)]))
+  expect try_move(shared, 1, 3).bystanders == [Bystander { user: 0, obstacle: :other_channel(1) }]
+}
+
+test "a move that frees nothing has no bystanders" {
+  shared = Allocation(sample(500, [(0, 20, 0)], [(0, 80, 0), (1, 50, 1)]))
+  trial = try_move(shared, 0, 3)
+  expect trial.effect.changes == [0, 0] and trial.bystanders.is_empty()
+}
+
+test "the largest gains and the most helpful moves come first" {
+  shared = Allocation(sample(100, [], [(0, 20, 0), (0, 80, 1), (0, 50, 2), (0, 200, 2), (0, 5, 3)]))
+  trials = demotions(shared)
+  expect trials.map(trial => (trial.mover, trial.freed())) == [(1, 80), (0, 20), (2, 0), (3, 0)]
+  expect trials[0].effect.gainers() == [3, 2]
+  expect helpful_to(2, trials).map(trial => (trial.mover, trial.effect.changes[2]))
+    == [(1, 16), (0, 4)]
+}
+
+test "a user never gains by moving down" (seed: u32) {
+  for trial in demotions(Allocation(seeded(seed))) { expect trial.freed() >= 0 }
+}
