@@ -1,7 +1,6 @@
 // Says what keeps each user short.
 import ./allocation { Allocation }
 import ./network { Column, Network, column_count, river }
-import ./sharing
 
 // A case's number is the channel that's full, which for a higher priority may be the river.
 pub type Limit = served | river_supply | narrow_channel(Size) | higher_priority(Size)
@@ -11,24 +10,22 @@ pub fn limits(shared: Allocation) -> List<Limit> {
   claim result.size == shared.network.users.size
   claim every user, limit in result { is_true_of(shared, user, limit) }
 
-  unopposed = unopposed_deliveries(shared.network)
+  unopposed = holds_if_unopposed(shared.network)
   var found = List<Limit>()
-  for at, user in shared.network.users {
-    found.push(limit_of(shared, at, unopposed[at] == user.demand))
-  }
+  for at in 0..shared.network.users.size { found.push(limit_of(shared, at, unopposed[at])) }
 
   found
 }
 
 // Something is always full when a user is short. The blame goes to the higher columns that draw
-// through it if they leave the user nothing, or if the user would lack nothing without them.
-fn limit_of(shared: Allocation, user: Size, is_served_unopposed: Bool) -> Limit {
+// through it if they leave the user nothing, or if it wouldn't hold the user back without them.
+fn limit_of(shared: Allocation, user: Size, held_unopposed: Size?) -> Limit {
   require user < shared.network.users.size
   claim is_true_of(shared, user, result)
 
   full = shared.held_at(user) else return :served
   is_outranked = is_used_by_higher(shared, full, shared.network.users[user].column)
-  if is_outranked and (shared.delivery(user) == 0 or is_served_unopposed) {
+  if is_outranked and (shared.delivery(user) == 0 or held_unopposed != full) {
     return :higher_priority(full)
   }
 
@@ -44,18 +41,18 @@ fn is_used_by_higher(shared: Allocation, channel: Size, column: Column) -> Bool 
   false
 }
 
-// What each user would receive if the columns above its own were empty.
-fn unopposed_deliveries(network: Network) -> List<Int> {
-  var deliveries = List.filled(network.users.size, 0)
+// Where each user would be held if the columns above its own were empty.
+fn holds_if_unopposed(network: Network) -> List<Size?> {
+  var holds: List<Size?> = List.filled(network.users.size, none)
   for column in 0..column_count {
-    alone = only_column(network, column)
-    for at, delivery in sharing.share(alone).deliveries {
-      user = network.position_of(alone.users[at].id) else panic("the user came from this network")
-      deliveries[user] = delivery
+    alone = Allocation(only_column(network, column))
+    for at, user in alone.network.users {
+      position = network.position_of(user.id) else panic("the user came from this network")
+      holds[position] = alone.held_at(at)
     }
   }
 
-  deliveries
+  holds
 }
 
 fn only_column(network: Network, column: Column) -> Network {

@@ -31,3 +31,8 @@ test "a closed channel is the limit, even when a higher priority has the whole r
 test "a dry river is everybody's limit" {
   expect limits(Allocation(sample(0, [], [(0, 5, 0), (0, 5, 3)]))) == [:river_supply, :river_supply]
 }
+
+test "a higher priority is the limit now, even if a channel would be the limit later" {
+  shared = Allocation(sample(100, [(0, 50, 0)], [(0, 80, 0), (1, 60, 1)]))
+  expect limits(shared) == [:served, :higher_priority(0)]
+}
