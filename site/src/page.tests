@@ -1,0 +1,43 @@
+// What the page tests share: a network that can be worked out by hand, and ways to read the page.
+import json
+import test_tabs { BrowserTab, css, open_tab }
+import ./rules/network { Network }
+import ./rules/samples { sample }
+
+// River (1,000) ─┬─ Canal 1 (500, loses 20%): A, E ── Canal 2 (100): B
+//                └─ Canal 3 (900): C, D
+//
+// A gets its 200, and B the 100 that Canal 2 carries, which together take 375 from the river.
+// C gets its 500. That leaves 125 for D, and nothing for E.
+pub fn polder() -> Network {
+  sample(
+    1000,
+    [(0, 500, 20), (1, 100, 0), (0, 900, 0)],
+    [(1, 200, 0), (2, 150, 1), (3, 500, 1), (3, 400, 2), (1, 200, 3)],
+  )
+}
+
+pub fn open_with(network: Network) -> BrowserTab {
+  tab = open_tab("/")
+  tab.store(:local, "exercise", json.encode(network))
+  tab.reload()
+  tab
+}
+
+// The text of one part of a user's card.
+pub fn on_card(tab: BrowserTab, name: Str, part: Str) -> Text {
+  tab.texts(css("[data-user='{name}'] {part}")).join(" | ")
+}
+
+pub fn names_in(tab: BrowserTab, priority: Int) -> Text {
+  tab.texts(css(".priority.column-{priority} .name")).join(" ")
+}
+
+// Each card's delivery, in the order of the board.
+pub fn deliveries(tab: BrowserTab) -> Text { tab.texts(css(".delivery b")).join(" ") }
+
+// Lifts a card with the keys, and carries it some columns to the right.
+pub fn carry(tab: BrowserTab, name: Str, columns: Int) {
+  tab.press_in("Move {name}", "space")
+  for _ in 0..columns { tab.press("right") }
+}

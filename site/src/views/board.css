@@ -1,0 +1,34 @@
+.board { display: grid; grid-template-columns: repeat(4, minmax(0, 1fr)); gap: 10px }
+
+.priority {
+  display: flex;
+  flex-direction: column;
+  padding: 10px 8px 8px;
+  border-radius: 14px;
+  background: var(--well);
+}
+
+header { display: grid; grid-template-columns: auto 1fr; column-gap: 8px; align-items: center; padding: 0 4px 8px }
+header .rank { grid-row: span 2 }
+h2 { margin: 0; font-size: 1.05rem; line-height: 1.2 }
+.total { margin: 0; color: var(--muted-foreground); font-size: 0.78rem; font-variant-numeric: tabular-nums }
+
+.cards { flex: 1; min-height: 5rem }
+.cards :global(.sortable-row) { gap: 0; padding: 7px 10px 7px 0 }
+
+.user { display: grid; flex: 1; gap: 4px; min-width: 0 }
+.user p { margin: 0 }
+h3 { display: flex; gap: 6px; align-items: center; margin: 0; font: 600 0.92rem/1.25 var(--font-sans) }
+h3 :global(svg) { flex: none; color: var(--muted-foreground) }
+.name { min-width: 0; overflow-wrap: anywhere }
+
+.figures { display: flex; justify-content: space-between; align-items: baseline; gap: 6px; color: var(--muted-foreground); font-size: 0.78rem; font-variant-numeric: tabular-nums }
+.figures b { color: var(--foreground); font-size: 1.05rem }
+
+.limit { display: grid; grid-template-columns: auto 1fr; column-gap: 5px; align-items: center; color: var(--tone); font-size: 0.78rem; line-height: 1.3 }
+.limit strong { font-weight: 600 }
+.detail { grid-column: 2; color: var(--muted-foreground); overflow-wrap: anywhere }
+
+@media (max-width: 760px) {
+  .board { grid-template-columns: repeat(2, minmax(0, 1fr)) }
+}

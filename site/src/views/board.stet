@@ -1,0 +1,61 @@
+// The priority columns, and a card for each user.
+import extra/sortable
+import ../exercise
+import ../rules/network { Column, column_count }
+import ../words { liters, percent }
+import ./symbols { KindIcon, LimitIcon, tone }
+
+pub view Board() {
+  <div class="board">
+    for column in 0..column_count { <PriorityColumn column={column}/> }
+  </div>
+}
+
+view PriorityColumn(column: Column) {
+  live demand =
+    exercise.shown.network.users.filter(user => user.column == column).sum(user => Int(user.demand))
+  live delivered = exercise.shown.balance().by_column[column]
+
+  <section class="priority column-{column + 1}">
+    <header>
+      <span class="rank">"{column + 1}"</span>
+      <h2>{words.column_title(column)}</h2>
+      <p class="total">
+        if @demand == 0 {
+          "Drop a card here"
+        } else {
+          "{@delivered.with_commas()} of {liters(@demand)}"
+        }
+      </p>
+    </header>
+    <sortable.Column
+      board={exercise.board}
+      index={column}
+      label="Priority {column + 1}"
+      class="cards"
+    >
+      view row(user) { <Card id={user.id}/> }
+    </sortable.Column>
+  </section>
+}
+
+view Card(id: Size) {
+  network = exercise.shown.network
+  at = network.position_of(id) else return
+  (user, delivery, limit) =
+    (network.users[at], exercise.shown.delivery(at), exercise.user_limits[at])
+
+  <article class="user {tone(limit)}" data-user={user.name}>
+    <h3><KindIcon kind={user.kind}/><span class="name">{user.name}</span></h3>
+    <p class="figures">
+      <span class="delivery"><b>{delivery.with_commas()}</b>" of {liters(user.demand)}"</span>
+      <span class="share">{percent(delivery, user.demand)}</span>
+    </p>
+    <div class="gauge"><div style.width="{F64(delivery) * 100.0 / F64(user.demand)}%"></div></div>
+    <p class="limit">
+      <LimitIcon limit={limit}/>
+      <strong>{words.limit_title(limit)}</strong>
+      <span class="detail">{words.limit_detail(network, user, limit)}</span>
+    </p>
+  </article>
+}

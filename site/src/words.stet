@@ -1,0 +1,59 @@
+// How the page writes its figures and its findings.
+import ./rules/limits { Limit }
+import ./rules/network { Column, Network, User, river }
+
+pub fn liters(flow: Int) -> Text { "{flow.with_commas()} l/s" }
+
+pub fn signed(change: Int) -> Text {
+  sign = if change < 0 { "−" } else { "+" }
+  "{sign}{change.abs().with_commas()}"
+}
+
+// Rounding never makes a short user look served, or a trickle look like nothing.
+pub fn percent(part: Int, whole: Int) -> Text {
+  if part == 0 { return "0%" }
+  if part == whole { return "100%" }
+  rounded = (part * 200 + whole) / (whole * 2)
+  if rounded == 0 { "<1%" } else { "{min(rounded, 99)}%" }
+}
+
+pub table column_title(column: Column) -> Str {
+  0    => "Safety"
+  1    => "Utilities"
+  2    => "High-value use"
+  else => "Other use"
+}
+
+pub fn priority(column: Column) -> Text { "priority {column + 1}" }
+
+// A channel's name as it's written within a sentence.
+pub fn place(network: Network, channel: Size) -> Text {
+  if channel == river { "the river" } else { network.channels[channel].name }
+}
+
+pub fn limit_title(limit: Limit) -> Str {
+  match limit {
+    :served => "Served in full"
+    :river_supply => "River"
+    :narrow_channel(_) => "Narrow channel"
+    :higher_priority(_) => "Higher priority"
+  }
+}
+
+pub fn limit_detail(network: Network, user: User, limit: Limit) -> Text {
+  match limit {
+    :served => "From {place(network, user.channel)}"
+    :river_supply => "The supply runs out"
+    :narrow_channel(full) => if network.channels[full].capacity == 0 {
+      "{place(network, full)} is closed"
+    } else {
+      "{place(network, full)} is full"
+    }
+    :higher_priority(full) => "Draws on {place(network, full)} first"
+  }
+}
+
+expect [percent(0, 9), percent(1, 900), percent(2, 3), percent(899, 900), percent(9, 9)]
+  == ["0%", "<1%", "67%", "99%", "100%"]
+
+expect signed(1200) == "+1,200" and signed(-5) == "−5"
