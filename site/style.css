@@ -50,3 +50,5 @@ html, body { background: var(--paper) }
 @media (prefers-reduced-motion: reduce) {
   .gauge > div { transition: none }
 }
+
+.sheet { border: 1px solid var(--line); border-radius: 14px; background: var(--sheet) }

@@ -1,5 +1,20 @@
+import icons { Icon }
+import ./exercise
 import ./views/board { Board }
+import ./views/supply { Supply }
 
 view Page() {
-  <main><Board/></main>
+  <div class="page">
+    <header class="masthead">
+      <span class="mark"><Icon name={icons.droplets}/></span>
+      <hgroup>
+        <h1>"Drought Water Priority Board"</h1>
+        <p>{exercise.network.title}</p>
+      </hgroup>
+    </header>
+    <main>
+      <Supply/>
+      <Board/>
+    </main>
+  </div>
 }

@@ -5,12 +5,15 @@ import ./example
 import ./rules/allocation { Allocation }
 import ./rules/edits
 import ./rules/limits
-import ./rules/network { Column, column_count }
+import ./rules/network { Column, Flow, column_count }
 
 live saved = storage.slot("exercise", example.dry_summer)
 pub live network = @saved.value
 
-pub live shown = Allocation(@network)
+// Where the slider is while it's held. Only letting go of it changes the exercise.
+var tried_supply: Flow? = none
+
+pub live shown = Allocation(edits.with_supply(@network, @tried_supply else @network.supply()))
 pub live user_limits = limits.limits(@shown)
 
 live columns = List.filled_by(column_count, column => edits.cards_in(@network, column))
@@ -24,4 +27,14 @@ pub live board = sortable.board(
 
 pub fn move_card(id: Size, column: Column, above: Size?) {
   @saved.set(edits.with_move(@network, id, column, above: above))
+}
+
+// A slider that's let go where it began sends no change, so coming back there ends the trial.
+pub fn try_supply(supply: Flow) {
+  @tried_supply = if supply == @network.supply() { none } else { supply }
+}
+
+pub fn set_supply(supply: Flow) {
+  @tried_supply = none
+  @saved.set(edits.with_supply(@network, supply))
 }

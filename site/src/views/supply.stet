@@ -1,0 +1,72 @@
+// The supply to set, and a bar of where it all goes.
+import ../exercise
+import ../rules/network { Flow }
+import ../rules/outlook
+import ../words { liters }
+
+pub view Supply() {
+  live supply = exercise.shown.network.supply()
+  live top = outlook.top_supply(exercise.network)
+
+  <section class="supply sheet" aria-label="Supply">
+    <div class="controls">
+      <label for="supply">"River supply"</label>
+      <span class="input">
+        <input
+          id="supply"
+          inputmode="numeric"
+          autocomplete="off"
+          value={@supply}
+          on.change={exercise.set_supply(value)}
+        />
+        <span>"l/s"</span>
+      </span>
+      <input
+        type="range"
+        aria-label="Slide the river supply"
+        min="0"
+        max={@top}
+        step={step_for(@top)}
+        value={@supply}
+        on.input={exercise.try_supply(value)}
+        on.change={exercise.set_supply(value)}
+      />
+    </div>
+    <BalanceBar supply={@supply}/>
+  </section>
+}
+
+// A power of ten that gives a slider between 100 and 1,000 stops.
+fn step_for(top: Flow) -> Int {
+  var step = 1
+  while step * 1000 <= top { step *= 10 }
+
+  step
+}
+
+view BalanceBar(supply: Flow) {
+  live balance = exercise.shown.balance()
+
+  <div class="balance">
+    <div class="bar" aria-hidden="true">
+      for column, delivered in @balance.by_column key column {
+        <div class="part column-{column + 1}" style.flex-grow={delivered}>
+          if delivered * 25 > supply { "{column + 1}" }
+        </div>
+      }
+      <div class="part lost" style.flex-grow={@balance.lost}></div>
+      <div class="part unused" style.flex-grow={@balance.unused}></div>
+    </div>
+    <p class="sum">
+      <span>
+        <i class="swatch delivered"></i><b>{@balance.delivered().with_commas()}</b>" delivered"
+      </span>
+      " + "
+      <span><i class="swatch lost"></i><b>{@balance.lost.with_commas()}</b>" lost on the way"</span>
+      " + "
+      <span><i class="swatch unused"></i><b>{@balance.unused.with_commas()}</b>" unused"</span>
+      " = "
+      <b>{liters(supply)}</b>
+    </p>
+  </div>
+}

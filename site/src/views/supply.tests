@@ -1,0 +1,52 @@
+import test_tabs { BrowserTab, css }
+import ../page { deliveries, on_card, open_with, polder }
+
+with test_tabs
+
+fn sum(tab: BrowserTab) -> Text { tab.texts(css(".sum")).join("") }
+
+test "the supply is accounted for, in figures and in the bar" {
+  tab = open_with(polder())
+  expect sum(tab) == "925 delivered + 75 lost on the way + 0 unused = 1,000 l/s"
+  for at, size in [200, 600, 125, 0, 75, 0] {
+    expect tab.attribute(css(".part:nth-child({at + 1})"), "style") == "flex-grow: {size};"
+  }
+}
+
+test "a typed supply is shared, and what the channels can't carry stays unused" {
+  tab = open_with(polder())
+  tab.type("River supply", "2000")
+  tab.press("enter")
+  expect deliveries(tab) == "200 100 500 400 100"
+  expect sum(tab) == "1,300 delivered + 100 lost on the way + 600 unused = 2,000 l/s"
+}
+
+test "sliding the supply down makes the river the first column's limit, and that's saved" {
+  tab = open_with(polder())
+  tab.type("Slide the river supply", "100")
+  tab.reload()
+  expect tab.value("River supply") == "100" and deliveries(tab) == "80 0 0 0 0"
+  expect on_card(tab, "A", ".limit > :not(svg)") == "River | The supply runs out"
+}
+
+test "a dry river delivers nothing" {
+  tab = open_with(polder())
+  tab.type("Slide the river supply", "0")
+  expect sum(tab) == "0 delivered + 0 lost on the way + 0 unused = 0 l/s"
+}
+
+test "a supply that isn't a whole number in range changes nothing" {
+  for typed in ["", "lots", "-5", "2.5", "1000001"] {
+    tab = open_with(polder())
+    tab.type("River supply", typed)
+    tab.press("enter")
+    expect deliveries(tab) == "200 100 500 125 0"
+  }
+}
+
+test "a supply can be typed as the page writes it" {
+  tab = open_with(polder())
+  tab.type("River supply", "2,000")
+  tab.press("enter")
+  expect deliveries(tab) == "200 100 500 400 100"
+}
