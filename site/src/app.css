@@ -8,6 +8,14 @@ hgroup p { margin: 0; color: var(--muted-foreground); font-size: 0.88rem }
 
 main { display: grid; grid-template-columns: minmax(0, 1fr); gap: 14px }
 
+.workspace { display: grid; grid-template-columns: var(--side) minmax(0, 1fr); gap: 14px; align-items: start }
+.desk { display: grid; grid-template-columns: minmax(0, 1fr); gap: 12px; order: 1 }
+
+@media (max-width: 1100px) {
+  .workspace { grid-template-columns: minmax(0, 1fr) }
+  .desk { order: 0 }
+}
+
 @media (max-width: 760px) {
   .page { padding: 10px 10px 24px }
   .mark { display: none }

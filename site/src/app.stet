@@ -1,6 +1,7 @@
 import icons { Icon }
 import ./exercise
 import ./views/board { Board }
+import ./views/map { CanalMap }
 import ./views/supply { Supply }
 
 view Page() {
@@ -14,7 +15,10 @@ view Page() {
     </header>
     <main>
       <Supply/>
-      <Board/>
+      <div class="workspace">
+        <div class="desk"><Board/></div>
+        <CanalMap/>
+      </div>
     </main>
   </div>
 }

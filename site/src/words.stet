@@ -31,6 +31,17 @@ pub fn place(network: Network, channel: Size) -> Text {
   if channel == river { "the river" } else { network.channels[channel].name }
 }
 
+// What to call a channel that has no room left.
+pub fn fullness(network: Network, channel: Size) -> Text {
+  is_empty = network.channels[channel].capacity == 0
+  match (channel == river, is_empty) {
+    (true, true) => "dry"
+    (true, false) => "used up"
+    (false, true) => "closed"
+    (false, false) => "full"
+  }
+}
+
 pub fn limit_title(limit: Limit) -> Str {
   match limit {
     :served => "Served in full"
@@ -44,11 +55,7 @@ pub fn limit_detail(network: Network, user: User, limit: Limit) -> Text {
   match limit {
     :served => "From {place(network, user.channel)}"
     :river_supply => "The supply runs out"
-    :narrow_channel(full) => if network.channels[full].capacity == 0 {
-      "{place(network, full)} is closed"
-    } else {
-      "{place(network, full)} is full"
-    }
+    :narrow_channel(full) => "{place(network, full)} is {fullness(network, full)}"
     :higher_priority(full) => "Draws on {place(network, full)} first"
   }
 }

@@ -13,7 +13,7 @@ test "each card shows its delivery and its limit" {
   tab = open_with(polder())
   expect tab.texts(css(".delivery"))
     == ["200 of 200 l/s", "100 of 150 l/s", "500 of 500 l/s", "125 of 400 l/s", "0 of 200 l/s"]
-  expect tab.texts(css(".share")) == ["100%", "67%", "100%", "31%", "0%"]
+  expect tab.texts(css(".board .share")) == ["100%", "67%", "100%", "31%", "0%"]
   expect tab.attribute(css("[data-user='D'] .gauge div"), "style") is some(style)
     and style.contains("31.25%")
   expect on_card(tab, "A", ".limit > :not(svg)") == "Served in full | From Canal 1"

@@ -1,0 +1,64 @@
+// The canals, drawn from the river downward. Each channel and each user has a row.
+import ../exercise
+import ../rules/network { river }
+import ../rules/outline
+import ../words { liters, percent }
+import ./symbols { KindIcon, tone }
+import ./waterways { Waterways, height_of }
+
+pub view CanalMap() {
+  live rows = outline.rows(exercise.shown.network)
+  live places = waterways.spots(@rows)
+
+  <section class="map sheet" aria-label="Canals">
+    <div class="drawing">
+      <Waterways rows={@rows} places={@places}/>
+      <ul>
+        for at, row in @rows key at {
+          <li style.height="{height_of(row)}px" style.padding-left="{@places[at].x}px">
+            match row.stop {
+              :channel(channel) => <ChannelLabel channel={channel}/>
+              :user(user) => <UserLabel at={user}/>
+            }
+          </li>
+        }
+      </ul>
+    </div>
+  </section>
+}
+
+view ChannelLabel(channel: Size) {
+  shared = exercise.shown
+  here = shared.network.channels[channel]
+  is_full = shared.is_full(channel)
+
+  <div
+    class="stop channel {if channel == river { "tone-river" } else { "tone-channel" }}"
+    class.full={is_full}
+  >
+    <span class="node"></span>
+    <span class="words">
+      <span class="name">{here.name}</span>
+      <small>
+        "{shared.flow(channel).with_commas()} of {liters(here.capacity)}"
+        if shared.loss(channel) > 0 { ", loses {shared.loss(channel).with_commas()}" }
+      </small>
+    </span>
+    if is_full {
+      <span class="flag">{words.fullness(shared.network, channel)}</span>
+    }
+  </div>
+}
+
+view UserLabel(at: Size) {
+  user = exercise.shown.network.users[at]
+
+  <div class="stop user {tone(exercise.user_limits[at])} column-{user.column + 1}">
+    <span class="node"><KindIcon kind={user.kind}/></span>
+    <span class="words"><span class="name">{user.name}</span></span>
+    <span class="share">{percent(exercise.shown.delivery(at), user.demand)}</span>
+    <span class="rank" role="img" aria-label={words.priority(user.column)}>
+      "{user.column + 1}"
+    </span>
+  </div>
+}
