@@ -1,6 +1,7 @@
 import icons { Icon }
 import ./exercise
 import ./views/board { Board }
+import ./views/findings { Findings }
 import ./views/map { CanalMap }
 import ./views/supply { Supply }
 
@@ -16,7 +17,7 @@ view Page() {
     <main>
       <Supply/>
       <div class="workspace">
-        <div class="desk"><Board/></div>
+        <div class="desk"><Board/><Findings/></div>
         <CanalMap/>
       </div>
     </main>

@@ -5,16 +5,19 @@ import ./example
 import ./rules/allocation { Allocation }
 import ./rules/edits
 import ./rules/limits
-import ./rules/network { Column, Flow, column_count }
+import ./rules/network { Column, Flow, Network, column_count }
+import ./rules/what_if { Trial }
+
+// What the panel under the board is about. A user is named by its id, which outlasts an edit.
+pub type Topic = overview | moved(id: Size, from: Column)
 
 live saved = storage.slot("exercise", example.dry_summer)
 pub live network = @saved.value
 
+pub var topic = Topic.overview
+
 // Where the slider is while it's held. Only letting go of it changes the exercise.
 var tried_supply: Flow? = none
-
-pub live shown = Allocation(edits.with_supply(@network, @tried_supply else @network.supply()))
-pub live user_limits = limits.limits(@shown)
 
 live columns = List.filled_by(column_count, column => edits.cards_in(@network, column))
 
@@ -25,9 +28,48 @@ pub live board = sortable.board(
   on.move: move_card(value.id, value.to.list, value.before),
 )
 
-pub fn move_card(id: Size, column: Column, above: Size?) {
-  @saved.set(edits.with_move(@network, id, column, above: above))
+// The card that's being held over another column, and that column.
+pub live held: (Size, Column)? = if @board.planned is some(move)
+    and move.to.list != move.from.list {
+  (move.id, move.to.list)
+} else {
+  none
 }
+
+// The water with every card where it was last put down.
+pub live settled = Allocation(edits.with_supply(@network, @tried_supply else @network.supply()))
+
+// The water that the page draws, which is as if the held card had been dropped.
+pub live shown = if @held is some((id, to)) { moved(@settled.network, id, to) } else { @settled }
+pub live user_limits = limits.limits(@shown)
+
+// The move that's being made, or else the one that was just made.
+pub live current_move = find_current_move()
+
+pub live demotions = what_if.demotions(@settled)
+
+fn moved(from: Network, id: Size, to: Column) -> Allocation {
+  Allocation(edits.with_move(from, id, to))
+}
+
+fn find_current_move() -> Trial? {
+  if @held is some((id, to)) {
+    return what_if.try_move(@settled, try @network.position_of(id), to)
+  }
+
+  if @board.holding is not none { return none }
+  :moved(id, from) = @topic else return none
+  user = try @network.position_of(id)
+  what_if.try_move(moved(@settled.network, id, from), user, @network.users[user].column)
+}
+
+pub fn move_card(id: Size, column: Column, above: Size?) {
+  from = @network.users[@network.position_of(id) else return].column
+  @saved.set(edits.with_move(@network, id, column, above: above))
+  if column != from { @topic = :moved(id, from) }
+}
+
+pub fn show_overview() { @topic = :overview }
 
 // A slider that's let go where it began sends no change, so coming back there ends the trial.
 pub fn try_supply(supply: Flow) {

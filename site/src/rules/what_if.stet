@@ -57,7 +57,13 @@ pub type Obstacle = other_channel(Size) | taken_by_others
 pub data Bystander { key user: Size, obstacle: Obstacle }
 
 // A move that has been tried out, and not made.
-pub data Trial { key mover: Size, to: Column, effect: Effect, bystanders: List<Bystander> }
+pub data Trial {
+  key mover: Size,
+  from: Column,
+  to: Column,
+  effect: Effect,
+  bystanders: List<Bystander>,
+}
 
 // What the mover gives up, which is negative if it gains.
 pub fn Trial.freed(self) -> Int { -@effect.changes[@mover] }
@@ -72,7 +78,7 @@ pub fn try_move(before: Allocation, mover: Size, to: Column) -> Trial {
     bystanders.push(Bystander { user, obstacle: obstacle(before.network, mover, full) })
   }
 
-  Trial { mover, to, effect, bystanders }
+  Trial { mover, from: before.network.users[mover].column, to, effect, bystanders }
 }
 
 fn obstacle(network: Network, mover: Size, full: Size) -> Obstacle {

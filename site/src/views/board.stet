@@ -3,7 +3,7 @@ import extra/sortable
 import ../exercise
 import ../rules/network { Column, column_count }
 import ../words { liters, percent }
-import ./symbols { KindIcon, LimitIcon, tone }
+import ./symbols { Change, KindIcon, LimitIcon, tone }
 
 pub view Board() {
   <div class="board">
@@ -46,7 +46,7 @@ view Card(id: Size) {
     (network.users[at], exercise.shown.delivery(at), exercise.user_limits[at])
 
   <article class="user {tone(limit)}" data-user={user.name}>
-    <h3><KindIcon kind={user.kind}/><span class="name">{user.name}</span></h3>
+    <h3><KindIcon kind={user.kind}/><span class="name">{user.name}</span><Change user={at}/></h3>
     <p class="figures">
       <span class="delivery"><b>{delivery.with_commas()}</b>" of {liters(user.demand)}"</span>
       <span class="share">{percent(delivery, user.demand)}</span>

@@ -3,7 +3,7 @@ import ../exercise
 import ../rules/network { river }
 import ../rules/outline
 import ../words { liters, percent }
-import ./symbols { KindIcon, tone }
+import ./symbols { Change, KindIcon, tone }
 import ./waterways { Waterways, height_of }
 
 pub view CanalMap() {
@@ -56,6 +56,7 @@ view UserLabel(at: Size) {
   <div class="stop user {tone(exercise.user_limits[at])} column-{user.column + 1}">
     <span class="node"><KindIcon kind={user.kind}/></span>
     <span class="words"><span class="name">{user.name}</span></span>
+    <Change user={at}/>
     <span class="share">{percent(exercise.shown.delivery(at), user.demand)}</span>
     <span class="rank" role="img" aria-label={words.priority(user.column)}>
       "{user.column + 1}"

@@ -1,7 +1,9 @@
 // The icons and tones that mean the same thing all over the page.
 import icons { Icon }
+import ../exercise
 import ../rules/limits { Limit }
 import ../rules/network { Kind }
+import ../words
 
 pub view KindIcon(kind: Kind) {
   match kind {
@@ -30,4 +32,15 @@ pub fn tone(limit: Limit) -> Literal {
     :narrow_channel(_) => "tone-channel"
     :higher_priority(_) => "tone-priority"
   }
+}
+
+// What a user gains or loses by the move that's being made, or was just made.
+pub view Change(user: Size) {
+  change = exercise.current_move?.effect.changes.get(user) else return
+
+  if change != 0 { <Amount change={change} class="change"/> }
+}
+
+pub view Amount(change: Int, ...span) {
+  <span class="amount" class.down={change < 0} ...>{words.signed(change)}</span>
 }

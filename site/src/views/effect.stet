@@ -1,0 +1,70 @@
+// The outcome of one move: where the water goes, and who is left out.
+import ../exercise
+import ../rules/what_if { Obstacle, Trial }
+import ../words
+import ./symbols { Amount }
+
+pub view EffectOf(trial: Trial) {
+  users = exercise.network.users
+  effect = trial.effect
+
+  if effect.changes.all(change => change == 0) {
+    <p class="no-effect">
+      "{users[trial.mover].name} gets the same in either column, so nobody gains or loses."
+    </p>
+    return
+  }
+
+  largest = max(
+    effect.changes.map(change => change.abs()).max() else 1,
+    max(effect.lost.abs(), effect.unused.abs()),
+  )
+
+  <div class="effect">
+    <section>
+      <h3>"Where the water goes, in l/s"</h3>
+      <ul class="transfers">
+        for user in effect.losers() + effect.gainers() {
+          <Transfer name={users[user].name} change={effect.changes[user]} largest={largest}/>
+        }
+        if effect.lost != 0 {
+          <Transfer name="Lost on the way" change={effect.lost} largest={largest} class="aside"/>
+        }
+        if effect.unused != 0 {
+          <Transfer name="Unused" change={effect.unused} largest={largest} class="aside"/>
+        }
+      </ul>
+    </section>
+    if not trial.bystanders.is_empty() {
+      <section>
+        <h3>"Short, but gains nothing"</h3>
+        <ul class="bystanders">
+          for bystander in trial.bystanders {
+            <li>
+              <b>{users[bystander.user].name}</b>
+              " "
+              {explain(bystander.obstacle, users[trial.mover].name)}
+            </li>
+          }
+        </ul>
+      </section>
+    }
+  </div>
+}
+
+view Transfer(name: Str, change: Int, largest: Int, ...li) {
+  <li class.down={change < 0} ...>
+    <span class="name">{name}</span>
+    <span class="track">
+      <span style.width="{F64(change.abs()) * 50.0 / F64(largest)}%"></span>
+    </span>
+    <Amount change={change}/>
+  </li>
+}
+
+fn explain(obstacle: Obstacle, mover: Str) -> Text {
+  match obstacle {
+    :other_channel(full) => "is behind {words.place(exercise.network, full)}, which is {words.fullness(exercise.network, full)} and carries no water for {mover}."
+    :taken_by_others => "is passed over, since others take all the freed water first."
+  }
+}

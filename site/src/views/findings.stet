@@ -1,0 +1,77 @@
+// The panel under the board, which says who gains from a move.
+import icons { Icon }
+import ../exercise
+import ../rules/what_if { Trial, last_column }
+import ../words { liters, priority }
+import ./effect { EffectOf }
+import ./symbols { Amount, KindIcon }
+
+const most_gainers_listed = 4
+
+pub view Findings() {
+  <section id="findings" class="findings sheet panel" aria-label="Who gains" tabindex="-1">
+    if exercise.current_move is some(trial) { <MoveReport trial={trial}/> } else { <Overview/> }
+  </section>
+}
+
+view MoveReport(trial: Trial) {
+  name = exercise.network.users[trial.mover].name
+
+  <header>
+    if exercise.held is none {
+      <h2>"{name} moved from {priority(trial.from)} to {priority(trial.to)}"</h2>
+      <button class="ghost small" on.click={exercise.show_overview()}>
+        <Icon name={icons.x}/>"Close"
+      </button>
+    } else {
+      <h2>"If you drop {name} in {priority(trial.to)}"</h2>
+    }
+  </header>
+  <EffectOf trial={trial}/>
+}
+
+view Overview() {
+  <header>
+    <h2>"Who would gain if a user moved down to {priority(last_column)}?"</h2>
+    <p class="hint">"Drag a card to try any move, or click one to ask about it."</p>
+  </header>
+  if exercise.demotions.is_empty() {
+    <p class="muted">"There's nobody above {priority(last_column)} to move down."</p>
+  } else if exercise.demotions.all(trial => trial.effect.gainers().is_empty()) {
+    <p class="muted">
+      "Nobody would. No single move down brings anyone more water at this supply."
+    </p>
+  } else {
+    <ul class="demotions">
+      for trial in exercise.demotions { <li><Demotion trial={trial}/></li> }
+    </ul>
+  }
+}
+
+view Demotion(trial: Trial) {
+  users = exercise.network.users
+  gainers = trial.effect.gainers()
+
+  <div class="demotion">
+    <span class="mover">
+      <KindIcon kind={users[trial.mover].kind}/><span>{users[trial.mover].name}</span>
+    </span>
+    <span class="freed">
+      "gives up "
+      <b>
+        {if trial.freed() > 0 { liters(trial.freed()) } else { "nothing" }}
+      </b>
+    </span>
+    <span class="gainers">
+      for user in gainers[..min(gainers.size, most_gainers_listed)] {
+        <span class="gainer">
+          "{users[user].name} " <Amount change={trial.effect.changes[user]}/>
+        </span>
+      }
+      if gainers.size > most_gainers_listed {
+        <span class="muted">"and {gainers.size - most_gainers_listed} more"</span>
+      }
+      if gainers.is_empty() { <span class="muted">"Nobody gains"</span> }
+    </span>
+  </div>
+}

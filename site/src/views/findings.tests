@@ -1,0 +1,62 @@
+import test_tabs { BrowserTab, css }
+import ../page { carry, deliveries, on_card, open_with, polder }
+import ../rules/samples { sample }
+
+with test_tabs
+
+fn heading(tab: BrowserTab) -> Text { tab.texts(css("#findings h2")).join("") }
+
+test "the overview says who would gain from each move down, and the largest comes first" {
+  tab = open_with(polder())
+  expect tab.texts(css(".mover")) == ["C", "A", "B", "D"]
+  expect tab.texts(css(".freed b")) == ["350 l/s", "200 l/s", "100 l/s", "48 l/s"]
+  expect tab.texts(css(".gainers")) == ["D +275 E +60", "D +250", "D +125", "E +38"]
+}
+
+test "the overview says so when no move helps, or there's nobody to move" {
+  expect open_with(sample(99, [], [(0, 5, 0)])).has_text(css("#findings"), "Nobody would.")
+  expect open_with(sample(99, [], [])).has_text(css("#findings"), "There's nobody above priority 4")
+}
+
+test "a held card shows what dropping it would do, and Escape takes that back" {
+  tab = open_with(polder())
+  carry(tab, "C", 2)
+  expect heading(tab) == "If you drop C in priority 4"
+
+  // A held card keeps its place in the document until it's dropped.
+  expect deliveries(tab) == "200 100 150 400 60"
+  expect tab.texts(css(".board .change")) == ["−350", "+275", "+60"]
+  expect tab.texts(css(".map .change")) == ["+60", "−350", "+275"]
+  tab.press("escape")
+  expect tab.count(css(".change")) == 0 and deliveries(tab) == "200 100 500 125 0"
+  expect heading(tab) == "Who would gain if a user moved down to priority 4?"
+}
+
+test "after a drop, the report accounts for the freed water and for who is left out" {
+  tab = open_with(polder())
+  carry(tab, "C", 2)
+  tab.press("space")
+  expect heading(tab) == "C moved from priority 2 to priority 4"
+  expect tab.texts(css(".transfers li")) == ["C −350", "D +275", "E +60", "Lost on the way +15"]
+  expect tab.texts(css(".bystanders li"))
+    == ["B is behind Canal 2, which is full and carries no water for C."]
+  tab.click("Close")
+  expect tab.count(css(".change")) == 0
+}
+
+test "the report follows the supply" {
+  tab = open_with(polder())
+  carry(tab, "C", 2)
+  tab.press("space")
+  tab.type("Slide the river supply", "600")
+
+  // Before the move, B and C would share 350 l/s, and each get 51% of its demand.
+  expect tab.texts(css(".transfers li")) == ["C −254", "D +225", "B +24", "Lost on the way +5"]
+}
+
+test "a move that changes nothing says so" {
+  tab = open_with(polder())
+  carry(tab, "A", 1)
+  tab.press("space")
+  expect tab.is_visible("A gets the same in either column, so nobody gains or loses.")
+}
