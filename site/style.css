@@ -13,6 +13,7 @@
   --water: light-dark(#1b87c2, #4cb0e8);
   --dry: light-dark(#e6dcc3, #3a3a34);
   --lost: light-dark(#c29a55, #b8934f);
+  --highlight: light-dark(#f5b800, #ffd452);
   --gain: light-dark(#12713f, #6fd89b);
   --loss: light-dark(#b3271c, #ff9a8f);
 }
@@ -55,6 +56,7 @@ html, body { background: var(--paper) }
 
 .panel { padding: 12px 16px 14px }
 .panel > header { display: flex; flex-wrap: wrap; gap: 2px 8px; align-items: center; min-height: 30px; margin-bottom: 6px }
+h2 { font-family: var(--font-heading) }
 .panel h2 { flex: 1 1 14rem; margin: 0; font-size: 1.15rem; overflow-wrap: anywhere }
 .panel h3 { margin: 0 0 5px; color: var(--muted-foreground); font: 600 0.8rem var(--font-sans); letter-spacing: 0 }
 

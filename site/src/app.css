@@ -1,4 +1,4 @@
-.page { --side: 370px; max-width: 1640px; margin: 0 auto; padding: 12px 20px 32px }
+.page { --side: 390px; max-width: 1640px; margin: 0 auto; padding: 12px 20px 32px }
 
 .masthead { display: flex; gap: 12px; align-items: center; margin-bottom: 12px }
 .mark { display: grid; flex: none; place-items: center; width: 40px; height: 40px; border-radius: 12px; background: #0b3c5d; color: #b5e2fa; font-size: 20px }

@@ -7,11 +7,11 @@ pub const dry_summer = Network {
   channels: [
     channel("River", 0, 10_000, 0),
     channel("Main canal", 0, 9_500, 3),
-    channel("Peat canal", 1, 4_200, 8),
+    channel("Peat canal", 1, 2_500, 8),
     channel("Fen culvert", 2, 600, 5),
     channel("Ring canal", 1, 5_500, 6),
     channel("Orchard ditch", 4, 600, 10),
-    channel("Harbor canal", 0, 4_000, 2),
+    channel("Harbor canal", 0, 3_000, 2),
   ],
   users: [
     user(0, "Peat dike", :dike, 2, 1_100, 0),

@@ -9,7 +9,7 @@ import ./rules/network { Column, Flow, Network, column_count }
 import ./rules/what_if { Trial }
 
 // What the panel under the board is about. A user is named by its id, which outlasts an edit.
-pub type Topic = overview | moved(id: Size, from: Column)
+pub type Topic = overview | user(id: Size) | moved(id: Size, from: Column)
 
 live saved = storage.slot("exercise", example.dry_summer)
 pub live network = @saved.value
@@ -46,6 +46,13 @@ pub live user_limits = limits.limits(@shown)
 // The move that's being made, or else the one that was just made.
 pub live current_move = find_current_move()
 
+// The user that the page is about, by its position.
+pub live subject: Size? = match (@current_move, @topic) {
+  (some(trial), _) => trial.mover
+  (none, :user(id)) => @network.position_of(id)
+  else => none
+}
+
 pub live demotions = what_if.demotions(@settled)
 
 fn moved(from: Network, id: Size, to: Column) -> Allocation {
@@ -67,6 +74,12 @@ pub fn move_card(id: Size, column: Column, above: Size?) {
   from = @network.users[@network.position_of(id) else return].column
   @saved.set(edits.with_move(@network, id, column, above: above))
   if column != from { @topic = :moved(id, from) }
+}
+
+// The panel takes the focus, which also brings it into view on a small screen.
+pub fn ask_about(id: Size) {
+  @topic = :user(id)
+  Window.focus("findings")
 }
 
 pub fn show_overview() { @topic = :overview }

@@ -41,3 +41,5 @@ pub fn carry(tab: BrowserTab, name: Str, columns: Int) {
   tab.press_in("Move {name}", "space")
   for _ in 0..columns { tab.press("right") }
 }
+
+pub fn ask_about(tab: BrowserTab, name: Str) { tab.click(css("[data-user='{name}'] .name")) }

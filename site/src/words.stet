@@ -42,6 +42,13 @@ pub fn fullness(network: Network, channel: Size) -> Text {
   }
 }
 
+// A few names, or the first of many, as in "A, B and 3 others".
+pub fn listed(names: [Text]) -> Text {
+  if names.size > 4 { return "{names[..3].join(", ")} and {names.size - 3} others" }
+  if names.size < 2 { return names.join("") }
+  "{names[..names.size - 1].join(", ")} and {names[names.size - 1]}"
+}
+
 pub fn limit_title(limit: Limit) -> Str {
   match limit {
     :served => "Served in full"
@@ -64,3 +71,5 @@ expect [percent(0, 9), percent(1, 900), percent(2, 3), percent(899, 900), percen
   == ["0%", "<1%", "67%", "99%", "100%"]
 
 expect signed(1200) == "+1,200" and signed(-5) == "−5"
+expect listed(["A"]) == "A" and listed(["A", "B", "C"]) == "A, B and C"
+expect listed(["A", "B", "C", "D", "E"]) == "A, B, C and 2 others"

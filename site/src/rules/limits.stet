@@ -24,7 +24,7 @@ fn limit_of(shared: Allocation, user: Size, held_unopposed: Size?) -> Limit {
   claim is_true_of(shared, user, result)
 
   full = shared.held_at(user) else return :served
-  is_outranked = is_used_by_higher(shared, full, shared.network.users[user].column)
+  is_outranked = not higher_users(shared, full, shared.network.users[user].column).is_empty()
   if is_outranked and (shared.delivery(user) == 0 or held_unopposed != full) {
     return :higher_priority(full)
   }
@@ -32,13 +32,17 @@ fn limit_of(shared: Allocation, user: Size, held_unopposed: Size?) -> Limit {
   if full == river { :river_supply } else { :narrow_channel(full) }
 }
 
-fn is_used_by_higher(shared: Allocation, channel: Size, column: Column) -> Bool {
+// The users in columns above this one whose water passes through the channel.
+pub fn higher_users(shared: Allocation, channel: Size, column: Column) -> List<Size> {
+  claim every other in result { outranks_at(shared, other, channel, column) }
+
+  var found = List<Size>()
   for at, user in shared.network.users {
     is_drawing = shared.delivery(at) > 0 and shared.network.passes(user.channel, channel)
-    if user.column < column and is_drawing { return true }
+    if user.column < column and is_drawing { found.push(at) }
   }
 
-  false
+  found
 }
 
 // Where each user would be held if the columns above its own were empty.
@@ -68,10 +72,15 @@ spec fn is_true_of(shared: Allocation, user: Size, limit: Limit) -> Bool {
     :served => shared.delivery(user) == users[user].demand
     :river_supply => shared.held_at(user) == river
     :narrow_channel(full) => shared.held_at(user) == full and full != river
-    :higher_priority(full) => shared.held_at(user) == full and any other in 0..users.size {
-      users[other].column < users[user].column
-        and shared.delivery(other) > 0
-        and shared.network.passes(users[other].channel, full)
-    }
+    :higher_priority(full) => shared.held_at(user) == full
+      and any other in 0..users.size { outranks_at(shared, other, full, users[user].column) }
   }
+}
+
+spec fn outranks_at(shared: Allocation, other: Int, channel: Size, column: Column) -> Bool {
+  users = shared.network.users
+  0 <= other < users.size
+    and users[other].column < column
+    and shared.delivery(other) > 0
+    and shared.network.passes(users[other].channel, channel)
 }

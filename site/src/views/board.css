@@ -17,10 +17,11 @@ h2 { margin: 0; font-size: 1.05rem; line-height: 1.2 }
 .cards :global(.sortable-row) { gap: 0; padding: 7px 10px 7px 0 }
 
 .user { display: grid; flex: 1; gap: 4px; min-width: 0 }
+.cards :global(.sortable-row:has(.subject)) { box-shadow: 0 0 0 2.5px var(--highlight) }
 .user p { margin: 0 }
 h3 { display: flex; gap: 6px; align-items: center; margin: 0; font: 600 0.92rem/1.25 var(--font-sans) }
 h3 :global(svg) { flex: none; color: var(--muted-foreground) }
-.name { min-width: 0; overflow-wrap: anywhere }
+.name { width: auto; min-width: 0; padding: 0; font: inherit; text-align: left; cursor: inherit; overflow-wrap: anywhere }
 
 .figures { display: flex; justify-content: space-between; align-items: baseline; gap: 6px; color: var(--muted-foreground); font-size: 0.78rem; font-variant-numeric: tabular-nums }
 .figures b { color: var(--foreground); font-size: 1.05rem }

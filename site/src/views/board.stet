@@ -45,8 +45,15 @@ view Card(id: Size) {
   (user, delivery, limit) =
     (network.users[at], exercise.shown.delivery(at), exercise.user_limits[at])
 
-  <article class="user {tone(limit)}" data-user={user.name}>
-    <h3><KindIcon kind={user.kind}/><span class="name">{user.name}</span><Change user={at}/></h3>
+  <article
+    class="user {tone(limit)}"
+    class.subject={exercise.subject == at}
+    data-user={user.name}
+    on.click={exercise.ask_about(id)}
+  >
+    <h3>
+      <KindIcon kind={user.kind}/><button class="plain name">{user.name}</button><Change user={at}/>
+    </h3>
     <p class="figures">
       <span class="delivery"><b>{delivery.with_commas()}</b>" of {liters(user.demand)}"</span>
       <span class="share">{percent(delivery, user.demand)}</span>

@@ -10,7 +10,7 @@ pub view EffectOf(trial: Trial) {
 
   if effect.changes.all(change => change == 0) {
     <p class="no-effect">
-      "{users[trial.mover].name} gets the same in either column, so nobody gains or loses."
+      "The delivery to {users[trial.mover].name} is the same in either column, so nobody gains or loses."
     </p>
     return
   }
@@ -42,7 +42,7 @@ pub view EffectOf(trial: Trial) {
           for bystander in trial.bystanders {
             <li>
               <b>{users[bystander.user].name}</b>
-              " "
+              ": "
               {explain(bystander.obstacle, users[trial.mover].name)}
             </li>
           }
@@ -64,7 +64,7 @@ view Transfer(name: Str, change: Int, largest: Int, ...li) {
 
 fn explain(obstacle: Obstacle, mover: Str) -> Text {
   match obstacle {
-    :other_channel(full) => "is behind {words.place(exercise.network, full)}, which is {words.fullness(exercise.network, full)} and carries no water for {mover}."
-    :taken_by_others => "is passed over, since others take all the freed water first."
+    :other_channel(full) => "held at {words.place(exercise.network, full)}, which is {words.fullness(exercise.network, full)} and carries no water for {mover}."
+    :taken_by_others => "others take all the freed water first."
   }
 }

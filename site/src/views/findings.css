@@ -6,6 +6,8 @@
 .demotions li + li { border-top: 1px solid var(--well) }
 .demotion { gap: 2px 22px; align-items: center; padding: 3px 6px; border-radius: 6px; font-size: 0.86rem; text-align: left }
 
+.demotion:hover { background: var(--paper) }
+
 .mover { display: flex; gap: 7px; align-items: center; font-weight: 600; overflow-wrap: anywhere }
 .mover :global(svg) { flex: none; color: var(--muted-foreground) }
 .freed { color: var(--muted-foreground); font-variant-numeric: tabular-nums }

@@ -4,13 +4,20 @@ import ../exercise
 import ../rules/what_if { Trial, last_column }
 import ../words { liters, priority }
 import ./effect { EffectOf }
+import ./inspector { Inspector }
 import ./symbols { Amount, KindIcon }
 
 const most_gainers_listed = 4
 
 pub view Findings() {
   <section id="findings" class="findings sheet panel" aria-label="Who gains" tabindex="-1">
-    if exercise.current_move is some(trial) { <MoveReport trial={trial}/> } else { <Overview/> }
+    if exercise.current_move is some(trial) {
+      <MoveReport trial={trial}/>
+    } else if exercise.subject is some(at) {
+      <Inspector at={at} key={exercise.network.users[at].id}/>
+    } else {
+      <Overview/>
+    }
   </section>
 }
 
@@ -52,12 +59,12 @@ view Demotion(trial: Trial) {
   users = exercise.network.users
   gainers = trial.effect.gainers()
 
-  <div class="demotion">
+  <button class="plain demotion" on.click={exercise.ask_about(users[trial.mover].id)}>
     <span class="mover">
       <KindIcon kind={users[trial.mover].kind}/><span>{users[trial.mover].name}</span>
     </span>
     <span class="freed">
-      "gives up "
+      "would give up "
       <b>
         {if trial.freed() > 0 { liters(trial.freed()) } else { "nothing" }}
       </b>
@@ -73,5 +80,5 @@ view Demotion(trial: Trial) {
       }
       if gainers.is_empty() { <span class="muted">"Nobody gains"</span> }
     </span>
-  </div>
+  </button>
 }

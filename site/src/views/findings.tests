@@ -39,7 +39,7 @@ test "after a drop, the report accounts for the freed water and for who is left 
   expect heading(tab) == "C moved from priority 2 to priority 4"
   expect tab.texts(css(".transfers li")) == ["C −350", "D +275", "E +60", "Lost on the way +15"]
   expect tab.texts(css(".bystanders li"))
-    == ["B is behind Canal 2, which is full and carries no water for C."]
+    == ["B: held at Canal 2, which is full and carries no water for C."]
   tab.click("Close")
   expect tab.count(css(".change")) == 0
 }
@@ -58,5 +58,5 @@ test "a move that changes nothing says so" {
   tab = open_with(polder())
   carry(tab, "A", 1)
   tab.press("space")
-  expect tab.is_visible("A gets the same in either column, so nobody gains or loses.")
+  expect tab.is_visible("The delivery to A is the same in either column, so nobody gains or loses.")
 }

@@ -53,7 +53,11 @@ view ChannelLabel(channel: Size) {
 view UserLabel(at: Size) {
   user = exercise.shown.network.users[at]
 
-  <div class="stop user {tone(exercise.user_limits[at])} column-{user.column + 1}">
+  <button
+    class="plain stop user {tone(exercise.user_limits[at])} column-{user.column + 1}"
+    class.subject={exercise.subject == at}
+    on.click={exercise.ask_about(user.id)}
+  >
     <span class="node"><KindIcon kind={user.kind}/></span>
     <span class="words"><span class="name">{user.name}</span></span>
     <Change user={at}/>
@@ -61,5 +65,5 @@ view UserLabel(at: Size) {
     <span class="rank" role="img" aria-label={words.priority(user.column)}>
       "{user.column + 1}"
     </span>
-  </div>
+  </button>
 }

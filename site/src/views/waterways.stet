@@ -62,6 +62,18 @@ fn reaches(shared: Allocation, rows: [Row], places: [Spot]) -> List<Reach> {
   found
 }
 
+// The way that a user's water takes, in pieces from the user back up to the river.
+fn route_to(user: Size, rows: [Row], places: [Spot]) -> Text {
+  var path = "", at = rows.find_where(row => row.stop == :user(user)) else return ""
+  while at != 0 {
+    (spot, source) = (places[at], places[rows[at].fed_by])
+    path.add("M{source.x} {source.y} V{spot.y - bend} q0 {bend} {bend} {bend} H{spot.x}")
+    at = rows[at].fed_by
+  }
+
+  path
+}
+
 pub view Waterways(rows: [Row], places: [Spot]) {
   live all = reaches(exercise.shown, rows, places)
   live widest = outlook.top_supply(exercise.network)
@@ -78,5 +90,6 @@ pub view Waterways(rows: [Row], places: [Spot]) {
     for at, reach in @all key at {
       if reach.flow > 0 { <path class="ripple" d={reach.path}/> }
     }
+    if exercise.subject is some(user) { <path class="route" d={route_to(user, rows, places)}/> }
   </svg>
 }

@@ -1,0 +1,112 @@
+// All about one user: why it's short, whose move would help it, and what its own move would do.
+import icons { Icon }
+import ../exercise
+import ../rules/limits { Limit }
+import ../rules/network { Column, column_count }
+import ../rules/what_if { last_column }
+import ../words { liters, priority }
+import ./effect { EffectOf }
+import ./symbols { Amount, LimitIcon, tone }
+
+const most_helpers_listed = 4
+
+pub view Inspector(at: Size) {
+  user = exercise.network.users[at]
+  limit = exercise.user_limits[at]
+
+  <header>
+    <h2>{user.name}</h2>
+    <button class="ghost small" on.click={exercise.show_overview()}>
+      <Icon name={icons.x}/>"Close"
+    </button>
+  </header>
+  <div class="parts">
+    <div class="why {tone(limit)}">
+      <p class="verdict"><LimitIcon limit={limit}/><span>{verdict(at, limit)}</span></p>
+      <p class="reason">{reason(at, limit)}</p>
+      if limit != :served { <Helpers at={at}/> }
+    </div>
+    <WhatIf at={at} key={user.column}/>
+  </div>
+}
+
+fn verdict(at: Size, limit: Limit) -> Text {
+  if limit == :served { return "Served in full" }
+  "{words.limit_title(limit)}: {liters(exercise.settled.shortage(at))} short"
+}
+
+fn reason(at: Size, limit: Limit) -> Text {
+  network = exercise.settled.network
+  user = network.users[at]
+  match limit {
+    :served => "All {liters(user.demand)} arrive from {words.place(network, user.channel)}."
+    :river_supply =>
+      "The river has too little for {priority(user.column)}. No lower priority gets any."
+    :narrow_channel(full) => "{words.place(network, full)} can carry only {liters(network.channels[full].capacity)}, so more water in the river wouldn't help."
+    :higher_priority(full) => {
+      ahead = limits.higher_users(exercise.settled, full, user.column)
+      names = words.listed(ahead.map(other => Text(network.users[other].name)))
+      "There's no more to be had from {words.place(network, full)}, which serves {names} first."
+    }
+  }
+}
+
+view Helpers(at: Size) {
+  live helpful = what_if.helpful_to(at, exercise.demotions)
+
+  if @helpful.is_empty() {
+    <p class="no-help">"Moving any one other user down wouldn't help."</p>
+    return
+  }
+
+  <h3>"Its gain if another user moved to {priority(last_column)}"</h3>
+  <ul class="helpers">
+    for trial in @helpful[..min(@helpful.size, most_helpers_listed)] {
+      helper_user = exercise.network.users[trial.mover]
+      <li>
+        <button class="link" on.click={exercise.ask_about(helper_user.id)}>
+          {helper_user.name}
+        </button>
+        <Amount change={trial.effect.changes[at]}/>
+      </li>
+    }
+  </ul>
+  if @helpful.size > most_helpers_listed {
+    <p class="more">"and {@helpful.size - most_helpers_listed} more"</p>
+  }
+}
+
+view WhatIf(at: Size) {
+  // A user at the bottom can only go up, so it's tried one column higher.
+  var to: Column = if exercise.network.users[at].column == last_column {
+    last_column - 1
+  } else {
+    last_column
+  }
+
+  live user = exercise.network.users[at]
+  live trial = what_if.try_move(exercise.settled, at, @to)
+
+  <div class="what-if">
+    <div class="choice">
+      <span id="what-if-label">"What if it had priority"</span>
+      <div class="segmented" role="group" aria-labelledby="what-if-label">
+        for column in 0..column_count {
+          <button
+            class="small"
+            aria-label="Try {priority(column)}"
+            aria-pressed={column == @to}
+            disabled={column == @user.column}
+            on.click={@to = column}
+          >
+            "{column + 1}"
+          </button>
+        }
+      </div>
+      <button class="primary small" on.click={exercise.move_card(@user.id, @to, none)}>
+        "Move to {priority(@to)}"
+      </button>
+    </div>
+    <EffectOf trial={@trial}/>
+  </div>
+}
