@@ -1,8 +1,8 @@
 .page { --side: 390px; max-width: 1640px; margin: 0 auto; padding: 12px 20px 32px }
 
-.masthead { display: flex; gap: 12px; align-items: center; margin-bottom: 12px }
+.masthead { display: flex; flex-wrap: wrap; gap: 8px 12px; align-items: center; margin-bottom: 12px }
 .mark { display: grid; flex: none; place-items: center; width: 40px; height: 40px; border-radius: 12px; background: #0b3c5d; color: #b5e2fa; font-size: 20px }
-hgroup { flex: 1; min-width: 0 }
+hgroup { flex: 1 1 16rem; min-width: 0 }
 h1 { margin: 0; font-size: 1.45rem; line-height: 1.15 }
 hgroup p { margin: 0; color: var(--muted-foreground); font-size: 0.88rem }
 

@@ -1,18 +1,38 @@
 import icons { Icon }
+import widgets/shortcuts
+import widgets/tooltips
 import ./exercise
 import ./views/board { Board }
 import ./views/findings { Findings }
 import ./views/map { CanalMap }
 import ./views/supply { Supply }
+import ./views/toolbar { Toolbar }
+
+type Step = undo | redo
+
+const commands: List<shortcuts.Command<Step>> = [
+  shortcuts.Command { id: Step.undo, label: "Undo", keys: "mod+z" },
+  shortcuts.Command { id: Step.redo, label: "Redo", keys: "mod+shift+z" },
+  shortcuts.Command { id: Step.redo, label: "Redo", keys: "mod+y" },
+]
 
 view Page() {
-  <div class="page">
+  var listener = shortcuts.Listener()
+
+  <div
+    class="page"
+    on.keydown={match @listener.press(event, commands) else return {
+      :undo => exercise.undo_step()
+      :redo => exercise.redo_step()
+    }}
+  >
     <header class="masthead">
       <span class="mark"><Icon name={icons.droplets}/></span>
       <hgroup>
         <h1>"Drought Water Priority Board"</h1>
         <p>{exercise.network.title}</p>
       </hgroup>
+      <Toolbar/>
     </header>
     <main>
       <Supply/>
@@ -21,5 +41,6 @@ view Page() {
         <CanalMap/>
       </div>
     </main>
+    <tooltips.Tooltips/>
   </div>
 }

@@ -1,6 +1,7 @@
 // The planning exercise that's open, and the water that follows from it.
 import storage
 import extra/sortable
+import extra/undo
 import ./example
 import ./rules/allocation { Allocation }
 import ./rules/edits
@@ -11,9 +12,10 @@ import ./rules/what_if { Trial }
 // What the panel under the board is about. A user is named by its id, which outlasts an edit.
 pub type Topic = overview | user(id: Size) | moved(id: Size, from: Column)
 
-live saved = storage.slot("exercise", example.dry_summer)
+live saved = storage.slot("exercise", example.dry_summer, on.outside_change: follow_other_tab())
 pub live network = @saved.value
 
+pub var history = undo.History<Network>.new(max_steps: 200)
 pub var topic = Topic.overview
 
 // Where the slider is while it's held. Only letting go of it changes the exercise.
@@ -70,9 +72,37 @@ fn find_current_move() -> Trial? {
   what_if.try_move(moved(@settled.network, id, from), user, @network.users[user].column)
 }
 
+// Every edit goes through here, and is one step for Undo.
+fn change_to(next: Network) {
+  if next == @network { return }
+  @history.record(@network)
+  @saved.set(next)
+}
+
+pub fn undo_step() {
+  var earlier = copy @network
+  if @history.undo(edit earlier) { return_to(earlier) }
+}
+
+pub fn redo_step() {
+  var later = copy @network
+  if @history.redo(edit later) { return_to(later) }
+}
+
+fn return_to(version: Network) {
+  @saved.set(version)
+  if @topic is :moved(_, _) { @topic = :overview }
+}
+
+// Undo would erase the other tab's work, and the last move may no longer stand.
+fn follow_other_tab() {
+  @history.clear()
+  @topic = :overview
+}
+
 pub fn move_card(id: Size, column: Column, above: Size?) {
   from = @network.users[@network.position_of(id) else return].column
-  @saved.set(edits.with_move(@network, id, column, above: above))
+  change_to(edits.with_move(@network, id, column, above: above))
   if column != from { @topic = :moved(id, from) }
 }
 
@@ -91,5 +121,5 @@ pub fn try_supply(supply: Flow) {
 
 pub fn set_supply(supply: Flow) {
   @tried_supply = none
-  @saved.set(edits.with_supply(@network, supply))
+  change_to(edits.with_supply(@network, supply))
 }

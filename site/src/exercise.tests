@@ -1,0 +1,46 @@
+import test_tabs { css, open_tab }
+import ./page { carry, deliveries, names_in, open_with, polder }
+
+with test_tabs
+
+test "Undo and Redo step through moves and supplies" {
+  tab = open_with(polder())
+  expect tab.is_disabled("Undo") and tab.is_disabled("Redo")
+  carry(tab, "C", 2)
+  tab.press("space")
+  tab.type("Slide the river supply", "0")
+  tab.click("Undo")
+  expect tab.value("River supply") == "1000" and names_in(tab, 2) == "B"
+  tab.press("ctrl+z")
+  expect deliveries(tab) == "200 100 500 125 0" and tab.count(css(".change")) == 0
+  expect tab.is_disabled("Undo")
+  tab.press("ctrl+shift+z")
+  tab.reload()
+  expect names_in(tab, 2) == "B"
+}
+
+test "one pull of the slider shows as it goes, and is one step" {
+  tab = open_with(polder())
+  tab.point_at("Slide the river supply", 100.0, 8.0)
+  tab.pointer_down()
+  tab.point_at("Slide the river supply", 0.0, 8.0)
+  expect deliveries(tab) == "0 0 0 0 0" and tab.is_disabled("Undo")
+  tab.pointer_up()
+  tab.click("Undo")
+  expect deliveries(tab) == "200 100 500 125 0" and tab.is_disabled("Undo")
+}
+
+test "a change in another tab shows here, and can't be undone from here" {
+  tab = open_with(polder())
+  tab.type("Slide the river supply", "500")
+  other = open_tab("/")
+  other.type("Slide the river supply", "0")
+  expect deliveries(tab) == "0 0 0 0 0" and tab.is_disabled("Undo")
+}
+
+test "the board still works when the browser can't save" {
+  tab = open_with(polder())
+  tab.set_storage_full(true)
+  tab.type("Slide the river supply", "0")
+  expect deliveries(tab) == "0 0 0 0 0"
+}

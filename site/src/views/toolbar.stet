@@ -1,0 +1,26 @@
+// The buttons that act on the whole exercise.
+import icons { Icon }
+import ../exercise
+
+pub view Toolbar() {
+  <div class="toolbar">
+    <button
+      class="ghost icon"
+      aria-label="Undo"
+      data-tip="Undo"
+      disabled={not exercise.history.can_undo()}
+      on.click={exercise.undo_step()}
+    >
+      <Icon name={icons.undo_2}/>
+    </button>
+    <button
+      class="ghost icon"
+      aria-label="Redo"
+      data-tip="Redo"
+      disabled={not exercise.history.can_redo()}
+      on.click={exercise.redo_step()}
+    >
+      <Icon name={icons.redo_2}/>
+    </button>
+  </div>
+}
