@@ -1,9 +1,11 @@
 import icons { Icon }
 import widgets/shortcuts
+import widgets/toasts
 import widgets/tooltips
 import ./exercise
 import ./views/board { Board }
 import ./views/findings { Findings }
+import ./views/forms { OpenForm }
 import ./views/map { CanalMap }
 import ./views/supply { Supply }
 import ./views/toolbar { Toolbar }
@@ -41,6 +43,8 @@ view Page() {
         <CanalMap/>
       </div>
     </main>
+    <OpenForm/>
+    <toasts.ToastList/>
     <tooltips.Tooltips/>
   </div>
 }

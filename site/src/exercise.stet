@@ -2,6 +2,7 @@
 import storage
 import extra/sortable
 import extra/undo
+import widgets/toasts
 import ./example
 import ./rules/allocation { Allocation }
 import ./rules/edits
@@ -12,11 +13,15 @@ import ./rules/what_if { Trial }
 // What the panel under the board is about. A user is named by its id, which outlasts an edit.
 pub type Topic = overview | user(id: Size) | moved(id: Size, from: Column)
 
+// The form that's open, and the position of what it edits, which is none for something new.
+pub type Form = user(at: Size?) | channel(at: Size?)
+
 live saved = storage.slot("exercise", example.dry_summer, on.outside_change: follow_other_tab())
 pub live network = @saved.value
 
 pub var history = undo.History<Network>.new(max_steps: 200)
 pub var topic = Topic.overview
+pub var form: Form? = none
 
 // Where the slider is while it's held. Only letting go of it changes the exercise.
 var tried_supply: Flow? = none
@@ -94,9 +99,14 @@ fn return_to(version: Network) {
   if @topic is :moved(_, _) { @topic = :overview }
 }
 
-// Undo would erase the other tab's work, and the last move may no longer stand.
+// Undo would erase the other tab's work, and the last move or an open form may no longer apply.
 fn follow_other_tab() {
   @history.clear()
+  if @form is not none {
+    toasts.show("The form was closed, because another tab changed the exercise.")
+  }
+
+  @form = none
   @topic = :overview
 }
 
@@ -122,4 +132,15 @@ pub fn try_supply(supply: Flow) {
 pub fn set_supply(supply: Flow) {
   @tried_supply = none
   change_to(edits.with_supply(@network, supply))
+}
+
+pub fn open_form(next: Form) { @form = next }
+
+pub fn close_form() { @form = none }
+
+// Makes the change that the open form asks for.
+pub fn submit(next: Network) {
+  change_to(next)
+  @form = none
+  if @topic is :moved(id, _) { @topic = :user(id) }
 }

@@ -6,6 +6,7 @@ import ../rules/network { Column, column_count }
 import ../rules/what_if { last_column }
 import ../words { liters, priority }
 import ./effect { EffectOf }
+import ./forms
 import ./symbols { Amount, LimitIcon, tone }
 
 const most_helpers_listed = 4
@@ -16,6 +17,9 @@ pub view Inspector(at: Size) {
 
   <header>
     <h2>{user.name}</h2>
+    <button class="ghost small" on.click={forms.edit_user(at)}>
+      <Icon name={icons.pencil}/>"Edit"
+    </button>
     <button class="ghost small" on.click={exercise.show_overview()}>
       <Icon name={icons.x}/>"Close"
     </button>

@@ -3,6 +3,7 @@ import ../exercise
 import ../rules/network { river }
 import ../rules/outline
 import ../words { liters, percent }
+import ./forms
 import ./symbols { Change, KindIcon, tone }
 import ./waterways { Waterways, height_of }
 
@@ -32,9 +33,11 @@ view ChannelLabel(channel: Size) {
   here = shared.network.channels[channel]
   is_full = shared.is_full(channel)
 
-  <div
-    class="stop channel {if channel == river { "tone-river" } else { "tone-channel" }}"
+  <button
+    class="plain stop channel {if channel == river { "tone-river" } else { "tone-channel" }}"
     class.full={is_full}
+    data-tip={if channel == river { "Set the supply" } else { "Edit this channel" }}
+    on.click={if channel == river { Window.focus("supply") } else { forms.edit_channel(channel) }}
   >
     <span class="node"></span>
     <span class="words">
@@ -47,7 +50,7 @@ view ChannelLabel(channel: Size) {
     if is_full {
       <span class="flag">{words.fullness(shared.network, channel)}</span>
     }
-  </div>
+  </button>
 }
 
 view UserLabel(at: Size) {

@@ -1,9 +1,12 @@
 // The buttons that act on the whole exercise.
 import icons { Icon }
 import ../exercise
+import ./forms
 
 pub view Toolbar() {
   <div class="toolbar">
+    <button on.click={forms.add_channel()}><Icon name={icons.plus}/>"Add channel"</button>
+    <button on.click={forms.add_user()}><Icon name={icons.plus}/>"Add user"</button>
     <button
       class="ghost icon"
       aria-label="Undo"

@@ -1,0 +1,222 @@
+// The dialogs in which channels and users are added, changed and removed.
+import unicode
+import widgets/dialog
+import widgets/toasts
+import ../exercise
+import ../rules/edits
+import ../rules/network {
+  Channel, Column, Demand, Flow, Kind, LossPercent, Name, User, column_count, max_channels,
+  max_users, river,
+}
+import ../rules/outline
+import ../words
+
+pub fn add_user() {
+  if exercise.network.users.size == max_users {
+    return toasts.show("An exercise can have at most {max_users} users.")
+  }
+
+  exercise.open_form(:user(none))
+}
+
+pub fn add_channel() {
+  if exercise.network.channels.size > max_channels {
+    return toasts.show("An exercise can have at most {max_channels} channels.")
+  }
+
+  exercise.open_form(:channel(none))
+}
+
+pub fn edit_user(at: Size) { exercise.open_form(:user(at)) }
+
+pub fn edit_channel(at: Size) { exercise.open_form(:channel(at)) }
+
+pub view OpenForm() {
+  form = exercise.form else return
+
+  match form {
+    :user(at) => <UserForm key={form} saved={at.map(position => exercise.network.users[position])}/>
+    :channel(at) => <ChannelForm
+      key={form}
+      at={at}
+      saved={at.map(position => exercise.network.channels[position])}
+    />
+  }
+}
+
+view UserForm(saved: User?) {
+  var name: Text = saved?.name else ""
+  var kind = saved?.kind else Kind.farm
+  var channel: Size = saved?.channel else exercise.network.channels.size - 1
+  var demand: Demand? = saved?.demand
+  var column: Column = saved?.column else column_count - 1
+  live others =
+    exercise.network.users.filter(user => user.id != saved?.id).map(user => Text(user.name))
+
+  fn save() {
+    id = saved?.id else edits.unused_id(exercise.network)
+    user = User {
+      id,
+      name: usable_name(@name, @others) else return,
+      kind: @kind,
+      channel: @channel,
+      demand: @demand else return,
+      column: @column,
+    }
+
+    exercise.submit(edits.with_user(exercise.network, user))
+  }
+
+  <FormDialog
+    noun="user"
+    is_new={saved is none}
+    on.save={save()}
+    on.remove={exercise.submit(edits.without_user(exercise.network, saved?.id else return))}
+  >
+    <NameField name={edit @name} others={@others}/>
+    <div class="pair">
+      <label>
+        "Kind"
+        <select value={edit @kind}>
+          for choice in Kind.all { <option value={choice.name}>{choice.label}</option> }
+        </select>
+      </label>
+      <label>
+        "Demand, in l/s"
+        <input aria-label="Demand, in l/s" inputmode="numeric" required value={edit @demand}/>
+        <small>"A whole number, 1 to 1,000,000."</small>
+      </label>
+    </div>
+    <div class="pair">
+      <ChannelField
+        label="Draws from"
+        channel={edit @channel}
+        choices={outline.channels(exercise.network)}
+      />
+      <label>
+        "Priority"
+        <select value={edit @column}>
+          for choice in 0..column_count {
+            <option value={choice}>"{choice + 1}: {words.column_title(choice)}"</option>
+          }
+        </select>
+      </label>
+    </div>
+  </FormDialog>
+}
+
+view ChannelForm(at: Size?, saved: Channel?) {
+  var name: Text = saved?.name else ""
+  var source: Size = saved?.source else river
+  var capacity: Flow? = saved?.capacity
+  var loss_percent: LossPercent? = saved?.loss_percent else 0
+  live others = exercise.network.channels
+    .map(channel => Text(channel.name))
+    .filter(other => other != saved?.name)
+  live sources = outline.channels(exercise.network).filter(
+    other => at.map(own => edits.possible_sources(exercise.network, own).has(other)) else true
+  )
+
+  fn save() {
+    channel = Channel {
+      name: usable_name(@name, @others) else return,
+      source: @source,
+      capacity: @capacity else return,
+      loss_percent: @loss_percent else return,
+    }
+
+    exercise.submit(match at {
+      some(position) => edits.with_channel(exercise.network, position, channel)
+      none => edits.with_new_channel(exercise.network, channel)
+    })
+  }
+
+  <FormDialog
+    noun="channel"
+    is_new={saved is none}
+    on.save={save()}
+    on.remove={exercise.submit(edits.without_channel(exercise.network, at else return))}
+  >
+    <NameField name={edit @name} others={@others}/>
+    <ChannelField label="Branches from" channel={edit @source} choices={@sources}/>
+    <div class="pair">
+      <label>
+        "Capacity, in l/s"
+        <input aria-label="Capacity, in l/s" inputmode="numeric" required value={edit @capacity}/>
+        <small>"A whole number up to 1,000,000. At 0, the channel is closed."</small>
+      </label>
+      <label>
+        "Loss, in percent"
+        <input
+          aria-label="Loss, in percent"
+          inputmode="numeric"
+          required
+          value={edit @loss_percent}
+        />
+        <small>"A whole number up to 99, for what seeps away or evaporates."</small>
+      </label>
+    </div>
+    if saved is some(channel) {
+      <small class="muted">
+        "Removing it joins its users and branches to {words.place(exercise.network, channel.source)}."
+      </small>
+    }
+  </FormDialog>
+}
+
+// A click outside doesn't close it, so a slip of the mouse can't lose what has been typed.
+view FormDialog(noun: Str, is_new: Bool, on.save, on.remove, children: view()) {
+  title = if is_new { "New {noun}" } else { "Edit {noun}" }
+
+  <dialog.AlertDialog role="dialog" aria-label={title} on.close={exercise.close_form()}>
+    <form on.submit={on.save()}>
+      <h2>{title}</h2>
+      children()
+      <footer>
+        if not is_new {
+          <button type="button" class="ghost danger remove" on.click={on.remove()}>"Remove"</button>
+        }
+        <button type="button" on.click={exercise.close_form()}>"Cancel"</button>
+        <button class="primary">"Save"</button>
+      </footer>
+    </form>
+  </dialog.AlertDialog>
+}
+
+// The findings call everything by its name, so a second one with the same name is refused.
+fn is_taken(typed: Str, others: [Text]) -> Bool {
+  others.any(other => unicode.name_key(other) == unicode.name_key(typed))
+}
+
+fn usable_name(typed: Str, others: [Text]) -> Name? {
+  if is_taken(typed, others) { none } else { Name.of(unicode.trim(typed)) }
+}
+
+view NameField(edit name: Text, others: [Text]) {
+  <label>
+    "Name"
+    <input
+      aria-label="Name"
+      autofocus
+      required
+      autocomplete="off"
+      maxlength="40"
+      pattern=".*\\S.*"
+      value={edit @name}
+    />
+    if is_taken(@name, others) {
+      <small class="danger" role="alert">"That name is already in use."</small>
+    }
+  </label>
+}
+
+view ChannelField(label: Str, edit channel: Size, choices: [Size]) {
+  <label>
+    {label}
+    <select value={edit @channel}>
+      for choice in choices {
+        <option value={choice}>{exercise.network.channels[choice].name}</option>
+      }
+    </select>
+  </label>
+}

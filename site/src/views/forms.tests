@@ -1,0 +1,114 @@
+import test_tabs { BrowserTab, css, open_tab }
+import ../page { ask_about, deliveries, names_in, on_card, open_with, polder }
+import ../rules/samples { sample }
+
+with test_tabs
+
+fn open_channel(tab: BrowserTab, name: Str) { tab.click(css(".map .name", text: name)) }
+
+fn is_open(tab: BrowserTab) -> Bool { tab.count(css("dialog form")) == 1 }
+
+test "a network can be entered from nothing" {
+  tab = open_with(sample(100, [], []))
+  tab.click("Add channel")
+  tab.type("Name", " Mill race ")
+  tab.type("Capacity, in l/s", "80")
+  tab.type("Loss, in percent", "25")
+  tab.click("Save")
+  tab.click("Add user")
+  tab.type("Name", "Tulips")
+  tab.type("Demand, in l/s", "90")
+  tab.type("Draws from", "Mill race")
+  tab.type("Priority", "2: Utilities")
+  tab.click("Save")
+  expect names_in(tab, 2) == "Tulips" and deliveries(tab) == "60"
+  expect on_card(tab, "Tulips", ".detail") == "Mill race is full"
+}
+
+test "widening a channel lets more through, and the form starts from what's saved" {
+  tab = open_with(polder())
+  open_channel(tab, "Canal 2")
+  expect tab.value("Name") == "Canal 2" and tab.value("Capacity, in l/s") == "100"
+  tab.type("Capacity, in l/s", "120")
+  tab.click("Save")
+  expect deliveries(tab) == "200 120 500 100 0"
+}
+
+test "a channel can be given another source, but not one of its own branches" {
+  tab = open_with(polder())
+  open_channel(tab, "Canal 1")
+  expect tab.texts(css("dialog option")) == ["River", "Canal 3"]
+  tab.type("Branches from", "Canal 3")
+  tab.click("Save")
+  expect deliveries(tab) == "200 100 500 25 0"
+  expect on_card(tab, "D", ".detail") == "Draws on Canal 3 first"
+}
+
+test "removing a channel keeps its users, and Undo brings it back" {
+  tab = open_with(polder())
+  open_channel(tab, "Canal 1")
+  tab.click("Remove")
+  expect deliveries(tab) == "200 100 500 200 0" and on_card(tab, "A", ".detail") == "From the river"
+  tab.click("Undo")
+  expect deliveries(tab) == "200 100 500 125 0"
+}
+
+test "a user can be changed, and then removed" {
+  tab = open_with(polder())
+  ask_about(tab, "C")
+  tab.click("Edit")
+  tab.type("Demand, in l/s", "300")
+  tab.click("Save")
+  expect deliveries(tab) == "200 100 300 325 0"
+  tab.click("Edit")
+  tab.click("Remove")
+  expect names_in(tab, 2) == "B" and tab.count(css(".subject")) == 0
+}
+
+test "a form with a mistake stays open and saves nothing" {
+  for (name, demand) in [("", "5"), ("  ", "5"), ("a", "5"), ("F", ""), ("F", "0"), ("F", "x")] {
+    tab = open_with(polder())
+    tab.click("Add user")
+    tab.type("Name", name)
+    tab.type("Demand, in l/s", demand)
+    tab.click("Save")
+    expect is_open(tab) and tab.count(css("[data-user]")) == 5
+    tab.close()
+  }
+}
+
+test "a name that's in use is pointed out" {
+  tab = open_with(polder())
+  open_channel(tab, "Canal 2")
+  expect not tab.is_visible("That name is already in use.")
+  tab.type("Name", "canal 3 ")
+  expect tab.is_visible("That name is already in use.")
+}
+
+test "a form that's abandoned changes nothing, and is blank the next time" {
+  tab = open_with(polder())
+  tab.click("Add user")
+  tab.type("Name", "Half done")
+  tab.press("escape")
+  expect not is_open(tab) and tab.is_disabled("Undo")
+  tab.click("Add user")
+  expect tab.value("Name") == ""
+}
+
+test "a form closes if another tab changes what it's about" {
+  tab = open_with(polder())
+  open_channel(tab, "Canal 3")
+  other = open_tab("/")
+  open_channel(other, "Canal 1")
+  other.click("Remove")
+  expect not is_open(tab)
+    and tab.is_visible("The form was closed, because another tab changed the exercise.")
+}
+
+test "a full exercise says that it takes no more" {
+  tab = open_with(sample(9, List.filled(60, (0, 9, 0)), List.filled(100, (0, 1, 3))))
+  tab.click("Add user")
+  tab.click("Add channel")
+  expect tab.is_visible("An exercise can have at most 100 users.")
+  expect tab.is_visible("An exercise can have at most 60 channels.")
+}
