@@ -37,6 +37,11 @@ view Page() {
       <Toolbar/>
     </header>
     <main>
+      if exercise.is_unreadable {
+        <p class="alert warning" role="alert">
+          "The exercise saved in this browser couldn't be read, so this is the example."
+        </p>
+      }
       <Supply/>
       <div class="workspace">
         <div class="desk"><Board/><Findings/></div>

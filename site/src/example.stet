@@ -28,6 +28,12 @@ pub const dry_summer = Network {
   ],
 }
 
+pub const blank = Network {
+  title: "New exercise",
+  channels: [channel("River", 0, 1_000, 0)],
+  users: [],
+}
+
 fn channel(name: Name, source: Size, capacity: Flow, loss_percent: LossPercent) -> Channel {
   Channel { name, source, capacity, loss_percent }
 }

@@ -14,10 +14,11 @@ import ./rules/what_if { Trial }
 pub type Topic = overview | user(id: Size) | moved(id: Size, from: Column)
 
 // The form that's open, and the position of what it edits, which is none for something new.
-pub type Form = user(at: Size?) | channel(at: Size?)
+pub type Form = user(at: Size?) | channel(at: Size?) | title
 
 live saved = storage.slot("exercise", example.dry_summer, on.outside_change: follow_other_tab())
 pub live network = @saved.value
+pub live is_unreadable = @saved.is_unreadable
 
 pub var history = undo.History<Network>.new(max_steps: 200)
 pub var topic = Topic.overview
@@ -143,4 +144,11 @@ pub fn submit(next: Network) {
   change_to(next)
   @form = none
   if @topic is :moved(id, _) { @topic = :user(id) }
+}
+
+// Undo brings back the exercise that this replaces.
+pub fn open(other: Network) {
+  change_to(other)
+  @form = none
+  @topic = :overview
 }

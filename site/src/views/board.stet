@@ -52,7 +52,7 @@ view Card(id: Size) {
     on.click={exercise.ask_about(id)}
   >
     <h3>
-      <KindIcon kind={user.kind}/><button class="plain name">{user.name}</button><Change user={at}/>
+      <KindIcon kind={user.kind}/><button class="plain name">{user.name}</button>
     </h3>
     <p class="figures">
       <span class="delivery"><b>{delivery.with_commas()}</b>" of {liters(user.demand)}"</span>
@@ -62,6 +62,7 @@ view Card(id: Size) {
     <p class="limit">
       <LimitIcon limit={limit}/>
       <strong>{words.limit_title(limit)}</strong>
+      <Change user={at}/>
       <span class="detail">{words.limit_detail(network, user, limit)}</span>
     </p>
   </article>

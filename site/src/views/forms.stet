@@ -5,7 +5,7 @@ import widgets/toasts
 import ../exercise
 import ../rules/edits
 import ../rules/network {
-  Channel, Column, Demand, Flow, Kind, LossPercent, Name, User, column_count, max_channels,
+  Channel, Column, Demand, Flow, Kind, LossPercent, Name, Network, User, column_count, max_channels,
   max_users, river,
 }
 import ../rules/outline
@@ -41,7 +41,20 @@ pub view OpenForm() {
       at={at}
       saved={at.map(position => exercise.network.channels[position])}
     />
+    :title => <TitleForm/>
   }
+}
+
+view TitleForm() {
+  var title: Text = exercise.network.title
+
+  fn save() {
+    exercise.submit(Network { ..exercise.network, title: usable_name(@title, []) else return })
+  }
+
+  <FormDialog title="Rename the exercise" can_remove={false} on.save={save()}>
+    <NameField name={edit @title} others={[]}/>
+  </FormDialog>
 }
 
 view UserForm(saved: User?) {
@@ -68,8 +81,8 @@ view UserForm(saved: User?) {
   }
 
   <FormDialog
-    noun="user"
-    is_new={saved is none}
+    title={if saved is none { "New user" } else { "Edit user" }}
+    can_remove={saved is not none}
     on.save={save()}
     on.remove={exercise.submit(edits.without_user(exercise.network, saved?.id else return))}
   >
@@ -132,8 +145,8 @@ view ChannelForm(at: Size?, saved: Channel?) {
   }
 
   <FormDialog
-    noun="channel"
-    is_new={saved is none}
+    title={if saved is none { "New channel" } else { "Edit channel" }}
+    can_remove={saved is not none}
     on.save={save()}
     on.remove={exercise.submit(edits.without_channel(exercise.network, at else return))}
   >
@@ -165,15 +178,13 @@ view ChannelForm(at: Size?, saved: Channel?) {
 }
 
 // A click outside doesn't close it, so a slip of the mouse can't lose what has been typed.
-view FormDialog(noun: Str, is_new: Bool, on.save, on.remove, children: view()) {
-  title = if is_new { "New {noun}" } else { "Edit {noun}" }
-
+view FormDialog(title: Str, can_remove: Bool, on.save, on.remove, children: view()) {
   <dialog.AlertDialog role="dialog" aria-label={title} on.close={exercise.close_form()}>
     <form on.submit={on.save()}>
       <h2>{title}</h2>
       children()
       <footer>
-        if not is_new {
+        if can_remove {
           <button type="button" class="ghost danger remove" on.click={on.remove()}>"Remove"</button>
         }
         <button type="button" on.click={exercise.close_form()}>"Cancel"</button>

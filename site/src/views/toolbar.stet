@@ -1,6 +1,10 @@
 // The buttons that act on the whole exercise.
 import icons { Icon }
+import uploads
+import widgets/menus { MenuItem }
+import ../example
 import ../exercise
+import ../files
 import ./forms
 
 pub view Toolbar() {
@@ -25,5 +29,26 @@ pub view Toolbar() {
     >
       <Icon name={icons.redo_2}/>
     </button>
+    <uploads.FileButton
+      class="ghost"
+      accept=".json,application/json"
+      multiple={false}
+      on.files={for file in value { files.open(file) }}
+    >
+      "Open"
+    </uploads.FileButton>
+    <ExerciseMenu/>
   </div>
+}
+
+view ExerciseMenu() {
+  <menus.Menu class="ghost">
+    view label() { "Exercise" <Icon name={icons.chevron_down}/> }
+    <MenuItem on.click={exercise.open_form(:title)}>"Rename…"</MenuItem>
+    <MenuItem on.click={files.save()}>"Save as a file"</MenuItem>
+    <MenuItem on.click={files.export_deliveries()}>"Export the deliveries as CSV"</MenuItem>
+    <hr/>
+    <MenuItem on.click={exercise.open(example.blank)}>"Start an empty exercise"</MenuItem>
+    <MenuItem on.click={exercise.open(example.dry_summer)}>"Load the example"</MenuItem>
+  </menus.Menu>
 }

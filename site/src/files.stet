@@ -1,0 +1,54 @@
+// Saves an exercise as a file, opens one, and exports the results.
+import browser
+import csv
+import json
+import widgets/toasts
+import ./exercise
+import ./rules/network { Network }
+import ./words
+
+// The largest exercise is a small part of this, so anything bigger isn't worth reading.
+const most_bytes = 1_000_000
+
+pub fn save() {
+  Files.download(
+    File([json.pretty(json.encode(exercise.network))], "{exercise.network.title}.json")
+  )
+}
+
+pub action open(file: File) {
+  queue if running
+
+  name = Files.name(file)
+  if Files.size(file) > most_bytes { return refuse(name, "it's too large") }
+  text = await Files.read_text(file) else return refuse(name, "it isn't text")
+  exercise.open(json.decode<Network>(text) catch e { return refuse(name, "{e}") })
+  toasts.show("Opened {name}. Undo brings back what was here.", kind: :success)
+}
+
+fn refuse(name: Str, why: Str) {
+  toasts.show("{name} couldn't be opened as an exercise: {why}.", kind: :error, duration: 12s)
+}
+
+// The last two rows make the delivery column add up to the supply.
+pub fn export_deliveries() {
+  shared = exercise.shown
+  var out = csv.Writer.for_people(',')
+  out.write_row(["User", "Priority", "Demand (l/s)", "Delivery (l/s)", "Limit", "Detail"])
+  for at, user in shared.network.users {
+    limit = exercise.user_limits[at]
+    out.write_row([
+      user.name,
+      "{user.column + 1}",
+      "{user.demand}",
+      "{shared.delivery(at)}",
+      words.limit_title(limit),
+      words.limit_detail(shared.network, user, limit),
+    ])
+  }
+
+  balance = shared.balance()
+  out.write_row(["Lost on the way", "", "", "{balance.lost}", "", ""])
+  out.write_row(["Unused", "", "", "{balance.unused}", "", ""])
+  Files.download(File([out.take_text()], "{shared.network.title}.csv"))
+}

@@ -1,0 +1,66 @@
+import test_tabs { BrowserTab, css, open_tab }
+import ./page { deliveries, names_in, open_with, polder }
+
+with test_tabs
+
+fn choose(tab: BrowserTab, item: Str) {
+  tab.click("Exercise")
+  tab.click(item)
+}
+
+fn open_file(tab: BrowserTab, bytes: [u8]) {
+  tab.add_file("plan.json", "application/json", bytes)
+  tab.type(css("input[type=file]"), "plan.json")
+}
+
+test "a saved file brings the exercise back after it has been cleared" {
+  tab = open_with(polder())
+  choose(tab, "Rename…")
+  tab.type("Name", "July")
+  tab.click("Save")
+  choose(tab, "Save as a file")
+  choose(tab, "Start an empty exercise")
+  expect deliveries(tab) == ""
+  expect tab.downloads()[0].name == "July.json"
+  open_file(tab, tab.downloads()[0].body)
+  expect deliveries(tab) == "200 100 500 125 0" and tab.texts(css("hgroup p")) == ["July"]
+}
+
+test "loading the example can be undone" {
+  tab = open_with(polder())
+  choose(tab, "Load the example")
+  expect names_in(tab, 2) == "Waterworks Power station"
+  tab.click("Undo")
+  expect names_in(tab, 2) == "B C"
+}
+
+test "a file that isn't an exercise is refused, with the reason" {
+  tab = open_with(polder())
+  open_file(tab, json.encode(polder()).replace(`"source":1`, `"source":2`).bytes)
+  expect tab.has_text(css(".toasts"), "must list each channel after its source")
+  open_file(tab, [255, 254, 0])
+  expect tab.has_text(css(".toasts"), "it isn't text")
+  expect deliveries(tab) == "200 100 500 125 0" and tab.is_disabled("Undo")
+}
+
+test "the page says when what the browser saved can't be read" {
+  tab = open_tab("/")
+  expect tab.count(css(".alert")) == 0
+  tab.store(:local, "exercise", "nonsense")
+  tab.reload()
+  expect tab.has_text(css(".alert"), "couldn't be read")
+}
+
+test "the export has each delivery and limit, and accounts for the supply" {
+  tab = open_with(polder())
+  choose(tab, "Export the deliveries as CSV")
+  expect tab.downloads()[0].text().lines()[1..] == [
+    "A,1,200,200,Served in full,From Canal 1",
+    "B,2,150,100,Narrow channel,Canal 2 is full",
+    "C,2,500,500,Served in full,From Canal 3",
+    "D,3,400,125,Higher priority,Draws on the river first",
+    "E,4,200,0,Higher priority,Draws on the river first",
+    "Lost on the way,,,75,,",
+    "Unused,,,0,,",
+  ]
+}
