@@ -9,7 +9,9 @@ hgroup p { margin: 0; color: var(--muted-foreground); font-size: 0.88rem }
 main { display: grid; grid-template-columns: minmax(0, 1fr); gap: 14px }
 
 .workspace { display: grid; grid-template-columns: var(--side) minmax(0, 1fr); gap: 14px; align-items: start }
-.desk { display: grid; grid-template-columns: minmax(0, 1fr); gap: 12px; order: 1 }
+.desk { order: 1 }
+.desk :global([role="tablist"]) { margin: -6px 0 10px; border-color: var(--line) }
+.pane { display: grid; grid-template-columns: minmax(0, 1fr); gap: 12px; margin: 0; padding: 0 }
 
 @media (max-width: 1100px) {
   .workspace { grid-template-columns: minmax(0, 1fr) }

@@ -1,12 +1,14 @@
 import icons { Icon }
 import widgets/shortcuts
+import widgets/tabs
 import widgets/toasts
 import widgets/tooltips
-import ./exercise
+import ./exercise { Pane }
 import ./views/board { Board }
 import ./views/findings { Findings }
 import ./views/forms { OpenForm }
 import ./views/map { CanalMap }
+import ./views/outlook { Outlook }
 import ./views/supply { Supply }
 import ./views/toolbar { Toolbar }
 
@@ -44,12 +46,35 @@ view Page() {
       }
       <Supply/>
       <div class="workspace">
-        <div class="desk"><Board/><Findings/></div>
+        <Desk/>
         <CanalMap/>
       </div>
     </main>
     <OpenForm/>
     <toasts.ToastList/>
     <tooltips.Tooltips/>
+  </div>
+}
+
+view Desk() {
+  <div class="desk">
+    <tabs.Tabs
+      id="panes"
+      aria-label="Views"
+      items={Pane.all}
+      selected={exercise.pane}
+      on.select={exercise.show_pane(value)}
+    >
+      view label(pane) { {pane.label} }
+    </tabs.Tabs>
+    <tabs.Panel id="panes" class="pane">
+      match exercise.pane {
+        :board => {
+          <Board/>
+          <Findings/>
+        }
+        :outlook => <Outlook/>
+      }
+    </tabs.Panel>
   </div>
 }

@@ -10,6 +10,11 @@ import ./rules/limits
 import ./rules/network { Column, Flow, Network, column_count }
 import ./rules/what_if { Trial }
 
+pub table Pane | label: Str {
+  board        | "Priority board"
+  outlook      | "As the river falls"
+}
+
 // What the panel under the board is about. A user is named by its id, which outlasts an edit.
 pub type Topic = overview | user(id: Size) | moved(id: Size, from: Column)
 
@@ -21,6 +26,7 @@ pub live network = @saved.value
 pub live is_unreadable = @saved.is_unreadable
 
 pub var history = undo.History<Network>.new(max_steps: 200)
+pub var pane = Pane.board
 pub var topic = Topic.overview
 pub var form: Form? = none
 
@@ -119,9 +125,12 @@ pub fn move_card(id: Size, column: Column, above: Size?) {
 
 // The panel takes the focus, which also brings it into view on a small screen.
 pub fn ask_about(id: Size) {
+  @pane = :board
   @topic = :user(id)
   Window.focus("findings")
 }
+
+pub fn show_pane(chosen: Pane) { @pane = chosen }
 
 pub fn show_overview() { @topic = :overview }
 

@@ -1,7 +1,8 @@
 // How the same plan fares at other supplies.
 import ./allocation { Allocation }
 import ./edits
-import ./network { Flow, Network, max_flow, river }
+import ./network { Column, Flow, Network, column_count, max_flow, river }
+import ./sharing { share }
 
 // The most that the users can take from the river, however much it has.
 pub fn most_usable(network: Network) -> Flow {
@@ -17,4 +18,30 @@ pub fn top_supply(network: Network) -> Flow {
   while unit * 100 <= needed { unit *= 10 }
 
   min(needed.ceil_div(unit) * unit, max_flow)
+}
+
+// The supply from which this column, and those above it, get all that the canals can bring them.
+pub fn enough_for(network: Network, column: Column) -> Flow {
+  most_usable(Network { ..network, users: network.users.filter(user => user.column <= column) })
+}
+
+// What each user would receive at one supply.
+pub data Reading { supply: Flow, deliveries: List<Flow> }
+
+const even_steps = 48
+
+// Readings from a dry river up to `top`, in order. Those where a column has just enough are among
+// them, since the curves turn sharply there.
+pub fn readings(network: Network, top: Flow) -> List<Reading> {
+  var supplies = Set<Flow>()
+  for step in 0..=even_steps { supplies.add(top * step / even_steps) }
+
+  for column in 0..column_count { supplies.add(min(enough_for(network, column), top)) }
+
+  var found = List<Reading>()
+  for supply in supplies {
+    found.push(Reading { supply, deliveries: share(edits.with_supply(network, supply)).deliveries })
+  }
+
+  found.sorted_by(reading => reading.supply)
 }

@@ -1,5 +1,4 @@
 .findings { min-height: 15rem; outline: none; scroll-margin: 12px }
-.hint { margin: 0; color: var(--muted-foreground); font-size: 0.82rem }
 
 .demotions { display: grid; grid-template-columns: fit-content(30%) auto 1fr; margin: 0 -6px; padding: 0; list-style: none }
 .demotions li, .demotion { display: grid; grid-column: 1 / -1; grid-template-columns: subgrid; margin: 0 }

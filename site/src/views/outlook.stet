@@ -1,0 +1,74 @@
+// A chart of each user's share at every supply, which shows who dries out first as the river falls.
+import ../exercise
+import ../rules/edits
+import ../rules/network { Column, Flow, column_count }
+import ../rules/outlook { Reading }
+import ../words { liters, percent }
+import ./symbols { tone }
+
+pub view Outlook() {
+  live top = outlook.top_supply(exercise.network)
+  live readings = outlook.readings(exercise.network, @top)
+  live supply = exercise.shown.network.supply()
+
+  <section class="outlook sheet panel">
+    <header>
+      <h2>"Who dries out first?"</h2>
+      <p class="hint">
+        "Each strip is a user's share of its demand. The line is the supply that you've set."
+      </p>
+    </header>
+    if exercise.network.users.is_empty() {
+      <p class="muted">"Add a user to see how it fares as the river falls."</p>
+    } else {
+      <div class="strips" style.--now="{across(@supply, @top)}%">
+        for column in 0..column_count {
+          <ColumnStrips column={column} readings={@readings} top={@top}/>
+        }
+        <div class="axis">
+          for quarter in 0..=4 {
+            <span style.left="{quarter * 25}%">{(@top * quarter / 4).with_commas()}</span>
+          }
+        </div>
+        <p class="axis-title">"River supply, in l/s"</p>
+      </div>
+    }
+  </section>
+}
+
+view ColumnStrips(column: Column, readings: [Reading], top: Flow) {
+  live cards = edits.cards_in(exercise.network, column)
+  live enough = outlook.enough_for(exercise.network, column)
+
+  if @cards.is_empty() { return }
+
+  <h3 class="column-{column + 1}">
+    <span class="rank">"{column + 1}"</span>
+    <b>{words.column_title(column)}</b>
+    <span class="enough">"gets all that the canals can bring at {liters(@enough)}"</span>
+  </h3>
+  for user in @cards {
+    at = exercise.network.position_of(user.id) else continue
+    <span class="name">{user.name}</span>
+    <div class="strip" data-strip={user.name}>
+      <svg viewBox="0 0 100 100" preserveAspectRatio="none" aria-hidden="true">
+        <polygon points={area(readings, at, user.demand, top)}/>
+      </svg>
+    </div>
+    <span class="share {tone(exercise.user_limits[at])}">
+      {percent(exercise.shown.delivery(at), user.demand)}
+    </span>
+  }
+}
+
+fn across(part: Int, whole: Int) -> F64 { F64(part) * 100.0 / F64(whole) }
+
+fn area(readings: [Reading], user: Size, demand: Int, top: Flow) -> Text {
+  var points = ""
+  for reading in readings {
+    (x, y) = (across(reading.supply, top), 100.0 - across(reading.deliveries[user], demand))
+    points.add("{x.to_fixed(1)},{y.to_fixed(1)} ")
+  }
+
+  "{points}100,100"
+}
