@@ -64,3 +64,6 @@ h2 { font-family: var(--font-heading) }
 .amount { color: var(--gain); font-weight: 700; font-variant-numeric: tabular-nums; white-space: nowrap }
 .amount.down { color: var(--loss) }
 .amount.change { margin-left: auto; padding: 0 6px; border-radius: 9px; background: color-mix(in srgb, currentColor 14%, transparent); font-size: 0.78rem }
+
+.panel tr { --row-background: var(--sheet) }
+.panel th { background: var(--sheet) }

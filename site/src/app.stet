@@ -7,6 +7,7 @@ import ./exercise { Pane }
 import ./views/board { Board }
 import ./views/findings { Findings }
 import ./views/forms { OpenForm }
+import ./views/ledger { Ledger }
 import ./views/map { CanalMap }
 import ./views/outlook { Outlook }
 import ./views/supply { Supply }
@@ -74,6 +75,7 @@ view Desk() {
           <Findings/>
         }
         :outlook => <Outlook/>
+        :ledger => <Ledger/>
       }
     </tabs.Panel>
   </div>

@@ -13,6 +13,7 @@ import ./rules/what_if { Trial }
 pub table Pane | label: Str {
   board        | "Priority board"
   outlook      | "As the river falls"
+  ledger       | "Channels and users"
 }
 
 // What the panel under the board is about. A user is named by its id, which outlasts an edit.

@@ -1,0 +1,161 @@
+// All that was entered and all that follows from it, in two tables to sort and edit from.
+import fields
+import extra/data_table { column }
+import ../exercise
+import ../rules/network { river }
+import ../rules/outline
+import ../words
+import ./forms
+
+pub data ChannelLine {
+  at: Size,
+  name: Text,
+  source: Text,
+  capacity: Int,
+  loss_percent: Int,
+  flow: Int,
+  lost: Int,
+  room: Int,
+}
+
+pub ChannelLine is fields.Fields
+
+pub data UserLine {
+  at: Size,
+  name: Text,
+  source: Text,
+  priority: Int,
+  demand: Int,
+  delivery: Int,
+  shortage: Int,
+  limit: Text,
+}
+
+pub UserLine is fields.Fields
+
+pub view Ledger() {
+  <section class="sheet panel">
+    <header>
+      <h2>"Channels"</h2><p class="hint">"Water is in l/s. Click a name to edit it."</p>
+    </header>
+    <ChannelTable/>
+  </section>
+  <section class="sheet panel">
+    <header><h2>"Users"</h2></header>
+    <UserTable/>
+  </section>
+}
+
+view ChannelTable() {
+  live columns = [
+    column("name", "Channel"),
+    column("source", "Source"),
+    number_column("capacity", "Capacity"),
+    number_column("flow", "Enters"),
+    number_column("room", "Room"),
+    number_column("loss_percent", "Loss, %"),
+    number_column("lost", "Lost"),
+  ]
+  live lines =
+    outline.channels(exercise.network).filter(at => at != river).map(at => channel_line(at))
+  live table = data_table.table(@lines, line => "{line.at}", @columns, is_paged: false)
+
+  <data_table.Table
+    table={@table}
+    label="Channels"
+    empty="There are no channels yet."
+    class="channels in-pane"
+  >
+    view cell(line, field) {
+      match field {
+        "name" => <button
+          class="link"
+          aria-label="Edit {line.name}"
+          on.click={forms.edit_channel(line.at)}
+        >
+          {line.name}
+        </button>
+        else => "{written(@table.cell_text(line, field), field)}"
+      }
+    }
+  </data_table.Table>
+}
+
+view UserTable() {
+  live columns = [
+    column("name", "User"),
+    column("source", "Source"),
+    number_column("priority", "Priority"),
+    number_column("demand", "Demand"),
+    number_column("delivery", "Delivery"),
+    number_column("shortage", "Short"),
+    column("limit", "Limit", width: 140),
+  ]
+  live lines = List.filled_by(exercise.network.users.size, at => user_line(at))
+  live table = data_table.table(
+    @lines,
+    line => "{line.at}",
+    @columns,
+    default_sort: "priority",
+    is_paged: false,
+  )
+
+  <data_table.Table
+    table={@table}
+    label="Users"
+    empty="There are no users yet."
+    class="users in-pane"
+  >
+    view cell(line, field) {
+      match field {
+        "name" => <button
+          class="link"
+          aria-label="Edit {line.name}"
+          on.click={forms.edit_user(line.at)}
+        >
+          {line.name}
+        </button>
+        else => "{written(@table.cell_text(line, field), field)}"
+      }
+    }
+  </data_table.Table>
+}
+
+fn number_column(field: Str, label: Str) -> data_table.Column {
+  column(field, label, width: 92, numeric: true)
+}
+
+// A number gets its commas, but a source whose name is a number doesn't.
+fn written(text: Str, field: Str) -> Text {
+  if field != "source" and text.to_int() is some(number) { number.with_commas() } else { text }
+}
+
+fn channel_line(at: Size) -> ChannelLine {
+  shared = exercise.shown
+  channel = shared.network.channels[at]
+  ChannelLine {
+    at,
+    name: channel.name,
+    source: shared.network.channels[channel.source].name,
+    capacity: channel.capacity,
+    loss_percent: channel.loss_percent,
+    flow: shared.flow(at),
+    lost: shared.loss(at),
+    room: channel.capacity - shared.flow(at),
+  }
+}
+
+fn user_line(at: Size) -> UserLine {
+  shared = exercise.shown
+  user = shared.network.users[at]
+  UserLine {
+    at,
+    name: user.name,
+    source: shared.network.channels[user.channel].name,
+    priority: user.column + 1,
+    demand: user.demand,
+    delivery: shared.delivery(at),
+    shortage: shared.shortage(at),
+    limit: words.limit_title(exercise.user_limits[at]),
+  }
+}

@@ -1,0 +1,45 @@
+import test_tabs { BrowserTab, css }
+import ../page { open_with, polder }
+import ../rules/samples { sample }
+
+with test_tabs
+
+fn rows(tab: BrowserTab, table: Str) -> List<Text> {
+  tab.texts(css(".{table} tbody td"))
+    .filter(text => text != "")
+    .chunks(7)
+    .map(cells => cells.join(" | "))
+}
+
+test "the tables have each channel's and each user's figures" {
+  tab = open_with(polder())
+  tab.click("Channels and users")
+  expect rows(tab, "channels") == [
+    "Canal 1 | River | 500 | 375 | 125 | 20 | 75",
+    "Canal 2 | Canal 1 | 100 | 100 | 0 | 0 | 0",
+    "Canal 3 | River | 900 | 625 | 275 | 0 | 0",
+  ]
+  expect rows(tab, "users") == [
+    "A | Canal 1 | 1 | 200 | 200 | 0 | Served in full",
+    "B | Canal 2 | 2 | 150 | 100 | 50 | Narrow channel",
+    "C | Canal 3 | 2 | 500 | 500 | 0 | Served in full",
+    "D | Canal 3 | 3 | 400 | 125 | 275 | Higher priority",
+    "E | Canal 1 | 4 | 200 | 0 | 200 | Higher priority",
+  ]
+}
+
+test "a row of a sorted table edits its own user" {
+  tab = open_with(polder())
+  tab.click("Channels and users")
+  tab.click("Demand")
+  tab.click("Edit B")
+  tab.type("Demand, in l/s", "20")
+  tab.click("Save")
+  expect rows(tab, "users")[0] == "B | Canal 2 | 2 | 20 | 20 | 0 | Served in full"
+}
+
+test "empty tables say so" {
+  tab = open_with(sample(5, [], []))
+  tab.click("Channels and users")
+  expect tab.is_visible("There are no channels yet.") and tab.is_visible("There are no users yet.")
+}
