@@ -57,7 +57,8 @@ html, body { background: var(--paper) }
 .panel { padding: 12px 16px 14px }
 .panel > header { display: flex; flex-wrap: wrap; gap: 2px 8px; align-items: center; min-height: 30px; margin-bottom: 6px }
 h2 { font-family: var(--font-heading) }
-.panel h2 { flex: 1 1 14rem; margin: 0; font-size: 1.15rem; overflow-wrap: anywhere }
+.panel h2 { flex: 1 1 8rem; margin: 0; font-size: 1.15rem; overflow-wrap: anywhere }
+.panel h2:has(+ .hint) { flex-basis: auto }
 .panel .hint { margin: 0; color: var(--muted-foreground); font-size: 0.82rem }
 .panel h3 { margin: 0 0 5px; color: var(--muted-foreground); font: 600 0.8rem var(--font-sans); letter-spacing: 0 }
 

@@ -1,4 +1,4 @@
-.page { --side: 390px; max-width: 1640px; margin: 0 auto; padding: 12px 20px 32px }
+.page { --side: clamp(350px, 30vw, 400px); max-width: 1640px; margin: 0 auto; padding: 12px 20px 32px }
 
 .masthead { display: flex; flex-wrap: wrap; gap: 8px 12px; align-items: center; margin-bottom: 12px }
 .mark { display: grid; flex: none; place-items: center; width: 40px; height: 40px; border-radius: 12px; background: #0b3c5d; color: #b5e2fa; font-size: 20px }
@@ -13,7 +13,7 @@ main { display: grid; grid-template-columns: minmax(0, 1fr); gap: 14px }
 .desk :global([role="tablist"]) { margin: -6px 0 10px; border-color: var(--line) }
 .pane { display: grid; grid-template-columns: minmax(0, 1fr); gap: 12px; margin: 0; padding: 0 }
 
-@media (max-width: 1100px) {
+@media (max-width: 1180px) {
   .workspace { grid-template-columns: minmax(0, 1fr) }
   .desk { order: 0 }
 }

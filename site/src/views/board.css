@@ -25,7 +25,7 @@ h3 { display: flex; gap: 6px; align-items: center; margin: 0 16px 0 0; font: 600
 h3 :global(svg) { flex: none; color: var(--muted-foreground) }
 .name { width: auto; min-width: 0; padding: 0; font: inherit; text-align: left; cursor: inherit; overflow-wrap: anywhere }
 
-.figures { display: flex; justify-content: space-between; align-items: baseline; gap: 6px; color: var(--muted-foreground); font-size: 0.78rem; font-variant-numeric: tabular-nums }
+.figures { display: flex; flex-wrap: wrap; justify-content: space-between; align-items: baseline; gap: 0 4px; color: var(--muted-foreground); font-size: 0.78rem; font-variant-numeric: tabular-nums }
 .figures b { color: var(--foreground); font-size: 1.05rem }
 
 .limit { display: grid; grid-template-columns: auto 1fr auto; column-gap: 4px; align-items: center; color: var(--tone); font-size: 0.78rem; line-height: 1.3 }
@@ -33,5 +33,8 @@ h3 :global(svg) { flex: none; color: var(--muted-foreground) }
 .detail { grid-column: 1 / -1; color: var(--muted-foreground); overflow-wrap: anywhere }
 
 @media (max-width: 760px) {
-  .board { grid-template-columns: repeat(2, minmax(0, 1fr)) }
+  .board { grid-template-columns: repeat(2, minmax(0, 1fr)); gap: 6px }
+  .priority { padding: 8px 4px 4px }
+  .cards :global(.sortable-row) { padding-inline: 8px }
+  .figures, .limit { font-size: 0.74rem }
 }

@@ -28,7 +28,7 @@
 .sum b { color: var(--foreground) }
 .swatch { display: inline-block; width: 0.75em; height: 0.75em; margin: 0 0.35em 0 0.15em; border-radius: 2px }
 
-@media (max-width: 1100px) {
+@media (max-width: 1180px) {
   .supply { grid-template-columns: minmax(0, 1fr) }
   .controls { padding: 0 }
 }

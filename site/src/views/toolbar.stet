@@ -9,8 +9,16 @@ import ./forms
 
 pub view Toolbar() {
   <div class="toolbar">
-    <button on.click={forms.add_channel()}><Icon name={icons.plus}/>"Add channel"</button>
-    <button on.click={forms.add_user()}><Icon name={icons.plus}/>"Add user"</button>
+    <button aria-label="Add channel" on.click={forms.add_channel()}>
+      <Icon name={icons.plus}/>
+      <span class="wide-only">"Add channel"</span>
+      <span class="narrow-only">"Channel"</span>
+    </button>
+    <button aria-label="Add user" on.click={forms.add_user()}>
+      <Icon name={icons.plus}/>
+      <span class="wide-only">"Add user"</span>
+      <span class="narrow-only">"User"</span>
+    </button>
     <button
       class="ghost icon"
       aria-label="Undo"

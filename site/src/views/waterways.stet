@@ -87,9 +87,12 @@ pub view Waterways(rows: [Row], places: [Spot]) {
     for at, reach in @all key at {
       <path class="stream" d={reach.path} stroke-width={width_of(reach.flow, @widest)}/>
     }
-    for at, reach in @all key at {
-      if reach.flow > 0 { <path class="ripple" d={reach.path}/> }
-    }
+    // The ripples run for a while after each change, and then rest, which spares the battery.
+    <g key={exercise.shown.water.flows}>
+      for at, reach in @all key at {
+        if reach.flow > 0 { <path class="ripple" d={reach.path}/> }
+      }
+    </g>
     if exercise.subject is some(user) { <path class="route" d={route_to(user, rows, places)}/> }
   </svg>
 }
