@@ -103,6 +103,7 @@ pub fn redo_step() {
 }
 
 fn return_to(version: Network) {
+  @tried_supply = none
   @saved.set(version)
   if @topic is :moved(_, _) { @topic = :overview }
 }

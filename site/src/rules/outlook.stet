@@ -9,15 +9,19 @@ pub fn most_usable(network: Network) -> Flow {
   Allocation(edits.with_supply(network, max_flow)).flow(river)
 }
 
-// A round number for the top of a scale of supplies, with some room beyond what can be used.
+// A round number for the top of a scale of supplies, with some room beyond what can be used. For a
+// larger supply it doubles, so that it doesn't shift with each move of the slider.
 pub fn top_supply(network: Network) -> Flow {
   claim result >= network.supply() and result >= 100
 
-  needed = max(max(most_usable(network) * 11 / 10, network.supply()), 100)
+  needed = max(most_usable(network) * 11 / 10, 100)
   var unit = 100
   while unit * 100 <= needed { unit *= 10 }
 
-  min(needed.ceil_div(unit) * unit, max_flow)
+  var top = needed.ceil_div(unit) * unit
+  while top < network.supply() { top *= 2 }
+
+  min(top, max_flow)
 }
 
 // The supply from which this column, and those above it, get all that the canals can bring them.

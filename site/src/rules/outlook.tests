@@ -8,7 +8,7 @@ test "the most usable supply counts the losses, and not what the channels can't 
 test "a scale of supplies ends at a round number that covers the supply" {
   expect top_supply(sample(0, [], [])) == 100
   expect top_supply(sample(10, [], [(0, 12_345, 0)])) == 14_000
-  expect top_supply(sample(4321, [], [(0, 5, 0)])) == 4400
+  expect top_supply(sample(4321, [], [(0, 5, 0)])) == 6400
   expect top_supply(sample(10, [], [(0, 999_999, 0)])) == 1_000_000
 }
 

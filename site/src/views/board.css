@@ -32,6 +32,11 @@ h3 :global(svg) { flex: none; color: var(--muted-foreground) }
 .limit strong { font-weight: 600 }
 .detail { grid-column: 1 / -1; color: var(--muted-foreground); overflow-wrap: anywhere }
 
+/* A long column scrolls by itself, so that the findings stay in reach. */
+@media screen and (min-width: 761px) {
+  .cards { max-height: max(31rem, 60vh); margin: -3px; padding: 3px; overflow-y: auto; scrollbar-width: thin }
+}
+
 @media (max-width: 760px) {
   .board { grid-template-columns: repeat(2, minmax(0, 1fr)); gap: 6px }
   .priority { padding: 8px 4px 4px }

@@ -19,3 +19,6 @@
   .demotion { padding-block: 7px }
   .gainers { grid-column: 1 / -1 }
 }
+
+.steps { margin: 0; padding-left: 1.4em; line-height: 1.9 }
+.steps button { font-size: inherit }

@@ -4,6 +4,7 @@ import ../exercise
 import ../rules/what_if { Trial, last_column }
 import ../words { liters, priority }
 import ./effect { EffectOf }
+import ./forms
 import ./inspector { Inspector }
 import ./symbols { Amount, KindIcon }
 
@@ -15,6 +16,8 @@ pub view Findings() {
       <MoveReport trial={trial}/>
     } else if exercise.subject is some(at) {
       <Inspector at={at} key={exercise.network.users[at].id}/>
+    } else if exercise.network.users.is_empty() {
+      <FirstSteps/>
     } else {
       <Overview/>
     }
@@ -35,6 +38,21 @@ view MoveReport(trial: Trial) {
     }
   </header>
   <EffectOf trial={trial}/>
+}
+
+view FirstSteps() {
+  <header><h2>"Build your network"</h2></header>
+  <ol class="steps">
+    <li>"Set the river's supply."</li>
+    <li>
+      <button class="link" on.click={forms.add_channel()}>"Add a channel"</button>
+      " from the river, and then the ones that branch from it."
+    </li>
+    <li>
+      <button class="link" on.click={forms.add_user()}>"Add a user"</button>
+      " wherever water is drawn, and drag its card to a priority."
+    </li>
+  </ol>
 }
 
 view Overview() {

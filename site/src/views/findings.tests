@@ -15,7 +15,14 @@ test "the overview says who would gain from each move down, and the largest come
 
 test "the overview says so when no move helps, or there's nobody to move" {
   expect open_with(sample(99, [], [(0, 5, 0)])).has_text(css("#findings"), "Nobody would.")
-  expect open_with(sample(99, [], [])).has_text(css("#findings"), "There's nobody above priority 4")
+  expect open_with(sample(99, [], [(0, 5, 3)]))
+    .has_text(css("#findings"), "There's nobody above priority 4")
+}
+
+test "an exercise with no users says how to begin" {
+  tab = open_with(sample(99, [], []))
+  tab.click("Add a channel")
+  expect tab.texts(css("dialog h2")) == ["New channel"]
 }
 
 test "a held card shows what dropping it would do, and Escape takes that back" {

@@ -1,10 +1,11 @@
-.map { padding: 8px 10px 10px 6px; overflow-x: auto }
+.map { padding: 8px 10px 10px 6px; overflow: auto; scrollbar-width: thin }
+.legend { position: sticky; left: 0; margin: 8px 0 0 10px; color: var(--muted-foreground); font-size: 0.76rem; line-height: 1.35 }
 .drawing { position: relative }
 
 ul { position: relative; margin: 0; padding: 0; list-style: none }
 li { display: flex; margin: 0 }
 
-.stop { display: flex; flex: 1; gap: 8px; align-items: center; min-width: 11rem; margin-left: -15px; padding: 0 4px 0 0; border-radius: 15px; font-size: 0.86rem; text-align: left }
+.stop { display: flex; flex: 1; gap: 8px; align-items: center; min-width: 0; margin-left: -15px; padding: 0 4px 0 0; border-radius: 15px; font-size: 0.86rem; text-align: left }
 .stop:hover .name { text-decoration: underline }
 .node { display: grid; flex: none; place-items: center; border-radius: 50%; background: var(--sheet) }
 .words { display: grid; flex: 1; min-width: 0; line-height: 1.25 }
@@ -22,3 +23,7 @@ li { display: flex; margin: 0 }
 .stop:has(:global(.change)) .share { display: none }
 .share { color: var(--tone); font-size: 0.8rem; font-weight: 600; font-variant-numeric: tabular-nums }
 .user .rank { font-size: 0.68rem }
+
+@media screen and (min-width: 1181px) {
+  .map { position: sticky; top: 12px; max-height: calc(100vh - 24px) }
+}

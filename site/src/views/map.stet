@@ -7,12 +7,16 @@ import ./forms
 import ./symbols { Change, KindIcon, tone }
 import ./waterways { Waterways, height_of }
 
+// A deep network scrolls sideways, rather than squeeze its labels below this.
+const least_label_width = 150.0
+
 pub view CanalMap() {
   live rows = outline.rows(exercise.shown.network)
   live places = waterways.spots(@rows)
+  live deepest = @places.map(spot => spot.x).max() else 0.0
 
   <section class="map sheet" aria-label="Canals">
-    <div class="drawing">
+    <div class="drawing" style.min-width="{@deepest + least_label_width}px">
       <Waterways rows={@rows} places={@places}/>
       <ul>
         for at, row in @rows key at {
@@ -25,6 +29,7 @@ pub view CanalMap() {
         }
       </ul>
     </div>
+    <p class="legend">"Blue is water, and sand is room to spare. Click a channel to edit it."</p>
   </section>
 }
 
@@ -62,7 +67,7 @@ view UserLabel(at: Size) {
     on.click={exercise.ask_about(user.id)}
   >
     <span class="node"><KindIcon kind={user.kind}/></span>
-    <span class="words"><span class="name">{user.name}</span></span>
+    <span class="words"><span class="name" title={user.name}>{user.name}</span></span>
     <Change user={at}/>
     <span class="share">{percent(exercise.shown.delivery(at), user.demand)}</span>
     <span class="rank" role="img" aria-label={words.priority(user.column)}>

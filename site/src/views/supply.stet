@@ -29,6 +29,7 @@ pub view Supply() {
         step={step_for(@top)}
         value={@supply}
         on.input={exercise.try_supply(value)}
+        on.pointercancel={exercise.set_supply(@supply)}
         on.change={exercise.set_supply(value)}
       />
     </div>
