@@ -15,6 +15,8 @@ type Level = Int where 0 <= it <= full_level
 pub fn share(network: Network) -> Water {
   claim is_possible(network, result)
   claim every user in 0..network.users.size { is_treated_fairly(network, result, user) }
+  claim terminates
+  claim never panics except ["deep recursion"]
 
   var water = Water {
     flows: List.filled(network.channels.size, 0),
