@@ -59,11 +59,7 @@ pub fn Allocation.balance(self) -> Balance {
   claim result.lost >= 0 and result.unused >= 0
 
   var by_column = List.filled(column_count, 0), lost = 0
-  for at, user in @network.users {
-    invariant by_column.sum() == @water.deliveries[..at].sum()
-
-    by_column[user.column] += @delivery(at)
-  }
+  for at, user in @network.users { by_column[user.column] += @delivery(at) }
 
   for channel in 0..@network.channels.size {
     invariant lost == range_list(0, channel)

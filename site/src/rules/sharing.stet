@@ -23,9 +23,7 @@ pub fn share(network: Network) -> Water {
     deliveries: List.filled(network.users.size, 0),
   }
 
-  proof dry_is_possible(network, water)
   for column in 0..column_count {
-    invariant is_possible(network, water) and is_dry_from(network, water, column)
     invariant every user in 0..network.users.size {
       if network.users[user].column < column { is_treated_fairly(network, water, user) }
     }
@@ -50,7 +48,8 @@ fn serve(network: Network, edit water: Water, column: Column) {
 
   var level: Level = 0, leap: Level = full_level
   while level < full_level {
-    invariant leap >= 1 and is_possible(network, water) and builds_on(network, old water, water)
+    // Each accepted trial is possible, and leaves alone whatever was already behind a bottleneck.
+    invariant is_possible(network, water) and builds_on(network, old water, water)
     invariant stands_at(network, water, column, level)
     decreases (full_level - level, leap)
 

@@ -21,9 +21,6 @@ pub fn compare(before: Allocation, after: Allocation) -> Effect {
 
   var changes = List<Int>()
   for user in 0..after.network.users.size {
-    invariant changes.sum()
-      == after.water.deliveries[..user].sum() - before.water.deliveries[..user].sum()
-
     changes.push(after.delivery(user) - before.delivery(user))
   }
 

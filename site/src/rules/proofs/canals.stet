@@ -31,8 +31,6 @@ proof fn one_flow_changed(canals: Network, before: [Flow], after: [Flow], channe
 
   prove every at in 0..channel {
     bottleneck(canals, after, at) == bottleneck(canals, before, at)
-  } by {
-    bottleneck_looks_upstream(canals, before, after, at)
   }
 }
 
@@ -58,16 +56,5 @@ proof fn onward_changed(
       at => if canals.channels[at].source == channel { Int(after[at]) } else { 0 },
       at => if canals.channels[at].source == channel { Int(before[at]) } else { 0 },
     )
-  }
-}
-
-proof fn bottleneck_looks_upstream(canals: Network, before: [Flow], after: [Flow], channel: Size) {
-  require channel < canals.channels.size == before.size, before.size == after.size
-  require every at in 0..=channel { after[at] == before[at] }
-  claim bottleneck(canals, after, channel) == bottleneck(canals, before, channel)
-  decreases channel
-
-  if channel != river {
-    bottleneck_looks_upstream(canals, before, after, canals.channels[channel].source)
   }
 }

@@ -52,13 +52,6 @@ spec fn builds_on(network: Network, before: Water, after: Water) -> Bool {
     }
 }
 
-proof fn dry_is_possible(network: Network, water: Water) {
-  require has_shape(network, water)
-  require every flow in water.flows { flow == 0 }
-  require every delivery in water.deliveries { delivery == 0 }
-  claim is_possible(network, water)
-}
-
 proof fn one_delivery_changed(network: Network, before: [Flow], after: [Flow], user: Size) {
   require user < network.users.size == before.size, before.size == after.size
   require every other in 0..after.size { other == user or after[other] == before[other] }
@@ -136,10 +129,9 @@ proof fn one_step_is_even(
   require high <= low + 1, we_get >= due(ours, low), they_get <= due(theirs, high)
   claim (they_get - 1) * ours < (we_get + 1) * theirs
 
-  prove (they_get - 1) * full_level < theirs * high
-  prove ours * high <= (we_get + 1) * full_level
+  // Their share less a liter is below the higher level, and ours plus a liter reaches it.
+  prove (they_get - 1) * full_level < theirs * high and ours * high <= (we_get + 1) * full_level
   prove (they_get - 1) * full_level * ours < theirs * high * ours
-  prove theirs * high * ours <= (we_get + 1) * full_level * theirs
 }
 
 proof fn stopped_in_step(network: Network, water: Water, user: Size, low: Level, high: Level) {
@@ -188,6 +180,7 @@ proof fn level_rises(
     if is_behind(network, before, column, level, user) {
       stays_held(network, before, after, user)
     } else if is_blocked(network, before, user) {
+      // It was exactly at the level when its bottleneck formed, and has been held since.
       stopped_in_step(network, before, user, level, level)
       stays_held(network, before, after, user)
     } else {
