@@ -58,8 +58,8 @@ test "the export has each delivery and limit, and accounts for the supply" {
     "A,1,200,200,Served in full,From Canal 1",
     "B,2,150,100,Narrow channel,Canal 2 is full",
     "C,2,500,500,Served in full,From Canal 3",
-    "D,3,400,125,Higher priority,Draws on the river first",
-    "E,4,200,0,Higher priority,Draws on the river first",
+    "D,3,400,125,Higher priority,Others use the river first",
+    "E,4,200,0,Higher priority,Others use the river first",
     "Lost on the way,,,75,,",
     "Unused,,,0,,",
   ]

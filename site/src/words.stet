@@ -63,7 +63,7 @@ pub fn limit_detail(network: Network, user: User, limit: Limit) -> Text {
     :served => "From {place(network, user.channel)}"
     :river_supply => "The supply runs out"
     :narrow_channel(full) => "{place(network, full)} is {fullness(network, full)}"
-    :higher_priority(full) => "Draws on {place(network, full)} first"
+    :higher_priority(full) => "Others use {place(network, full)} first"
   }
 }
 

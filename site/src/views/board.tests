@@ -18,7 +18,7 @@ test "each card shows its delivery and its limit" {
     and style.contains("31.25%")
   expect on_card(tab, "A", ".limit > :not(svg)") == "Served in full | From Canal 1"
   expect on_card(tab, "B", ".limit > :not(svg)") == "Narrow channel | Canal 2 is full"
-  expect on_card(tab, "D", ".limit > :not(svg)") == "Higher priority | Draws on the river first"
+  expect on_card(tab, "D", ".limit > :not(svg)") == "Higher priority | Others use the river first"
   expect tab.texts(css(".priority .total"))
     == ["200 of 200 l/s", "600 of 650 l/s", "125 of 400 l/s", "0 of 200 l/s"]
 }

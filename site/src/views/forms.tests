@@ -41,7 +41,7 @@ test "a channel can be given another source, but not one of its own branches" {
   tab.type("Branches from", "Canal 3")
   tab.click("Save")
   expect deliveries(tab) == "200 100 500 25 0"
-  expect on_card(tab, "D", ".detail") == "Draws on Canal 3 first"
+  expect on_card(tab, "D", ".detail") == "Others use Canal 3 first"
 }
 
 test "removing a channel keeps its users, and Undo brings it back" {
