@@ -55,16 +55,44 @@ html, body { background: var(--paper) }
 .sheet { border: 1px solid var(--line); border-radius: 14px; background: var(--sheet) }
 
 .panel { padding: 12px 16px 14px }
-.panel > header { display: flex; flex-wrap: wrap; gap: 2px 8px; align-items: center; min-height: 30px; margin-bottom: 6px }
+
+.panel > header {
+  display: flex;
+  flex-wrap: wrap;
+  gap: 2px 8px;
+  align-items: center;
+  min-height: 30px;
+  margin-bottom: 6px;
+}
+
 h2 { font-family: var(--font-heading) }
 .panel h2 { flex: 1 1 8rem; margin: 0; font-size: 1.15rem; overflow-wrap: anywhere }
 .panel h2:has(+ .hint) { flex-basis: auto }
 .panel .hint { margin: 0; color: var(--muted-foreground); font-size: 0.82rem }
-.panel h3 { margin: 0 0 5px; color: var(--muted-foreground); font: 600 0.8rem var(--font-sans); letter-spacing: 0 }
 
-.amount { color: var(--gain); font-weight: 700; font-variant-numeric: tabular-nums; white-space: nowrap }
+.panel h3 {
+  margin: 0 0 5px;
+  color: var(--muted-foreground);
+  font: 600 0.8rem var(--font-sans);
+  letter-spacing: 0;
+}
+
+.amount {
+  color: var(--gain);
+  font-weight: 700;
+  font-variant-numeric: tabular-nums;
+  white-space: nowrap;
+}
+
 .amount.down { color: var(--loss) }
-.amount.change { margin-left: auto; padding: 0 6px; border-radius: 9px; background: color-mix(in srgb, currentColor 14%, transparent); font-size: 0.78rem }
+
+.amount.change {
+  margin-left: auto;
+  padding: 0 6px;
+  border-radius: 9px;
+  background: color-mix(in srgb, currentColor 14%, transparent);
+  font-size: 0.78rem;
+}
 
 .panel tr { --row-background: var(--sheet) }
 .panel th { background: var(--sheet) }

@@ -1,7 +1,17 @@
 .parts { display: grid; grid-template-columns: minmax(0, 1fr) minmax(0, 2.3fr); gap: 14px 24px }
 .why { font-size: 0.88rem; overflow-wrap: anywhere }
 .why p { margin: 0 0 10px; line-height: 1.4 }
-.why .verdict { display: flex; gap: 6px; align-items: center; margin-bottom: 3px; color: var(--tone); font-size: 0.95rem; font-weight: 700 }
+
+.why .verdict {
+  display: flex;
+  gap: 6px;
+  align-items: center;
+  margin-bottom: 3px;
+  color: var(--tone);
+  font-size: 0.95rem;
+  font-weight: 700;
+}
+
 .no-help { font-weight: 600 }
 .more { color: var(--muted-foreground) }
 
@@ -10,7 +20,17 @@
 .helpers button { font-size: inherit; text-align: left; white-space: normal }
 
 .what-if { padding-left: 24px; border-left: 1px solid var(--line) }
-.choice { display: flex; flex-wrap: wrap; gap: 8px 10px; align-items: center; margin-bottom: 12px; font-size: 0.95rem; font-weight: 600 }
+
+.choice {
+  display: flex;
+  flex-wrap: wrap;
+  gap: 8px 10px;
+  align-items: center;
+  margin-bottom: 12px;
+  font-size: 0.95rem;
+  font-weight: 600;
+}
+
 .choice .primary { margin-left: auto }
 
 @media (max-width: 760px) {

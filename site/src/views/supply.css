@@ -1,6 +1,19 @@
-.supply { display: grid; grid-template-columns: var(--side) minmax(0, 1fr); gap: 12px 14px; align-items: center; padding: 10px 16px }
+.supply {
+  display: grid;
+  grid-template-columns: var(--side) minmax(0, 1fr);
+  gap: 12px 14px;
+  align-items: center;
+  padding: 10px 16px;
+}
 
-.controls { display: grid; grid-template-columns: 1fr 8rem; gap: 2px 10px; align-items: center; padding-right: 32px }
+.controls {
+  display: grid;
+  grid-template-columns: 1fr 8rem;
+  gap: 2px 10px;
+  align-items: center;
+  padding-right: 32px;
+}
+
 .controls label { font: 600 1.05rem var(--font-heading) }
 .controls input[type="range"] { grid-column: span 2; width: 100%; margin: 0 }
 #supply { min-width: 0; font-weight: 700; text-align: right }
@@ -23,10 +36,24 @@
 .lost { background: repeating-linear-gradient(135deg, var(--lost) 0 3px, var(--dry) 3px 5px) }
 .unused { background: var(--dry) }
 
-.sum { margin: 7px 0 0; color: var(--muted-foreground); font-size: 0.88rem; font-variant-numeric: tabular-nums; word-spacing: 0.05em }
+.sum {
+  margin: 7px 0 0;
+  color: var(--muted-foreground);
+  font-size: 0.88rem;
+  font-variant-numeric: tabular-nums;
+  word-spacing: 0.05em;
+}
+
 .sum span { white-space: nowrap }
 .sum b { color: var(--foreground) }
-.swatch { display: inline-block; width: 0.75em; height: 0.75em; margin: 0 0.35em 0 0.15em; border-radius: 2px }
+
+.swatch {
+  display: inline-block;
+  width: 0.75em;
+  height: 0.75em;
+  margin: 0 0.35em 0 0.15em;
+  border-radius: 2px;
+}
 
 @media (max-width: 1180px) {
   .supply { grid-template-columns: minmax(0, 1fr) }

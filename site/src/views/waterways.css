@@ -2,7 +2,16 @@ svg { position: absolute; top: 0; left: 0; max-width: none; fill: none }
 
 .bed { stroke: var(--dry); stroke-linecap: round }
 .stream { stroke: var(--water); stroke-linecap: round; transition: stroke-width 0.3s }
-.ripple { stroke: #fff; stroke-width: 1.2; stroke-linecap: round; stroke-dasharray: 3 13; opacity: 0.55; animation: flow 1.4s linear 8 }
+
+.ripple {
+  stroke: #fff;
+  stroke-width: 1.2;
+  stroke-linecap: round;
+  stroke-dasharray: 3 13;
+  opacity: 0.55;
+  animation: flow 1.4s linear 8;
+}
+
 .route { stroke: var(--highlight); stroke-width: 3; stroke-linecap: round }
 @keyframes flow { to { stroke-dashoffset: -16 } }
 
