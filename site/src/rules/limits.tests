@@ -36,3 +36,11 @@ test "a higher priority is the limit now, even if a channel would be the limit l
   shared = Allocation(sample(100, [(0, 50, 0)], [(0, 80, 0), (1, 60, 1)]))
   expect limits(shared) == [:served, :higher_priority(0)]
 }
+
+test "only the higher columns that receive water through a channel are said to go first" {
+  users: List<(Size, network.Demand, Column)> = [
+    (1, 10, 0), (0, 10, 0), (2, 10, 0), (1, 99, 1), (1, 99, 1),
+  ]
+  shared = Allocation(sample(999, [(0, 50, 0), (1, 0, 0)], users))
+  expect higher_users(shared, 1, 1) == [0]
+}

@@ -38,3 +38,8 @@ test "the largest gains and the most helpful moves come first" {
 test "a user never gains by moving down" (seed: u32) {
   for trial in demotions(Allocation(seeded(seed))) { expect trial.freed() >= 0 }
 }
+
+test "a move never changes how much is left in the river" (seed: u32, to: Column) {
+  shared = Allocation(seeded(seed))
+  for user in 0..shared.network.users.size { expect try_move(shared, user, to).effect.unused == 0 }
+}

@@ -15,10 +15,8 @@ pub view EffectOf(trial: Trial) {
     return
   }
 
-  largest = max(
-    effect.changes.map(change => change.abs()).max() else 1,
-    max(effect.lost.abs(), effect.unused.abs()),
-  )
+  // The order of the columns never changes how much the river gives, so there's no row for that.
+  largest = max(effect.changes.map(change => change.abs()).max() else 1, effect.lost.abs())
 
   <div class="effect">
     <section>
@@ -29,9 +27,6 @@ pub view EffectOf(trial: Trial) {
         }
         if effect.lost != 0 {
           <Transfer name="Lost on the way" change={effect.lost} largest={largest} class="aside"/>
-        }
-        if effect.unused != 0 {
-          <Transfer name="Unused" change={effect.unused} largest={largest} class="aside"/>
         }
       </ul>
     </section>

@@ -67,3 +67,24 @@ test "a move that changes nothing says so" {
   tab.press("space")
   expect tab.is_visible("The delivery to A is the same in either column, so nobody gains or loses.")
 }
+
+test "the columns' totals follow a held card" {
+  tab = open_with(polder())
+  carry(tab, "C", 2)
+  expect tab.texts(css(".priority .total"))
+    == ["200 of 200 l/s", "100 of 150 l/s", "400 of 400 l/s", "210 of 700 l/s"]
+}
+
+test "the report's bars are to scale, with half of a track for the largest change" {
+  tab = open_with(sample(100, [], [(0, 100, 0), (0, 75, 1), (0, 25, 2)]))
+  carry(tab, "A", 3)
+  for at, width in ["50%", "37.5%", "12.5%"] {
+    expect tab.attribute(css(".transfers li:nth-child({at + 1}) .track span"), "style")
+      == "width: {width};"
+  }
+}
+
+test "the overview counts the gainers that it has no room for" {
+  tab = open_with(sample(60, [], [(0, 60, 0)] + List.filled(6, (0, 10, 1))))
+  expect tab.texts(css(".gainers"))[0] == "B +10 C +10 D +10 E +10 and 2 more"
+}

@@ -112,3 +112,13 @@ test "a full exercise says that it takes no more" {
   expect tab.is_visible("An exercise can have at most 100 users.")
   expect tab.is_visible("An exercise can have at most 60 channels.")
 }
+
+test "a user's kind is kept" {
+  tab = open_with(polder())
+  ask_about(tab, "A")
+  tab.click("Edit")
+  tab.type("Kind", "Nature reserve")
+  tab.click("Save")
+  tab.click("Edit")
+  expect tab.value("Kind") == "nature"
+}
