@@ -43,6 +43,46 @@ test "a file that isn't an exercise is refused, with the reason" {
   expect deliveries(tab) == "200 100 500 125 0" and tab.is_disabled("Undo")
 }
 
+fn with_stray_river() -> Text {
+  json.encode(polder()).replace(`"River","source":0`, `"River","source":7`)
+}
+
+// The first release wrote no version.
+fn as_first_release(saved: Str) -> Text {
+  expect saved.contains(`"stet_version":2,`)
+  saved.replace(`"stet_version":2,`, "")
+}
+
+fn remove_first_canal(tab: BrowserTab) {
+  tab.click(css(".map .name", text: "Canal 1"))
+  tab.click("Remove")
+}
+
+test "a file whose river has a source is refused" {
+  tab = open_with(polder())
+  open_file(tab, with_stray_river().bytes)
+  expect tab.has_text(css(".toasts"), "must have a river whose source is 0")
+  expect tab.is_disabled("Undo")
+}
+
+test "the first release's file opens, and a source that its river was given does no harm" {
+  tab = open_tab("/")
+  open_file(tab, as_first_release(with_stray_river()).bytes)
+  expect deliveries(tab) == "200 100 500 125 0"
+  remove_first_canal(tab)
+  expect deliveries(tab) == "200 100 500 200 0"
+}
+
+test "the same goes for what the first release kept in the browser" {
+  tab = open_tab("/")
+  tab.store(:local, "exercise", as_first_release(with_stray_river()))
+  tab.reload()
+  expect tab.count(css(".alert")) == 0 and deliveries(tab) == "200 100 500 125 0"
+  remove_first_canal(tab)
+  tab.reload()
+  expect deliveries(tab) == "200 100 500 200 0"
+}
+
 test "the page says when what the browser saved can't be read" {
   tab = open_tab("/")
   expect tab.count(css(".alert")) == 0

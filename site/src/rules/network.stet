@@ -44,10 +44,35 @@ pub data User {
 }
 
 // The river is the first channel, and its capacity is the available supply. That way the river and
-// a narrow channel are the same kind of limit.
+// a narrow channel are the same kind of limit. It's its own source.
 pub const river: Size = 0
 
 pub data Network { title: Name, channels: List<Channel>, users: List<User> }
+  where 1 <= channels.size <= max_channels + 1, "must have a river, and at most 60 channels",
+    users.size <= max_users, "must have at most 100 users",
+    channels[river].loss_percent == 0, "must have a river that loses nothing",
+    channels[river].source == river, "must have a river whose source is 0",
+    every at in 1..channels.size { channels[at].source < at },
+    "must list each channel after its source",
+    every user in users { user.channel < channels.size }, "must have every user on a channel",
+    every later in 0..users.size {
+      every at in 0..later { users[at].id != users[later].id }
+    }, "must give each user a different id"
+
+pub Network is Json {
+  is_saved = true
+  version = 2
+
+  fn upgrade(take old: NetworkV1) -> Network {
+    var channels = copy old.channels
+    channels[river].source = river
+    Network { title: old.title, channels, users: old.users }
+  }
+}
+
+// What a browser or a file may hold from before the river's source was checked. That number never
+// meant anything, so it's reset, and the exercise is kept.
+data NetworkV1 { title: Name, channels: List<Channel>, users: List<User> }
   where 1 <= channels.size <= max_channels + 1, "must have a river, and at most 60 channels",
     users.size <= max_users, "must have at most 100 users",
     channels[river].loss_percent == 0, "must have a river that loses nothing",
@@ -58,7 +83,7 @@ pub data Network { title: Name, channels: List<Channel>, users: List<User> }
       every at in 0..later { users[at].id != users[later].id }
     }, "must give each user a different id"
 
-pub Network is Json
+pub NetworkV1 is Json
 
 pub fn Network.supply(self) -> Flow { @channels[river].capacity }
 
