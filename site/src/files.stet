@@ -4,6 +4,7 @@ import csv
 import json
 import widgets/toasts
 import ./exercise
+import ./rules/names
 import ./rules/network { Network }
 import ./words
 
@@ -22,7 +23,9 @@ pub action open(file: File) {
   name = Files.name(file)
   if Files.size(file) > most_bytes { return refuse(name, "it's too large") }
   text = await Files.read_text(file) else return refuse(name, "it isn't text")
-  exercise.open(json.decode<Network>(text) catch e { return refuse(name, "{e}") })
+  opened = json.decode<Network>(text) catch e { return refuse(name, "{e}") }
+  if names.clash(opened) is some(why) { return refuse(name, why) }
+  exercise.open(opened)
   toasts.show("Opened {name}. Undo brings back what was here.", kind: :success)
 }
 

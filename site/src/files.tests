@@ -43,6 +43,23 @@ test "a file that isn't an exercise is refused, with the reason" {
   expect deliveries(tab) == "200 100 500 125 0" and tab.is_disabled("Undo")
 }
 
+test "a file is refused if two users or two channels have the same name" {
+  tab = open_with(polder())
+  open_file(tab, json.encode(polder()).replace(`"name":"D"`, `"name":"b"`).bytes)
+  expect tab.has_text(css(".toasts"), "two users are called b")
+  open_file(tab, json.encode(polder()).replace(`"name":"Canal 3"`, `"name":"Canal 1"`).bytes)
+  expect tab.has_text(css(".toasts"), "two channels are called Canal 1")
+  expect tab.is_disabled("Undo")
+}
+
+test "an exercise with such names isn't lost if the browser already holds it" {
+  tab = open_tab("/")
+  twins = json.encode(polder()).replace(`"name":"C"`, `"name":"B"`)
+  tab.store(:local, "exercise", as_first_release(twins))
+  tab.reload()
+  expect tab.count(css(".alert")) == 0 and names_in(tab, 2) == "B B"
+}
+
 fn with_stray_river() -> Text {
   json.encode(polder()).replace(`"River","source":0`, `"River","source":7`)
 }

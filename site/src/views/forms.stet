@@ -1,11 +1,11 @@
 // The dialogs in which channels and users are added, changed and removed.
-import unicode
 import widgets/dialog
 import widgets/toasts
 import ../exercise
 import ../rules/edits
+import ../rules/names { is_taken, usable_name }
 import ../rules/network {
-  Channel, Column, Demand, Flow, Kind, LossPercent, Name, Network, User, column_count, max_channels,
+  Channel, Column, Demand, Flow, Kind, LossPercent, Network, User, column_count, max_channels,
   max_users, river,
 }
 import ../rules/outline
@@ -192,15 +192,6 @@ view FormDialog(title: Str, can_remove: Bool, on.save, on.remove, children: view
       </footer>
     </form>
   </dialog.AlertDialog>
-}
-
-// The findings call everything by its name, so a second one with the same name is refused.
-fn is_taken(typed: Str, others: [Text]) -> Bool {
-  others.any(other => unicode.name_key(other) == unicode.name_key(typed))
-}
-
-fn usable_name(typed: Str, others: [Text]) -> Name? {
-  if is_taken(typed, others) { none } else { Name.of(unicode.trim(typed)) }
 }
 
 view NameField(edit name: Text, others: [Text]) {
