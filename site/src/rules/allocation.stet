@@ -94,6 +94,14 @@ pub proof fn no_lower_column_has_my_water(shared: Allocation, me: Size) {
         }
       }
   }
+
+  if shared.held_at(me) is some(full) {
+    prove every other in 0..users.size {
+      if shared.network.passes(users[other].channel, full) {
+        promises.owes_nothing(shared.network, shared.water, other, me)
+      }
+    }
+  }
 }
 
 // If I'm short though every channel on my way has room, then the river is used up, and no lower

@@ -24,6 +24,7 @@ fn inflow_for(outflow: Int, loss_percent: LossPercent) -> Int {
 // if that's used up. No more water can get there while there is one.
 pub fn bottleneck(canals: Network, flows: [Flow], channel: Size) -> Size? {
   require channel < canals.channels.size == flows.size
+  claim result == last_full(canals, flows, channel)
   claim if result is some(at) {
     at <= channel and canals.passes(channel, at) and flows[at] == canals.channels[at].capacity
   }
@@ -33,6 +34,14 @@ pub fn bottleneck(canals: Network, flows: [Flow], channel: Size) -> Size? {
   if flows[channel] == canals.channels[channel].capacity { return channel }
   if channel == river { return none }
   bottleneck(canals, flows, canals.channels[channel].source)
+}
+
+// The last channel on the way to this one's end that has no room left.
+pub spec fn last_full(canals: Network, flows: [Flow], channel: Size) -> Size? {
+  require channel < canals.channels.size == flows.size
+
+  canals.way_to(channel)
+    .last_where(at => at < flows.size and flows[at] == canals.channels[at].capacity)
 }
 
 pub spec fn within_capacity(canals: Network, flows: [Flow]) -> Bool {
@@ -77,6 +86,15 @@ pub fn draw(canals: Network, edit flows: List<Flow>, channel: Size, wanted: Flow
 
   claim every at in 0..flows.size {
     if at > channel or bottleneck(canals, old flows, at) is not none {
+      flows[at] == (old flows)[at]
+    }
+  }
+
+  // All that arrives has come through each channel on the way, and through no other.
+  claim every at in 0..flows.size {
+    if canals.passes(channel, at) {
+      flows[at] >= (old flows)[at] + result
+    } else {
       flows[at] == (old flows)[at]
     }
   }

@@ -87,9 +87,26 @@ pub NetworkV1 is Json
 
 pub fn Network.supply(self) -> Flow { @channels[river].capacity }
 
+// The channels that someone would follow from the river to the end of this one. The promises are
+// written with this, and not with the code that they judge.
+pub spec fn Network.way_to(self, channel: Size) -> [Size] {
+  require channel < @channels.size
+
+  // It starts at the river, ends here, and each channel begins where the one before it ends.
+  claim result.size > 0 and result[0] == river and result[result.size - 1] == channel
+  claim every step in 1..result.size {
+    river < result[step] < @channels.size and @channels[result[step]].source == result[step - 1]
+  }
+
+  decreases channel
+
+  if channel == river { [river] } else { @way_to(@channels[channel].source) + [channel] }
+}
+
 // Whether water has to pass through `upstream` to reach the end of `channel`.
 pub fn Network.passes(self, channel: Size, upstream: Size) -> Bool {
   require channel < @channels.size
+  claim result == @way_to(channel).has(upstream)
   decreases channel
 
   channel == upstream or (channel != river and @passes(@channels[channel].source, upstream))
@@ -97,6 +114,10 @@ pub fn Network.passes(self, channel: Size, upstream: Size) -> Bool {
 
 // The channels that begin at the end of this one.
 pub fn Network.branches(self, channel: Size) -> List<Size> {
+  claim every at in 0..@channels.size {
+    result.has(at) == (at != river and @channels[at].source == channel)
+  }
+
   var found = List<Size>()
   for at in 1..@channels.size {
     if @channels[at].source == channel { found.push(at) }

@@ -1,5 +1,5 @@
 // The board's rules, written for the prover. Every Allocation is proved to keep them.
-import ./canals { bottleneck, left_at_end, total_loss, within_capacity }
+import ./canals { last_full, left_at_end, total_loss, within_capacity }
 import ./network { Flow, Network, river }
 
 // What enters each channel and what each user receives, both in the network's order.
@@ -46,9 +46,9 @@ pub spec fn owes_nothing(network: Network, water: Water, other: Int, user: Int) 
 pub spec fn is_fairly_held(network: Network, water: Water, user: Int) -> Bool {
   require has_shape(network, water), 0 <= user < network.users.size
 
-  bottleneck(network, water.flows, network.users[user].channel) is some(limit)
+  last_full(network, water.flows, network.users[user].channel) is some(limit)
     and every other in 0..network.users.size {
-      if network.passes(network.users[other].channel, limit) {
+      if network.way_to(network.users[other].channel).has(limit) {
         owes_nothing(network, water, other, user)
       }
     }
