@@ -1,8 +1,12 @@
 // The changes that staff make. Each gives a new Network, so none can leave a broken one behind.
-import ./network { Channel, Column, Flow, Network, User, river }
+import ./network { Channel, Column, Flow, Network, User, max_channels, max_users, river }
 
 pub fn with_supply(network: Network, supply: Flow) -> Network {
   claim result.supply() == supply and result.users == network.users
+  claim result.title == network.title
+  claim result.channels
+    == [Channel { ..network.channels[river], capacity: supply }] + network.channels[1..]
+  claim never panics
 
   var channels = copy network.channels
   channels[river].capacity = supply
@@ -11,14 +15,33 @@ pub fn with_supply(network: Network, supply: Flow) -> Network {
 
 // The cards of a column, from the top.
 pub fn cards_in(network: Network, column: Column) -> List<User> {
+  claim is_permutation(result, network.users.filter(user => user.column == column))
+  claim every at in 1..result.size { result[at - 1].place <= result[at].place }
+
   network.users.filter(user => user.column == column).sorted_by(user => user.place)
 }
 
 // Puts a user's card in a column, above the card with the id `above`, or else at the bottom.
 // `users` keeps its order, since that decides who gets an odd liter, and a card's place mustn't.
 pub fn with_move(network: Network, id: Size, column: Column, above: Size? = none) -> Network {
+  // That user's column changes, and the places of the cards in its new column, and nothing else.
+  claim has_same_canals(network, result) and result.users.size == network.users.size
+  claim every at, was in network.users {
+    is_same_but_for_place(result.users[at], if was.id == id { User { ..was, column } } else { was })
+  }
+
+  claim every at, was in network.users {
+    if was.id != id and was.column != column { result.users[at] == was }
+  }
+
+  claim never panics
+
   var order = cards_in(network, column).map(user => user.id).filter(other => other != id)
   order.insert(order.find_where(other => other == above) else order.size, id)
+  prove order.has(id)
+  prove every user in network.users {
+    if order.has(user.id) { user.id == id or user.column == column }
+  }
 
   var users = copy network.users
   for edit user in users {
@@ -30,6 +53,8 @@ pub fn with_move(network: Network, id: Size, column: Column, above: Size? = none
 }
 
 pub fn unused_id(network: Network) -> Size {
+  claim every user in network.users { user.id != result }
+
   var id: Size = 0
   while network.position_of(id) is not none { id += 1 }
 
@@ -39,6 +64,18 @@ pub fn unused_id(network: Network) -> Size {
 // Replaces the user that has this id, or adds one. A card that's new to its column goes at the
 // bottom.
 pub fn with_user(network: Network, user: User) -> Network {
+  spec position = network.position_of(user.id) else network.users.size
+
+  require user.channel < network.channels.size
+  require network.users.size < max_users or network.position_of(user.id) is not none
+  claim has_same_canals(network, result)
+  claim result.users.size == max(network.users.size, position + 1)
+  claim every at, now in result.users {
+    is_same_but_for_place(now, if at == position { user } else { network.users[at] })
+  }
+
+  claim never panics
+
   var users = copy network.users
   if network.position_of(user.id) is some(at) {
     users[at] = User { ..user, place: users[at].place }
@@ -51,10 +88,20 @@ pub fn with_user(network: Network, user: User) -> Network {
 }
 
 pub fn without_user(network: Network, id: Size) -> Network {
+  claim has_same_canals(network, result)
+  claim result.users
+    == if network.position_of(id) is some(at) { network.users.without(at) } else { network.users }
+  claim never panics
+
   Network { ..network, users: network.users.filter(user => user.id != id) }
 }
 
 pub fn with_new_channel(network: Network, channel: Channel) -> Network {
+  require network.channels.size <= max_channels, channel.source < network.channels.size
+  claim result.title == network.title and result.users == network.users
+  claim result.channels == network.channels + [channel]
+  claim never panics
+
   Network { ..network, channels: network.channels + [channel] }
 }
 
@@ -111,4 +158,12 @@ fn renumbered(title: network.Name, channels: [Channel], users: [User], order: [S
 
 fn place_in(order: [Size], channel: Size) -> Size {
   order.find(channel) else panic("a channel that's in use is never left out")
+}
+
+pub spec fn has_same_canals(before: Network, after: Network) -> Bool {
+  after.title == before.title and after.channels == before.channels
+}
+
+pub spec fn is_same_but_for_place(user: User, other: User) -> Bool {
+  user == User { ..other, place: user.place }
 }

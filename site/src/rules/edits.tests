@@ -28,6 +28,25 @@ test "a card lands above the one it's dropped on, or else at the bottom" {
   expect names_in(with_move(three_farms(), 0, 1), 0) == "B"
 }
 
+test "after any moves, the board reads as if the cards had been moved by hand" (
+  seed: u32,
+  moves: [(u8, Column, u8)],
+) {
+  var network = seeded(seed)
+  var board = List.filled_by(
+    4,
+    column => network.users.filter(user => user.column == column).map(user => user.id),
+  )
+  for (pick, column, slot) in moves {
+    id = Size(pick) % network.users.size
+    for edit cards in board { cards.retain(other => other != id) }
+    at = Size(slot) % (board[column].size + 1)
+    network = with_move(network, id, column, above: board[column].get(at))
+    board[column].insert(at, id)
+    expect List.filled_by(4, shown => cards_in(network, shown).map(user => user.id)) == board
+  }
+}
+
 test "a card's place in its column changes nobody's water" (seed: u32, pick: u8) {
   network = seeded(seed)
   user = network.users[Size(pick) % network.users.size]
