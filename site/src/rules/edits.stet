@@ -1,6 +1,8 @@
 // The changes that staff make. Each gives a new Network, so none can leave a broken one behind.
 import ./network { Channel, Column, Flow, Network, User, max_channels, max_users, river }
 
+part proofs/edits
+
 pub fn with_supply(network: Network, supply: Flow) -> Network {
   claim result.supply() == supply and result.users == network.users
   claim result.title == network.title
@@ -107,27 +109,70 @@ pub fn with_new_channel(network: Network, channel: Channel) -> Network {
 
 // The channels that could feed this one without making a loop.
 pub fn possible_sources(network: Network, channel: Size) -> List<Size> {
+  claim is_ascending(result) and every other in result { other < network.channels.size }
+  claim every other in 0..network.channels.size {
+    result.has(other) == not network.way_to(other).has(channel)
+  }
+
   all_channels(network).filter(other => not network.passes(other, channel))
 }
 
 // Replaces a channel. If it's given another source, all that's behind it comes along.
 pub fn with_channel(network: Network, at: Size, channel: Channel) -> Network {
-  require at != river,
+  require river < at < network.channels.size,
     channel.source < network.channels.size,
     not network.passes(channel.source, at)
+
+  // The channels may be listed in another order, but all else is as it was.
+  claim result.title == network.title
+  claim any order: List<Size> {
+    is_permutation(order, all_channels(network))
+      and is_relisted(network.channels.with_item_at(at, channel), network.users, order, result)
+  }
+
+  claim never panics except ["deep recursion"]
 
   var channels = copy network.channels
   channels[at] = channel
   if channel.source < at { return Network { ..network, channels } }
 
-  // A channel has to be listed after its source, so this one's branch moves to the end.
+  order = with_branch_last(network, at)
+  proof sources_come_first(network, at, channel, order)
+  renumbered(network.title, channels, network.users, order)
+}
+
+// A channel has to be listed after its source, so one that's given a later source moves to the end,
+// along with its branch.
+fn with_branch_last(network: Network, at: Size) -> List<Size> {
+  claim is_permutation(result, all_channels(network)) and lists_branch_last(network, at, result)
+
+  rest = possible_sources(network, at)
   branch = all_channels(network).filter(other => network.passes(other, at))
-  renumbered(network.title, channels, network.users, possible_sources(network, at) + branch)
+  prove is_ascending(branch) and every listed in branch {
+    listed < network.channels.size and network.passes(listed, at)
+  }
+
+  proof joined_branch_last(network, at, rest, branch)
+  rest + branch
 }
 
 // Takes a channel out. Its users and its branches are joined to its source.
 pub fn without_channel(network: Network, at: Size) -> Network {
-  require at != river
+  spec heir = network.channels[at].source
+
+  require river < at < network.channels.size
+  claim result.title == network.title
+  claim is_relisted(
+    network.channels.map(was => if was.source == at {
+      Channel { ..was, source: heir }
+    } else {
+      was
+    }),
+    network.users.map(was => if was.channel == at { User { ..was, channel: heir } } else { was }),
+    all_channels(network).without(at),
+    result,
+  )
+  claim never panics
 
   source = network.channels[at].source
   var channels = copy network.channels, users = copy network.users
@@ -139,13 +184,24 @@ pub fn without_channel(network: Network, at: Size) -> Network {
     if user.channel == at { user.channel = source }
   }
 
-  renumbered(network.title, channels, users, all_channels(network).filter(other => other != at))
+  var order = all_channels(network)
+  order.remove(at)
+  proof listed_without(channels, users, at, order)
+  renumbered(network.title, channels, users, order)
 }
 
-fn all_channels(network: Network) -> List<Size> { List.filled_by(network.channels.size, at => at) }
+fn all_channels(network: Network) -> List<Size> {
+  claim result.size == network.channels.size and every at, listed in result { listed == at }
+
+  List.filled_by(network.channels.size, at => at)
+}
 
 // Lists just the channels in `order`, and gives each reference to one its new number.
 fn renumbered(title: network.Name, channels: [Channel], users: [User], order: [Size]) -> Network {
+  proved require can_be_listed(channels, users, order)
+  claim result.title == title and is_relisted(channels, users, order, result)
+  claim never panics
+
   Network {
     title,
     channels: order.map(at => Channel {
@@ -166,4 +222,25 @@ pub spec fn has_same_canals(before: Network, after: Network) -> Bool {
 
 pub spec fn is_same_but_for_place(user: User, other: User) -> Bool {
   user == User { ..other, place: user.place }
+}
+
+// `after` has these channels and users, and only the channels' numbers differ. For each of its
+// channels, `order` has the old number.
+pub spec fn is_relisted(channels: [Channel], users: [User], order: [Size], after: Network) -> Bool {
+  after.channels.size == order.size
+    and after.users.size == users.size
+    and (every at, now in after.channels {
+      order[at] < channels.size
+        and now == Channel { ..channels[order[at]], source: now.source }
+        and order[now.source] == channels[order[at]].source
+    })
+    and every at, now in after.users {
+      now == User { ..users[at], channel: now.channel } and order[now.channel] == users[at].channel
+    }
+}
+
+pub spec fn is_ascending(numbers: [Size]) -> Bool {
+  every later in 0..numbers.size {
+    every at in 0..later { numbers[at] < numbers[later] }
+  }
 }
