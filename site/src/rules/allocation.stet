@@ -3,12 +3,14 @@ import ./canals { arriving, bottleneck, total_loss }
 import ./network { Flow, Network, column_count, river }
 import ./promises { Water, is_possible, is_treated_fairly }
 import ./sharing
+import ./turns { follows_the_turns }
 
 part proofs/allocation
 
 pub type Allocation { pub readonly network: Network, pub readonly water: Water }
   claim is_possible(@network, @water)
   claim every user in 0..@network.users.size { is_treated_fairly(@network, @water, user) }
+  claim follows_the_turns(@network, @water)
 
 pub fn Allocation.new(take network: Network) -> Allocation {
   claim result.network == network

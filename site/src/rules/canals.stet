@@ -12,6 +12,11 @@ pub fn arriving(inflow: Flow, loss_percent: LossPercent) -> Flow {
   inflow * (100 - loss_percent) / 100
 }
 
+// With a liter less, less would arrive.
+pub spec fn is_all_needed(inflow: Flow, loss_percent: LossPercent) -> Bool {
+  (inflow - 1) * (100 - loss_percent) < arriving(inflow, loss_percent) * 100
+}
+
 // The least that has to enter a channel for `outflow` to reach its end.
 fn inflow_for(outflow: Int, loss_percent: LossPercent) -> Int {
   require 0 <= outflow <= 2 * network.max_flow
@@ -97,6 +102,13 @@ pub fn draw(canals: Network, edit flows: List<Flow>, channel: Size, wanted: Flow
     } else {
       flows[at] == (old flows)[at]
     }
+  }
+
+  // It takes no more than is needed, except for a last part of a liter below a bottleneck.
+  claim every at in 0..flows.size {
+    flows[at] == (old flows)[at]
+      or is_all_needed(flows[at], canals.channels[at].loss_percent)
+      or (result < wanted and bottleneck(canals, flows, channel) is some(limit) and limit <= at)
   }
 
   // What it takes from the river is either lost or arrives, and it arrives in the right place.

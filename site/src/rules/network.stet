@@ -107,6 +107,7 @@ pub spec fn Network.way_to(self, channel: Size) -> [Size] {
 pub fn Network.passes(self, channel: Size, upstream: Size) -> Bool {
   require channel < @channels.size
   claim result == @way_to(channel).has(upstream)
+  claim if result { upstream <= channel }
   decreases channel
 
   channel == upstream or (channel != river and @passes(@channels[channel].source, upstream))

@@ -3,18 +3,16 @@
 import ./canals { bottleneck, draw }
 import ./network { Column, Demand, Flow, Network, column_count }
 import ./promises { Water, has_shape, is_fairly_held, is_possible, is_treated_fairly }
+import ./turns { Turn, full_level, is_served_in_turn, is_stopped_in_turn, is_within }
 
 part proofs/sharing
-
-// A level is a share of demand, out of this. No demand is larger, so one step of the level is never
-// more than one liter a second to anybody.
-const full_level = 1 << 20
 
 type Level = Int where 0 <= it <= full_level
 
 pub fn share(network: Network) -> Water {
   claim is_possible(network, result)
   claim every user in 0..network.users.size { is_treated_fairly(network, result, user) }
+  claim turns.follows_the_turns(network, result)
   claim terminates
   claim never panics except ["deep recursion"]
 
@@ -23,27 +21,32 @@ pub fn share(network: Network) -> Water {
     deliveries: List.filled(network.users.size, 0),
   }
 
+  proof turns.starts_within(network, water)
   for column in 0..column_count {
+    invariant is_within(network, water, Turn { column, level: 0, raised: 0 })
     invariant every user in 0..network.users.size {
-      if network.users[user].column < column { is_treated_fairly(network, water, user) }
+      if network.users[user].column < column { is_served_in_turn(network, water, user) }
     }
 
     spec before = water
     serve(network, edit water, column)
-    proof all_stay_fair(network, before, water)
+    proof all_stay_stopped(network, before, water)
   }
 
+  proof turns_are_fair(network, water)
   water
 }
 
 // Raises a column's level to the top. It leaps wherever that leaves nobody behind, and otherwise
 // halves the leap, so each new bottleneck is met in a single step.
 fn serve(network: Network, edit water: Water, column: Column) {
-  proved require is_possible(network, water) and is_dry_from(network, water, column)
-  claim is_possible(network, water) and is_dry_from(network, water, column + 1)
+  proved require is_possible(network, water)
+    and is_within(network, water, Turn { column, level: 0, raised: 0 })
+  claim is_possible(network, water)
+    and is_within(network, water, Turn { column: column + 1, level: 0, raised: 0 })
   claim builds_on(network, old water, water)
   claim every user in 0..network.users.size {
-    if network.users[user].column == column { is_treated_fairly(network, water, user) }
+    if network.users[user].column == column { is_served_in_turn(network, water, user) }
   }
 
   var level: Level = 0, leap: Level = full_level
@@ -54,6 +57,12 @@ fn serve(network: Network, edit water: Water, column: Column) {
     decreases (full_level - level, leap)
 
     next = min(level + leap, full_level)
+    proof turns.moves_on(
+      network,
+      water,
+      Turn { column, level, raised: 0 },
+      Turn { column, level: next - 1, raised: 0 },
+    )
     trial = raised(network, water, column, next)
     if leap == 1 or not strands_anybody(network, water, trial, column, next) {
       proof level_rises(network, water, trial, column, level, next)
@@ -62,32 +71,54 @@ fn serve(network: Network, edit water: Water, column: Column) {
 
     leap = if leap == 1 { full_level } else { leap / 2 }
   }
+
+  proof turns.moves_on(
+    network,
+    water,
+    Turn { column, level, raised: 0 },
+    Turn { column: column + 1, level: 0, raised: 0 },
+  )
 }
 
 // What a user is due at a level.
 fn due(demand: Demand, level: Level) -> Flow {
   claim (result - 1) * full_level < demand * level <= result * full_level
-  claim result <= demand
+  claim result <= demand and result == turns.part_of(demand, level)
 
   (demand * level).ceil_div(full_level)
 }
 
 // The water once each user in the column has drawn as much as it can of what it's due at `level`.
 fn raised(network: Network, water: Water, column: Column, level: Level) -> Water {
-  proved require is_possible(network, water) and is_at_most(network, water, column, level)
+  proved require is_possible(network, water) and level > 0
+  proved require is_within(network, water, Turn { column, level: level - 1, raised: 0 })
   claim is_possible(network, result) and builds_on(network, water, result)
-  claim is_at_most(network, result, column, level)
+  claim is_within(network, result, Turn { column, level, raised: 0 })
   claim every user in 0..network.users.size { has_drawn(network, result, column, level, user) }
 
   var higher = copy water
   for at, user in network.users {
     invariant is_possible(network, higher) and builds_on(network, water, higher)
-    invariant is_at_most(network, higher, column, level)
+    invariant is_within(network, higher, Turn { column, level: level - 1, raised: at })
     invariant every done in 0..at { has_drawn(network, higher, column, level, done) }
 
-    if user.column == column { top_up(network, edit higher, at, due(user.demand, level)) }
+    spec before = higher
+    spec turn = Turn { column, level: level - 1, raised: at + 1 }
+    proof turns.moves_on(network, higher, Turn { ..turn, raised: at }, turn)
+    if user.column == column {
+      top_up(network, edit higher, at, due(user.demand, level))
+      proof turns.draw_stays_within(network, before, higher, turn, at, network.channels.size - 1)
+    }
+
+    proof one_more_has_drawn(network, before, higher, column, level, at)
   }
 
+  proof turns.stays_within(
+    network,
+    higher,
+    Turn { column, level: level - 1, raised: network.users.size },
+    Turn { column, level, raised: 0 },
+  )
   higher
 }
 
@@ -100,6 +131,8 @@ fn top_up(network: Network, edit water: Water, user: Size, goal: Flow) {
   claim every other in 0..network.users.size {
     other == user or water.deliveries[other] == (old water).deliveries[other]
   }
+
+  claim turns.took_what_it_needed(network, (old water).flows, water, user, goal)
 
   wanted = goal - water.deliveries[user]
   water.deliveries[user] += draw(network, edit water.flows, network.users[user].channel, wanted)

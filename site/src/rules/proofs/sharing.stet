@@ -1,28 +1,14 @@
 part of sharing
 
-// Nobody in this column or a lower one has had any water yet.
-spec fn is_dry_from(network: Network, water: Water, column: Int) -> Bool {
-  has_shape(network, water) and every user in 0..network.users.size {
-    if network.users[user].column >= column { water.deliveries[user] == 0 }
-  }
-}
-
-// Nobody in the column is above the level, and the lower columns are still dry.
-spec fn is_at_most(network: Network, water: Water, column: Column, level: Level) -> Bool {
-  is_dry_from(network, water, column + 1) and every user in 0..network.users.size {
-    if network.users[user].column == column {
-      water.deliveries[user] <= due(network.users[user].demand, level)
-    }
-  }
-}
-
-// Each user in the column is at the level, or was fairly stopped on the way there.
+// Each user in the column is at the level, or was stopped in its turn on the way there.
 spec fn stands_at(network: Network, water: Water, column: Column, level: Level) -> Bool {
-  is_at_most(network, water, column, level) and every user in 0..network.users.size {
-    if is_behind(network, water, column, level, user) { is_fairly_held(network, water, user) }
-  }
+  is_within(network, water, Turn { column, level, raised: 0 })
+    and every user in 0..network.users.size {
+      if is_behind(network, water, column, level, user) { is_stopped_in_turn(network, water, user) }
+    }
 }
 
+// A user who's behind has met a bottleneck. If that was in this very step, it was in its turn.
 spec fn has_drawn(
   network: Network,
   water: Water,
@@ -32,7 +18,12 @@ spec fn has_drawn(
 ) -> Bool {
   require has_shape(network, water), user < network.users.size
 
-  is_blocked(network, water, user) or not is_behind(network, water, column, level, user)
+  if is_behind(network, water, column, level, user) {
+    is_blocked(network, water, user)
+      and if water.deliveries[user] >= turns.part_of(network.users[user].demand, level - 1) {
+        is_stopped_in_turn(network, water, user)
+      }
+  }
 }
 
 // Water was only added, and everything behind a bottleneck was left as it was.
@@ -93,11 +84,12 @@ proof fn blocked_behind_full(network: Network, flows: [Flow], channel: Size, lim
   }
 }
 
-// Nobody behind a bottleneck gets any more, so what was fair there stays fair.
-proof fn stays_held(network: Network, before: Water, after: Water, user: Size) {
+// Nobody behind a bottleneck gets any more, so a user who was stopped in turn stays so.
+proof fn stays_stopped(network: Network, before: Water, after: Water, user: Size) {
   require builds_on(network, before, after), user < network.users.size
-  require is_fairly_held(network, before, user)
-  claim is_fairly_held(network, after, user)
+  require is_stopped_in_turn(network, before, user)
+  claim is_stopped_in_turn(network, after, user)
+    and after.deliveries[user] == before.deliveries[user]
 
   if bottleneck(network, before.flows, network.users[user].channel) is some(limit) {
     prove every other in 0..network.users.size {
@@ -108,12 +100,45 @@ proof fn stays_held(network: Network, before: Water, after: Water, user: Size) {
   }
 }
 
-proof fn all_stay_fair(network: Network, before: Water, after: Water) {
-  require builds_on(network, before, after), is_possible(network, after)
+proof fn all_stay_stopped(network: Network, before: Water, after: Water) {
+  require builds_on(network, before, after)
   claim every user in 0..network.users.size {
-    if is_treated_fairly(network, before, user) { is_treated_fairly(network, after, user) }
+    if is_stopped_in_turn(network, before, user) { is_stopped_in_turn(network, after, user) }
   } by {
-    if is_fairly_held(network, before, user) { stays_held(network, before, after, user) }
+    stays_stopped(network, before, after, user)
+  }
+}
+
+proof fn one_more_has_drawn(
+  network: Network,
+  before: Water,
+  after: Water,
+  column: Column,
+  level: Level,
+  user: Size,
+) {
+  spec turn = Turn { column, level: level - 1, raised: user + 1 }
+  spec demand = network.users[user].demand
+
+  require user < network.users.size, level > 0
+  require is_possible(network, after),
+    builds_on(network, before, after),
+    is_within(network, after, turn)
+  require every done in 0..user {
+    has_drawn(network, before, column, level, done)
+      and after.deliveries[done] == before.deliveries[done]
+  }
+
+  require is_blocked(network, after, user) or not is_behind(network, after, column, level, user)
+
+  claim every done in 0..user + 1 { has_drawn(network, after, column, level, done) }
+
+  all_stay_stopped(network, before, after)
+  if is_behind(network, after, column, level, user)
+      and after.deliveries[user] >= turns.part_of(demand, level - 1) {
+    turns.level_of_next_liter(demand, after.deliveries[user], level - 1)
+    turns.level_of_next_liter(demand, after.deliveries[user], level)
+    turns.stops_in_turn(network, after, user)
   }
 }
 
@@ -134,25 +159,42 @@ proof fn one_step_is_even(
   prove (they_get - 1) * full_level * ours < theirs * high * ours
 }
 
-proof fn stopped_in_step(network: Network, water: Water, user: Size, low: Level, high: Level) {
-  require user < network.users.size, high <= low + 1
-  require is_at_most(network, water, network.users[user].column, high)
-  require is_blocked(network, water, user),
-    water.deliveries[user] >= due(network.users[user].demand, low)
+proof fn stopped_in_turn_is_fair(network: Network, water: Water, user: Size) {
+  spec ours = network.users[user]
+  spec level = turns.turn_after(network, user, water.deliveries[user]).level
+
+  require user < network.users.size, has_shape(network, water)
+  require is_stopped_in_turn(network, water, user), water.deliveries[user] < ours.demand
+
   claim is_fairly_held(network, water, user)
 
+  turns.level_of_next_liter(ours.demand, water.deliveries[user], level)
+  turns.level_of_next_liter(ours.demand, water.deliveries[user], full_level)
   prove every other in 0..network.users.size {
-    promises.owes_nothing(network, water, other, user)
+    if water.deliveries[other]
+        <= turns.asked(network, turns.turn_after(network, user, water.deliveries[user]), other) {
+      promises.owes_nothing(network, water, other, user)
+    }
   } by {
-    if network.users[other].column == network.users[user].column {
+    if network.users[other].column == ours.column {
+      turns.part_grows(network.users[other].demand, level, level + 1)
       one_step_is_even(
-        network.users[user].demand,
+        ours.demand,
         water.deliveries[user],
         network.users[other].demand,
         water.deliveries[other],
-        low,
-        high,
+        level,
+        level + 1,
       )
+    }
+  }
+}
+
+proof fn turns_are_fair(network: Network, water: Water) {
+  require is_possible(network, water), turns.follows_the_turns(network, water)
+  claim every user in 0..network.users.size { is_treated_fairly(network, water, user) } by {
+    if water.deliveries[user] < network.users[user].demand {
+      stopped_in_turn_is_fair(network, water, user)
     }
   }
 }
@@ -165,8 +207,10 @@ proof fn level_rises(
   level: Level,
   next: Level,
 ) {
-  require stands_at(network, before, column, level), builds_on(network, before, after)
-  require is_at_most(network, after, column, next)
+  require is_possible(network, before),
+    stands_at(network, before, column, level),
+    builds_on(network, before, after)
+  require is_within(network, after, Turn { column, level: next, raised: 0 })
   require every user in 0..network.users.size { has_drawn(network, after, column, next, user) }
   require next == level + 1 or every user in 0..network.users.size {
     is_blocked(network, before, user) or not is_behind(network, after, column, next, user)
@@ -175,16 +219,22 @@ proof fn level_rises(
   claim stands_at(network, after, column, next)
 
   prove every user in 0..network.users.size {
-    if is_behind(network, after, column, next, user) { is_fairly_held(network, after, user) }
+    if is_behind(network, after, column, next, user) { is_stopped_in_turn(network, after, user) }
   } by {
     if is_behind(network, before, column, level, user) {
-      stays_held(network, before, after, user)
+      stays_stopped(network, before, after, user)
     } else if is_blocked(network, before, user) {
-      // It was exactly at the level when its bottleneck formed, and has been held since.
-      stopped_in_step(network, before, user, level, level)
-      stays_held(network, before, after, user)
-    } else {
-      stopped_in_step(network, after, user, level, next)
+      // It was exactly at the level when its bottleneck formed, so its next turn came after that.
+      spec liters = before.deliveries[user]
+      turns.level_of_next_liter(network.users[user].demand, liters, level)
+      turns.moves_on(
+        network,
+        before,
+        Turn { column, level, raised: 0 },
+        turns.turn_after(network, user, liters),
+      )
+      turns.stops_in_turn(network, before, user)
+      stays_stopped(network, before, after, user)
     }
   }
 }
