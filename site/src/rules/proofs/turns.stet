@@ -236,6 +236,28 @@ pub proof fn all_is_wanted(network: Network, water: Water, turn: Turn, channel: 
   }
 }
 
+pub proof fn all_is_met(network: Network, water: Water, turn: Turn, channel: Int) {
+  require 0 <= channel < network.channels.size, promises.is_possible(network, water)
+  require every user in 0..network.users.size {
+    if network.users[user].channel == channel {
+      asked(network, turn, user) <= water.deliveries[user]
+    }
+  }
+
+  require every at in 1..network.channels.size {
+    if network.channels[at].source == channel {
+      intake_for(network.channels[at], load(network, turn, at)) <= water.flows[at]
+    }
+  }
+
+  claim unmet(network, water, turn, channel) <= 0
+
+  load_from_is_a_sum(network, turn, channel, 1)
+  prove asked_at(network, turn, channel)
+    <= promises.delivered_at(network, water.deliveries, channel)
+  prove branch_intake(network, turn, channel, 1) <= canals.onward(network, water.flows, channel)
+}
+
 // A shortage is felt at each channel above it, as far as the first that's full.
 pub proof fn shortage_climbs(network: Network, water: Water, turn: Turn, from: Size, to: Size) {
   require from < network.channels.size,

@@ -1,0 +1,92 @@
+// What's true of any two allocations that differ by a move, a supply or a demand. The page's
+// findings rest on these. Nothing here runs.
+import ./allocation { Allocation }
+import ./canals { arriving, bottleneck }
+import ./network { Network, river }
+import ./turns { Turn, asked, has_room, has_same_layout, intake_for, load, turn_after }
+
+part proofs/comparisons
+
+// A user gets a liter just if, in the turn that it asks for it, there's room all along its way.
+pub proof fn delivered_if_there_is_room(shared: Allocation, me: Size, liters: Int) {
+  spec network = shared.network
+
+  require me < network.users.size, 0 <= liters < network.users[me].demand
+
+  claim (shared.delivery(me) > liters) == every channel in 0..network.channels.size {
+    if network.passes(network.users[me].channel, channel) {
+      has_room(network, turn_after(network, me, liters), channel)
+    }
+  }
+
+  if shared.delivery(me) > liters {
+    prove every channel in 0..network.channels.size {
+      if network.passes(network.users[me].channel, channel) {
+        has_room(network, turn_after(network, me, liters), channel)
+      }
+    } by {
+      had_room(shared, me, liters, channel)
+    }
+  } else {
+    has_no_room(shared, me, liters)
+  }
+}
+
+// Nobody has caught up with me or overtaken me, and nobody who isn't below me asks for more.
+pub spec fn stands_no_worse(before: Network, after: Network, me: Size) -> Bool {
+  require me < before.users.size
+
+  has_same_layout(before, after)
+    and after.users[me].demand == before.users[me].demand
+    and every other in 0..before.users.size {
+      (was, now) = (before.users[other], after.users[other])
+      now.column > after.users[me].column
+        or (now.demand == was.demand
+          and (was.column < before.users[me].column
+            or (was.column == before.users[me].column and now.column == after.users[me].column)))
+    }
+}
+
+// I then lose nothing, unless the river falls. So another's move down never costs me water, nor
+// does my own move up, more supply, or anything that a lower column asks for.
+pub proof fn loses_nothing(before: Allocation, after: Allocation, me: Size) {
+  require me < before.network.users.size, stands_no_worse(before.network, after.network, me)
+  require after.network.supply() >= before.network.supply()
+  claim after.delivery(me) >= before.delivery(me)
+
+  if before.delivery(me) > 0 and after.held_at(me) is some(full) {
+    spec liters = before.delivery(me) - 1
+    if after.delivery(me) <= liters {
+      has_no_room(after, me, liters)
+      has_same_ways(before.network, after.network, before.network.users[me].channel, full)
+      had_room(before, me, liters, full)
+      has_no_more_ahead(before.network, after.network, me, liters, full)
+    }
+  }
+}
+
+// If a channel holds me back, no amount of water in the river would bring me more.
+pub proof fn river_is_no_help(now: Allocation, other: Allocation, me: Size) {
+  require me < now.network.users.size, stands_no_worse(other.network, now.network, me)
+  require now.held_at(me) is some(full) and full != river
+  claim other.delivery(me) <= now.delivery(me)
+
+  if other.delivery(me) > now.delivery(me) and now.held_at(me) is some(full) {
+    has_same_ways(now.network, other.network, now.network.users[me].channel, full)
+    had_room(other, me, now.delivery(me), full)
+    has_no_more_ahead(other.network, now.network, me, now.delivery(me), full)
+  }
+}
+
+// The columns never change how much the river gives.
+pub proof fn takes_the_same_from_the_river(one: Allocation, other: Allocation) {
+  require has_same_layout(one.network, other.network),
+    one.network.supply() == other.network.supply()
+  require every at, user in one.network.users { other.network.users[at].demand == user.demand }
+  claim one.flow(river) == other.flow(river)
+
+  gives_all_that_is_wanted(one)
+  gives_all_that_is_wanted(other)
+  turns.load_grows(one.network, turns.last_turn(), other.network, turns.last_turn(), river)
+  turns.load_grows(other.network, turns.last_turn(), one.network, turns.last_turn(), river)
+}
