@@ -59,6 +59,11 @@ pub fn Allocation.balance(self) -> Balance {
   claim result.by_column.sum() == @water.deliveries.sum()
   claim result.lost == total_loss(@network, @water.flows)
   claim result.lost >= 0 and result.unused >= 0
+  claim result.by_column.size == column_count
+  claim every column, total in result.by_column {
+    total == range_list(0, @network.users.size)
+      .sum(at => if @network.users[at].column == column { Int(@water.deliveries[at]) } else { 0 })
+  }
 
   var by_column = List.filled(column_count, 0), lost = 0
   for at, user in @network.users { by_column[user.column] += @delivery(at) }

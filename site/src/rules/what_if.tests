@@ -43,3 +43,14 @@ test "a move never changes how much is left in the river" (seed: u32, to: Column
   shared = Allocation(seeded(seed))
   for user in 0..shared.network.users.size { expect try_move(shared, user, to).effect.unused == 0 }
 }
+
+test "a move to the last column helps the others as much as any smaller move down" (seed: u32) {
+  shared = Allocation(seeded(seed))
+  for last in demotions(shared) {
+    for to in last.from..last_column {
+      for user, change in try_move(shared, last.mover, to).effect.changes {
+        if user != last.mover { expect 0 <= change <= last.effect.changes[user] }
+      }
+    }
+  }
+}
