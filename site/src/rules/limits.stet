@@ -9,6 +9,7 @@ pub type Limit = served | river_supply | narrow_channel(Size) | higher_priority(
 pub fn limits(shared: Allocation) -> List<Limit> {
   claim result.size == shared.network.users.size
   claim every user, limit in result { is_true_of(shared, user, limit) }
+  claim every user, limit in result { is_blamed_by_the_rule(shared, user, limit) }
 
   unopposed = holds_if_unopposed(shared.network)
   var found = List<Limit>()
@@ -21,7 +22,8 @@ pub fn limits(shared: Allocation) -> List<Limit> {
 // through it if they leave the user nothing, or if it wouldn't hold the user back without them.
 fn limit_of(shared: Allocation, user: Size, held_unopposed: Size?) -> Limit {
   require user < shared.network.users.size
-  claim is_true_of(shared, user, result)
+  proved require is_hold_if_unopposed(shared.network, user, held_unopposed)
+  claim is_true_of(shared, user, result) and is_blamed_by_the_rule(shared, user, result)
 
   full = shared.held_at(user) else return :served
   is_outranked = not higher_users(shared, full, shared.network.users[user].column).is_empty()
@@ -35,9 +37,17 @@ fn limit_of(shared: Allocation, user: Size, held_unopposed: Size?) -> Limit {
 // The users in columns above this one whose water passes through the channel.
 pub fn higher_users(shared: Allocation, channel: Size, column: Column) -> List<Size> {
   claim every other in result { outranks_at(shared, other, channel, column) }
+  claim every other in 0..shared.network.users.size {
+    result.count_of(other) == if outranks_at(shared, other, channel, column) { 1 } else { 0 }
+  }
 
   var found = List<Size>()
   for at, user in shared.network.users {
+    invariant every other in 0..shared.network.users.size {
+      found.count_of(other)
+        == if other < at and outranks_at(shared, other, channel, column) { 1 } else { 0 }
+    }
+
     is_drawing = shared.delivery(at) > 0 and shared.network.passes(user.channel, channel)
     if user.column < column and is_drawing { found.push(at) }
   }
@@ -47,10 +57,24 @@ pub fn higher_users(shared: Allocation, channel: Size, column: Column) -> List<S
 
 // Where each user would be held if the columns above its own were empty.
 fn holds_if_unopposed(network: Network) -> List<Size?> {
+  claim result.size == network.users.size
+  claim every user, hold in result { is_hold_if_unopposed(network, user, hold) }
+
   var holds: List<Size?> = List.filled(network.users.size, none)
   for column in 0..column_count {
+    invariant every done, hold in holds {
+      if network.users[done].column < column { is_hold_if_unopposed(network, done, hold) }
+    }
+
     alone = Allocation(only_column(network, column))
     for at, user in alone.network.users {
+      invariant every done, hold in holds {
+        if network.users[done].column < column
+            or alone.network.users[..at].has(network.users[done]) {
+          is_hold_if_unopposed(network, done, hold)
+        }
+      }
+
       position = network.position_of(user.id) else panic("the user came from this network")
       holds[position] = alone.held_at(at)
     }
@@ -83,4 +107,32 @@ spec fn outranks_at(shared: Allocation, other: Int, channel: Size, column: Colum
     and users[other].column < column
     and shared.delivery(other) > 0
     and shared.network.passes(users[other].channel, channel)
+}
+
+// README.md's rule for when a card says "Higher priority". `is_true_of` settles the other cases.
+spec fn is_blamed_by_the_rule(shared: Allocation, user: Size, limit: Limit) -> Bool {
+  require user < shared.network.users.size
+
+  users = shared.network.users
+  full = shared.held_at(user) else return limit == :served
+  is_outranked = any other in 0..users.size { outranks_at(shared, other, full, users[user].column) }
+  any hold: Size? {
+    is_hold_if_unopposed(shared.network, user, hold)
+      and (limit is :higher_priority(_))
+        == (is_outranked and (shared.delivery(user) == 0 or hold != full))
+  }
+}
+
+// `hold` is where the user is held when its column has the same canals and supply to itself.
+spec fn is_hold_if_unopposed(network: Network, user: Size, hold: Size?) -> Bool {
+  require user < network.users.size
+
+  any alone: Allocation {
+    alone.network.channels == network.channels
+      and alone.network.users
+        == network.users.filter(other => other.column == network.users[user].column)
+      and any at, twin in alone.network.users {
+        twin == network.users[user] and hold == alone.held_at(at)
+      }
+  }
 }

@@ -1,4 +1,5 @@
-import ./samples { sample }
+import ./models { limits_by_the_book, liter_by_liter }
+import ./samples { generated, sample, seeded }
 
 test "the first column can only be held by the river or a channel" {
   shared = Allocation(sample(100, [(0, 10, 0)], [(0, 200, 0), (1, 200, 0)]))
@@ -43,4 +44,23 @@ test "only the higher columns that receive water through a channel are said to g
   ]
   shared = Allocation(sample(999, [(0, 50, 0), (1, 0, 0)], users))
   expect higher_users(shared, 1, 1) == [0]
+}
+
+test "a higher priority whose water is all lost on the way isn't blamed" {
+  shared = Allocation(sample(99, [(0, 999, 99)], [(1, 5, 0), (0, 5, 1)]))
+  expect shared.water.deliveries == [0, 0] and limits(shared) == [:river_supply, :river_supply]
+}
+
+test "the cards of odd networks follow the written rule" (
+  supply: u8,
+  channels: [(u8, u8, u8)],
+  users: [(u8, u8, u8)],
+) {
+  network = generated(supply, channels, users)
+  expect limits(Allocation(network)) == limits_by_the_book(network, liter_by_liter)
+}
+
+test "the cards of busy networks follow the written rule" (seed: u32) {
+  network = seeded(seed)
+  expect limits(Allocation(network)) == limits_by_the_book(network, liter_by_liter)
 }

@@ -1,3 +1,4 @@
+import ./models { liter_by_liter }
 import ./samples { generated, sample, seeded }
 
 test "each column is served before the next gets anything" {
@@ -41,38 +42,6 @@ test "the largest flows and the worst losses are shared exactly" {
 
 test "a network with no users leaves the river alone" {
   expect share(sample(50, [(0, 10, 5)], [])).flows == [0, 0]
-}
-
-// The channels from the river down to this one.
-fn route(network: Network, channel: Size) -> List<Size> {
-  if channel == 0 { return [0] }
-  route(network, network.channels[channel].source) + [channel]
-}
-
-// A slow model. It sends one liter at a time to the driest user in the highest column that can
-// still be reached, and follows that liter until it's lost or arrives.
-fn liter_by_liter(network: Network) -> Water {
-  var flows: List<Flow> = List.filled(network.channels.size, 0)
-  var deliveries: List<Flow> = List.filled(network.users.size, 0)
-  loop {
-    waiting = network.users.filter(user => {
-      deliveries[user.id] < user.demand
-        and route(network, user.channel).all(at => flows[at] < network.channels[at].capacity)
-    })
-
-    next = waiting.min_by(user => (user.column, deliveries[user.id] * 1_000_000 / user.demand))
-      else return Water { flows, deliveries }
-
-    var has_arrived = true
-    for at in route(network, next.channel) {
-      kept = 100 - network.channels[at].loss_percent
-      flows[at] += 1
-      has_arrived = flows[at] * kept / 100 > (flows[at] - 1) * kept / 100
-      if not has_arrived { break }
-    }
-
-    if has_arrived { deliveries[next.id] += 1 }
-  }
 }
 
 test "odd networks are shared as if liter by liter" (

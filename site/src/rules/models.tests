@@ -1,0 +1,88 @@
+// Slow, plain versions of the rules, which call none of the code that they check.
+import ./limits { Limit }
+import ./network { Flow, Network }
+import ./promises { Water }
+
+// The channels from the river down to this one.
+pub fn route(network: Network, channel: Size) -> List<Size> {
+  if channel == 0 { return [0] }
+  route(network, network.channels[channel].source) + [channel]
+}
+
+// A slow model. It sends one liter at a time to the driest user in the highest column that can
+// still be reached, and follows that liter until it's lost or arrives.
+pub fn liter_by_liter(network: Network) -> Water {
+  users = network.users
+  positions = List.filled_by(users.size, user => user)
+  routes = users.map(user => route(network, user.channel))
+  var flows: List<Flow> = List.filled(network.channels.size, 0)
+  var deliveries: List<Flow> = List.filled(network.users.size, 0)
+  loop {
+    waiting = positions.filter(user => {
+      deliveries[user] < users[user].demand
+        and routes[user].all(at => flows[at] < network.channels[at].capacity)
+    })
+
+    next = waiting.min_by(
+      user => (users[user].column, deliveries[user] * 1_000_000 / users[user].demand)
+    ) else return Water { flows, deliveries }
+
+    var has_arrived = true
+    for at in routes[next] {
+      kept = 100 - network.channels[at].loss_percent
+      flows[at] += 1
+      has_arrived = flows[at] * kept / 100 > (flows[at] - 1) * kept / 100
+      if not has_arrived { break }
+    }
+
+    if has_arrived { deliveries[next] += 1 }
+  }
+}
+
+// The nearest full place on the way of a user who's short.
+fn holder(network: Network, water: Water, user: Size) -> Size? {
+  if water.deliveries[user] == network.users[user].demand { return none }
+  route(network, network.users[user].channel)
+    .last_where(at => water.flows[at] == network.channels[at].capacity)
+}
+
+// Each card's limit, by README.md's words. Only the higher columns are taken away, where the real
+// code takes the lower ones too.
+pub fn limits_by_the_book(network: Network, share: fn(Network) -> Water) -> List<Limit> {
+  water = share(network)
+  without_higher = List.filled_by(4, column => Network {
+    ..network,
+    users: network.users.filter(user => user.column >= column),
+  })
+
+  waters_without = without_higher.map(rest => share(rest))
+
+  var found = List<Limit>()
+  for at, user in network.users {
+    full = holder(network, water, at) else {
+      found.push(:served)
+      continue
+    }
+
+    var is_outranked = false
+    for other, rival in network.users {
+      is_drawing = water.deliveries[other] > 0 and route(network, rival.channel).has(full)
+      if rival.column < user.column and is_drawing { is_outranked = true }
+    }
+
+    rest = without_higher[user.column]
+    twin = rest.users.find(user) else panic("its own column is kept")
+    is_held_anyway = holder(rest, waters_without[user.column], twin) == full
+    found.push(
+      if is_outranked and (water.deliveries[at] == 0 or not is_held_anyway) {
+        :higher_priority(full)
+      } else if full == 0 {
+        :river_supply
+      } else {
+        :narrow_channel(full)
+      }
+    )
+  }
+
+  found
+}
