@@ -1,5 +1,6 @@
 import ./models { limits_by_the_book, liter_by_liter }
-import ./samples { generated, sample, seeded }
+import ./samples { generated, large, sample, seeded }
+import ./sharing { share }
 
 test "the first column can only be held by the river or a channel" {
   shared = Allocation(sample(100, [(0, 10, 0)], [(0, 200, 0), (1, 200, 0)]))
@@ -63,4 +64,28 @@ test "the cards of odd networks follow the written rule" (
 test "the cards of busy networks follow the written rule" (seed: u32) {
   network = seeded(seed)
   expect limits(Allocation(network)) == limits_by_the_book(network, liter_by_liter)
+}
+
+test "the cards of large networks follow the written rule" (seed: u32) {
+  set_time_limit(120s)
+  network = large(seed)
+  expect limits(Allocation(network)) == limits_by_the_book(network, share)
+}
+
+// Without this, a slip in the generator could leave the large tests with nothing hard to try.
+test "the large networks reach the page's limits, and have every kind of card" {
+  networks = List.filled_by(20, seed => large(u32(seed)))
+  expect networks.any(
+    network => network.channels.size == 61
+      and network.users.size == 100
+      and network.supply() == 1_000_000
+  )
+  expect networks.any(network => models.route(network, network.channels.size - 1).size == 61)
+
+  cards = networks.flat_map(network => limits(Allocation(network)))
+  expect cards.count(card => card is :served) >= 50
+  expect cards.count(card => card is :river_supply) >= 50
+  expect cards.count(card => card is :narrow_channel(_)) >= 50
+  expect cards.count(card => card == :higher_priority(river)) >= 50
+  expect cards.count(card => card is :higher_priority(full) and full != river) >= 50
 }

@@ -86,3 +86,45 @@ pub fn limits_by_the_book(network: Network, share: fn(Network) -> Water) -> List
 
   found
 }
+
+// A model for flows that are too large to pour. It finds each user's delivery by itself, as the
+// last of its liters that fits on top of all that everybody has asked for by then.
+pub fn by_search(network: Network) -> List<Int> {
+  List.filled_by(network.users.size, user => {
+    var fits = 0, too_many = network.users[user].demand + 1
+    while too_many - fits > 1 {
+      liters = (fits + too_many) / 2
+      if has_room_for(network, user, liters) { fits = liters } else { too_many = liters }
+    }
+
+    fits
+  })
+}
+
+// A share rises in this many steps, and within a step the users ask in the order of the list.
+const steps = 1_048_576
+
+fn has_room_for(network: Network, user: Size, liters: Int) -> Bool {
+  me = network.users[user]
+  my_step = (liters - 1) * steps / me.demand + 1
+  var wanted = List.filled(network.channels.size, 0)
+  for at, other in network.users {
+    step = if other.column < me.column { steps } else if at <= user { my_step } else { my_step - 1 }
+    if other.column <= me.column {
+      wanted[other.channel] += (other.demand * step).ceil_div(steps)
+    }
+  }
+
+  var on_my_way = me.channel
+  for at, channel in reverse network.channels {
+    needed = (wanted[at] * 100).ceil_div(100 - channel.loss_percent)
+    if at == on_my_way {
+      if needed > channel.capacity { return false }
+      on_my_way = channel.source
+    }
+
+    wanted[channel.source] += min(needed, channel.capacity)
+  }
+
+  true
+}

@@ -1,5 +1,5 @@
 import ./limits { limits }
-import ./samples { sample, seeded }
+import ./samples { large, sample, seeded }
 
 test "the most usable supply counts the losses, and not what the channels can't carry" {
   expect most_usable(sample(0, [(0, 500, 20), (0, 30, 0)], [(1, 200, 0), (2, 900, 3)])) == 280
@@ -26,5 +26,36 @@ test "more water in the river never hurts anybody, and never helps one behind a 
   for user, limit in limits(now) {
     expect wetter.delivery(user) >= now.delivery(user)
     if limit is :narrow_channel(_) { expect wetter.delivery(user) == now.delivery(user) }
+  }
+}
+
+test "a column that has enough gains nothing from more, and leaves nothing for the lower ones" (
+  seed: u32,
+  column: Column,
+) {
+  set_time_limit(120s)
+  network = large(seed)
+  enough = enough_for(network, column)
+  (water, flooded) =
+    (share(edits.with_supply(network, enough)), share(edits.with_supply(network, max_flow)))
+  for at, user in network.users {
+    if user.column <= column {
+      expect water.deliveries[at] == flooded.deliveries[at]
+    } else if enough < max_flow {
+      expect water.deliveries[at] == 0
+    }
+  }
+}
+
+test "the chart of a large network runs from a dry river to its top, and no share ever falls" {
+  set_time_limit(120s)
+  for seed in 0..3 {
+    network = large(u32(seed))
+    all = readings(network, top_supply(network))
+    expect all[0].supply == 0 and all[all.size - 1].supply == top_supply(network)
+    for at in 1..all.size {
+      expect all[at - 1].supply < all[at].supply
+      for user, delivery in all[at].deliveries { expect delivery >= all[at - 1].deliveries[user] }
+    }
   }
 }

@@ -1,9 +1,11 @@
 // Short ways for tests to write a network.
 import random
-import ./network { Channel, Column, Demand, Flow, LossPercent, Network, User }
+import ./network {
+  Channel, Column, Demand, Flow, LossPercent, Network, User, max_channels, max_flow, max_users,
+}
 
 // Each channel is (source, capacity, percent lost), and they're numbered from 1. Each user is
-// (channel, demand, column), and they're named A, B, C and so on.
+// (channel, demand, column), and they're named A to Z, then A1 to Z1, and so on.
 pub fn sample(
   supply: Flow,
   channels: [(Size, Flow, LossPercent)],
@@ -18,7 +20,7 @@ pub fn sample(
 
   var all_users = List<User>()
   for id, (channel, demand, column) in users {
-    name = "{Char(u8(65 + id % 26))}"
+    name = "{Char(u8(65 + id % 26))}{if id < 26 { "" } else { "{id / 26}" }}"
     all_users.push(User { id, name, kind: :farm, channel, demand, column, place: id })
   }
 
@@ -54,4 +56,53 @@ pub fn seeded(seed: u32) -> Network {
     _ => (u8(rng.below(256)), u8(rng.below(256)), u8(rng.below(4))),
   )
   generated(u8(rng.below(256)), channels, users)
+}
+
+// A network of any size that the page accepts, and half of the time of the largest. It may be one
+// long chain, flat or bushy. Its users' ids aren't in the order of the list.
+pub fn large(seed: u32, most_flow: Demand = max_flow) -> Network {
+  var rng = random.new(seed)
+  is_largest = rng.below(2) == 0
+  channel_count = if is_largest { max_channels } else { rng.below(max_channels + 1) }
+  user_count = if is_largest { max_users } else { 1 + rng.below(max_users) }
+  reach = [1, 3, max_channels][rng.below(3)]
+  most_loss = [0, 3, 20][rng.below(3)]
+  most_demand = max(most_flow / [1, 20, 60][rng.below(3)], 1)
+
+  var channels = List<(Size, Flow, LossPercent)>()
+  for at in 0..channel_count {
+    source = at - rng.below(min(reach, at + 1))
+    capacity = match rng.below(40) {
+      0 => if at > 20 { 0 } else { most_flow }
+      1..=15 => rng.below(most_flow / (1 + at / 4) + 1)
+      else => most_flow
+    }
+
+    channels.push(
+      (source, capacity, if rng.below(60) == 0 { 99 } else { rng.below(most_loss + 1) })
+    )
+  }
+
+  var users = List<(Size, Demand, Column)>()
+  for _ in 0..user_count {
+    demand = if rng.below(8) == 0 {
+      most_demand
+    } else {
+      1 + rng.below(most_demand / [1, 1, 100][rng.below(3)] + 1)
+    }
+
+    users.push((rng.below(channel_count + 1), min(demand, most_flow), rng.below(4)))
+  }
+
+  with_other_ids(
+    sample(if rng.below(3) == 0 { most_flow } else { rng.below(most_flow + 1) }, channels, users)
+  )
+}
+
+// A sample's ids are its users' positions, which would hide one that's taken for the other.
+pub fn with_other_ids(network: Network) -> Network {
+  Network {
+    ..network,
+    users: network.users.map(user => User { ..user, id: (user.id * 37 + 2) % 101 }),
+  }
 }

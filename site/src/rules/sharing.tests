@@ -1,5 +1,5 @@
-import ./models { liter_by_liter }
-import ./samples { generated, sample, seeded }
+import ./models { by_search, liter_by_liter }
+import ./samples { generated, large, sample, seeded }
 
 test "each column is served before the next gets anything" {
   users: List<(Size, Demand, Column)> = [(0, 60, 3), (0, 60, 0), (0, 60, 1)]
@@ -58,6 +58,18 @@ test "busy networks are shared as if liter by liter" (seed: u32) {
   expect share(network) == liter_by_liter(network)
 }
 
+test "networks of up to 60 channels and 100 users are shared as if liter by liter" (seed: u32) {
+  set_time_limit(120s)
+  network = large(seed, most_flow: 300)
+  expect share(network) == liter_by_liter(network)
+}
+
+test "so are flows of up to 1,000,000 l/s, by a model that searches for each delivery" (seed: u32) {
+  set_time_limit(120s)
+  network = large(seed)
+  expect share(network).deliveries.map(delivery => Int(delivery)) == by_search(network)
+}
+
 test "taking the lower columns off the board changes nothing for the higher ones" (
   seed: u32,
   last: Column,
@@ -67,4 +79,15 @@ test "taking the lower columns off the board changes nothing for the higher ones
   without_lower = Network { ..network, users: network.users.filter(user => user.column <= last) }
   expect share(without_lower).deliveries
     == without_lower.users.map(user => everybody.deliveries[user.id])
+}
+
+test "nor does it in a large network" (seed: u32, last: Column) {
+  set_time_limit(120s)
+  network = large(seed)
+  everybody = share(network)
+  without_lower = Network { ..network, users: network.users.filter(user => user.column <= last) }
+  for at, delivery in share(without_lower).deliveries {
+    position = network.users.find(without_lower.users[at]) else panic("it came from there")
+    expect delivery == everybody.deliveries[position]
+  }
 }
