@@ -1,6 +1,10 @@
 import test_tabs { css, open_tab }
-import ./page { ask_about, open_with, polder }
-import ./rules/samples { seeded }
+import ./page { ask_about, carry, open_with, polder }
+import ./rules/models { by_search, limits_by_the_book }
+import ./rules/network { Network, max_flow, max_users }
+import ./rules/samples { large, seeded, with_other_ids }
+import ./rules/sharing { share }
+import ./words
 
 with test_tabs
 
@@ -29,4 +33,56 @@ test "the cards' deliveries add up to the sum that the page shows" (seed: u32) {
 test "clicking and typing at random never breaks the page" {
   set_time_limit(120s)
   open_with(polder()).run_random_steps(80)
+}
+
+// The other tests of large networks run as native code, and the page runs as JavaScript.
+test "the page shows the models' answers for the largest networks" {
+  set_time_limit(120s)
+  largest = List
+    .filled_by(20, seed => large(u32(seed)))
+    .filter(network => network.users.size == max_users and network.supply() == max_flow)
+  expect largest.size >= 2
+  for network in largest[..2] {
+    tab = open_with(network)
+    (deliveries, limits) = (by_search(network), limits_by_the_book(network, share))
+    cards = List.filled_by(max_users, at => at).sorted_by(at => network.users[at].column)
+    expect tab.texts(css(".board .name")) == cards.map(at => Text(network.users[at].name))
+    expect figures(tab.texts(css(".delivery b"))) == cards.map(at => deliveries[at])
+    expect tab.texts(css(".limit strong")) == cards.map(at => Text(words.limit_title(limits[at])))
+    expect figures(tab.texts(css(".sum b"))).sum() == max_flow
+    tab.close()
+  }
+}
+
+// What the page shows along the way through each thing that names a user by its id or position.
+fn screens_of_a_tour(network: Network) -> List<Text> {
+  tab = open_with(network)
+  var screens: List<Text> = [tab.screen()]
+  tab.click(css(".mover", text: "D"))
+  screens.push(tab.screen())
+  tab.click(css(".helpers button", text: "C"))
+  tab.click("Move to priority 4")
+  screens.push(tab.screen())
+  carry(tab, "A", 2)
+  screens.push(tab.screen())
+  tab.press("space")
+  tab.click(css(".map .name", text: "B"))
+  tab.click("Edit")
+  tab.type("Demand, in l/s", "70")
+  tab.click("Save")
+  screens.push(tab.screen())
+  tab.click("Edit")
+  tab.click("Remove")
+  for pane in Pane.all {
+    tab.click(pane.label)
+    screens.push(tab.screen())
+  }
+
+  tab.close()
+  screens
+}
+
+test "the page reads the same when the users' ids aren't their positions" {
+  set_time_limit(120s)
+  expect screens_of_a_tour(with_other_ids(polder())) == screens_of_a_tour(polder())
 }

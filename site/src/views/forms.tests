@@ -1,6 +1,6 @@
 import test_tabs { BrowserTab, css, open_tab }
 import ../page { ask_about, deliveries, names_in, on_card, open_with, polder }
-import ../rules/samples { sample }
+import ../rules/samples { sample, with_other_ids }
 
 with test_tabs
 
@@ -121,4 +121,31 @@ test "a user's kind is kept" {
   tab.click("Save")
   tab.click("Edit")
   expect tab.value("Kind") == "nature"
+}
+
+test "the keys can't undo the channel that an open form is about" {
+  tab = open_with(polder())
+  tab.click("Add channel")
+  tab.type("Name", "Mill race")
+  tab.type("Capacity, in l/s", "80")
+  tab.click("Save")
+  open_channel(tab, "Mill race")
+  tab.press_in("Cancel", "ctrl+z")
+  expect is_open(tab) and tab.count(css(".map .name", text: "Mill race")) == 1
+}
+
+test "saving any form as it opens changes nothing" {
+  tab = open_with(with_other_ids(polder()))
+  for name in ["Canal 1", "Canal 2", "Canal 3"] {
+    open_channel(tab, name)
+    tab.click("Save")
+  }
+
+  for name in ["A", "B", "C", "D", "E"] {
+    ask_about(tab, name)
+    tab.click("Edit")
+    tab.click("Save")
+  }
+
+  expect not is_open(tab) and tab.is_disabled("Undo")
 }
