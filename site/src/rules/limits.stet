@@ -10,6 +10,8 @@ pub fn limits(shared: Allocation) -> List<Limit> {
   claim result.size == shared.network.users.size
   claim every user, limit in result { is_true_of(shared, user, limit) }
   claim every user, limit in result { is_blamed_by_the_rule(shared, user, limit) }
+  claim terminates
+  claim never panics except ["deep recursion"]
 
   unopposed = holds_if_unopposed(shared.network)
   var found = List<Limit>()

@@ -100,6 +100,8 @@ pub fn try_move(before: Allocation, mover: Size, to: Column) -> Trial {
   }
 
   claim result.effect.unused == 0 and result.effect.changes.sum() + result.effect.lost == 0
+  claim terminates
+  claim never panics except ["deep recursion"]
 
   after = Allocation(edits.with_move(before.network, before.network.users[mover].id, to))
   effect = compare(before, after)
