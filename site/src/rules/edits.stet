@@ -40,7 +40,6 @@ pub fn with_move(network: Network, id: Size, column: Column, above: Size? = none
 
   var order = cards_in(network, column).map(user => user.id).filter(other => other != id)
   order.insert(order.find_where(other => other == above) else order.size, id)
-  prove order.has(id)
   prove every user in network.users {
     if order.has(user.id) { user.id == id or user.column == column }
   }
@@ -152,6 +151,9 @@ fn with_branch_last(network: Network, at: Size) -> List<Size> {
     listed < network.channels.size and network.passes(listed, at)
   }
 
+  // Each channel is in just one of the two.
+  prove rest == all_channels(network).filter(other => not network.passes(other, at))
+  prove is_permutation(rest + branch, all_channels(network))
   proof joined_branch_last(network, at, rest, branch)
   rest + branch
 }

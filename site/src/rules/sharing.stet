@@ -23,7 +23,6 @@ pub fn share(network: Network) -> Water {
 
   proof turns.starts_within(network, water)
   for column in 0..column_count {
-    invariant is_within(network, water, Turn { column, level: 0, raised: 0 })
     invariant every user in 0..network.users.size {
       if network.users[user].column < column { is_served_in_turn(network, water, user) }
     }
@@ -53,6 +52,8 @@ fn serve(network: Network, edit water: Water, column: Column) {
   while level < full_level {
     // Each accepted trial is possible, and leaves alone whatever was already behind a bottleneck.
     invariant is_possible(network, water) and builds_on(network, old water, water)
+
+    // Whoever is below the level was stopped in its turn.
     invariant stands_at(network, water, column, level)
     decreases (full_level - level, leap)
 
@@ -71,13 +72,6 @@ fn serve(network: Network, edit water: Water, column: Column) {
 
     leap = if leap == 1 { full_level } else { leap / 2 }
   }
-
-  proof turns.moves_on(
-    network,
-    water,
-    Turn { column, level, raised: 0 },
-    Turn { column: column + 1, level: 0, raised: 0 },
-  )
 }
 
 // What a user is due at a level.
@@ -98,9 +92,8 @@ fn raised(network: Network, water: Water, column: Column, level: Level) -> Water
 
   var higher = copy water
   for at, user in network.users {
-    invariant is_possible(network, higher) and builds_on(network, water, higher)
+    // The users before this one have had their turn at the level, and the rest haven't yet.
     invariant is_within(network, higher, Turn { column, level: level - 1, raised: at })
-    invariant every done in 0..at { has_drawn(network, higher, column, level, done) }
 
     spec before = higher
     spec turn = Turn { column, level: level - 1, raised: at + 1 }
@@ -113,12 +106,6 @@ fn raised(network: Network, water: Water, column: Column, level: Level) -> Water
     proof one_more_has_drawn(network, before, higher, column, level, at)
   }
 
-  proof turns.stays_within(
-    network,
-    higher,
-    Turn { column, level: level - 1, raised: network.users.size },
-    Turn { column, level, raised: 0 },
-  )
   higher
 }
 

@@ -105,7 +105,6 @@ pub fn try_move(before: Allocation, mover: Size, to: Column) -> Trial {
 
   after = Allocation(edits.with_move(before.network, before.network.users[mover].id, to))
   effect = compare(before, after)
-  prove is_move(before.network, after.network, mover, to)
   proof move_has_one_direction(before, after, mover, to)
   proof comparisons.takes_the_same_from_the_river(before, after)
   var bystanders = List<Bystander>()

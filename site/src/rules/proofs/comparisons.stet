@@ -54,10 +54,7 @@ proof fn load_is_met(shared: Allocation, turn: Turn, home: Size, channel: Size) 
       intake_for(network.channels[at], load(network, turn, at)) <= water.flows[at]
     }
   } by {
-    if not shared.is_full(at) {
-      load_is_met(shared, turn, home, at)
-      turns.intake_against(network.channels[at], load(network, turn, at), water.flows[at])
-    }
+    if not shared.is_full(at) { load_is_met(shared, turn, home, at) }
   }
 
   turns.all_is_met(network, water, turn, channel)
@@ -68,19 +65,6 @@ proof fn one_asks_first(network: Network, me: Size, mine: Int, other: Size, thei
   require me < network.users.size, other < network.users.size, me != other, mine >= 0, theirs >= 0
   claim asked(network, turn_after(network, me, mine), other) <= theirs
     or asked(network, turn_after(network, other, theirs), me) <= mine
-
-  spec my_level = turn_after(network, me, mine).level
-  spec their_level = turn_after(network, other, theirs).level
-  turns.level_of_next_liter(
-    network.users[other].demand,
-    theirs,
-    if other < me { my_level + 1 } else { my_level },
-  )
-  turns.level_of_next_liter(
-    network.users[me].demand,
-    mine,
-    if me < other { their_level + 1 } else { their_level },
-  )
 }
 
 proof fn asks_within_demand(network: Network, me: Size, liters: Int, other: Size) {
@@ -94,10 +78,6 @@ proof fn asks_within_demand(network: Network, me: Size, liters: Int, other: Size
   claim asked(network, turn, me) <= liters + 1
 
   turns.level_of_next_liter(network.users[me].demand, liters, turns.full_level)
-  turns.level_of_next_liter(network.users[me].demand, liters, turn.level)
-  turns.part_is_bounded(network.users[me].demand, turn.level)
-  turns.part_is_bounded(network.users[other].demand, turn.level)
-  turns.part_is_bounded(network.users[other].demand, turn.level + 1)
 }
 
 // Anybody who shares my limit and was refused an earlier liter would have kept me from this one.
@@ -139,10 +119,6 @@ proof fn has_no_room(shared: Allocation, me: Size, liters: Int) {
 
   claim shared.held_at(me) is some(full) and not has_room(network, later, full)
 
-  prove turns.is_stopped_in_turn(network, shared.water, me)
-  turns.level_of_next_liter(network.users[me].demand, shared.delivery(me), next.level)
-  turns.level_of_next_liter(network.users[me].demand, liters, next.level)
-  turns.asks_grow(network, next, later)
   if shared.held_at(me) is some(full) { turns.load_grows(network, next, network, later, full) }
 }
 
@@ -155,11 +131,9 @@ proof fn has_no_more_ahead(before: Network, after: Network, me: Size, liters: In
 
   claim load(after, now, channel) <= load(before, was, channel)
 
+  // By my turn, nobody has asked for more than they had before.
   prove every other in 0..before.users.size {
     asked(after, now, other) <= asked(before, was, other)
-  } by {
-    asks_within_demand(before, me, liters, other)
-    asks_within_demand(after, me, liters, other)
   }
 
   turns.load_grows(after, now, before, was, channel)

@@ -45,10 +45,6 @@ proof fn sources_come_first(network: Network, at: Size, channel: Channel, order:
   prove every later in 1..order.size { order[..later].has(channels[order[later]].source) } by {
     spec source = channels[order[later]].source
     prove order[later] != river and order.has(source)
-    if order.find_where(listed => listed == source) is some(earlier) {
-      prove earlier < later
-      prove order[..later][earlier] == source
-    }
   }
 }
 

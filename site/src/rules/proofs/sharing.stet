@@ -168,8 +168,6 @@ proof fn stopped_in_turn_is_fair(network: Network, water: Water, user: Size) {
 
   claim is_fairly_held(network, water, user)
 
-  turns.level_of_next_liter(ours.demand, water.deliveries[user], level)
-  turns.level_of_next_liter(ours.demand, water.deliveries[user], full_level)
   prove every other in 0..network.users.size {
     if water.deliveries[other]
         <= turns.asked(network, turns.turn_after(network, user, water.deliveries[user]), other) {
@@ -177,7 +175,6 @@ proof fn stopped_in_turn_is_fair(network: Network, water: Water, user: Size) {
     }
   } by {
     if network.users[other].column == ours.column {
-      turns.part_grows(network.users[other].demand, level, level + 1)
       one_step_is_even(
         ours.demand,
         water.deliveries[user],
@@ -226,7 +223,6 @@ proof fn level_rises(
     } else if is_blocked(network, before, user) {
       // It was exactly at the level when its bottleneck formed, so its next turn came after that.
       spec liters = before.deliveries[user]
-      turns.level_of_next_liter(network.users[user].demand, liters, level)
       turns.moves_on(
         network,
         before,
@@ -234,6 +230,8 @@ proof fn level_rises(
         turns.turn_after(network, user, liters),
       )
       turns.stops_in_turn(network, before, user)
+
+      // Nothing has changed behind that bottleneck since.
       stays_stopped(network, before, after, user)
     }
   }

@@ -6,18 +6,6 @@ pub proof fn level_of_next_liter(demand: Demand, liters: Int, level: Int) {
   claim (part_of(demand, level) <= liters) == (level <= liters * full_level / demand)
 }
 
-pub proof fn part_grows(demand: Demand, low: Int, high: Int) {
-  require low <= high
-  claim part_of(demand, low) <= part_of(demand, high)
-}
-
-pub proof fn part_is_bounded(demand: Demand, level: Int) {
-  require 0 <= level <= full_level
-  claim 0 <= part_of(demand, level) <= demand
-  claim part_of(demand, 0) == 0 and part_of(demand, full_level) == demand
-  claim part_of(demand, level + 1) <= part_of(demand, level) + 1
-}
-
 pub proof fn intake_grows(channel: Channel, less: Int, more: Int) {
   require less <= more
   claim intake_for(channel, less) <= intake_for(channel, more)
@@ -62,10 +50,7 @@ proof fn load_from_is_a_sum(network: Network, turn: Turn, channel: Int, first: I
     == asked_at(network, turn, channel) + branch_intake(network, turn, channel, first)
   decreases network.channels.size - first
 
-  if first < network.channels.size {
-    load_from_is_a_sum(network, turn, channel, first + 1)
-    range_list_join(first, first + 1, network.channels.size)
-  }
+  if first < network.channels.size { load_from_is_a_sum(network, turn, channel, first + 1) }
 }
 
 pub proof fn load_grows(one: Network, first: Turn, other: Network, second: Turn, channel: Int) {
@@ -116,21 +101,6 @@ pub spec fn is_no_later(first: Turn, second: Turn) -> Bool {
       and second.raised == 0)
 }
 
-pub proof fn asks_grow(network: Network, first: Turn, second: Turn) {
-  require is_no_later(first, second)
-  claim every user in 0..network.users.size {
-    asked(network, first, user) <= asked(network, second, user)
-  } by {
-    if first.column == second.column {
-      part_grows(
-        network.users[user].demand,
-        if user < first.raised { first.level + 1 } else { first.level },
-        if user < second.raised { second.level + 1 } else { second.level },
-      )
-    }
-  }
-}
-
 pub proof fn stays_within(network: Network, water: Water, first: Turn, second: Turn) {
   require is_within(network, water, first)
   require every user in 0..network.users.size {
@@ -143,7 +113,6 @@ pub proof fn stays_within(network: Network, water: Water, first: Turn, second: T
     water.flows[at] <= intake_for(network.channels[at], load(network, second, at))
   } by {
     load_grows(network, first, network, second, at)
-    intake_grows(network.channels[at], load(network, first, at), load(network, second, at))
   }
 }
 
@@ -270,7 +239,6 @@ pub proof fn shortage_climbs(network: Network, water: Water, turn: Turn, from: S
 
   if from != to {
     spec source = network.channels[from].source
-    intake_against(network.channels[from], load(network, turn, from), water.flows[from])
     all_is_wanted(network, water, turn, source)
     shortage_climbs(network, water, turn, source, to)
   }
@@ -288,7 +256,6 @@ pub proof fn stops_in_turn(network: Network, water: Water, user: Size) {
 
   claim is_stopped_in_turn(network, water, user)
 
-  level_of_next_liter(network.users[user].demand, water.deliveries[user], next.level + 1)
   all_is_wanted(network, water, next, home)
   if canals.bottleneck(network, water.flows, home) is some(limit) {
     shortage_climbs(network, water, next, home, limit)
@@ -299,7 +266,6 @@ pub proof fn moves_on(network: Network, water: Water, first: Turn, second: Turn)
   require is_within(network, water, first), is_no_later(first, second)
   claim is_within(network, water, second)
 
-  asks_grow(network, first, second)
   stays_within(network, water, first, second)
 }
 
