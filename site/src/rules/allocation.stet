@@ -41,6 +41,8 @@ pub fn Allocation.is_full(self, channel: Size) -> Bool {
 pub fn Allocation.held_at(self, user: Size) -> Size? {
   require user < @network.users.size
   claim (result is none) == (@shortage(user) == 0)
+  claim result is none
+    or result == canals.last_full(@network, @water.flows, @network.users[user].channel)
   claim if result is some(at) {
     @is_full(at) and @network.passes(@network.users[user].channel, at)
   }

@@ -128,4 +128,9 @@ pub fn Network.branches(self, channel: Size) -> List<Size> {
 }
 
 // Where the user with this id is in `users`.
-pub fn Network.position_of(self, id: Size) -> Size? { @users.find_where(user => user.id == id) }
+pub fn Network.position_of(self, id: Size) -> Size? {
+  claim every at, user in @users { (result == at) == (user.id == id) }
+  claim if result is some(at) { at < @users.size }
+
+  @users.find_where(user => user.id == id)
+}
