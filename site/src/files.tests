@@ -1,5 +1,6 @@
 import test_tabs { BrowserTab, css, open_tab }
 import ./page { deliveries, names_in, open_with, polder }
+import ./rules/samples { sample }
 
 with test_tabs
 
@@ -24,6 +25,25 @@ test "a saved file brings the exercise back after it has been cleared" {
   expect tab.downloads()[0].name == "July.json"
   open_file(tab, tab.downloads()[0].body)
   expect deliveries(tab) == "200 100 500 125 0" and tab.texts(css("hgroup p")) == ["July"]
+}
+
+test "the largest exercise, with the longest names, opens again once it's saved" {
+  set_time_limit(120s)
+  full =
+    sample(1_000_000, List.filled(60, (0, 1_000_000, 99)), List.filled(100, (60, 1_000_000, 3)))
+  tab = open_with(Network {
+    ..full,
+    channels: full.channels.map(channel => network.Channel {
+      ..channel,
+      name: channel.name + "💧".repeat(32),
+    }),
+    users: full.users.map(user => network.User { ..user, name: user.name + "💧".repeat(38) }),
+  })
+
+  choose(tab, "Save as a file")
+  choose(tab, "Start an empty exercise")
+  open_file(tab, tab.downloads()[0].body)
+  expect tab.texts(css(".delivery b")) == List.filled(100, Text("100"))
 }
 
 test "loading the example can be undone" {
