@@ -123,9 +123,9 @@ view ChannelForm(at: Size?, saved: Channel?) {
   var source: Size = saved?.source else river
   var capacity: Flow? = saved?.capacity
   var loss_percent: LossPercent? = saved?.loss_percent else 0
-  live others = exercise.network.channels
-    .map(channel => Text(channel.name))
-    .filter(other => other != saved?.name)
+  live others = outline.channels(exercise.network)
+    .filter(other => other != at)
+    .map(other => Text(exercise.network.channels[other].name))
   live sources = outline.channels(exercise.network).filter(
     other => at.map(own => edits.possible_sources(exercise.network, own).has(other)) else true
   )

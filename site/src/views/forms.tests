@@ -85,6 +85,17 @@ test "a name that's in use is pointed out" {
   expect tab.is_visible("That name is already in use.")
 }
 
+test "a channel's form points out a repeated name that the browser already held" {
+  var channels = copy polder().channels
+  channels[3].name = "Canal 2"
+  tab = open_with(Network { ..polder(), channels })
+  open_channel(tab, "Canal 1")
+  expect not tab.is_visible("That name is already in use.")
+  tab.click("Cancel")
+  tab.click(css(".map li:nth-child(5) .name"))
+  expect tab.value("Name") == "Canal 2" and tab.is_visible("That name is already in use.")
+}
+
 test "a form that's abandoned changes nothing, and is blank the next time" {
   tab = open_with(polder())
   tab.click("Add user")
