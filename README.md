@@ -24,6 +24,12 @@ Chromium.
 Every change can be undone, and the exercise is kept in the browser. The Exercise menu saves it as
 a file, exports the deliveries as CSV, and starts afresh.
 
+No two users can have the same name, and no two channels, even in different case. A file is refused,
+with the reason, if it repeats a name or has a number or a link that the forms wouldn't allow. What
+the first release saved is treated more gently: a source that its river was given is reset, and an
+exercise that the browser already holds keeps its repeated names, though a file of it won't open
+until they're changed.
+
 ## How the water is shared
 
 The network is a tree that begins at the river. A channel's capacity limits what enters it, and it
@@ -33,52 +39,97 @@ second, and what arrives is rounded down. Water doesn't return to the network or
 The four columns are served in turn. Within one, every user's share of its demand rises together,
 and each stops when a channel on its way is full or the river is used up. Shares are measured where
 the water arrives, so a far user gets the same share as a near one, though it costs the river more.
-A card's place within its column makes no difference.
+In a tie, an odd liter goes to the user who was entered first. A card's place within its column
+makes no difference.
 
 A short user's card names the nearest full place on its way. The limit is **Higher priority** if
 higher columns receive water through that place, and either the user gets nothing or that place
-wouldn't hold it back without them. Otherwise it's the **River** or a **Narrow channel**.
+wouldn't hold it back without them. Otherwise it's the **River** or a **Narrow channel**. So a
+higher priority whose water is all lost on the way, to the last liter, isn't blamed.
 
 An exercise can have 60 channels and 100 users, with flows of up to 1,000,000 l/s. At that size, a
 move of the slider took from 0.2 to 0.7 seconds to draw. In the example it takes about 0.03.
 
 ## What's proved
 
-These hold for every network that the page accepts. They're written out in
-[promises.stet](site/src/rules/promises.stet) and [allocation.stet](site/src/rules/allocation.stet).
+These hold for every network that the page accepts. The proofs cover the functions in
+site/src/rules, and stop where the page calls them.
+
+**The sharing** ([promises.stet](site/src/rules/promises.stet),
+[allocation.stet](site/src/rules/allocation.stet), [turns.stet](site/src/rules/turns.stet))
 
 - **No channel carries more than its capacity,** and nobody gets more than they asked for.
 - **Deliveries, losses and unused water add up to the supply,** exactly. The water also adds up at
-  the end of each channel, and whatever a move takes from one user turns up somewhere else.
+  the end of each channel, and each column's total is the sum of its users' deliveries.
 - **A lower priority never receives water that could have reduced a higher priority's shortage.**
   Whenever a user is short, the river or a channel on its way is completely full, and no lower
   column receives anything through it.
 - **Shortages are shared as evenly as the canals allow.** Nobody in the same column behind that full
   place has a larger share, beyond rounding: if they handed over 1 l/s, theirs would be the smaller.
-- **A card only blames something that's in its way.** The place that it names is full and on the
-  user's way, and if it blames a higher priority, one does receive water through that place.
-- The sharing always ends without a panic. The proof leaves out running out of stack, and the
-  recursion is at most 61 calls deep.
+- A user's way is the walk from the river to its channel, and its water is drawn through those
+  channels and no others.
 
-That the network is a tree is checked whenever one is read or edited.
+**Comparing two plans** ([comparisons.stet](site/src/rules/comparisons.stet),
+[what_if.stet](site/src/rules/what_if.stet))
+
+- A user gets a liter just if there's room all along its way when its turn comes to ask for it. That
+  fixes every delivery, and the rest of this list follows from it.
+- **A move down never costs another user water,** and never brings the mover more. A move up never
+  helps another user. A card's place in its column changes nobody's water.
+- **Trying priority 4 is enough.** If any move down would bring somebody more, that user's move to
+  priority 4 is among those that are tried, and brings them at least as much.
+- Each "who would gain" figure is the difference that moving that one user makes. What it gives up
+  turns up with other users or in the losses, and the river gives as much as before.
+- Everybody who gains or loses is listed once, with the largest change first.
+- "Short, but gains nothing" names just those who stay as short as before though water is freed. A
+  channel that's given as the reason is their bottleneck, and isn't on the mover's way.
+- What a lower column asks for changes nothing for a higher one. More supply never leaves anybody
+  with less, and doesn't help a user who's held by a channel.
+
+**The cards** ([limits.stet](site/src/rules/limits.stet))
+
+- **A card only blames something that's in its way:** the nearest full place on it.
+- **It says "Higher priority" just when the rule above does,** where "without them" is worked out
+  with the user's column alone on the board.
+
+**Edits** ([edits.stet](site/src/rules/edits.stet), [names.stet](site/src/rules/names.stet))
+
+- **A move changes that user's column and the order of the cards there, and nothing else.**
+- Setting the supply, or adding, changing or removing a user or a channel, changes just that. Cards
+  may get other places and channels other numbers, and a removed channel's users and branches are
+  joined to its source.
+- The check on a file's names finds a repeat just if there is one.
+
+Sharing the water, finding the limits and trying a move always end without a panic, and no edit
+panics if it's given channels that exist, no loop, and room for what it adds. The proofs leave out
+running out of stack, and the recursion is at most 61 calls deep.
+
+## What's checked as it runs
+
+- A network is checked whenever one is read: it's a tree from the river, within the limits on its
+  size and numbers, and its users have different ids.
+- Names are checked for repeats when a form is saved or a file is opened.
+- An edit checks what it's given. That the forms only offer what it accepts is tested.
 
 ## What's only tested
 
-- The sharing gives the same answer as a slow model that pours one liter at a time, and taking the
-  lower columns away changes nothing for the higher ones. Both are tried on generated networks.
-- A move never changes how much is left in the river, and more supply never leaves anybody with
-  less. These are tried on generated networks too.
-- Which channels are on a user's way. The proofs take that from `Network.passes`.
-- The choice between "Higher priority" and the other two limits, where both play a part.
-- That an edit or a move changes the network as asked, which gainers are listed and in what order,
-  why the others gain nothing, and how the total is split among the columns.
-- All that the page draws, saves and exports. Page tests read the cards, the map, the chart and the
-  tables back from small networks that were worked out by hand. The chart joins about 50 exact
-  readings with straight lines.
+Generated networks go up to the page's limits of 60 channels, 100 users and 1,000,000 l/s.
+
+- The sharing gives the same answer as a slow model that pours one liter at a time, for flows of up
+  to 300 l/s. Larger flows are compared with a model that searches for each delivery.
+- Taking the lower columns off the board changes nothing for the higher ones. So "without them"
+  gives a card the same limit whether or not the lower columns are left on it.
+- Where a moved or new card lands in its column, and that the others keep their order.
+- The order of the map's rows, the chart's readings, and the supply at which a column has enough.
+- That the page gives the rules the right user and values, and all that it draws, saves, opens,
+  undoes and exports. Page tests read the cards, the map, the chart and the tables back from small
+  networks that were worked out by hand, and the cards from two of the largest size. The chart
+  joins about 50 exact readings with straight lines.
 
 ## The code
 
-site/src/rules has the rules, with no page in them, and the lemmas are in its proofs folder.
+site/src/rules has the rules, with no page in them, and the lemmas are in its proofs folder. The
+tests' slow models are in models.tests, and their networks in samples.tests.
 site/src/exercise.stet has the state, and site/src/views has the views, each beside its styles and
 its tests.
 
