@@ -30,6 +30,20 @@ test "one pull of the slider shows as it goes, and is one step" {
   expect deliveries(tab) == "200 100 500 125 0" and tab.is_disabled("Undo")
 }
 
+// The scale ends at 1,600 and has a stop every 10, so the knob for 804 rests on the middle one.
+test "a slider that's let go where it began leaves the page showing what's saved" {
+  tab = open_with(edits.with_supply(polder(), 804))
+  middle = tab.bounding_box("Slide the river supply").width / 2.0
+  tab.point_at("Slide the river supply", middle, 8.0)
+  tab.pointer_down()
+  tab.point_at("Slide the river supply", 20.0, 8.0)
+  tab.point_at("Slide the river supply", middle, 8.0)
+  tab.pointer_up()
+  supply = tab.value("River supply")
+  tab.reload()
+  expect tab.value("River supply") == supply
+}
+
 test "a change in another tab shows here, and can't be undone from here" {
   tab = open_with(polder())
   tab.type("Slide the river supply", "500")
