@@ -1,3 +1,4 @@
+import random
 import test_tabs { css, open_tab }
 import ./page { carry, deliveries, names_in, open_with, polder }
 
@@ -42,6 +43,30 @@ test "a slider that's let go where it began leaves the page showing what's saved
   supply = tab.value("River supply")
   tab.reload()
   expect tab.value("River supply") == supply
+}
+
+// A pull may stay on the knob, come back to it or end anywhere, on the slider or below it.
+test "after any pull of the slider, what it showed last is what's saved" {
+  set_time_limit(120s)
+  var rng = random.new(1)
+  for round in 0..16 {
+    tab = open_with(edits.with_supply(polder(), 800 + rng.below(5)))
+    width = tab.bounding_box("Slide the river supply").width
+    tab.point_at("Slide the river supply", width / 2.0, 8.0)
+    tab.pointer_down()
+    for _ in 0..rng.below(4) {
+      tab.point_at("Slide the river supply", rng.float() * width, 8.0)
+    }
+
+    last = if round % 2 == 0 { width / 2.0 } else { rng.float() * width }
+    tab.point_at("Slide the river supply", last, [8.0, 300.0][rng.below(2)])
+    while_held = tab.texts(css(".sum"))
+    tab.pointer_up()
+    expect tab.texts(css(".sum")) == while_held
+    tab.reload()
+    expect tab.texts(css(".sum")) == while_held
+    tab.close()
+  }
 }
 
 test "a change in another tab shows here, and can't be undone from here" {
