@@ -87,6 +87,7 @@ fn find_current_move() -> Trial? {
 
 // Every edit goes through here, and is one step for Undo.
 fn change_to(next: Network) {
+  @tried_supply = none
   if next == @network { return }
   @history.record(@network)
   @saved.set(next)
@@ -136,15 +137,9 @@ pub fn show_pane(chosen: Pane) { @pane = chosen }
 
 pub fn show_overview() { @topic = :overview }
 
-// A slider that's let go where it began sends no change, so coming back there ends the trial.
-pub fn try_supply(supply: Flow) {
-  @tried_supply = if supply == @network.supply() { none } else { supply }
-}
+pub fn try_supply(supply: Flow) { @tried_supply = supply }
 
-pub fn set_supply(supply: Flow) {
-  @tried_supply = none
-  change_to(edits.with_supply(@network, supply))
-}
+pub fn set_supply(supply: Flow) { change_to(edits.with_supply(@network, supply)) }
 
 pub fn open_form(next: Form) { @form = next }
 

@@ -21,6 +21,7 @@ pub view Supply() {
         />
         <span>"l/s"</span>
       </span>
+      // A slider that's let go where it began sends no change, so the pointer ends a pull too.
       <input
         type="range"
         aria-label="Slide the river supply"
@@ -29,6 +30,7 @@ pub view Supply() {
         step={step_for(@top)}
         value={@supply}
         on.input={exercise.try_supply(value)}
+        on.pointerup={exercise.set_supply(@supply)}
         on.pointercancel={exercise.set_supply(@supply)}
         on.change={exercise.set_supply(value)}
       />
