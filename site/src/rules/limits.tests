@@ -47,9 +47,15 @@ test "only the higher columns that receive water through a channel are said to g
   expect higher_users(shared, 1, 1) == [0]
 }
 
-test "a higher priority whose water is all lost on the way isn't blamed" {
+test "a higher priority is blamed even if its water is all lost on the way" {
   shared = Allocation(sample(99, [(0, 999, 99)], [(1, 5, 0), (0, 5, 1)]))
-  expect shared.water.deliveries == [0, 0] and limits(shared) == [:river_supply, :river_supply]
+  expect shared.water.deliveries == [0, 0]
+  expect limits(shared) == [:river_supply, :higher_priority(0)]
+}
+
+test "a higher priority isn't blamed if the user would get no more without it" {
+  shared = Allocation(sample(99, [(0, 999, 99)], [(0, 5, 0), (1, 5, 1)]))
+  expect shared.water.deliveries == [5, 0] and limits(shared) == [:served, :river_supply]
 }
 
 test "the cards of odd networks follow the written rule" (
