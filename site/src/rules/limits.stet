@@ -10,6 +10,7 @@ pub fn limits(shared: Allocation) -> List<Limit> {
   claim result.size == shared.network.users.size
   claim every user, limit in result { is_true_of(shared, user, limit) }
   claim every user, limit in result { is_blamed_by_the_rule(shared, user, limit) }
+  claim every user, limit in result { points_to_the_remedy(shared, user, limit) }
   claim terminates
   claim never panics except ["deep recursion"]
 
@@ -137,4 +138,35 @@ spec fn is_hold_if_unopposed(network: Network, user: Size, hold: Size?) -> Bool 
         twin == network.users[user] and hold == alone.held_at(at)
       }
   }
+}
+
+// What a planner does about a card is never in vain. If it says "Higher priority", then putting the
+// user's column first brings it more. If it doesn't, then that brings it no more, or else just adds
+// to what it had and still leaves it short.
+spec fn points_to_the_remedy(shared: Allocation, user: Size, limit: Limit) -> Bool {
+  require user < shared.network.users.size
+
+  (me, has) = (shared.network.users[user], shared.water.deliveries[user])
+  every first: Allocation {
+    if goes_first(shared.network, first.network, me.column) {
+      would_have = first.water.deliveries[user]
+      if limit is :higher_priority(_) {
+        would_have > has
+      } else {
+        would_have <= has or (has > 0 and would_have < me.demand)
+      }
+    }
+  }
+}
+
+// The same canals and users, with this column's users served before all the others.
+spec fn goes_first(before: Network, after: Network, column: Column) -> Bool {
+  after.channels == before.channels
+    and after.users.size == before.users.size
+    and every at, was in before.users {
+      now = after.users[at]
+      now.channel == was.channel
+        and now.demand == was.demand
+        and (now.column == 0) == (was.column == column)
+    }
 }
