@@ -43,9 +43,8 @@ In a tie, an odd liter goes to the user who was entered first. A card's place wi
 makes no difference.
 
 A short user's card names the nearest full place on its way. The limit is **Higher priority** if
-higher columns receive water through that place, and either the user gets nothing or that place
-wouldn't hold it back without them. Otherwise it's the **River** or a **Narrow channel**. So a
-higher priority whose water is all lost on the way, to the last liter, isn't blamed.
+the user would get more without the higher columns, and either it gets nothing now or that place
+would no longer hold it back. Otherwise it's the **River** or a **Narrow channel**.
 
 An exercise can have 60 channels and 100 users, with flows of up to 1,000,000 l/s. At that size, a
 move of the slider took from 0.2 to 0.7 seconds to draw. In the example it takes about 0.03.
@@ -88,9 +87,12 @@ site/src/rules, and stop where the page calls them.
 
 **The cards** ([limits.stet](site/src/rules/limits.stet))
 
-- **A card only blames something that's in its way:** the nearest full place on it.
-- **It says "Higher priority" just when the rule above does,** where "without them" is worked out
-  with the user's column alone on the board.
+- **A card only blames something that's in its way:** the nearest full place on it, or a higher
+  priority that has that place on its way too.
+- **It says "Higher priority" just when the rule above does,** where "without the higher columns"
+  is worked out by putting the user's column first.
+- So a user whose card says that would really get more if its column went first. And a card always
+  says it if going first would serve a short user in full, or bring it some water where it has none.
 
 **Edits** ([edits.stet](site/src/rules/edits.stet), [names.stet](site/src/rules/names.stet))
 
@@ -117,8 +119,8 @@ Generated networks go up to the page's limits of 60 channels, 100 users and 1,00
 
 - The sharing gives the same answer as a slow model that pours one liter at a time, for flows of up
   to 300 l/s. Larger flows are compared with a model that searches for each delivery.
-- Taking the lower columns off the board changes nothing for the higher ones. So "without them"
-  gives a card the same limit whether or not the lower columns are left on it.
+- Taking the lower columns off the board changes nothing for the higher ones. And a card has the
+  same limit whether the higher columns are moved down or taken off the board.
 - Where a moved or new card lands in its column, and that the others keep their order.
 - The order of the map's rows, the chart's readings, and the supply at which a column has enough.
 - That the page gives the rules the right user and values, and all that it draws, saves, opens,

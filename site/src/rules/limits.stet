@@ -1,6 +1,10 @@
 // Says what keeps each user short.
 import ./allocation { Allocation }
-import ./network { Column, Network, column_count, river }
+import ./comparisons
+import ./network { Column, Network, User, column_count, river }
+import ./turns
+
+part proofs/limits
 
 // A case's number is the channel that's full, which for a higher priority may be the river.
 pub type Limit = served | river_supply | narrow_channel(Size) | higher_priority(Size)
@@ -14,30 +18,46 @@ pub fn limits(shared: Allocation) -> List<Limit> {
   claim terminates
   claim never panics except ["deep recursion"]
 
-  unopposed = holds_if_unopposed(shared.network)
+  unopposed =
+    List.filled_by(column_count, column => Allocation(with_column_first(shared.network, column)))
   var found = List<Limit>()
-  for at in 0..shared.network.users.size { found.push(limit_of(shared, at, unopposed[at])) }
+  for at, user in shared.network.users { found.push(limit_of(shared, at, unopposed[user.column])) }
 
   found
 }
 
-// Something is always full when a user is short. The blame goes to the higher columns that draw
-// through it if they leave the user nothing, or if it wouldn't hold the user back without them.
-fn limit_of(shared: Allocation, user: Size, held_unopposed: Size?) -> Limit {
+// Something is always full when a user is short. If it would get more without the higher columns,
+// they're blamed when they leave it nothing, or when that place would no longer hold it back.
+fn limit_of(shared: Allocation, user: Size, unopposed: Allocation) -> Limit {
   require user < shared.network.users.size
-  proved require is_hold_if_unopposed(shared.network, user, held_unopposed)
+  proved require goes_first(shared.network, unopposed.network, shared.network.users[user].column)
   claim is_true_of(shared, user, result) and is_blamed_by_the_rule(shared, user, result)
+  claim points_to_the_remedy(shared, user, result)
 
+  proof going_first_gives_one_answer(shared.network, unopposed, user)
   full = shared.held_at(user) else return :served
-  is_outranked = not higher_users(shared, full, shared.network.users[user].column).is_empty()
-  if is_outranked and (shared.delivery(user) == 0 or held_unopposed != full) {
+  would_gain = unopposed.delivery(user) > shared.delivery(user)
+  if would_gain and (shared.delivery(user) == 0 or unopposed.held_at(user) != full) {
+    proof gains_only_from_a_rival(shared, unopposed, user, full)
     return :higher_priority(full)
   }
 
   if full == river { :river_supply } else { :narrow_channel(full) }
 }
 
-// The users in columns above this one whose water passes through the channel.
+fn with_column_first(network: Network, first: Column) -> Network {
+  claim goes_first(network, result, first)
+
+  Network {
+    ..network,
+    users: network.users.map(user => User {
+      ..user,
+      column: if user.column == first { 0 } else { 1 },
+    }),
+  }
+}
+
+// The users in columns above this one who receive water through the channel.
 pub fn higher_users(shared: Allocation, channel: Size, column: Column) -> List<Size> {
   claim every other in result { outranks_at(shared, other, channel, column) }
   claim every other in 0..shared.network.users.size {
@@ -58,38 +78,6 @@ pub fn higher_users(shared: Allocation, channel: Size, column: Column) -> List<S
   found
 }
 
-// Where each user would be held if the columns above its own were empty.
-fn holds_if_unopposed(network: Network) -> List<Size?> {
-  claim result.size == network.users.size
-  claim every user, hold in result { is_hold_if_unopposed(network, user, hold) }
-
-  var holds: List<Size?> = List.filled(network.users.size, none)
-  for column in 0..column_count {
-    invariant every done, hold in holds {
-      if network.users[done].column < column { is_hold_if_unopposed(network, done, hold) }
-    }
-
-    alone = Allocation(only_column(network, column))
-    for at, user in alone.network.users {
-      invariant every done, hold in holds {
-        if network.users[done].column < column
-            or alone.network.users[..at].has(network.users[done]) {
-          is_hold_if_unopposed(network, done, hold)
-        }
-      }
-
-      position = network.position_of(user.id) else panic("the user came from this network")
-      holds[position] = alone.held_at(at)
-    }
-  }
-
-  holds
-}
-
-fn only_column(network: Network, column: Column) -> Network {
-  Network { ..network, users: network.users.filter(user => user.column == column) }
-}
-
 // A card never blames something that isn't in the user's way.
 spec fn is_true_of(shared: Allocation, user: Size, limit: Limit) -> Bool {
   require user < shared.network.users.size
@@ -99,8 +87,17 @@ spec fn is_true_of(shared: Allocation, user: Size, limit: Limit) -> Bool {
     :served => shared.delivery(user) == users[user].demand
     :river_supply => shared.held_at(user) == river
     :narrow_channel(full) => shared.held_at(user) == full and full != river
-    :higher_priority(full) => shared.held_at(user) == full
-      and any other in 0..users.size { outranks_at(shared, other, full, users[user].column) }
+    :higher_priority(full) =>
+      shared.held_at(user) == full and has_a_rival_at(shared.network, user, full)
+  }
+}
+
+// A user in a higher column has this channel on its way.
+spec fn has_a_rival_at(network: Network, user: Size, channel: Size) -> Bool {
+  require user < network.users.size
+
+  any other in network.users {
+    other.column < network.users[user].column and network.passes(other.channel, channel)
   }
 }
 
@@ -116,27 +113,12 @@ spec fn outranks_at(shared: Allocation, other: Int, channel: Size, column: Colum
 spec fn is_blamed_by_the_rule(shared: Allocation, user: Size, limit: Limit) -> Bool {
   require user < shared.network.users.size
 
-  users = shared.network.users
-  full = shared.held_at(user) else return limit == :served
-  is_outranked = any other in 0..users.size { outranks_at(shared, other, full, users[user].column) }
-  any hold: Size? {
-    is_hold_if_unopposed(shared.network, user, hold)
+  has = shared.water.deliveries[user]
+  any first: Allocation {
+    goes_first(shared.network, first.network, shared.network.users[user].column)
       and (limit is :higher_priority(_))
-        == (is_outranked and (shared.delivery(user) == 0 or hold != full))
-  }
-}
-
-// `hold` is where the user is held when its column has the same canals and supply to itself.
-spec fn is_hold_if_unopposed(network: Network, user: Size, hold: Size?) -> Bool {
-  require user < network.users.size
-
-  any alone: Allocation {
-    alone.network.channels == network.channels
-      and alone.network.users
-        == network.users.filter(other => other.column == network.users[user].column)
-      and any at, twin in alone.network.users {
-        twin == network.users[user] and hold == alone.held_at(at)
-      }
+        == (first.water.deliveries[user] > has
+          and (has == 0 or first.held_at(user) != shared.held_at(user)))
   }
 }
 

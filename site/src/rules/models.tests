@@ -46,8 +46,8 @@ fn holder(network: Network, water: Water, user: Size) -> Size? {
     .last_where(at => water.flows[at] == network.channels[at].capacity)
 }
 
-// Each card's limit, by README.md's words. Only the higher columns are taken away, where the real
-// code takes the lower ones too.
+// Each card's limit, by README.md's words. It takes the higher columns off the board, where the
+// real code moves them down.
 pub fn limits_by_the_book(network: Network, share: fn(Network) -> Water) -> List<Limit> {
   water = share(network)
   without_higher = List.filled_by(4, column => Network {
@@ -64,17 +64,12 @@ pub fn limits_by_the_book(network: Network, share: fn(Network) -> Water) -> List
       continue
     }
 
-    var is_outranked = false
-    for other, rival in network.users {
-      is_drawing = water.deliveries[other] > 0 and route(network, rival.channel).has(full)
-      if rival.column < user.column and is_drawing { is_outranked = true }
-    }
-
     rest = without_higher[user.column]
     twin = rest.users.find(user) else panic("its own column is kept")
+    would_gain = waters_without[user.column].deliveries[twin] > water.deliveries[at]
     is_held_anyway = holder(rest, waters_without[user.column], twin) == full
     found.push(
-      if is_outranked and (water.deliveries[at] == 0 or not is_held_anyway) {
+      if would_gain and (water.deliveries[at] == 0 or not is_held_anyway) {
         :higher_priority(full)
       } else if full == 0 {
         :river_supply

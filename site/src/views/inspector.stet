@@ -49,6 +49,10 @@ fn reason(at: Size, limit: Limit) -> Text {
     :narrow_channel(full) => "{words.place(network, full)} can carry only {liters(network.channels[full].capacity)}, so more water in the river wouldn't help."
     :higher_priority(full) => {
       ahead = limits.higher_users(exercise.settled, full, user.column)
+      if ahead.is_empty() {
+        return "There's no more to be had from {words.place(network, full)}. What it carries for higher priorities is all lost on the way."
+      }
+
       names = words.listed(ahead.map(other => Text(network.users[other].name)))
       "There's no more to be had from {words.place(network, full)}, which serves {names} first."
     }

@@ -1,5 +1,6 @@
 import test_tabs { BrowserTab, css }
 import ../page { ask_about, deliveries, names_in, open_with, polder }
+import ../rules/samples { sample }
 
 with test_tabs
 
@@ -25,6 +26,16 @@ test "an outranked user is told who goes first, and whose move would help most" 
   expect tab.texts(css(".helpers li")) == ["C +275", "A +250", "B +125"]
   tab.click(css(".helpers button", text: "A"))
   expect why(tab) == ["Served in full", "All 200 l/s arrive from Canal 1."]
+}
+
+test "an outranked user is told if the water that goes first never arrives" {
+  tab = open_with(sample(99, [(0, 999, 99)], [(1, 5, 0), (0, 5, 1)]))
+  ask_about(tab, "B")
+  expect why(tab) == [
+    "Higher priority: 5 l/s short",
+    "There's no more to be had from the river. What it carries for higher priorities is all lost on the way.",
+  ]
+  expect tab.texts(css(".helpers li")) == ["A +5"]
 }
 
 test "a user that the river holds back is told so" {

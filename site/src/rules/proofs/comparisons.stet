@@ -1,24 +1,12 @@
 part of comparisons
 
-proof fn has_same_ways(one: Network, other: Network, channel: Size, upstream: Size) {
+pub proof fn has_same_ways(one: Network, other: Network, channel: Size, upstream: Size) {
   require has_same_layout(one, other), channel < one.channels.size
   claim one.passes(channel, upstream) == other.passes(channel, upstream)
   decreases channel
 
   if channel != river {
     has_same_ways(one, other, one.channels[channel].source, upstream)
-  }
-}
-
-proof fn ways_join(network: Network, channel: Size, middle: Size, top: Size) {
-  require channel < network.channels.size,
-    network.passes(channel, middle),
-    network.passes(middle, top)
-  claim network.passes(channel, top)
-  decreases channel
-
-  if channel != middle {
-    ways_join(network, network.channels[channel].source, middle, top)
   }
 }
 
@@ -81,7 +69,7 @@ proof fn asks_within_demand(network: Network, me: Size, liters: Int, other: Size
 }
 
 // Anybody who shares my limit and was refused an earlier liter would have kept me from this one.
-proof fn had_room(shared: Allocation, me: Size, liters: Int, channel: Size) {
+pub proof fn had_room(shared: Allocation, me: Size, liters: Int, channel: Size) {
   spec network = shared.network
   spec turn = turn_after(network, me, liters)
   spec home = network.users[me].channel
@@ -103,7 +91,7 @@ proof fn had_room(shared: Allocation, me: Size, liters: Int, channel: Size) {
   }
 
   if bottleneck(network, shared.water.flows, channel) is some(limit) {
-    ways_join(network, home, channel, limit)
+    turns.ways_join(network, home, channel, limit)
   }
 
   load_is_met(shared, turn, home, channel)
