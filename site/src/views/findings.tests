@@ -51,6 +51,14 @@ test "after a drop, the report accounts for the freed water and for who is left 
   expect tab.count(css(".change")) == 0
 }
 
+// A gives up 5 l/s, and B's canal would need 10 for a single liter to arrive.
+test "nobody is said to take freed water that's all lost on the way" {
+  tab = open_with(sample(5, [(0, 99, 90)], [(0, 5, 0), (1, 5, 1)]))
+  carry(tab, "A", 3)
+  expect tab.texts(css(".transfers li")) == ["A −5", "Lost on the way +5"]
+  expect tab.texts(css(".bystanders li")) == ["B: all the freed water is lost on the way."]
+}
+
 test "the report follows the supply" {
   tab = open_with(polder())
   carry(tab, "C", 2)
