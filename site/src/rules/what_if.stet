@@ -100,6 +100,14 @@ pub fn try_move(before: Allocation, mover: Size, to: Column) -> Trial {
   }
 
   claim result.effect.unused == 0 and result.effect.changes.sum() + result.effect.lost == 0
+
+  // Others are only said to take the water if somebody gains.
+  claim every bystander in result.bystanders {
+    if bystander.obstacle is :taken_by_others {
+      any change in result.effect.changes { change > 0 }
+    }
+  }
+
   claim terminates
   claim never panics except ["deep recursion"]
 
