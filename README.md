@@ -81,7 +81,8 @@ site/src/rules, and stop where the page calls them.
   turns up with other users or in the losses, and the river gives as much as before.
 - Everybody who gains or loses is listed once, with the largest change first.
 - "Short, but gains nothing" names just those who stay as short as before though water is freed. A
-  channel that's given as the reason is their bottleneck, and isn't on the mover's way.
+  channel that's given as the reason is their bottleneck, and isn't on the mover's way. Others are
+  said to take the water only if somebody gains, and it's said to be lost only if nobody does.
 - What a lower column asks for changes nothing for a higher one. More supply never leaves anybody
   with less, and doesn't help a user who's held by a channel.
 

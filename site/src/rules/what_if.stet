@@ -69,7 +69,7 @@ fn Effect.users_where(self, is_wanted: fn(Int) -> Bool) -> List<Size> {
 
 // Why a user who's short gets none of the water that a move frees. It's never that the user
 // was ahead of the mover already, since the mover then had no water that could have helped it.
-pub type Obstacle = other_channel(Size) | taken_by_others
+pub type Obstacle = other_channel(Size) | taken_by_others | lost_on_the_way
 
 pub data Bystander { key user: Size, obstacle: Obstacle }
 
@@ -121,15 +121,15 @@ pub fn try_move(before: Allocation, mover: Size, to: Column) -> Trial {
 
     if effect.changes[mover] >= 0 or user == mover or change != 0 { continue }
     full = after.held_at(user) else continue
-    bystanders.push(Bystander { user, obstacle: obstacle(before.network, mover, full) })
+    bystanders.push(Bystander { user, obstacle: obstacle(before.network, effect, mover, full) })
   }
 
   Trial { mover, from: before.network.users[mover].column, to, effect, bystanders }
 }
 
-fn obstacle(network: Network, mover: Size, full: Size) -> Obstacle {
-  is_on_movers_way = network.passes(network.users[mover].channel, full)
-  if is_on_movers_way { :taken_by_others } else { :other_channel(full) }
+fn obstacle(network: Network, effect: Effect, mover: Size, full: Size) -> Obstacle {
+  if not network.passes(network.users[mover].channel, full) { return :other_channel(full) }
+  if effect.changes.any(change => change > 0) { :taken_by_others } else { :lost_on_the_way }
 }
 
 // Tries moving each user to the last column. The move that frees the most comes first.
@@ -214,10 +214,12 @@ pub spec fn lists_bystanders(
           after.network.users[bystander.user].channel,
         ) is some(full)
         and bystander.obstacle
-          == if before.network.way_to(users[mover].channel).has(full) {
-            Obstacle.taken_by_others
-          } else {
+          == if not before.network.way_to(users[mover].channel).has(full) {
             Obstacle.other_channel(full)
+          } else if every user in 0..users.size { now[user] <= was[user] } {
+            Obstacle.lost_on_the_way
+          } else {
+            Obstacle.taken_by_others
           }
     }
 }

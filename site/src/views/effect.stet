@@ -61,5 +61,6 @@ fn explain(obstacle: Obstacle, mover: Str) -> Text {
   match obstacle {
     :other_channel(full) => "held at {words.place(exercise.network, full)}, which is {words.fullness(exercise.network, full)} and carries no water for {mover}."
     :taken_by_others => "others take all the freed water first."
+    :lost_on_the_way => "all the freed water is lost on the way."
   }
 }
