@@ -15,6 +15,16 @@ test "the outlook says how much each column needs, and marks the supply" {
   expect tab.attribute(css(".strips"), "style") == "--now: 62.5%;"
 }
 
+test "a column that needs more than the largest supply isn't said to have enough at it" {
+  tab = open_with(sample(9, [], [(0, 600_000, 0), (0, 400_000, 1), (0, 5, 2)]))
+  tab.click("As the river falls")
+  expect tab.texts(css(".enough")) == [
+    "gets all that the canals can bring at 600,000 l/s",
+    "gets all that the canals can bring at 1,000,000 l/s",
+    "is still short at the largest supply, 1,000,000 l/s",
+  ]
+}
+
 test "a strip rises from where the columns above have enough, to what its channel allows" {
   tab = open_with(polder())
   tab.click("As the river falls")
