@@ -47,6 +47,20 @@ test "a column that has enough gains nothing from more, and leaves nothing for t
   }
 }
 
+test "a supply is only called enough if the river holds nobody back at it" (
+  seed: u32,
+  column: Column,
+) {
+  set_time_limit(120s)
+  network = large(seed)
+  enough: Flow? = enough_for(network, column)
+  shared = Allocation(edits.with_supply(network, enough else max_flow))
+  held_by_river = List
+    .filled_by(network.users.size, at => at)
+    .filter(at => network.users[at].column <= column and shared.held_at(at) == river)
+  expect held_by_river.is_empty() == (enough is not none)
+}
+
 test "the chart of a large network runs from a dry river to its top, and no share ever falls" {
   set_time_limit(120s)
   for seed in 0..3 {
