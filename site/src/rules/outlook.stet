@@ -25,8 +25,15 @@ pub fn top_supply(network: Network) -> Flow {
 }
 
 // The supply from which this column, and those above it, get all that the canals can bring them.
-pub fn enough_for(network: Network, column: Column) -> Flow {
-  most_usable(Network { ..network, users: network.users.filter(user => user.column <= column) })
+// It's none if the river would hold one of them back even at the largest supply.
+pub fn enough_for(network: Network, column: Column) -> Flow? {
+  users = network.users.filter(user => user.column <= column)
+  flooded = Allocation(edits.with_supply(Network { ..network, users }, max_flow))
+  for user in 0..users.size {
+    if flooded.held_at(user) == river { return none }
+  }
+
+  flooded.flow(river)
 }
 
 // What each user would receive at one supply.
@@ -40,7 +47,9 @@ pub fn readings(network: Network, top: Flow) -> List<Reading> {
   var supplies = Set<Flow>()
   for step in 0..=even_steps { supplies.add(top * step / even_steps) }
 
-  for column in 0..column_count { supplies.add(min(enough_for(network, column), top)) }
+  for column in 0..column_count {
+    if enough_for(network, column) is some(enough) { supplies.add(min(enough, top)) }
+  }
 
   var found = List<Reading>()
   for supply in supplies {

@@ -35,13 +35,13 @@ test "a column that has enough gains nothing from more, and leaves nothing for t
 ) {
   set_time_limit(120s)
   network = large(seed)
-  enough = enough_for(network, column)
+  enough = enough_for(network, column) else return
   (water, flooded) =
     (share(edits.with_supply(network, enough)), share(edits.with_supply(network, max_flow)))
   for at, user in network.users {
     if user.column <= column {
       expect water.deliveries[at] == flooded.deliveries[at]
-    } else if enough < max_flow {
+    } else {
       expect water.deliveries[at] == 0
     }
   }
@@ -53,7 +53,7 @@ test "a supply is only called enough if the river holds nobody back at it" (
 ) {
   set_time_limit(120s)
   network = large(seed)
-  enough: Flow? = enough_for(network, column)
+  enough = enough_for(network, column)
   shared = Allocation(edits.with_supply(network, enough else max_flow))
   held_by_river = List
     .filled_by(network.users.size, at => at)

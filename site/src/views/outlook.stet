@@ -1,7 +1,7 @@
 // A chart of each user's share at every supply, which shows who dries out first as the river falls.
 import ../exercise
 import ../rules/edits
-import ../rules/network { Column, Flow, column_count }
+import ../rules/network { Column, Flow, column_count, max_flow }
 import ../rules/outlook { Reading }
 import ../words { liters, percent }
 import ./symbols { tone }
@@ -45,7 +45,12 @@ view ColumnStrips(column: Column, readings: [Reading], top: Flow) {
   <h3 class="column-{column + 1}">
     <span class="rank">"{column + 1}"</span>
     <b>{words.column_title(column)}</b>
-    <span class="enough">"gets all that the canals can bring at {liters(@enough)}"</span>
+    <span class="enough">
+      match @enough {
+        some(supply) => "gets all that the canals can bring at {liters(supply)}"
+        none => "is still short at the largest supply, {liters(max_flow)}"
+      }
+    </span>
   </h3>
   for user in @cards {
     at = exercise.network.position_of(user.id) else continue
