@@ -141,3 +141,14 @@ test "the export has each delivery and limit, and accounts for the supply" {
     "Unused,,,0,,",
   ]
 }
+
+// Excel reads a file as UTF-8 only if it starts with a byte-order mark, and takes 3-4 for a date.
+test "the export keeps a spreadsheet from garbling a name" {
+  var users = copy polder().users
+  (users[0].name, users[1].name, users[2].name) = ("Fryslân", "3-4", "007")
+  tab = open_with(Network { ..polder(), users })
+  choose(tab, "Export the deliveries as CSV")
+  file = tab.downloads()[0]
+  expect file.body.starts_with("\u{feff}User,")
+  expect file.text().lines()[1..4].map(line => Text(line.cut(',').0)) == ["Fryslân", "'3-4", "'007"]
+}
