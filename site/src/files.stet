@@ -36,7 +36,7 @@ fn refuse(name: Str, why: Str) {
 // The last two rows make the delivery column add up to the supply.
 pub fn export_deliveries() {
   shared = exercise.shown
-  var out = csv.Writer.for_people(',')
+  var out = csv.Writer.for_people(',', [:words])
   out.write_row(["User", "Priority", "Demand (l/s)", "Delivery (l/s)", "Limit", "Detail"])
   for at, user in shared.network.users {
     limit = exercise.user_limits[at]
@@ -53,5 +53,7 @@ pub fn export_deliveries() {
   balance = shared.balance()
   out.write_row(["Lost on the way", "", "", "{balance.lost}", "", ""])
   out.write_row(["Unused", "", "", "{balance.unused}", "", ""])
-  Files.download(File([out.take_text()], "{shared.network.title}.csv"))
+
+  // Excel needs the byte-order mark to read accented letters.
+  Files.download(File(["\u{feff}{out.take_text()}"], "{shared.network.title}.csv"))
 }

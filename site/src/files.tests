@@ -150,5 +150,5 @@ test "the export keeps a spreadsheet from garbling a name" {
   choose(tab, "Export the deliveries as CSV")
   file = tab.downloads()[0]
   expect file.body.starts_with("\u{feff}User,")
-  expect file.text().lines()[1..4].map(line => Text(line.cut(',').0)) == ["Fryslân", "'3-4", "'007"]
+  expect csv.rows(file.text(), ',')[1..4].map(row => copy row[0]) == ["Fryslân", "'3-4", "'007"]
 }
