@@ -80,6 +80,15 @@ test "an exercise with such names isn't lost if the browser already holds it" {
   expect tab.count(css(".alert")) == 0 and names_in(tab, 2) == "B B"
 }
 
+test "such an exercise isn't saved as a file that wouldn't open, and the page says what to do" {
+  var users = copy polder().users
+  users[2].name = "B"
+  tab = open_with(Network { ..polder(), users })
+  choose(tab, "Save as a file")
+  expect tab.downloads().is_empty()
+  expect tab.has_text(css(".toasts"), "two users are called B. Rename one of them, and save again.")
+}
+
 fn with_stray_river() -> Text {
   json.encode(polder()).replace(`"River","source":0`, `"River","source":7`)
 }
