@@ -1,6 +1,7 @@
+import random
 import test_tabs { BrowserTab, css, open_tab }
 import ./page { deliveries, names_in, open_with, polder }
-import ./rules/samples { sample }
+import ./rules/samples { sample, seeded }
 
 with test_tabs
 
@@ -87,6 +88,42 @@ test "such an exercise isn't saved as a file that wouldn't open, and the page sa
   choose(tab, "Save as a file")
   expect tab.downloads().is_empty()
   expect tab.has_text(css(".toasts"), "two users are called B. Rename one of them, and save again.")
+}
+
+// An exercise that a browser could hold, in which a name may be odd or repeated.
+fn with_drawn_names(seed: u32) -> Network {
+  odd: List<network.Name> = ["Café", "CAFE\u{301}", "river", "a", " Canal 1", `"\`, "💧\n💧"]
+  drawn = seeded(seed)
+  var rng = random.new(seed), users = copy drawn.users, channels = copy drawn.channels
+  for _ in 0..2 { users[rng.below(users.size)].name = odd[rng.below(odd.size)] }
+
+  channels[rng.below(channels.size)].name = odd[rng.below(odd.size)]
+  Network { ..drawn, users, channels }
+}
+
+test "any file that the page saves opens elsewhere as the same exercise" {
+  set_time_limit(120s)
+  var refused = 0
+  for seed in 0..20 {
+    held = with_drawn_names(u32(seed))
+    tab = open_with(held)
+    earlier = tab.downloads().size
+    choose(tab, "Save as a file")
+    if tab.downloads().get(earlier) is some(file) {
+      other = open_tab("/", browser: "computer {seed}")
+      open_file(other, file.body)
+      choose(other, "Save as a file")
+      expect json.decode<Network>(other.downloads()[0].text()) == held
+      other.close()
+    } else {
+      expect names.clash(held) is not none and tab.has_text(css(".toasts"), "wasn't saved")
+      refused += 1
+    }
+
+    tab.close()
+  }
+
+  expect 0 < refused < 10
 }
 
 fn with_stray_river() -> Text {
