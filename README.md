@@ -27,7 +27,7 @@ a file, exports the deliveries as CSV, and starts afresh.
 No two users can have the same name, and no two channels, even in different case. A file is refused,
 with the reason, if it repeats a name or has a number or a link that the forms wouldn't allow. What
 the first release saved is treated more gently: a source that its river was given is reset, and an
-exercise that the browser already holds keeps its repeated names, though a file of it won't open
+exercise that the browser already holds keeps its repeated names, though it can't be saved as a file
 until they're changed.
 
 ## How the water is shared

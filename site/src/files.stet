@@ -12,6 +12,11 @@ import ./words
 const most_bytes = 1_000_000
 
 pub fn save() {
+  // An exercise from the first release may repeat a name, and its file wouldn't open again.
+  if names.clash(exercise.network) is some(why) {
+    return complain("The exercise wasn't saved: {why}. Rename one of them, and save again.")
+  }
+
   Files.download(
     File([json.pretty(json.encode(exercise.network))], "{exercise.network.title}.json")
   )
@@ -29,9 +34,9 @@ pub action open(file: File) {
   toasts.show("Opened {name}. Undo brings back what was here.", kind: :success)
 }
 
-fn refuse(name: Str, why: Str) {
-  toasts.show("{name} couldn't be opened as an exercise: {why}.", kind: :error, duration: 12s)
-}
+fn refuse(name: Str, why: Str) { complain("{name} couldn't be opened as an exercise: {why}.") }
+
+fn complain(message: Str) { toasts.show(message, kind: :error, duration: 12s) }
 
 // The last two rows make the delivery column add up to the supply.
 pub fn export_deliveries() {
