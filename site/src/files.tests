@@ -47,6 +47,13 @@ test "the largest exercise, with the longest names, opens again once it's saved"
   expect tab.texts(css(".delivery b")) == List.filled(100, Text("100"))
 }
 
+test "one click on Start an empty exercise doesn't lose the only copy" {
+  tab = open_with(polder())
+  choose(tab, "Start an empty exercise")
+  tab.reload()
+  expect deliveries(tab) == "200 100 500 125 0"
+}
+
 test "loading the example can be undone" {
   tab = open_with(polder())
   choose(tab, "Load the example")
