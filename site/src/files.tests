@@ -1,5 +1,5 @@
 import random
-import test_tabs { BrowserTab, css, open_tab }
+import test_tabs { BrowserTab, css, open_tab, role }
 import ./page { deliveries, names_in, open_with, polder }
 import ./rules/samples { sample, seeded }
 
@@ -52,6 +52,26 @@ test "one click on Start an empty exercise doesn't lose the only copy" {
   choose(tab, "Start an empty exercise")
   tab.reload()
   expect deliveries(tab) == "200 100 500 125 0"
+}
+
+test "nothing in the menu, and no file, replaces an exercise without asking" {
+  tab = open_with(polder())
+  board = tab.screen()
+  tab.click("Exercise")
+  items = tab.texts(role(:menuitem))
+  tab.press("escape")
+  expect items.size >= 5
+  for item in items {
+    choose(tab, item)
+    tab.press("escape")
+    tab.reload()
+    expect tab.screen() == board
+  }
+
+  open_file(tab, json.encode(seeded(1)).bytes)
+  tab.press("escape")
+  tab.reload()
+  expect tab.screen() == board
 }
 
 test "loading the example can be undone" {
