@@ -21,8 +21,9 @@ Chromium.
 - **Enter your own network** with Add channel and Add user. Click a channel on the map to edit it,
   or any name under Channels and users.
 
-Every change can be undone, and the exercise is kept in the browser. The Exercise menu saves it as
-a file, exports the deliveries as CSV, and starts afresh.
+The browser keeps one exercise, and the page asks before it replaces yours with another. The last
+200 changes can be undone, until the page is reloaded or another tab makes one. The Exercise menu
+saves the exercise as a file, exports the deliveries as CSV, and starts afresh.
 
 No two users can have the same name, and no two channels, even in different case. A file is refused,
 with the reason, if it repeats a name or has a number or a link that the forms wouldn't allow. What

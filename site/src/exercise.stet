@@ -2,6 +2,7 @@
 import storage
 import extra/sortable
 import extra/undo
+import widgets/dialog
 import widgets/toasts
 import ./example
 import ./rules/allocation { Allocation }
@@ -152,9 +153,22 @@ pub fn submit(next: Network) {
   if @topic is :moved(id, _) { @topic = :user(id) }
 }
 
-// Undo brings back the exercise that this replaces.
-pub fn open(other: Network) {
+// Replaces the exercise, and returns false if the person would rather keep it. The browser holds
+// just one, and Undo doesn't outlast the page, so it asks unless there's nothing to lose.
+pub fn open(take other: Network) -> Bool {
+  is_own_work = @network != example.dry_summer and @network != example.blank
+  if is_own_work and other != @network {
+    is_agreed = await dialog.confirm(
+      "Replace {@network.title}?",
+      detail: "Undo can only bring it back while this page stays open. To keep it, cancel and save it as a file.",
+      accept: "Replace",
+      is_destructive: true,
+    )
+    if not is_agreed { return false }
+  }
+
   change_to(other)
   @form = none
   @topic = :overview
+  true
 }

@@ -30,7 +30,7 @@ pub action open(file: File) {
   text = await Files.read_text(file) else return refuse(name, "it isn't text")
   opened = json.decode<Network>(text) catch e { return refuse(name, "{e}") }
   if names.clash(opened) is some(why) { return refuse(name, why) }
-  exercise.open(opened)
+  if not await exercise.open(opened) { return }
   toasts.show("Opened {name}. Undo brings back what was here.", kind: :success)
 }
 

@@ -22,6 +22,7 @@ test "a saved file brings the exercise back after it has been cleared" {
   tab.click("Save")
   choose(tab, "Save as a file")
   choose(tab, "Start an empty exercise")
+  tab.click("Replace")
   expect deliveries(tab) == ""
   expect tab.downloads()[0].name == "July.json"
   open_file(tab, tab.downloads()[0].body)
@@ -43,6 +44,7 @@ test "the largest exercise, with the longest names, opens again once it's saved"
 
   choose(tab, "Save as a file")
   choose(tab, "Start an empty exercise")
+  tab.click("Replace")
   open_file(tab, tab.downloads()[0].body)
   expect tab.texts(css(".delivery b")) == List.filled(100, Text("100"))
 }
@@ -74,9 +76,30 @@ test "nothing in the menu, and no file, replaces an exercise without asking" {
   expect tab.screen() == board
 }
 
+test "a file is only said to be opened once the person has agreed" {
+  tab = open_with(polder())
+  file = json.encode(sample(9, [], [(0, 7, 0)]))
+  open_file(tab, file.bytes)
+  expect tab.is_visible("Replace Sample?")
+  tab.click("Cancel")
+  expect deliveries(tab) == "200 100 500 125 0" and not tab.screen().contains("Opened plan.json")
+  open_file(tab, file.bytes)
+  tab.click("Replace")
+  expect deliveries(tab) == "7" and tab.screen().contains("Opened plan.json")
+}
+
+test "the example and an empty exercise are replaced without a question" {
+  tab = open_tab("/")
+  choose(tab, "Start an empty exercise")
+  expect deliveries(tab) == ""
+  choose(tab, "Load the example")
+  expect names_in(tab, 2) == "Waterworks Power station"
+}
+
 test "loading the example can be undone" {
   tab = open_with(polder())
   choose(tab, "Load the example")
+  tab.click("Replace")
   expect names_in(tab, 2) == "Waterworks Power station"
   tab.click("Undo")
   expect names_in(tab, 2) == "B C"

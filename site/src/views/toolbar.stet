@@ -5,6 +5,7 @@ import widgets/menus { MenuItem }
 import ../example
 import ../exercise
 import ../files
+import ../rules/network { Network }
 import ./forms
 
 pub view Toolbar() {
@@ -56,7 +57,13 @@ view ExerciseMenu() {
     <MenuItem on.click={files.save()}>"Save as a file"</MenuItem>
     <MenuItem on.click={files.export_deliveries()}>"Export the deliveries as CSV"</MenuItem>
     <hr/>
-    <MenuItem on.click={exercise.open(example.blank)}>"Start an empty exercise"</MenuItem>
-    <MenuItem on.click={exercise.open(example.dry_summer)}>"Load the example"</MenuItem>
+    <MenuItem on.click={start_from(example.blank)}>"Start an empty exercise"</MenuItem>
+    <MenuItem on.click={start_from(example.dry_summer)}>"Load the example"</MenuItem>
   </menus.Menu>
+}
+
+action start_from(other: Network) {
+  skip if running
+
+  _ = await exercise.open(other)
 }
