@@ -1,3 +1,4 @@
+import json
 import random
 import test_tabs { css, open_tab }
 import ./page { carry, deliveries, names_in, open_with, polder }
@@ -82,4 +83,11 @@ test "the board still works when the browser can't save" {
   tab.set_storage_full(true)
   tab.type("Slide the river supply", "0")
   expect deliveries(tab) == "0 0 0 0 0"
+}
+
+// A test can't kill the browser, so this one looks where the change is kept.
+test "a change is kept in the part of the browser's storage that outlasts a crash" {
+  tab = open_with(polder())
+  tab.type("Slide the river supply", "500")
+  expect tab.stored(:unsent, "exercise") == json.encode(edits.with_supply(polder(), 500))
 }
