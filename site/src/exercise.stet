@@ -23,9 +23,21 @@ pub type Topic = overview | user(id: Size) | moved(id: Size, from: Column)
 // The form that's open, and the position of what it edits, which is none for something new.
 pub type Form = user(at: Size?) | channel(at: Size?) | title
 
-live saved = storage.slot("exercise", example.dry_summer, on.outside_change: follow_other_tab())
-pub live network = @saved.value
-pub live is_unreadable = @saved.is_unreadable
+// This area outlasts a crash of the browser, which can take a minute of saves from the plain one.
+live saved =
+  storage.slot("exercise", example.dry_summer, area: :unsent, on.outside_change: follow_other_tab())
+
+// Earlier releases kept the exercise in the plain area. That's used until the first change here.
+live saved_before = storage.slot(
+  "exercise",
+  example.dry_summer,
+  on.outside_change: if not @has_saved { follow_other_tab() },
+)
+
+live has_saved = @saved.found is not none or @saved.is_unreadable
+
+pub live network = if @has_saved { @saved.value } else { @saved_before.value }
+pub live is_unreadable = if @has_saved { @saved.is_unreadable } else { @saved_before.is_unreadable }
 
 pub var history = undo.History<Network>.new(max_steps: 200)
 pub var pane = Pane.board

@@ -91,3 +91,26 @@ test "a change is kept in the part of the browser's storage that outlasts a cras
   tab.type("Slide the river supply", "500")
   expect tab.stored(:unsent, "exercise") == json.encode(edits.with_supply(polder(), 500))
 }
+
+test "what an earlier release kept is taken over at the first change, which can be undone" {
+  tab = open_tab("/")
+  tab.store(:local, "exercise", json.encode(polder()))
+  tab.reload()
+  tab.type("Slide the river supply", "0")
+
+  // A tab that still runs that release can no longer overwrite it.
+  tab.store(:local, "exercise", json.encode(example.blank))
+  expect deliveries(tab) == "0 0 0 0 0"
+  tab.click("Undo")
+  tab.reload()
+  expect deliveries(tab) == "200 100 500 125 0"
+}
+
+test "such an exercise still takes a change when the browser can't save" {
+  tab = open_tab("/")
+  tab.store(:local, "exercise", json.encode(polder()))
+  tab.reload()
+  tab.set_storage_full(true)
+  tab.type("Slide the river supply", "0")
+  expect deliveries(tab) == "0 0 0 0 0"
+}

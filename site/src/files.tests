@@ -222,6 +222,13 @@ test "the page says when what the browser saved can't be read" {
   tab.store(:local, "exercise", "nonsense")
   tab.reload()
   expect tab.has_text(css(".alert"), "couldn't be read")
+
+  // An older exercise isn't passed off as the one that can't be read.
+  tab.store(:local, "exercise", json.encode(polder()))
+  tab.store(:unsent, "exercise", "nonsense")
+  tab.reload()
+  expect tab.has_text(css(".alert"), "couldn't be read")
+  expect names_in(tab, 2) == "Waterworks Power station"
 }
 
 test "the export has each delivery and limit, and accounts for the supply" {

@@ -19,7 +19,7 @@ pub fn polder() -> Network {
 
 pub fn open_with(network: Network) -> BrowserTab {
   tab = open_tab("/")
-  tab.store(:local, "exercise", json.encode(network))
+  tab.store(:unsent, "exercise", json.encode(network))
   tab.reload()
   tab
 }
