@@ -1,5 +1,6 @@
 import test_tabs { css, open_tab }
 import ../page { carry, deliveries, names_in, on_card, open_with, polder }
+import ../rules/network { Network }
 
 with test_tabs
 
@@ -47,4 +48,13 @@ test "Escape puts a lifted card back" {
   carry(tab, "C", 2)
   tab.press("escape")
   expect names_in(tab, 2) == "B C" and deliveries(tab) == "200 100 500 125 0"
+}
+
+test "a long name stays on its card, and clear of the handle" {
+  var users = copy polder().users
+  users[0].name = "Drinkwaterbedrijf Noord-Holland"
+  tab = open_with(Network { ..polder(), users })
+  expect not tab.bounding_box(css(".column-1 .user .name"))
+    .overlaps(tab.bounding_box("Move Drinkwaterbedrijf Noord-Holland"))
+  expect not tab.overflows_horizontally(css(".cards"))
 }
