@@ -1,7 +1,8 @@
-import test_tabs { css, open_tab }
+import test_tabs { BrowserTab, css, open_tab }
+import ./example
 import ./page { ask_about, carry, open_with, polder }
 import ./rules/models { by_search, limits_by_the_book }
-import ./rules/network { Network, max_flow, max_users }
+import ./rules/network { Channel, Name, Network, User, max_flow, max_users }
 import ./rules/samples { large, seeded, with_other_ids }
 import ./rules/sharing { share }
 import ./words
@@ -15,6 +16,46 @@ test "every view fits a phone" {
   for pane in Pane.all {
     tab.click(pane.label)
     expect not tab.overflows_horizontally(css("html"))
+  }
+}
+
+// The example, with each name made into one word of the greatest length.
+fn with_longest_names() -> Network {
+  base = example.dry_summer
+  Network {
+    title: stretched(base.title),
+    channels: base.channels.map(channel => Channel { ..channel, name: stretched(channel.name) }),
+    users: base.users.map(user => User { ..user, name: stretched(user.name) }),
+  }
+}
+
+fn stretched(name: Str) -> Name { name.replace(" ", "").pad_end(40, 'm') }
+
+// The map is left out, since its rows have a fixed height and end a long name with dots on purpose.
+fn cut_off_parts(tab: BrowserTab) -> List<Text> {
+  parts: List<Text> = ["html", "hgroup", ".cards", ".user", ".panel", "td", "th", "th *"]
+  parts.filter(
+    part => not tab.texts(css(part)).is_empty() and tab.overflows_horizontally(css(part))
+  )
+}
+
+test "no view cuts off its text, even with the longest names" {
+  set_time_limit(120s)
+  for network in [with_longest_names(), example.dry_summer] {
+    tab = open_with(network)
+    for width in [1280, 360] {
+      tab.resize(width, 740)
+      for pane in Pane.all {
+        tab.click(pane.label)
+        expect cut_off_parts(tab) == []
+      }
+
+      tab.click(css(".map .name", text: network.users[7].name))
+      expect cut_off_parts(tab) == []
+      tab.click("Close")
+    }
+
+    tab.close()
   }
 }
 
