@@ -96,3 +96,4 @@ h2 { font-family: var(--font-heading) }
 
 .panel tr { --row-background: var(--sheet) }
 .panel th { background: var(--sheet) }
+.panel td { overflow-wrap: anywhere }

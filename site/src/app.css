@@ -25,7 +25,7 @@
   font-size: 20px;
 }
 
-hgroup { flex: 1 1 16rem; min-width: 0 }
+hgroup { flex: 1 1 16rem; min-width: 0; overflow-wrap: anywhere }
 h1 { margin: 0; font-size: 1.45rem; line-height: 1.15 }
 hgroup p { margin: 0; color: var(--muted-foreground); font-size: 0.88rem }
 

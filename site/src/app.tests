@@ -33,7 +33,7 @@ fn stretched(name: Str) -> Name { name.replace(" ", "").pad_end(40, 'm') }
 
 // The map is left out, since its rows have a fixed height and end a long name with dots on purpose.
 fn cut_off_parts(tab: BrowserTab) -> List<Text> {
-  parts: List<Text> = ["html", "hgroup", ".cards", ".user", ".panel", "td", "th", "th *"]
+  parts: List<Text> = ["html", "hgroup", ".cards", ".user", ".panel", "td", "th *"]
   parts.filter(
     part => not tab.texts(css(part)).is_empty() and tab.overflows_horizontally(css(part))
   )

@@ -46,18 +46,20 @@ h3 {
   display: flex;
   gap: 6px;
   align-items: center;
-  margin: 0 16px 0 0;
+  margin: 0 22px 0 0;
   font: 600 0.92rem/1.25 var(--font-sans);
 }
 
 h3 :global(svg) { flex: none; color: var(--muted-foreground) }
 
 .name {
+  flex: 0 1 auto;
   width: auto;
   min-width: 0;
   padding: 0;
   font: inherit;
   text-align: left;
+  white-space: normal;
   cursor: inherit;
   overflow-wrap: anywhere;
 }

@@ -1,11 +1,12 @@
 .effect {
+  overflow-wrap: anywhere;
   display: grid;
   grid-template-columns: repeat(auto-fit, minmax(min(17rem, 100%), 1fr));
   gap: 12px 32px;
 }
 
 ul { margin: 0; padding: 0; list-style: none; font-size: 0.88rem }
-.no-effect { margin: 0 }
+.no-effect { margin: 0; overflow-wrap: anywhere }
 
 .transfers { display: grid; grid-template-columns: fit-content(45%) 1fr auto; gap: 3px 10px }
 
@@ -18,7 +19,6 @@ ul { margin: 0; padding: 0; list-style: none; font-size: 0.88rem }
 }
 
 .transfers li > :global(.amount) { text-align: right }
-.name { overflow-wrap: anywhere }
 
 /* A gain grows to the right of the middle line, and a loss to the left. */
 .track {

@@ -35,6 +35,7 @@
 .gainers { display: flex; flex-wrap: wrap; gap: 3px 6px; align-items: center }
 
 .gainer {
+  overflow-wrap: anywhere;
   padding: 0 8px;
   border-radius: 10px;
   background: color-mix(in srgb, var(--gain) 11%, transparent);

@@ -17,7 +17,7 @@
 
 .helpers { margin: 0; padding: 0; list-style: none }
 .helpers li { display: flex; justify-content: space-between; gap: 10px; margin: 0 0 2px }
-.helpers button { font-size: inherit; text-align: left; white-space: normal }
+.helpers button { flex: 0 1 auto; font-size: inherit; text-align: left; white-space: normal }
 
 .what-if { padding-left: 24px; border-left: 1px solid var(--line) }
 

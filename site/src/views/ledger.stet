@@ -48,8 +48,8 @@ pub view Ledger() {
 
 view ChannelTable() {
   live columns = [
-    column("name", "Channel"),
-    column("source", "Source"),
+    name_column("name", "Channel"),
+    name_column("source", "Source"),
     number_column("capacity", "Capacity"),
     number_column("flow", "Enters"),
     number_column("room", "Room"),
@@ -83,13 +83,13 @@ view ChannelTable() {
 
 view UserTable() {
   live columns = [
-    column("name", "User"),
-    column("source", "Source"),
+    name_column("name", "User"),
+    name_column("source", "Source"),
     number_column("priority", "Priority"),
     number_column("demand", "Demand"),
     number_column("delivery", "Delivery"),
     number_column("shortage", "Short"),
-    column("limit", "Limit", width: 140),
+    column("limit", "Limit", width: 150),
   ]
   live lines = List.filled_by(exercise.network.users.size, at => user_line(at))
   live table = data_table.table(
@@ -121,8 +121,12 @@ view UserTable() {
   </data_table.Table>
 }
 
+fn name_column(field: Str, label: Str) -> data_table.Column {
+  column(field, label, cell_class: "wrap")
+}
+
 fn number_column(field: Str, label: Str) -> data_table.Column {
-  column(field, label, width: 92, numeric: true)
+  column(field, label, width: 100, numeric: true)
 }
 
 // A number gets its commas, but a source whose name is a number doesn't.
