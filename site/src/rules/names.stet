@@ -22,15 +22,17 @@ pub fn usable_name(typed: Str, others: [Text]) -> Name? {
   if is_taken(typed, others) { none } else { Name.of(unicode.trim(typed)) }
 }
 
-pub fn of_users(network: Network) -> List<Text> { network.users.map(user => Text(user.name)) }
+fn of_users(network: Network) -> List<Text> { network.users.map(user => Text(user.name)) }
 
-pub fn of_channels(network: Network) -> List<Text> {
+fn of_channels(network: Network) -> List<Text> {
   network.channels.map(channel => Text(channel.name))
 }
 
 // Why this network couldn't have been entered in the forms, if it couldn't.
 pub fn clash(network: Network) -> Text? {
-  claim (result is none) == (are_distinct(of_users(network)) and are_distinct(of_channels(network)))
+  claim (result is none)
+    == (are_distinct(network.users.map(user => Text(user.name)))
+      and are_distinct(network.channels.map(channel => Text(channel.name))))
 
   if first_repeat(of_users(network)) is some(name) { return "two users are called {name}" }
   if first_repeat(of_channels(network)) is some(name) { return "two channels are called {name}" }
