@@ -154,7 +154,6 @@ fn with_branch_last(network: Network, at: Size) -> List<Size> {
   // Each channel is in just one of the two.
   prove rest == all_channels(network).filter(other => not network.passes(other, at))
   prove is_permutation(rest + branch, all_channels(network))
-  proof joined_branch_last(network, at, rest, branch)
   rest + branch
 }
 

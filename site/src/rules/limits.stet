@@ -122,9 +122,8 @@ spec fn is_blamed_by_the_rule(shared: Allocation, user: Size, limit: Limit) -> B
   }
 }
 
-// What a planner does about a card is never in vain. If it says "Higher priority", then putting the
-// user's column first brings it more. If it doesn't, then that brings it no more, or else just adds
-// to what it had and still leaves it short.
+// If a card says "Higher priority", then putting the user's column first brings it more. If it
+// doesn't, then that brings it no more, or else just adds to what it had and still leaves it short.
 spec fn points_to_the_remedy(shared: Allocation, user: Size, limit: Limit) -> Bool {
   require user < shared.network.users.size
 

@@ -1,12 +1,24 @@
 part of comparisons
 
-pub proof fn has_same_ways(one: Network, other: Network, channel: Size, upstream: Size) {
+proof fn has_same_ways(one: Network, other: Network, channel: Size, upstream: Size) {
   require has_same_layout(one, other), channel < one.channels.size
   claim one.passes(channel, upstream) == other.passes(channel, upstream)
   decreases channel
 
   if channel != river {
     has_same_ways(one, other, one.channels[channel].source, upstream)
+  }
+}
+
+proof fn ways_join(network: Network, channel: Size, middle: Size, top: Size) {
+  require channel < network.channels.size,
+    network.passes(channel, middle),
+    network.passes(middle, top)
+  claim network.passes(channel, top)
+  decreases channel
+
+  if channel != middle {
+    ways_join(network, network.channels[channel].source, middle, top)
   }
 }
 
@@ -91,7 +103,7 @@ pub proof fn had_room(shared: Allocation, me: Size, liters: Int, channel: Size) 
   }
 
   if bottleneck(network, shared.water.flows, channel) is some(limit) {
-    turns.ways_join(network, home, channel, limit)
+    ways_join(network, home, channel, limit)
   }
 
   load_is_met(shared, turn, home, channel)

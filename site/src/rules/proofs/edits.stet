@@ -41,25 +41,10 @@ proof fn sources_come_first(network: Network, at: Size, channel: Channel, order:
   claim can_be_listed(channels, network.users, order)
 
   prove order.has(river) and not network.passes(river, at)
-  prove order[0] == river
   prove every later in 1..order.size { order[..later].has(channels[order[later]].source) } by {
     spec source = channels[order[later]].source
     prove order[later] != river and order.has(source)
   }
-}
-
-proof fn joined_branch_last(network: Network, at: Size, rest: [Size], branch: [Size]) {
-  require is_ascending(rest), is_ascending(branch), rest.size + branch.size == network.channels.size
-  require every listed in rest {
-    listed < network.channels.size and not network.passes(listed, at)
-  }
-
-  require every listed in branch {
-    listed < network.channels.size and network.passes(listed, at)
-  }
-
-  require every channel in 0..network.channels.size { rest.has(channel) or branch.has(channel) }
-  claim lists_branch_last(network, at, rest + branch)
 }
 
 // A channel that nothing refers to can be left out.

@@ -24,7 +24,6 @@ proof fn gains_only_from_a_rival(shared: Allocation, first: Allocation, me: Size
   claim has_a_rival_at(shared.network, me, full)
 
   if not has_a_rival_at(shared.network, me, full) {
-    comparisons.has_same_ways(shared.network, first.network, shared.network.users[me].channel, full)
     comparisons.had_room(first, me, liters, full)
     turns.load_grows(
       shared.network,

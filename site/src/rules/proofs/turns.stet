@@ -53,18 +53,6 @@ proof fn load_from_is_a_sum(network: Network, turn: Turn, channel: Int, first: I
   if first < network.channels.size { load_from_is_a_sum(network, turn, channel, first + 1) }
 }
 
-pub proof fn ways_join(network: Network, channel: Size, middle: Size, top: Size) {
-  require channel < network.channels.size,
-    network.passes(channel, middle),
-    network.passes(middle, top)
-  claim network.passes(channel, top)
-  decreases channel
-
-  if channel != middle {
-    ways_join(network, network.channels[channel].source, middle, top)
-  }
-}
-
 // Only the users behind a channel make up its load.
 pub proof fn load_grows(one: Network, first: Turn, other: Network, second: Turn, channel: Size) {
   require has_same_layout(one, other), channel < one.channels.size
@@ -83,12 +71,6 @@ pub proof fn load_grows(one: Network, first: Turn, other: Network, second: Turn,
         <= intake_for(other.channels[at], load(other, second, at))
     }
   } by {
-    prove every user in one.users {
-      if one.passes(user.channel, at) { one.passes(user.channel, channel) }
-    } by {
-      ways_join(one, user.channel, at, channel)
-    }
-
     load_grows(one, first, other, second, at)
     intake_grows(one.channels[at], load(one, first, at), load(other, second, at))
   }
