@@ -11,6 +11,23 @@ Chromium.
     stet test           # runs the tests
     stet release        # writes the site to site/dist
 
+## Open questions
+
+The spec doesn't settle these. Each says what the page does today.
+
+- **Which limit should a card name when two apply?** If the river has 100 l/s and a higher priority
+  takes 99, a user who asks for 101 gets 1 and its card says "River", since it would be short
+  anyway. One who asks for 100 is told "Higher priority". The card could instead name whichever
+  costs it more. Clicking the card shows the helpful move in both cases.
+- **Should water be sent where none of it arrives?** A higher priority is sent water even if less
+  than 1 l/s is left after the losses, and a lower one may go dry for it. It could be passed over.
+- **Should an open form outlast another tab's change?** It's closed, with a notice, and what was
+  typed in it is lost.
+- **Should the page offer a saved exercise that it can't read as a download?** It shows the example
+  and a warning. At the next change, the text is copied to the browser's key "exercise.unread".
+- **Should numbers be written the Dutch way?** The page writes 2,000, and the CSV has commas between
+  its cells. A browser that's set to Dutch refuses both 2,000 and 2.000, and asks for 2000.
+
 ## How to use it
 
 - **Set the river's supply.** The bar shows what's delivered to each column, lost and unused.
@@ -23,7 +40,8 @@ Chromium.
 
 The browser keeps one exercise, and the page asks before it replaces yours with another. The last
 200 changes can be undone, until the page is reloaded or another tab makes one. The Exercise menu
-saves the exercise as a file, exports the deliveries as CSV, and starts afresh.
+saves the exercise as a file, exports the deliveries as CSV, and starts afresh. An earlier release
+of the page doesn't see the changes that this one makes.
 
 No two users can have the same name, and no two channels, even in different case. A file is refused,
 with the reason, if it repeats a name or has a number or a link that the forms wouldn't allow. What
@@ -48,7 +66,7 @@ the user would get more without the higher columns, and either it gets nothing n
 would no longer hold it back. Otherwise it's the **River** or a **Narrow channel**.
 
 An exercise can have 60 channels and 100 users, with flows of up to 1,000,000 l/s. At that size, a
-move of the slider took from 0.2 to 0.7 seconds to draw. In the example it takes about 0.03.
+move of the slider took from 0.2 to 1 second to draw. In the example it takes about 0.03.
 
 ## What's proved
 
@@ -112,7 +130,7 @@ running out of stack, and the recursion is at most 61 calls deep.
 
 - A network is checked whenever one is read: it's a tree from the river, within the limits on its
   size and numbers, and its users have different ids.
-- Names are checked for repeats when a form is saved or a file is opened.
+- Names are checked for repeats when a form is saved, and when a file is saved or opened.
 - An edit checks what it's given. That the forms only offer what it accepts is tested.
 
 ## What's only tested
@@ -129,6 +147,8 @@ Generated networks go up to the page's limits of 60 channels, 100 users and 1,00
   undoes and exports. Page tests read the cards, the map, the chart and the tables back from small
   networks that were worked out by hand, and the cards from two of the largest size. The chart
   joins about 50 exact readings with straight lines.
+- That the exercise is kept in the storage that outlasts a crash. Killing the browser was only tried
+  by hand.
 
 ## The code
 
