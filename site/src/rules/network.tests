@@ -1,4 +1,8 @@
 import json
+import ../example
+import ./allocation { Allocation }
+import ./edits
+import ./models { by_search }
 import ./samples { sample }
 
 fn forked() -> Network {
@@ -37,4 +41,39 @@ test "a file is refused if it has a loop, a stray user, a repeated id or a bad n
   }
 
   expect json.try_decode<Network>(`{"title":"Dry","channels":[],"users":[]}`) is none
+}
+
+// Stet doesn't damage what a page opens, so this does: it writes over one value in a real file.
+test "a damaged file is refused, or else can be shared and edited" (
+  place: u16,
+  pick: u8,
+  is_old: Bool,
+) {
+  odd = [
+    "0",
+    "1",
+    "3",
+    "6",
+    "7",
+    "99",
+    "100",
+    "-1",
+    "1000000",
+    "1000001",
+    "1e99",
+    "null",
+    `""`,
+    "[",
+  ]
+  var parts = json.encode(example.dry_summer).split(',').list().map(part => Text(part))
+  at = Size(place) % parts.size
+  end = if parts[at].ends_with("}") { "}" } else { "" }
+  parts[at] = "{parts[at].cut_last(':').0}:{odd[Size(pick) % odd.size]}{end}"
+  text = parts.join(",").replace(`"stet_version":2,`, if is_old { "" } else { `"stet_version":2,` })
+
+  opened = json.try_decode<Network>(text) else return
+  expect Allocation(opened).water.deliveries.map(liters => Int(liters)) == by_search(opened)
+  for channel in 1..opened.channels.size {
+    expect edits.without_channel(opened, channel).users.size == opened.users.size
+  }
 }
