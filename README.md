@@ -11,23 +11,6 @@ Chromium.
     stet test           # runs the tests
     stet release        # writes the site to site/dist
 
-## Open questions
-
-The spec doesn't settle these. Each says what the page does today.
-
-- **Which limit should a card name when two apply?** If the river has 100 l/s and a higher priority
-  takes 99, a user who asks for 101 gets 1 and its card says "River", since it would be short
-  anyway. One who asks for 100 is told "Higher priority". The card could instead name whichever
-  costs it more. Clicking the card shows the helpful move in both cases.
-- **Should water be sent where none of it arrives?** A higher priority is sent water even if less
-  than 1 l/s is left after the losses, and a lower one may go dry for it. It could be passed over.
-- **Should an open form outlast another tab's change?** It's closed, with a notice, and what was
-  typed in it is lost.
-- **Should the page offer a saved exercise that it can't read as a download?** It shows the example
-  and a warning. At the next change, the text is copied to the browser's key "exercise.unread".
-- **Should numbers be written the Dutch way?** The page writes 2,000, and the CSV has commas between
-  its cells. A browser that's set to Dutch refuses both 2,000 and 2.000, and asks for 2000.
-
 ## How to use it
 
 - **Set the river's supply.** The bar shows what's delivered to each column, lost and unused.
@@ -39,9 +22,18 @@ The spec doesn't settle these. Each says what the page does today.
   or any name under Channels and users.
 
 The browser keeps one exercise, and the page asks before it replaces yours with another. The last
-200 changes can be undone, until the page is reloaded or another tab makes one. The Exercise menu
-saves the exercise as a file, exports the deliveries as CSV, and starts afresh. An earlier release
-of the page doesn't see the changes that this one makes.
+200 changes can be undone, until the page is reloaded or another tab makes one. Another tab's change
+also closes an open form, with a notice. An earlier release of the page doesn't see the changes that
+this one makes.
+
+The Exercise menu saves the exercise as a file, exports the deliveries as CSV, and starts afresh.
+One export has commas between its cells, and the one for Dutch spreadsheets has the same cells with
+semicolons. The page is in English and writes 2,000. It refuses a typed number that could be read in
+two ways, so a browser that's set to Dutch asks for 2000.
+
+If the saved exercise can't be read, the page shows the example and a warning, which offers it as a
+download, exactly as the browser holds it. The Exercise menu still offers it after later changes and
+reloads. If that has happened more than once, the latest is offered, and if it never has, nothing is.
 
 No two users can have the same name, and no two channels, even in different case. A file is refused,
 with the reason, if it repeats a name or has a number or a link that the forms wouldn't allow. What
@@ -59,11 +51,20 @@ The four columns are served in turn. Within one, every user's share of its deman
 and each stops when a channel on its way is full or the river is used up. Shares are measured where
 the water arrives, so a far user gets the same share as a near one, though it costs the river more.
 In a tie, an odd liter goes to the user who was entered first. A card's place within its column
-makes no difference.
+makes no difference. A higher priority is sent water even if all of it is lost on the way, and isn't
+passed over.
 
-A short user's card names the nearest full place on its way. The limit is **Higher priority** if
-the user would get more without the higher columns, and either it gets nothing now or that place
-would no longer hold it back. Otherwise it's the **River** or a **Narrow channel**.
+A shortage has two parts. What the user would gain if its whole column went first is owed to higher
+priorities. The rest is owed to the nearest full place on its way when its column goes first, which
+is the river or a channel, and needn't be full now.
+
+A card says **Higher priority** if at least half of the shortage is owed to higher priorities. It
+also does if any is, and either the user gets nothing now or the nearest full place on its way would
+no longer hold it back. Otherwise it says **River** or **Narrow channel**, whichever that place is.
+The table of users and the exports show the same limit.
+
+When both parts are above 0, the card, its panel and the exports give both, as in "27 l/s to higher
+priorities, 360 l/s to Orchard ditch". Otherwise they name the nearest place that's full now.
 
 An exercise can have 60 channels and 100 users, with flows of up to 1,000,000 l/s. At that size, a
 move of the slider took from 0.2 to 1 second to draw. In the example it takes about 0.03.
