@@ -1,6 +1,7 @@
 import test_tabs { css, open_tab }
 import ../page { carry, deliveries, names_in, on_card, open_with, polder }
 import ../rules/network { Network }
+import ../rules/samples { sample }
 
 with test_tabs
 
@@ -22,6 +23,11 @@ test "each card shows its delivery and its limit" {
   expect on_card(tab, "D", ".limit > :not(svg)") == "Higher priority | Others use the river first"
   expect tab.texts(css(".priority .total"))
     == ["200 of 200 l/s", "600 of 650 l/s", "125 of 400 l/s", "0 of 200 l/s"]
+}
+
+test "a card doesn't blame the river for a shortage that nearly all goes to a higher priority" {
+  tab = open_with(sample(100, [], [(0, 99, 0), (0, 101, 1)]))
+  expect deliveries(tab) == "99 1" and on_card(tab, "B", ".limit strong") == "Higher priority"
 }
 
 test "dragging a card to another column shares the water again, and that's saved" {
