@@ -123,7 +123,8 @@ spec fn is_blamed_by_the_rule(shared: Allocation, user: Size, limit: Limit) -> B
 }
 
 // If a card says "Higher priority", then putting the user's column first brings it more. If it
-// doesn't, then that brings it no more, or else just adds to what it had and still leaves it short.
+// doesn't, then that brings it no more, or else just adds to what it had, and makes up less than
+// half of what it lacks.
 spec fn points_to_the_remedy(shared: Allocation, user: Size, limit: Limit) -> Bool {
   require user < shared.network.users.size
 
@@ -134,7 +135,7 @@ spec fn points_to_the_remedy(shared: Allocation, user: Size, limit: Limit) -> Bo
       if limit is :higher_priority(_) {
         would_have > has
       } else {
-        would_have <= has or (has > 0 and would_have < me.demand)
+        would_have <= has or (has > 0 and would_have - has < me.demand - would_have)
       }
     }
   }

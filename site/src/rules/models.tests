@@ -66,10 +66,11 @@ pub fn limits_by_the_book(network: Network, share: fn(Network) -> Water) -> List
 
     rest = without_higher[user.column]
     twin = rest.users.find(user) else panic("its own column is kept")
-    would_gain = waters_without[user.column].deliveries[twin] > water.deliveries[at]
+    gain = waters_without[user.column].deliveries[twin] - water.deliveries[at]
+    is_half_or_more = gain * 2 >= user.demand - water.deliveries[at]
     is_held_anyway = holder(rest, waters_without[user.column], twin) == full
     found.push(
-      if would_gain and (water.deliveries[at] == 0 or not is_held_anyway) {
+      if is_half_or_more or (gain > 0 and (water.deliveries[at] == 0 or not is_held_anyway)) {
         :higher_priority(full)
       } else if full == 0 {
         :river_supply
