@@ -27,7 +27,8 @@ pub fn limits(shared: Allocation) -> List<Limit> {
 }
 
 // Something is always full when a user is short. If it would get more without the higher columns,
-// they're blamed when they leave it nothing, or when that place would no longer hold it back.
+// they're blamed when that's at least half of what it lacks, when they leave it nothing, or when
+// that place would no longer hold it back.
 fn limit_of(shared: Allocation, user: Size, unopposed: Allocation) -> Limit {
   require user < shared.network.users.size
   proved require goes_first(shared.network, unopposed.network, shared.network.users[user].column)
@@ -36,8 +37,9 @@ fn limit_of(shared: Allocation, user: Size, unopposed: Allocation) -> Limit {
 
   proof going_first_gives_one_answer(shared.network, unopposed, user)
   full = shared.held_at(user) else return :served
-  would_gain = unopposed.delivery(user) > shared.delivery(user)
-  if would_gain and (shared.delivery(user) == 0 or unopposed.held_at(user) != full) {
+  gain = unopposed.delivery(user) - shared.delivery(user)
+  is_half = gain * 2 >= shared.shortage(user)
+  if gain > 0 and (is_half or shared.delivery(user) == 0 or unopposed.held_at(user) != full) {
     proof gains_only_from_a_rival(shared, unopposed, user, full)
     return :higher_priority(full)
   }
@@ -118,7 +120,9 @@ spec fn is_blamed_by_the_rule(shared: Allocation, user: Size, limit: Limit) -> B
     goes_first(shared.network, first.network, shared.network.users[user].column)
       and (limit is :higher_priority(_))
         == (first.water.deliveries[user] > has
-          and (has == 0 or first.held_at(user) != shared.held_at(user)))
+          and (first.water.deliveries[user] - has >= first.shortage(user)
+            or has == 0
+            or first.held_at(user) != shared.held_at(user)))
   }
 }
 

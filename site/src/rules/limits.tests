@@ -25,6 +25,15 @@ test "a small higher priority isn't blamed for a river or a channel that's too s
   expect limits(Allocation(behind_a_culvert)) == [:served, :narrow_channel(1)]
 }
 
+test "a higher priority is the limit if half of the shortage is owed to it, and not if less is" {
+  expect limits(Allocation(sample(100, [], [(0, 40, 0), (0, 140, 1)])))[1] == :higher_priority(0)
+  expect limits(Allocation(sample(100, [], [(0, 40, 0), (0, 141, 1)])))[1] == :river_supply
+  ditch: List<(Size, network.Flow, network.LossPercent)> = [(0, 200, 10)]
+  expect limits(Allocation(sample(999, ditch, [(1, 150, 0), (1, 330, 1)])))[1]
+    == :higher_priority(1)
+  expect limits(Allocation(sample(999, ditch, [(1, 150, 0), (1, 331, 1)])))[1] == :narrow_channel(1)
+}
+
 test "a closed channel is the limit, even when a higher priority has the whole river" {
   shared = Allocation(sample(100, [(0, 0, 0)], [(0, 100, 0), (1, 5, 1)]))
   expect limits(shared) == [:served, :narrow_channel(1)]
