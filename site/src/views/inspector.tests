@@ -1,4 +1,4 @@
-import test_tabs { BrowserTab, css }
+import test_tabs { BrowserTab, css, open_tab }
 import ../page { ask_about, deliveries, names_in, open_with, polder }
 import ../rules/samples { sample }
 
@@ -36,6 +36,14 @@ test "an outranked user is told if the water that goes first never arrives" {
     "There's no more to be had from the river. What it carries for higher priorities is all lost on the way.",
   ]
   expect tab.texts(css(".helpers li")) == ["A +5"]
+}
+
+test "a user who'd gain little by going first is told how little" {
+  tab = open_tab("/")
+  tab.type("Slide the river supply", "7000")
+  ask_about(tab, "Pear orchards")
+  expect why(tab)[..2]
+    == ["Higher priority: 387 l/s short", "27 l/s to higher priorities, 360 l/s to Orchard ditch"]
 }
 
 test "a user that the river holds back is told so" {
