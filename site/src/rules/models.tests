@@ -46,9 +46,9 @@ fn holder(network: Network, water: Water, user: Size) -> Size? {
     .last_where(at => water.flows[at] == network.channels[at].capacity)
 }
 
-// Each card's limit, by README.md's words. It takes the higher columns off the board, where the
-// real code moves them down.
-pub fn limits_by_the_book(network: Network, share: fn(Network) -> Water) -> List<Limit> {
+// What each shortage is owed to, by README.md's words: so much to higher priorities, and so much to
+// a place. It takes the higher columns off the board, where the real code moves them down.
+pub fn parts_by_the_book(network: Network, share: fn(Network) -> Water) -> List<(Int, Int, Size?)> {
   water = share(network)
   without_higher = List.filled_by(4, column => Network {
     ..network,
@@ -57,20 +57,30 @@ pub fn limits_by_the_book(network: Network, share: fn(Network) -> Water) -> List
 
   waters_without = without_higher.map(rest => share(rest))
 
-  var found = List<Limit>()
+  var found = List<(Int, Int, Size?)>()
   for at, user in network.users {
+    (rest, water_without) = (without_higher[user.column], waters_without[user.column])
+    twin = rest.users.find(user) else panic("its own column is kept")
+    gain = water_without.deliveries[twin] - water.deliveries[at]
+    found.push((gain, user.demand - water.deliveries[at] - gain, holder(rest, water_without, twin)))
+  }
+
+  found
+}
+
+// Each card's limit, by README.md's words.
+pub fn limits_by_the_book(network: Network, share: fn(Network) -> Water) -> List<Limit> {
+  water = share(network)
+  var found = List<Limit>()
+  for at, (gain, rest, place) in parts_by_the_book(network, share) {
     full = holder(network, water, at) else {
       found.push(:served)
       continue
     }
 
-    rest = without_higher[user.column]
-    twin = rest.users.find(user) else panic("its own column is kept")
-    gain = waters_without[user.column].deliveries[twin] - water.deliveries[at]
-    is_half_or_more = gain * 2 >= user.demand - water.deliveries[at]
-    is_held_anyway = holder(rest, waters_without[user.column], twin) == full
+    is_half_or_more = gain * 2 >= gain + rest
     found.push(
-      if is_half_or_more or (gain > 0 and (water.deliveries[at] == 0 or not is_held_anyway)) {
+      if is_half_or_more or (gain > 0 and (water.deliveries[at] == 0 or place != full)) {
         :higher_priority(full)
       } else if full == 0 {
         :river_supply
