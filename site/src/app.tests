@@ -59,6 +59,15 @@ test "no view cuts off its text, even with the longest names" {
   }
 }
 
+test "a shortage's parts fit a phone, even with the longest names" {
+  network = with_longest_names()
+  tab = open_with(network)
+  tab.resize(360, 740)
+  tab.type("Slide the river supply", "3000")
+  ask_about(tab, network.users[6].name)
+  expect tab.has_text(css(".owed"), network.channels[5].name) and cut_off_parts(tab) == []
+}
+
 // The figures among the elements that match, without their commas.
 fn figures(texts: [Text]) -> List<Int> { texts.filter_map(text => text.replace(",", "").to_int()) }
 

@@ -69,7 +69,7 @@ pub live settled = Allocation(edits.with_supply(@network, @tried_supply else @ne
 
 // The water that the page draws, which is as if the held card had been dropped.
 pub live shown = if @held is some((id, to)) { moved(@settled.network, id, to) } else { @settled }
-pub live user_limits = limits.limits(@shown)
+pub live causes = limits.causes(@shown)
 
 // The move that's being made, or else the one that was just made.
 pub live current_move = find_current_move()

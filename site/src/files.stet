@@ -44,14 +44,14 @@ pub fn export_deliveries() {
   var out = csv.Writer.for_people(',', [:words])
   out.write_row(["User", "Priority", "Demand (l/s)", "Delivery (l/s)", "Limit", "Detail"])
   for at, user in shared.network.users {
-    limit = exercise.user_limits[at]
+    cause = exercise.causes[at]
     out.write_row([
       user.name,
       "{user.column + 1}",
       "{user.demand}",
       "{shared.delivery(at)}",
-      words.limit_title(limit),
-      words.limit_detail(shared.network, user, limit),
+      words.limit_title(cause.limit),
+      words.detail_lines(shared.network, user, cause).join(" "),
     ])
   }
 

@@ -1,5 +1,5 @@
 // How the page writes its figures and its findings.
-import ./rules/limits { Limit }
+import ./rules/limits { Cause, Limit }
 import ./rules/network { Column, Network, User, river }
 
 pub fn liters(flow: Int) -> Text { "{flow.with_commas()} l/s" }
@@ -58,7 +58,21 @@ pub fn limit_title(limit: Limit) -> Str {
   }
 }
 
-pub fn limit_detail(network: Network, user: User, limit: Limit) -> Text {
+// Both parts of a shortage, as the two lines of one phrase. It's none unless both are above 0.
+pub fn parts(network: Network, cause: Cause) -> List<Text>? {
+  if cause.to_higher == 0 { return none }
+  [
+    "{liters(cause.to_higher)} to higher priorities,",
+    "{liters(cause.to_place)} to {place(network, try cause.place)}",
+  ]
+}
+
+// What a card says under its limit.
+pub fn detail_lines(network: Network, user: User, cause: Cause) -> List<Text> {
+  parts(network, cause) else [limit_detail(network, user, cause.limit)]
+}
+
+fn limit_detail(network: Network, user: User, limit: Limit) -> Text {
   match limit {
     :served => "From {place(network, user.channel)}"
     :river_supply => "The supply runs out"

@@ -9,42 +9,52 @@ part proofs/limits
 // A case's number is the channel that's full, which for a higher priority may be the river.
 pub type Limit = served | river_supply | narrow_channel(Size) | higher_priority(Size)
 
-// Each user's limit, in the network's order.
-pub fn limits(shared: Allocation) -> List<Limit> {
+// A user's limit, and the two parts of its shortage. `to_higher` is what it would gain if its column
+// went first. The rest is owed to the place that would hold it back then, which needn't be full now.
+pub data Cause { limit: Limit, to_higher: Int, to_place: Int, place: Size? }
+
+// Each user's cause, in the network's order.
+pub fn causes(shared: Allocation) -> List<Cause> {
   claim result.size == shared.network.users.size
-  claim every user, limit in result { is_true_of(shared, user, limit) }
-  claim every user, limit in result { is_blamed_by_the_rule(shared, user, limit) }
-  claim every user, limit in result { points_to_the_remedy(shared, user, limit) }
+  claim every user, cause in result { is_true_of(shared, user, cause.limit) }
+  claim every user, cause in result { is_blamed_by_the_rule(shared, user, cause.limit) }
+  claim every user, cause in result { points_to_the_remedy(shared, user, cause.limit) }
+  claim every user, cause in result { splits_the_shortage(shared, user, cause) }
+  claim every cause in result { agrees_with_its_figures(cause) }
   claim terminates
   claim never panics except ["deep recursion"]
 
   unopposed =
     List.filled_by(column_count, column => Allocation(with_column_first(shared.network, column)))
-  var found = List<Limit>()
-  for at, user in shared.network.users { found.push(limit_of(shared, at, unopposed[user.column])) }
+  var found = List<Cause>()
+  for at, user in shared.network.users { found.push(cause_of(shared, at, unopposed[user.column])) }
 
   found
 }
 
-// Something is always full when a user is short. If it would get more without the higher columns,
-// they're blamed when that's at least half of what it lacks, when they leave it nothing, or when
-// that place would no longer hold it back.
-fn limit_of(shared: Allocation, user: Size, unopposed: Allocation) -> Limit {
+fn cause_of(shared: Allocation, user: Size, unopposed: Allocation) -> Cause {
   require user < shared.network.users.size
   proved require goes_first(shared.network, unopposed.network, shared.network.users[user].column)
-  claim is_true_of(shared, user, result) and is_blamed_by_the_rule(shared, user, result)
-  claim points_to_the_remedy(shared, user, result)
+  claim is_true_of(shared, user, result.limit) and is_blamed_by_the_rule(shared, user, result.limit)
+  claim points_to_the_remedy(shared, user, result.limit)
+  claim splits_the_shortage(shared, user, result) and agrees_with_its_figures(result)
 
   proof going_first_gives_one_answer(shared.network, unopposed, user)
-  full = shared.held_at(user) else return :served
-  gain = unopposed.delivery(user) - shared.delivery(user)
-  is_half = gain * 2 >= shared.shortage(user)
-  if gain > 0 and (is_half or shared.delivery(user) == 0 or unopposed.held_at(user) != full) {
+  proof comparisons.loses_nothing(shared, unopposed, user)
+  full = shared.held_at(user)
+    else return Cause { limit: :served, to_higher: 0, to_place: 0, place: none }
+  to_higher = unopposed.delivery(user) - shared.delivery(user)
+  (to_place, place) = (unopposed.shortage(user), unopposed.held_at(user))
+
+  // Something is always full when a user is short. Higher priorities are blamed in its place if
+  // they're owed half or more, if they leave it nothing, or if it wouldn't be held there without them.
+  if to_higher > 0 and (to_higher >= to_place or shared.delivery(user) == 0 or place != full) {
     proof gains_only_from_a_rival(shared, unopposed, user, full)
-    return :higher_priority(full)
+    return Cause { limit: :higher_priority(full), to_higher, to_place, place }
   }
 
-  if full == river { :river_supply } else { :narrow_channel(full) }
+  limit: Limit = if full == river { :river_supply } else { :narrow_channel(full) }
+  Cause { limit, to_higher, to_place, place }
 }
 
 fn with_column_first(network: Network, first: Column) -> Network {
@@ -120,7 +130,7 @@ spec fn is_blamed_by_the_rule(shared: Allocation, user: Size, limit: Limit) -> B
     goes_first(shared.network, first.network, shared.network.users[user].column)
       and (limit is :higher_priority(_))
         == (first.water.deliveries[user] > has
-          and (first.water.deliveries[user] - has >= first.shortage(user)
+          and ((first.water.deliveries[user] - has) * 2 >= shared.network.users[user].demand - has
             or has == 0
             or first.held_at(user) != shared.held_at(user)))
   }
@@ -142,6 +152,40 @@ spec fn points_to_the_remedy(shared: Allocation, user: Size, limit: Limit) -> Bo
         would_have <= has or (has > 0 and would_have - has < me.demand - would_have)
       }
     }
+  }
+}
+
+// Neither part is negative, and they add up to the shortage. The first is just what the user would
+// gain if its column went first, and the rest is owed to the nearest place that's full then.
+spec fn splits_the_shortage(shared: Allocation, user: Size, cause: Cause) -> Bool {
+  require user < shared.network.users.size
+
+  (me, has) = (shared.network.users[user], shared.water.deliveries[user])
+  cause.to_higher >= 0
+    and cause.to_place >= 0
+    and cause.to_higher + cause.to_place == me.demand - has
+    and (cause.place is none) == (cause.to_place == 0)
+    and (every first: Allocation {
+      if goes_first(shared.network, first.network, me.column) {
+        cause.to_higher == first.water.deliveries[user] - has
+      }
+    })
+    and any first: Allocation {
+      goes_first(shared.network, first.network, me.column) and cause.place == first.held_at(user)
+    }
+}
+
+// A card's limit never contradicts the figures under it. Higher priorities are only named if some is
+// owed to them. The river or a channel is only named if more is owed to a place, and where the card
+// gives both parts, it's that place.
+spec fn agrees_with_its_figures(cause: Cause) -> Bool {
+  match cause.limit {
+    :served => cause.to_higher == 0 and cause.to_place == 0
+    :higher_priority(_) => cause.to_higher > 0
+    :river_supply =>
+      cause.to_higher < cause.to_place and (cause.to_higher == 0 or cause.place == river)
+    :narrow_channel(full) =>
+      cause.to_higher < cause.to_place and (cause.to_higher == 0 or cause.place == full)
   }
 }
 

@@ -1,6 +1,12 @@
-import ./models { limits_by_the_book, liter_by_liter }
+import ./models { limits_by_the_book, liter_by_liter, parts_by_the_book }
 import ./samples { generated, large, sample, seeded }
 import ./sharing { share }
+
+fn limits(shared: Allocation) -> List<Limit> { causes(shared).map(cause => cause.limit) }
+
+fn parts(shared: Allocation) -> List<(Int, Int, Size?)> {
+  causes(shared).map(cause => (cause.to_higher, cause.to_place, cause.place))
+}
 
 test "the first column can only be held by the river or a channel" {
   shared = Allocation(sample(100, [(0, 10, 0)], [(0, 200, 0), (1, 200, 0)]))
@@ -74,17 +80,20 @@ test "the cards of odd networks follow the written rule" (
 ) {
   network = generated(supply, channels, users)
   expect limits(Allocation(network)) == limits_by_the_book(network, liter_by_liter)
+  expect parts(Allocation(network)) == parts_by_the_book(network, liter_by_liter)
 }
 
 test "the cards of busy networks follow the written rule" (seed: u32) {
   network = seeded(seed)
   expect limits(Allocation(network)) == limits_by_the_book(network, liter_by_liter)
+  expect parts(Allocation(network)) == parts_by_the_book(network, liter_by_liter)
 }
 
 test "the cards of large networks follow the written rule" (seed: u32) {
   set_time_limit(120s)
   network = large(seed)
   expect limits(Allocation(network)) == limits_by_the_book(network, share)
+  expect parts(Allocation(network)) == parts_by_the_book(network, share)
 }
 
 // Without this, a slip in the generator could leave the large tests with nothing hard to try.

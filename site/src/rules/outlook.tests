@@ -1,4 +1,4 @@
-import ./limits { limits }
+import ./limits { causes }
 import ./samples { large, sample, seeded }
 
 test "the most usable supply counts the losses, and not what the channels can't carry" {
@@ -23,9 +23,9 @@ test "more water in the river never hurts anybody, and never helps one behind a 
   network = seeded(seed)
   (now, wetter) =
     (Allocation(network), Allocation(edits.with_supply(network, network.supply() + 40)))
-  for user, limit in limits(now) {
+  for user, cause in causes(now) {
     expect wetter.delivery(user) >= now.delivery(user)
-    if limit is :narrow_channel(_) { expect wetter.delivery(user) == now.delivery(user) }
+    if cause.limit is :narrow_channel(_) { expect wetter.delivery(user) == now.delivery(user) }
   }
 }
 

@@ -42,11 +42,10 @@ view PriorityColumn(column: Column) {
 view Card(id: Size) {
   network = exercise.shown.network
   at = network.position_of(id) else return
-  (user, delivery, limit) =
-    (network.users[at], exercise.shown.delivery(at), exercise.user_limits[at])
+  (user, delivery, cause) = (network.users[at], exercise.shown.delivery(at), exercise.causes[at])
 
   <article
-    class="user {tone(limit)}"
+    class="user {tone(cause.limit)}"
     class.subject={exercise.subject == at}
     data-user={user.name}
     on.click={exercise.ask_about(id)}
@@ -60,10 +59,12 @@ view Card(id: Size) {
     </p>
     <div class="gauge"><div style.width="{F64(delivery) * 100.0 / F64(user.demand)}%"></div></div>
     <p class="limit">
-      <LimitIcon limit={limit}/>
-      <strong>{words.limit_title(limit)}</strong>
+      <LimitIcon limit={cause.limit}/>
+      <strong>{words.limit_title(cause.limit)}</strong>
       <Change user={at}/>
-      <span class="detail">{words.limit_detail(network, user, limit)}</span>
+      <span class="detail">
+        for row, line in words.detail_lines(network, user, cause) key row { <span>"{line} "</span> }
+      </span>
     </p>
   </article>
 }

@@ -12,6 +12,8 @@
   font-weight: 700;
 }
 
+.why .owed { margin-bottom: 3px; font-weight: 600 }
+.owed span { display: block }
 .no-help { font-weight: 600 }
 .more { color: var(--muted-foreground) }
 

@@ -13,7 +13,8 @@ const most_helpers_listed = 4
 
 pub view Inspector(at: Size) {
   user = exercise.network.users[at]
-  limit = exercise.user_limits[at]
+  cause = exercise.causes[at]
+  limit = cause.limit
 
   <header>
     <h2>{user.name}</h2>
@@ -27,6 +28,11 @@ pub view Inspector(at: Size) {
   <div class="parts">
     <div class="why {tone(limit)}">
       <p class="verdict"><LimitIcon limit={limit}/><span>{verdict(at, limit)}</span></p>
+      if words.parts(exercise.network, cause) is some(lines) {
+        <p class="owed">
+          for row, line in lines key row { <span>"{line} "</span> }
+        </p>
+      }
       <p class="reason">{reason(at, limit)}</p>
       if limit != :served { <Helpers at={at}/> }
     </div>

@@ -160,6 +160,6 @@ fn user_line(at: Size) -> UserLine {
     demand: user.demand,
     delivery: shared.delivery(at),
     shortage: shared.shortage(at),
-    limit: words.limit_title(exercise.user_limits[at]),
+    limit: words.limit_title(exercise.causes[at].limit),
   }
 }

@@ -62,7 +62,7 @@ view UserLabel(at: Size) {
   user = exercise.shown.network.users[at]
 
   <button
-    class="plain stop user {tone(exercise.user_limits[at])} column-{user.column + 1}"
+    class="plain stop user {tone(exercise.causes[at].limit)} column-{user.column + 1}"
     class.subject={exercise.subject == at}
     on.click={exercise.ask_about(user.id)}
   >

@@ -60,7 +60,7 @@ view ColumnStrips(column: Column, readings: [Reading], top: Flow) {
         <polygon points={area(readings, at, user.demand, top)}/>
       </svg>
     </div>
-    <span class="share {tone(exercise.user_limits[at])}">
+    <span class="share {tone(exercise.causes[at].limit)}">
       {percent(exercise.shown.delivery(at), user.demand)}
     </span>
   }
