@@ -5,6 +5,7 @@ import widgets/tabs
 import widgets/toasts
 import widgets/tooltips
 import ./exercise { Pane }
+import ./files
 import ./views/board { Board }
 import ./views/findings { Findings }
 import ./views/forms { OpenForm }
@@ -43,7 +44,10 @@ view Page() {
     <main>
       if exercise.is_unreadable {
         <p class="alert warning" role="alert">
-          "The exercise saved in this browser couldn't be read, so this is the example."
+          "The exercise saved in this browser couldn't be read, so this is the example. "
+          <button class="link" on.click={files.download_unreadable()}>
+            "Download the saved exercise"
+          </button>
         </p>
       }
       <Supply/>

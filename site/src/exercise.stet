@@ -10,6 +10,7 @@ import ./rules/edits
 import ./rules/limits
 import ./rules/network { Column, Flow, Network, column_count }
 import ./rules/what_if { Trial }
+import ./unreadable
 
 pub table Pane | label: Str {
   board        | "Priority board"
@@ -103,7 +104,12 @@ fn change_to(next: Network) {
   @tried_supply = none
   if next == @network { return }
   @history.record(@network)
-  @saved.set(next)
+  save(next)
+}
+
+fn save(version: Network) {
+  unreadable.set_aside()
+  @saved.set(version)
 }
 
 pub fn undo_step() {
@@ -118,7 +124,7 @@ pub fn redo_step() {
 
 fn return_to(version: Network) {
   @tried_supply = none
-  @saved.set(version)
+  save(version)
   if @topic is :moved(_, _) { @topic = :overview }
 }
 

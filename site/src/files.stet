@@ -6,6 +6,7 @@ import widgets/toasts
 import ./exercise
 import ./rules/names
 import ./rules/network { Network }
+import ./unreadable
 import ./words
 
 // The largest exercise is a small part of this, so anything bigger isn't worth reading.
@@ -20,6 +21,10 @@ pub fn save() {
   Files.download(
     File([json.pretty(json.encode(exercise.network))], "{exercise.network.title}.json")
   )
+}
+
+pub fn download_unreadable() {
+  Files.download(File([unreadable.latest else return], "Unreadable exercise.json"))
 }
 
 pub action open(file: File) {

@@ -6,6 +6,7 @@ import ../example
 import ../exercise
 import ../files
 import ../rules/network { Network }
+import ../unreadable
 import ./forms
 
 pub view Toolbar() {
@@ -56,6 +57,9 @@ view ExerciseMenu() {
     <MenuItem on.click={exercise.open_form(:title)}>"Rename…"</MenuItem>
     <MenuItem on.click={files.save()}>"Save as a file"</MenuItem>
     <MenuItem on.click={files.export_deliveries()}>"Export the deliveries as CSV"</MenuItem>
+    if unreadable.latest is not none {
+      <MenuItem on.click={files.download_unreadable()}>"Download the unreadable exercise"</MenuItem>
+    }
     <hr/>
     <MenuItem on.click={start_from(example.blank)}>"Start an empty exercise"</MenuItem>
     <MenuItem on.click={start_from(example.dry_summer)}>"Load the example"</MenuItem>

@@ -1,0 +1,130 @@
+import random
+import test_tabs { BrowserTab, TabStorageArea, css, open_tab }
+import ./example
+
+with test_tabs
+
+const cut_short = `{"title":"Mine","channels":[`
+
+fn open_damaged(area: TabStorageArea, text: Str) -> BrowserTab {
+  tab = open_tab("/")
+  tab.store(area, "exercise", text)
+  tab.reload()
+  tab
+}
+
+fn download(tab: BrowserTab, control: Str) -> Text {
+  earlier = tab.downloads().size
+  tab.click(control)
+  expect test_tabs.becomes_true(5s, () => tab.downloads().size > earlier)
+  tab.downloads()[earlier].body.utf8() else panic("it isn't text")
+}
+
+fn from_warning(tab: BrowserTab) -> Text { download(tab, "Download the saved exercise") }
+
+fn from_menu(tab: BrowserTab) -> Text? {
+  tab.click("Exercise")
+  item = "Download the unreadable exercise"
+  if tab.is_visible(item) { return download(tab, item) }
+  tab.press("escape")
+  none
+}
+
+fn set_supply(tab: BrowserTab, supply: Int) { tab.type("Slide the river supply", "{supply}") }
+
+test "the warning offers what can't be read, and the menu still does after a change and a reload" {
+  tab = open_damaged(each(TabStorageArea.unsent, :local), cut_short)
+  expect tab.texts(css("hgroup p")) == ["Veen en Vaart, a dry August"]
+  expect from_warning(tab) == cut_short and from_menu(tab) == cut_short
+  set_supply(tab, 500)
+  expect from_menu(tab) == cut_short
+  tab.reload()
+  expect tab.value("River supply") == "500" and tab.count(css(".alert")) == 0
+  expect from_menu(tab) == cut_short
+}
+
+test "nothing is offered in a fresh browser, or in one whose exercises can be read" {
+  tab = open_tab("/")
+  expect from_menu(tab) is none
+  tab.store(:local, "exercise", json.encode(example.blank))
+  tab.reload()
+  set_supply(tab, 500)
+  tab.reload()
+  expect from_menu(tab) is none
+}
+
+test "the download isn't tidied in any way" {
+  text = each("", "\u{feff} Fryslân\r\n\t💧\u{0}\n", `"text"`, json.encode(example.blank) + "}")
+  tab = open_damaged(:unsent, text)
+  expect from_warning(tab) == text
+  set_supply(tab, 500)
+  tab.reload()
+  expect from_menu(tab) == text
+}
+
+test "the latest is offered, even if the same text was unreadable once before" {
+  tab = open_tab("/")
+  for text in ["first", "second", "first"] {
+    tab.store(:unsent, "exercise", text)
+    tab.reload()
+    expect from_warning(tab) == text and from_menu(tab) == text
+    set_supply(tab, 500)
+    tab.reload()
+    expect from_menu(tab) == text
+  }
+}
+
+test "what an earlier release set aside is offered" {
+  area = each(TabStorageArea.unsent, :local)
+  tab = open_damaged(area, json.encode(example.blank))
+  tab.store(area, "exercise.unread", "1")
+  expect from_menu(tab) == "1"
+  for number in 2..=10 { tab.store(area, "exercise.unread.{number}", "{number}") }
+
+  tab.reload()
+  expect from_menu(tab) == "10"
+}
+
+test "so is one that the last release warned of, and left in the plain area" {
+  tab = open_damaged(:local, cut_short)
+  tab.store(:local, "exercise.unread", "older")
+  tab.store(:unsent, "exercise", json.encode(example.blank))
+  tab.reload()
+  expect from_menu(tab) == cut_short
+}
+
+test "it's still offered when the browser can't save" {
+  tab = open_damaged(each(TabStorageArea.unsent, :local), cut_short)
+  tab.set_storage_full(true)
+  set_supply(tab, 500)
+  expect from_menu(tab) == cut_short
+  tab.reload()
+  expect from_warning(tab) == cut_short
+}
+
+test "it's offered if Undo saves over it before this tab has heard of it" {
+  tab = open_damaged(:unsent, "older")
+  set_supply(tab, 500)
+  tab.store(:unsent, "exercise", cut_short, is_heard: false)
+  tab.click("Undo")
+  expect from_menu(tab) == cut_short
+}
+
+test "whatever two tabs do, both offer the latest exercise that couldn't be read" {
+  set_time_limit(120s)
+  var rng = random.new(1), expected: Text = "from an earlier release"
+  tabs = [open_damaged(:local, expected), open_tab("/")]
+  for step in 1..=40 {
+    tab = tabs[rng.below(2)]
+    match rng.below(5) {
+      0 | 1 => {
+        expected = "damaged {rng.below(4)}"
+        tab.store(:unsent, "exercise", expected)
+      }
+      2 => tab.reload()
+      else => set_supply(tab, step * 100)
+    }
+
+    expect from_menu(tabs[0]) == expected and from_menu(tabs[1]) == expected
+  }
+}
