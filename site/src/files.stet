@@ -44,9 +44,9 @@ fn refuse(name: Str, why: Str) { complain("{name} couldn't be opened as an exerc
 fn complain(message: Str) { toasts.show(message, kind: :error, duration: 12s) }
 
 // The last two rows make the delivery column add up to the supply.
-pub fn export_deliveries() {
+pub fn export_deliveries(separator: csv.Separator) {
   shared = exercise.shown
-  var out = csv.Writer.for_people(',', [:words])
+  var out = csv.Writer.for_people(separator, [:words])
   out.write_row(["User", "Priority", "Demand (l/s)", "Delivery (l/s)", "Limit", "Detail"])
   for at, user in shared.network.users {
     cause = exercise.causes[at]

@@ -1,5 +1,6 @@
 import random
 import test_tabs { BrowserTab, css, open_tab, role }
+import ./example
 import ./page { deliveries, names_in, open_with, polder }
 import ./rules/samples { sample, seeded }
 
@@ -254,4 +255,36 @@ test "the export keeps a spreadsheet from garbling a name" {
   file = tab.downloads()[0]
   expect file.body.starts_with("\u{feff}User,")
   expect csv.rows(file.text(), ',')[1..4].map(row => copy row[0]) == ["Fryslân", "'3-4", "'007"]
+}
+
+// The rows of the export for Dutch spreadsheets, which have to be those of the other export.
+fn dutch_rows(tab: BrowserTab) -> List<List<Text>> {
+  choose(tab, "Export the deliveries as CSV")
+  choose(tab, "Export as CSV for Dutch spreadsheets")
+  (plain, dutch) = (tab.downloads()[0], tab.downloads()[1])
+  expect plain.body.starts_with("\u{feff}User,") and dutch.body.starts_with("\u{feff}User;")
+  rows = csv.rows(dutch.text(), ';')
+  expect rows == csv.rows(plain.text(), ',')
+  rows
+}
+
+test "the export for Dutch spreadsheets has the same cells, with semicolons between them" {
+  var users = copy example.dry_summer.users
+  users[0].name = "Dike; north, 2"
+  rows = dutch_rows(open_with(Network { ..example.dry_summer, users }))
+  expect rows.size == 14 and rows.all(row => row.size == 6)
+  expect rows[1] == ["Dike; north, 2", "1", "1100", "1100", "Served in full", "From Peat canal"]
+}
+
+test "it takes the same care over names, and keeps a shortage's parts in one cell" {
+  base = sample(3000, [(0, 2000, 0)], [(1, 1000, 0), (1, 3000, 1)] + List.filled(5, (0, 1, 3)))
+  names: List<network.Name> = ["Fryslân", "3-4", "007", "=1+1", "a;=1+1", `"b";c`, "1,50"]
+  rows = dutch_rows(open_with(Network {
+    ..base,
+    users: base.users.map(user => network.User { ..user, name: names[user.id] }),
+  }))
+
+  expect rows[1..8].map(row => copy row[0])
+    == ["Fryslân", "'3-4", "'007", "'=1+1", "a;'=1+1", `"b";c`, "'1,50"]
+  expect rows[2][5] == "1,000 l/s to higher priorities, 1,000 l/s to Canal 1"
 }

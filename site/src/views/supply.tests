@@ -1,4 +1,5 @@
-import test_tabs { BrowserTab, css }
+import json
+import test_tabs { BrowserTab, css, open_blank_tab }
 import ../page { deliveries, on_card, open_with, polder }
 
 with test_tabs
@@ -47,6 +48,23 @@ test "a supply that isn't a whole number in range changes nothing" {
 test "a supply can be typed as the page writes it" {
   tab = open_with(polder())
   tab.type("River supply", "2,000")
+  tab.press("enter")
+  expect deliveries(tab) == "200 100 500 400 100"
+}
+
+test "a Dutch browser gets the same figures, and a number that could be read in two ways is refused" {
+  tab = open_blank_tab()
+  tab.set_language("nl")
+  tab.visit("/")
+  tab.store(:unsent, "exercise", json.encode(polder()))
+  tab.reload()
+  for typed in ["2,000", "2.000"] {
+    tab.type("River supply", typed)
+    tab.press("enter")
+    expect sum(tab) == "925 delivered + 75 lost on the way + 0 unused = 1,000 l/s"
+  }
+
+  tab.type("River supply", "2000")
   tab.press("enter")
   expect deliveries(tab) == "200 100 500 400 100"
 }
