@@ -31,6 +31,8 @@ hgroup p { margin: 0; color: var(--muted-foreground); font-size: 0.88rem }
 
 main { display: grid; grid-template-columns: minmax(0, 1fr); gap: 14px }
 
+.alert { flex-wrap: wrap }
+
 .workspace {
   display: grid;
   grid-template-columns: var(--side) minmax(0, 1fr);

@@ -44,7 +44,7 @@ view Page() {
     <main>
       if exercise.is_unreadable {
         <p class="alert warning" role="alert">
-          "The exercise saved in this browser couldn't be read, so this is the example. "
+          "The exercise saved in this browser couldn't be read, so this is the example."
           <button class="link" on.click={files.download_unreadable()}>
             "Download the saved exercise"
           </button>

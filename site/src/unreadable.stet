@@ -23,7 +23,7 @@ pub fn set_aside() {
   count = copies(:unsent).map(name => number_of(name)).max() else 0
   next_copy: Text = if count == 0 { first_copy } else { "{first_copy}.{count + 1}" }
 
-  // If there's no room for a copy, the slot doesn't save over the text either.
+  // Nothing is lost if there's no room, since the slot won't save over a text that has no copy.
   _ = Storage.set(:unsent, next_copy, text)
 }
 

@@ -89,7 +89,7 @@ h3 :global(svg) { flex: none; color: var(--muted-foreground) }
 
 .limit strong { font-weight: 600 }
 .detail { grid-column: 1 / -1; color: var(--muted-foreground); overflow-wrap: anywhere }
-.detail span { display: block; padding-left: 0.7em; text-indent: -0.7em }
+.detail span:not(:only-child) { display: block; padding-left: 0.7em; text-indent: -0.7em }
 
 /* A long column scrolls by itself, so that the findings stay in reach. */
 @media screen and (min-width: 761px) {
