@@ -1,7 +1,7 @@
 import test_tabs { BrowserTab, css, open_tab }
 import ./example
 import ./page { ask_about, carry, open_with, polder }
-import ./rules/models { by_search, limits_by_the_book }
+import ./rules/models { by_search, limits_by_the_book, parts_by_the_book }
 import ./rules/network { Channel, Name, Network, User, max_flow, max_users }
 import ./rules/samples { large, seeded, with_other_ids }
 import ./rules/sharing { share }
@@ -100,6 +100,14 @@ test "the page shows the models' answers for the largest networks" {
     expect figures(tab.texts(css(".delivery b"))) == cards.map(at => deliveries[at])
     expect tab.texts(css(".limit strong")) == cards.map(at => Text(words.limit_title(limits[at])))
     expect figures(tab.texts(css(".sum b"))).sum() == max_flow
+
+    parts = parts_by_the_book(network, share)
+    split = cards.map(at => parts[at]).filter(((gain, rest, _)) => gain > 0 and rest > 0)
+    expect not split.is_empty()
+    expect tab.texts(css(".detail span:not(:only-child)")).map(line => Text(line.cut(' ').0))
+      == split
+        .map(((gain, rest, _)) => [gain, rest])
+        .flat_map(pair => pair.map(n => n.with_commas()))
     tab.close()
   }
 }
