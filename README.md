@@ -33,7 +33,8 @@ two ways, so a browser that's set to Dutch asks for 2000.
 
 If the saved exercise can't be read, the page shows the example and a warning, which offers it as a
 download, exactly as the browser holds it. The Exercise menu still offers it after later changes and
-reloads. If that has happened more than once, the latest is offered, and if it never has, nothing is.
+reloads. If that has happened more than once, the latest is offered, and if it never has, nothing
+is.
 
 No two users can have the same name, and no two channels, even in different case. A file is refused,
 with the reason, if it repeats a name or has a number or a link that the forms wouldn't allow. What
@@ -64,7 +65,8 @@ no longer hold it back. Otherwise it says **River** or **Narrow channel**, which
 The table of users and the exports show the same limit.
 
 When both parts are above 0, the card, its panel and the exports give both, as in "27 l/s to higher
-priorities, 360 l/s to Orchard ditch". Otherwise they name the nearest place that's full now.
+priorities, 360 l/s to Orchard ditch". Otherwise they speak only of the nearest place that's full
+now.
 
 An exercise can have 60 channels and 100 users, with flows of up to 1,000,000 l/s. At that size, a
 move of the slider took from 0.2 to 1 second to draw. In the example it takes about 0.03.
@@ -108,12 +110,16 @@ site/src/rules, and stop where the page calls them.
 
 **The cards** ([limits.stet](site/src/rules/limits.stet))
 
-- **A card only blames something that's in its way:** the nearest full place on it, or a higher
-  priority that has that place on its way too.
-- **It says "Higher priority" just when the rule above does,** where "without the higher columns"
-  is worked out by putting the user's column first.
-- So a user whose card says that would really get more if its column went first. And a card always
-  says it if going first would serve a short user in full, or bring it some water where it has none.
+- **A shortage's two parts are never negative, and add up to it.** The first is exactly what the
+  user would gain if its column went first. The rest is owed to the nearest full place on its way in
+  a plan where its column does.
+- **A card's limit is something that's in its way:** the nearest place on it that's full now, or a
+  higher priority that has that place on its way too.
+- **It says "Higher priority" just when the rule above does.**
+- So it never says that if going first would bring the user nothing. And it never says "River" or
+  "Narrow channel" if going first would make up half or more of the shortage, or bring the user some
+  water where it has none.
+- If it says "River" or "Narrow channel" and has both parts, the rest is owed to that same place.
 
 **Edits** ([edits.stet](site/src/rules/edits.stet), [names.stet](site/src/rules/names.stet))
 
@@ -141,13 +147,18 @@ Generated networks go up to the page's limits of 60 channels, 100 users and 1,00
 - The sharing gives the same answer as a slow model that pours one liter at a time, for flows of up
   to 300 l/s. Larger flows are compared with a model that searches for each delivery.
 - Taking the lower columns off the board changes nothing for the higher ones. And a card has the
-  same limit whether the higher columns are moved down or taken off the board.
+  same limit, and names the same place, whether the higher columns are moved down or taken off the
+  board.
 - Where a moved or new card lands in its column, and that the others keep their order.
 - The order of the map's rows, the chart's readings, and the supply at which a column has enough.
 - That the page gives the rules the right user and values, and all that it draws, saves, opens,
   undoes and exports. Page tests read the cards, the map, the chart and the tables back from small
   networks that were worked out by hand, and the cards from two of the largest size. The chart
   joins about 50 exact readings with straight lines.
+- The wording of a shortage's parts, and that the card, the panel and the export agree on them. The
+  two exports are read back and compared, but weren't tried in a spreadsheet.
+- That the latest unreadable exercise is the one offered, with two tabs open and with full storage.
+  Finding it relies on how Stet's storage numbers its copies, which its guide doesn't promise.
 - That the exercise is kept in the storage that outlasts a crash. Killing the browser was only tried
   by hand.
 
