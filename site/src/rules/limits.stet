@@ -9,8 +9,9 @@ part proofs/limits
 // A case's number is the channel that's full, which for a higher priority may be the river.
 pub type Limit = served | river_supply | narrow_channel(Size) | higher_priority(Size)
 
-// A user's limit, and the two parts of its shortage. `to_higher` is what it would gain if its column
-// went first. The rest is owed to the place that would hold it back then, which needn't be full now.
+// A user's limit, and the two parts of its shortage. `to_higher` is what it would gain if its
+// column went first. The rest is owed to the place that would then hold it back, which needn't be
+// full now.
 pub data Cause { limit: Limit, to_higher: Int, to_place: Int, place: Size? }
 
 // Each user's cause, in the network's order.
@@ -46,8 +47,8 @@ fn cause_of(shared: Allocation, user: Size, unopposed: Allocation) -> Cause {
   to_higher = unopposed.delivery(user) - shared.delivery(user)
   (to_place, place) = (unopposed.shortage(user), unopposed.held_at(user))
 
-  // Something is always full when a user is short. Higher priorities are blamed in its place if
-  // they're owed half or more, if they leave it nothing, or if it wouldn't be held there without them.
+  // Something is always full when a user is short. Higher priorities are blamed instead if they're
+  // owed half or more, if they leave the user nothing, or if it's only held there because of them.
   if to_higher > 0 and (to_higher >= to_place or shared.delivery(user) == 0 or place != full) {
     proof gains_only_from_a_rival(shared, unopposed, user, full)
     return Cause { limit: :higher_priority(full), to_higher, to_place, place }
@@ -175,9 +176,9 @@ spec fn splits_the_shortage(shared: Allocation, user: Size, cause: Cause) -> Boo
     }
 }
 
-// A card's limit never contradicts the figures under it. Higher priorities are only named if some is
-// owed to them. The river or a channel is only named if more is owed to a place, and where the card
-// gives both parts, it's that place.
+// A card's limit never contradicts the figures under it. Higher priorities are only named if some
+// is owed to them. The river or a channel is only named if more is owed to a place, and where the
+// card gives both parts, it's that place.
 spec fn agrees_with_its_figures(cause: Cause) -> Bool {
   match cause.limit {
     :served => cause.to_higher == 0 and cause.to_place == 0

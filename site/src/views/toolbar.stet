@@ -57,7 +57,9 @@ view ExerciseMenu() {
     <MenuItem on.click={exercise.open_form(:title)}>"Rename…"</MenuItem>
     <MenuItem on.click={files.save()}>"Save as a file"</MenuItem>
     <MenuItem on.click={files.export_deliveries(',')}>"Export the deliveries as CSV"</MenuItem>
-    <MenuItem on.click={files.export_deliveries(';')}>"Export as CSV for Dutch spreadsheets"</MenuItem>
+    <MenuItem on.click={files.export_deliveries(';')}>
+      "Export as CSV for Dutch spreadsheets"
+    </MenuItem>
     if unreadable.latest is not none {
       <MenuItem on.click={files.download_unreadable()}>"Download the unreadable exercise"</MenuItem>
     }
