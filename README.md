@@ -71,6 +71,34 @@ now.
 An exercise can have 60 channels and 100 users, with flows of up to 1,000,000 l/s. At that size, a
 move of the slider took from 0.2 to 1 second to draw. In the example it takes about 0.03.
 
+## Vital minimums
+
+A user's form takes a vital minimum, from 0 up to its demand, and that minimum's priority. At 0, or
+left blank, there's none. A form or a file whose minimum exceeds the demand is refused, with the
+reason. Older exercises and files open with no minimums.
+
+If the card is in a lower column than its minimum, the user has two portions. The minimum is served
+in its own column, and the remainder in the card's. Each shares there like a user with that demand.
+Otherwise the whole demand is one portion in the card's column, and the minimum is remembered.
+Either way, a user is below its minimum if its whole delivery is less. Column totals and the supply
+bar count water where it's served, and a column lists the minimums that it serves for other
+columns' cards.
+
+A card's limit, its shortage's two parts and its panel explain the first portion that's short, as if
+that were a user. If the user has a minimum, they say which: the minimum, the remainder or the whole
+demand. When a remainder's column goes first, that user's own minimum stays ahead of it, so no user
+is its own higher priority. Other users' minimums in higher columns don't.
+
+A move takes the card and leaves the minimum's priority alone. Its figures are changes in whole
+deliveries, and its outcome names everyone who falls below a minimum or reaches one. Giving a user a
+minimum, or raising it or its priority, never brings that user less or another more.
+
+Users below their minimum are marked on the board and the map, and counted beside the supply. As the
+river falls marks each minimum, and gives the least supply that meets them all. If none does, it
+names who stays below at 1,000,000 l/s, and the nearest full place on each one's way. The table of
+users and the exports end with the minimum, its priority and what it lacks, which are blank where
+there's no minimum.
+
 ## What's proved
 
 These hold for every network that the page accepts. The proofs cover the functions in
