@@ -32,7 +32,8 @@ pub table Kind | label: Str {
 // part of that on the way.
 pub data Channel { name: Name, source: Size, capacity: Flow, loss_percent: LossPercent }
 
-// A user draws at the end of a channel. `place` only orders the cards within a column.
+// A user draws at the end of a channel. `column` is its card's, and `place` only orders the cards
+// within that. A vital minimum of 0 is none.
 pub data User {
   key id: Size,
   name: Name,
@@ -41,7 +42,9 @@ pub data User {
   demand: Demand,
   column: Column,
   place: Size = 0,
-}
+  minimum: Flow = 0,
+  minimum_column: Column = 0,
+} where minimum <= demand, "must not have a minimum that's larger than its demand"
 
 // The river is the first channel, and its capacity is the available supply. That way the river and
 // a narrow channel are the same kind of limit. It's its own source.

@@ -3,7 +3,7 @@ import ../example
 import ./allocation { Allocation }
 import ./edits
 import ./models { by_search }
-import ./samples { sample }
+import ./samples { sample, with_minimum }
 
 fn forked() -> Network {
   sample(100, [(0, 50, 0), (1, 20, 0), (0, 30, 0)], [(2, 10, 0), (3, 10, 1)])
@@ -25,6 +25,24 @@ test "a saved network reads back" {
   expect json.decode<Network>(json.encode(forked())) == forked()
 }
 
+test "a minimum is saved, and may be as large as the demand but no larger" {
+  protected = with_minimum(forked(), 1, 10, 2)
+  saved = json.encode(protected)
+  expect json.decode<Network>(saved) == protected
+  expect json.try_decode<Network>(saved.replace(`"minimum":10`, `"minimum":11`)) is none
+}
+
+test "what was saved before there were minimums has none" {
+  old_file = """
+    \{"stet_version":2,"title":"Sample",
+    "channels":[\{"name":"River","source":0,"capacity":9,"loss_percent":0}],
+    "users":[\{"id":0,"name":"A","kind":"farm","channel":0,"demand":7,"column":2,"place":0}]}
+    """
+  opened = json.decode<Network>(old_file)
+  expect opened == sample(9, [], [(0, 7, 2)])
+  expect opened.users[0].minimum == 0 and opened.users[0].minimum_column == 0
+}
+
 test "a file is refused if it has a loop, a stray user, a repeated id or a bad number" {
   saved = json.encode(forked())
   for (good, bad) in [
@@ -35,6 +53,8 @@ test "a file is refused if it has a loop, a stray user, a repeated id or a bad n
     (`"capacity":50`, `"capacity":-1`),
     (`"column":1`, `"column":4`),
     (`"loss_percent":0`, `"loss_percent":5`),
+    (`"minimum":0`, `"minimum":-1`),
+    (`"minimum_column":0`, `"minimum_column":4`),
   ] {
     expect saved.contains(good)
     expect json.try_decode<Network>(saved.replace(good, bad)) is none

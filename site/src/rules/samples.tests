@@ -106,3 +106,10 @@ pub fn with_other_ids(network: Network) -> Network {
     users: network.users.map(user => User { ..user, id: (user.id * 37 + 2) % 101 }),
   }
 }
+
+// Gives the user at this position a vital minimum.
+pub fn with_minimum(network: Network, at: Size, minimum: Flow, minimum_column: Column) -> Network {
+  var users = copy network.users
+  users[at] = User { ..users[at], minimum, minimum_column }
+  Network { ..network, users }
+}
