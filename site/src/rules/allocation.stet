@@ -1,6 +1,7 @@
 // A network together with its shared water. The page takes every figure from one of these.
 import ./canals { arriving, bottleneck, total_loss }
-import ./network { Flow, Network, column_count, river }
+import ./network { Column, Flow, Network, column_count, river }
+import ./portions { received_in, wanted_in }
 import ./promises { Water, is_possible, is_treated_fairly }
 import ./sharing
 import ./turns { follows_the_turns }
@@ -24,6 +25,14 @@ pub fn Allocation.delivery(self, user: Size) -> Flow { @water.deliveries[user] }
 
 pub fn Allocation.shortage(self, user: Size) -> Int {
   @network.users[user].demand - @delivery(user)
+}
+
+// How far a user is below its minimum.
+pub fn Allocation.lack(self, user: Size) -> Flow {
+  claim (result == 0) == (@delivery(user) >= @network.users[user].minimum)
+  claim result == 0 or @delivery(user) + result == @network.users[user].minimum
+
+  max(@network.users[user].minimum - @delivery(user), 0)
 }
 
 // What enters a channel.
@@ -51,7 +60,7 @@ pub fn Allocation.held_at(self, user: Size) -> Size? {
   bottleneck(@network, @water.flows, @network.users[user].channel)
 }
 
-// Where the supply goes. `by_column` has what's delivered to each column.
+// Where the supply goes. `by_column` has what's served in each column.
 pub data Balance { by_column: List<Int>, lost: Int, unused: Int }
 
 pub fn Balance.delivered(self) -> Int { @by_column.sum() }
@@ -64,11 +73,15 @@ pub fn Allocation.balance(self) -> Balance {
   claim result.by_column.size == column_count
   claim every column, total in result.by_column {
     total == range_list(0, @network.users.size)
-      .sum(at => if @network.users[at].column == column { Int(@water.deliveries[at]) } else { 0 })
+      .sum(at => received_in(@network.users[at], @water.deliveries[at], column))
   }
 
   var by_column = List.filled(column_count, 0), lost = 0
-  for at, user in @network.users { by_column[user.column] += @delivery(at) }
+  for at, user in @network.users {
+    for column in 0..column_count {
+      by_column[column] += portions.served(user, @delivery(at), column)
+    }
+  }
 
   for channel in 0..@network.channels.size {
     invariant lost == range_list(0, channel)
@@ -87,19 +100,23 @@ pub proof fn no_channel_overflows(shared: Allocation, channel: Size) {
   claim shared.flow(channel) <= shared.network.channels[channel].capacity
 }
 
-// If I'm short, something on my way from the river is full, and not a drop that passes it is
-// delivered to a lower column. So shutting off the lower columns would make no room for me.
-pub proof fn no_lower_column_has_my_water(shared: Allocation, me: Size) {
+// If my minimum or my remainder is short, something on my way from the river is full, and not a
+// drop that passes it is served in a lower column. So shutting off those columns would make no
+// room.
+pub proof fn no_lower_column_has_my_water(shared: Allocation, me: Size, column: Column) {
   spec users = shared.network.users
 
-  require me < users.size, shared.delivery(me) < users[me].demand
+  require me < users.size
+  require received_in(users[me], shared.delivery(me), column) < wanted_in(users[me], column)
 
   claim any full in 0..shared.network.channels.size {
     shared.network.passes(users[me].channel, full)
       and shared.is_full(full)
       and every other in 0..users.size {
-        if users[other].column > users[me].column and shared.delivery(other) > 0 {
-          not shared.network.passes(users[other].channel, full)
+        every lower in column + 1..column_count {
+          if received_in(users[other], shared.delivery(other), lower) > 0 {
+            not shared.network.passes(users[other].channel, full)
+          }
         }
       }
   }
@@ -113,19 +130,22 @@ pub proof fn no_lower_column_has_my_water(shared: Allocation, me: Size) {
   }
 }
 
-// If I'm short though every channel on my way has room, then the river is used up, and no lower
-// column gets anything at all.
-pub proof fn no_water_passes_me_by(shared: Allocation, me: Size) {
+// If a portion of mine is short though every channel on my way has room, then the river is used up,
+// and no lower column gets anything at all.
+pub proof fn no_water_passes_me_by(shared: Allocation, me: Size, column: Column) {
   spec users = shared.network.users
 
-  require me < users.size, shared.delivery(me) < users[me].demand
+  require me < users.size
+  require received_in(users[me], shared.delivery(me), column) < wanted_in(users[me], column)
   require every channel in 1..shared.network.channels.size {
     if shared.network.passes(users[me].channel, channel) { not shared.is_full(channel) }
   }
 
   claim shared.flow(river) == shared.network.supply()
   claim every other in 0..users.size {
-    if users[other].column > users[me].column { shared.delivery(other) == 0 }
+    every lower in column + 1..column_count {
+      received_in(users[other], shared.delivery(other), lower) == 0
+    }
   } by {
     all_water_is_from_the_river(shared.network, users[other].channel)
   }

@@ -1,4 +1,5 @@
-import ./samples { sample }
+import ./models { portions_of, poured }
+import ./samples { sample, seeded, with_drawn_minimums }
 
 test "deliveries, losses and unused water are each counted once" {
   shared =
@@ -11,4 +12,13 @@ test "deliveries, losses and unused water are each counted once" {
 test "a dry river has nothing to account for" {
   shared = Allocation(sample(0, [(0, 500, 20)], [(1, 60, 0)]))
   expect shared.balance() == Balance { by_column: [0, 0, 0, 0], lost: 0, unused: 0 }
+}
+
+test "a column's total is what its portions receive" (seed: u32) {
+  network = with_drawn_minimums(seeded(seed), seed)
+  all = portions_of(network)
+  var by_column = List.filled(4, 0)
+  for at, delivery in poured(network, all).deliveries { by_column[all[at].column] += delivery }
+
+  expect Allocation(network).balance().by_column == by_column
 }

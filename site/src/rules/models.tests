@@ -9,22 +9,53 @@ pub fn route(network: Network, channel: Size) -> List<Size> {
   route(network, network.channels[channel].source) + [channel]
 }
 
-// A slow model. It sends one liter at a time to the driest user in the highest column that can
-// still be reached, and follows that liter until it's lost or arrives.
-pub fn liter_by_liter(network: Network) -> Water {
-  users = network.users
-  positions = List.filled_by(users.size, user => user)
-  routes = users.map(user => route(network, user.channel))
-  var flows: List<Flow> = List.filled(network.channels.size, 0)
+// The models share among portions, each of which is like a user of its own.
+pub data Portion { user: Size, channel: Size, demand: Int, column: Int }
+
+// The portions, in the order that their users were entered.
+pub fn portions_of(network: Network) -> List<Portion> {
+  var found = List<Portion>()
+  for at, user in network.users {
+    whole = Portion { user: at, channel: user.channel, demand: user.demand, column: user.column }
+    if user.column > user.minimum_column {
+      found.push(Portion { ..whole, demand: user.minimum, column: user.minimum_column })
+      found.push(Portion { ..whole, demand: user.demand - user.minimum })
+    } else {
+      found.push(whole)
+    }
+  }
+
+  found.filter(portion => portion.demand > 0)
+}
+
+// What each user receives, given what each portion does.
+fn totals(network: Network, received: [Flow]) -> List<Flow> {
   var deliveries: List<Flow> = List.filled(network.users.size, 0)
+  for at, portion in portions_of(network) { deliveries[portion.user] += received[at] }
+
+  deliveries
+}
+
+pub fn liter_by_liter(network: Network) -> Water {
+  water = poured(network, portions_of(network))
+  Water { flows: water.flows, deliveries: totals(network, water.deliveries) }
+}
+
+// A slow model. It sends one liter at a time to the driest portion in the highest column that can
+// still be reached, and follows that liter until it's lost or arrives.
+pub fn poured(network: Network, portions: [Portion]) -> Water {
+  positions = List.filled_by(portions.size, portion => portion)
+  routes = portions.map(portion => route(network, portion.channel))
+  var flows: List<Flow> = List.filled(network.channels.size, 0)
+  var deliveries: List<Flow> = List.filled(portions.size, 0)
   loop {
-    waiting = positions.filter(user => {
-      deliveries[user] < users[user].demand
-        and routes[user].all(at => flows[at] < network.channels[at].capacity)
+    waiting = positions.filter(portion => {
+      deliveries[portion] < portions[portion].demand
+        and routes[portion].all(at => flows[at] < network.channels[at].capacity)
     })
 
     next = waiting.min_by(
-      user => (users[user].column, deliveries[user] * 1_000_000 / users[user].demand)
+      at => (portions[at].column, deliveries[at] * 1_000_000 / portions[at].demand)
     ) else return Water { flows, deliveries }
 
     var has_arrived = true
@@ -93,29 +124,33 @@ pub fn limits_by_the_book(network: Network, share: fn(Network) -> Water) -> List
   found
 }
 
-// A model for flows that are too large to pour. It finds each user's delivery by itself, as the
+// A model for flows that are too large to pour. It finds each portion's delivery by itself, as the
 // last of its liters that fits on top of all that everybody has asked for by then.
 pub fn by_search(network: Network) -> List<Int> {
-  List.filled_by(network.users.size, user => {
-    var fits = 0, too_many = network.users[user].demand + 1
-    while too_many - fits > 1 {
-      liters = (fits + too_many) / 2
-      if has_room_for(network, user, liters) { fits = liters } else { too_many = liters }
-    }
+  portions = portions_of(network)
+  received = List.filled_by(portions.size, portion => searched(network, portions, portion))
+  totals(network, received).map(delivery => Int(delivery))
+}
 
-    fits
-  })
+fn searched(network: Network, portions: [Portion], portion: Size) -> Flow {
+  var fits = 0, too_many = portions[portion].demand + 1
+  while too_many - fits > 1 {
+    liters = (fits + too_many) / 2
+    if has_room_for(network, portions, portion, liters) { fits = liters } else { too_many = liters }
+  }
+
+  fits
 }
 
 // A share rises in this many steps, and within a step the users ask in the order of the list.
 const steps = 1_048_576
 
-fn has_room_for(network: Network, user: Size, liters: Int) -> Bool {
-  me = network.users[user]
+fn has_room_for(network: Network, portions: [Portion], mine: Size, liters: Int) -> Bool {
+  me = portions[mine]
   my_step = (liters - 1) * steps / me.demand + 1
   var wanted = List.filled(network.channels.size, 0)
-  for at, other in network.users {
-    step = if other.column < me.column { steps } else if at <= user { my_step } else { my_step - 1 }
+  for at, other in portions {
+    step = if other.column < me.column { steps } else if at <= mine { my_step } else { my_step - 1 }
     if other.column <= me.column {
       wanted[other.channel] += (other.demand * step).ceil_div(steps)
     }

@@ -1,6 +1,7 @@
 // The board's rules, written for the prover. Every Allocation is proved to keep them.
 import ./canals { last_full, left_at_end, total_loss, within_capacity }
 import ./network { Flow, Network, river }
+import ./portions { next_column, received_in, wanted_above, wanted_in }
 
 // What enters each channel and what each user receives, both in the network's order.
 pub data Water { flows: List<Flow>, deliveries: List<Flow> }
@@ -31,15 +32,20 @@ pub spec fn is_possible(network: Network, water: Water) -> Bool {
     and water.flows[river] == water.deliveries.sum() + total_loss(network, water.flows)
 }
 
-// `other` has no claim to give way to `user`. If it's in a lower column it receives nothing. If
-// it's in the same one, then handing over a single liter would leave it with the smaller share.
+// `other` has no claim to give way to the first portion of `user` that's short. It receives nothing
+// in a lower column. If it has a portion in the same one, then handing over a single liter would
+// leave that with the smaller share.
 pub spec fn owes_nothing(network: Network, water: Water, other: Int, user: Int) -> Bool {
   require has_shape(network, water), 0 <= other < network.users.size, 0 <= user < network.users.size
 
   (theirs, ours) = (network.users[other], network.users[user])
-  if theirs.column > ours.column { return water.deliveries[other] == 0 }
-  theirs.column < ours.column
-    or (water.deliveries[other] - 1) * ours.demand < (water.deliveries[user] + 1) * theirs.demand
+  (they_get, we_get) = (water.deliveries[other], water.deliveries[user])
+  column = next_column(ours, we_get)
+  they_get <= wanted_above(theirs, column + 1)
+    and if wanted_in(theirs, column) > 0 {
+      (received_in(theirs, they_get, column) - 1) * wanted_in(ours, column)
+        < (received_in(ours, we_get, column) + 1) * wanted_in(theirs, column)
+    }
 }
 
 // The user's water has to pass a bottleneck, and nobody else behind that owes it any.

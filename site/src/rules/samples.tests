@@ -113,3 +113,16 @@ pub fn with_minimum(network: Network, at: Size, minimum: Flow, minimum_column: C
   users[at] = User { ..users[at], minimum, minimum_column }
   Network { ..network, users }
 }
+
+// Gives some or all of the users a minimum, which may be a single liter or the whole demand.
+pub fn with_drawn_minimums(network: Network, seed: u32) -> Network {
+  var rng = random.new(seed ^ 0x5eed), users = copy network.users
+  one_in = 1 + rng.below(3)
+  for edit user in users {
+    if rng.below(one_in) != 0 { continue }
+    user.minimum = [1, user.demand, 1 + rng.below(user.demand)][min(rng.below(8), 2)]
+    user.minimum_column = min(rng.below(4), rng.below(4))
+  }
+
+  Network { ..network, users }
+}

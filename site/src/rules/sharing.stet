@@ -1,9 +1,10 @@
-// Shares the water. The columns are served in turn. Within one, everybody's share of their demand
-// rises together, like a water level, and each user stops where a bottleneck forms above it.
+// Shares the water. The columns are served in turn. Within one, every portion's share rises
+// together, like a water level, and each user stops where a bottleneck forms above it.
 import ./canals { bottleneck, draw }
-import ./network { Column, Demand, Flow, Network, column_count }
+import ./network { Column, Demand, Flow, Network, User, column_count }
+import ./portions { demand_above, portion, wanted_above, wanted_in }
 import ./promises { Water, has_shape, is_fairly_held, is_possible, is_treated_fairly }
-import ./turns { Turn, full_level, is_served_in_turn, is_stopped_in_turn, is_within }
+import ./turns { Turn, full_level, is_stopped_in_turn, is_within }
 
 part proofs/sharing
 
@@ -23,9 +24,7 @@ pub fn share(network: Network) -> Water {
 
   proof turns.starts_within(network, water)
   for column in 0..column_count {
-    invariant every user in 0..network.users.size {
-      if network.users[user].column < column { is_served_in_turn(network, water, user) }
-    }
+    invariant every user in 0..network.users.size { is_done_above(network, water, column, user) }
 
     spec before = water
     serve(network, edit water, column)
@@ -41,11 +40,14 @@ pub fn share(network: Network) -> Water {
 fn serve(network: Network, edit water: Water, column: Column) {
   proved require is_possible(network, water)
     and is_within(network, water, Turn { column, level: 0, raised: 0 })
+  proved require every user in 0..network.users.size { is_done_above(network, water, column, user) }
   claim is_possible(network, water)
     and is_within(network, water, Turn { column: column + 1, level: 0, raised: 0 })
   claim builds_on(network, old water, water)
   claim every user in 0..network.users.size {
-    if network.users[user].column == column { is_served_in_turn(network, water, user) }
+    if wanted_in(network.users[user], column) > 0 {
+      is_done_above(network, water, column + 1, user)
+    }
   }
 
   var level: Level = 0, leap: Level = full_level
@@ -74,12 +76,12 @@ fn serve(network: Network, edit water: Water, column: Column) {
   }
 }
 
-// What a user is due at a level.
-fn due(demand: Demand, level: Level) -> Flow {
-  claim (result - 1) * full_level < demand * level <= result * full_level
-  claim result <= demand and result == turns.part_of(demand, level)
+// What a user is due in all, once this column is at a level.
+fn due(user: User, column: Column, level: Level) -> Flow {
+  claim result == wanted_above(user, column) + turns.part_of(wanted_in(user, column), level)
+  claim result <= user.demand
 
-  (demand * level).ceil_div(full_level)
+  demand_above(user, column) + (portion(user, column) * level).ceil_div(full_level)
 }
 
 // The water once each user in the column has drawn as much as it can of what it's due at `level`.
@@ -98,8 +100,8 @@ fn raised(network: Network, water: Water, column: Column, level: Level) -> Water
     spec before = higher
     spec turn = Turn { column, level: level - 1, raised: at + 1 }
     proof turns.moves_on(network, higher, Turn { ..turn, raised: at }, turn)
-    if user.column == column {
-      top_up(network, edit higher, at, due(user.demand, level))
+    if portion(user, column) > 0 {
+      top_up(network, edit higher, at, due(user, column, level))
       proof turns.draw_stays_within(network, before, higher, turn, at, network.channels.size - 1)
     }
 
@@ -150,8 +152,8 @@ fn strands_anybody(
 }
 
 fn is_behind(network: Network, water: Water, column: Column, level: Level, user: Size) -> Bool {
-  network.users[user].column == column
-    and water.deliveries[user] < due(network.users[user].demand, level)
+  portion(network.users[user], column) > 0
+    and water.deliveries[user] < due(network.users[user], column, level)
 }
 
 fn is_blocked(network: Network, water: Water, user: Size) -> Bool {

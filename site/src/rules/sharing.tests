@@ -1,5 +1,5 @@
 import ./models { by_search, liter_by_liter }
-import ./samples { generated, large, sample, seeded }
+import ./samples { generated, large, sample, seeded, with_drawn_minimums, with_minimum }
 
 test "each column is served before the next gets anything" {
   users: List<(Size, Demand, Column)> = [(0, 60, 3), (0, 60, 0), (0, 60, 1)]
@@ -89,5 +89,66 @@ test "nor does it in a large network" (seed: u32, last: Column) {
   for at, delivery in share(without_lower).deliveries {
     position = network.users.find(without_lower.users[at]) else panic("it came from there")
     expect delivery == everybody.deliveries[position]
+  }
+}
+
+test "a minimum is served in its own column, and the remainder in the card's" {
+  for (supply, a, b) in [(20, 0, 20), (100, 70, 30), (150, 100, 50)] {
+    network = with_minimum(sample(supply, [], [(0, 100, 1), (0, 100, 3)]), 1, 30, 0)
+    expect share(network).deliveries == [a, b]
+  }
+}
+
+test "a minimum shares like a user, and an odd liter goes to the user who was entered first" {
+  expect share(with_minimum(sample(100, [], [(0, 100, 0), (0, 100, 3)]), 1, 30, 0)).deliveries
+    == [77, 23]
+  expect share(with_minimum(sample(5, [], [(0, 99, 3), (0, 10, 0)]), 0, 10, 0)).deliveries == [3, 2]
+  expect share(with_minimum(sample(5, [], [(0, 10, 0), (0, 99, 3)]), 1, 10, 0)).deliveries == [3, 2]
+}
+
+test "a minimum makes no difference unless its column is above the card's" {
+  network = sample(120, [], [(0, 100, 1), (0, 100, 1)])
+  expect share(with_minimum(network, 1, 90, each(1, 2, 3))).deliveries == [60, 60]
+}
+
+test "portions are shared as if each were a user, liter by liter" (
+  supply: u8,
+  channels: [(u8, u8, u8)],
+  users: [(u8, u8, u8)],
+  seed: u32,
+) {
+  for plain in [generated(supply, channels, users), seeded(seed)] {
+    network = with_drawn_minimums(plain, seed)
+    expect share(network) == liter_by_liter(network)
+  }
+}
+
+test "so are the portions of large networks, by both models" (seed: u32) {
+  set_time_limit(120s)
+  trickle = with_drawn_minimums(large(seed, most_flow: 300), seed)
+  expect share(trickle) == liter_by_liter(trickle)
+  network = with_drawn_minimums(large(seed), seed)
+  expect share(network).deliveries.map(delivery => Int(delivery)) == by_search(network)
+}
+
+test "a new, larger or higher minimum never brings its user less, or another more" (
+  seed: u32,
+  pick: u8,
+  more: u8,
+  column: Column,
+) {
+  network = with_drawn_minimums(seeded(seed), seed)
+  me = Size(pick) % network.users.size
+  was = network.users[me]
+  stronger = with_minimum(
+    network,
+    me,
+    was.minimum + Int(more) % (was.demand - was.minimum + 1),
+    if was.minimum == 0 { column } else { min(column, was.minimum_column) },
+  )
+
+  (before, after) = (share(network).deliveries, share(stronger).deliveries)
+  for user, now in after {
+    expect if user == me { now >= before[user] } else { now <= before[user] }
   }
 }

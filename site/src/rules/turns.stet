@@ -1,29 +1,29 @@
 // The order in which liters are asked for, and whether the canals have room for each, written for
 // the prover. This fixes every delivery exactly, so it lets two allocations be compared.
 import ./canals { arriving, last_full }
-import ./network { Channel, Demand, Flow, Network, column_count }
+import ./network { Channel, Flow, Network, column_count }
+import ./portions { next_column, wanted_above, wanted_in }
 import ./promises { Water, has_shape }
 
 part proofs/turns
 
-// A level is a share of demand, out of this. No demand is larger, so one step of the level is never
-// more than one liter a second to anybody.
+// A level is a share of a portion, out of this. No demand is larger, so one step of the level is
+// never more than one liter a second to anybody.
 pub const full_level = 1 << 20
 
 // A moment in the asking. The higher columns have asked for all that they want, and the lower ones
 // for nothing. This one has asked up to `level`, and its users before `raised` for one step more.
 pub spec data Turn { column: Int, level: Int, raised: Int }
 
-pub spec fn part_of(demand: Demand, level: Int) -> Int { (demand * level).ceil_div(full_level) }
+pub spec fn part_of(portion: Int, level: Int) -> Int { (portion * level).ceil_div(full_level) }
 
 // All that a user has asked for by this turn.
 pub spec fn asked(network: Network, turn: Turn, user: Int) -> Int {
   require 0 <= user < network.users.size
 
   asker = network.users[user]
-  if asker.column < turn.column { return asker.demand }
-  if asker.column > turn.column { return 0 }
-  part_of(asker.demand, if user < turn.raised { turn.level + 1 } else { turn.level })
+  level = if user < turn.raised { turn.level + 1 } else { turn.level }
+  wanted_above(asker, turn.column) + part_of(wanted_in(asker, turn.column), level)
 }
 
 // The turn in which a user asks for one more liter, when it has asked for `liters` already.
@@ -31,7 +31,9 @@ pub spec fn turn_after(network: Network, user: Int, liters: Int) -> Turn {
   require 0 <= user < network.users.size
 
   asker = network.users[user]
-  Turn { column: asker.column, level: liters * full_level / asker.demand, raised: user + 1 }
+  column = next_column(asker, liters)
+  level = (liters - wanted_above(asker, column)) * full_level / wanted_in(asker, column)
+  Turn { column, level, raised: user + 1 }
 }
 
 // What would enter a channel for `wanted` to reach its end, or else as much as fits.

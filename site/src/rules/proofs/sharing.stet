@@ -1,5 +1,13 @@
 part of sharing
 
+// The user has all that it asks for above this column, or was stopped in its turn.
+spec fn is_done_above(network: Network, water: Water, column: Int, user: Size) -> Bool {
+  require has_shape(network, water), user < network.users.size
+
+  water.deliveries[user] >= wanted_above(network.users[user], column)
+    or is_stopped_in_turn(network, water, user)
+}
+
 // Each user in the column is at the level, or was stopped in its turn on the way there.
 spec fn stands_at(network: Network, water: Water, column: Column, level: Level) -> Bool {
   is_within(network, water, Turn { column, level, raised: 0 })
@@ -20,9 +28,10 @@ spec fn has_drawn(
 
   if is_behind(network, water, column, level, user) {
     is_blocked(network, water, user)
-      and if water.deliveries[user] >= turns.part_of(network.users[user].demand, level - 1) {
-        is_stopped_in_turn(network, water, user)
-      }
+      and if water.deliveries[user]
+          >= turns.asked(network, Turn { column, level: level - 1, raised: 0 }, user) {
+            is_stopped_in_turn(network, water, user)
+          }
   }
 }
 
@@ -118,7 +127,8 @@ proof fn one_more_has_drawn(
   user: Size,
 ) {
   spec turn = Turn { column, level: level - 1, raised: user + 1 }
-  spec demand = network.users[user].demand
+  spec wanted = wanted_in(network.users[user], column)
+  spec received = after.deliveries[user] - wanted_above(network.users[user], column)
 
   require user < network.users.size, level > 0
   require is_possible(network, after),
@@ -135,14 +145,14 @@ proof fn one_more_has_drawn(
 
   all_stay_stopped(network, before, after)
   if is_behind(network, after, column, level, user)
-      and after.deliveries[user] >= turns.part_of(demand, level - 1) {
-    turns.level_of_next_liter(demand, after.deliveries[user], level - 1)
-    turns.level_of_next_liter(demand, after.deliveries[user], level)
+      and received >= turns.part_of(wanted, level - 1) {
+    turns.level_of_next_liter(wanted, received, level - 1)
+    turns.level_of_next_liter(wanted, received, level)
     turns.stops_in_turn(network, after, user)
   }
 }
 
-// Two users whose levels are at most one step apart have the same share, to within a liter.
+// Two portions whose levels are at most one step apart have the same share, to within a liter.
 proof fn one_step_is_even(
   ours: Demand,
   we_get: Flow,
@@ -151,7 +161,8 @@ proof fn one_step_is_even(
   low: Level,
   high: Level,
 ) {
-  require high <= low + 1, we_get >= due(ours, low), they_get <= due(theirs, high)
+  require high <= low + 1
+  require we_get >= turns.part_of(ours, low), they_get <= turns.part_of(theirs, high)
   claim (they_get - 1) * ours < (we_get + 1) * theirs
 
   // Their share less a liter is below the higher level, and ours plus a liter reaches it.
@@ -161,7 +172,7 @@ proof fn one_step_is_even(
 
 proof fn stopped_in_turn_is_fair(network: Network, water: Water, user: Size) {
   spec ours = network.users[user]
-  spec level = turns.turn_after(network, user, water.deliveries[user]).level
+  spec next = turns.turn_after(network, user, water.deliveries[user])
 
   require user < network.users.size, has_shape(network, water)
   require is_stopped_in_turn(network, water, user), water.deliveries[user] < ours.demand
@@ -169,19 +180,19 @@ proof fn stopped_in_turn_is_fair(network: Network, water: Water, user: Size) {
   claim is_fairly_held(network, water, user)
 
   prove every other in 0..network.users.size {
-    if water.deliveries[other]
-        <= turns.asked(network, turns.turn_after(network, user, water.deliveries[user]), other) {
+    if water.deliveries[other] <= turns.asked(network, next, other) {
       promises.owes_nothing(network, water, other, user)
     }
   } by {
-    if network.users[other].column == ours.column {
+    spec theirs = network.users[other]
+    if wanted_in(theirs, next.column) > 0 {
       one_step_is_even(
-        ours.demand,
-        water.deliveries[user],
-        network.users[other].demand,
-        water.deliveries[other],
-        level,
-        level + 1,
+        wanted_in(ours, next.column),
+        portions.received_in(ours, water.deliveries[user], next.column),
+        wanted_in(theirs, next.column),
+        portions.received_in(theirs, water.deliveries[other], next.column),
+        next.level,
+        next.level + 1,
       )
     }
   }

@@ -1,9 +1,9 @@
 part of turns
 
 // A user's next liter is asked for at the first level that would give it more than it has.
-pub proof fn level_of_next_liter(demand: Demand, liters: Int, level: Int) {
-  require liters >= 0
-  claim (part_of(demand, level) <= liters) == (level <= liters * full_level / demand)
+pub proof fn level_of_next_liter(portion: Int, liters: Int, level: Int) {
+  require portion > 0, liters >= 0
+  claim (part_of(portion, level) <= liters) == (level <= liters * full_level / portion)
 }
 
 pub proof fn intake_grows(channel: Channel, less: Int, more: Int) {
