@@ -3,8 +3,7 @@ import ./example
 import ./page { ask_about, carry, open_with, polder }
 import ./rules/models { by_search, limits_by_the_book, parts_by_the_book }
 import ./rules/network { Channel, Name, Network, User, max_flow, max_users }
-import ./rules/samples { large, seeded, with_other_ids }
-import ./rules/sharing { share }
+import ./rules/samples { large, seeded, shared_as_users, with_other_ids }
 import ./words
 
 with test_tabs
@@ -94,14 +93,14 @@ test "the page shows the models' answers for the largest networks" {
   expect largest.size >= 2
   for network in largest[..2] {
     tab = open_with(network)
-    (deliveries, limits) = (by_search(network), limits_by_the_book(network, share))
+    (deliveries, limits) = (by_search(network), limits_by_the_book(network, shared_as_users))
     cards = List.filled_by(max_users, at => at).sorted_by(at => network.users[at].column)
     expect tab.texts(css(".board .name")) == cards.map(at => Text(network.users[at].name))
     expect figures(tab.texts(css(".delivery b"))) == cards.map(at => deliveries[at])
     expect tab.texts(css(".limit strong")) == cards.map(at => Text(words.limit_title(limits[at])))
     expect figures(tab.texts(css(".sum b"))).sum() == max_flow
 
-    parts = parts_by_the_book(network, share)
+    parts = parts_by_the_book(network, shared_as_users)
     split = cards.map(at => parts[at]).filter(((gain, rest, _)) => gain > 0 and rest > 0)
     expect not split.is_empty()
     expect tab.texts(css(".detail span:not(:only-child)")).map(line => Text(line.cut(' ').0))

@@ -2,7 +2,7 @@
 import csv
 import test_tabs { BrowserTab, css, open_tab }
 import ./page { ask_about, carry, on_card, open_with }
-import ./rules/models { liter_by_liter, parts_by_the_book }
+import ./rules/models { parts_by_the_book, poured }
 import ./rules/network { Network }
 import ./rules/samples { sample, seeded, with_other_ids }
 
@@ -112,7 +112,7 @@ test "the card, the panel and the export give both parts of a shortage just if i
     network = with_other_ids(seeded(u32(seed)))
     tab = open_with(network)
     rows = exported(tab)
-    for at, (gain, rest, place) in parts_by_the_book(network, liter_by_liter) {
+    for at, (gain, rest, place) in parts_by_the_book(network, poured) {
       name = network.users[at].name
       ask_about(tab, name)
       (card, panel) = (on_card(tab, name, ".detail"), tab.texts(css(".why p")))

@@ -3,7 +3,8 @@
 import ./allocation { Allocation }
 import ./canals { arriving, bottleneck }
 import ./network { Network, river }
-import ./turns { Turn, asked, has_room, has_same_layout, intake_for, load, turn_after }
+import ./portions { next_column, wanted_above, wanted_in }
+import ./turns { Turn, asked, asks_no_more, has_room, has_same_layout, intake_for, load, turn_after }
 
 part proofs/comparisons
 
@@ -32,19 +33,28 @@ pub proof fn delivered_if_there_is_room(shared: Allocation, me: Size, liters: In
   }
 }
 
-// Nobody has caught up with me or overtaken me, and nobody who isn't below me asks for more.
+// When I ask for this liter, nobody has caught up with me or overtaken me, and nobody who isn't
+// below me asks for more. If I share a column with somebody, I ask for it no later within that.
+pub spec fn asks_no_later(before: Network, after: Network, me: Size, liters: Int) -> Bool {
+  require me < before.users.size == after.users.size
+
+  (was, now) = (before.users[me], after.users[me])
+  (from, to) = (next_column(was, liters), next_column(now, liters))
+  every other in 0..before.users.size {
+    other == me
+      or wanted_above(after.users[other], to + 1) <= wanted_above(before.users[other], from)
+      or (asks_no_more(after.users[other], to, before.users[other], from)
+        and asks_no_more(was, from, now, to))
+  }
+}
+
+// That holds for every liter of my demand.
 pub spec fn stands_no_worse(before: Network, after: Network, me: Size) -> Bool {
   require me < before.users.size
 
   has_same_layout(before, after)
     and after.users[me].demand == before.users[me].demand
-    and every other in 0..before.users.size {
-      (was, now) = (before.users[other], after.users[other])
-      now.column > after.users[me].column
-        or (now.demand == was.demand
-          and (was.column < before.users[me].column
-            or (was.column == before.users[me].column and now.column == after.users[me].column)))
-    }
+    and every liters in 0..before.users[me].demand { asks_no_later(before, after, me, liters) }
 }
 
 // I then lose nothing, unless the river falls. So another's move down never costs me water, nor
@@ -54,15 +64,7 @@ pub proof fn loses_nothing(before: Allocation, after: Allocation, me: Size) {
   require after.network.supply() >= before.network.supply()
   claim after.delivery(me) >= before.delivery(me)
 
-  if before.delivery(me) > 0 and after.held_at(me) is some(full) {
-    spec liters = before.delivery(me) - 1
-    if after.delivery(me) <= liters {
-      has_no_room(after, me, liters)
-      has_same_ways(before.network, after.network, before.network.users[me].channel, full)
-      had_room(before, me, liters, full)
-      has_no_more_ahead(before.network, after.network, me, liters, full)
-    }
-  }
+  if before.delivery(me) > 0 { keeps_a_liter(before, after, me, before.delivery(me) - 1) }
 }
 
 // If a channel holds me back, no amount of water in the river would bring me more.

@@ -1,6 +1,8 @@
-import ./models { limits_by_the_book, liter_by_liter, parts_by_the_book }
-import ./samples { generated, large, sample, seeded }
-import ./sharing { share }
+import ./edits
+import ./models { Card, cards_by_the_book, limits_by_the_book, parts_by_the_book, poured }
+import ./samples {
+  generated, large, sample, seeded, shared_as_users, with_drawn_minimums, with_minimum,
+}
 
 fn limits(shared: Allocation) -> List<Limit> { causes(shared).map(cause => cause.limit) }
 
@@ -59,7 +61,7 @@ test "only the higher columns that receive water through a channel are said to g
     (1, 10, 0), (0, 10, 0), (2, 10, 0), (1, 99, 1), (1, 99, 1),
   ]
   shared = Allocation(sample(999, [(0, 50, 0), (1, 0, 0)], users))
-  expect higher_users(shared, 1, 1) == [0]
+  expect higher_users(shared, 3, 1, 1) == [0]
 }
 
 test "a higher priority is blamed even if its water is all lost on the way" {
@@ -79,21 +81,21 @@ test "the cards of odd networks follow the written rule" (
   users: [(u8, u8, u8)],
 ) {
   network = generated(supply, channels, users)
-  expect limits(Allocation(network)) == limits_by_the_book(network, liter_by_liter)
-  expect parts(Allocation(network)) == parts_by_the_book(network, liter_by_liter)
+  expect limits(Allocation(network)) == limits_by_the_book(network, poured)
+  expect parts(Allocation(network)) == parts_by_the_book(network, poured)
 }
 
 test "the cards of busy networks follow the written rule" (seed: u32) {
   network = seeded(seed)
-  expect limits(Allocation(network)) == limits_by_the_book(network, liter_by_liter)
-  expect parts(Allocation(network)) == parts_by_the_book(network, liter_by_liter)
+  expect limits(Allocation(network)) == limits_by_the_book(network, poured)
+  expect parts(Allocation(network)) == parts_by_the_book(network, poured)
 }
 
 test "the cards of large networks follow the written rule" (seed: u32) {
   set_time_limit(120s)
   network = large(seed)
-  expect limits(Allocation(network)) == limits_by_the_book(network, share)
-  expect parts(Allocation(network)) == parts_by_the_book(network, share)
+  expect limits(Allocation(network)) == limits_by_the_book(network, shared_as_users)
+  expect parts(Allocation(network)) == parts_by_the_book(network, shared_as_users)
 }
 
 // Without this, a slip in the generator could leave the large tests with nothing hard to try.
@@ -112,4 +114,52 @@ test "the large networks reach the page's limits, and have every kind of card" {
   expect cards.count(card => card is :narrow_channel(_)) >= 50
   expect cards.count(card => card == :higher_priority(river)) >= 50
   expect cards.count(card => card is :higher_priority(full) and full != river) >= 50
+}
+
+fn cards(network: Network) -> List<Card> {
+  causes(Allocation(network)).map(cause => Card {
+    column: cause.column,
+    limit: cause.limit,
+    to_higher: cause.to_higher,
+    to_place: cause.to_place,
+    place: cause.place,
+  })
+}
+
+test "a card explains the minimum while that's short, and then the remainder" {
+  network = with_minimum(sample(20, [], [(0, 100, 1), (0, 100, 3)]), 1, 30, 0)
+  expect cards(network)[1]
+    == Card { column: 0, limit: :river_supply, to_higher: 0, to_place: 10, place: river }
+  expect cards(edits.with_supply(network, 30))[1]
+    == Card { column: 3, limit: :river_supply, to_higher: 0, to_place: 70, place: river }
+  expect cards(edits.with_supply(network, 40))[1]
+    == Card { column: 3, limit: :higher_priority(river), to_higher: 10, to_place: 60, place: river }
+}
+
+test "a user isn't its own higher priority, but its minimum is another's" {
+  network = with_minimum(sample(80, [], [(0, 100, 3), (0, 50, 3)]), 0, 50, 0)
+  shared = Allocation(network)
+  expect shared.water.deliveries == [65, 15]
+  expect parts(shared) == [(0, 35, river), (25, 10, river)]
+  expect higher_users(shared, 0, river, 3) == [] and higher_users(shared, 1, river, 3) == [0]
+}
+
+test "the cards of users with minimums follow the written rule" (
+  supply: u8,
+  channels: [(u8, u8, u8)],
+  users: [(u8, u8, u8)],
+  seed: u32,
+) {
+  for plain in [generated(supply, channels, users), seeded(seed)] {
+    network = with_drawn_minimums(plain, seed)
+    expect cards(network) == cards_by_the_book(network, poured)
+  }
+}
+
+test "so do those of large networks with up to 100 portions" (seed: u32) {
+  set_time_limit(120s)
+  plain = large(seed)
+  network =
+    with_drawn_minimums(Network { ..plain, users: plain.users[..plain.users.size / 2] }, seed)
+  expect cards(network) == cards_by_the_book(network, shared_as_users)
 }

@@ -70,58 +70,64 @@ pub fn poured(network: Network, portions: [Portion]) -> Water {
   }
 }
 
-// The nearest full place on the way of a user who's short.
-fn holder(network: Network, water: Water, user: Size) -> Size? {
-  if water.deliveries[user] == network.users[user].demand { return none }
-  route(network, network.users[user].channel)
-    .last_where(at => water.flows[at] == network.channels[at].capacity)
+// The nearest full place on the way of a portion that's short.
+fn holder(network: Network, water: Water, portions: [Portion], at: Size) -> Size? {
+  if water.deliveries[at] == portions[at].demand { return none }
+  route(network, portions[at].channel)
+    .last_where(channel => water.flows[channel] == network.channels[channel].capacity)
 }
 
-// What each shortage is owed to, by README.md's words: so much to higher priorities, and so much to
-// a place. It takes the higher columns off the board, where the real code moves them down.
-pub fn parts_by_the_book(network: Network, share: fn(Network) -> Water) -> List<(Int, Int, Size?)> {
-  water = share(network)
-  without_higher = List.filled_by(4, column => Network {
-    ..network,
-    users: network.users.filter(user => user.column >= column),
-  })
+// What a card says, and the column of the portion that it's about.
+pub data Card { column: Int, limit: Limit, to_higher: Int, to_place: Int, place: Size? }
 
-  waters_without = without_higher.map(rest => share(rest))
+// Each card, by README.md's words. To put a column first it takes the others off the board, where
+// the real code moves them down.
+pub fn cards_by_the_book(network: Network, pour: fn(Network, [Portion]) -> Water) -> List<Card> {
+  all = portions_of(network)
+  water = pour(network, all)
+  alone = List.filled_by(4, column => pour(network, all.filter(other => other.column == column)))
 
-  var found = List<(Int, Int, Size?)>()
-  for at, user in network.users {
-    (rest, water_without) = (without_higher[user.column], waters_without[user.column])
-    twin = rest.users.find(user) else panic("its own column is kept")
-    gain = water_without.deliveries[twin] - water.deliveries[at]
-    found.push((gain, user.demand - water.deliveries[at] - gain, holder(rest, water_without, twin)))
-  }
-
-  found
-}
-
-// Each card's limit, by README.md's words.
-pub fn limits_by_the_book(network: Network, share: fn(Network) -> Water) -> List<Limit> {
-  water = share(network)
-  var found = List<Limit>()
-  for at, (gain, rest, place) in parts_by_the_book(network, share) {
-    full = holder(network, water, at) else {
-      found.push(:served)
+  var found = List<Card>()
+  for user in 0..network.users.size {
+    own = List.filled_by(all.size, at => at).filter(at => all[at].user == user)
+    at = own.first_where(mine => water.deliveries[mine] < all[mine].demand) else own[own.size - 1]
+    (me, has) = (all[at], water.deliveries[at])
+    full = holder(network, water, all, at) else {
+      found.push(Card { column: me.column, limit: :served, to_higher: 0, to_place: 0, place: none })
       continue
     }
 
-    is_half_or_more = gain * 2 >= gain + rest
-    found.push(
-      if is_half_or_more or (gain > 0 and (water.deliveries[at] == 0 or place != full)) {
-        :higher_priority(full)
-      } else if full == 0 {
-        :river_supply
-      } else {
-        :narrow_channel(full)
-      }
+    kept = all.filter(
+      other => other.column == me.column or (other.user == user and other.column < me.column)
     )
+    first = if at == own[0] { copy alone[me.column] } else { pour(network, kept) }
+    twin = kept.find(me) else panic("its own column is kept")
+    (gain, place) = (first.deliveries[twin] - has, holder(network, first, kept, twin))
+    rest = me.demand - has - gain
+    limit: Limit = if gain * 2 >= gain + rest or (gain > 0 and (has == 0 or place != full)) {
+      :higher_priority(full)
+    } else if full == 0 {
+      :river_supply
+    } else {
+      :narrow_channel(full)
+    }
+
+    found.push(Card { column: me.column, limit, to_higher: gain, to_place: rest, place })
   }
 
   found
+}
+
+// What each shortage is owed to: so much to higher priorities, and so much to a place.
+pub fn parts_by_the_book(
+  network: Network,
+  pour: fn(Network, [Portion]) -> Water,
+) -> List<(Int, Int, Size?)> {
+  cards_by_the_book(network, pour).map(card => (card.to_higher, card.to_place, card.place))
+}
+
+pub fn limits_by_the_book(network: Network, pour: fn(Network, [Portion]) -> Water) -> List<Limit> {
+  cards_by_the_book(network, pour).map(card => card.limit)
 }
 
 // A model for flows that are too large to pour. It finds each portion's delivery by itself, as the

@@ -29,6 +29,18 @@ pub fn served(user: User, delivery: Flow, column: Column) -> Flow {
   (delivery - demand_above(user, column)).clamp(0, portion(user, column))
 }
 
+// The column of the first portion that a delivery leaves short, or else of the last one.
+pub fn short_column(user: User, delivery: Flow) -> Column {
+  claim result == next_column(user, delivery)
+
+  has_remainder = user.minimum < user.demand
+  if is_split(user) and (delivery < user.minimum or not has_remainder) {
+    user.minimum_column
+  } else {
+    user.column
+  }
+}
+
 // README.md's rule for the portions. The promises are written with this, and not with the code.
 pub spec fn wanted_in(user: User, column: Int) -> Int {
   if user.column <= user.minimum_column {

@@ -1,8 +1,11 @@
 // Short ways for tests to write a network.
 import random
+import ./models { Portion }
 import ./network {
   Channel, Column, Demand, Flow, LossPercent, Network, User, max_channels, max_flow, max_users,
 }
+import ./promises { Water }
+import ./sharing
 
 // Each channel is (source, capacity, percent lost), and they're numbered from 1. Each user is
 // (channel, demand, column), and they're named A to Z, then A1 to Z1, and so on.
@@ -125,4 +128,16 @@ pub fn with_drawn_minimums(network: Network, seed: u32) -> Network {
   }
 
   Network { ..network, users }
+}
+
+// For flows that are too large to pour, this has the real sharing serve each portion as a user. So
+// there can be at most 100 of them.
+pub fn shared_as_users(network: Network, portions: [Portion]) -> Water {
+  var users = List<User>()
+  for id, portion in portions {
+    (channel, demand, column) = (portion.channel, portion.demand, portion.column)
+    users.push(User { id, name: "Portion", kind: :farm, channel, demand, column })
+  }
+
+  sharing.share(Network { ..network, users })
 }

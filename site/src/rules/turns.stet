@@ -1,7 +1,7 @@
 // The order in which liters are asked for, and whether the canals have room for each, written for
 // the prover. This fixes every delivery exactly, so it lets two allocations be compared.
 import ./canals { arriving, last_full }
-import ./network { Channel, Flow, Network, column_count }
+import ./network { Channel, Flow, Network, User, column_count }
 import ./portions { next_column, wanted_above, wanted_in }
 import ./promises { Water, has_shape }
 

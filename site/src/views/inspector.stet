@@ -1,7 +1,7 @@
 // All about one user: why it's short, whose move would help it, and what its own move would do.
 import icons { Icon }
 import ../exercise
-import ../rules/limits { Limit }
+import ../rules/limits { Cause }
 import ../rules/network { Column, column_count }
 import ../rules/what_if { last_column }
 import ../words { liters, priority }
@@ -27,34 +27,34 @@ pub view Inspector(at: Size) {
   </header>
   <div class="parts">
     <div class="why {tone(limit)}">
-      <p class="verdict"><LimitIcon limit={limit}/><span>{verdict(at, limit)}</span></p>
+      <p class="verdict"><LimitIcon limit={limit}/><span>{verdict(cause)}</span></p>
       if words.parts(exercise.network, cause) is some(lines) {
         <p class="owed">
           for row, line in lines key row { <span>"{line} "</span> }
         </p>
       }
-      <p class="reason">{reason(at, limit)}</p>
+      <p class="reason">{reason(at, cause)}</p>
       if limit != :served { <Helpers at={at}/> }
     </div>
     <WhatIf at={at} key={user.column}/>
   </div>
 }
 
-fn verdict(at: Size, limit: Limit) -> Text {
-  if limit == :served { return "Served in full" }
-  "{words.limit_title(limit)}: {liters(exercise.settled.shortage(at))} short"
+fn verdict(cause: Cause) -> Text {
+  if cause.limit == :served { return "Served in full" }
+  "{words.limit_title(cause.limit)}: {liters(cause.to_higher + cause.to_place)} short"
 }
 
-fn reason(at: Size, limit: Limit) -> Text {
+fn reason(at: Size, cause: Cause) -> Text {
   network = exercise.settled.network
   user = network.users[at]
-  match limit {
+  match cause.limit {
     :served => "All {liters(user.demand)} arrive from {words.place(network, user.channel)}."
     :river_supply =>
-      "The river has too little for {priority(user.column)}. No lower priority gets any."
+      "The river has too little for {priority(cause.column)}. No lower priority gets any."
     :narrow_channel(full) => "{words.place(network, full)} can carry only {liters(network.channels[full].capacity)}, so more water in the river wouldn't help."
     :higher_priority(full) => {
-      ahead = limits.higher_users(exercise.settled, full, user.column)
+      ahead = limits.higher_users(exercise.settled, at, full, cause.column)
       if ahead.is_empty() {
         return "There's no more to be had from {words.place(network, full)}. What it carries for higher priorities is all lost on the way."
       }

@@ -126,8 +126,9 @@ proof fn has_no_more_ahead(before: Network, after: Network, me: Size, liters: In
   spec was = turn_after(before, me, liters)
   spec now = turn_after(after, me, liters)
 
-  require me < before.users.size, channel < before.channels.size, stands_no_worse(before, after, me)
-  require 0 <= liters < before.users[me].demand
+  require me < before.users.size, channel < before.channels.size, has_same_layout(before, after)
+  require 0 <= liters < before.users[me].demand == after.users[me].demand
+  require asks_no_later(before, after, me, liters)
 
   claim load(after, now, channel) <= load(before, was, channel)
 
@@ -137,6 +138,21 @@ proof fn has_no_more_ahead(before: Network, after: Network, me: Size, liters: In
   }
 
   turns.load_grows(after, now, before, was, channel)
+}
+
+pub proof fn keeps_a_liter(before: Allocation, after: Allocation, me: Size, liters: Int) {
+  require me < before.network.users.size, has_same_layout(before.network, after.network)
+  require after.network.users[me].demand == before.network.users[me].demand
+  require 0 <= liters < before.delivery(me), asks_no_later(before.network, after.network, me, liters)
+  require after.network.supply() >= before.network.supply()
+  claim after.delivery(me) > liters
+
+  if after.delivery(me) <= liters and after.held_at(me) is some(full) {
+    has_no_room(after, me, liters)
+    has_same_ways(before.network, after.network, before.network.users[me].channel, full)
+    had_room(before, me, liters, full)
+    has_no_more_ahead(before.network, after.network, me, liters, full)
+  }
 }
 
 proof fn gives_all_that_is_wanted(shared: Allocation) {

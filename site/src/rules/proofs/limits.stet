@@ -1,15 +1,31 @@
 part of limits
 
-// Once a user's column goes first, the order of the others makes no difference to it.
-proof fn going_first_gives_one_answer(network: Network, one: Allocation, me: Size) {
-  require me < network.users.size, goes_first(network, one.network, network.users[me].column)
+// Going first costs a portion nothing, and the order of the other columns then makes no difference.
+proof fn going_first_gives_one_answer(shared: Allocation, one: Allocation, me: Size) {
+  require me < shared.network.users.size, goes_first(shared, one.network, me)
+  claim one.delivery(me) >= shared.delivery(me)
   claim every other: Allocation {
-    if goes_first(network, other.network, network.users[me].column) {
-      other.water.deliveries[me] == one.water.deliveries[me]
+    if goes_first(shared, other.network, me) {
+      portion_gets(shared, me, other) == portion_gets(shared, me, one)
     }
   } by {
-    comparisons.loses_nothing(one, other, me)
-    comparisons.loses_nothing(other, one, me)
+    gets_as_much_first(shared, one, other, me)
+    gets_as_much_first(shared, other, one, me)
+  }
+
+  if shared.delivery(me) > 0 {
+    comparisons.keeps_a_liter(shared, one, me, shared.delivery(me) - 1)
+  }
+}
+
+proof fn gets_as_much_first(shared: Allocation, one: Allocation, other: Allocation, me: Size) {
+  require me < shared.network.users.size
+  require goes_first(shared, one.network, me), goes_first(shared, other.network, me)
+  claim portion_gets(shared, me, other) >= portion_gets(shared, me, one)
+
+  if portion_gets(shared, me, one) > 0 {
+    spec ahead = wanted_above(one.network.users[me], front)
+    comparisons.keeps_a_liter(one, other, me, ahead + portion_gets(shared, me, one) - 1)
   }
 }
 
@@ -18,12 +34,12 @@ proof fn gains_only_from_a_rival(shared: Allocation, first: Allocation, me: Size
   spec liters = shared.water.deliveries[me]
 
   require me < shared.network.users.size, shared.held_at(me) == full
-  require goes_first(shared.network, first.network, shared.network.users[me].column)
+  require goes_first(shared, first.network, me)
   require first.water.deliveries[me] > liters
 
-  claim has_a_rival_at(shared.network, me, full)
+  claim has_a_rival_at(shared, me, full)
 
-  if not has_a_rival_at(shared.network, me, full) {
+  if not has_a_rival_at(shared, me, full) {
     comparisons.had_room(first, me, liters, full)
     turns.load_grows(
       shared.network,

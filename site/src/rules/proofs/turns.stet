@@ -6,6 +6,12 @@ pub proof fn level_of_next_liter(portion: Int, liters: Int, level: Int) {
   claim (part_of(portion, level) <= liters) == (level <= liters * full_level / portion)
 }
 
+// One user asks for no more than the other, both as its column begins and as that ends.
+pub spec fn asks_no_more(one: User, its_column: Int, other: User, column: Int) -> Bool {
+  wanted_above(one, its_column) <= wanted_above(other, column)
+    and wanted_above(one, its_column + 1) <= wanted_above(other, column + 1)
+}
+
 pub proof fn intake_grows(channel: Channel, less: Int, more: Int) {
   require less <= more
   claim intake_for(channel, less) <= intake_for(channel, more)
