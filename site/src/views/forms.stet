@@ -63,10 +63,14 @@ view UserForm(saved: User?) {
   var channel: Size = saved?.channel else exercise.network.channels.size - 1
   var demand: Demand? = saved?.demand
   var column: Column = saved?.column else column_count - 1
+  var minimum: Flow? = saved?.minimum else 0
+  var minimum_column: Column = saved?.minimum_column else 0
+  live is_minimum_larger = @minimum is some(vital) and @demand is some(whole) and vital > whole
   live others =
     exercise.network.users.filter(user => user.id != saved?.id).map(user => Text(user.name))
 
   fn save() {
+    if @is_minimum_larger { return }
     id = saved?.id else edits.unused_id(exercise.network)
     user = User {
       id,
@@ -75,6 +79,8 @@ view UserForm(saved: User?) {
       channel: @channel,
       demand: @demand else return,
       column: @column,
+      minimum: @minimum else 0,
+      minimum_column: @minimum_column,
     }
 
     exercise.submit(edits.with_user(exercise.network, user))
@@ -106,15 +112,21 @@ view UserForm(saved: User?) {
         channel={edit @channel}
         choices={outline.channels(exercise.network)}
       />
-      <label>
-        "Priority"
-        <select value={edit @column}>
-          for choice in 0..column_count {
-            <option value={choice}>"{choice + 1}: {words.column_title(choice)}"</option>
-          }
-        </select>
-      </label>
+      <ColumnField label="Priority" column={edit @column}/>
     </div>
+    <div class="pair">
+      <label>
+        "Vital minimum, in l/s"
+        <input aria-label="Vital minimum, in l/s" inputmode="numeric" value={edit @minimum}/>
+        <small>"A whole number up to the demand. At 0, there's none."</small>
+      </label>
+      <ColumnField label="Minimum's priority" column={edit @minimum_column}/>
+    </div>
+    if @is_minimum_larger {
+      <small class="danger" role="alert">
+        "The vital minimum is larger than the demand. Lower the minimum, or raise the demand."
+      </small>
+    }
   </FormDialog>
 }
 
@@ -218,6 +230,17 @@ view ChannelField(label: Str, edit channel: Size, choices: [Size]) {
     <select value={edit @channel}>
       for choice in choices {
         <option value={choice}>{exercise.network.channels[choice].name}</option>
+      }
+    </select>
+  </label>
+}
+
+view ColumnField(label: Str, edit column: Column) {
+  <label>
+    {label}
+    <select value={edit @column}>
+      for choice in 0..column_count {
+        <option value={choice}>"{choice + 1}: {words.column_title(choice)}"</option>
       }
     </select>
   </label>

@@ -1,6 +1,6 @@
 import test_tabs { BrowserTab, css, open_tab }
 import ../page { ask_about, deliveries, names_in, on_card, open_with, polder }
-import ../rules/samples { sample, with_other_ids }
+import ../rules/samples { sample, with_minimum, with_other_ids }
 
 with test_tabs
 
@@ -146,7 +146,7 @@ test "the keys can't undo the channel that an open form is about" {
 }
 
 test "saving any form as it opens changes nothing" {
-  tab = open_with(with_other_ids(polder()))
+  tab = open_with(with_other_ids(with_minimum(with_minimum(polder(), 3, 50, 1), 0, 9, 2)))
   for name in ["Canal 1", "Canal 2", "Canal 3"] {
     open_channel(tab, name)
     tab.click("Save")
@@ -159,4 +159,41 @@ test "saving any form as it opens changes nothing" {
   }
 
   expect not is_open(tab) and tab.is_disabled("Undo")
+}
+
+test "a new user has no minimum, and one that it's given has priority 1" {
+  tab = open_with(sample(100, [], [(0, 100, 1)]))
+  tab.click("Add user")
+  expect tab.value("Vital minimum, in l/s") == "0" and tab.value("Minimum's priority") == "0"
+  tab.type("Name", "B")
+  tab.type("Demand, in l/s", "100")
+  tab.type("Vital minimum, in l/s", "30")
+  tab.click("Save")
+  expect deliveries(tab) == "70 30"
+}
+
+test "a minimum is taken away by a 0 or a blank" {
+  tab = open_with(with_minimum(sample(100, [], [(0, 100, 1), (0, 100, 3)]), 1, 30, 0))
+  ask_about(tab, "B")
+  tab.click("Edit")
+  tab.type("Vital minimum, in l/s", each("0", ""))
+  tab.click("Save")
+  expect deliveries(tab) == "100 0"
+}
+
+test "a minimum may be the whole demand, and any other mistake in it saves nothing" {
+  tab = open_with(with_minimum(sample(100, [], [(0, 100, 1), (0, 100, 3)]), 1, 30, 0))
+  ask_about(tab, "B")
+  tab.click("Edit")
+  for typed in ["x", "-1", "2.5", "1000001", "101"] {
+    tab.type("Vital minimum, in l/s", typed)
+    tab.click("Save")
+    expect is_open(tab) and deliveries(tab) == "70 30"
+  }
+
+  expect tab.has_text(css("dialog [role=alert]"), "The vital minimum is larger than the demand.")
+  tab.type("Vital minimum, in l/s", "100")
+  expect tab.count(css("dialog [role=alert]")) == 0
+  tab.click("Save")
+  expect deliveries(tab) == "0 100"
 }
