@@ -2,7 +2,8 @@ import random
 import test_tabs { BrowserTab, css, open_tab, role }
 import ./example
 import ./page { deliveries, names_in, open_with, polder }
-import ./rules/samples { sample, seeded }
+import ./rules/edits
+import ./rules/samples { sample, seeded, with_minimum }
 
 with test_tabs
 
@@ -215,6 +216,39 @@ test "the same goes for what the first release kept in the browser" {
   remove_first_canal(tab)
   tab.reload()
   expect deliveries(tab) == "200 100 500 200 0"
+}
+
+// The example at 7,000 l/s, with minimums for Dairy pastures and Reed marsh.
+fn with_two_minimums() -> Network {
+  with_minimum(with_minimum(edits.with_supply(example.dry_summer, 7000), 8, 300, 1), 10, 100, 0)
+}
+
+test "a file keeps the minimums, and is refused if one is larger than its demand" {
+  tab = open_with(with_two_minimums())
+  choose(tab, "Save as a file")
+  file = tab.downloads()[0].text()
+  other = open_tab("/", browser: "another computer")
+  expect file.contains(`"minimum": 100`)
+  open_file(other, file.replace(`"minimum": 100`, `"minimum": 401`).bytes)
+  expect other.has_text(css(".toasts"), "must not have a minimum that's larger than its demand")
+  expect other.is_disabled("Undo")
+  open_file(other, file.bytes)
+  expect other.texts(css(".board .minimum"))
+    == ["Minimum 300 l/s at priority 2: met", "Minimum 100 l/s at priority 1: lacks 15 l/s"]
+}
+
+test "a file or a browser's exercise from before there were minimums opens with none" {
+  earlier = json.encode(polder()).replace(`,"minimum":0,"minimum_column":0`, "")
+  expect not earlier.contains("minimum")
+  tab = open_tab("/")
+  if each(true, false) {
+    open_file(tab, earlier.bytes)
+  } else {
+    tab.store(:unsent, "exercise", earlier)
+    tab.reload()
+  }
+
+  expect deliveries(tab) == "200 100 500 125 0" and tab.count(css(".board .minimum")) == 0
 }
 
 test "the page says when what the browser saved can't be read" {

@@ -1,8 +1,8 @@
 // What the page tests share: a network that can be worked out by hand, and ways to read the page.
 import json
 import test_tabs { BrowserTab, css, open_tab }
-import ./rules/network { Network }
-import ./rules/samples { sample }
+import ./rules/network { Flow, Network }
+import ./rules/samples { sample, with_minimum }
 
 // River (1,000) ─┬─ Canal 1 (500, loses 20%): A, E ── Canal 2 (100): B
 //                └─ Canal 3 (900): C, D
@@ -17,6 +17,11 @@ pub fn polder() -> Network {
   )
 }
 
+// A and B each ask the river for 100. A has priority 2. B has priority 4, and a minimum of 30 at 1.
+pub fn cattle(supply: Flow) -> Network {
+  with_minimum(sample(supply, [], [(0, 100, 1), (0, 100, 3)]), 1, 30, 0)
+}
+
 pub fn open_with(network: Network) -> BrowserTab {
   tab = open_tab("/")
   tab.store(:unsent, "exercise", json.encode(network))
@@ -27,6 +32,11 @@ pub fn open_with(network: Network) -> BrowserTab {
 // The text of one part of a user's card.
 pub fn on_card(tab: BrowserTab, name: Str, part: Str) -> Text {
   tab.texts(css("[data-user='{name}'] {part}")).join(" | ")
+}
+
+// A card's limit, and what it says under that.
+pub fn card_of(tab: BrowserTab, name: Str) -> Text {
+  on_card(tab, name, ".limit > :is(strong, .detail)")
 }
 
 pub fn names_in(tab: BrowserTab, priority: Int) -> Text {

@@ -1,7 +1,7 @@
 // What a shortage is said to be owed to, in each place where the page says it.
 import csv
 import test_tabs { BrowserTab, css, open_tab }
-import ./page { ask_about, carry, on_card, open_with }
+import ./page { ask_about, card_of, carry, on_card, open_with }
 import ./rules/models { parts_by_the_book, poured }
 import ./rules/network { Network }
 import ./rules/samples { sample, seeded, with_other_ids }
@@ -13,10 +13,6 @@ fn exported(tab: BrowserTab) -> List<List<Text>> {
   tab.click("Export the deliveries as CSV")
   file = tab.downloads().last() else panic("nothing was exported")
   csv.rows(file.text(), ',')
-}
-
-fn card_of(tab: BrowserTab, name: Str) -> Text {
-  on_card(tab, name, ".limit > :is(strong, .detail)")
 }
 
 // The second user's delivery and card. The export has to say the same.

@@ -1,6 +1,7 @@
 // How the page writes its figures and its findings.
 import ./rules/limits { Cause, Limit }
 import ./rules/network { Column, Network, User, river }
+import ./rules/portions
 
 pub fn liters(flow: Int) -> Text { "{flow.with_commas()} l/s" }
 
@@ -67,9 +68,17 @@ pub fn parts(network: Network, cause: Cause) -> List<Text>? {
   ]
 }
 
+// Which portion a limit is about. It's none for a user who has no minimum, or isn't short.
+pub fn portion(user: User, cause: Cause) -> Str? {
+  if user.minimum == 0 or cause.limit == :served { return none }
+  if not portions.is_split(user) { return "the whole demand" }
+  if cause.column == user.minimum_column { "the minimum" } else { "the remainder" }
+}
+
 // What a card says under its limit.
 pub fn detail_lines(network: Network, user: User, cause: Cause) -> List<Text> {
-  parts(network, cause) else [limit_detail(network, user, cause.limit)]
+  lines = parts(network, cause) else [limit_detail(network, user, cause.limit)]
+  if portion(user, cause) is some(which) { ["For {which}:"] + lines } else { lines }
 }
 
 fn limit_detail(network: Network, user: User, limit: Limit) -> Text {

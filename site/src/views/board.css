@@ -40,7 +40,9 @@ h2 { margin: 0; font-size: 1.05rem; line-height: 1.2 }
 
 .user { display: grid; flex: 1; gap: 4px; min-width: 0 }
 .cards :global(.sortable-row:has(.subject)) { box-shadow: 0 0 0 2.5px var(--highlight) }
+.cards :global(.sortable-row:has(.below)) { outline: 2px dashed var(--loss); outline-offset: -2px }
 .user p { margin: 0 }
+.user :global(.minimum) { font-size: 0.78rem }
 
 h3 {
   display: flex;
@@ -106,5 +108,5 @@ h3 :global(svg) { flex: none; color: var(--muted-foreground) }
   .board { grid-template-columns: repeat(2, minmax(0, 1fr)); gap: 6px }
   .priority { padding: 8px 4px 4px }
   .cards :global(.sortable-row) { padding-inline: 8px }
-  .figures, .limit { font-size: 0.74rem }
+  .figures, .limit, .user :global(.minimum) { font-size: 0.74rem }
 }

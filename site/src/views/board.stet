@@ -3,7 +3,7 @@ import extra/sortable
 import ../exercise
 import ../rules/network { Column, column_count }
 import ../words { liters, percent }
-import ./symbols { Change, KindIcon, LimitIcon, tone }
+import ./symbols { Change, KindIcon, LimitIcon, Minimum, tone }
 
 pub view Board() {
   <div class="board">
@@ -47,6 +47,7 @@ view Card(id: Size) {
   <article
     class="user {tone(cause.limit)}"
     class.subject={exercise.subject == at}
+    class.below={exercise.shown.lack(at) > 0}
     data-user={user.name}
     on.click={exercise.ask_about(id)}
   >
@@ -58,6 +59,7 @@ view Card(id: Size) {
       <span class="share">{percent(delivery, user.demand)}</span>
     </p>
     <div class="gauge"><div style.width="{F64(delivery) * 100.0 / F64(user.demand)}%"></div></div>
+    <Minimum at={at}/>
     <p class="limit">
       <LimitIcon limit={cause.limit}/>
       <strong>{words.limit_title(cause.limit)}</strong>

@@ -1,5 +1,5 @@
 import test_tabs { BrowserTab, css, open_tab }
-import ../page { ask_about, deliveries, names_in, on_card, open_with, polder }
+import ../page { ask_about, cattle, deliveries, names_in, on_card, open_with, polder }
 import ../rules/samples { sample, with_minimum, with_other_ids }
 
 with test_tabs
@@ -173,7 +173,7 @@ test "a new user has no minimum, and one that it's given has priority 1" {
 }
 
 test "a minimum is taken away by a 0 or a blank" {
-  tab = open_with(with_minimum(sample(100, [], [(0, 100, 1), (0, 100, 3)]), 1, 30, 0))
+  tab = open_with(cattle(100))
   ask_about(tab, "B")
   tab.click("Edit")
   tab.type("Vital minimum, in l/s", each("0", ""))
@@ -182,7 +182,7 @@ test "a minimum is taken away by a 0 or a blank" {
 }
 
 test "a minimum may be the whole demand, and any other mistake in it saves nothing" {
-  tab = open_with(with_minimum(sample(100, [], [(0, 100, 1), (0, 100, 3)]), 1, 30, 0))
+  tab = open_with(cattle(100))
   ask_about(tab, "B")
   tab.click("Edit")
   for typed in ["x", "-1", "2.5", "1000001", "101"] {

@@ -14,6 +14,7 @@
 
 .why .owed { margin-bottom: 3px; font-weight: 600 }
 .owed span { display: block }
+.why :global(.minimum) { margin-bottom: 10px }
 .no-help { font-weight: 600 }
 .more { color: var(--muted-foreground) }
 

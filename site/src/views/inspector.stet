@@ -2,12 +2,12 @@
 import icons { Icon }
 import ../exercise
 import ../rules/limits { Cause }
-import ../rules/network { Column, column_count }
+import ../rules/network { Column, User, column_count }
 import ../rules/what_if { last_column }
 import ../words { liters, priority }
 import ./effect { EffectOf }
 import ./forms
-import ./symbols { Amount, LimitIcon, tone }
+import ./symbols { Amount, LimitIcon, Minimum, tone }
 
 const most_helpers_listed = 4
 
@@ -27,22 +27,24 @@ pub view Inspector(at: Size) {
   </header>
   <div class="parts">
     <div class="why {tone(limit)}">
-      <p class="verdict"><LimitIcon limit={limit}/><span>{verdict(cause)}</span></p>
+      <p class="verdict"><LimitIcon limit={limit}/><span>{verdict(user, cause)}</span></p>
       if words.parts(exercise.network, cause) is some(lines) {
         <p class="owed">
           for row, line in lines key row { <span>"{line} "</span> }
         </p>
       }
       <p class="reason">{reason(at, cause)}</p>
+      <Minimum at={at}/>
       if limit != :served { <Helpers at={at}/> }
     </div>
     <WhatIf at={at} key={user.column}/>
   </div>
 }
 
-fn verdict(cause: Cause) -> Text {
+fn verdict(user: User, cause: Cause) -> Text {
   if cause.limit == :served { return "Served in full" }
-  "{words.limit_title(cause.limit)}: {liters(cause.to_higher + cause.to_place)} short"
+  short = "{words.limit_title(cause.limit)}: {liters(cause.to_higher + cause.to_place)} short"
+  if words.portion(user, cause) is some(which) { "{short} of {which}" } else { short }
 }
 
 fn reason(at: Size, cause: Cause) -> Text {

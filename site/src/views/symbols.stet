@@ -34,6 +34,28 @@ pub fn tone(limit: Limit) -> Literal {
   }
 }
 
+// Marks a user who's below its minimum, so that it doesn't stand out by color alone.
+pub view BelowIcon() {
+  <span class="below-icon" role="img" aria-label="Below its minimum">
+    <Icon name={icons.triangle_alert}/>
+  </span>
+}
+
+// A user's minimum, and how it fares.
+pub view Minimum(at: Size) {
+  (user, lack) = (exercise.shown.network.users[at], exercise.shown.lack(at))
+
+  if user.minimum == 0 { return }
+
+  <p class="minimum" class.below={lack > 0}>
+    if lack > 0 { <BelowIcon/> } else { <Icon name={icons.droplet}/> }
+    <span>
+      "Minimum {words.liters(user.minimum)} at {words.priority(user.minimum_column)}: "
+      <b>{if lack > 0 { "lacks {words.liters(lack)}" } else { "met" }}</b>
+    </span>
+  </p>
+}
+
 // What a user gains or loses by the move that's being made, or was just made.
 pub view Change(user: Size) {
   change = exercise.current_move?.effect.changes.get(user) else return
