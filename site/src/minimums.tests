@@ -1,7 +1,7 @@
 // Vital minimums, in each place where the page shows them.
 import test_tabs { BrowserTab, css, open_tab }
-import ./page { ask_about, card_of, cattle, deliveries, on_card, open_with }
-import ./rules/samples { sample, with_minimum }
+import ./page { ask_about, card_of, carry, cattle, deliveries, on_card, open_with }
+import ./rules/samples { sample, with_minimum, with_other_ids }
 
 with test_tabs
 
@@ -84,6 +84,7 @@ test "the cattle's drinking water comes out of priority 3" {
   expect delivered(tab, ["Dairy pastures", "Greenhouses", "Pear orchards", "Paper mill"])
     == ["300", "581", "402", "313"]
   expect tab.texts(css(".sum")) == ["6,466 delivered + 534 lost on the way + 0 unused = 7,000 l/s"]
+  expect totals(tab)[1] == "2,900 of 2,900 l/s" and totals(tab)[3] == "0 of 4,300 l/s"
   expect card_of(tab, "Pear orchards")
     == "Higher priority | 138 l/s to higher priorities, 360 l/s to Orchard ditch"
 }
@@ -112,4 +113,56 @@ test "minimums hold up a smaller demand, are undone and redone, and outlast a re
   expect tab.texts(css(".board .minimum")) == both
   tab.reload()
   expect tab.texts(css(".board .minimum")) == both
+}
+
+fn totals(tab: BrowserTab) -> List<Text> { tab.texts(css(".priority .total")) }
+
+fn listed_in(tab: BrowserTab, priority: Int) -> List<Text> {
+  tab.texts(css(".priority.column-{priority} .served-minimums li"))
+}
+
+test "the columns and the bar count water where it's served" {
+  tab = open_with(cattle(100))
+  expect totals(tab) == ["30 of 30 l/s", "70 of 100 l/s", "Drop a card here", "0 of 70 l/s"]
+  for at, size in [30, 70, 0, 0] {
+    expect tab.attribute(css(".part:nth-child({at + 1})"), "style") == "flex-grow: {size};"
+  }
+}
+
+test "a column lists the minimums that it serves for cards elsewhere, and follows a held card" {
+  tab = open_with(with_other_ids(with_minimum(cattle(100), 0, 10, 1)))
+  expect listed_in(tab, 1) == ["B 30 of 30 l/s"] and tab.count(css(".served-minimums")) == 1
+  carry(tab, "A", 1)
+  expect listed_in(tab, 2) == ["A 10 of 10 l/s"]
+  tab.press("escape")
+  tab.click(css(".served-minimums button"))
+  expect tab.texts(css("#findings h2")) == ["B"]
+}
+
+test "a column whose card has no remainder doesn't ask for a card" {
+  tab = open_with(with_minimum(sample(80, [], [(0, 100, 3)]), 0, 100, 0))
+  expect totals(tab) == ["80 of 100 l/s", "Drop a card here", "Drop a card here", "0 of 0 l/s"]
+  expect listed_in(tab, 1) == ["A 80 of 100 l/s"]
+}
+
+test "users below their minimum are marked on the board and the map, and counted" {
+  tab = open_with(with_minimum(cattle(0), 0, 1, 1))
+  for (supply, names, count) in [
+    (29, "A B", "2 users are below their minimums"),
+    (30, "A", "1 user is below its minimum"),
+    (31, "", "Every minimum is met"),
+  ] {
+    tab.type("Slide the river supply", "{supply}")
+    expect tab.texts(css(".below-count")) == [count]
+    for part in [".board", ".map"] {
+      marked = tab.texts(css("{part} .user.below:has([aria-label='Below its minimum']) .name"))
+      expect marked.join(" ") == names
+    }
+  }
+
+  expect open_with(cattle(20)).texts(css(".below-count")) == ["1 user is below its minimum"]
+}
+
+test "the example has no minimums, and the page says nothing of them" {
+  expect not open_tab("/").screen().lower_ascii().contains("minimum")
 }

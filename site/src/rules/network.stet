@@ -90,6 +90,8 @@ pub NetworkV1 is Json
 
 pub fn Network.supply(self) -> Flow { @channels[river].capacity }
 
+pub fn Network.has_minimums(self) -> Bool { @users.any(user => user.minimum > 0) }
+
 // The channels that someone would follow from the river to the end of this one. The promises are
 // written with this, and not with the code that they judge.
 pub spec fn Network.way_to(self, channel: Size) -> [Size] {

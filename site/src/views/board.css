@@ -93,6 +93,29 @@ h3 :global(svg) { flex: none; color: var(--muted-foreground) }
 .detail { grid-column: 1 / -1; color: var(--muted-foreground); overflow-wrap: anywhere }
 .detail span:not(:only-child) { display: block; padding-left: 0.7em; text-indent: -0.7em }
 
+.served-minimums {
+  margin-top: 8px;
+  padding: 6px 4px 0;
+  border-top: 1px solid var(--line);
+  color: var(--muted-foreground);
+  font-size: 0.78rem;
+}
+
+.served-minimums h3 { margin: 0 0 2px; font-size: inherit }
+.served-minimums ul { margin: 0; padding: 0; list-style: none }
+.served-minimums li { display: flex; flex-wrap: wrap; gap: 0 4px; align-items: center; margin: 0 }
+
+.served-minimums button {
+  flex: 0 1 auto;
+  min-width: 0;
+  font-size: inherit;
+  text-align: left;
+  white-space: normal;
+  overflow-wrap: anywhere;
+}
+
+.served { margin-left: auto; font-variant-numeric: tabular-nums }
+
 /* A long column scrolls by itself, so that the findings stay in reach. */
 @media screen and (min-width: 761px) {
   .cards {
@@ -102,6 +125,8 @@ h3 :global(svg) { flex: none; color: var(--muted-foreground) }
     overflow-y: auto;
     scrollbar-width: thin;
   }
+
+  .served-minimums ul { max-height: 9rem; overflow-y: auto; scrollbar-width: thin }
 }
 
 @media (max-width: 760px) {

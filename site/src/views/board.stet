@@ -2,8 +2,9 @@
 import extra/sortable
 import ../exercise
 import ../rules/network { Column, column_count }
+import ../rules/portions
 import ../words { liters, percent }
-import ./symbols { Change, KindIcon, LimitIcon, Minimum, tone }
+import ./symbols { BelowIcon, Change, KindIcon, LimitIcon, Minimum, tone }
 
 pub view Board() {
   <div class="board">
@@ -12,8 +13,8 @@ pub view Board() {
 }
 
 view PriorityColumn(column: Column) {
-  live demand =
-    exercise.shown.network.users.filter(user => user.column == column).sum(user => Int(user.demand))
+  live demand = exercise.shown.network.users.sum(user => Int(portions.portion(user, column)))
+  live has_cards = exercise.shown.network.users.any(user => user.column == column)
   live delivered = exercise.shown.balance().by_column[column]
 
   <section class="priority column-{column + 1}">
@@ -21,7 +22,7 @@ view PriorityColumn(column: Column) {
       <span class="rank">"{column + 1}"</span>
       <h2>{words.column_title(column)}</h2>
       <p class="total">
-        if @demand == 0 {
+        if @demand == 0 and not @has_cards {
           "Drop a card here"
         } else {
           "{@delivered.with_commas()} of {liters(@demand)}"
@@ -36,7 +37,31 @@ view PriorityColumn(column: Column) {
     >
       view row(user) { <Card id={user.id}/> }
     </sortable.Column>
+    <ServedMinimums column={column}/>
   </section>
+}
+
+// These come after the cards, so that none shifts under a held card when the list changes.
+view ServedMinimums(column: Column) {
+  live users = exercise.shown.network.users
+    .filter(user => portions.is_split(user) and user.minimum_column == column)
+
+  if @users.is_empty() { return }
+
+  <div class="served-minimums">
+    <h3>"Minimums served here"</h3>
+    <ul>
+      for user in @users {
+        at = exercise.shown.network.position_of(user.id) else continue
+        served = portions.served(user, exercise.shown.delivery(at), column)
+        <li>
+          if served < user.minimum { <BelowIcon/> }
+          <button class="link" on.click={exercise.ask_about(user.id)}>{user.name}</button>
+          <span class="served">" {served.with_commas()} of {liters(user.minimum)}"</span>
+        </li>
+      }
+    </ul>
+  </div>
 }
 
 view Card(id: Size) {

@@ -74,6 +74,7 @@ li { display: flex; margin: 0 }
   font-size: 12px;
 }
 
+.below .name { color: var(--loss); font-weight: 700 }
 .subject .node { box-shadow: 0 0 0 3px var(--highlight) }
 .subject .name { font-weight: 700 }
 .stop:has(:global(.change)) .share { display: none }

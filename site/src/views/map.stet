@@ -4,7 +4,7 @@ import ../rules/network { river }
 import ../rules/outline
 import ../words { liters, percent }
 import ./forms
-import ./symbols { Change, KindIcon, tone }
+import ./symbols { BelowIcon, Change, KindIcon, tone }
 import ./waterways { Waterways, height_of }
 
 // A deep network scrolls sideways, rather than squeeze its labels below this.
@@ -29,7 +29,10 @@ pub view CanalMap() {
         }
       </ul>
     </div>
-    <p class="legend">"Blue is water, and sand is room to spare. Click a channel to edit it."</p>
+    <p class="legend">
+      "Blue is water, and sand is room to spare. Click a channel to edit it."
+      if exercise.network.has_minimums() { " A triangle marks a user below its minimum." }
+    </p>
   </section>
 }
 
@@ -60,14 +63,17 @@ view ChannelLabel(channel: Size) {
 
 view UserLabel(at: Size) {
   user = exercise.shown.network.users[at]
+  is_below = exercise.shown.lack(at) > 0
 
   <button
     class="plain stop user {tone(exercise.causes[at].limit)} column-{user.column + 1}"
     class.subject={exercise.subject == at}
+    class.below={is_below}
     on.click={exercise.ask_about(user.id)}
   >
     <span class="node"><KindIcon kind={user.kind}/></span>
     <span class="words"><span class="name" title={user.name}>{user.name}</span></span>
+    if is_below { <BelowIcon/> }
     <Change user={at}/>
     <span class="share">{percent(exercise.shown.delivery(at), user.demand)}</span>
     <span class="rank" role="img" aria-label={words.priority(user.column)}>

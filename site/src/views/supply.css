@@ -18,6 +18,8 @@
 .controls input[type="range"] { grid-column: span 2; width: 100%; margin: 0 }
 #supply { min-width: 0; font-weight: 700; text-align: right }
 
+.balance { display: flex; flex-wrap: wrap; justify-content: space-between; column-gap: 14px }
+.balance .bar { flex: 0 0 100% }
 .bar { display: flex; height: 26px; overflow: hidden; border-radius: 6px; background: var(--well) }
 
 .part {
@@ -36,7 +38,7 @@
 .lost { background: repeating-linear-gradient(135deg, var(--lost) 0 3px, var(--dry) 3px 5px) }
 .unused { background: var(--dry) }
 
-.sum {
+.sum, .below-count {
   margin: 7px 0 0;
   color: var(--muted-foreground);
   font-size: 0.88rem;
@@ -46,6 +48,9 @@
 
 .sum span { white-space: nowrap }
 .sum b { color: var(--foreground) }
+
+.below-count { display: flex; gap: 5px; align-items: center }
+.below-count.below { color: var(--loss); font-weight: 700 }
 
 .swatch {
   display: inline-block;

@@ -1,8 +1,10 @@
 // The supply to set, and a bar of where it all goes.
 import ../exercise
+import ../rules/minimums
 import ../rules/network { Flow }
 import ../rules/outlook
 import ../words { liters }
+import ./symbols { BelowIcon }
 
 pub view Supply() {
   live supply = exercise.shown.network.supply()
@@ -71,5 +73,19 @@ view BalanceBar(supply: Flow) {
       " = "
       <b>{liters(supply)}</b>
     </p>
+    if exercise.network.has_minimums() { <BelowCount/> }
   </div>
+}
+
+view BelowCount() {
+  live count = minimums.users_below(exercise.shown).size
+
+  <p class="below-count" class.below={@count > 0} role="status">
+    if @count > 0 { <BelowIcon/> }
+    match @count {
+      0 => "Every minimum is met"
+      1 => "1 user is below its minimum"
+      else => "{@count} users are below their minimums"
+    }
+  </p>
 }
