@@ -166,3 +166,53 @@ test "users below their minimum are marked on the board and the map, and counted
 test "the example has no minimums, and the page says nothing of them" {
   expect not open_tab("/").screen().lower_ascii().contains("minimum")
 }
+
+fn crossings(tab: BrowserTab) -> List<Text> { tab.texts(css(".crossing")) }
+
+test "who would gain is given in whole deliveries" {
+  tab = open_with(cattle(100))
+  expect tab.texts(css(".freed b")) == ["29 l/s"] and tab.texts(css(".gainers")) == ["B +29"]
+  ask_about(tab, "A")
+  expect tab.texts(css(".transfers li")) == ["A −29", "B +29"] and crossings(tab) == []
+  tab.click("Try priority 1")
+  expect crossings(tab) == ["B falls below its minimum."]
+}
+
+test "a move names who falls below a minimum or reaches one, while it's held and after" {
+  tab = open_with(cattle(100))
+  tab.press_in("Move A", "space")
+  tab.press("left")
+  expect delivered(tab, ["A", "B"]) == ["77", "23"]
+  expect crossings(tab) == ["B falls below its minimum."]
+  expect tab.texts(css(".below-count")) == ["1 user is below its minimum"]
+  tab.press("space")
+  expect crossings(tab) == ["B falls below its minimum."]
+  expect on_card(tab, "B", ".minimum b") == "lacks 7 l/s"
+  carry(tab, "A", 1)
+  expect crossings(tab) == ["B reaches its minimum."]
+  tab.press("space")
+  expect crossings(tab) == ["B reaches its minimum."] and deliveries(tab) == "70 30"
+}
+
+test "a card that leaves its minimum's column is split, and is whole again when it's back" {
+  tab = open_with(with_minimum(sample(120, [], [(0, 100, 0), (0, 100, 0)]), 1, 50, 0))
+  expect deliveries(tab) == "60 60" and on_card(tab, "B", ".minimum b") == "met"
+  carry(tab, "B", 3)
+  tab.press("space")
+  expect deliveries(tab) == "80 40" and crossings(tab) == ["B falls below its minimum."]
+  expect on_card(tab, "B", ".minimum") == "Minimum 50 l/s at priority 1: lacks 10 l/s"
+  ask_about(tab, "B")
+  tab.click("Try priority 1")
+  tab.click("Move to priority 1")
+  expect deliveries(tab) == "60 60" and tab.count(css(".served-minimums")) == 0
+}
+
+test "a move names every one of them, however many" {
+  var network = sample(60, [], [(0, 60, 0)] + List.filled(6, (0, 10, 1)))
+  for at in 0..7 { network = with_minimum(network, at, 5, 3) }
+
+  tab = open_with(network)
+  carry(tab, "A", 3)
+  expect crossings(tab)
+    == ["A falls below its minimum.", "B, C, D, E, F and G reach their minimums."]
+}

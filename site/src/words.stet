@@ -46,6 +46,11 @@ pub fn fullness(network: Network, channel: Size) -> Text {
 // A few names, or the first of many, as in "A, B and 3 others".
 pub fn listed(names: [Text]) -> Text {
   if names.size > 4 { return "{names[..3].join(", ")} and {names.size - 3} others" }
+  all_listed(names)
+}
+
+// Every one of the names, however many there are.
+pub fn all_listed(names: [Text]) -> Text {
   if names.size < 2 { return names.join("") }
   "{names[..names.size - 1].join(", ")} and {names[names.size - 1]}"
 }

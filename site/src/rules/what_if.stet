@@ -3,6 +3,7 @@ import ./allocation { Allocation }
 import ./canals
 import ./comparisons
 import ./edits
+import ./minimums
 import ./network { Column, Network, User, column_count, river }
 
 part proofs/what_if
@@ -10,7 +11,14 @@ part proofs/what_if
 pub const last_column: Column = column_count - 1
 
 // How a move changes the water. `changes` has each user's gain, which is negative for a loss.
-pub data Effect { changes: List<Int>, lost: Int, unused: Int }
+// `fallen` has those who fall below their minimum, and `risen` those who reach it.
+pub data Effect {
+  changes: List<Int>,
+  lost: Int,
+  unused: Int,
+  fallen: List<Size>,
+  risen: List<Size>,
+}
 
 // Whatever one user gives up turns up somewhere: with other users, in the losses or in the river.
 pub fn compare(before: Allocation, after: Allocation) -> Effect {
@@ -20,6 +28,8 @@ pub fn compare(before: Allocation, after: Allocation) -> Effect {
     change == after.delivery(user) - before.delivery(user)
   }
 
+  claim lists_who_falls(before, after, result.fallen)
+    and lists_who_falls(after, before, result.risen)
   claim result.unused
     == (after.network.supply() - after.flow(river)) - (before.network.supply() - before.flow(river))
   claim result.changes.sum() + result.lost + result.unused
@@ -31,7 +41,20 @@ pub fn compare(before: Allocation, after: Allocation) -> Effect {
   }
 
   (was, now) = (before.balance(), after.balance())
-  Effect { changes, lost: now.lost - was.lost, unused: now.unused - was.unused }
+  Effect {
+    changes,
+    lost: now.lost - was.lost,
+    unused: now.unused - was.unused,
+    fallen: who_falls(before, after),
+    risen: who_falls(after, before),
+  }
+}
+
+fn who_falls(from: Allocation, to: Allocation) -> List<Size> {
+  require from.network.users.size == to.network.users.size
+  claim lists_who_falls(from, to, result)
+
+  minimums.users_below(to).filter(user => from.lack(user) == 0)
 }
 
 // The users who gain, with the largest gain first.
@@ -174,6 +197,18 @@ pub spec fn is_move(before: Network, after: Network, mover: Size, to: Column) ->
     }
 }
 
+// It lists, once each, those who have their minimum in one plan and are below it in the other.
+pub spec fn lists_who_falls(from: Allocation, to: Allocation, listed: [Size]) -> Bool {
+  require from.network.users.size == to.network.users.size
+
+  (every user in listed { user < to.network.users.size })
+    and every user in 0..to.network.users.size {
+      had_it = from.water.deliveries[user] >= from.network.users[user].minimum
+      has_it = to.water.deliveries[user] >= to.network.users[user].minimum
+      listed.count_of(user) == if had_it and not has_it { 1 } else { 0 }
+    }
+}
+
 // The trial's figures and bystanders are what that move really gives.
 pub spec fn is_true_of(before: Allocation, trial: Trial) -> Bool {
   users = before.network.users
@@ -186,6 +221,8 @@ pub spec fn is_true_of(before: Allocation, trial: Trial) -> Bool {
           change == after.water.deliveries[user] - before.water.deliveries[user]
         })
         and lists_bystanders(before, after, trial.mover, trial.bystanders, users.size)
+        and lists_who_falls(before, after, trial.effect.fallen)
+        and lists_who_falls(after, before, trial.effect.risen)
     }
 }
 

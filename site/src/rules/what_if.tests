@@ -1,9 +1,11 @@
-import ./samples { sample, seeded }
+import ./models { liter_by_liter }
+import ./samples { sample, seeded, with_drawn_minimums }
 
 test "a move's water goes to the next in line, less what's lost on the longer way" {
   shared = Allocation(sample(100, [(0, 999, 50)], [(0, 100, 0), (1, 80, 1), (0, 10, 2)]))
   trial = try_move(shared, 0, 3)
-  expect trial.effect == Effect { changes: [-100, 50, 0], lost: 50, unused: 0 }
+  expect trial.effect
+    == Effect { changes: [-100, 50, 0], lost: 50, unused: 0, fallen: [], risen: [] }
   expect trial.freed() == 100 and trial.effect.gainers() == [1] and trial.effect.losers() == [0]
   expect trial.bystanders == [Bystander { user: 2, obstacle: :taken_by_others }]
 }
@@ -52,5 +54,27 @@ test "a move to the last column helps the others as much as any smaller move dow
         if user != last.mover { expect 0 <= change <= last.effect.changes[user] }
       }
     }
+  }
+}
+
+test "a move leaves the minimum where it is, and names whoever crosses one" (
+  seed: u32,
+  pick: u8,
+  to: Column,
+) {
+  network = with_drawn_minimums(seeded(seed), seed)
+  mover = Size(pick) % network.users.size
+  var users = copy network.users
+  users[mover].column = to
+  was = liter_by_liter(network).deliveries
+  now = liter_by_liter(Network { ..network, users }).deliveries
+
+  effect = try_move(Allocation(network), mover, to).effect
+  everybody = List.filled_by(users.size, at => at)
+  expect effect.changes == everybody.map(at => now[at] - was[at])
+  expect effect.fallen == everybody.filter(at => now[at] < users[at].minimum <= was[at])
+  expect effect.risen == everybody.filter(at => was[at] < users[at].minimum <= now[at])
+  if to >= network.users[mover].column {
+    expect everybody.all(at => if at == mover { now[at] <= was[at] } else { now[at] >= was[at] })
   }
 }

@@ -8,6 +8,11 @@
 ul { margin: 0; padding: 0; list-style: none; font-size: 0.88rem }
 .no-effect { margin: 0; overflow-wrap: anywhere }
 
+.crossing { display: flex; gap: 6px; margin: 0 0 8px; font-size: 0.88rem; overflow-wrap: anywhere }
+.crossing :global(svg) { flex: none; margin-top: 0.2em }
+.fallen { color: var(--loss) }
+.risen { color: var(--gain) }
+
 .transfers { display: grid; grid-template-columns: fit-content(45%) 1fr auto; gap: 3px 10px }
 
 .transfers li {

@@ -1,8 +1,9 @@
 // The outcome of one move: where the water goes, and who is left out.
+import icons { Icon }
 import ../exercise
 import ../rules/what_if { Obstacle, Trial }
 import ../words
-import ./symbols { Amount }
+import ./symbols { Amount, BelowIcon }
 
 pub view EffectOf(trial: Trial) {
   users = exercise.network.users
@@ -18,6 +19,24 @@ pub view EffectOf(trial: Trial) {
   // The order of the columns never changes how much the river gives, so there's no row for that.
   largest = max(effect.changes.map(change => change.abs()).max() else 1, effect.lost.abs())
 
+  if not effect.fallen.is_empty() {
+    <p class="crossing fallen">
+      <BelowIcon/>
+      <span>
+        <b>{names_of(effect.fallen)}</b>
+        if effect.fallen.size == 1 { " falls below its minimum." } else { " fall below their minimums." }
+      </span>
+    </p>
+  }
+  if not effect.risen.is_empty() {
+    <p class="crossing risen">
+      <Icon name={icons.check}/>
+      <span>
+        <b>{names_of(effect.risen)}</b>
+        if effect.risen.size == 1 { " reaches its minimum." } else { " reach their minimums." }
+      </span>
+    </p>
+  }
   <div class="effect">
     <section>
       <h3>"Where the water goes, in l/s"</h3>
@@ -55,6 +74,10 @@ view Transfer(name: Str, change: Int, largest: Int, ...li) {
     </span>
     <Amount change={change}/>
   </li>
+}
+
+fn names_of(users: [Size]) -> Text {
+  words.all_listed(users.map(user => Text(exercise.network.users[user].name)))
 }
 
 fn explain(obstacle: Obstacle, mover: Str) -> Text {
