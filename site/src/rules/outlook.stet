@@ -1,13 +1,16 @@
 // How the same plan fares at other supplies.
 import ./allocation { Allocation }
 import ./edits
-import ./network { Column, Flow, Network, column_count, max_flow, river }
+import ./network { Column, Flow, Network, User, column_count, max_flow, river }
+import ./portions
 import ./sharing { share }
 
-// The most that the users can take from the river, however much it has.
-pub fn most_usable(network: Network) -> Flow {
-  Allocation(edits.with_supply(network, max_flow)).flow(river)
+pub fn at_largest_supply(network: Network) -> Allocation {
+  Allocation(edits.with_supply(network, max_flow))
 }
+
+// The most that the users can take from the river, however much it has.
+pub fn most_usable(network: Network) -> Flow { at_largest_supply(network).flow(river) }
 
 // A round number for the top of a scale of supplies, with some room beyond what can be used. For a
 // larger supply it doubles, so that it doesn't shift with each move of the slider.
@@ -27,13 +30,20 @@ pub fn top_supply(network: Network) -> Flow {
 // The supply from which this column, and those above it, get all that the canals can bring them.
 // It's none if the river would hold one of them back even at the largest supply.
 pub fn enough_for(network: Network, column: Column) -> Flow? {
-  users = network.users.filter(user => user.column <= column)
-  flooded = Allocation(edits.with_supply(Network { ..network, users }, max_flow))
+  users = network.users.filter_map(user => down_to(user, column))
+  flooded = at_largest_supply(Network { ..network, users })
   for user in 0..users.size {
     if flooded.held_at(user) == river { return none }
   }
 
   flooded.flow(river)
+}
+
+// The user without what it asks for below this column. It's none if that leaves nothing.
+fn down_to(user: User, column: Column) -> User? {
+  if user.column <= column { return user }
+  if not portions.is_split(user) or user.minimum_column > column { return none }
+  User { ..user, demand: user.minimum, column: user.minimum_column }
 }
 
 // What each user would receive at one supply.

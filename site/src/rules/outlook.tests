@@ -1,5 +1,5 @@
 import ./limits { causes }
-import ./samples { large, sample, seeded }
+import ./samples { large, sample, seeded, with_drawn_minimums, with_minimum }
 
 test "the most usable supply counts the losses, and not what the channels can't carry" {
   expect most_usable(sample(0, [(0, 500, 20), (0, 30, 0)], [(1, 200, 0), (2, 900, 3)])) == 280
@@ -72,4 +72,20 @@ test "the chart of a large network runs from a dry river to its top, and no shar
       for user, delivery in all[at].deliveries { expect delivery >= all[at - 1].deliveries[user] }
     }
   }
+}
+
+test "a column's need counts the minimums that it serves, and not those served above it twice" {
+  network = with_minimum(sample(5, [], [(0, 100, 0), (0, 100, 3)]), 1, 30, 1)
+  expect List.filled_by(4, column => enough_for(network, column)) == [100, 130, 130, 200]
+}
+
+test "with minimums too, a column that has enough has all that it would ever get" (
+  seed: u32,
+  column: Column,
+) {
+  network = with_drawn_minimums(seeded(seed), seed)
+  enough = enough_for(network, column) else panic("these users ask for little")
+  totals = Allocation(edits.with_supply(network, enough)).balance().by_column
+  expect totals[..column + 1] == at_largest_supply(network).balance().by_column[..column + 1]
+  expect totals[column + 1..].sum() == 0
 }

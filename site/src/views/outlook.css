@@ -46,6 +46,18 @@ h3 b { color: var(--foreground); font-size: 0.9rem }
   background: var(--highlight);
 }
 
+.minimum-line {
+  position: absolute;
+  inset-inline: 0;
+  border-top: 2px dashed var(--foreground);
+  translate: 0 50%;
+}
+
+.least { font-size: 0.88rem; overflow-wrap: anywhere }
+.least p { margin: 0 }
+.least ul { margin: 2px 0 0; padding: 0; list-style: none }
+.least li { display: flex; gap: 6px; align-items: center; margin: 0 }
+
 .axis {
   position: relative;
   grid-column: 2;

@@ -1,10 +1,11 @@
 // A chart of each user's share at every supply, which shows who dries out first as the river falls.
 import ../exercise
 import ../rules/edits
+import ../rules/minimums
 import ../rules/network { Column, Flow, column_count, max_flow }
 import ../rules/outlook { Reading }
 import ../words { liters, percent }
-import ./symbols { tone }
+import ./symbols { BelowIcon, tone }
 
 pub view Outlook() {
   live top = outlook.top_supply(exercise.network)
@@ -16,8 +17,10 @@ pub view Outlook() {
       <h2>"Who dries out first?"</h2>
       <p class="hint">
         "Each strip is a user's share of its demand. The line is the supply that you've set."
+        if exercise.network.has_minimums() { " A dashed line is a minimum." }
       </p>
     </header>
+    if exercise.network.has_minimums() { <LeastSupply/> }
     if exercise.network.users.is_empty() {
       <p class="muted">"Add a user to see how it fares as the river falls."</p>
     } else {
@@ -34,6 +37,31 @@ pub view Outlook() {
       </div>
     }
   </section>
+}
+
+view LeastSupply() {
+  live least = minimums.least_supply(exercise.network)
+  live flooded = outlook.at_largest_supply(exercise.network)
+
+  <div class="least">
+    if @least is some(supply) {
+      <p>"The least supply that meets every minimum is " <b>{liters(supply)}</b>"."</p>
+    } else {
+      <p><b>"No supply meets every minimum."</b>" Even at {liters(max_flow)}:"</p>
+      <ul>
+        for user in minimums.users_below(@flooded) {
+          full = @flooded.held_at(user) else continue
+          <li>
+            <BelowIcon/>
+            <span>
+              <b>{@flooded.network.users[user].name}</b>
+              " lacks {liters(@flooded.lack(user))}. It's held at {words.place(@flooded.network, full)}, which is {words.fullness(@flooded.network, full)}."
+            </span>
+          </li>
+        }
+      </ul>
+    }
+  </div>
 }
 
 view ColumnStrips(column: Column, readings: [Reading], top: Flow) {
@@ -59,6 +87,14 @@ view ColumnStrips(column: Column, readings: [Reading], top: Flow) {
       <svg viewBox="0 0 100 100" preserveAspectRatio="none" aria-hidden="true">
         <polygon points={area(readings, at, user.demand, top)}/>
       </svg>
+      if user.minimum > 0 {
+        <span
+          class="minimum-line"
+          role="img"
+          aria-label="Minimum {liters(user.minimum)}"
+          style.bottom="{across(user.minimum, user.demand)}%"
+        ></span>
+      }
     </div>
     <span class="share {tone(exercise.causes[at].limit)}">
       {percent(exercise.shown.delivery(at), user.demand)}

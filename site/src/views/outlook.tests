@@ -1,6 +1,7 @@
 import test_tabs { css }
-import ../page { open_with, polder }
-import ../rules/samples { sample }
+import ../example
+import ../page { cattle, open_with, polder }
+import ../rules/samples { sample, with_minimum, with_other_ids }
 
 with test_tabs
 
@@ -47,4 +48,36 @@ test "an empty outlook says what to do" {
   tab = open_with(sample(0, [], []))
   tab.click("As the river falls")
   expect tab.is_visible("Add a user to see how it fares as the river falls.")
+}
+
+test "a minimum is marked on its strip, and the least supply that meets them all is given" {
+  tab = open_with(with_other_ids(cattle(100)))
+  tab.click("As the river falls")
+  expect tab.count(css(".minimum-line")) == 1
+  expect tab.attribute(css("[data-strip='B'] [aria-label='Minimum 30 l/s']"), "style")
+    == "bottom: 30%;"
+  expect tab.texts(css(".least")) == ["The least supply that meets every minimum is 30 l/s."]
+}
+
+test "if no supply meets them all, the outlook names who stays below, and what holds each back" {
+  dairy = with_minimum(example.dry_summer, 8, 300, 1)
+  tab = open_with(dairy)
+  tab.click("As the river falls")
+  expect tab.texts(css(".least b")) == ["5,546 l/s"]
+  marsh = open_with(with_minimum(dairy, 10, 100, 0))
+  marsh.click("As the river falls")
+  expect marsh.texts(css(".least :is(p, li)")) == [
+    "No supply meets every minimum. Even at 1,000,000 l/s:",
+    "Reed marsh lacks 15 l/s. It's held at Fen culvert, which is full.",
+  ]
+}
+
+test "that may be a closed channel, or the river at its largest, though it's dry now" {
+  network = sample(0, [(0, 0, 0)], [(0, 999_999, 0), (0, 9, 3), (1, 9, 3)])
+  tab = open_with(with_minimum(with_minimum(network, 1, 5, 1), 2, 9, 0))
+  tab.click("As the river falls")
+  expect tab.texts(css(".least li")) == [
+    "B lacks 4 l/s. It's held at the river, which is used up.",
+    "C lacks 9 l/s. It's held at Canal 1, which is closed.",
+  ]
 }
