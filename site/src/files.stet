@@ -47,9 +47,20 @@ fn complain(message: Str) { toasts.show(message, kind: :error, duration: 12s) }
 pub fn export_deliveries(separator: csv.Separator) {
   shared = exercise.shown
   var out = csv.Writer.for_people(separator, [:words])
-  out.write_row(["User", "Priority", "Demand (l/s)", "Delivery (l/s)", "Limit", "Detail"])
+  out.write_row([
+    "User",
+    "Priority",
+    "Demand (l/s)",
+    "Delivery (l/s)",
+    "Limit",
+    "Detail",
+    "Minimum (l/s)",
+    "Minimum's priority",
+    "Minimum lacks (l/s)",
+  ])
   for at, user in shared.network.users {
     cause = exercise.causes[at]
+    has_minimum = user.minimum > 0
     out.write_row([
       user.name,
       "{user.column + 1}",
@@ -57,12 +68,15 @@ pub fn export_deliveries(separator: csv.Separator) {
       "{shared.delivery(at)}",
       words.limit_title(cause.limit),
       words.detail_lines(shared.network, user, cause).join(" "),
+      if has_minimum { "{user.minimum}" } else { "" },
+      if has_minimum { "{user.minimum_column + 1}" } else { "" },
+      if has_minimum { "{shared.lack(at)}" } else { "" },
     ])
   }
 
   balance = shared.balance()
-  out.write_row(["Lost on the way", "", "", "{balance.lost}", "", ""])
-  out.write_row(["Unused", "", "", "{balance.unused}", "", ""])
+  out.write_row(["Lost on the way", "", "", "{balance.lost}", "", "", "", "", ""])
+  out.write_row(["Unused", "", "", "{balance.unused}", "", "", "", "", ""])
 
   // Excel needs the byte-order mark to read accented letters.
   Files.download(File(["\u{feff}{out.take_text()}"], "{shared.network.title}.csv"))

@@ -270,13 +270,13 @@ test "the export has each delivery and limit, and accounts for the supply" {
   tab = open_with(polder())
   choose(tab, "Export the deliveries as CSV")
   expect tab.downloads()[0].text().lines()[1..] == [
-    "A,1,200,200,Served in full,From Canal 1",
-    "B,2,150,100,Narrow channel,Canal 2 is full",
-    "C,2,500,500,Served in full,From Canal 3",
-    "D,3,400,125,Higher priority,Others use the river first",
-    "E,4,200,0,Higher priority,Others use the river first",
-    "Lost on the way,,,75,,",
-    "Unused,,,0,,",
+    "A,1,200,200,Served in full,From Canal 1,,,",
+    "B,2,150,100,Narrow channel,Canal 2 is full,,,",
+    "C,2,500,500,Served in full,From Canal 3,,,",
+    "D,3,400,125,Higher priority,Others use the river first,,,",
+    "E,4,200,0,Higher priority,Others use the river first,,,",
+    "Lost on the way,,,75,,,,,",
+    "Unused,,,0,,,,,",
   ]
 }
 
@@ -306,8 +306,9 @@ test "the export for Dutch spreadsheets has the same cells, with semicolons betw
   var users = copy example.dry_summer.users
   users[0].name = "Dike; north, 2"
   rows = dutch_rows(open_with(Network { ..example.dry_summer, users }))
-  expect rows.size == 14 and rows.all(row => row.size == 6)
-  expect rows[1] == ["Dike; north, 2", "1", "1100", "1100", "Served in full", "From Peat canal"]
+  expect rows.size == 14 and rows.all(row => row.size == 9)
+  expect rows[1]
+    == ["Dike; north, 2", "1", "1100", "1100", "Served in full", "From Peat canal", "", "", ""]
 }
 
 test "it takes the same care over names, and keeps a shortage's parts in one cell" {
@@ -321,4 +322,14 @@ test "it takes the same care over names, and keeps a shortage's parts in one cel
   expect rows[1..8].map(row => copy row[0])
     == ["Fryslân", "'3-4", "'007", "'=1+1", "a;'=1+1", `"b";c`, "'1,50"]
   expect rows[2][5] == "1,000 l/s to higher priorities, 1,000 l/s to Canal 1"
+}
+
+test "both exports end with the minimum, its priority and what it lacks" {
+  rows = dutch_rows(open_with(with_two_minimums()))
+  expect rows.size == 14 and rows.all(row => row.size == 9)
+  expect rows[0][6..].join(" | ") == "Minimum (l/s) | Minimum's priority | Minimum lacks (l/s)"
+  expect rows[11].join(" | ")
+    == "Reed marsh | 4 | 400 | 85 | Narrow channel | For the minimum: Fen culvert is full | 100 | 1 | 15"
+  expect rows[9][0] == "Dairy pastures" and rows[9][6..].join(",") == "300,2,0"
+  expect rows[1][0] == "Peat dike" and rows[1][6..].join(",") == ",,"
 }

@@ -19,7 +19,7 @@ fn exported(tab: BrowserTab) -> List<List<Text>> {
 fn second_card(network: Network) -> Text {
   tab = open_with(network)
   card = "{on_card(tab, "B", ".delivery b")} | {card_of(tab, "B")}"
-  expect exported(tab)[2][3..].join(" | ") == card
+  expect exported(tab)[2][3..6].join(" | ") == card
   tab.close()
   card
 }
@@ -65,7 +65,8 @@ test "a ditch that would hold a user back is named, and only called full when it
   tab.type("Slide the river supply", "7000")
   parts = "27 l/s to higher priorities, 360 l/s to Orchard ditch"
   expect card_of(tab, "Pear orchards") == "Higher priority | {parts}"
-  expect exported(tab)[7] == ["Pear orchards", "3", "900", "513", "Higher priority", parts]
+  expect exported(tab)[7]
+    == ["Pear orchards", "3", "900", "513", "Higher priority", parts, "", "", ""]
   ask_about(tab, "Pear orchards")
   expect tab.texts(css(".why p"))[1..3] == [
     parts,

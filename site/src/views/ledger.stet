@@ -29,6 +29,9 @@ pub data UserLine {
   delivery: Int,
   shortage: Int,
   limit: Text,
+  minimum: Int?,
+  minimum_priority: Int?,
+  lack: Int?,
 }
 
 pub UserLine is fields.Fields
@@ -83,13 +86,16 @@ view ChannelTable() {
 
 view UserTable() {
   live columns = [
-    name_column("name", "User"),
-    name_column("source", "Source"),
-    number_column("priority", "Priority"),
-    number_column("demand", "Demand"),
-    number_column("delivery", "Delivery"),
-    number_column("shortage", "Short"),
-    column("limit", "Limit", width: 150),
+    name_column("name", "User", width: 104),
+    name_column("source", "Source", width: 96),
+    number_column("priority", "Priority", width: 68),
+    number_column("demand", "Demand", width: 78),
+    number_column("delivery", "Delivery", width: 76),
+    number_column("shortage", "Short", width: 70),
+    column("limit", "Limit", width: 76, cell_class: "wrap"),
+    number_column("minimum", "Minimum", width: 82),
+    number_column("minimum_priority", "Its priority", width: 86),
+    number_column("lack", "Lacks", width: 70),
   ]
   live lines = List.filled_by(exercise.network.users.size, at => user_line(at))
   live table = data_table.table(
@@ -121,12 +127,12 @@ view UserTable() {
   </data_table.Table>
 }
 
-fn name_column(field: Str, label: Str) -> data_table.Column {
-  column(field, label, cell_class: "wrap")
+fn name_column(field: Str, label: Str, width: data_table.Width? = none) -> data_table.Column {
+  column(field, label, width: width, cell_class: "wrap")
 }
 
-fn number_column(field: Str, label: Str) -> data_table.Column {
-  column(field, label, width: 100, numeric: true)
+fn number_column(field: Str, label: Str, width: data_table.Width = 100) -> data_table.Column {
+  column(field, label, width: width, numeric: true)
 }
 
 // A number gets its commas, but a source whose name is a number doesn't.
@@ -152,6 +158,7 @@ fn channel_line(at: Size) -> ChannelLine {
 fn user_line(at: Size) -> UserLine {
   shared = exercise.shown
   user = shared.network.users[at]
+  has_minimum = user.minimum > 0
   UserLine {
     at,
     name: user.name,
@@ -161,5 +168,8 @@ fn user_line(at: Size) -> UserLine {
     delivery: shared.delivery(at),
     shortage: shared.shortage(at),
     limit: words.limit_title(exercise.causes[at].limit),
+    minimum: if has_minimum { user.minimum } else { none },
+    minimum_priority: if has_minimum { user.minimum_column + 1 } else { none },
+    lack: if has_minimum { shared.lack(at) } else { none },
   }
 }

@@ -1,6 +1,6 @@
 import test_tabs { BrowserTab, css }
 import ../page { open_with, polder }
-import ../rules/samples { sample }
+import ../rules/samples { sample, with_minimum }
 
 with test_tabs
 
@@ -42,4 +42,26 @@ test "empty tables say so" {
   tab = open_with(sample(5, [], []))
   tab.click("Channels and users")
   expect tab.is_visible("There are no channels yet.") and tab.is_visible("There are no users yet.")
+}
+
+test "the table of users ends with the minimum, its priority and what it lacks, or with blanks" {
+  tab = open_with(with_minimum(with_minimum(polder(), 1, 120, 3), 4, 9, 0))
+  tab.click("Channels and users")
+  last_three = ":nth-last-child(-n + 3)"
+  expect tab.texts(css(".users th{last_three}")) == ["Minimum", "Its priority", "Lacks"]
+  expect tab.texts(css(".users tbody tr:has(button) td{last_three}"))
+      .chunks(3)
+      .map(cells => cells.join(","))
+    == [",,", "120,4,20", ",,", ",,", "9,1,0"]
+}
+
+test "every column of the table of users is in view on a laptop, even with the largest figures" {
+  largest = sample(0, [], [(0, 1_000_000, 3), (0, 1_000_000, 0)])
+  tab = open_with(with_minimum(largest, 0, 1_000_000, 0))
+  tab.resize(1280, 740)
+  tab.click("Channels and users")
+  (last, panel) =
+    (tab.bounding_box(css(".users th:last-child")), tab.bounding_box(css(".panel:has(.users)")))
+  expect last.x + last.width <= panel.x + panel.width
+  expect not tab.overflows_horizontally(css(".users :is(td, th *)"))
 }
