@@ -108,6 +108,25 @@ pub data Trial {
 // What the mover gives up, which is negative if it gains.
 pub fn Trial.freed(self) -> Int { -@effect.changes[@mover] }
 
+// Each obstacle that a bystander meets, once, in the order that they first come up.
+pub fn Trial.obstacles(self) -> List<Obstacle> {
+  claim every obstacle: Obstacle {
+    result.count_of(obstacle)
+      == if any bystander in @bystanders { bystander.obstacle == obstacle } { 1 } else { 0 }
+  }
+
+  var found = List<Obstacle>()
+  for bystander in @bystanders {
+    if not found.has(bystander.obstacle) { found.push(bystander.obstacle) }
+  }
+
+  found
+}
+
+pub fn Trial.left_out_by(self, obstacle: Obstacle) -> List<Size> {
+  @bystanders.filter(bystander => bystander.obstacle == obstacle).map(bystander => bystander.user)
+}
+
 pub fn try_move(before: Allocation, mover: Size, to: Column) -> Trial {
   require mover < before.network.users.size
   claim result.mover == mover and result.to == to and is_true_of(before, result)

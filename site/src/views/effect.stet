@@ -53,11 +53,11 @@ pub view EffectOf(trial: Trial) {
       <section>
         <h3>"Short, but gains nothing"</h3>
         <ul class="bystanders">
-          for bystander in trial.bystanders {
+          for obstacle in trial.obstacles() key obstacle {
             <li>
-              <b>{users[bystander.user].name}</b>
+              <b>{names_of(trial.left_out_by(obstacle))}</b>
               ": "
-              {explain(bystander.obstacle, users[trial.mover].name)}
+              {explain(obstacle, users[trial.mover].name)}
             </li>
           }
         </ul>

@@ -1,5 +1,6 @@
 import test_tabs { BrowserTab, css }
 import ../page { carry, deliveries, on_card, open_with, polder }
+import ../rules/network { Column, Demand }
 import ../rules/samples { sample }
 
 with test_tabs
@@ -95,4 +96,17 @@ test "the report's bars are to scale, with half of a track for the largest chang
 test "the overview counts the gainers that it has no room for" {
   tab = open_with(sample(60, [], [(0, 60, 0)] + List.filled(6, (0, 10, 1))))
   expect tab.texts(css(".gainers"))[0] == "B +10 C +10 D +10 E +10 and 2 more"
+}
+
+test "those who gain nothing are grouped by cause, and all are named" {
+  users: List<(Size, Demand, Column)> = [
+    (0, 50, 0), (0, 99, 1), (2, 5, 1), (1, 9, 0), (0, 5, 2), (2, 5, 1), (1, 9, 0), (0, 5, 2),
+  ]
+  tab = open_with(sample(60, [(0, 10, 0), (0, 0, 0)], users + List.filled(3, (2, 5, 3))))
+  carry(tab, "A", 3)
+  expect tab.texts(css(".bystanders li")) == [
+    "C, F, I, J and K: held at Canal 2, which is closed and carries no water for A.",
+    "D and G: held at Canal 1, which is full and carries no water for A.",
+    "E and H: others take all the freed water first.",
+  ]
 }
