@@ -16,6 +16,8 @@
 
 .controls label { font: 600 1.05rem var(--font-heading) }
 .controls input[type="range"] { grid-column: span 2; width: 100%; margin: 0 }
+#accepted { grid-column: span 2; text-align: right }
+.controls:not(:has(#supply:invalid)) #accepted { display: none }
 #supply { min-width: 0; font-weight: 700; text-align: right }
 
 .balance { display: flex; flex-wrap: wrap; justify-content: space-between; column-gap: 14px }

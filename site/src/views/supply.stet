@@ -1,14 +1,20 @@
 // The supply to set, and a bar of where it all goes.
+import widgets/toasts
 import ../exercise
 import ../rules/minimums
-import ../rules/network { Flow }
+import ../rules/network { Flow, max_flow }
 import ../rules/outlook
 import ../words { liters }
 import ./symbols { BelowIcon }
 
+const accepted = "Enter a whole number from 0 to {liters(max_flow)}."
+
 pub view Supply() {
   live supply = exercise.shown.network.supply()
   live top = outlook.top_supply(exercise.network)
+
+  // A field that holds a Flow would refuse a larger number itself, without saying what it accepts.
+  live written: Int = @supply
 
   <section class="supply sheet" aria-label="Supply">
     <div class="controls">
@@ -18,11 +24,13 @@ pub view Supply() {
           id="supply"
           inputmode="numeric"
           autocomplete="off"
-          value={@supply}
-          on.change={exercise.set_supply(value)}
+          aria-describedby="accepted"
+          value={@written}
+          on.change={enter_supply(value)}
         />
         <span>"l/s"</span>
       </span>
+      <small id="accepted" class="danger">{accepted}</small>
       // A slider that's let go where it began sends no change, so the pointer ends a pull too.
       <input
         type="range"
@@ -39,6 +47,11 @@ pub view Supply() {
     </div>
     <BalanceBar supply={@supply}/>
   </section>
+}
+
+fn enter_supply(typed: Int) {
+  supply = Flow.of(typed) else return toasts.show("River supply: {accepted}", kind: :error)
+  exercise.set_supply(supply)
 }
 
 // A power of ten that gives a slider between 100 and 1,000 stops.

@@ -45,6 +45,28 @@ test "a supply that isn't a whole number in range changes nothing" {
   }
 }
 
+test "a supply that's out of range is told what's accepted, and the ends of the range are" {
+  tab = open_with(polder())
+  tab.type("River supply", each("2000000", "1000001", "-1"))
+  tab.press("enter")
+  expect tab.has_text(css(".toasts"), "River supply: Enter a whole number from 0 to 1,000,000 l/s.")
+  expect tab.value("River supply") == "1000" and not tab.screen().contains("isn't valid")
+  for (typed, delivered) in [("0", "0 0 0 0 0"), ("1000000", "200 100 500 400 100")] {
+    tab.type("River supply", typed)
+    tab.press("enter")
+    expect deliveries(tab) == delivered
+  }
+}
+
+test "so is one that isn't a whole number" {
+  tab = open_with(polder())
+  hint = "Enter a whole number from 0 to 1,000,000 l/s."
+  expect not tab.is_visible(hint)
+  tab.type("River supply", each("lots", "2.5", "99999999999999999999"))
+  tab.press("enter")
+  expect tab.is_visible(hint)
+}
+
 test "a supply can be typed as the page writes it" {
   tab = open_with(polder())
   tab.type("River supply", "2,000")
