@@ -9,10 +9,11 @@
   line-height: 1.35;
 }
 
-.drawing { position: relative }
+/* A deep network is squeezed sideways, so that its deepest label still has 190px. */
+.drawing { position: relative; --fitted: min(var(--spread), 100% - var(--margin) - 190px) }
 
 ul { position: relative; margin: 0; padding: 0; list-style: none }
-li { display: flex; margin: 0 }
+li { display: flex; margin: 0; padding-left: calc(var(--margin) + var(--fitted) * var(--across)) }
 
 .stop {
   display: flex;
@@ -74,6 +75,8 @@ li { display: flex; margin: 0 }
   font-size: 12px;
 }
 
+.user.below .node { border: 0; border-radius: 6px; background: var(--loss); font-size: 15px }
+.below .node :global(.below-icon) { color: var(--sheet) }
 .below .name { color: var(--loss); font-weight: 700 }
 .subject .node { box-shadow: 0 0 0 3px var(--highlight) }
 .subject .name { font-weight: 700 }

@@ -5,22 +5,19 @@ import ../rules/outline
 import ../words { liters, percent }
 import ./forms
 import ./symbols { BelowIcon, Change, KindIcon, tone }
-import ./waterways { Waterways, height_of }
-
-// A deep network scrolls sideways, rather than squeeze its labels below this.
-const least_label_width = 150.0
+import ./waterways { Waterways, height_of, margin }
 
 pub view CanalMap() {
   live rows = outline.rows(exercise.shown.network)
   live places = waterways.spots(@rows)
-  live deepest = @places.map(spot => spot.x).max() else 0.0
+  live spread = waterways.spread(@places)
 
   <section class="map sheet" aria-label="Canals">
-    <div class="drawing" style.min-width="{@deepest + least_label_width}px">
+    <div class="drawing" style.--margin="{margin}px" style.--spread="{@spread}px">
       <Waterways rows={@rows} places={@places}/>
       <ul>
         for at, row in @rows key at {
-          <li style.height="{height_of(row)}px" style.padding-left="{@places[at].x}px">
+          <li style.height="{height_of(row)}px" style.--across={(@places[at].x - margin) / @spread}>
             match row.stop {
               :channel(channel) => <ChannelLabel channel={channel}/>
               :user(user) => <UserLabel at={user}/>
@@ -71,9 +68,10 @@ view UserLabel(at: Size) {
     class.below={is_below}
     on.click={exercise.ask_about(user.id)}
   >
-    <span class="node"><KindIcon kind={user.kind}/></span>
+    <span class="node">
+      if is_below { <BelowIcon/> } else { <KindIcon kind={user.kind}/> }
+    </span>
     <span class="words"><span class="name" title={user.name}>{user.name}</span></span>
-    if is_below { <BelowIcon/> }
     <Change user={at}/>
     <span class="share">{percent(exercise.shown.delivery(at), user.demand)}</span>
     <span class="rank" role="img" aria-label={words.priority(user.column)}>

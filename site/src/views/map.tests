@@ -1,6 +1,7 @@
 import test_tabs { css }
 import ../page { open_with, polder }
-import ../rules/samples { sample }
+import ../rules/network { Network }
+import ../rules/samples { sample, with_minimum }
 
 with test_tabs
 
@@ -30,4 +31,37 @@ test "water is drawn as wide as the square root of its flow, and not at all wher
   )
   expect widths == ["11.5", "11.5", "5.75", "5.75", "0", "0"]
   expect tab.count(css(".ripple")) == 4
+}
+
+// Each channel is the only branch of the one before it, and has a user. The last one is full.
+fn chain(length: Size) -> Network {
+  network = sample(
+    9000,
+    List.filled_by(length, at => (at, if at == length - 1 { 10 } else { 9000 }, 1)),
+    List.filled_by(length, at => (at + 1, 100, 3)),
+  )
+  var users = copy network.users
+  users[length - 1].name = "Reed marsh"
+  with_minimum(Network { ..network, users }, length - 1, 50, 0)
+}
+
+test "the shares, the flags and the deepest names of a long chain stay in view" {
+  set_time_limit(120s)
+  length = each(12, 60)
+  tab = open_with(chain(length))
+  for width in [1280, 1181, 360] {
+    tab.resize(width, 740)
+    expect not tab.overflows_horizontally(css(".map"))
+    expect not tab.overflows_horizontally(css(".map .name"))
+    map = tab.bounding_box(css(".map"))
+    for part in [".flag", ".below .share", ".below .rank"] {
+      box = tab.bounding_box(css(".map {part}"))
+      expect box.width > 0.0 and box.x + box.width <= map.x + map.width
+    }
+
+    // The water still ends at the deepest user.
+    (water, node) =
+      (tab.bounding_box(css(".drawing > svg")), tab.bounding_box(css(".map .below .node")))
+    expect (water.x + water.width - (node.x + node.width / 2.0)).abs() < 1.0
+  }
 }

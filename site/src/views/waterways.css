@@ -1,5 +1,14 @@
-svg { position: absolute; top: 0; left: 0; max-width: none; fill: none }
+svg {
+  position: absolute;
+  top: 0;
+  left: var(--margin);
+  width: var(--fitted);
+  overflow: visible;
+  fill: none;
+}
 
+/* Squeezing the drawing leaves the water as wide as it was. */
+path { vector-effect: non-scaling-stroke }
 .bed { stroke: var(--dry); stroke-linecap: round }
 .stream { stroke: var(--water); stroke-linecap: round; transition: stroke-width 0.3s }
 

@@ -7,7 +7,7 @@ import ../rules/outlook
 const user_height = 29.0
 const channel_height = 44.0
 const indent = 37.0
-const margin = 22.0
+pub const margin = 22.0
 const bend = 16.0
 const widest_bed = 23.0
 
@@ -30,6 +30,11 @@ pub fn spots(rows: [Row]) -> List<Spot> {
   }
 
   found
+}
+
+// How far the drawing reaches to the right of the river, where there's room for it.
+pub fn spread(places: [Spot]) -> F64 {
+  max((places.map(spot => spot.x).max() else margin) - margin, indent)
 }
 
 // Widths go by the square root, so that a ditch can still be seen beside the river.
@@ -77,9 +82,9 @@ fn route_to(user: Size, rows: [Row], places: [Spot]) -> Text {
 pub view Waterways(rows: [Row], places: [Spot]) {
   live all = reaches(exercise.shown, rows, places)
   live widest = outlook.top_supply(exercise.network)
-  live right = places.map(spot => spot.x).max() else 0.0
+  live height = rows.sum(row => height_of(row))
 
-  <svg width={@right + margin} height={rows.sum(row => height_of(row))} aria-hidden="true">
+  <svg viewBox="{margin} 0 {spread(places)} {@height}" preserveAspectRatio="none" height={@height} aria-hidden="true">
     // Every bed is drawn before any water, so that the water runs unbroken through the junctions.
     for at, reach in @all key at {
       <path class="bed" d={reach.path} stroke-width={width_of(reach.room, @widest) + 3.0}/>
