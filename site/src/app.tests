@@ -3,7 +3,9 @@ import ./example
 import ./page { ask_about, carry, open_with, polder }
 import ./rules/models { by_search, limits_by_the_book, parts_by_the_book }
 import ./rules/network { Channel, Name, Network, User, max_flow, max_users }
-import ./rules/samples { large, seeded, shared_as_users, with_other_ids }
+import ./rules/samples {
+  large, seeded, shared_as_users, with_drawn_minimums, with_minimum, with_other_ids,
+}
 import ./words
 
 with test_tabs
@@ -67,6 +69,31 @@ test "a shortage's parts fit a phone, even with the longest names" {
   expect tab.has_text(css(".owed"), network.channels[5].name) and cut_off_parts(tab) == []
 }
 
+test "minimums fit too, even with the longest names and the largest figures" {
+  set_time_limit(120s)
+  var users = copy with_longest_names().users
+  users[8].demand = max_flow
+  network = with_minimum(
+    with_minimum(Network { ..with_longest_names(), users }, 8, max_flow, 2),
+    10,
+    100,
+    0,
+  )
+  tab = open_with(network)
+  for width in [1280, 360] {
+    tab.resize(width, 740)
+    for pane in Pane.all {
+      tab.click(pane.label)
+      expect cut_off_parts(tab) == []
+    }
+
+    tab.click(css(".map .name", text: network.users[2].name))
+    expect tab.count(css(".crossing")) == 1 and cut_off_parts(tab) == []
+    expect not tab.overflows_horizontally(css(".priority, .served-minimums ul"))
+    tab.click("Close")
+  }
+}
+
 // The figures among the elements that match, without their commas.
 fn figures(texts: [Text]) -> List<Int> { texts.filter_map(text => text.replace(",", "").to_int()) }
 
@@ -81,7 +108,7 @@ test "the cards' deliveries add up to the sum that the page shows" (seed: u32) {
 
 test "clicking and typing at random never breaks the page" {
   set_time_limit(120s)
-  open_with(polder()).run_random_steps(80)
+  open_with(each(polder(), with_minimum(polder(), 4, 150, 1))).run_random_steps(80)
 }
 
 // The other tests of large networks run as native code, and the page runs as JavaScript.
@@ -109,6 +136,23 @@ test "the page shows the models' answers for the largest networks" {
         .flat_map(pair => pair.map(n => n.with_commas()))
     tab.close()
   }
+}
+
+test "and for one of them with minimums" {
+  set_time_limit(120s)
+  largest = List
+      .filled_by(20, seed => large(u32(seed)))
+      .first_where(network => network.users.size == max_users and network.supply() == max_flow)
+    else panic("the test above finds two")
+  network = with_drawn_minimums(largest, 1)
+  tab = open_with(network)
+  deliveries = by_search(network)
+  cards = List.filled_by(max_users, at => at).sorted_by(at => network.users[at].column)
+  expect figures(tab.texts(css(".delivery b"))) == cards.map(at => deliveries[at])
+
+  below = cards.filter(at => deliveries[at] < network.users[at].minimum)
+  expect tab.texts(css(".board .below .name")) == below.map(at => Text(network.users[at].name))
+  expect tab.texts(css(".below-count")) == ["{below.size} users are below their minimums"]
 }
 
 // What the page shows along the way through each thing that names a user by its id or position.

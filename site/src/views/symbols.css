@@ -9,5 +9,6 @@
 }
 
 .minimum :global(svg) { flex: none; margin-top: 0.15em }
-.minimum b { color: var(--foreground); font-weight: 600; white-space: nowrap }
+.minimum b { color: var(--foreground); font-weight: 600 }
+.minimum b, .unbroken { white-space: nowrap }
 .minimum.below, .minimum.below b { color: var(--loss) }

@@ -50,7 +50,9 @@ pub view Minimum(at: Size) {
   <p class="minimum" class.below={lack > 0}>
     if lack > 0 { <BelowIcon/> } else { <Icon name={icons.droplet}/> }
     <span>
-      "Minimum {words.liters(user.minimum)} at {words.priority(user.minimum_column)}: "
+      "Minimum {words.liters(user.minimum)} at "
+      <span class="unbroken">"{words.priority(user.minimum_column)}:"</span>
+      " "
       <b>{if lack > 0 { "lacks {words.liters(lack)}" } else { "met" }}</b>
     </span>
   </p>
