@@ -78,9 +78,9 @@ pub fn Allocation.balance(self) -> Balance {
 
   var by_column = List.filled(column_count, 0), lost = 0
   for at, user in @network.users {
-    for column in 0..column_count {
-      by_column[column] += portions.served(user, @delivery(at), column)
-    }
+    apart = if portions.is_split(user) { min(@delivery(at), user.minimum) } else { 0 }
+    by_column[user.minimum_column] += apart
+    by_column[user.column] += @delivery(at) - apart
   }
 
   for channel in 0..@network.channels.size {

@@ -9,9 +9,9 @@ pub fn is_split(user: User) -> Bool { user.minimum > 0 and user.minimum_column <
 pub fn portion(user: User, column: Column) -> Flow {
   claim result == wanted_in(user, column)
 
-  apart = if is_split(user) { user.minimum } else { 0 }
-  if column == user.column { return user.demand - apart }
-  if column == user.minimum_column { apart } else { 0 }
+  if not is_split(user) { return if column == user.column { user.demand } else { 0 } }
+  if column == user.column { return user.demand - user.minimum }
+  if column == user.minimum_column { user.minimum } else { 0 }
 }
 
 // What it asks for in the columns above this one.

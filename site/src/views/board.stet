@@ -84,7 +84,7 @@ view Card(id: Size) {
       <span class="share">{percent(delivery, user.demand)}</span>
     </p>
     <div class="gauge"><div style.width="{F64(delivery) * 100.0 / F64(user.demand)}%"></div></div>
-    <Minimum at={at}/>
+    if user.minimum > 0 { <Minimum at={at}/> }
     <p class="limit">
       <LimitIcon limit={cause.limit}/>
       <strong>{words.limit_title(cause.limit)}</strong>

@@ -34,7 +34,7 @@ pub view Inspector(at: Size) {
         </p>
       }
       <p class="reason">{reason(at, cause)}</p>
-      <Minimum at={at}/>
+      if user.minimum > 0 { <Minimum at={at}/> }
       if limit != :served { <Helpers at={at}/> }
     </div>
     <WhatIf at={at} key={user.column}/>

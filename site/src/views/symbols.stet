@@ -45,8 +45,6 @@ pub view BelowIcon() {
 pub view Minimum(at: Size) {
   (user, lack) = (exercise.shown.network.users[at], exercise.shown.lack(at))
 
-  if user.minimum == 0 { return }
-
   <p class="minimum" class.below={lack > 0}>
     if lack > 0 { <BelowIcon/> } else { <Icon name={icons.droplet}/> }
     <span>
