@@ -66,8 +66,7 @@ fn serve(network: Network, edit water: Water, column: Column) {
       Turn { column, level, raised: 0 },
       Turn { column, level: next - 1, raised: 0 },
     )
-    trial = raised(network, water, column, next)
-    if leap == 1 or not strands_anybody(network, water, trial, column, next) {
+    if raised(network, water, column, next, may_strand: leap == 1) is some(trial) {
       proof level_rises(network, water, trial, column, level, next)
       (water, level) = (trial, next)
     }
@@ -85,12 +84,26 @@ fn due(user: User, column: Column, level: Level) -> Flow {
 }
 
 // The water once each user in the column has drawn as much as it can of what it's due at `level`.
-fn raised(network: Network, water: Water, column: Column, level: Level) -> Water {
+// Unless `may_strand`, it's none as soon as a user who could still draw before falls short.
+fn raised(
+  network: Network,
+  water: Water,
+  column: Column,
+  level: Level,
+  may_strand: Bool = false,
+) -> Water? {
   proved require is_possible(network, water) and level > 0
   proved require is_within(network, water, Turn { column, level: level - 1, raised: 0 })
-  claim is_possible(network, result) and builds_on(network, water, result)
-  claim is_within(network, result, Turn { column, level, raised: 0 })
-  claim every user in 0..network.users.size { has_drawn(network, result, column, level, user) }
+  claim if may_strand { result is not none }
+  claim if result is some(trial) {
+    is_possible(network, trial)
+      and builds_on(network, water, trial)
+      and is_within(network, trial, Turn { column, level, raised: 0 })
+      and (every user in 0..network.users.size { has_drawn(network, trial, column, level, user) })
+      and (may_strand or every user in 0..network.users.size {
+        is_blocked(network, water, user) or not is_behind(network, trial, column, level, user)
+      })
+  }
 
   var higher = copy water
   for at, user in network.users {
@@ -101,7 +114,12 @@ fn raised(network: Network, water: Water, column: Column, level: Level) -> Water
     spec turn = Turn { column, level: level - 1, raised: at + 1 }
     proof turns.moves_on(network, higher, Turn { ..turn, raised: at }, turn)
     if portion(user, column) > 0 {
-      top_up(network, edit higher, at, due(user, column, level))
+      goal = due(user, column, level)
+      top_up(network, edit higher, at, goal)
+      if higher.deliveries[at] < goal and not may_strand and not is_blocked(network, water, at) {
+        return none
+      }
+
       proof turns.draw_stays_within(network, before, higher, turn, at, network.channels.size - 1)
     }
 
@@ -127,33 +145,6 @@ fn top_up(network: Network, edit water: Water, user: Size, goal: Flow) {
   water.deliveries[user] += draw(network, edit water.flows, network.users[user].channel, wanted)
   proof one_delivery_changed(network, (old water).deliveries, water.deliveries, user)
   proof bottlenecks_stay(network, (old water).flows, water.flows)
-}
-
-// Whether a user who could still draw before the trial falls short in it.
-fn strands_anybody(
-  network: Network,
-  before: Water,
-  trial: Water,
-  column: Column,
-  level: Level,
-) -> Bool {
-  proved require has_shape(network, before) and has_shape(network, trial)
-  claim result or every user in 0..network.users.size {
-    is_blocked(network, before, user) or not is_behind(network, trial, column, level, user)
-  }
-
-  for user in 0..network.users.size {
-    if is_behind(network, trial, column, level, user) and not is_blocked(network, before, user) {
-      return true
-    }
-  }
-
-  false
-}
-
-fn is_behind(network: Network, water: Water, column: Column, level: Level, user: Size) -> Bool {
-  portion(network.users[user], column) > 0
-    and water.deliveries[user] < due(network.users[user], column, level)
 }
 
 fn is_blocked(network: Network, water: Water, user: Size) -> Bool {

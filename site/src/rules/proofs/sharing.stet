@@ -1,5 +1,19 @@
 part of sharing
 
+// The user has a portion in the column, and less than it's due at the level.
+spec fn is_behind(
+  network: Network,
+  water: Water,
+  column: Column,
+  level: Level,
+  user: Size,
+) -> Bool {
+  require has_shape(network, water), user < network.users.size
+
+  wanted_in(network.users[user], column) > 0
+    and water.deliveries[user] < due(network.users[user], column, level)
+}
+
 // The user has all that it asks for above this column, or was stopped in its turn.
 spec fn is_done_above(network: Network, water: Water, column: Int, user: Size) -> Bool {
   require has_shape(network, water), user < network.users.size
