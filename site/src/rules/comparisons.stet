@@ -1,10 +1,12 @@
-// What's true of any two allocations that differ by a move, a supply or a demand. The page's
-// findings rest on these. Nothing here runs.
+// What's true of any two allocations that differ by a move, a supply, a demand or a minimum. The
+// page's findings rest on these. Nothing here runs.
 import ./allocation { Allocation }
 import ./canals { arriving, bottleneck }
-import ./network { Network, river }
-import ./portions { next_column, wanted_above, wanted_in }
-import ./turns { Turn, asked, asks_no_more, has_room, has_same_layout, intake_for, load, turn_after }
+import ./network { Column, Network, User, river }
+import ./portions { next_column, received_in, wanted_above, wanted_in }
+import ./turns {
+  Turn, asked, asks_no_more, has_room, has_same_layout, intake_for, load, turn_after,
+}
 
 part proofs/comparisons
 
@@ -78,6 +80,74 @@ pub proof fn river_is_no_help(now: Allocation, other: Allocation, me: Size) {
     had_room(other, me, now.delivery(me), full)
     has_no_more_ahead(other.network, now.network, me, now.delivery(me), full)
   }
+}
+
+// What's asked for in the lower columns makes no difference to my portion in this one, even if it's
+// my own remainder.
+pub proof fn lower_columns_change_nothing(
+  one: Allocation,
+  other: Allocation,
+  column: Column,
+  me: Size,
+) {
+  spec mine = one.network.users[me]
+
+  require me < one.network.users.size, has_same_layout(one.network, other.network)
+  require one.network.supply() == other.network.supply()
+  require every at, user in one.network.users {
+    every upper in 0..column + 1 {
+      wanted_in(other.network.users[at], upper) == wanted_in(user, upper)
+    }
+  }
+
+  claim received_in(mine, one.delivery(me), column)
+    == received_in(other.network.users[me], other.delivery(me), column)
+
+  prove every at, user in one.network.users {
+    wanted_above(other.network.users[at], column) == wanted_above(user, column)
+      and wanted_above(other.network.users[at], column + 1) == wanted_above(user, column + 1)
+  } by {
+    prove wanted_in(other.network.users[at], 0) == wanted_in(user, 0)
+    prove column < 1 or wanted_in(other.network.users[at], 1) == wanted_in(user, 1)
+    prove column < 2 or wanted_in(other.network.users[at], 2) == wanted_in(user, 2)
+    prove column < 3 or wanted_in(other.network.users[at], 3) == wanted_in(user, 3)
+  }
+
+  spec in_one = received_in(mine, one.delivery(me), column)
+  spec in_other = received_in(mine, other.delivery(me), column)
+  if in_one > 0 {
+    keeps_a_liter(one, other, me, wanted_above(mine, column) + in_one - 1)
+  }
+
+  if in_other > 0 {
+    keeps_a_liter(other, one, me, wanted_above(mine, column) + in_other - 1)
+  }
+}
+
+// Only my minimum differs, and it's new, larger or at a higher priority.
+pub spec fn has_stronger_minimum(before: Network, after: Network, me: Size) -> Bool {
+  require me < before.users.size
+
+  was = before.users[me]
+  now = after.users.get(me) else return false
+  after.channels == before.channels
+    and after.users == before.users.with_item_at(me, now)
+    and now == User { ..was, minimum: now.minimum, minimum_column: now.minimum_column }
+    and now.minimum >= was.minimum
+    and (was.minimum == 0 or now.minimum_column <= was.minimum_column)
+}
+
+// Protecting me never brings me less, and never brings another more.
+pub proof fn minimum_only_protects(before: Allocation, after: Allocation, me: Size) {
+  require me < before.network.users.size, has_stronger_minimum(before.network, after.network, me)
+  claim after.delivery(me) >= before.delivery(me)
+  claim every other in 0..before.network.users.size {
+    if other != me { after.delivery(other) <= before.delivery(other) }
+  } by {
+    loses_nothing(after, before, other)
+  }
+
+  loses_nothing(before, after, me)
 }
 
 // The columns never change how much the river gives.

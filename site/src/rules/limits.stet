@@ -53,8 +53,10 @@ fn cause_of(shared: Allocation, user: Size, unopposed: Allocation) -> Cause {
 
   me = shared.network.users[user]
   column = portions.short_column(me, shared.delivery(user))
-  full = shared.held_at(user)
-    else return Cause { column, limit: :served, to_higher: 0, to_place: 0, place: none }
+  full = shared.held_at(user) else {
+    proof stays_served(shared, user)
+    return Cause { column, limit: :served, to_higher: 0, to_place: 0, place: none }
+  }
 
   proof going_first_gives_one_answer(shared, unopposed, user)
   has = portions.served(me, shared.delivery(user), column)

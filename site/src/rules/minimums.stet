@@ -5,6 +5,8 @@ import ./edits
 import ./network { Flow, Network, max_flow }
 import ./turns
 
+part proofs/minimums
+
 // The users whose whole delivery is less than their minimum, in the network's order.
 pub fn users_below(shared: Allocation) -> List<Size> {
   claim every user in result { user < shared.network.users.size }
@@ -60,7 +62,10 @@ fn is_enough(network: Network, supply: Flow) -> Bool {
   }
 
   tried = Allocation(edits.with_supply(network, supply))
-  users_below(tried).is_empty()
+  proof more_supply_meets_them_too(network, tried)
+  below = users_below(tried)
+  prove if not below.is_empty() { below.count_of(below[0]) > 0 }
+  below.is_empty()
 }
 
 spec fn meets_every_minimum(plan: Allocation) -> Bool {

@@ -9,7 +9,10 @@ pub fn is_split(user: User) -> Bool { user.minimum > 0 and user.minimum_column <
 pub fn portion(user: User, column: Column) -> Flow {
   claim result == wanted_in(user, column)
 
-  if not is_split(user) { return if column == user.column { user.demand } else { 0 } }
+  if not is_split(user) {
+    return if column == user.column { user.demand } else { 0 }
+  }
+
   if column == user.column { return user.demand - user.minimum }
   if column == user.minimum_column { user.minimum } else { 0 }
 }

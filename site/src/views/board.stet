@@ -43,8 +43,9 @@ view PriorityColumn(column: Column) {
 
 // These come after the cards, so that none shifts under a held card when the list changes.
 view ServedMinimums(column: Column) {
-  live users = exercise.shown.network.users
-    .filter(user => portions.is_split(user) and user.minimum_column == column)
+  live users = exercise.shown.network.users.filter(
+    user => portions.is_split(user) and user.minimum_column == column
+  )
 
   if @users.is_empty() { return }
 

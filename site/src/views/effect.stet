@@ -24,7 +24,11 @@ pub view EffectOf(trial: Trial) {
       <BelowIcon/>
       <span>
         <b>{names_of(effect.fallen)}</b>
-        if effect.fallen.size == 1 { " falls below its minimum." } else { " fall below their minimums." }
+        if effect.fallen.size == 1 {
+          " falls below its minimum."
+        } else {
+          " fall below their minimums."
+        }
       </span>
     </p>
   }

@@ -51,7 +51,9 @@ pub view Minimum(at: Size) {
       "Minimum {words.liters(user.minimum)} at "
       <span class="unbroken">"{words.priority(user.minimum_column)}:"</span>
       " "
-      <b>{if lack > 0 { "lacks {words.liters(lack)}" } else { "met" }}</b>
+      <b>
+        {if lack > 0 { "lacks {words.liters(lack)}" } else { "met" }}
+      </b>
     </span>
   </p>
 }

@@ -84,7 +84,12 @@ pub view Waterways(rows: [Row], places: [Spot]) {
   live widest = outlook.top_supply(exercise.network)
   live height = rows.sum(row => height_of(row))
 
-  <svg viewBox="{margin} 0 {spread(places)} {@height}" preserveAspectRatio="none" height={@height} aria-hidden="true">
+  <svg
+    viewBox="{margin} 0 {spread(places)} {@height}"
+    preserveAspectRatio="none"
+    height={@height}
+    aria-hidden="true"
+  >
     // Every bed is drawn before any water, so that the water runs unbroken through the junctions.
     for at, reach in @all key at {
       <path class="bed" d={reach.path} stroke-width={width_of(reach.room, @widest) + 3.0}/>

@@ -62,9 +62,21 @@ proof fn load_is_met(shared: Allocation, turn: Turn, home: Size, channel: Size) 
 
 // Of two users' next liters, one is asked for first.
 proof fn one_asks_first(network: Network, me: Size, mine: Int, other: Size, theirs: Int) {
-  require me < network.users.size, other < network.users.size, me != other, mine >= 0, theirs >= 0
-  claim asked(network, turn_after(network, me, mine), other) <= theirs
-    or asked(network, turn_after(network, other, theirs), me) <= mine
+  spec my_turn = turn_after(network, me, mine)
+  spec their_turn = turn_after(network, other, theirs)
+
+  require me < network.users.size, other < network.users.size, me != other
+  require 0 <= mine < network.users[me].demand, 0 <= theirs < network.users[other].demand
+
+  claim asked(network, my_turn, other) <= theirs or asked(network, their_turn, me) <= mine
+
+  turns.asks_for_one_more(network, me, mine)
+  turns.asks_for_one_more(network, other, theirs)
+  if (my_turn.column, my_turn.level, me) < (their_turn.column, their_turn.level, other) {
+    turns.asked_grows(network, my_turn, network, Turn { ..their_turn, raised: other }, other)
+  } else {
+    turns.asked_grows(network, their_turn, network, Turn { ..my_turn, raised: me }, me)
+  }
 }
 
 proof fn asks_within_demand(network: Network, me: Size, liters: Int, other: Size) {
@@ -77,7 +89,8 @@ proof fn asks_within_demand(network: Network, me: Size, liters: Int, other: Size
   claim 0 <= asked(network, turn, other) <= network.users[other].demand
   claim asked(network, turn, me) <= liters + 1
 
-  turns.level_of_next_liter(network.users[me].demand, liters, turns.full_level)
+  turns.asks_for_one_more(network, me, liters)
+  turns.asks_within_its_column(network, turn, other)
 }
 
 // Anybody who shares my limit and was refused an earlier liter would have kept me from this one.
@@ -119,6 +132,15 @@ proof fn has_no_room(shared: Allocation, me: Size, liters: Int) {
 
   claim shared.held_at(me) is some(full) and not has_room(network, later, full)
 
+  turns.asks_for_one_more(network, me, shared.delivery(me))
+  turns.asks_for_one_more(network, me, liters)
+  prove next.column < later.column or (next.column == later.column and next.level <= later.level)
+  prove every other in 0..network.users.size {
+    asked(network, next, other) <= asked(network, later, other)
+  } by {
+    turns.asked_grows(network, next, network, later, other)
+  }
+
   if shared.held_at(me) is some(full) { turns.load_grows(network, next, network, later, full) }
 }
 
@@ -127,14 +149,25 @@ proof fn has_no_more_ahead(before: Network, after: Network, me: Size, liters: In
   spec now = turn_after(after, me, liters)
 
   require me < before.users.size, channel < before.channels.size, has_same_layout(before, after)
-  require 0 <= liters < before.users[me].demand == after.users[me].demand
+  require 0 <= liters < min(before.users[me].demand, after.users[me].demand)
   require asks_no_later(before, after, me, liters)
 
   claim load(after, now, channel) <= load(before, was, channel)
 
+  turns.asks_for_one_more(before, me, liters)
+  turns.asks_for_one_more(after, me, liters)
+
+  // If I've asked for at least as much at every level, then this liter comes at no higher a level.
+  if asks_no_more(before.users[me], was.column, after.users[me], now.column)
+      and now.level > was.level {
+    turns.asked_grows(before, was, after, Turn { ..now, raised: me }, me)
+  }
+
   // By my turn, nobody has asked for more than they had before.
   prove every other in 0..before.users.size {
     asked(after, now, other) <= asked(before, was, other)
+  } by {
+    if other != me { turns.asked_grows(after, now, before, was, other) }
   }
 
   turns.load_grows(after, now, before, was, channel)
@@ -142,8 +175,9 @@ proof fn has_no_more_ahead(before: Network, after: Network, me: Size, liters: In
 
 pub proof fn keeps_a_liter(before: Allocation, after: Allocation, me: Size, liters: Int) {
   require me < before.network.users.size, has_same_layout(before.network, after.network)
-  require after.network.users[me].demand == before.network.users[me].demand
-  require 0 <= liters < before.delivery(me), asks_no_later(before.network, after.network, me, liters)
+  require liters < after.network.users[me].demand
+  require 0 <= liters < before.delivery(me),
+    asks_no_later(before.network, after.network, me, liters)
   require after.network.supply() >= before.network.supply()
   claim after.delivery(me) > liters
 

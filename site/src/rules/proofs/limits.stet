@@ -18,6 +18,15 @@ proof fn going_first_gives_one_answer(shared: Allocation, one: Allocation, me: S
   }
 }
 
+proof fn stays_served(shared: Allocation, me: Size) {
+  require me < shared.network.users.size, shared.shortage(me) == 0
+  claim every first: Allocation {
+    if goes_first(shared, first.network, me) { first.delivery(me) == shared.delivery(me) }
+  } by {
+    going_first_gives_one_answer(shared, first, me)
+  }
+}
+
 proof fn gets_as_much_first(shared: Allocation, one: Allocation, other: Allocation, me: Size) {
   require me < shared.network.users.size
   require goes_first(shared, one.network, me), goes_first(shared, other.network, me)

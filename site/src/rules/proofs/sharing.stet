@@ -248,6 +248,10 @@ proof fn level_rises(
     } else if is_blocked(network, before, user) {
       // It was exactly at the level when its bottleneck formed, so its next turn came after that.
       spec liters = before.deliveries[user]
+      spec above = wanted_above(network.users[user], column)
+      prove above <= liters < above + wanted_in(network.users[user], column)
+      prove portions.next_column(network.users[user], liters) == column
+      turns.level_of_next_liter(wanted_in(network.users[user], column), liters - above, level)
       turns.moves_on(
         network,
         before,

@@ -12,6 +12,75 @@ pub spec fn asks_no_more(one: User, its_column: Int, other: User, column: Int) -
     and wanted_above(one, its_column + 1) <= wanted_above(other, column + 1)
 }
 
+// What's been asked at a level lies that far between the two, so it grows with each of them.
+pub proof fn part_grows(
+  from: Int,
+  to: Int,
+  level: Int,
+  higher_from: Int,
+  higher_to: Int,
+  higher: Int,
+) {
+  require from <= to, higher_from <= higher_to, from <= higher_from, to <= higher_to
+  require 0 <= level <= higher <= full_level
+  claim from + part_of(to - from, level) <= higher_from + part_of(higher_to - higher_from, higher)
+
+  prove from * (full_level - level) <= higher_from * (full_level - level)
+  prove to * level <= higher_to * level
+  prove (higher_to - higher_from) * level <= (higher_to - higher_from) * higher
+}
+
+pub proof fn asks_within_its_column(network: Network, turn: Turn, user: Size) {
+  require user < network.users.size, 0 <= turn.level < full_level
+  claim wanted_above(network.users[user], turn.column) <= asked(network, turn, user)
+  claim asked(network, turn, user) <= wanted_above(network.users[user], turn.column + 1)
+}
+
+// A user has asked for no more by the first turn, in one network, than by the second in the other.
+pub proof fn asked_grows(one: Network, first: Turn, other: Network, second: Turn, user: Size) {
+  spec less = one.users[user]
+  spec more = other.users[user]
+
+  require user < one.users.size == other.users.size
+  require 0 <= first.level < full_level, 0 <= second.level < full_level
+  require wanted_above(less, first.column + 1) <= wanted_above(more, second.column)
+    or (asks_no_more(less, first.column, more, second.column)
+      and (first.level < second.level
+        or (first.level == second.level and first.raised <= second.raised)))
+
+  claim asked(one, first, user) <= asked(other, second, user)
+
+  if wanted_above(less, first.column + 1) <= wanted_above(more, second.column) {
+    asks_within_its_column(one, first, user)
+    asks_within_its_column(other, second, user)
+  } else {
+    part_grows(
+      wanted_above(less, first.column),
+      wanted_above(less, first.column) + wanted_in(less, first.column),
+      if user < first.raised { first.level + 1 } else { first.level },
+      wanted_above(more, second.column),
+      wanted_above(more, second.column) + wanted_in(more, second.column),
+      if user < second.raised { second.level + 1 } else { second.level },
+    )
+  }
+}
+
+// In the turn after some liters, a user asks for just one more, which it hadn't a step before.
+pub proof fn asks_for_one_more(network: Network, user: Size, liters: Int) {
+  spec turn = turn_after(network, user, liters)
+  spec above = wanted_above(network.users[user], turn.column)
+  spec wanted = wanted_in(network.users[user], turn.column)
+
+  require user < network.users.size, 0 <= liters < network.users[user].demand
+
+  claim 0 <= turn.level < full_level and asked(network, turn, user) == liters + 1
+  claim above + part_of(wanted, turn.level) <= liters
+
+  level_of_next_liter(wanted, liters - above, turn.level)
+  level_of_next_liter(wanted, liters - above, turn.level + 1)
+  level_of_next_liter(wanted, liters - above, full_level)
+}
+
 pub proof fn intake_grows(channel: Channel, less: Int, more: Int) {
   require less <= more
   claim intake_for(channel, less) <= intake_for(channel, more)
