@@ -35,7 +35,7 @@ pub fn least_supply(network: Network) -> Flow? {
   if not is_enough(network, max_flow) { return none }
   var too_little = -1, enough: Flow = max_flow
   while enough - too_little > 1 {
-    invariant -1 <= too_little < enough
+    // Every supply from `enough` up meets them all, and none up to `too_little` does.
     invariant every plan: Allocation {
       if differs_only_in_supply(network, plan.network) {
         (if plan.network.supply() >= enough { meets_every_minimum(plan) })

@@ -24,6 +24,7 @@ pub fn share(network: Network) -> Water {
 
   proof turns.starts_within(network, water)
   for column in 0..column_count {
+    // The portions in the columns above this one have had their turns.
     invariant every user in 0..network.users.size { is_done_above(network, water, column, user) }
 
     spec before = water

@@ -70,8 +70,6 @@ proof fn one_asks_first(network: Network, me: Size, mine: Int, other: Size, thei
 
   claim asked(network, my_turn, other) <= theirs or asked(network, their_turn, me) <= mine
 
-  turns.asks_for_one_more(network, me, mine)
-  turns.asks_for_one_more(network, other, theirs)
   if (my_turn.column, my_turn.level, me) < (their_turn.column, their_turn.level, other) {
     turns.asked_grows(network, my_turn, network, Turn { ..their_turn, raised: other }, other)
   } else {
@@ -90,7 +88,6 @@ proof fn asks_within_demand(network: Network, me: Size, liters: Int, other: Size
   claim asked(network, turn, me) <= liters + 1
 
   turns.asks_for_one_more(network, me, liters)
-  turns.asks_within_its_column(network, turn, other)
 }
 
 // Anybody who shares my limit and was refused an earlier liter would have kept me from this one.
@@ -110,7 +107,6 @@ pub proof fn had_room(shared: Allocation, me: Size, liters: Int, channel: Size) 
   } by {
     asks_within_demand(network, me, liters, other)
     if other != me and shared.delivery(other) < network.users[other].demand {
-      prove turns.is_stopped_in_turn(network, shared.water, other)
       one_asks_first(network, me, liters, other, shared.delivery(other))
     }
   }
@@ -155,7 +151,6 @@ proof fn has_no_more_ahead(before: Network, after: Network, me: Size, liters: In
   claim load(after, now, channel) <= load(before, was, channel)
 
   turns.asks_for_one_more(before, me, liters)
-  turns.asks_for_one_more(after, me, liters)
 
   // If I've asked for at least as much at every level, then this liter comes at no higher a level.
   if asks_no_more(before.users[me], was.column, after.users[me], now.column)

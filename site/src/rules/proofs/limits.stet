@@ -9,6 +9,7 @@ proof fn going_first_gives_one_answer(shared: Allocation, one: Allocation, me: S
       portion_gets(shared, me, other) == portion_gets(shared, me, one)
     }
   } by {
+    // Each plan brings it as much as the other.
     gets_as_much_first(shared, one, other, me)
     gets_as_much_first(shared, other, one, me)
   }

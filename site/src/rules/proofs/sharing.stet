@@ -250,7 +250,6 @@ proof fn level_rises(
       spec liters = before.deliveries[user]
       spec above = wanted_above(network.users[user], column)
       prove above <= liters < above + wanted_in(network.users[user], column)
-      prove portions.next_column(network.users[user], liters) == column
       turns.level_of_next_liter(wanted_in(network.users[user], column), liters - above, level)
       turns.moves_on(
         network,

@@ -24,16 +24,6 @@ pub proof fn part_grows(
   require from <= to, higher_from <= higher_to, from <= higher_from, to <= higher_to
   require 0 <= level <= higher <= full_level
   claim from + part_of(to - from, level) <= higher_from + part_of(higher_to - higher_from, higher)
-
-  prove from * (full_level - level) <= higher_from * (full_level - level)
-  prove to * level <= higher_to * level
-  prove (higher_to - higher_from) * level <= (higher_to - higher_from) * higher
-}
-
-pub proof fn asks_within_its_column(network: Network, turn: Turn, user: Size) {
-  require user < network.users.size, 0 <= turn.level < full_level
-  claim wanted_above(network.users[user], turn.column) <= asked(network, turn, user)
-  claim asked(network, turn, user) <= wanted_above(network.users[user], turn.column + 1)
 }
 
 // A user has asked for no more by the first turn, in one network, than by the second in the other.
@@ -50,10 +40,7 @@ pub proof fn asked_grows(one: Network, first: Turn, other: Network, second: Turn
 
   claim asked(one, first, user) <= asked(other, second, user)
 
-  if wanted_above(less, first.column + 1) <= wanted_above(more, second.column) {
-    asks_within_its_column(one, first, user)
-    asks_within_its_column(other, second, user)
-  } else {
+  if wanted_above(less, first.column + 1) > wanted_above(more, second.column) {
     part_grows(
       wanted_above(less, first.column),
       wanted_above(less, first.column) + wanted_in(less, first.column),
@@ -75,10 +62,6 @@ pub proof fn asks_for_one_more(network: Network, user: Size, liters: Int) {
 
   claim 0 <= turn.level < full_level and asked(network, turn, user) == liters + 1
   claim above + part_of(wanted, turn.level) <= liters
-
-  level_of_next_liter(wanted, liters - above, turn.level)
-  level_of_next_liter(wanted, liters - above, turn.level + 1)
-  level_of_next_liter(wanted, liters - above, full_level)
 }
 
 pub proof fn intake_grows(channel: Channel, less: Int, more: Int) {
