@@ -64,9 +64,8 @@ fn cause_of(shared: Allocation, user: Size, unopposed: Allocation) -> Cause {
   (to_higher, to_place) = (would_have - has, portion(me, column) - would_have)
   place = if to_place > 0 { unopposed.held_at(user) } else { none }
 
-  // Something is always full when a user is short. Higher priorities are blamed instead if they're
-  // owed half or more, if they leave the portion nothing, or if it's only held there because of
-  // them.
+  // Something is always full when a portion is short. Higher priorities are blamed instead if
+  // they're owed half or more, if they leave it nothing, or if it's only held there by them.
   if to_higher > 0 and (to_higher >= to_place or has == 0 or place != full) {
     proof gains_only_from_a_rival(shared, unopposed, user, full)
     return Cause { column, limit: :higher_priority(full), to_higher, to_place, place }
@@ -81,6 +80,11 @@ const front: Column = 1
 
 // Each user's portion in this column is served before all the rest of what anybody asks for.
 fn with_column_first(network: Network, first: Column) -> Network {
+  claim result.channels == network.channels and result.users.size == network.users.size
+  claim every at, was in network.users {
+    is_put_first(was, first, result.users[at]) and wanted_above(result.users[at], front) == 0
+  }
+
   Network {
     ..network,
     users: network.users.map(user => User {
@@ -269,9 +273,13 @@ spec fn goes_first(shared: Allocation, after: Network, me: Size) -> Bool {
     and after.users.size == before.users.size
     and every at, was in before.users {
       now = after.users[at]
-      now.channel == was.channel
-        and now.demand == was.demand
-        and wanted_in(now, front) == wanted_in(was, column)
+      is_put_first(was, column, now)
         and wanted_above(now, front) == if at == me { wanted_above(was, column) } else { 0 }
     }
+}
+
+spec fn is_put_first(was: User, column: Int, now: User) -> Bool {
+  now.channel == was.channel
+    and now.demand == was.demand
+    and wanted_in(now, front) == wanted_in(was, column)
 }
