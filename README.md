@@ -17,14 +17,16 @@ Chromium.
 - **Drag a card to another column.** While you hold it, the page shows who would gain, and why the
   others wouldn't. With the keys, press Space on a card's handle, then the arrows, then Space.
 - **Click a card** to see why it's short, whose move would help it, and what its own move would do.
+- **Give a user a vital minimum** in its form, to have that much served at a higher priority.
 - **As the river falls** charts each user's share at every supply.
 - **Enter your own network** with Add channel and Add user. Click a channel on the map to edit it,
   or any name under Channels and users.
 
 The browser keeps one exercise, and the page asks before it replaces yours with another. The last
 200 changes can be undone, until the page is reloaded or another tab makes one. Another tab's change
-also closes an open form, with a notice. An earlier release of the page doesn't see the changes that
-this one makes.
+also closes an open form, with a notice. An earlier release of the page ignores minimums, and drops
+them if it saves the exercise, so reload any tab that still runs one. The earliest releases don't
+see the changes that this one makes at all.
 
 The Exercise menu saves the exercise as a file, exports the deliveries as CSV, and starts afresh.
 One export has commas between its cells, and the one for Dutch spreadsheets has the same cells with
@@ -69,7 +71,10 @@ priorities, 360 l/s to Orchard ditch". Otherwise they speak only of the nearest 
 now.
 
 An exercise can have 60 channels and 100 users, with flows of up to 1,000,000 l/s. At that size, a
-move of the slider took from 0.2 to 1 second to draw. In the example it takes about 0.03.
+move of the slider took from 0.04 to 0.08 seconds to draw, and about twice that when every user had
+a minimum. In the example it takes about 0.01. A slower machine has taken up to 1 second.
+
+The map squeezes a deep network sideways, so that its names, shares and flags stay in view.
 
 ## Vital minimums
 
@@ -102,19 +107,22 @@ there's no minimum.
 ## What's proved
 
 These hold for every network that the page accepts. The proofs cover the functions in
-site/src/rules, and stop where the page calls them.
+site/src/rules, and stop where the page calls them. They count a user's first liters as its
+minimum's, and the rest as its remainder's.
 
 **The sharing** ([promises.stet](site/src/rules/promises.stet),
-[allocation.stet](site/src/rules/allocation.stet), [turns.stet](site/src/rules/turns.stet))
+[allocation.stet](site/src/rules/allocation.stet), [turns.stet](site/src/rules/turns.stet),
+[portions.stet](site/src/rules/portions.stet))
 
 - **No channel carries more than its capacity,** and nobody gets more than they asked for.
 - **Deliveries, losses and unused water add up to the supply,** exactly. The water also adds up at
-  the end of each channel, and each column's total is the sum of its users' deliveries.
+  the end of each channel, and each column's total is the sum of what its portions receive.
 - **A lower priority never receives water that could have reduced a higher priority's shortage.**
-  Whenever a user is short, the river or a channel on its way is completely full, and no lower
-  column receives anything through it.
-- **Shortages are shared as evenly as the canals allow.** Nobody in the same column behind that full
-  place has a larger share, beyond rounding: if they handed over 1 l/s, theirs would be the smaller.
+  Whenever a minimum, a remainder or a whole demand is short, the river or a channel on its way is
+  completely full, and no portion in a lower column receives anything through it.
+- **Shortages are shared as evenly as the canals allow.** No portion behind that full place, in the
+  same column as a user's first short one, has a larger share, beyond rounding: if it handed over
+  1 l/s, its share would be the smaller.
 - A user's way is the walk from the river to its channel, and its water is drawn through those
   channels and no others.
 
@@ -125,24 +133,36 @@ site/src/rules, and stop where the page calls them.
   fixes every delivery, and the rest of this list follows from it.
 - **A move down never costs another user water,** and never brings the mover more. A move up never
   helps another user. A card's place in its column changes nobody's water.
+- **Giving a user a minimum, or raising it or its priority, never brings that user less or another
+  more.**
 - **Trying priority 4 is enough.** If any move down would bring somebody more, that user's move to
   priority 4 is among those that are tried, and brings them at least as much.
 - Each "who would gain" figure is the difference that moving that one user makes. What it gives up
   turns up with other users or in the losses, and the river gives as much as before.
-- Everybody who gains or loses is listed once, with the largest change first.
+- Everybody who gains or loses is listed once, with the largest change first. A move also lists just
+  those who fall below a minimum, and just those who reach one.
 - "Short, but gains nothing" names just those who stay as short as before though water is freed. A
   channel that's given as the reason is their bottleneck, and isn't on the mover's way. Others are
   said to take the water only if somebody gains, and it's said to be lost only if nobody does.
 - What a lower column asks for changes nothing for a higher one. More supply never leaves anybody
   with less, and doesn't help a user who's held by a channel.
 
+**Minimums** ([minimums.stet](site/src/rules/minimums.stet))
+
+- The users who are counted as below their minimum are just those whose delivery is less than it.
+- **The least supply is exact.** Every minimum is met at that supply and at each larger one, and at
+  no smaller one. There's said to be none just if no supply up to 1,000,000 l/s meets them all.
+
 **The cards** ([limits.stet](site/src/rules/limits.stet))
+
+A card explains its user's first short portion, and here "the user" means that portion. When its
+column goes first, only that user's own minimum stays ahead.
 
 - **A shortage's two parts are never negative, and add up to it.** The first is exactly what the
   user would gain if its column went first. The rest is owed to the nearest full place on its way in
   a plan where its column does.
 - **A card's limit is something that's in its way:** the nearest place on it that's full now, or a
-  higher priority that has that place on its way too.
+  higher priority that has that place on its way too. That's always another user's.
 - **It says "Higher priority" just when the rule above does.**
 - So it never says that if going first would bring the user nothing. And it never says "River" or
   "Narrow channel" if going first would make up half or more of the shortage, or bring the user some
@@ -164,7 +184,7 @@ running out of stack, and the recursion is at most 61 calls deep.
 ## What's checked as it runs
 
 - A network is checked whenever one is read: it's a tree from the river, within the limits on its
-  size and numbers, and its users have different ids.
+  size and numbers, its users have different ids, and no minimum exceeds its demand.
 - Names are checked for repeats when a form is saved, and when a file is saved or opened.
 - An edit checks what it's given. That the forms only offer what it accepts is tested.
 
@@ -173,18 +193,20 @@ running out of stack, and the recursion is at most 61 calls deep.
 Generated networks go up to the page's limits of 60 channels, 100 users and 1,000,000 l/s.
 
 - The sharing gives the same answer as a slow model that pours one liter at a time, for flows of up
-  to 300 l/s. Larger flows are compared with a model that searches for each delivery.
+  to 300 l/s. Larger flows are compared with a model that searches for each delivery. Both
+  models treat each portion as a user of its own.
 - Taking the lower columns off the board changes nothing for the higher ones. And a card has the
   same limit, and names the same place, whether the higher columns are moved down or taken off the
   board.
 - Where a moved or new card lands in its column, and that the others keep their order.
 - The order of the map's rows, the chart's readings, and the supply at which a column has enough.
+- Which minimums a column lists, and who is named under each cause in "Short, but gains nothing".
 - That the page gives the rules the right user and values, and all that it draws, saves, opens,
   undoes and exports. Page tests read the cards, the map, the chart and the tables back from small
   networks that were worked out by hand, and the cards from two of the largest size. The chart
   joins about 50 exact readings with straight lines.
-- The wording of a shortage's parts, and that the card, the panel and the export agree on them. The
-  two exports are read back and compared, but weren't tried in a spreadsheet.
+- The wording of a shortage's parts and portion, and that the card, the panel and the export agree
+  on them. The two exports are read back and compared, but weren't tried in a spreadsheet.
 - That the latest unreadable exercise is the one offered, with two tabs open and with full storage.
   Finding it relies on how Stet's storage numbers its copies, which its guide doesn't promise.
 - That the exercise is kept in the storage that outlasts a crash. Killing the browser was only tried
