@@ -216,3 +216,9 @@ test "a move names every one of them, however many" {
   expect crossings(tab)
     == ["A falls below its minimum.", "B, C, D, E, F and G reach their minimums."]
 }
+
+test "a card that's dropped on a column's list of minimums lands in that column" {
+  tab = open_with(cattle(100))
+  tab.drag(css("[data-user='A'] .gauge"), css(".served-minimums .served"))
+  expect deliveries(tab) == "77 23" and crossings(tab) == ["B falls below its minimum."]
+}
