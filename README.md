@@ -16,9 +16,12 @@ Chromium.
 - **Set the river's supply.** The bar shows what's delivered to each column, lost and unused.
 - **Drag a card to another column.** While you hold it, the page shows who would gain, and why the
   others wouldn't. With the keys, press Space on a card's handle, then the arrows, then Space.
+- **Who would gain** tries each user's move to priority 4. Those who would give up nothing, so that
+  nobody gains, are named together in its last row.
 - **Click a card** to see why it's short, whose move would help it, and what its own move would do.
 - **Give a user a vital minimum** in its form, to have that much served at a higher priority.
 - **As the river falls** charts each user's share at every supply.
+- **Show the water in l/s or m³/s,** with the switch beside the supply.
 - **Enter your own network** with Add channel and Add user. Click a channel on the map to edit it,
   or any name under Channels and users.
 
@@ -103,6 +106,33 @@ river falls marks each minimum, and gives the least supply that meets them all. 
 names who stays below at 1,000,000 l/s, and the nearest full place on each one's way. The table of
 users and the exports end with the minimum, its priority and what it lacks, which are blank where
 there's no minimum.
+
+## Liters and cubic meters
+
+The page shows l/s until m³/s is chosen. The choice belongs to the browser, so every tab follows it,
+and it outlasts a reload and the opening of another exercise. It isn't saved in a file, and Undo
+doesn't touch it. Switching changes nobody's water, no card's limit and nothing in the exercise.
+What's typed is always in whole l/s, and the slider keeps its stops.
+
+In m³/s, every amount has two decimals, and is less than 0.01 from the true one. Both exports follow
+the switch, with no mark for thousands, and the Dutch one has a decimal comma. Percentages, limits
+and marks such as "full" always go by the true amounts.
+
+**The rounded figures still add up.** Deliveries, losses and unused water make the supply, in its
+line and in the exports. The same goes for the deliveries in a column, the water at the end of each
+channel, a shortage's two parts and the changes in a move. So a figure is the nearest hundredth
+unless a sum needs the one on its other side: of a supply of 2.00, a delivery of 1,235 l/s and the
+765 that's unused can't both be rounded up. Two equal amounts can therefore differ by 0.01.
+
+- A demand, a minimum or a capacity is rounded along with the water that it gets. It's never shown
+  as less, and it's shown as the same if it's met exactly. A column's demand is rounded in that way
+  too, and isn't the sum of its cards' rounded demands.
+- A supply, a shortage, a lack, a channel's room or a mover's change that's above 0 is shown as at
+  least 0.01, even where the figures beside it are alike. Any other trickle can be 0.00 if a sum
+  needs that, and a change of 0.00 has no sign.
+- A move's figures are its true changes, rounded, and not the differences between rounded cards.
+- The least supply that meets every minimum, or gives a column all that it can get, is rounded up,
+  so that the figure is enough.
 
 ## What's proved
 
