@@ -41,9 +41,20 @@
   background: color-mix(in srgb, var(--gain) 11%, transparent);
 }
 
+.idle {
+  grid-column: 1 / -1;
+  margin: 0;
+  padding: 3px 6px;
+  color: var(--muted-foreground);
+  font-size: 0.86rem;
+}
+
+.idle b { color: var(--foreground); font-weight: 600 }
+.idle button { font-size: inherit; text-align: left; white-space: normal; overflow-wrap: anywhere }
+
 @media (max-width: 760px) {
   .demotions { grid-template-columns: 1fr auto }
-  .demotion { padding-block: 7px }
+  .demotion, .idle { padding-block: 7px }
   .gainers { grid-column: 1 / -1 }
 }
 

@@ -56,6 +56,8 @@ view FirstSteps() {
 }
 
 view Overview() {
+  live idle = exercise.demotions.filter(trial => is_idle(trial)).map(trial => trial.mover)
+
   <header>
     <h2>"Who would gain if a user moved down to {priority(last_column)}?"</h2>
     <p class="hint">"Drag a card to try any move, or click one to ask about it."</p>
@@ -68,9 +70,27 @@ view Overview() {
     </p>
   } else {
     <ul class="demotions">
-      for trial in exercise.demotions { <li><Demotion trial={trial}/></li> }
+      for trial in exercise.demotions {
+        if not is_idle(trial) { <li><Demotion trial={trial}/></li> }
+      }
+      if not @idle.is_empty() { <li><IdleMovers movers={@idle}/></li> }
     </ul>
   }
+}
+
+fn is_idle(trial: Trial) -> Bool { trial.freed() == 0 and trial.effect.gainers().is_empty() }
+
+view IdleMovers(movers: [Size]) {
+  <p class="idle">
+    for row, at in movers key at {
+      user = exercise.network.users[at]
+      if row > 0 {
+        if row < movers.size - 1 { ", " } else { " and " }
+      }
+      <button class="link" on.click={exercise.ask_about(user.id)}>{user.name}</button>
+    }
+    " would give up " <b>"nothing"</b> ". Nobody gains."
+  </p>
 }
 
 view Demotion(trial: Trial) {

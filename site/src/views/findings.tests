@@ -1,7 +1,7 @@
 import test_tabs { BrowserTab, css }
 import ../page { carry, deliveries, on_card, open_with, polder }
 import ../rules/network { Column, Demand }
-import ../rules/samples { sample }
+import ../rules/samples { sample, with_other_ids }
 
 with test_tabs
 
@@ -18,6 +18,40 @@ test "the overview says so when no move helps, or there's nobody to move" {
   expect open_with(sample(99, [], [(0, 5, 0)])).has_text(css("#findings"), "Nobody would.")
   expect open_with(sample(99, [], [(0, 5, 3)]))
     .has_text(css("#findings"), "There's nobody above priority 4")
+}
+
+test "those who would give up nothing share the last row, where each can be clicked" {
+  users: List<(Size, Demand, Column)> = [(0, 100, 0), (0, 100, 0), (0, 100, 1), (0, 100, 2)]
+  tab = open_with(sample(300, [], users))
+  expect tab.texts(css(".mover")) == ["A", "B", "C"]
+  expect tab.texts(css(".freed b")) == ["100 l/s", "100 l/s", "100 l/s"]
+  expect tab.texts(css(".demotions li"))[3..] == ["D would give up nothing. Nobody gains."]
+
+  other = open_with(with_other_ids(sample(300, [], users + [(0, 100, 2)])))
+  expect other.texts(css(".demotions li"))[3..] == ["D and E would give up nothing. Nobody gains."]
+  other.click(css(".idle button", text: "E"))
+  expect heading(other) == "E"
+}
+
+test "that row names them all, and is left out if there are none" {
+  tab = open_with(sample(9, [], [(0, 9, 0)] + List.filled(6, (0, 9, 2))))
+  expect tab.texts(css(".idle button")) == ["B", "C", "D", "E", "F", "G"]
+  expect open_with(polder()).count(css(".idle")) == 0
+}
+
+// B's 5 l/s would all be lost on the way to C, while A's 20 would bring C 2.
+test "a user who would give up water keeps its own row, even if nobody gains" {
+  tab = open_with(sample(25, [(0, 99, 90)], [(0, 20, 0), (0, 5, 0), (1, 9, 1)]))
+  expect tab.texts(css(".mover")) == ["A", "B"]
+  expect tab.texts(css(".gainers")) == ["C +2", "Nobody gains"]
+  expect tab.texts(css(".idle button")) == ["C"]
+}
+
+// All 5 l/s that A is sent are lost on the way.
+test "so does one who would give up nothing, if somebody gains" {
+  tab = open_with(sample(5, [(0, 99, 90)], [(1, 5, 0), (0, 5, 1)]))
+  expect tab.texts(css(".demotions li"))
+    == ["A would give up nothing B +5", "B would give up nothing. Nobody gains."]
 }
 
 test "an exercise with no users says how to begin" {
