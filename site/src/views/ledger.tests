@@ -1,4 +1,5 @@
 import test_tabs { BrowserTab, css }
+import ../example
 import ../page { open_with, polder }
 import ../rules/samples { sample, with_minimum }
 
@@ -64,4 +65,12 @@ test "every column of the table of users is in view on a laptop, even with the l
     (tab.bounding_box(css(".users th:last-child")), tab.bounding_box(css(".panel:has(.users)")))
   expect last.x + last.width <= panel.x + panel.width
   expect not tab.overflows_horizontally(css(".users :is(td, th *)"))
+}
+
+test "on a wider screen the spare room goes to the limits, so that each has one line" {
+  tab = open_with(example.dry_summer)
+  tab.resize(1440, 900)
+  tab.click("Channels and users")
+  expect tab.bounding_box(css(".users th:last-child")).width <= 71.0
+  expect tab.bounding_box(css(".users th:nth-last-child(4)")).width >= 140.0
 }
