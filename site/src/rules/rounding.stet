@@ -1,0 +1,94 @@
+// Rounds many amounts at once, so that every sum among them still holds.
+//
+// The amounts are links between numbered junctions, and each junction passes on what it receives.
+// Rounding each link by itself leaves some junctions with a surplus and others with a deficit. A
+// surplus is then moved to a deficit, by rounding the links between them the other way. There's
+// always such a path, as in any network of flows, and taking the cheapest keeps the error least.
+import ./units { Unit }
+
+pub data Link { from: Size, to: Size, amount: Int }
+
+// All the water comes in at one junction, and leaves at another.
+pub const intake: Size = 0
+pub const outlet: Size = 1
+
+// Each link's figure. `total` is the figure that has been chosen for all the water.
+pub fn balanced(links: [Link], junction_count: Size, total: Int, unit: Unit) -> List<Int> {
+  claim result.size == links.size
+  claim every at, link in links { unit.is_figure_of(result[at], link.amount) }
+
+  var figures = links.map(link => unit.round(link.amount))
+  loop {
+    surpluses = surpluses_of(links, figures, junction_count, total)
+    if surpluses.all(surplus => surplus == 0) { return figures }
+    for at in cheapest_path(links, figures, surpluses, unit) {
+      figures[at] = other_figure(links[at].amount, figures[at], unit)
+    }
+  }
+}
+
+fn surpluses_of(links: [Link], figures: [Int], junction_count: Size, total: Int) -> List<Int> {
+  var surpluses = List.filled(junction_count, 0)
+  surpluses[intake] += total
+  surpluses[outlet] -= total
+  for at, link in links {
+    surpluses[link.from] -= figures[at]
+    surpluses[link.to] += figures[at]
+  }
+
+  surpluses
+}
+
+fn other_figure(amount: Int, figure: Int, unit: Unit) -> Int {
+  if figure < amount { unit.up(amount) } else { unit.down(amount) }
+}
+
+// Showing a trickle as nothing counts as worse than any other error.
+fn error(amount: Int, figure: Int, unit: Unit) -> Int {
+  if figure == 0 and amount != 0 { 2 * unit.step } else { (figure - amount).abs() }
+}
+
+// Rounding a link the other way moves one step of surplus, and adds `cost` to the error.
+data Shift { link: Size, from: Size, to: Size, cost: Int }
+
+fn shifts(links: [Link], figures: [Int], unit: Unit) -> List<Shift> {
+  var found = List<Shift>()
+  for at, link in links {
+    (amount, figure) = (link.amount, figures[at])
+    if figure == amount { continue }
+    (from, to) = if figure < amount { (link.from, link.to) } else { (link.to, link.from) }
+    other = other_figure(amount, figure, unit)
+    cost = error(amount, other, unit) - error(amount, figure, unit)
+    found.push(Shift { link: at, from, to, cost })
+  }
+
+  found
+}
+
+// The links on the cheapest way to one of the deficits. This is Bellman and Ford's search, since
+// undoing an earlier shift has a negative cost.
+fn cheapest_path(links: [Link], figures: [Int], surpluses: [Int], unit: Unit) -> List<Size> {
+  possible = shifts(links, figures, unit)
+  var costs: List<Int?> = surpluses.map(surplus => if surplus > 0 { some(0) } else { none })
+  var reached_by = List<Shift?>.filled(surpluses.size, none), has_improved = true
+  while has_improved {
+    has_improved = false
+    for shift in possible {
+      cost = (costs[shift.from] else continue) + shift.cost
+      if costs[shift.to] is some(known) and known <= cost { continue }
+      (costs[shift.to], reached_by[shift.to], has_improved) = (cost, shift, true)
+    }
+  }
+
+  var junction = List
+      .filled_by(surpluses.size, at => at)
+      .first_where(at => surpluses[at] < 0 and costs[at] is not none)
+    else panic("the true amounts add up")
+  var path = List<Size>()
+  while reached_by[junction] is some(shift) {
+    path.push(shift.link)
+    junction = shift.from
+  }
+
+  path
+}
