@@ -1,0 +1,169 @@
+// The figures that are shown for a plan or a move. They're rounded together, so that they add up as
+// the true amounts do, and each is rounded once, so that it's the same all over the page.
+import ./allocation { Allocation, Balance }
+import ./limits { Cause }
+import ./network { Column, column_count, river }
+import ./portions
+import ./rounding { Link, intake, outlet }
+import ./units { Fill, Unit }
+import ./what_if { Trial }
+
+// `owed` has the two parts of the shortage that the user's card explains.
+pub data UserFigures { demand: Fill, minimum: Fill, owed: (Int, Int) }
+
+pub data ChannelFigures { capacity: Fill, loss: Int }
+
+pub data Figures {
+  supply: Int,
+  delivered: Int,
+  lost: Int,
+  unused: Int,
+  columns: List<Fill>,
+  channels: List<ChannelFigures>,
+  users: List<UserFigures>,
+}
+
+pub fn of_plan(shared: Allocation, causes: [Cause], unit: Unit) -> Figures {
+  (channels, users, balance) = (shared.network.channels, shared.network.users, shared.balance())
+  supply = unit.round(shared.network.supply())
+  junction_count = first_channel + channels.size + users.size
+  links = total_links(balance) + channel_links(shared) + user_links(shared)
+  rounded = rounding.balanced(links, junction_count, supply, unit)
+
+  (unused, delivered, lost) = (rounded[0], rounded[1], rounded[2])
+  of_columns = rounded[3..]
+  of_channels = of_columns[column_count..]
+  of_users = of_channels[2 * channels.size..]
+
+  columns = List.filled_by(
+    column_count,
+    column => unit.fill(
+      balance.by_column[column],
+      of_columns[column],
+      column_demand(shared, column),
+    ),
+  )
+  var channel_figures = List.filled_by(channels.size, at => ChannelFigures {
+    capacity: unit.fill(shared.flow(at), of_channels[at], channels[at].capacity),
+    loss: of_channels[channels.size + at],
+  })
+
+  // The river's capacity is the supply, and its room is the unused water.
+  channel_figures[river].capacity = Fill { part: of_channels[river], whole: supply, rest: unused }
+  user_figures = List.filled_by(
+    users.size,
+    at => of_user(shared, at, causes[at], of_users[at], of_users[users.size + at], unit),
+  )
+  Figures {
+    supply,
+    delivered,
+    lost,
+    unused,
+    columns,
+    channels: channel_figures,
+    users: user_figures,
+  }
+}
+
+fn column_demand(shared: Allocation, column: Column) -> Int {
+  shared.network.users.sum(user => Int(portions.portion(user, column)))
+}
+
+// The part of a delivery that counts toward the user's minimum.
+fn vital(shared: Allocation, at: Size) -> Int {
+  min(shared.delivery(at), shared.network.users[at].minimum)
+}
+
+fn of_user(
+  shared: Allocation,
+  at: Size,
+  cause: Cause,
+  delivery: Int,
+  vital_part: Int,
+  unit: Unit,
+) -> UserFigures {
+  user = shared.network.users[at]
+  demand = unit.fill(shared.delivery(at), delivery, user.demand)
+  minimum = unit.fill(vital(shared, at), vital_part, user.minimum)
+  is_whole_shortage = cause.to_higher + cause.to_place == shared.shortage(at)
+  short = if is_whole_shortage { demand.rest } else { minimum.rest }
+  UserFigures { demand, minimum, owed: unit.split(cause.to_higher, cause.to_place, short) }
+}
+
+// A plan's water runs through the channels to the users, and is then gathered into the columns and
+// the totals. These are its junctions, and the users' come after the channels'.
+const all_delivered: Size = 2
+const all_lost: Size = 3
+const first_column: Size = 4
+const first_channel: Size = first_column + column_count
+
+// What's unused, delivered and lost, and then what's served in each column.
+fn total_links(balance: Balance) -> List<Link> {
+  totals: List<Link> = [
+    Link { from: intake, to: outlet, amount: balance.unused },
+    Link { from: all_delivered, to: outlet, amount: balance.delivered() },
+    Link { from: all_lost, to: outlet, amount: balance.lost },
+  ]
+  totals + List.filled_by(column_count, column => Link {
+    from: first_column + column,
+    to: all_delivered,
+    amount: balance.by_column[column],
+  })
+}
+
+// What enters each channel, and then what each loses.
+fn channel_links(shared: Allocation) -> List<Link> {
+  channels = shared.network.channels
+  flows = List.filled_by(channels.size, at => Link {
+    from: if at == river { intake } else { first_channel + channels[at].source },
+    to: first_channel + at,
+    amount: shared.flow(at),
+  })
+
+  losses = List.filled_by(channels.size, at => Link {
+    from: first_channel + at,
+    to: all_lost,
+    amount: shared.loss(at),
+  })
+
+  flows + losses
+}
+
+// Each delivery, then the part of each that's for a minimum, and then the rest of each.
+fn user_links(shared: Allocation) -> List<Link> {
+  (users, first_user) = (shared.network.users, first_channel + shared.network.channels.size)
+  deliveries = List.filled_by(users.size, at => Link {
+    from: first_channel + users[at].channel,
+    to: first_user + at,
+    amount: shared.delivery(at),
+  })
+
+  minimums = List.filled_by(users.size, at => Link {
+    from: first_user + at,
+    to: first_column + min(users[at].minimum_column, users[at].column),
+    amount: vital(shared, at),
+  })
+
+  remainders = List.filled_by(users.size, at => Link {
+    from: first_user + at,
+    to: first_column + users[at].column,
+    amount: shared.delivery(at) - vital(shared, at),
+  })
+
+  deliveries + minimums + remainders
+}
+
+// Each user's gain, and the change in what's lost on the way.
+pub data MoveFigures { changes: List<Int>, lost: Int }
+
+// What the mover gives up is rounded by itself, and the others' figures add up to that.
+pub fn of_move(trial: Trial, unit: Unit) -> MoveFigures {
+  freed = unit.round(trial.freed())
+  var amounts = trial.effect.changes + [trial.effect.lost]
+  amounts[trial.mover] = 0
+  links = amounts.map(amount => Link { from: intake, to: outlet, amount })
+  var changes = rounding.balanced(links, 2, freed, unit)
+  lost = changes.remove(changes.size - 1)
+  changes[trial.mover] = -freed
+  MoveFigures { changes, lost }
+}
