@@ -67,7 +67,13 @@ pub fn export_deliveries(separator: csv.Separator) {
       "{user.demand}",
       "{shared.delivery(at)}",
       words.limit_title(cause.limit),
-      words.detail_lines(shared.network, user, cause).join(" "),
+      words.detail_lines(
+        shared.network,
+        user,
+        cause,
+        (cause.to_higher, cause.to_place),
+        words.liters,
+      ).join(" "),
       if has_minimum { "{user.minimum}" } else { "" },
       if has_minimum { "{user.minimum_column + 1}" } else { "" },
       if has_minimum { "{shared.lack(at)}" } else { "" },

@@ -2,8 +2,21 @@
 import ./rules/limits { Cause, Limit }
 import ./rules/network { Column, Network, User, river }
 import ./rules/portions
+import ./rules/units { Unit }
 
 pub fn liters(flow: Int) -> Text { "{flow.with_commas()} l/s" }
+
+// An amount that isn't rounded yet is rounded by itself, so take one that's part of a sum from
+// rules/figures.
+pub fn number(amount: Int, unit: Unit) -> Text {
+  require amount >= 0
+
+  figure = unit.round(amount)
+  match unit {
+    :liters => figure.with_commas()
+    :cubic_meters => "{(figure / 1000).with_commas()}.{(figure % 1000 / 10).zero_pad(2)}"
+  }
+}
 
 pub fn signed(change: Int) -> Text {
   sign = if change < 0 { "−" } else { "+" }
@@ -65,12 +78,15 @@ pub fn limit_title(limit: Limit) -> Str {
 }
 
 // Both parts of a shortage, as the two lines of one phrase. It's none unless both are above 0.
-pub fn parts(network: Network, cause: Cause) -> List<Text>? {
+// `owed` has their figures, and `write` gives a figure with its unit.
+pub fn parts(
+  network: Network,
+  cause: Cause,
+  owed: (Int, Int),
+  write: fn(Int) -> Text,
+) -> List<Text>? {
   if cause.to_higher == 0 { return none }
-  [
-    "{liters(cause.to_higher)} to higher priorities,",
-    "{liters(cause.to_place)} to {place(network, try cause.place)}",
-  ]
+  ["{write(owed.0)} to higher priorities,", "{write(owed.1)} to {place(network, try cause.place)}"]
 }
 
 // Which portion a limit is about. It's none for a user who has no minimum, or isn't short.
@@ -81,8 +97,14 @@ pub fn portion(user: User, cause: Cause) -> Str? {
 }
 
 // What a card says under its limit.
-pub fn detail_lines(network: Network, user: User, cause: Cause) -> List<Text> {
-  lines = parts(network, cause) else [limit_detail(network, user, cause.limit)]
+pub fn detail_lines(
+  network: Network,
+  user: User,
+  cause: Cause,
+  owed: (Int, Int),
+  write: fn(Int) -> Text,
+) -> List<Text> {
+  lines = parts(network, cause, owed, write) else [limit_detail(network, user, cause.limit)]
   if portion(user, cause) is some(which) { ["For {which}:"] + lines } else { lines }
 }
 
@@ -97,6 +119,9 @@ fn limit_detail(network: Network, user: User, limit: Limit) -> Text {
 
 expect [percent(0, 9), percent(1, 900), percent(2, 3), percent(899, 900), percent(9, 9)]
   == ["0%", "<1%", "67%", "99%", "100%"]
+
+expect [0, 3, 50, 1100, 1238, 999_996].map(amount => number(amount, :cubic_meters))
+  == ["0.00", "0.01", "0.05", "1.10", "1.24", "1,000.00"]
 
 expect signed(1200) == "+1,200" and signed(-5) == "−5"
 expect listed(["A"]) == "A" and listed(["A", "B", "C"]) == "A, B and C"

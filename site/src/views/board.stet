@@ -1,9 +1,10 @@
 // The priority columns, and a card for each user.
 import extra/sortable
+import ../display { number, part_of_whole, with_unit }
 import ../exercise
 import ../rules/network { Column, column_count }
 import ../rules/portions
-import ../words { liters, percent }
+import ../words { percent }
 import ./symbols { BelowIcon, Change, KindIcon, LimitIcon, Minimum, tone }
 
 pub view Board() {
@@ -13,20 +14,17 @@ pub view Board() {
 }
 
 view PriorityColumn(column: Column) {
-  live demand = exercise.shown.network.users.sum(user => Int(portions.portion(user, column)))
-  live has_cards = exercise.shown.network.users.any(user => user.column == column)
-  live delivered = exercise.shown.balance().by_column[column]
+  live total = display.plan.columns[column]
+  live is_empty = exercise.shown.network.users.all(
+    user => user.column != column and portions.portion(user, column) == 0
+  )
 
   <section class="priority column-{column + 1}">
     <header>
       <span class="rank">"{column + 1}"</span>
       <h2>{words.column_title(column)}</h2>
       <p class="total">
-        if @demand == 0 and not @has_cards {
-          "Drop a card here"
-        } else {
-          "{@delivered.with_commas()} of {liters(@demand)}"
-        }
+        if @is_empty { "Drop a card here" } else { {part_of_whole(@total)} }
       </p>
     </header>
     <sortable.Column
@@ -54,11 +52,10 @@ view ServedMinimums(column: Column) {
     <ul>
       for user in @users {
         at = exercise.shown.network.position_of(user.id) else continue
-        served = portions.served(user, exercise.shown.delivery(at), column)
         <li>
-          if served < user.minimum { <BelowIcon/> }
+          if exercise.shown.lack(at) > 0 { <BelowIcon/> }
           <button class="link" on.click={exercise.ask_about(user.id)}>{user.name}</button>
-          <span class="served">" {served.with_commas()} of {liters(user.minimum)}"</span>
+          <span class="served">" {part_of_whole(display.plan.users[at].minimum)}"</span>
         </li>
       }
     </ul>
@@ -69,6 +66,7 @@ view Card(id: Size) {
   network = exercise.shown.network
   at = network.position_of(id) else return
   (user, delivery, cause) = (network.users[at], exercise.shown.delivery(at), exercise.causes[at])
+  shown = display.plan.users[at]
 
   <article
     class="user {tone(cause.limit)}"
@@ -81,7 +79,9 @@ view Card(id: Size) {
       <KindIcon kind={user.kind}/><button class="plain name">{user.name}</button>
     </h3>
     <p class="figures">
-      <span class="delivery"><b>{delivery.with_commas()}</b>" of {liters(user.demand)}"</span>
+      <span class="delivery">
+        <b>{number(shown.demand.part)}</b>" of {with_unit(shown.demand.whole)}"
+      </span>
       <span class="share">{percent(delivery, user.demand)}</span>
     </p>
     <div class="gauge"><div style.width="{F64(delivery) * 100.0 / F64(user.demand)}%"></div></div>
@@ -91,7 +91,9 @@ view Card(id: Size) {
       <strong>{words.limit_title(cause.limit)}</strong>
       <Change user={at}/>
       <span class="detail">
-        for row, line in words.detail_lines(network, user, cause) key row { <span>"{line} "</span> }
+        for row, line in words.detail_lines(network, user, cause, shown.owed, with_unit) key row {
+          <span>"{line} "</span>
+        }
       </span>
     </p>
   </article>

@@ -1,10 +1,11 @@
 // All about one user: why it's short, whose move would help it, and what its own move would do.
 import icons { Icon }
+import ../display { with_unit }
 import ../exercise
 import ../rules/limits { Cause }
 import ../rules/network { Column, User, column_count }
 import ../rules/what_if { last_column }
-import ../words { liters, priority }
+import ../words { priority }
 import ./effect { EffectOf }
 import ./forms
 import ./symbols { Amount, LimitIcon, Minimum, tone }
@@ -15,6 +16,7 @@ pub view Inspector(at: Size) {
   user = exercise.network.users[at]
   cause = exercise.causes[at]
   limit = cause.limit
+  owed = display.plan.users[at].owed
 
   <header>
     <h2>{user.name}</h2>
@@ -27,8 +29,10 @@ pub view Inspector(at: Size) {
   </header>
   <div class="parts">
     <div class="why {tone(limit)}">
-      <p class="verdict"><LimitIcon limit={limit}/><span>{verdict(user, cause)}</span></p>
-      if words.parts(exercise.network, cause) is some(lines) {
+      <p class="verdict">
+        <LimitIcon limit={limit}/><span>{verdict(user, cause, owed.0 + owed.1)}</span>
+      </p>
+      if words.parts(exercise.network, cause, owed, with_unit) is some(lines) {
         <p class="owed">
           for row, line in lines key row { <span>"{line} "</span> }
         </p>
@@ -41,9 +45,9 @@ pub view Inspector(at: Size) {
   </div>
 }
 
-fn verdict(user: User, cause: Cause) -> Text {
+fn verdict(user: User, cause: Cause, shortage: Int) -> Text {
   if cause.limit == :served { return "Served in full" }
-  short = "{words.limit_title(cause.limit)}: {liters(cause.to_higher + cause.to_place)} short"
+  short = "{words.limit_title(cause.limit)}: {with_unit(shortage)} short"
   if words.portion(user, cause) is some(which) { "{short} of {which}" } else { short }
 }
 
@@ -51,10 +55,10 @@ fn reason(at: Size, cause: Cause) -> Text {
   network = exercise.settled.network
   user = network.users[at]
   match cause.limit {
-    :served => "All {liters(user.demand)} arrive from {words.place(network, user.channel)}."
+    :served => "All {with_unit(display.plan.users[at].demand.whole)} arrive from {words.place(network, user.channel)}."
     :river_supply =>
       "The river has too little for {priority(cause.column)}. No lower priority gets any."
-    :narrow_channel(full) => "{words.place(network, full)} can carry only {liters(network.channels[full].capacity)}, so more water in the river wouldn't help."
+    :narrow_channel(full) => "{words.place(network, full)} can carry only {with_unit(display.plan.channels[full].capacity.whole)}, so more water in the river wouldn't help."
     :higher_priority(full) => {
       ahead = limits.higher_users(exercise.settled, at, full, cause.column)
       if ahead.is_empty() {

@@ -1,8 +1,9 @@
 // The canals, drawn from the river downward. Each channel and each user has a row.
+import ../display
 import ../exercise
 import ../rules/network { river }
 import ../rules/outline
-import ../words { liters, percent }
+import ../words { percent }
 import ./forms
 import ./symbols { BelowIcon, Change, KindIcon, tone }
 import ./waterways { Waterways, height_of, margin }
@@ -36,6 +37,7 @@ pub view CanalMap() {
 view ChannelLabel(channel: Size) {
   shared = exercise.shown
   here = shared.network.channels[channel]
+  shown = display.plan.channels[channel]
   is_full = shared.is_full(channel)
 
   <button
@@ -48,8 +50,8 @@ view ChannelLabel(channel: Size) {
     <span class="words">
       <span class="name">{here.name}</span>
       <small>
-        "{shared.flow(channel).with_commas()} of {liters(here.capacity)}"
-        if shared.loss(channel) > 0 { ", loses {shared.loss(channel).with_commas()}" }
+        {display.part_of_whole(shown.capacity)}
+        if shared.loss(channel) > 0 { ", loses {display.number(shown.loss)}" }
       </small>
     </span>
     if is_full {

@@ -1,6 +1,6 @@
 .supply {
   display: grid;
-  grid-template-columns: var(--side) minmax(0, 1fr);
+  grid-template-columns: var(--side) minmax(0, 1fr) auto;
   gap: 12px 14px;
   align-items: center;
   padding: 10px 16px;
@@ -19,6 +19,9 @@
 #accepted { grid-column: span 2; text-align: right }
 .controls:not(:has(#supply:invalid)) #accepted { display: none }
 #supply { min-width: 0; font-weight: 700; text-align: right }
+
+.units { display: grid; gap: 3px; justify-items: center; padding-left: 10px }
+.units > span { color: var(--muted-foreground); font-size: 0.82rem }
 
 .balance { display: flex; flex-wrap: wrap; justify-content: space-between; column-gap: 14px }
 .balance .bar { flex: 0 0 100% }
@@ -65,4 +68,5 @@
 @media (max-width: 1180px) {
   .supply { grid-template-columns: minmax(0, 1fr) }
   .controls { padding: 0 }
+  .units { display: flex; gap: 10px; align-items: center; padding: 0 }
 }

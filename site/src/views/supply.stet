@@ -1,9 +1,11 @@
 // The supply to set, and a bar of where it all goes.
 import widgets/toasts
+import ../display { number, with_unit }
 import ../exercise
 import ../rules/minimums
 import ../rules/network { Flow, max_flow }
 import ../rules/outlook
+import ../rules/units { Unit }
 import ../words { liters }
 import ./symbols { BelowIcon }
 
@@ -46,7 +48,21 @@ pub view Supply() {
       />
     </div>
     <BalanceBar supply={@supply}/>
+    <UnitSwitch/>
   </section>
+}
+
+view UnitSwitch() {
+  <div class="units">
+    <span id="units-label">"Show water in"</span>
+    <div class="segmented" role="group" aria-labelledby="units-label">
+      for unit in Unit.all {
+        <button class="small" aria-pressed={unit == display.unit} on.click={display.choose(unit)}>
+          {unit.label}
+        </button>
+      }
+    </div>
+  </div>
 }
 
 fn enter_supply(typed: Int) {
@@ -77,14 +93,14 @@ view BalanceBar(supply: Flow) {
     </div>
     <p class="sum">
       <span>
-        <i class="swatch delivered"></i><b>{@balance.delivered().with_commas()}</b>" delivered"
+        <i class="swatch delivered"></i><b>{number(display.plan.delivered)}</b>" delivered"
       </span>
       " + "
-      <span><i class="swatch lost"></i><b>{@balance.lost.with_commas()}</b>" lost on the way"</span>
+      <span><i class="swatch lost"></i><b>{number(display.plan.lost)}</b>" lost on the way"</span>
       " + "
-      <span><i class="swatch unused"></i><b>{@balance.unused.with_commas()}</b>" unused"</span>
+      <span><i class="swatch unused"></i><b>{number(display.plan.unused)}</b>" unused"</span>
       " = "
-      <b>{liters(supply)}</b>
+      <b>{with_unit(display.plan.supply)}</b>
     </p>
     if exercise.network.has_minimums() { <BelowCount/> }
   </div>

@@ -1,5 +1,6 @@
 // The icons and tones that mean the same thing all over the page.
 import icons { Icon }
+import ../display { with_unit }
 import ../exercise
 import ../rules/limits { Limit }
 import ../rules/network { Kind }
@@ -44,15 +45,16 @@ pub view BelowIcon() {
 // A user's minimum, and how it fares.
 pub view Minimum(at: Size) {
   (user, lack) = (exercise.shown.network.users[at], exercise.shown.lack(at))
+  shown = display.plan.users[at].minimum
 
   <p class="minimum" class.below={lack > 0}>
     if lack > 0 { <BelowIcon/> } else { <Icon name={icons.droplet}/> }
     <span>
-      "Minimum {words.liters(user.minimum)} at "
+      "Minimum {with_unit(shown.whole)} at "
       <span class="unbroken">"{words.priority(user.minimum_column)}:"</span>
       " "
       <b>
-        {if lack > 0 { "lacks {words.liters(lack)}" } else { "met" }}
+        {if lack > 0 { "lacks {with_unit(shown.rest)}" } else { "met" }}
       </b>
     </span>
   </p>

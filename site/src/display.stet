@@ -1,0 +1,21 @@
+// The unit that this browser shows the water in, which is no part of the exercise.
+import storage
+import ./exercise
+import ./rules/figures
+import ./rules/units { Unit }
+import ./words
+
+live chosen = storage.slot("unit", Unit.liters)
+
+pub live unit = @chosen.value
+
+// The figures for the water that the page draws.
+pub live plan = figures.of_plan(exercise.shown, exercise.causes, @unit)
+
+pub fn choose(next: Unit) { @chosen.set(next) }
+
+pub fn number(figure: Int) -> Text { words.number(figure, @unit) }
+
+pub fn with_unit(figure: Int) -> Text { "{number(figure)} {@unit.label}" }
+
+pub fn part_of_whole(fill: units.Fill) -> Text { "{number(fill.part)} of {with_unit(fill.whole)}" }

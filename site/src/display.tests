@@ -1,0 +1,133 @@
+import test_tabs { BrowserTab, css, open_tab }
+import ./page { ask_about, card_of, open_with }
+import ./rules/network { Network }
+import ./rules/samples { sample, with_minimum }
+
+with test_tabs
+
+// River (2,000) ─┬─ Canal 1 (1,500, loses 20%): A, B
+//                └─ C
+fn canal() -> Network {
+  sample(2000, [(0, 1500, 20)], [(1, 800, 0), (1, 1500, 1), (0, 900, 2)])
+}
+
+fn open_in_cubic_meters(network: Network) -> BrowserTab {
+  tab = open_with(network)
+  tab.click("m³/s")
+  tab
+}
+
+fn sum(tab: BrowserTab) -> Text { tab.texts(css(".sum")).join("") }
+
+fn choose_item(tab: BrowserTab, item: Str) {
+  tab.click("Exercise")
+  tab.click(item)
+}
+
+test "the supply's line, the columns, the cards and the map are in m³/s" {
+  tab = open_in_cubic_meters(canal())
+  expect sum(tab) == "1.70 delivered + 0.30 lost on the way + 0.00 unused = 2.00 m³/s"
+  cards: List<Text> = ["0.80 of 0.80 m³/s", "0.40 of 1.50 m³/s", "0.50 of 0.90 m³/s"]
+  expect tab.texts(css(".delivery")) == cards and tab.texts(css(".total"))[..3] == cards
+  expect tab.texts(css(".board .share")) == ["100%", "27%", "56%"]
+  expect card_of(tab, "B")
+    == "Higher priority | 0.80 m³/s to higher priorities, 0.30 m³/s to Canal 1"
+  expect tab.texts(css(".map .channel"))
+    == ["River 2.00 of 2.00 m³/s used up", "Canal 1 1.50 of 1.50 m³/s, loses 0.30 full"]
+}
+
+test "so is a user's panel" {
+  tab = open_in_cubic_meters(canal())
+  ask_about(tab, "B")
+  expect tab.texts(css(".verdict, .owed"))
+    == ["Higher priority: 1.10 m³/s short", "0.80 m³/s to higher priorities, 0.30 m³/s to Canal 1"]
+  ask_about(tab, "A")
+  expect tab.texts(css(".reason")) == ["All 0.80 m³/s arrive from Canal 1."]
+
+  narrow = open_in_cubic_meters(sample(2000, [(0, 1500, 0)], [(1, 1800, 0)]))
+  ask_about(narrow, "A")
+  expect narrow.has_text(css(".reason"), "Canal 1 can carry only 1.50 m³/s,")
+}
+
+test "a minimum is in m³/s on its card and in the column that serves it" {
+  tab = open_in_cubic_meters(with_minimum(with_minimum(canal(), 2, 600, 2), 1, 250, 0))
+  expect tab.texts(css(".board .minimum"))
+    == ["Minimum 0.25 m³/s at priority 1: met", "Minimum 0.60 m³/s at priority 3: lacks 0.10 m³/s"]
+  expect tab.texts(css(".served")) == ["0.25 of 0.25 m³/s"]
+}
+
+test "what's typed stays in l/s, and says so" {
+  tab = open_with(canal())
+  slider = "Slide the river supply"
+  stops = [tab.attribute(slider, "max"), tab.attribute(slider, "step")]
+  tab.click("m³/s")
+  expect [tab.attribute(slider, "max"), tab.attribute(slider, "step")] == stops
+  expect tab.value("River supply") == "2000" and tab.texts(css(".controls .input")) == ["l/s"]
+  tab.type("River supply", "2000000")
+  tab.press("enter")
+  expect tab.has_text(css(".toasts"), "Enter a whole number from 0 to 1,000,000 l/s.")
+  ask_about(tab, "A")
+  tab.click("Edit")
+  expect tab.value("Demand, in l/s") == "800" and not tab.has_text(css("dialog"), "m³/s")
+}
+
+test "the choice isn't undone, and outlasts a reload and another exercise" {
+  tab = open_in_cubic_meters(canal())
+  expect tab.is_disabled("Undo")
+  tab.type("River supply", "3000")
+  tab.press("enter")
+  expect sum(tab) == "2.10 delivered + 0.30 lost on the way + 0.60 unused = 3.00 m³/s"
+  tab.click("l/s")
+  tab.click("m³/s")
+  tab.click("Undo")
+  expect sum(tab).ends_with("= 2.00 m³/s") and tab.is_disabled("Undo")
+  tab.reload()
+  expect sum(tab).ends_with("= 2.00 m³/s") and tab.attribute("m³/s", "aria-pressed") == "true"
+  choose_item(tab, "Load the example")
+  tab.click("Replace")
+  expect sum(tab) == "9.18 delivered + 0.82 lost on the way + 0.00 unused = 10.00 m³/s"
+}
+
+test "it isn't saved in a file, and a browser that has never chosen shows l/s" {
+  tab = open_in_cubic_meters(canal())
+  choose_item(tab, "Save as a file")
+  expect sum(open_tab("/", browser: "another computer")).ends_with("= 10,000 l/s")
+  tab.click("l/s")
+  choose_item(tab, "Save as a file")
+  expect tab.downloads()[0].body == tab.downloads()[1].body
+  expect sum(tab) == "1,700 delivered + 300 lost on the way + 0 unused = 2,000 l/s"
+}
+
+test "another tab follows the choice, and keeps its open form and its Undo" {
+  tab = open_with(canal())
+  tab.type("Slide the river supply", "1000")
+  tab.click("Add user")
+  open_tab("/").click("m³/s")
+  tab.click("Cancel")
+  tab.click("Undo")
+  expect sum(tab).ends_with("= 2.00 m³/s")
+}
+
+test "a choice that can't be read gives l/s, and leaves the exercise alone" {
+  tab = open_with(canal())
+  tab.store(:local, "unit", "gallons")
+  tab.reload()
+  expect sum(tab).ends_with("= 2,000 l/s") and tab.count(css(".alert")) == 0
+}
+
+test "a figure is rounded, and the supply's line still adds up" {
+  (demand, gets, unused) =
+    each((1232, "1.23", "0.77"), (1238, "1.24", "0.76"), (1235, "1.24", "0.76"))
+  tab = open_in_cubic_meters(sample(2000, [], [(0, demand, 0)]))
+  expect tab.texts(css(".delivery")) == ["{gets} of {gets} m³/s"]
+  expect card_of(tab, "A") == "Served in full | From the river"
+  expect sum(tab) == "{gets} delivered + 0.00 lost on the way + {unused} unused = 2.00 m³/s"
+}
+
+test "a user who lacks a few liters isn't said to lack nothing" {
+  tab = open_in_cubic_meters(with_minimum(sample(1238, [], [(0, 1240, 0)]), 0, 1240, 0))
+  ask_about(tab, "A")
+  expect tab.texts(css(".verdict")) == ["River: 0.01 m³/s short of the whole demand"]
+  expect tab.has_text(css(".board .minimum"), "lacks 0.01 m³/s")
+  expect tab.texts(css(".board .share")) == ["99%"]
+}
