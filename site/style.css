@@ -85,6 +85,7 @@ h2 { font-family: var(--font-heading) }
 }
 
 .amount.down { color: var(--loss) }
+.amount.level { color: var(--muted-foreground) }
 
 .amount.change {
   margin-left: auto;

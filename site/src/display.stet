@@ -12,6 +12,9 @@ pub live unit = @chosen.value
 // The figures for the water that the page draws.
 pub live plan = figures.of_plan(exercise.shown, exercise.causes, @unit)
 
+// The figures for the move that's being made, or was just made.
+pub live move = exercise.current_move.map(trial => figures.of_move(trial, @unit))
+
 pub fn choose(next: Unit) { @chosen.set(next) }
 
 pub fn number(figure: Int) -> Text { words.number(figure, @unit) }

@@ -1,5 +1,5 @@
 import test_tabs { BrowserTab, css, open_tab }
-import ./page { ask_about, card_of, open_with }
+import ./page { ask_about, card_of, carry, open_with }
 import ./rules/network { Network }
 import ./rules/samples { sample, with_minimum }
 
@@ -130,4 +130,37 @@ test "a user who lacks a few liters isn't said to lack nothing" {
   expect tab.texts(css(".verdict")) == ["River: 0.01 m³/s short of the whole demand"]
   expect tab.has_text(css(".board .minimum"), "lacks 0.01 m³/s")
   expect tab.texts(css(".board .share")) == ["99%"]
+}
+
+test "who would gain, and a move's outcome, are in m³/s" {
+  tab = open_in_cubic_meters(canal())
+  expect tab.texts(css(".demotions li")).has("B would give up 0.32 m³/s C +0.40")
+  ask_about(tab, "C")
+  expect tab.texts(css(".helpers li")).has("B +0.40")
+  carry(tab, "B", 2)
+  expect tab.is_visible("Where the water goes, in m³/s")
+  expect tab.texts(css(".transfers li")) == ["B −0.32", "C +0.40", "Lost on the way −0.08"]
+  expect tab.texts(css(".board .change")) == ["−0.32", "+0.40"]
+  expect tab.texts(css(".map .change")).sorted() == ["+0.40", "−0.32"]
+}
+
+// A frees 314 l/s, of which B gains 106, and C and D 104 each.
+test "a move's figures add up, and are the same wherever they're shown" {
+  tab = open_in_cubic_meters(sample(314, [], [(0, 314, 0), (0, 106, 1), (0, 104, 1), (0, 104, 1)]))
+  expect tab.texts(css(".gainers"))[0] == "B +0.11 C +0.10 D +0.10"
+
+  // With 316, which is rounded up, somebody has to gain the extra hundredth.
+  other =
+    open_in_cubic_meters(sample(316, [], [(0, 316, 0), (0, 109, 1), (0, 104, 1), (0, 103, 1)]))
+  expect other.texts(css(".demotions li"))[0] == "A would give up 0.32 m³/s B +0.11 C +0.11 D +0.10"
+  ask_about(other, "C")
+  expect other.texts(css(".helpers li")) == ["A +0.11"]
+  carry(other, "A", 3)
+  expect other.texts(css(".transfers li")) == ["A −0.32", "B +0.11", "C +0.11", "D +0.10"]
+  expect other.texts(css(".board .change")) == ["−0.32", "+0.11", "+0.11", "+0.10"]
+}
+
+test "a move of a few liters still names everyone who gains" {
+  tab = open_in_cubic_meters(sample(3, [], [(0, 3, 0), (0, 2, 1), (0, 1, 1)]))
+  expect tab.texts(css(".demotions li"))[0] == "A would give up 0.01 m³/s B +0.01 C 0.00"
 }

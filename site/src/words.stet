@@ -18,9 +18,9 @@ pub fn number(amount: Int, unit: Unit) -> Text {
   }
 }
 
-pub fn signed(change: Int) -> Text {
-  sign = if change < 0 { "−" } else { "+" }
-  "{sign}{change.abs().with_commas()}"
+pub fn signed(change: Int, unit: Unit) -> Text {
+  sign = if change < 0 { "−" } else if change > 0 { "+" } else { "" }
+  "{sign}{number(change.abs(), unit)}"
 }
 
 // Rounding never makes a short user look served, or a trickle look like nothing.
@@ -123,6 +123,7 @@ expect [percent(0, 9), percent(1, 900), percent(2, 3), percent(899, 900), percen
 expect [0, 3, 50, 1100, 1238, 999_996].map(amount => number(amount, :cubic_meters))
   == ["0.00", "0.01", "0.05", "1.10", "1.24", "1,000.00"]
 
-expect signed(1200) == "+1,200" and signed(-5) == "−5"
+expect signed(1200, :liters) == "+1,200" and signed(-5, :liters) == "−5"
+expect [400, -80, 0].map(change => signed(change, :cubic_meters)) == ["+0.40", "−0.08", "0.00"]
 expect listed(["A"]) == "A" and listed(["A", "B", "C"]) == "A, B and C"
 expect listed(["A", "B", "C", "D", "E"]) == "A, B, C and 2 others"

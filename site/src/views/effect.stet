@@ -1,6 +1,8 @@
 // The outcome of one move: where the water goes, and who is left out.
 import icons { Icon }
+import ../display
 import ../exercise
+import ../rules/figures
 import ../rules/what_if { Obstacle, Trial }
 import ../words
 import ./symbols { Amount, BelowIcon }
@@ -18,6 +20,7 @@ pub view EffectOf(trial: Trial) {
 
   // The order of the columns never changes how much the river gives, so there's no row for that.
   largest = max(effect.changes.map(change => change.abs()).max() else 1, effect.lost.abs())
+  shown = figures.of_move(trial, display.unit)
 
   if not effect.fallen.is_empty() {
     <p class="crossing fallen">
@@ -43,13 +46,13 @@ pub view EffectOf(trial: Trial) {
   }
   <div class="effect">
     <section>
-      <h3>"Where the water goes, in l/s"</h3>
+      <h3>"Where the water goes, in {display.unit.label}"</h3>
       <ul class="transfers">
         for user in effect.losers() + effect.gainers() {
-          <Transfer name={users[user].name} change={effect.changes[user]} largest={largest}/>
+          <Transfer name={users[user].name} change={effect.changes[user]} figure={shown.changes[user]} largest={largest}/>
         }
         if effect.lost != 0 {
-          <Transfer name="Lost on the way" change={effect.lost} largest={largest} class="aside"/>
+          <Transfer name="Lost on the way" change={effect.lost} figure={shown.lost} largest={largest} class="aside"/>
         }
       </ul>
     </section>
@@ -70,13 +73,13 @@ pub view EffectOf(trial: Trial) {
   </div>
 }
 
-view Transfer(name: Str, change: Int, largest: Int, ...li) {
+view Transfer(name: Str, change: Int, figure: Int, largest: Int, ...li) {
   <li class.down={change < 0} ...>
     <span class="name">{name}</span>
     <span class="track">
       <span style.width="{F64(change.abs()) * 50.0 / F64(largest)}%"></span>
     </span>
-    <Amount change={change}/>
+    <Amount change={figure}/>
   </li>
 }
 

@@ -1,8 +1,10 @@
 // The panel under the board, which says who gains from a move.
 import icons { Icon }
+import ../display
 import ../exercise
+import ../rules/figures
 import ../rules/what_if { Trial, last_column }
-import ../words { liters, priority }
+import ../words { priority }
 import ./effect { EffectOf }
 import ./forms
 import ./inspector { Inspector }
@@ -96,6 +98,7 @@ view IdleMovers(movers: [Size]) {
 view Demotion(trial: Trial) {
   users = exercise.network.users
   gainers = trial.effect.gainers()
+  changes = figures.of_move(trial, display.unit).changes
 
   <button class="plain demotion" on.click={exercise.ask_about(users[trial.mover].id)}>
     <span class="mover">
@@ -104,13 +107,13 @@ view Demotion(trial: Trial) {
     <span class="freed">
       "would give up "
       <b>
-        {if trial.freed() > 0 { liters(trial.freed()) } else { "nothing" }}
+        {if trial.freed() > 0 { display.with_unit(-changes[trial.mover]) } else { "nothing" }}
       </b>
     </span>
     <span class="gainers">
       for user in gainers[..min(gainers.size, most_gainers_listed)] {
         <span class="gainer">
-          "{users[user].name} " <Amount change={trial.effect.changes[user]}/>
+          "{users[user].name} " <Amount change={changes[user]}/>
         </span>
       }
       if gainers.size > most_gainers_listed {

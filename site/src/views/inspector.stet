@@ -2,6 +2,7 @@
 import icons { Icon }
 import ../display { with_unit }
 import ../exercise
+import ../rules/figures
 import ../rules/limits { Cause }
 import ../rules/network { Column, User, column_count }
 import ../rules/what_if { last_column }
@@ -87,7 +88,7 @@ view Helpers(at: Size) {
         <button class="link" on.click={exercise.ask_about(helper_user.id)}>
           {helper_user.name}
         </button>
-        <Amount change={trial.effect.changes[at]}/>
+        <Amount change={figures.of_move(trial, display.unit).changes[at]}/>
       </li>
     }
   </ul>

@@ -63,10 +63,11 @@ pub view Minimum(at: Size) {
 // What a user gains or loses by the move that's being made, or was just made.
 pub view Change(user: Size) {
   change = exercise.current_move?.effect.changes.get(user) else return
+  figure = display.move?.changes.get(user) else return
 
-  if change != 0 { <Amount change={change} class="change"/> }
+  if change != 0 { <Amount change={figure} class="change"/> }
 }
 
 pub view Amount(change: Int, ...span) {
-  <span class="amount" class.down={change < 0} ...>{words.signed(change)}</span>
+  <span class="amount" class.down={change < 0} class.level={change == 0} ...>{words.signed(change, display.unit)}</span>
 }
