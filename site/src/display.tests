@@ -164,3 +164,51 @@ test "a move of a few liters still names everyone who gains" {
   tab = open_in_cubic_meters(sample(3, [], [(0, 3, 0), (0, 2, 1), (0, 1, 1)]))
   expect tab.texts(css(".demotions li"))[0] == "A would give up 0.01 m³/s B +0.01 C 0.00"
 }
+
+test "As the river falls is in m³/s" {
+  tab = open_in_cubic_meters(with_minimum(canal(), 2, 600, 2))
+  tab.click("As the river falls")
+  expect tab.texts(css(".least")) == ["The least supply that meets every minimum is 2.10 m³/s."]
+  expect tab.texts(css(".enough"))[0] == "gets all that the canals can bring at 1.00 m³/s"
+  expect tab.texts(css(".axis span")) == ["0.00", "0.68", "1.35", "2.03", "2.70"]
+  expect tab.is_visible("River supply, in m³/s")
+  expect tab.attribute(css(".minimum-line"), "aria-label") == "Minimum 0.60 m³/s"
+}
+
+test "a supply that's needed is rounded up, so that it's enough" {
+  tab = open_in_cubic_meters(with_minimum(sample(5, [], [(0, 2101, 0)]), 0, 1101, 0))
+  tab.click("As the river falls")
+  expect tab.texts(css(".least b")) == ["1.11 m³/s"]
+  expect tab.texts(css(".enough")) == ["gets all that the canals can bring at 2.11 m³/s"]
+}
+
+test "what no supply can meet is in m³/s too" {
+  network = sample(5, [(0, 500, 0)], [(1, 900, 0), (0, 1_000_000, 1)])
+  tab = open_in_cubic_meters(with_minimum(network, 0, 503, 0))
+  tab.click("As the river falls")
+  expect tab.has_text(css(".least"), "Even at 1,000.00 m³/s:")
+  expect tab.has_text(css(".least"), "A lacks 0.01 m³/s.")
+  expect tab.texts(css(".enough"))[1] == "is still short at the largest supply, 1,000.00 m³/s"
+}
+
+fn cells(tab: BrowserTab, name: Str) -> Text {
+  tab.texts(css("tr:has([aria-label='Edit {name}']) td")).join(" | ")
+}
+
+test "both tables have their water in m³/s, and their other numbers as they were" {
+  tab = open_in_cubic_meters(with_minimum(canal(), 2, 600, 2))
+  tab.click("Channels and users")
+  expect tab.has_text(css(".hint"), "Water is in m³/s.")
+  expect cells(tab, "Canal 1") == "Canal 1 | River | 1.50 | 1.50 | 0.00 | 20 | 0.30"
+  expect cells(tab, "C") == "C | River | 3 | 0.90 | 0.50 | 0.40 | Higher priority | 0.60 | 3 | 0.10"
+  expect cells(tab, "A") == "A | Canal 1 | 1 | 0.80 | 0.80 | 0.00 | Served in full |  |  | "
+  tab.click("l/s")
+  expect cells(tab, "C") == "C | River | 3 | 900 | 500 | 400 | Higher priority | 600 | 3 | 100"
+}
+
+test "a table sorts them as numbers" {
+  tab = open_in_cubic_meters(sample(0, [], [(0, 10_000, 0), (0, 1_000_000, 0), (0, 9_000, 0)]))
+  tab.click("Channels and users")
+  tab.click("Demand")
+  expect tab.texts(css(".users td:nth-child(4)")) == ["9.00", "10.00", "1,000.00"]
+}

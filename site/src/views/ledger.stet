@@ -1,6 +1,7 @@
 // All that was entered and all that follows from it, in two tables to sort and edit from.
 import fields
 import extra/data_table { column }
+import ../display
 import ../exercise
 import ../rules/network { river }
 import ../rules/outline
@@ -39,7 +40,8 @@ pub UserLine is fields.Fields
 pub view Ledger() {
   <section class="sheet panel">
     <header>
-      <h2>"Channels"</h2><p class="hint">"Water is in l/s. Click a name to edit it."</p>
+      <h2>"Channels"</h2>
+      <p class="hint">"Water is in {display.unit.label}. Click a name to edit it."</p>
     </header>
     <ChannelTable/>
   </section>
@@ -135,41 +137,49 @@ fn number_column(field: Str, label: Str, width: data_table.Width = 100) -> data_
   column(field, label, width: width, numeric: true)
 }
 
-// A number gets its commas, but a source whose name is a number doesn't.
+const water_fields: List<Text> = [
+  "capacity", "flow", "room", "lost", "demand", "delivery", "shortage", "minimum", "lack",
+]
+
+// The lines hold their figures in l/s, so that they sort as numbers.
 fn written(text: Str, field: Str) -> Text {
-  if field != "source" and text.to_int() is some(number) { number.with_commas() } else { text }
+  if water_fields.has(field) and text.to_int() is some(figure) {
+    display.number(figure)
+  } else {
+    text
+  }
 }
 
 fn channel_line(at: Size) -> ChannelLine {
   shared = exercise.shown
-  channel = shared.network.channels[at]
+  (channel, shown) = (shared.network.channels[at], display.plan.channels[at])
   ChannelLine {
     at,
     name: channel.name,
     source: shared.network.channels[channel.source].name,
-    capacity: channel.capacity,
+    capacity: shown.capacity.whole,
     loss_percent: channel.loss_percent,
-    flow: shared.flow(at),
-    lost: shared.loss(at),
-    room: channel.capacity - shared.flow(at),
+    flow: shown.capacity.part,
+    lost: shown.loss,
+    room: shown.capacity.rest,
   }
 }
 
 fn user_line(at: Size) -> UserLine {
   shared = exercise.shown
-  user = shared.network.users[at]
+  (user, shown) = (shared.network.users[at], display.plan.users[at])
   has_minimum = user.minimum > 0
   UserLine {
     at,
     name: user.name,
     source: shared.network.channels[user.channel].name,
     priority: user.column + 1,
-    demand: user.demand,
-    delivery: shared.delivery(at),
-    shortage: shared.shortage(at),
+    demand: shown.demand.whole,
+    delivery: shown.demand.part,
+    shortage: shown.demand.rest,
     limit: words.limit_title(exercise.causes[at].limit),
-    minimum: if has_minimum { user.minimum } else { none },
+    minimum: if has_minimum { shown.minimum.whole } else { none },
     minimum_priority: if has_minimum { user.minimum_column + 1 } else { none },
-    lack: if has_minimum { shared.lack(at) } else { none },
+    lack: if has_minimum { shown.minimum.rest } else { none },
   }
 }

@@ -1,10 +1,11 @@
 // A chart of each user's share at every supply, which shows who dries out first as the river falls.
+import ../display { with_unit }
 import ../exercise
 import ../rules/edits
 import ../rules/minimums
 import ../rules/network { Column, Flow, column_count, max_flow }
 import ../rules/outlook { Reading }
-import ../words { liters, percent }
+import ../words { percent }
 import ./symbols { BelowIcon, tone }
 
 pub view Outlook() {
@@ -30,10 +31,10 @@ pub view Outlook() {
         }
         <div class="axis">
           for quarter in 0..=4 {
-            <span style.left="{quarter * 25}%">{(@top * quarter / 4).with_commas()}</span>
+            <span style.left="{quarter * 25}%">{display.number(@top * quarter / 4)}</span>
           }
         </div>
-        <p class="axis-title">"River supply, in l/s"</p>
+        <p class="axis-title">"River supply, in {display.unit.label}"</p>
       </div>
     }
   </section>
@@ -45,9 +46,9 @@ view LeastSupply() {
 
   <div class="least">
     if @least is some(supply) {
-      <p>"The least supply that meets every minimum is " <b>{liters(supply)}</b>"."</p>
+      <p>"The least supply that meets every minimum is " <b>{at_least(supply)}</b>"."</p>
     } else {
-      <p><b>"No supply meets every minimum."</b>" Even at {liters(max_flow)}:"</p>
+      <p><b>"No supply meets every minimum."</b>" Even at {with_unit(max_flow)}:"</p>
       <ul>
         for user in minimums.users_below(@flooded) {
           full = @flooded.held_at(user) else continue
@@ -55,7 +56,7 @@ view LeastSupply() {
             <BelowIcon/>
             <span>
               <b>{@flooded.network.users[user].name}</b>
-              " lacks {liters(@flooded.lack(user))}. It's held at {words.place(@flooded.network, full)}, which is {words.fullness(@flooded.network, full)}."
+              " lacks {with_unit(@flooded.lack(user))}. It's held at {words.place(@flooded.network, full)}, which is {words.fullness(@flooded.network, full)}."
             </span>
           </li>
         }
@@ -75,8 +76,8 @@ view ColumnStrips(column: Column, readings: [Reading], top: Flow) {
     <b>{words.column_title(column)}</b>
     <span class="enough">
       match @enough {
-        some(supply) => "gets all that the canals can bring at {liters(supply)}"
-        none => "is still short at the largest supply, {liters(max_flow)}"
+        some(supply) => "gets all that the canals can bring at {at_least(supply)}"
+        none => "is still short at the largest supply, {with_unit(max_flow)}"
       }
     </span>
   </h3>
@@ -91,7 +92,7 @@ view ColumnStrips(column: Column, readings: [Reading], top: Flow) {
         <span
           class="minimum-line"
           role="img"
-          aria-label="Minimum {liters(user.minimum)}"
+          aria-label="Minimum {with_unit(display.plan.users[at].minimum.whole)}"
           style.bottom="{across(user.minimum, user.demand)}%"
         ></span>
       }
@@ -101,6 +102,9 @@ view ColumnStrips(column: Column, readings: [Reading], top: Flow) {
     </span>
   }
 }
+
+// A supply that's needed is rounded up, since a smaller one wouldn't do.
+fn at_least(supply: Flow) -> Text { with_unit(display.unit.up(supply)) }
 
 fn across(part: Int, whole: Int) -> F64 { F64(part) * 100.0 / F64(whole) }
 
