@@ -1,7 +1,8 @@
+import csv
 import test_tabs { BrowserTab, css, open_tab }
 import ./page { ask_about, card_of, carry, open_with }
-import ./rules/network { Network }
-import ./rules/samples { sample, with_minimum }
+import ./rules/network { Network, max_users }
+import ./rules/samples { large, sample, seeded, with_drawn_minimums, with_minimum }
 
 with test_tabs
 
@@ -211,4 +212,108 @@ test "a table sorts them as numbers" {
   tab.click("Channels and users")
   tab.click("Demand")
   expect tab.texts(css(".users td:nth-child(4)")) == ["9.00", "10.00", "1,000.00"]
+}
+
+// The rows of the export with commas, and of the one for Dutch spreadsheets.
+fn exports(tab: BrowserTab) -> (List<List<Text>>, List<List<Text>>) {
+  choose_item(tab, "Export the deliveries as CSV")
+  choose_item(tab, "Export as CSV for Dutch spreadsheets")
+  files = tab.downloads().reversed()
+  (csv.rows(files[1].text(), ','), csv.rows(files[0].text(), ';'))
+}
+
+test "both exports follow the switch, and the Dutch one has a decimal comma" {
+  tab = open_with(with_minimum(canal(), 2, 600, 2))
+  in_liters = exports(tab)
+  tab.click("m³/s")
+  (plain, dutch) = exports(tab)
+  expect plain[0] == dutch[0]
+  expect plain.map(row => row.join("|")) == [
+    "User|Priority|Demand (m³/s)|Delivery (m³/s)|Limit|Detail|Minimum (m³/s)|Minimum's priority|Minimum lacks (m³/s)",
+    "A|1|0.80|0.80|Served in full|From Canal 1|||",
+    "B|2|1.50|0.40|Higher priority|0.80 m³/s to higher priorities, 0.30 m³/s to Canal 1|||",
+    "C|3|0.90|0.50|Higher priority|For the whole demand: Others use the river first|0.60|3|0.10",
+    "Lost on the way|||0.30|||||",
+    "Unused|||0.00|||||",
+  ]
+  expect dutch[1..].map(row => row.join("|")) == [
+    "A|1|0,80|0,80|Served in full|From Canal 1|||",
+    "B|2|1,50|0,40|Higher priority|0,80 m³/s to higher priorities, 0,30 m³/s to Canal 1|||",
+    "C|3|0,90|0,50|Higher priority|For the whole demand: Others use the river first|0,60|3|0,10",
+    "Lost on the way|||0,30|||||",
+    "Unused|||0,00|||||",
+  ]
+  tab.click("l/s")
+  expect exports(tab) == in_liters
+}
+
+test "the largest flow has a mark for thousands on its card, and none in the exports" {
+  tab = open_in_cubic_meters(sample(1_000_000, [], [(0, 1_000_000, 0)]))
+  expect tab.texts(css(".delivery")) == ["1,000.00 of 1,000.00 m³/s"]
+  (plain, dutch) = exports(tab)
+  expect plain[1][2..4] == ["1000.00", "1000.00"] and dutch[1][2..4] == ["1000,00", "1000,00"]
+}
+
+test "a name's own point or comma is left alone in the exports" {
+  var network = canal()
+  network.channels[1].name = "St. Jan 1,5"
+  (_, dutch) = exports(open_in_cubic_meters(network))
+  expect dutch[2][5] == "0,80 m³/s to higher priorities, 0,30 m³/s to St. Jan 1,5"
+}
+
+fn hundredths(text: Str) -> Int {
+  expect text.size >= 4 and text[text.size - 3] is '.' | ','
+  text.replace(",", "").replace(".", "").to_int() else panic("{text} isn't a figure")
+}
+
+fn expect_one_set_of_figures(network: Network) {
+  tab = open_with(network)
+  tab.click("l/s")
+  (limits, shares, saved) =
+    (tab.texts(css(".limit strong")), tab.texts(css(".share")), tab.stored(:unsent, "exercise"))
+  exact = exports(tab).0[1..].map(row => row[3].to_int() else panic("that's a delivery"))
+  tab.click("m³/s")
+  expect tab.texts(css(".limit strong")) == limits and tab.texts(css(".share")) == shares
+  expect tab.stored(:unsent, "exercise") == saved and not tab.has_text(css(".workspace"), "l/s")
+
+  [delivered, lost, unused, supply] = tab.texts(css(".sum b"))
+      .map(text => hundredths(text.cut(' ').0))
+    else panic("the line has four figures")
+  expect delivered + lost + unused == supply
+  expect tab.texts(css(".total"))
+      .filter(text => text.ends_with("m³/s"))
+      .sum(text => hundredths(text.cut(' ').0))
+    == delivered
+
+  (plain, dutch) = exports(tab)
+  exported = plain[1..].map(row => hundredths(row[3]))
+  expect dutch[1..].map(row => hundredths(row[3])) == exported and exported.sum() == supply
+  for at, figure in exported { expect (figure * 10 - exact[at]).abs() < 10 }
+
+  order = List.filled_by(network.users.size, at => at).sorted_by(at => network.users[at].column)
+  expect tab.texts(css(".delivery b")).map(hundredths) == order.map(at => exported[at])
+  expect tab.texts(css(".detail")) == order.map(at => Text(plain[at + 1][5]))
+
+  // A table only draws the rows that are in view.
+  tab.resize(1440, 9000)
+  tab.click("Channels and users")
+  expect tab.texts(css(".users td:nth-child(5)")).map(hundredths) == order.map(at => exported[at])
+
+  tab.close()
+}
+
+test "the line, the columns, the cards and the exports agree and add up, and nothing else changes" {
+  set_time_limit(240s)
+  for seed in 0..10 {
+    expect_one_set_of_figures(with_drawn_minimums(seeded(u32(seed)), u32(seed)))
+  }
+}
+
+test "and so they do for one of the largest networks" {
+  set_time_limit(240s)
+  largest = List
+      .filled_by(20, seed => large(u32(seed)))
+      .first_where(network => network.users.size == max_users)
+    else panic("half of them are")
+  expect_one_set_of_figures(with_drawn_minimums(largest, 1))
 }

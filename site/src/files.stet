@@ -3,6 +3,7 @@ import browser
 import csv
 import json
 import widgets/toasts
+import ./display
 import ./exercise
 import ./rules/names
 import ./rules/network { Network }
@@ -45,45 +46,57 @@ fn complain(message: Str) { toasts.show(message, kind: :error, duration: 12s) }
 
 // The last two rows make the delivery column add up to the supply.
 pub fn export_deliveries(separator: csv.Separator) {
-  shared = exercise.shown
+  (shared, plan, unit) = (exercise.shown, display.plan, display.unit.label)
   var out = csv.Writer.for_people(separator, [:words])
   out.write_row([
     "User",
     "Priority",
-    "Demand (l/s)",
-    "Delivery (l/s)",
+    "Demand ({unit})",
+    "Delivery ({unit})",
     "Limit",
     "Detail",
-    "Minimum (l/s)",
+    "Minimum ({unit})",
     "Minimum's priority",
-    "Minimum lacks (l/s)",
+    "Minimum lacks ({unit})",
   ])
   for at, user in shared.network.users {
-    cause = exercise.causes[at]
+    (cause, shown) = (exercise.causes[at], plan.users[at])
+    detail = words.detail_lines(
+      shared.network,
+      user,
+      cause,
+      shown.owed,
+      figure => in_detail(figure, separator),
+    )
     has_minimum = user.minimum > 0
     out.write_row([
       user.name,
       "{user.column + 1}",
-      "{user.demand}",
-      "{shared.delivery(at)}",
+      cell(shown.demand.whole, separator),
+      cell(shown.demand.part, separator),
       words.limit_title(cause.limit),
-      words.detail_lines(
-        shared.network,
-        user,
-        cause,
-        (cause.to_higher, cause.to_place),
-        words.liters,
-      ).join(" "),
-      if has_minimum { "{user.minimum}" } else { "" },
+      detail.join(" "),
+      if has_minimum { cell(shown.minimum.whole, separator) } else { "" },
       if has_minimum { "{user.minimum_column + 1}" } else { "" },
-      if has_minimum { "{shared.lack(at)}" } else { "" },
+      if has_minimum { cell(shown.minimum.rest, separator) } else { "" },
     ])
   }
 
-  balance = shared.balance()
-  out.write_row(["Lost on the way", "", "", "{balance.lost}", "", "", "", "", ""])
-  out.write_row(["Unused", "", "", "{balance.unused}", "", "", "", "", ""])
+  out.write_row(["Lost on the way", "", "", cell(plan.lost, separator), "", "", "", "", ""])
+  out.write_row(["Unused", "", "", cell(plan.unused, separator), "", "", "", "", ""])
 
   // Excel needs the byte-order mark to read accented letters.
   Files.download(File(["\u{feff}{out.take_text()}"], "{shared.network.title}.csv"))
+}
+
+// A spreadsheet that expects semicolons also expects a decimal comma.
+fn cell(figure: Int, separator: csv.Separator) -> Text {
+  plain = display.number(figure).replace(",", "")
+  if separator == ';' { plain.replace(".", ",") } else { plain }
+}
+
+// Whole liters are written as on the card, and decimals as in the cells beside them.
+fn in_detail(figure: Int, separator: csv.Separator) -> Text {
+  if display.unit == :liters { return words.liters(figure) }
+  "{cell(figure, separator)} {display.unit.label}"
 }
