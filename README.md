@@ -128,8 +128,8 @@ unless a sum needs the one on its other side: of a supply of 2.00, a delivery of
   as less, and it's shown as the same if it's met exactly. A column's demand is rounded in that way
   too, and isn't the sum of its cards' rounded demands.
 - A supply, a shortage, a lack, a channel's room or a mover's change that's above 0 is shown as at
-  least 0.01, even where the figures beside it are alike. Any other trickle can be 0.00 if a sum
-  needs that, and a change of 0.00 has no sign.
+  least 0.01, even where the figures beside it are alike. So is a user's delivery or gain, unless
+  the sums leave no choice. A change of 0.00 has no sign.
 - A move's figures are its true changes, rounded, and not the differences between rounded cards.
 - The least supply that meets every minimum, or gives a column all that it can get, is rounded up,
   so that the figure is enough.

@@ -136,6 +136,7 @@ fn user_links(shared: Allocation) -> List<Link> {
     from: first_channel + users[at].channel,
     to: first_user + at,
     amount: shared.delivery(at),
+    must_show: true,
   })
 
   minimums = List.filled_by(users.size, at => Link {
@@ -159,9 +160,10 @@ pub data MoveFigures { changes: List<Int>, lost: Int }
 // What the mover gives up is rounded by itself, and the others' figures add up to that.
 pub fn of_move(trial: Trial, unit: Unit) -> MoveFigures {
   freed = unit.round(trial.freed())
-  var amounts = trial.effect.changes + [trial.effect.lost]
-  amounts[trial.mover] = 0
-  links = amounts.map(amount => Link { from: intake, to: outlet, amount })
+  var links =
+    trial.effect.changes.map(amount => Link { from: intake, to: outlet, amount, must_show: true })
+  links[trial.mover].amount = 0
+  links.push(Link { from: intake, to: outlet, amount: trial.effect.lost })
   var changes = rounding.balanced(links, 2, freed, unit)
   lost = changes.remove(changes.size - 1)
   changes[trial.mover] = -freed

@@ -1,3 +1,4 @@
+import ../example
 import ./network { Network }
 import ./samples { large, sample, seeded, with_drawn_minimums }
 
@@ -17,6 +18,19 @@ test "a hundred small deliveries add up to their column, and each is still serve
   expect shown.columns[0] == Fill { part: 1400, whole: 1400, rest: 0 }
   expect shown.users.count(user => user.demand == Fill { part: 20, whole: 20, rest: 0 }) == 40
   expect shown.users.count(user => user.demand == Fill { part: 10, whole: 10, rest: 0 }) == 60
+}
+
+test "a user's trickle shows, but unused water of a few liters is rounded like any other" {
+  trickle = figures_for(sample(2000, [], [(0, 1, 0)]))
+  expect (trickle.users[0].demand.part, trickle.delivered, trickle.unused) == (10, 10, 1990)
+  nearly_all = figures_for(sample(2000, [], [(0, 1996, 0)]))
+  expect (nearly_all.delivered, nearly_all.unused) == (2000, 0)
+}
+
+// Waterworks frees 410 l/s, of which Paper mill gains 360 and Potato fields 46, and 4 are lost.
+test "nor does a loss of a few liters push a gain off its nearest figure" {
+  shown = of_move(what_if.try_move(Allocation(example.dry_summer), 3, 3), :cubic_meters)
+  expect (shown.changes[3], shown.changes[7], shown.changes[9], shown.lost) == (-410, 360, 50, 0)
 }
 
 fn is_near(figure: Int, amount: Int, unit: Unit) -> Bool {

@@ -6,7 +6,8 @@
 // always such a path, as in any network of flows, and taking the cheapest keeps the error least.
 import ./units { Unit }
 
-pub data Link { from: Size, to: Size, amount: Int }
+// A link that must show is only rounded to nothing if the sums leave no choice.
+pub data Link { from: Size, to: Size, amount: Int, must_show: Bool = false }
 
 // All the water comes in at one junction, and leaves at another.
 pub const intake: Size = 0
@@ -17,7 +18,12 @@ pub fn balanced(links: [Link], junction_count: Size, total: Int, unit: Unit) -> 
   claim result.size == links.size
   claim every at, link in links { unit.is_figure_of(result[at], link.amount) }
 
-  var figures = links.map(link => unit.round(link.amount))
+  var figures = links.map(link => if link.must_show {
+    unit.round(link.amount)
+  } else {
+    unit.nearest(link.amount)
+  })
+
   loop {
     surpluses = surpluses_of(links, figures, junction_count, total)
     if surpluses.all(surplus => surplus == 0) { return figures }
@@ -43,9 +49,11 @@ fn other_figure(amount: Int, figure: Int, unit: Unit) -> Int {
   if figure < amount { unit.up(amount) } else { unit.down(amount) }
 }
 
-// Showing a trickle as nothing counts as worse than any other error.
-fn error(amount: Int, figure: Int, unit: Unit) -> Int {
-  if figure == 0 and amount != 0 { 2 * unit.step } else { (figure - amount).abs() }
+// This is more than all the other errors in the largest network come to.
+const hidden_trickle = 10_000
+
+fn error(link: Link, figure: Int) -> Int {
+  if link.must_show and figure == 0 { hidden_trickle } else { (figure - link.amount).abs() }
 }
 
 // Rounding a link the other way moves one step of surplus, and adds `cost` to the error.
@@ -57,8 +65,7 @@ fn shifts(links: [Link], figures: [Int], unit: Unit) -> List<Shift> {
     (amount, figure) = (link.amount, figures[at])
     if figure == amount { continue }
     (from, to) = if figure < amount { (link.from, link.to) } else { (link.to, link.from) }
-    other = other_figure(amount, figure, unit)
-    cost = error(amount, other, unit) - error(amount, figure, unit)
+    cost = error(link, other_figure(amount, figure, unit)) - error(link, figure)
     found.push(Shift { link: at, from, to, cost })
   }
 

@@ -1,9 +1,9 @@
 import random
 
 // Amounts that together make a total.
-fn side_by_side(amounts: [Int], total: Int) -> List<Int> {
+fn side_by_side(amounts: [Int], total: Int, must_show: Bool = false) -> List<Int> {
   balanced(
-    amounts.map(amount => Link { from: intake, to: outlet, amount }),
+    amounts.map(amount => Link { from: intake, to: outlet, amount, must_show }),
     2,
     total,
     :cubic_meters,
@@ -22,9 +22,10 @@ test "otherwise the amount that's closest to halfway is rounded the other way" {
   expect side_by_side([-106, 57, 58, -9], 0) == [-110, 60, 60, -10]
 }
 
-test "a trickle is the last to be rounded down" {
-  expect side_by_side([497, 3], 500) == [490, 10]
-  expect side_by_side([2, 5, 3], 10) == [0, 10, 0]
+test "a trickle that must show is the last to be rounded down" {
+  expect side_by_side([497, 3], 500) == [500, 0]
+  expect side_by_side([497, 3], 500, must_show: true) == [490, 10]
+  expect side_by_side([2, 5, 3], 10, must_show: true) == [0, 10, 0]
 }
 
 const junction_count = 5
@@ -38,14 +39,18 @@ fn adds_up(links: [Link], figures: [Int], total: Int) -> Bool {
   })
 }
 
-fn total_error(links: [Link], figures: [Int]) -> Int {
-  List
-    .filled_by(links.size, at => (links[at].amount, figures[at]))
-    .sum(((amount, figure)) => if amount > 0 and figure == 0 {
-      20
+// How many trickles are hidden that must show, and then how far off the other figures are.
+fn total_error(links: [Link], figures: [Int]) -> (Int, Int) {
+  var hidden = 0, off = 0
+  for at, link in links {
+    if link.must_show and link.amount > 0 and figures[at] == 0 {
+      hidden += 1
     } else {
-      (figure - amount).abs()
-    })
+      off += (figures[at] - link.amount).abs()
+    }
+  }
+
+  (hidden, off)
 }
 
 test "the figures add up, and no other way of rounding that does has less error" (seed: u32) {
@@ -61,7 +66,8 @@ test "the figures add up, and no other way of rounding that does has less error"
     water += stream
   }
 
-  links = amounts.map(((from, to), amount) => Link { from, to, amount })
+  links =
+    amounts.map(((from, to), amount) => Link { from, to, amount, must_show: rng.below(2) == 0 })
   total = (water + rng.below(10)) / 10 * 10
   figures = balanced(links, junction_count, total, :cubic_meters)
   expect adds_up(links, figures, total)

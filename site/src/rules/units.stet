@@ -30,14 +30,20 @@ pub fn Unit.up(self, amount: Int) -> Int {
   -@down(-amount)
 }
 
+pub fn Unit.nearest(self, amount: Int) -> Int {
+  claim @is_figure_of(result, amount) and (result - amount).abs() <= 5
+
+  size = @down(amount.abs() + @step / 2)
+  if amount < 0 { -size } else { size }
+}
+
 // The nearest figure, except that a trickle doesn't look like nothing.
 pub fn Unit.round(self, amount: Int) -> Int {
   claim @is_figure_of(result, amount) and (result == 0) == (amount == 0)
   claim amount.abs() < 5 or (result - amount).abs() <= 5
 
-  if amount == 0 { return 0 }
-  size = max(@down(amount.abs() + @step / 2), @step)
-  if amount < 0 { -size } else { size }
+  if amount.abs() >= @step { return @nearest(amount) }
+  if amount < 0 { @down(amount) } else { @up(amount) }
 }
 
 // How much of a demand, a minimum or a capacity is filled, and how much is left.
