@@ -1,9 +1,10 @@
 // The figures that are shown for a plan or a move. They're rounded together, so that they add up as
 // the true amounts do, and each is rounded once, so that it's the same all over the page.
 import ./allocation { Allocation, Balance }
+import ./canals { arriving, total_loss }
 import ./limits { Cause }
 import ./network { Column, column_count, river }
-import ./portions
+import ./portions { received_in, wanted_in }
 import ./rounding { Link, intake, outlet }
 import ./units { Fill, Unit }
 import ./what_if { Trial }
@@ -22,8 +23,28 @@ pub data Figures {
   channels: List<ChannelFigures>,
   users: List<UserFigures>,
 }
+  where delivered + lost + unused == supply,
+    users.sum(user => user.demand.part) == delivered,
+    columns.sum(column => column.part) == delivered
 
 pub fn of_plan(shared: Allocation, causes: [Cause], unit: Unit) -> Figures {
+  require causes.size == shared.network.users.size
+  claim has_true_totals(result, shared, unit)
+  claim result.columns.size == column_count
+  claim every column, shown in result.columns {
+    unit.is_fill_of(
+      shown,
+      range_list(0, causes.size)
+        .sum(at => received_in(shared.network.users[at], shared.water.deliveries[at], column)),
+      shared.network.users.sum(user => wanted_in(user, column)),
+    )
+  }
+
+  claim result.channels.size == shared.network.channels.size
+  claim every at, shown in result.channels { is_true_of_channel(shown, shared, at, unit) }
+  claim result.users.size == shared.network.users.size
+  claim every at, shown in result.users { is_true_of_user(shown, shared, at, causes[at], unit) }
+
   (channels, users, balance) = (shared.network.channels, shared.network.users, shared.balance())
   supply = unit.round(shared.network.supply())
   junction_count = first_channel + channels.size + users.size
@@ -155,10 +176,14 @@ fn user_links(shared: Allocation) -> List<Link> {
 }
 
 // Each user's gain, and the change in what's lost on the way.
-pub data MoveFigures { changes: List<Int>, lost: Int }
+pub data MoveFigures { changes: List<Int>, lost: Int } where changes.sum() + lost == 0
 
 // What the mover gives up is rounded by itself, and the others' figures add up to that.
 pub fn of_move(trial: Trial, unit: Unit) -> MoveFigures {
+  claim result.changes.size == trial.effect.changes.size
+  claim every at, change in trial.effect.changes { unit.is_figure_of(result.changes[at], change) }
+  claim unit.is_figure_of(result.lost, trial.effect.lost)
+
   freed = unit.round(trial.freed())
   var links =
     trial.effect.changes.map(amount => Link { from: intake, to: outlet, amount, must_show: true })
@@ -168,4 +193,51 @@ pub fn of_move(trial: Trial, unit: Unit) -> MoveFigures {
   lost = changes.remove(changes.size - 1)
   changes[trial.mover] = -freed
   MoveFigures { changes, lost }
+}
+
+spec fn has_true_totals(shown: Figures, shared: Allocation, unit: Unit) -> Bool {
+  supply = shared.network.channels[river].capacity
+  unit.is_figure_of(shown.supply, supply)
+    and unit.is_figure_of(shown.delivered, shared.water.deliveries.sum())
+    and unit.is_figure_of(shown.lost, total_loss(shared.network, shared.water.flows))
+    and unit.is_figure_of(shown.unused, supply - shared.water.flows[river])
+}
+
+spec fn is_true_of_channel(
+  shown: ChannelFigures,
+  shared: Allocation,
+  at: Size,
+  unit: Unit,
+) -> Bool {
+  require at < shared.network.channels.size
+
+  (channel, flow) = (shared.network.channels[at], shared.water.flows[at])
+  unit.is_figure_of(shown.loss, flow - arriving(flow, channel.loss_percent))
+    and if at == river {
+      unit.is_figure_of(shown.capacity.part, flow)
+        and unit.is_figure_of(shown.capacity.whole, channel.capacity)
+    } else {
+      unit.is_fill_of(shown.capacity, flow, channel.capacity)
+    }
+}
+
+// A cause's parts make up the user's shortage, or else what its minimum lacks.
+spec fn is_true_of_user(
+  shown: UserFigures,
+  shared: Allocation,
+  at: Size,
+  cause: Cause,
+  unit: Unit,
+) -> Bool {
+  require at < shared.network.users.size
+
+  (user, delivery) = (shared.network.users[at], shared.water.deliveries[at])
+  short = cause.to_higher + cause.to_place
+  unit.is_fill_of(shown.demand, delivery, user.demand)
+    and unit.is_fill_of(shown.minimum, min(delivery, user.minimum), user.minimum)
+    and if short == user.demand - delivery or short == user.minimum - delivery {
+      unit.is_figure_of(shown.owed.0, cause.to_higher)
+        and unit.is_figure_of(shown.owed.1, cause.to_place)
+        and unit.is_figure_of(shown.owed.0 + shown.owed.1, short)
+    }
 }
