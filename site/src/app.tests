@@ -69,7 +69,7 @@ test "a shortage's parts fit a phone, even with the longest names" {
   expect tab.has_text(css(".owed"), network.channels[5].name) and cut_off_parts(tab) == []
 }
 
-test "minimums fit too, even with the longest names and the largest figures" {
+test "minimums fit too, in both units, even with the longest names and the largest figures" {
   set_time_limit(120s)
   var users = copy with_longest_names().users
   users[8].demand = max_flow
@@ -80,6 +80,7 @@ test "minimums fit too, even with the longest names and the largest figures" {
     0,
   )
   tab = open_with(network)
+  tab.click(each("l/s", "m³/s"))
   for width in [1280, 360] {
     tab.resize(width, 740)
     for pane in Pane.all {

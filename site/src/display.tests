@@ -116,6 +116,13 @@ test "a choice that can't be read gives l/s, and leaves the exercise alone" {
   expect sum(tab).ends_with("= 2,000 l/s") and tab.count(css(".alert")) == 0
 }
 
+test "the switch still works when the browser's storage is full" {
+  tab = open_with(canal())
+  tab.set_storage_full(true)
+  tab.click("m³/s")
+  expect sum(tab).ends_with("= 2.00 m³/s")
+}
+
 test "a figure is rounded, and the supply's line still adds up" {
   (demand, gets, unused) =
     each((1232, "1.23", "0.77"), (1238, "1.24", "0.76"), (1235, "1.24", "0.76"))

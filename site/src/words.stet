@@ -123,6 +123,14 @@ expect [percent(0, 9), percent(1, 900), percent(2, 3), percent(899, 900), percen
 expect [0, 3, 50, 1100, 1238, 999_996].map(amount => number(amount, :cubic_meters))
   == ["0.00", "0.01", "0.05", "1.10", "1.24", "1,000.00"]
 
+test "a figure in m³/s has two decimals, and is less than 0.01 from the amount" (
+  flow: network.Flow,
+) {
+  (whole, some(decimals)) = number(flow, :cubic_meters).cut('.') else panic("it has a point")
+  hundredths = "{whole.replace(",", "")}{decimals}".to_int() else panic("it's a number")
+  expect decimals.size == 2 and (hundredths * 10 - flow).abs() < 10
+}
+
 expect signed(1200, :liters) == "+1,200" and signed(-5, :liters) == "−5"
 expect [400, -80, 0].map(change => signed(change, :cubic_meters)) == ["+0.40", "−0.08", "0.00"]
 expect listed(["A"]) == "A" and listed(["A", "B", "C"]) == "A, B and C"
