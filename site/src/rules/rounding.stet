@@ -59,17 +59,22 @@ fn error(link: Link, figure: Int) -> Int {
 // Rounding a link the other way moves one step of surplus, and adds `cost` to the error.
 data Shift { link: Size, from: Size, to: Size, cost: Int }
 
+// The search takes the first of two that cost the same, so in a tie the earlier link gets the
+// larger figure.
 fn shifts(links: [Link], figures: [Int], unit: Unit) -> List<Shift> {
-  var found = List<Shift>()
+  var upward = List<Shift>(), downward = List<Shift>()
   for at, link in links {
-    (amount, figure) = (link.amount, figures[at])
-    if figure == amount { continue }
-    (from, to) = if figure < amount { (link.from, link.to) } else { (link.to, link.from) }
-    cost = error(link, other_figure(amount, figure, unit)) - error(link, figure)
-    found.push(Shift { link: at, from, to, cost })
+    figure = figures[at]
+    if figure == link.amount { continue }
+    cost = error(link, other_figure(link.amount, figure, unit)) - error(link, figure)
+    if figure < link.amount {
+      upward.push(Shift { link: at, from: link.from, to: link.to, cost })
+    } else {
+      downward.push(Shift { link: at, from: link.to, to: link.from, cost })
+    }
   }
 
-  found
+  upward + downward.reversed()
 }
 
 // The links on the cheapest way to one of the deficits. This is Bellman and Ford's search, since

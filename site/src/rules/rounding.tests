@@ -18,8 +18,14 @@ test "the nearest figures are kept if they add up" {
 test "otherwise the amount that's closest to halfway is rounded the other way" {
   expect side_by_side([103, 104, 103], 310) == [100, 110, 100]
   expect side_by_side([107, 107, 106], 320) == [110, 110, 100]
-  expect side_by_side([1235, 765], 2000) == [1230, 770]
   expect side_by_side([-106, 57, 58, -9], 0) == [-110, 60, 60, -10]
+}
+
+// A move's gainers are listed in that order, and perhaps only the first few.
+test "in a tie, the earlier amount gets the larger figure" {
+  expect side_by_side([1235, 765], 2000) == [1240, 760]
+  expect side_by_side([104, 104, 104], 310) == [110, 100, 100]
+  expect side_by_side([3, 3, 3], 10, must_show: true) == [10, 0, 0]
 }
 
 test "a trickle that must show is the last to be rounded down" {
