@@ -70,6 +70,10 @@ test "what's typed stays in l/s, and says so" {
   ask_about(tab, "A")
   tab.click("Edit")
   expect tab.value("Demand, in l/s") == "800" and not tab.has_text(css("dialog"), "m³/s")
+  expect tab.texts(css("dialog small")).map(hint => hint.contains("l/s")) == [true, true]
+  tab.click("Cancel")
+  tab.click(css(".map .name", text: "Canal 1"))
+  expect tab.value("Capacity, in l/s") == "1500" and tab.has_text(css("dialog"), "1,000,000 l/s")
 }
 
 test "the choice isn't undone, and outlasts a reload and another exercise" {

@@ -103,7 +103,7 @@ view UserForm(saved: User?) {
       <label>
         "Demand, in l/s"
         <input aria-label="Demand, in l/s" inputmode="numeric" required value={edit @demand}/>
-        <small>"A whole number, 1 to 1,000,000."</small>
+        <small>"A whole number, 1 to 1,000,000 l/s."</small>
       </label>
     </div>
     <div class="pair">
@@ -118,7 +118,7 @@ view UserForm(saved: User?) {
       <label>
         "Vital minimum, in l/s"
         <input aria-label="Vital minimum, in l/s" inputmode="numeric" value={edit @minimum}/>
-        <small>"A whole number up to the demand. At 0, there's none."</small>
+        <small>"A whole number of l/s, up to the demand. At 0, there's none."</small>
       </label>
       <ColumnField label="Minimum's priority" column={edit @minimum_column}/>
     </div>
@@ -168,7 +168,7 @@ view ChannelForm(at: Size?, saved: Channel?) {
       <label>
         "Capacity, in l/s"
         <input aria-label="Capacity, in l/s" inputmode="numeric" required value={edit @capacity}/>
-        <small>"A whole number up to 1,000,000. At 0, the channel is closed."</small>
+        <small>"A whole number up to 1,000,000 l/s. At 0, the channel is closed."</small>
       </label>
       <label>
         "Loss, in percent"
