@@ -199,6 +199,16 @@ column goes first, only that user's own minimum stays ahead.
   water where it has none.
 - If it says "River" or "Narrow channel" and has both parts, the rest is owed to that same place.
 
+**The figures** ([figures.stet](site/src/rules/figures.stet),
+[units.stet](site/src/rules/units.stet))
+
+- **Each figure of a plan or a move is exact in l/s, and less than 0.01 from the true amount in
+  m³/s.** Writing it out with two decimals is only tested.
+- No delivery is shown as more than its demand, and no channel's flow as more than its capacity. A
+  user who's served in full, or a channel that's full, has the same figure for both. A shortage, a
+  lack or a channel's room is shown as nothing just if it is. For the river, this is only tested.
+- The figures for a shortage's two parts add up to a figure for the shortage.
+
 **Edits** ([edits.stet](site/src/rules/edits.stet), [names.stet](site/src/rules/names.stet))
 
 - **A move changes that user's column and the order of the cards there, and nothing else.**
@@ -216,6 +226,9 @@ running out of stack, and the recursion is at most 61 calls deep.
 - A network is checked whenever one is read: it's a tree from the river, within the limits on its
   size and numbers, its users have different ids, and no minimum exceeds its demand.
 - Names are checked for repeats when a form is saved, and when a file is saved or opened.
+- The rounded deliveries, losses and unused water add up to the supply's figure, the columns' and
+  the users' to the same total, and a move's to nothing. That such a rounding is always found is
+  tested.
 - An edit checks what it's given. That the forms only offer what it accepts is tested.
 
 ## What's only tested
@@ -230,11 +243,15 @@ Generated networks go up to the page's limits of 60 channels, 100 users and 1,00
   board.
 - Where a moved or new card lands in its column, and that the others keep their order.
 - The order of the map's rows, the chart's readings, and the supply at which a column has enough.
-- Which minimums a column lists, and who is named under each cause in "Short, but gains nothing".
+- Which minimums a column lists, who is named under each cause in "Short, but gains nothing", and
+  who is in the last row of "Who would gain".
 - That the page gives the rules the right user and values, and all that it draws, saves, opens,
   undoes and exports. Page tests read the cards, the map, the chart and the tables back from small
   networks that were worked out by hand, and the cards from two of the largest size. The chart
   joins about 50 exact readings with straight lines.
+- That the rounded water adds up within each column and at the end of each channel, and that no
+  rounding which adds up has less error. The latter is compared with every choice on small networks.
+- That the switch changes nothing but the figures, and is kept by the browser alone.
 - The wording of a shortage's parts and portion, and that the card, the panel and the export agree
   on them. The two exports are read back and compared, but weren't tried in a spreadsheet.
 - That the latest unreadable exercise is the one offered, with two tabs open and with full storage.
@@ -246,8 +263,8 @@ Generated networks go up to the page's limits of 60 channels, 100 users and 1,00
 
 site/src/rules has the rules, with no page in them, and the lemmas are in its proofs folder. The
 tests' slow models are in models.tests, and their networks in samples.tests.
-site/src/exercise.stet has the state, and site/src/views has the views, each beside its styles and
-its tests.
+site/src/exercise.stet has the state, site/src/display.stet has the chosen unit and its figures, and
+site/src/views has the views, each beside its styles and its tests.
 
 The page uses Stet's look, sortable, data_table, undo, uploads, icons, dialog, toasts, tabs, menus,
 tooltips and shortcuts. These parts might have fitted, and were left:
