@@ -239,5 +239,6 @@ spec fn is_true_of_user(
       unit.is_figure_of(shown.owed.0, cause.to_higher)
         and unit.is_figure_of(shown.owed.1, cause.to_place)
         and unit.is_figure_of(shown.owed.0 + shown.owed.1, short)
+        and (shown.owed.0 + shown.owed.1 == 0) == (short == 0)
     }
 }
