@@ -49,10 +49,21 @@ pub view EffectOf(trial: Trial) {
       <h3>"Where the water goes, in {display.unit.label}"</h3>
       <ul class="transfers">
         for user in effect.losers() + effect.gainers() {
-          <Transfer name={users[user].name} change={effect.changes[user]} figure={shown.changes[user]} largest={largest}/>
+          <Transfer
+            name={users[user].name}
+            change={effect.changes[user]}
+            figure={shown.changes[user]}
+            largest={largest}
+          />
         }
         if effect.lost != 0 {
-          <Transfer name="Lost on the way" change={effect.lost} figure={shown.lost} largest={largest} class="aside"/>
+          <Transfer
+            name="Lost on the way"
+            change={effect.lost}
+            figure={shown.lost}
+            largest={largest}
+            class="aside"
+          />
         }
       </ul>
     </section>

@@ -69,5 +69,7 @@ pub view Change(user: Size) {
 }
 
 pub view Amount(change: Int, ...span) {
-  <span class="amount" class.down={change < 0} class.level={change == 0} ...>{words.signed(change, display.unit)}</span>
+  <span class="amount" class.down={change < 0} class.level={change == 0} ...>
+    {words.signed(change, display.unit)}
+  </span>
 }
