@@ -136,9 +136,14 @@ unless a sum needs the one on its other side: of a supply of 2.00, a delivery of
 
 ## What's proved
 
-These hold for every network that the page accepts. The proofs cover the functions in
-site/src/rules, and stop where the page calls them. They count a user's first liters as its
-minimum's, and the rest as its remainder's.
+These hold for every network that the page accepts. They're about what the rules in site/src/rules
+work out. That the page asks them the right question, and shows their answer, is only tested.
+
+Apart from those under "The figures", they speak of the true water, in whole l/s. Rounded figures
+can seem to break them: in m³/s, a card can drop by 0.01 though its water hasn't changed.
+
+A portion is a user's minimum, its remainder or its whole demand. A user's first liters count toward
+its minimum.
 
 **The sharing** ([promises.stet](site/src/rules/promises.stet),
 [allocation.stet](site/src/rules/allocation.stet), [turns.stet](site/src/rules/turns.stet),
@@ -150,17 +155,17 @@ minimum's, and the rest as its remainder's.
 - **A lower priority never receives water that could have reduced a higher priority's shortage.**
   Whenever a minimum, a remainder or a whole demand is short, the river or a channel on its way is
   completely full, and no portion in a lower column receives anything through it.
-- **Shortages are shared as evenly as the canals allow.** No portion behind that full place, in the
-  same column as a user's first short one, has a larger share, beyond rounding: if it handed over
-  1 l/s, its share would be the smaller.
+- **Shortages are shared as evenly as the canals allow.** Take a user's first short portion, and any
+  other in its column that draws through that full place. If the other handed it just 1 l/s, the
+  other would have the smaller share.
 - A user's way is the walk from the river to its channel, and its water is drawn through those
   channels and no others.
 
 **Comparing two plans** ([comparisons.stet](site/src/rules/comparisons.stet),
 [what_if.stet](site/src/rules/what_if.stet))
 
-- A user gets a liter just if there's room all along its way when its turn comes to ask for it. That
-  fixes every delivery, and the rest of this list follows from it.
+- Liters are given out in a fixed order: column by column, and within one as the shares rise. A user
+  gets its next liter if there's then room all along its way, and otherwise doesn't.
 - **A move down never costs another user water,** and never brings the mover more. A move up never
   helps another user. A card's place in its column changes nobody's water.
 - **Giving a user a minimum, or raising it or its priority, never brings that user less or another
@@ -169,11 +174,12 @@ minimum's, and the rest as its remainder's.
   priority 4 is among those that are tried, and brings them at least as much.
 - Each "who would gain" figure is the difference that moving that one user makes. What it gives up
   turns up with other users or in the losses, and the river gives as much as before.
-- Everybody who gains or loses is listed once, with the largest change first. A move also lists just
-  those who fall below a minimum, and just those who reach one.
-- "Short, but gains nothing" names just those who stay as short as before though water is freed. A
-  channel that's given as the reason is their bottleneck, and isn't on the mover's way. Others are
-  said to take the water only if somebody gains, and it's said to be lost only if nobody does.
+- A move's outcome lists each loser and each gainer once, with the largest loss or gain first. It
+  also lists just those who fall below a minimum, and just those who reach one.
+- "Short, but gains nothing" has just those who stay as short as before though water is freed. A
+  channel that's given as the reason is the nearest full one on their way, and isn't on the mover's.
+  Others are said to take the water only if somebody gains, and it's said to be lost only if nobody
+  does. Grouping the names by reason is only tested.
 - What a lower column asks for changes nothing for a higher one. More supply never leaves anybody
   with less, and doesn't help a user who's held by a channel.
 
@@ -191,9 +197,9 @@ column goes first, only that user's own minimum stays ahead.
 - **A shortage's two parts are never negative, and add up to it.** The first is exactly what the
   user would gain if its column went first. The rest is owed to the nearest full place on its way in
   a plan where its column does.
-- **A card's limit is something that's in its way:** the nearest place on it that's full now, or a
-  higher priority that has that place on its way too. That's always another user's.
-- **It says "Higher priority" just when the rule above does.**
+- **A card's limit is something that's in the user's way:** the nearest place that's full now, or
+  another user who has a portion in a higher column and that place on its way too.
+- **It says "Higher priority" just when the rule under "How the water is shared" does.**
 - So it never says that if going first would bring the user nothing. And it never says "River" or
   "Narrow channel" if going first would make up half or more of the shortage, or bring the user some
   water where it has none.
@@ -204,10 +210,18 @@ column goes first, only that user's own minimum stays ahead.
 
 - **Each figure of a plan or a move is exact in l/s, and less than 0.01 from the true amount in
   m³/s.** Writing it out with two decimals is only tested.
-- No delivery is shown as more than its demand, and no channel's flow as more than its capacity. A
-  user who's served in full, or a channel that's full, has the same figure for both. A shortage, a
-  lack or a channel's room is shown as nothing just if it is. For the river, this is only tested.
-- The figures for a shortage's two parts add up to a figure for the shortage.
+- No delivery is shown as more than its demand, and no channel's flow as more than its capacity. For
+  the river, that's only tested.
+- A user who's served in full, or a channel that's full, shows the same figure twice, as in "1.24 of
+  1.24". But so may one that's a few liters short of that.
+- A user's shortage, a minimum's lack or a channel's room reads 0.00 only if there's none. That
+  doesn't hold for the river's unused water, or for one part of a shortage, where a few liters can
+  read 0.00.
+- The figures for a shortage's two parts add up to less than 0.01 from the true shortage. That their
+  sum matches the table of users is only tested.
+
+It isn't proved that the rounded figures add up to the supply, or that such a rounding is always
+found. The first is checked on every call, and the second is tested.
 
 **Edits** ([edits.stet](site/src/rules/edits.stet), [names.stet](site/src/rules/names.stet))
 
@@ -215,7 +229,8 @@ column goes first, only that user's own minimum stays ahead.
 - Setting the supply, or adding, changing or removing a user or a channel, changes just that. Cards
   may get other places and channels other numbers, and a removed channel's users and branches are
   joined to its source.
-- The check on a file's names finds a repeat just if there is one.
+- The check on a file's names finds a repeat just if there is one. Names that differ in the spaces
+  between their words don't count as a repeat.
 
 Sharing the water, finding the limits and trying a move always end without a panic, and no edit
 panics if it's given channels that exist, no loop, and room for what it adds. The proofs leave out
