@@ -51,3 +51,69 @@ None of these breaks a rule, but each could hurt a user. The worst is first.
    narrower channels, with 100 users at priority 3, took 1.0, and 1.9 when each had a minimum.
 6. **Two users can have names that look alike.** "Peat dike" is accepted again with two spaces, or
    with a no-break space, as pasted text may have.
+
+## 2027-01-09, again, at 4ceb925
+
+**One small bug was found,** in a heading of As the river falls. No delivery was wrong.
+
+### The bug
+
+**A column whose cards are all served in full can be said to need more water, or to be short.** It
+was seen where a column's only card has its whole demand as a minimum at a higher priority.
+
+- **Input.** There are no channels. A asks for 1,000 l/s at priority 2. B asks for 100 at priority
+  4, with a minimum of 100 at priority 1. Open As the river falls. Then make A's demand and the
+  supply 1,000,000.
+- **The right answer.** B is the only user under "4 Other use", and has all its water from a supply
+  of 100. README.md calls the heading's figure the least supply that gives a column all that it can
+  get, so it should give 100, or no figure. It should never call the column short.
+- **What the page did.** The heading said "gets all that the canals can bring at 1,100 l/s". With
+  the larger demand it said "is still short at the largest supply, 1,000,000 l/s", right above B's
+  100%, while the board gave that column "0 of 0 l/s".
+
+### What was tried
+
+All of it was on the released page, in Chromium, and mostly where the first review didn't look.
+
+- 255 random networks with minimums, in both units, against a separate model. Every user's panel
+  agreed with it, and so did all 3,045 moves up and down: their figures, who crosses a minimum, and
+  who gains nothing. Each of 668 headings gave a supply that's enough, though not always the least.
+- About 1,300 random steps against a model of the edits: adding, changing and removing users and
+  channels, giving a channel another source, Undo, Redo and reloads. What was saved always agreed.
+- A tab that was frozen, or left and reached again by Back, while another tab made changes. Storage
+  that the browser blocks. Exporting and changing views while a card is lifted.
+- Emulated touch, double clicks on cards, the slider's keys and changing scale, printing, dark mode
+  and forced colors. Both tables at the largest size and five widths, and in four other languages.
+- Files with a byte-order mark, another encoding, huge ids or repeated keys, and odd titles.
+
+Not tried: a spreadsheet, a real phone, a screen reader or another browser.
+
+### For the owner to decide
+
+The first review's six points are still open. These are new, and the worst is first.
+
+1. **A channel can be blamed for far more than widening it would bring.** The supply is 1,000, and A
+   asks for 5,000 through a canal of 990. Its panel says "Narrow channel: 4,010 l/s short", but a
+   canal of 5,000 brings it just 10 more. With A at priority 2, and B asking the river for 100 at
+   priority 1, it reads "90 l/s to higher priorities, 4,010 l/s to Canal 1". That's README.md's
+   rule, but staff could read it as a case for dredging. Should the panel name the next limit?
+2. **On a phone, scrolling can change the supply.** At 390 px, a swipe upward that began on the left
+   of the slider scrolled the page, and also took the example from 10,000 to 1,300 l/s, which was
+   saved with no notice. Undo brings it back until a reload. A plain slider in Chromium moves too.
+3. **In l/s, the Dutch export's details have a comma for thousands.** In the example at 5,000 l/s,
+   Dairy pastures has "1,757 l/s to higher priorities, 43 l/s to the river". A Dutch reader could
+   take that for 1.757, and the same export in m³/s does use the comma for decimals. The ticket
+   keeps the l/s exports as they were.
+4. **Undo doesn't always bring back what a notice promises.** Change the example's supply to 9,000
+   and then 8,000, save it as a file, and open that. The page says "Undo brings back what was here",
+   but Undo gives 9,000. And each arrow key on the slider is one of the 200 changes, so after 200
+   presses a replaced exercise is gone for good, though the page stayed open.
+5. **The chart's straight lines can be far from the truth.** The supply is 10,100. A asks the river
+   for 10,000 at priority 1. At priority 2, B asks it for 50, and C asks for 5,000 through a canal
+   of 100. B gets 2%, as its label says, but its strip is 67% high at the supply's line. In the
+   example as it opens, the chart was never more than about 1 point out.
+6. **Rounding down makes small flows lose more than their percentage.** Through ten channels in a
+   row that each carry 50 l/s and lose 1%, 40 l/s arrive, and not 45. Of 10 l/s, nothing arrives. So
+   a ditch that's entered in sections loses at least 1 l/s in each.
+7. **A misspelled field in a file is dropped without a word.** With "minimun" for "minimum", the
+   file opens as usual, and that user has no minimum.
