@@ -1,6 +1,6 @@
 import json
 import random
-import test_tabs { css, open_tab }
+import test_tabs { BrowserTab, css, open_blank_tab, open_tab }
 import ./page { carry, deliveries, names_in, open_with, polder }
 
 with test_tabs
@@ -68,6 +68,52 @@ test "after any pull of the slider, what it showed last is what's saved" {
     expect tab.texts(css(".sum")) == while_held
     tab.close()
   }
+}
+
+const slider = "Slide the river supply"
+
+// The example, whose supply is 10,000 l/s, on a touch screen.
+fn open_on_phone() -> BrowserTab {
+  tab = open_blank_tab()
+  tab.add_touch_screen()
+  tab.resize(390, 800)
+  tab.visit("/")
+  tab
+}
+
+fn expect_untouched(tab: BrowserTab) {
+  expect tab.value("River supply") == "10000" and tab.value(slider) == "10000"
+  expect tab.is_disabled("Undo") and tab.stored(:unsent, "exercise") is none
+}
+
+test "a swipe that begins on the slider scrolls the page, and leaves the supply alone" {
+  tab = open_on_phone()
+  top = tab.bounding_box(slider).y
+  tab.finger_down(slider, 30.0, 12.0)
+  tab.finger_move(slider, 30.0, 12.0 - 75.0)
+  tab.finger_up()
+  expect tab.bounding_box(slider).y < top
+  expect_untouched(tab)
+  tab.reload()
+  expect_untouched(tab)
+}
+
+test "a touch on the slider that's canceled leaves the supply alone too" {
+  tab = open_on_phone()
+  tab.finger_down(slider, 30.0, 12.0)
+  tab.cancel_touch()
+  expect_untouched(tab)
+}
+
+test "a tap on the slider or a sideways drag sets the supply, in one step" {
+  tab = open_on_phone()
+  (end, supply) = each((30.0, "900"), (130.0, "5000"))
+  tab.finger_down(slider, 30.0, 12.0)
+  if end != 30.0 { tab.finger_move(slider, end, 12.0) }
+  tab.finger_up()
+  expect tab.value("River supply") == supply
+  tab.click("Undo")
+  expect tab.value("River supply") == "10000" and tab.is_disabled("Undo")
 }
 
 test "a change in another tab shows here, and can't be undone from here" {
