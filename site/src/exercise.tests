@@ -116,6 +116,56 @@ test "a tap on the slider or a sideways drag sets the supply, in one step" {
   expect tab.value("River supply") == "10000" and tab.is_disabled("Undo")
 }
 
+// At 45 degrees, Chromium scrolls the page and goes on moving the knob as well.
+const swipes: List<(F64, F64)> = [(0.0, -75.0), (64.0, -64.0), (-20.0, -90.0), (80.0, 0.0)]
+
+test "no touch that scrolls or is canceled changes anything, and any other saves what it showed" {
+  set_time_limit(120s)
+  var rng = random.new(1), scrolls = 0, changes = 0
+  tab = open_on_phone()
+  for round in 0..24 {
+    top = tab.bounding_box(slider).y
+    var x = 30.0 + rng.float() * 160.0, y = 12.0
+    tab.finger_down(slider, x, y)
+    for leg in 0..1 + rng.below(2) {
+      (across, down) = swipes[if leg == 0 { round % swipes.size } else { rng.below(swipes.size) }]
+      (x, y) = (x + across, max(y + down, -90.0))
+      tab.finger_move(slider, x, y)
+    }
+
+    while_held = tab.value("River supply")
+    is_canceled = round % 3 == 2
+    if is_canceled { tab.cancel_touch() } else { tab.finger_up() }
+    has_scrolled = tab.bounding_box(slider).y != top
+    if has_scrolled { scrolls += 1 }
+    if not has_scrolled and not is_canceled {
+      expect tab.stored(:unsent, "exercise") == saved_at(while_held.to_int() else panic("a supply"))
+      tab.click("Undo")
+      changes += 1
+    }
+
+    expect tab.value("River supply") == "10000" and tab.value(slider) == "10000"
+    expect tab.is_disabled("Undo")
+    expect (tab.stored(:unsent, "exercise") else saved_at(10_000)) == saved_at(10_000)
+    tab.scroll_by(css("html"), 0.0, -800.0)
+  }
+
+  expect scrolls >= 12 and changes >= 4
+}
+
+fn saved_at(supply: Flow) -> Text { json.encode(edits.with_supply(example.dry_summer, supply)) }
+
+test "a card whose drag is canceled goes back, with nothing to undo" {
+  tab = open_on_phone()
+  tab.resize(1280, 800)
+  tab.finger_down("Move Raised bog", 8.0, 8.0)
+  tab.finger_move(css(".priority.column-4"), 100.0, 40.0)
+  expect tab.count(css(".change")) > 0
+  tab.cancel_touch()
+  expect names_in(tab, 1) == "Peat dike Ring dike Raised bog"
+  expect_untouched(tab)
+}
+
 test "a change in another tab shows here, and can't be undone from here" {
   tab = open_with(polder())
   tab.type("Slide the river supply", "500")
