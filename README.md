@@ -13,7 +13,8 @@ Chromium.
 
 ## How to use it
 
-- **Set the river's supply.** The bar shows what's delivered to each column, lost and unused.
+- **Set the river's supply.** The bar shows what's delivered to each column, lost and unused. A
+  touch on the slider that scrolls the page, or is canceled, leaves the supply as it was.
 - **Drag a card to another column.** While you hold it, the page shows who would gain, and why the
   others wouldn't. With the keys, press Space on a card's handle, then the arrows, then Space.
 - **Who would gain** tries each user's move to priority 4. Those who would give up nothing, so that

@@ -158,6 +158,8 @@ pub fn show_overview() { @topic = :overview }
 
 pub fn try_supply(supply: Flow) { @tried_supply = supply }
 
+pub fn forget_tried_supply() { @tried_supply = none }
+
 pub fn set_supply(supply: Flow) { change_to(edits.with_supply(@network, supply)) }
 
 pub fn open_form(next: Form) { @form = next }

@@ -13,7 +13,6 @@ const accepted = "Enter a whole number from 0 to {liters(max_flow)}."
 
 pub view Supply() {
   live supply = exercise.shown.network.supply()
-  live top = outlook.top_supply(exercise.network)
 
   // A field that holds a Flow would refuse a larger number itself, without saying what it accepts.
   live written: Int = @supply
@@ -33,23 +32,40 @@ pub view Supply() {
         <span>"l/s"</span>
       </span>
       <small id="accepted" class="danger">{accepted}</small>
-      // A slider that's let go where it began sends no change, so the pointer ends a pull too.
-      <input
-        type="range"
-        aria-label="Slide the river supply"
-        min="0"
-        max={@top}
-        step={step_for(@top)}
-        value={@supply}
-        on.input={exercise.try_supply(value)}
-        on.pointerup={exercise.set_supply(@supply)}
-        on.pointercancel={exercise.set_supply(@supply)}
-        on.change={exercise.set_supply(value)}
-      />
+      <Slider/>
     </div>
     <BalanceBar supply={@supply}/>
     <UnitSwitch/>
   </section>
+}
+
+view Slider() {
+  live supply = exercise.shown.network.supply()
+  live top = outlook.top_supply(exercise.network)
+
+  // A touch moves the knob at once, and is canceled if it turns out to scroll the page. The browser
+  // may then go on moving the knob, and sends a change at the end, so the slider is made afresh.
+  var canceled_pulls = 0
+
+  fn cancel_pull() {
+    exercise.forget_tried_supply()
+    @canceled_pulls += 1
+  }
+
+  // A slider that's let go where it began sends no change, so the pointer ends a pull too.
+  <input
+    key={@canceled_pulls}
+    type="range"
+    aria-label="Slide the river supply"
+    min="0"
+    max={@top}
+    step={step_for(@top)}
+    value={@supply}
+    on.input={exercise.try_supply(value)}
+    on.pointerup={exercise.set_supply(@supply)}
+    on.pointercancel={cancel_pull()}
+    on.change={exercise.set_supply(value)}
+  />
 }
 
 view UnitSwitch() {
