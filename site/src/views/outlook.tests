@@ -1,6 +1,7 @@
 import test_tabs { css }
 import ../example
 import ../page { cattle, open_with, polder }
+import ../rules/network { Network }
 import ../rules/samples { sample, with_minimum, with_other_ids }
 
 with test_tabs
@@ -24,6 +25,42 @@ test "a column that needs more than the largest supply isn't said to have enough
     "gets all that the canals can bring at 1,000,000 l/s",
     "is still short at the largest supply, 1,000,000 l/s",
   ]
+}
+
+// What each heading says of its column, with just the supply where it gives one.
+fn headings(network: Network, unit: Str = "l/s") -> List<Text> {
+  tab = open_with(network)
+  tab.click(unit)
+  tab.click("As the river falls")
+  said = tab.texts(css(".enough"))
+  tab.close()
+  said.map(text => Text(text.replace("gets all that the canals can bring at ", "")))
+}
+
+test "a heading speaks of the whole deliveries of just the users under it" {
+  network = sample(9, [], [(0, 1000, 1), (0, 100, 3)])
+  expect headings(with_minimum(network, 1, 100, 0)) == ["1,100 l/s", "100 l/s"]
+  expect headings(with_minimum(network, 1, 60, 0)) == ["1,060 l/s", "1,100 l/s"]
+}
+
+test "a column that's served in full isn't called short because one above it is" {
+  expect headings(with_minimum(sample(9, [], [(0, 1_000_000, 1), (0, 100, 3)]), 1, 100, 0))
+    == ["is still short at the largest supply, 1,000,000 l/s", "100 l/s"]
+}
+
+test "a column that the canals leave dry is given no supply" {
+  expect headings(sample(9, [(0, 500, 0)], [(1, 500, 0), (0, 1000, 1), (1, 200, 3)]))
+    == ["500 l/s", "1,500 l/s", "stays dry, as no supply brings it water"]
+}
+
+test "a heading doesn't wait for a minimum that's served beside its users" {
+  network = with_minimum(sample(9, [(0, 100, 0)], [(1, 500, 1), (0, 1000, 3)]), 1, 1000, 1)
+  expect headings(network) == ["298 l/s", "1,100 l/s"]
+  expect headings(network, unit: "m³/s") == ["0.30 m³/s", "1.10 m³/s"]
+}
+
+test "each of the example's columns is given the supply that it needs" {
+  expect headings(example.dry_summer) == ["2,564 l/s", "5,218 l/s", "7,648 l/s", "10,952 l/s"]
 }
 
 test "a strip rises from where the columns above have enough, to what its channel allows" {
