@@ -69,6 +69,10 @@ pub proof fn loses_nothing(before: Allocation, after: Allocation, me: Size) {
   if before.delivery(me) > 0 { keeps_a_liter(before, after, me, before.delivery(me) - 1) }
 }
 
+pub spec fn differs_only_in_supply(one: Network, other: Network) -> Bool {
+  has_same_layout(one, other) and one.users == other.users
+}
+
 // If a channel holds me back, no amount of water in the river would bring me more.
 pub proof fn river_is_no_help(now: Allocation, other: Allocation, me: Size) {
   require me < now.network.users.size, stands_no_worse(other.network, now.network, me)

@@ -1,9 +1,8 @@
 // Who is below a vital minimum, and what supply it would take for nobody to be.
 import ./allocation { Allocation }
-import ./comparisons
+import ./comparisons { differs_only_in_supply }
 import ./edits
 import ./network { Flow, Network, max_flow }
-import ./turns
 
 part proofs/minimums
 
@@ -70,8 +69,4 @@ fn is_enough(network: Network, supply: Flow) -> Bool {
 
 spec fn meets_every_minimum(plan: Allocation) -> Bool {
   every at, user in plan.network.users { plan.water.deliveries[at] >= user.minimum }
-}
-
-spec fn differs_only_in_supply(one: Network, other: Network) -> Bool {
-  turns.has_same_layout(one, other) and one.users == other.users
 }

@@ -1,8 +1,10 @@
 // A chart of each user's share at every supply, which shows who dries out first as the river falls.
 import ../display { with_unit }
 import ../exercise
+import ../rules/allocation { Allocation }
 import ../rules/edits
 import ../rules/minimums
+import ../rules/needs
 import ../rules/network { Column, Flow, column_count, max_flow }
 import ../rules/outlook { Reading }
 import ../words { percent }
@@ -11,6 +13,7 @@ import ./symbols { BelowIcon, tone }
 pub view Outlook() {
   live top = outlook.top_supply(exercise.network)
   live readings = outlook.readings(exercise.network, @top)
+  live flooded = outlook.at_largest_supply(exercise.network)
   live supply = exercise.shown.network.supply()
 
   <section class="outlook sheet panel">
@@ -21,13 +24,13 @@ pub view Outlook() {
         if exercise.network.has_minimums() { " A dashed line is a minimum." }
       </p>
     </header>
-    if exercise.network.has_minimums() { <LeastSupply/> }
+    if exercise.network.has_minimums() { <LeastSupply flooded={@flooded}/> }
     if exercise.network.users.is_empty() {
       <p class="muted">"Add a user to see how it fares as the river falls."</p>
     } else {
       <div class="strips" style.--now="{across(@supply, @top)}%">
         for column in 0..column_count {
-          <ColumnStrips column={column} readings={@readings} top={@top}/>
+          <ColumnStrips column={column} flooded={@flooded} readings={@readings} top={@top}/>
         }
         <div class="axis">
           for quarter in 0..=4 {
@@ -40,9 +43,8 @@ pub view Outlook() {
   </section>
 }
 
-view LeastSupply() {
+view LeastSupply(flooded: Allocation) {
   live least = minimums.least_supply(exercise.network)
-  live flooded = outlook.at_largest_supply(exercise.network)
 
   <div class="least">
     if @least is some(supply) {
@@ -50,13 +52,13 @@ view LeastSupply() {
     } else {
       <p><b>"No supply meets every minimum."</b>" Even at {with_unit(max_flow)}:"</p>
       <ul>
-        for user in minimums.users_below(@flooded) {
-          full = @flooded.held_at(user) else continue
+        for user in minimums.users_below(flooded) {
+          full = flooded.held_at(user) else continue
           <li>
             <BelowIcon/>
             <span>
-              <b>{@flooded.network.users[user].name}</b>
-              " lacks {with_unit(@flooded.lack(user))}. It's held at {words.place(@flooded.network, full)}, which is {words.fullness(@flooded.network, full)}."
+              <b>{flooded.network.users[user].name}</b>
+              " lacks {with_unit(flooded.lack(user))}. It's held at {words.place(flooded.network, full)}, which is {words.fullness(flooded.network, full)}."
             </span>
           </li>
         }
@@ -65,9 +67,9 @@ view LeastSupply() {
   </div>
 }
 
-view ColumnStrips(column: Column, readings: [Reading], top: Flow) {
+view ColumnStrips(column: Column, flooded: Allocation, readings: [Reading], top: Flow) {
   live cards = edits.cards_in(exercise.network, column)
-  live enough = outlook.enough_for(exercise.network, column)
+  live need = needs.of_column(flooded, column)
 
   if @cards.is_empty() { return }
 
@@ -75,9 +77,10 @@ view ColumnStrips(column: Column, readings: [Reading], top: Flow) {
     <span class="rank">"{column + 1}"</span>
     <b>{words.column_title(column)}</b>
     <span class="enough">
-      match @enough {
-        some(supply) => "gets all that the canals can bring at {at_least(supply)}"
-        none => "is still short at the largest supply, {with_unit(max_flow)}"
+      match @need {
+        :enough_at(supply) => "gets all that the canals can bring at {at_least(supply)}"
+        :still_short => "is still short at the largest supply, {with_unit(max_flow)}"
+        :stays_dry => "stays dry, as no supply brings it water"
       }
     </span>
   </h3>
