@@ -21,7 +21,10 @@ Chromium.
   nobody gains, are named together in its last row.
 - **Click a card** to see why it's short, whose move would help it, and what its own move would do.
 - **Give a user a vital minimum** in its form, to have that much served at a higher priority.
-- **As the river falls** charts each user's share at every supply.
+- **As the river falls** charts each user's share at every supply. A column's heading speaks of the
+  whole deliveries of just the users under it. It says "still short" if the river holds one of them
+  back at 1,000,000 l/s, or else that no supply brings it water if they all get nothing then.
+  Otherwise it gives the least supply at which each has as much as at 1,000,000.
 - **Show the water in l/s or m³/s,** with the switch beside the supply.
 - **Enter your own network** with Add channel and Add user. Click a channel on the map to edit it,
   or any name under Channels and users.
@@ -190,6 +193,14 @@ its minimum.
 - **The least supply is exact.** Every minimum is met at that supply and at each larger one, and at
   no smaller one. There's said to be none just if no supply up to 1,000,000 l/s meets them all.
 
+**The headings in As the river falls** ([needs.stet](site/src/rules/needs.stet))
+
+- A column is called still short just if the river holds back a user whose card is in it, at
+  1,000,000 l/s. Otherwise it's said to stay dry just if they all get nothing then, and no smaller
+  supply brings them anything either.
+- **Any other heading's supply is exact, in l/s.** At it and at each larger one, each of those users
+  has all that any supply up to 1,000,000 l/s would bring it. At each smaller one, one has less.
+
 **The cards** ([limits.stet](site/src/rules/limits.stet))
 
 A card explains its user's first short portion, and here "the user" means that portion. When its
@@ -258,7 +269,7 @@ Generated networks go up to the page's limits of 60 channels, 100 users and 1,00
   same limit, and names the same place, whether the higher columns are moved down or taken off the
   board.
 - Where a moved or new card lands in its column, and that the others keep their order.
-- The order of the map's rows, the chart's readings, and the supply at which a column has enough.
+- The order of the map's rows, and the chart's readings.
 - Which minimums a column lists, who is named under each cause in "Short, but gains nothing", and
   who is in the last row of "Who would gain".
 - That the page gives the rules the right user and values, and all that it draws, saves, opens,

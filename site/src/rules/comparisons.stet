@@ -86,6 +86,30 @@ pub proof fn river_is_no_help(now: Allocation, other: Allocation, me: Size) {
   }
 }
 
+// A liter that I get at one supply has room in the channels. So at another, I get it just if the
+// river can give all that's wanted of it by then.
+pub proof fn only_the_river_decides(now: Allocation, other: Allocation, me: Size, liters: Int) {
+  spec (ours, theirs) = (now.network, other.network)
+  spec turn = turn_after(ours, me, liters)
+
+  require me < ours.users.size, 0 <= liters < now.delivery(me), differs_only_in_supply(ours, theirs)
+
+  claim (other.delivery(me) > liters) == (theirs.supply() >= load(ours, turn, river))
+
+  prove every channel in 0..ours.channels.size {
+    load(theirs, turn, channel) == load(ours, turn, channel)
+      and theirs.passes(ours.users[me].channel, channel)
+        == ours.passes(ours.users[me].channel, channel)
+  } by {
+    turns.load_grows(ours, turn, theirs, turn, channel)
+    turns.load_grows(theirs, turn, ours, turn, channel)
+    has_same_ways(ours, theirs, ours.users[me].channel, channel)
+  }
+
+  delivered_if_there_is_room(now, me, liters)
+  delivered_if_there_is_room(other, me, liters)
+}
+
 // What's asked for in the lower columns makes no difference to my portion in this one, even if it's
 // my own remainder.
 pub proof fn lower_columns_change_nothing(

@@ -27,9 +27,9 @@ pub fn top_supply(network: Network) -> Flow {
   min(top, max_flow)
 }
 
-// The supply from which this column, and those above it, get all that the canals can bring them.
-// It's none if the river would hold one of them back even at the largest supply.
-pub fn enough_for(network: Network, column: Column) -> Flow? {
+// The supply from which the portions in this column, and in those above it, get all that the canals
+// can bring them. It's none if the river would hold one of them back even at the largest supply.
+fn enough_for(network: Network, column: Column) -> Flow? {
   users = network.users.filter_map(user => down_to(user, column))
   flooded = at_largest_supply(Network { ..network, users })
   for user in 0..users.size {

@@ -8,7 +8,7 @@ import ./turns { Turn, full_level, is_stopped_in_turn, is_within }
 
 part proofs/sharing
 
-type Level = Int where 0 <= it <= full_level
+pub type Level = Int where 0 <= it <= full_level
 
 pub fn share(network: Network) -> Water {
   claim is_possible(network, result)
@@ -77,7 +77,7 @@ fn serve(network: Network, edit water: Water, column: Column) {
 }
 
 // What a user is due in all, once this column is at a level.
-fn due(user: User, column: Column, level: Level) -> Flow {
+pub fn due(user: User, column: Column, level: Level) -> Flow {
   claim result == wanted_above(user, column) + turns.part_of(wanted_in(user, column), level)
   claim result <= user.demand
 
