@@ -17,6 +17,11 @@ fn open_file(tab: BrowserTab, bytes: [u8]) {
   tab.type(css("input[type=file]"), "plan.json")
 }
 
+// Each notice, without its button.
+fn notices(tab: BrowserTab) -> List<Text> {
+  tab.texts(css(".toasts > *")).map(notice => Text(notice.replace(" ×", "")))
+}
+
 test "a saved file brings the exercise back after it has been cleared" {
   tab = open_with(polder())
   choose(tab, "Rename…")
@@ -105,6 +110,30 @@ test "loading the example can be undone" {
   expect names_in(tab, 2) == "Waterworks Power station"
   tab.click("Undo")
   expect names_in(tab, 2) == "B C"
+}
+
+test "a file that replaces nothing is said to be open already, and Undo isn't promised" {
+  tab = open_tab("/")
+  tab.type("Slide the river supply", "9000")
+  tab.type("Slide the river supply", "8000")
+  choose(tab, "Save as a file")
+  open_file(tab, tab.downloads()[0].body)
+  expect notices(tab) == ["This exercise is already open."]
+  expect tab.value("River supply") == "8000"
+}
+
+test "the question before replacing an exercise names all that ends Undo" {
+  tab = open_tab("/")
+  tab.type("Slide the river supply", "9000")
+  tab.type("Slide the river supply", "8000")
+  choose(tab, "Load the example")
+  expect tab.has_text(
+    css("dialog"),
+    "Undo can bring it back until you close or reload this page, another tab changes the exercise, or you make 200 more changes.",
+  )
+  tab.click("Replace")
+  tab.click("Undo")
+  expect tab.value("River supply") == "8000"
 }
 
 test "a file that isn't an exercise is refused, with the reason" {
