@@ -136,6 +136,58 @@ test "the question before replacing an exercise names all that ends Undo" {
   expect tab.value("River supply") == "8000"
 }
 
+test "whatever is open and whatever is opened, Undo is promised just if it brings back what was here" {
+  set_time_limit(120s)
+  exercises = [example.blank, polder(), Network { ..polder(), title: "July" }]
+  (held, opened) = (exercises[each(0..3)], exercises[each(0..3)])
+  tab = open_with(edits.with_supply(held, 0))
+  tab.type("River supply", "{held.supply()}")
+  tab.press("enter")
+  open_file(tab, json.encode(opened).bytes)
+  var here = copy held
+  if tab.is_visible("Replace") {
+    // Another tab may open the same file while the question waits.
+    if each(false, true) {
+      here = opened
+      tab.store(:unsent, "exercise", json.encode(here))
+    }
+
+    tab.click("Replace")
+  }
+
+  expect tab.stored(:unsent, "exercise") == json.encode(opened)
+  is_promised = tab.has_text(css(".toasts"), "Undo")
+  expect is_promised == (here != opened)
+  expect is_promised != tab.has_text(css(".toasts"), "already open")
+  if is_promised {
+    tab.click("Undo")
+    expect tab.stored(:unsent, "exercise") == json.encode(here)
+  }
+}
+
+test "a replaced exercise can be brought back until as many changes as the question says" {
+  set_time_limit(120s)
+  tab = open_with(polder())
+  choose(tab, "Start an empty exercise")
+  counts = tab.texts(css("dialog")).join("").words().filter_map(word => word.to_int())
+  expect counts.size == 1
+  tab.click("Replace")
+
+  // The question doesn't name these, so they mustn't end Undo.
+  other = open_tab("/")
+  other.click("m³/s")
+  other.close()
+  open_file(tab, json.encode(example.blank).bytes)
+  open_file(tab, "nonsense".bytes)
+
+  changes = counts[0] - each(1, 0)
+  for change in 0..changes { tab.type("Slide the river supply", "{change % 2 * 100}") }
+
+  for _ in 0..=changes { tab.press("ctrl+z") }
+
+  expect (tab.stored(:unsent, "exercise") == json.encode(polder())) == (changes < counts[0])
+}
+
 test "a file that isn't an exercise is refused, with the reason" {
   tab = open_with(polder())
   open_file(tab, json.encode(polder()).replace(`"source":1`, `"source":2`).bytes)
