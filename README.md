@@ -29,11 +29,12 @@ Chromium.
 - **Enter your own network** with Add channel and Add user. Click a channel on the map to edit it,
   or any name under Channels and users.
 
-The browser keeps one exercise, and the page asks before it replaces yours with another. The last
-200 changes can be undone, until the page is reloaded or another tab makes one. Another tab's change
-also closes an open form, with a notice. An earlier release of the page ignores minimums, and drops
-them if it saves the exercise, so reload any tab that still runs one. The earliest releases don't
-see the changes that this one makes at all.
+The browser keeps one exercise, and the page asks before it replaces yours with another. A file
+that's the same as the exercise replaces nothing, and the page says that it's already open. The last
+200 changes can be undone, until the page is closed or reloaded, or another tab makes one. Another
+tab's change also closes an open form, with a notice. An earlier release of the page ignores
+minimums, and drops them if it saves the exercise, so reload any tab that still runs one. The
+earliest releases don't see the changes that this one makes at all.
 
 The Exercise menu saves the exercise as a file, exports the deliveries as CSV, and starts afresh.
 One export has commas between its cells, and the one for Dutch spreadsheets has the same cells with

@@ -173,22 +173,26 @@ pub fn submit(next: Network) {
   if @topic is :moved(id, _) { @topic = :user(id) }
 }
 
-// Replaces the exercise, and returns false if the person would rather keep it. The browser holds
-// just one, and Undo doesn't outlast the page, so it asks unless there's nothing to lose.
-pub fn open(take other: Network) -> Bool {
+pub type Opening = replaced | already_open | declined
+
+// Replaces the exercise, unless the person would rather keep it. The browser holds just one, and
+// Undo doesn't last, so it asks unless there's nothing to lose.
+pub fn open(take other: Network) -> Opening {
   is_own_work = @network != example.dry_summer and @network != example.blank
   if is_own_work and other != @network {
     is_agreed = await dialog.confirm(
       "Replace {@network.title}?",
-      detail: "Undo can only bring it back while this page stays open. To keep it, cancel and save it as a file.",
+      detail: "Undo can bring it back until you close or reload this page, another tab changes the exercise, or you make {@history.max_steps} more changes. To keep it, cancel and save it as a file.",
       accept: "Replace",
       is_destructive: true,
     )
-    if not is_agreed { return false }
+    if not is_agreed { return :declined }
   }
 
+  // Another tab may have changed the exercise while the question waited.
+  opening: Opening = if other == @network { :already_open } else { :replaced }
   change_to(other)
   @form = none
   @topic = :overview
-  true
+  opening
 }

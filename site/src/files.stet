@@ -36,8 +36,11 @@ pub action open(file: File) {
   text = await Files.read_text(file) else return refuse(name, "it isn't text")
   opened = json.decode<Network>(text) catch e { return refuse(name, "{e}") }
   if names.clash(opened) is some(why) { return refuse(name, why) }
-  if not await exercise.open(opened) { return }
-  toasts.show("Opened {name}. Undo brings back what was here.", kind: :success)
+  match await exercise.open(opened) {
+    :replaced => toasts.show("Opened {name}. Undo brings back what was here.", kind: :success)
+    :already_open => toasts.show("This exercise is already open.")
+    :declined => {}
+  }
 }
 
 fn refuse(name: Str, why: Str) { complain("{name} couldn't be opened as an exercise: {why}.") }
