@@ -197,6 +197,65 @@ test "a file that isn't an exercise is refused, with the reason" {
   expect deliveries(tab) == "200 100 500 125 0" and tab.is_disabled("Undo")
 }
 
+// The second user, Farm, asks for 400 l/s through Canal, with a minimum of 100.
+fn with_farm() -> Network {
+  network = with_minimum(sample(900, [(0, 500, 10)], [(0, 50, 0), (1, 400, 3)]), 1, 100, 0)
+  var channels = copy network.channels, users = copy network.users
+  (channels[1].name, users[1].name) = ("Canal", "Farm")
+  Network { ..network, channels, users }
+}
+
+// Opens a faulty file over another exercise, which has to stay as it is.
+fn expect_refusal(file: Str, why: Str) {
+  tab = open_with(polder())
+  open_file(tab, file.bytes)
+  expect notices(tab) == ["plan.json couldn't be opened as an exercise: {why}"]
+  expect tab.stored(:unsent, "exercise") == json.encode(polder()) and tab.is_disabled("Undo")
+  expect deliveries(tab) == "200 100 500 125 0"
+}
+
+test "a faulty entry is refused in a plain sentence, which says whose it is and what's wrong" {
+  tab = open_with(with_farm())
+  choose(tab, "Save as a file")
+  file = tab.downloads()[0].text()
+  other = open_tab("/", browser: "another computer")
+  open_file(other, file.bytes)
+  expect other.stored(:unsent, "exercise") == json.encode(with_farm())
+
+  (good, bad, why) = each(
+    (`"minimum": 100`, `"minimun": 100`, `Farm has a field "minimun" that the page doesn't know.`),
+    (`"minimum": 100`, `"minimum": 500`, "Farm's minimum is larger than its demand."),
+    (
+      `"minimum": 100`,
+      `"minimum": -1`,
+      "Farm's minimum must be a whole number from 0 to its demand.",
+    ),
+    (
+      `"loss_percent": 10`,
+      `"loss_percent": 100`,
+      "Canal's loss must be a whole number from 0 to 99.",
+    ),
+    (`"Farm"`, `""`, "user 2's name must be text of up to 40 characters that isn't blank."),
+  )
+  expect_refusal(file.replace(good, bad), why)
+}
+
+test "so is one in the first release's file, with nothing said of upgrading" {
+  file = """
+    \{"title": "Old", "channels": [\{"name": "River", "source": 0, "capacity": 900, "loss_percent": 0}],
+    "users": [
+    \{"id": 0, "name": "Dike", "kind": "dike", "channel": 0, "demand": 50, "column": 0, "place": 0},
+    \{"id": 1, "name": "Farm", "kind": "farm", "channel": 0, "demand": 400, "column": 3, "place": 0}]}
+    """
+  tab = open_tab("/", browser: "another computer")
+  open_file(tab, file.bytes)
+  expect deliveries(tab) == "50 400" and tab.count(css(".board .minimum")) == 0
+  expect_refusal(
+    file.replace("400", "-1"),
+    "Farm's demand must be a whole number from 1 to 1,000,000.",
+  )
+}
+
 test "a file is refused if two users or two channels have the same name" {
   tab = open_with(polder())
   open_file(tab, json.encode(polder()).replace(`"name":"D"`, `"name":"b"`).bytes)
@@ -330,6 +389,17 @@ test "a file or a browser's exercise from before there were minimums opens with 
   }
 
   expect deliveries(tab) == "200 100 500 125 0" and tab.count(css(".board .minimum")) == 0
+}
+
+test "a field that the page doesn't know is no reason to lose what the browser holds" {
+  tab = open_tab("/")
+  tab.store(
+    each(:unsent, :local),
+    "exercise",
+    json.encode(polder()).replace(`"kind"`, `"x":1,"kind"`),
+  )
+  tab.reload()
+  expect tab.count(css(".alert")) == 0 and deliveries(tab) == "200 100 500 125 0"
 }
 
 test "the page says when what the browser saved can't be read" {
