@@ -5,8 +5,8 @@ import json
 import widgets/toasts
 import ./display
 import ./exercise
+import ./exercise_file
 import ./rules/names
-import ./rules/network { Network }
 import ./unreadable
 import ./words
 
@@ -34,8 +34,7 @@ pub action open(file: File) {
   name = Files.name(file)
   if Files.size(file) > most_bytes { return refuse(name, "it's too large") }
   text = await Files.read_text(file) else return refuse(name, "it isn't text")
-  opened = json.decode<Network>(text) catch e { return refuse(name, "{e}") }
-  if names.clash(opened) is some(why) { return refuse(name, why) }
+  opened = exercise_file.read(text) catch refusal { return refuse(name, refusal.why) }
   match await exercise.open(opened) {
     :replaced => toasts.show("Opened {name}. Undo brings back what was here.", kind: :success)
     :already_open => toasts.show("This exercise is already open.")

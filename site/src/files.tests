@@ -3,6 +3,7 @@ import test_tabs { BrowserTab, css, open_tab, role }
 import ./example
 import ./page { deliveries, names_in, open_with, polder }
 import ./rules/edits
+import ./rules/network { Network }
 import ./rules/samples { sample, seeded, with_minimum }
 
 with test_tabs

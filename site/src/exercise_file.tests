@@ -1,0 +1,90 @@
+import ./example
+import ./rules/samples { large, with_drawn_minimums, with_minimum }
+
+fn refusal_of(text: Str) -> Text? {
+  _ = read(text) catch refusal { return refusal.why }
+  none
+}
+
+// A file of this release or of the first, which had no version and no minimums.
+fn saved(network: Network, is_old: Bool) -> json.Tree {
+  var file = json.parse(json.encode(network)).tree()
+  if not is_old { return file }
+  _ = file.remove("stet_version")
+  for at in 0..network.users.size {
+    for field in ["minimum", "minimum_column"] { _ = file.remove_at(["users", "{at}", field]) }
+  }
+
+  file
+}
+
+type Damage = misspelled | left_out | given_twice | set_to(Text)
+
+fn each_damage() -> Damage {
+  odd = `0;1;4;7;100;-1;1000001;2.5;1e99;null;" ";"9";[];{}`.split(';')
+    .map(value => Damage.set_to(value))
+  all = odd + [:misspelled, :left_out, :given_twice]
+  all[each(0..all.size)]
+}
+
+// The file with one field damaged. `holder` is the path to what has that field.
+fn damaged(file: json.Tree, holder: List<Str>, field: Str, damage: Damage) -> Text {
+  var marked = copy file
+  value = marked.remove_at(holder + [field]) else panic("it has that field")
+  if damage == :left_out { return marked.json() }
+  expect marked.put_at(holder + ["MARK"], :null)
+  marked.json().replace(`"MARK":null`, match damage {
+    :misspelled => "\"{field}x\":{value.json()}"
+    :set_to(odd) => "\"{field}\":{odd}"
+    else => "\"{field}\":{value.json()},\"{field}\":{value.json()}"
+  })
+}
+
+// A file is refused just if it has an unknown field or isn't an exercise, and then in plain words.
+fn checked_refusal(text: Str, field: Str, damage: Damage) -> Text? {
+  network = if damage == :misspelled { none } else { json.try_decode<Network>(text) }
+  if network is some(opened) {
+    expect read(text) == opened
+    return none
+  }
+
+  why = refusal_of(text) else ""
+  expect why != ""
+  if damage == :misspelled { expect why.contains("\"{field}x\"") }
+  for gibberish in [".", ":", "[", "upgrad"] { expect not why.contains(gibberish) }
+
+  why
+}
+
+test "whichever field of an entry is damaged, a refusal says whose it is, and names the field" {
+  set_time_limit(120s)
+  file = saved(with_minimum(example.dry_summer, 1, 100, 0), each(false, true))
+  damage = each_damage()
+  for (list, noun) in [("channels", "channel"), ("users", "user")] {
+    for at, entry in file.at(list).items().list() {
+      for member in entry.entries() {
+        text = damaged(file, [list, "{at}"], member.name, damage)
+        why = checked_refusal(text, member.name, damage) else continue
+        has_name = member.name != "name" or damage == :given_twice
+        expect why.contains(if has_name { entry.at("name").text() } else { "{noun} {at + 1}" })
+        expect why.contains(member.name.cut('_').0)
+      }
+    }
+  }
+}
+
+test "a damaged field of the exercise itself is named too" {
+  file = saved(example.dry_summer, each(false, true))
+  damage = each_damage()
+  for member in file.root().entries() {
+    why = checked_refusal(damaged(file, [], member.name, damage), member.name, damage) else continue
+    expect why.contains(member.name.cut('_').1 else member.name)
+  }
+}
+
+test "any exercise that a release saved opens as it was" (seed: u32) {
+  plain = large(seed)
+  protected = with_drawn_minimums(plain, seed)
+  expect read(json.pretty(json.encode(protected))) == protected
+  expect read(saved(plain, true).json()) == plain
+}
