@@ -1,5 +1,5 @@
 import ./example
-import ./rules/samples { large, with_drawn_minimums, with_minimum }
+import ./rules/samples { large, sample, with_drawn_minimums, with_minimum }
 
 fn refusal_of(text: Str) -> Text? {
   _ = read(text) catch refusal { return refusal.why }
@@ -79,6 +79,87 @@ test "a damaged field of the exercise itself is named too" {
   for member in file.root().entries() {
     why = checked_refusal(damaged(file, [], member.name, damage), member.name, damage) else continue
     expect why.contains(member.name.cut('_').1 else member.name)
+  }
+}
+
+// A draws from Canal 1, and B from Canal 2, which branches from it.
+fn edited(good: Str, bad: Str) -> Text {
+  file = json.encode(sample(900, [(0, 500, 10), (1, 50, 5)], [(1, 40, 0), (2, 30, 3)]))
+  expect file.contains(good)
+  file.replace(good, bad)
+}
+
+test "an entry that doesn't fit with the others is named, as is one that's no entry at all" {
+  for (good, bad, why) in [
+    (`"id":1`, `"id":0`, "A and B have the same id"),
+    (`"name":"B"`, `"name":"a"`, "two users are called a"),
+    (
+      `"channel":2`,
+      `"channel":3`,
+      "B's channel must be the number of one of the file's channels, counted from 0",
+    ),
+    (
+      `"source":1`,
+      `"source":2`,
+      "Canal 2's source must be the number of an earlier channel, counted from 0",
+    ),
+    (
+      `"loss_percent":0`,
+      `"loss_percent":1`,
+      "River's loss must be 0, since the first channel is the river",
+    ),
+    (`"users":[`, `"users":[7,`, "user 1 must be a set of fields in curly brackets"),
+    (`"name":"B","kind":"farm"`, `"name":"A"`, "user 2's kind is missing"),
+    (
+      `"name":"Canal 2"`,
+      `"nmae":"Canal 2"`,
+      `channel 3 has a field "nmae" that the page doesn't know`,
+    ),
+    (
+      `"demand":30`,
+      `"demand":30,"loss_percent":0`,
+      `B has a field "loss_percent" that the page doesn't know`,
+    ),
+    (`"demand":30`, `"demand":30,"demand":3`, `B has the field "demand" twice`),
+  ] {
+    expect refusal_of(edited(good, bad)) == why
+  }
+}
+
+test "the river's source isn't blamed in a file of the first release, where any will do" {
+  file = edited(`"stet_version":2,`, "").replace(`"River","source":0`, `"River","source":7`)
+  expect refusal_of(file) is none
+  expect refusal_of(file.replace(`"id":1`, `"id":0`)) == "A and B have the same id"
+}
+
+test "a file that's wrong as a whole is refused in plain words too" {
+  user = `{"id":0,"name":"A","kind":"farm","channel":0,"demand":1,"column":0},`
+  channel = `{"name":"A","source":0,"capacity":1,"loss_percent":0},`
+  deep = "[".repeat(5000) + "]".repeat(5000)
+  for (file, why) in [
+    (edited("]}", ""), "it isn't JSON, or has been cut short"),
+    (edited(`"users":[`, `"users":[],"users":[7,`), `it has the field "users" twice`),
+    (
+      edited(`"users":[`, `"users":[7,`).replace("]}", `],"users":[]}`),
+      `it has the field "users" twice`,
+    ),
+    (Text("[]"), "it isn't laid out as one"),
+    (
+      edited(`:2,"title"`, `:3,"pumps":[],"title"`),
+      "its version must be one that this release of the page can read",
+    ),
+    (edited(`"title"`, `"notes":"","title"`), `it has a field "notes" that the page doesn't know`),
+    (
+      edited(`"title"`, "\"notes\":{deep},\"title\""),
+      `it has a field "notes" that the page doesn't know`,
+    ),
+    (edited(`"users":[`, `"users":[` + user.repeat(99)), "it has more than 100 users"),
+    (
+      edited(`"channels":[`, `"channels":[` + channel.repeat(59)),
+      "it has more than 60 channels besides the river",
+    ),
+  ] {
+    expect refusal_of(file) == why
   }
 }
 

@@ -16,7 +16,9 @@ const most_bytes = 1_000_000
 pub fn save() {
   // An exercise from the first release may repeat a name, and its file wouldn't open again.
   if names.clash(exercise.network) is some(why) {
-    return complain("The exercise wasn't saved: {why}. Rename one of them, and save again.")
+    return complain(
+      "The exercise wasn't saved: {with_full_stop(why)} Rename one of them, and save again."
+    )
   }
 
   Files.download(
@@ -42,7 +44,12 @@ pub action open(file: File) {
   }
 }
 
-fn refuse(name: Str, why: Str) { complain("{name} couldn't be opened as an exercise: {why}.") }
+fn refuse(name: Str, why: Str) {
+  complain("{name} couldn't be opened as an exercise: {with_full_stop(why)}")
+}
+
+// It may end in a name that has one already, such as "Hoek B.V.".
+fn with_full_stop(why: Str) -> Text { "{why.strip_suffix(".") else why}." }
 
 fn complain(message: Str) { toasts.show(message, kind: :error, duration: 12s) }
 

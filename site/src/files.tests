@@ -192,7 +192,7 @@ test "a replaced exercise can be brought back until as many changes as the quest
 test "a file that isn't an exercise is refused, with the reason" {
   tab = open_with(polder())
   open_file(tab, json.encode(polder()).replace(`"source":1`, `"source":2`).bytes)
-  expect tab.has_text(css(".toasts"), "must list each channel after its source")
+  expect tab.has_text(css(".toasts"), "Canal 2's source must be the number of an earlier channel")
   open_file(tab, [255, 254, 0])
   expect tab.has_text(css(".toasts"), "it isn't text")
   expect deliveries(tab) == "200 100 500 125 0" and tab.is_disabled("Undo")
@@ -266,6 +266,11 @@ test "a file is refused if two users or two channels have the same name" {
   expect tab.is_disabled("Undo")
 }
 
+test "a name that ends in a full stop doesn't give the refusal two" {
+  file = json.encode(polder()).replace(`"A"`, `"Hoek B.V."`).replace(`"B"`, `"Hoek B.V."`)
+  expect_refusal(file, "two users are called Hoek B.V.")
+}
+
 test "an exercise with such names isn't lost if the browser already holds it" {
   tab = open_tab("/")
   twins = json.encode(polder()).replace(`"name":"C"`, `"name":"B"`)
@@ -337,7 +342,7 @@ fn remove_first_canal(tab: BrowserTab) {
 test "a file whose river has a source is refused" {
   tab = open_with(polder())
   open_file(tab, with_stray_river().bytes)
-  expect tab.has_text(css(".toasts"), "must have a river whose source is 0")
+  expect tab.has_text(css(".toasts"), "River's source must be 0")
   expect tab.is_disabled("Undo")
 }
 
@@ -371,7 +376,7 @@ test "a file keeps the minimums, and is refused if one is larger than its demand
   other = open_tab("/", browser: "another computer")
   expect file.contains(`"minimum": 100`)
   open_file(other, file.replace(`"minimum": 100`, `"minimum": 401`).bytes)
-  expect other.has_text(css(".toasts"), "must not have a minimum that's larger than its demand")
+  expect other.has_text(css(".toasts"), "Reed marsh's minimum is larger than its demand")
   expect other.is_disabled("Undo")
   open_file(other, file.bytes)
   expect other.texts(css(".board .minimum"))
