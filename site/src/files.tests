@@ -481,6 +481,18 @@ test "it takes the same care over names, and keeps a shortage's parts in one cel
   expect rows[2][5] == "1,000 l/s to higher priorities, 1,000 l/s to Canal 1"
 }
 
+test "the Dutch export's details have no comma for thousands, though the card and the other's do" {
+  tab = open_with(edits.with_supply(example.dry_summer, 5000))
+  choose(tab, "Export the deliveries as CSV")
+  choose(tab, "Export as CSV for Dutch spreadsheets")
+  (plain, dutch) =
+    (csv.rows(tab.downloads()[0].text(), ','), csv.rows(tab.downloads()[1].text(), ';'))
+  expect dutch[9][0] == "Dairy pastures"
+  expect dutch[9][5] == "1757 l/s to higher priorities, 43 l/s to the river"
+  expect plain[9][5] == "1,757 l/s to higher priorities, 43 l/s to the river"
+  expect page.card_of(tab, "Dairy pastures").contains("1,757 l/s to higher priorities")
+}
+
 test "both exports end with the minimum, its priority and what it lacks" {
   rows = dutch_rows(open_with(with_two_minimums()))
   expect rows.size == 14 and rows.all(row => row.size == 9)
