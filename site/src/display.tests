@@ -265,6 +265,39 @@ test "the largest flow has a mark for thousands on its card, and none in the exp
   expect plain[1][2..4] == ["1000.00", "1000.00"] and dutch[1][2..4] == ["1000,00", "1000,00"]
 }
 
+// What a Dutch reader takes each number in a row for, in thousandths. A comma is a decimal point.
+fn read_in_dutch(row: [Text]) -> List<Int> {
+  thousandths(row.map(cell => Text(cell.replace(",", "."))))
+}
+
+fn read_in_english(row: [Text]) -> List<Int> {
+  thousandths(row.map(cell => Text(cell.replace(",", ""))))
+}
+
+fn thousandths(row: [Text]) -> List<Int> {
+  row.join(" ").words().filter_map(word => ((try word.to_float()) * 1000.0).round().to_int())
+}
+
+test "a Dutch reader finds the same amounts in that export as an English one does in the other" {
+  set_time_limit(120s)
+  for seed in 0..4 {
+    big = large(u32(seed))
+    tab = open_with(
+      with_drawn_minimums(Network { ..big, users: big.users[..min(big.users.size, 12)] }, u32(seed))
+    )
+    for unit in ["l/s", "m³/s"] {
+      tab.click(unit)
+      (plain, dutch) = exports(tab)
+      expect plain.size == dutch.size
+      for at, row in dutch {
+        expect read_in_dutch(row) == read_in_english(plain[at]) and not row.join("").has('.')
+      }
+    }
+
+    tab.close()
+  }
+}
+
 test "a name's own point or comma is left alone in the exports" {
   var network = canal()
   network.channels[1].name = "St. Jan 1,5"
