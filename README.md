@@ -38,8 +38,9 @@ earliest releases don't see the changes that this one makes at all.
 
 The Exercise menu saves the exercise as a file, exports the deliveries as CSV, and starts afresh.
 One export has commas between its cells, and the one for Dutch spreadsheets has the same cells with
-semicolons. The page is in English and writes 2,000. It refuses a typed number that could be read in
-two ways, so a browser that's set to Dutch asks for 2000.
+semicolons, and no mark for thousands in any amount, even in a detail. The page is in English and
+writes 2,000. It refuses a typed number that could be read in two ways, so a browser that's set to
+Dutch asks for 2000.
 
 If the saved exercise can't be read, the page shows the example and a warning, which offers it as a
 download, exactly as the browser holds it. The Exercise menu still offers it after later changes and

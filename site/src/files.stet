@@ -104,8 +104,9 @@ fn cell(figure: Int, separator: csv.Separator) -> Text {
   if separator == ';' { plain.replace(".", ",") } else { plain }
 }
 
-// Whole liters are written as on the card, and decimals as in the cells beside them.
+// Whole liters are written as on the card, unless a Dutch reader would take its comma for a decimal
+// one. All else is written as in the cells beside it.
 fn in_detail(figure: Int, separator: csv.Separator) -> Text {
-  if display.unit == :liters { return words.liters(figure) }
+  if display.unit == :liters and separator != ';' { return words.liters(figure) }
   "{cell(figure, separator)} {display.unit.label}"
 }

@@ -448,14 +448,20 @@ test "the export keeps a spreadsheet from garbling a name" {
   expect csv.rows(file.text(), ',')[1..4].map(row => copy row[0]) == ["Fryslân", "'3-4", "'007"]
 }
 
-// The rows of the export for Dutch spreadsheets, which have to be those of the other export.
+// The rows of the export for Dutch spreadsheets, which have to be those of the other export but for
+// the details' commas for thousands.
 fn dutch_rows(tab: BrowserTab) -> List<List<Text>> {
   choose(tab, "Export the deliveries as CSV")
   choose(tab, "Export as CSV for Dutch spreadsheets")
   (plain, dutch) = (tab.downloads()[0], tab.downloads()[1])
   expect plain.body.starts_with("\u{feff}User,") and dutch.body.starts_with("\u{feff}User;")
   rows = csv.rows(dutch.text(), ';')
-  expect rows == csv.rows(plain.text(), ',')
+  var expected = csv.rows(plain.text(), ',')
+  for edit row in expected {
+    row[5] = row[5].split_text(", ").map(part => Text(part.replace(",", ""))).join(", ")
+  }
+
+  expect rows == expected
   rows
 }
 
@@ -478,7 +484,7 @@ test "it takes the same care over names, and keeps a shortage's parts in one cel
 
   expect rows[1..8].map(row => copy row[0])
     == ["Fryslân", "'3-4", "'007", "'=1+1", "a;'=1+1", `"b";c`, "'1,50"]
-  expect rows[2][5] == "1,000 l/s to higher priorities, 1,000 l/s to Canal 1"
+  expect rows[2][5] == "1000 l/s to higher priorities, 1000 l/s to Canal 1"
 }
 
 test "the Dutch export's details have no comma for thousands, though the card and the other's do" {
