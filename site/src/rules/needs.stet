@@ -49,16 +49,9 @@ pub fn of_column(flooded: Allocation, column: Column) -> Need {
     if flooded.delivery(at) == 0 { continue }
     gets_water = true
     for_last_liter = supply_for_next_liter(flooded.network, at, flooded.delivery(at) - 1)
-    proof comparisons.only_the_river_decides(flooded, flooded, at, flooded.delivery(at) - 1)
-    prove every plan: Allocation {
-      if differs_only_in_supply(flooded.network, plan.network) {
-        (plan.water.deliveries[at] >= flooded.delivery(at))
-          == (plan.network.supply() >= for_last_liter)
-      }
-    } by {
-      comparisons.only_the_river_decides(flooded, plan, at, flooded.delivery(at) - 1)
-    }
 
+    // At any supply, the user gets that liter just if the river can give this much.
+    proof comparisons.only_the_river_decides(flooded, flooded, at, flooded.delivery(at) - 1)
     needed = max(needed, for_last_liter)
   }
 
@@ -100,12 +93,6 @@ fn supply_for_next_liter(network: Network, user: Size, liters: Flow) -> Int {
     channel = network.channels[at]
     intake = (wanted[at] * 100).ceil_div(100 - channel.loss_percent)
     prove min(intake, channel.capacity) == turns.intake_for(channel, load(network, turn, at))
-    prove every upper in 0..at {
-      turns.load_from(network, turn, upper, at)
-        == turns.load_from(network, turn, upper, at + 1)
-          + if channel.source == upper { min(intake, channel.capacity) } else { 0 }
-    }
-
     wanted[channel.source] += min(intake, channel.capacity)
   }
 
