@@ -58,6 +58,11 @@ pub fn read(text: Str) -> Network {
 // missing one, so the order matters.
 fn explain(file: Node, error: json.Error) -> Text {
   if error.path == Field.stet_version.name { return must_be("its", :stet_version) }
+  if entries(file, :channels).size > max_channels + 1 {
+    return "it has more than {max_channels} channels besides the river"
+  }
+
+  if entries(file, :users).size > max_users { return "it has more than {max_users} users" }
   stray_field(file)
     else wrong_value(file, error)
     else wrong_whole(file)
@@ -115,16 +120,11 @@ fn fault_in(whose: Str, field: Field, error: json.Error) -> Text {
 
 fn must_be(whose: Str, field: Field) -> Text { "{whose} {field.label} must be {field.must_be}" }
 
-// Which of Network's own rules is broken, where each value would do by itself.
+// Which of Network's other rules is broken, where each value would do by itself.
 fn wrong_whole(file: Node) -> Text? {
   sources = try numbers(file, :channels, :source)
   ids = try numbers(file, :users, :id)
   if sources.is_empty() { return "its list of channels must begin with the river" }
-  if sources.size > max_channels + 1 {
-    return "it has more than {max_channels} channels besides the river"
-  }
-
-  if ids.size > max_users { return "it has more than {max_users} users" }
   for at, source in sources {
     if at != river and source >= at { return must_be("{who(file, :channels, at)}'s", :source) }
   }

@@ -154,8 +154,13 @@ test "a file that's wrong as a whole is refused in plain words too" {
       `it has a field "notes" that the page doesn't know`,
     ),
     (edited(`"users":[`, `"users":[` + user.repeat(99)), "it has more than 100 users"),
+    (edited(`"users":[`, `"users":[` + user.repeat(7000)), "it has more than 100 users"),
     (
       edited(`"channels":[`, `"channels":[` + channel.repeat(59)),
+      "it has more than 60 channels besides the river",
+    ),
+    (
+      edited(`"channels":[`, `"channels":[` + channel.repeat(7000)),
       "it has more than 60 channels besides the river",
     ),
   ] {
