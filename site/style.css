@@ -98,3 +98,5 @@ h2 { font-family: var(--font-heading) }
 .panel tr { --row-background: var(--sheet) }
 .panel th { background: var(--sheet) }
 .panel td { overflow-wrap: anywhere }
+
+.toasts { overflow-wrap: anywhere }

@@ -257,6 +257,14 @@ test "so is one in the first release's file, with nothing said of upgrading" {
   )
 }
 
+test "a refusal fits a phone, even with the longest name" {
+  tab = open_tab("/")
+  tab.resize(360, 740)
+  open_file(tab, json.encode(with_farm()).replace(`"Farm"`, "\"{"W".repeat(40)}\",\"x\":1").bytes)
+  expect tab.has_text(css(".toasts"), "W".repeat(40))
+  expect not tab.overflows_horizontally(css(".toasts > *"))
+}
+
 test "a file is refused if two users or two channels have the same name" {
   tab = open_with(polder())
   open_file(tab, json.encode(polder()).replace(`"name":"D"`, `"name":"b"`).bytes)
