@@ -50,8 +50,8 @@ is.
 No two users can have the same name, and no two channels, even in different case. A file is refused,
 with the reason, if it repeats a name, has a field that the page doesn't know, or has a number or a
 link that the forms wouldn't allow. The reason names the user or the channel at fault. If that name
-is faulty or repeated, it gives the entry's place in its list, counted from 1, where the river is
-channel 1. An unknown field in what the browser itself holds is ignored.
+is faulty, or wouldn't show which entry is meant, it gives the entry's place in its list, counted
+from 1, where the river is channel 1. An unknown field in what the browser itself holds is ignored.
 
 What the first release saved is treated more gently: a source that its river was given is reset, and
 an exercise that the browser already holds keeps its repeated names, though it can't be saved as a
@@ -259,8 +259,7 @@ running out of stack, and the recursion is at most 61 calls deep.
 - A network is checked whenever one is read: it's a tree from the river, within the limits on its
   size and numbers, its users have different ids, and no minimum exceeds its demand.
 - Names are checked for repeats when a form is saved, and when a file is saved or opened.
-- A file is checked for unknown fields when it's opened. The wording of a refusal is tested, with
-  each field of the example damaged in 17 ways.
+- A file is checked for unknown fields when it's opened.
 - The rounded deliveries, losses and unused water add up to the supply's figure, the columns' and
   the users' to the same total, and a move's to nothing. That such a rounding is always found is
   tested.
@@ -289,6 +288,9 @@ Generated networks go up to the page's limits of 60 channels, 100 users and 1,00
 - That the switch changes nothing but the figures, and is kept by the browser alone.
 - The wording of a shortage's parts and portion, and that the card, the panel and the export agree
   on them. The two exports are read back and compared, but weren't tried in a spreadsheet.
+- The wording of a file's refusal, with each field of the example damaged in 17 ways.
+- That a touch which scrolls or is canceled changes nothing. The touch screen was Chromium's
+  emulated one, and no real phone was tried.
 - That the latest unreadable exercise is the one offered, with two tabs open and with full storage.
   Finding it relies on how Stet's storage numbers its copies, which its guide doesn't promise.
 - That the exercise is kept in the storage that outlasts a crash. Killing the browser was only tried
@@ -299,8 +301,8 @@ Generated networks go up to the page's limits of 60 channels, 100 users and 1,00
 site/src/rules has the rules, with no page in them, and the lemmas are in its proofs folder. The
 tests' slow models are in models.tests, and their networks in samples.tests.
 site/src/exercise.stet has the state, site/src/display.stet has the chosen unit and its figures, and
-site/src/views has the views, each beside its styles and its tests. site/src/exercise_file.stet reads
-a file, and lists the fields that one may have.
+site/src/views has the views, each beside its styles and its tests. site/src/exercise_file.stet
+reads a file, and lists the fields that one may have.
 
 The page uses Stet's look, sortable, data_table, undo, uploads, icons, dialog, toasts, tabs, menus,
 tooltips and shortcuts. These parts might have fitted, and were left:
