@@ -4,7 +4,7 @@ import ./page { ask_about, carry, open_with, polder }
 import ./rules/models { by_search, limits_by_the_book, parts_by_the_book }
 import ./rules/network { Channel, Name, Network, User, max_flow, max_users }
 import ./rules/samples {
-  large, seeded, shared_as_users, with_drawn_minimums, with_minimum, with_other_ids,
+  largest_networks, seeded, shared_as_users, with_drawn_minimums, with_minimum, with_other_ids,
 }
 import ./words
 
@@ -115,11 +115,7 @@ test "clicking and typing at random never breaks the page" {
 // The other tests of large networks run as native code, and the page runs as JavaScript.
 test "the page shows the models' answers for the largest networks" {
   set_time_limit(120s)
-  largest = List
-    .filled_by(20, seed => large(u32(seed)))
-    .filter(network => network.users.size == max_users and network.supply() == max_flow)
-  expect largest.size >= 2
-  for network in largest[..2] {
+  for network in largest_networks()[..2] {
     tab = open_with(network)
     (deliveries, limits) = (by_search(network), limits_by_the_book(network, shared_as_users))
     cards = List.filled_by(max_users, at => at).sorted_by(at => network.users[at].column)
@@ -141,11 +137,7 @@ test "the page shows the models' answers for the largest networks" {
 
 test "and for one of them with minimums" {
   set_time_limit(120s)
-  largest = List
-      .filled_by(20, seed => large(u32(seed)))
-      .first_where(network => network.users.size == max_users and network.supply() == max_flow)
-    else panic("the test above finds two")
-  network = with_drawn_minimums(largest, 1)
+  network = with_drawn_minimums(largest_networks()[0], 1)
   tab = open_with(network)
   deliveries = by_search(network)
   cards = List.filled_by(max_users, at => at).sorted_by(at => network.users[at].column)

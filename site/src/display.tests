@@ -1,8 +1,9 @@
-import csv
 import test_tabs { BrowserTab, css, open_tab }
-import ./page { ask_about, card_of, carry, open_with }
-import ./rules/network { Network, max_users }
-import ./rules/samples { large, sample, seeded, with_drawn_minimums, with_minimum }
+import ./page { ask_about, card_of, carry, choose_item, exported, open_with, supply_line }
+import ./rules/network { Network }
+import ./rules/samples {
+  large, largest_networks, sample, seeded, with_drawn_minimums, with_minimum,
+}
 
 with test_tabs
 
@@ -18,16 +19,9 @@ fn open_in_cubic_meters(network: Network) -> BrowserTab {
   tab
 }
 
-fn sum(tab: BrowserTab) -> Text { tab.texts(css(".sum")).join("") }
-
-fn choose_item(tab: BrowserTab, item: Str) {
-  tab.click("Exercise")
-  tab.click(item)
-}
-
 test "the supply's line, the columns, the cards and the map are in m³/s" {
   tab = open_in_cubic_meters(canal())
-  expect sum(tab) == "1.70 delivered + 0.30 lost on the way + 0.00 unused = 2.00 m³/s"
+  expect supply_line(tab) == "1.70 delivered + 0.30 lost on the way + 0.00 unused = 2.00 m³/s"
   cards: List<Text> = ["0.80 of 0.80 m³/s", "0.40 of 1.50 m³/s", "0.50 of 0.90 m³/s"]
   expect tab.texts(css(".delivery")) == cards and tab.texts(css(".total"))[..3] == cards
   expect tab.texts(css(".board .share")) == ["100%", "27%", "56%"]
@@ -81,26 +75,27 @@ test "the choice isn't undone, and outlasts a reload and another exercise" {
   expect tab.is_disabled("Undo")
   tab.type("River supply", "3000")
   tab.press("enter")
-  expect sum(tab) == "2.10 delivered + 0.30 lost on the way + 0.60 unused = 3.00 m³/s"
+  expect supply_line(tab) == "2.10 delivered + 0.30 lost on the way + 0.60 unused = 3.00 m³/s"
   tab.click("l/s")
   tab.click("m³/s")
   tab.click("Undo")
-  expect sum(tab).ends_with("= 2.00 m³/s") and tab.is_disabled("Undo")
+  expect supply_line(tab).ends_with("= 2.00 m³/s") and tab.is_disabled("Undo")
   tab.reload()
-  expect sum(tab).ends_with("= 2.00 m³/s") and tab.attribute("m³/s", "aria-pressed") == "true"
+  expect supply_line(tab).ends_with("= 2.00 m³/s")
+    and tab.attribute("m³/s", "aria-pressed") == "true"
   choose_item(tab, "Load the example")
   tab.click("Replace")
-  expect sum(tab) == "9.18 delivered + 0.82 lost on the way + 0.00 unused = 10.00 m³/s"
+  expect supply_line(tab) == "9.18 delivered + 0.82 lost on the way + 0.00 unused = 10.00 m³/s"
 }
 
 test "it isn't saved in a file, and a browser that has never chosen shows l/s" {
   tab = open_in_cubic_meters(canal())
   choose_item(tab, "Save as a file")
-  expect sum(open_tab("/", browser: "another computer")).ends_with("= 10,000 l/s")
+  expect supply_line(open_tab("/", browser: "another computer")).ends_with("= 10,000 l/s")
   tab.click("l/s")
   choose_item(tab, "Save as a file")
   expect tab.downloads()[0].body == tab.downloads()[1].body
-  expect sum(tab) == "1,700 delivered + 300 lost on the way + 0 unused = 2,000 l/s"
+  expect supply_line(tab) == "1,700 delivered + 300 lost on the way + 0 unused = 2,000 l/s"
 }
 
 test "another tab follows the choice, and keeps its open form and its Undo" {
@@ -110,21 +105,21 @@ test "another tab follows the choice, and keeps its open form and its Undo" {
   open_tab("/").click("m³/s")
   tab.click("Cancel")
   tab.click("Undo")
-  expect sum(tab).ends_with("= 2.00 m³/s")
+  expect supply_line(tab).ends_with("= 2.00 m³/s")
 }
 
 test "a choice that can't be read gives l/s, and leaves the exercise alone" {
   tab = open_with(canal())
   tab.store(:local, "unit", "gallons")
   tab.reload()
-  expect sum(tab).ends_with("= 2,000 l/s") and tab.count(css(".alert")) == 0
+  expect supply_line(tab).ends_with("= 2,000 l/s") and tab.count(css(".alert")) == 0
 }
 
 test "the switch still works when the browser's storage is full" {
   tab = open_with(canal())
   tab.set_storage_full(true)
   tab.click("m³/s")
-  expect sum(tab).ends_with("= 2.00 m³/s")
+  expect supply_line(tab).ends_with("= 2.00 m³/s")
 }
 
 test "a figure is rounded, and the supply's line still adds up" {
@@ -133,7 +128,7 @@ test "a figure is rounded, and the supply's line still adds up" {
   tab = open_in_cubic_meters(sample(2000, [], [(0, demand, 0)]))
   expect tab.texts(css(".delivery")) == ["{gets} of {gets} m³/s"]
   expect card_of(tab, "A") == "Served in full | From the river"
-  expect sum(tab) == "{gets} delivered + 0.00 lost on the way + {unused} unused = 2.00 m³/s"
+  expect supply_line(tab) == "{gets} delivered + 0.00 lost on the way + {unused} unused = 2.00 m³/s"
 }
 
 test "a user who lacks a few liters isn't said to lack nothing" {
@@ -225,19 +220,11 @@ test "a table sorts them as numbers" {
   expect tab.texts(css(".users td:nth-child(4)")) == ["9.00", "10.00", "1,000.00"]
 }
 
-// The rows of the export with commas, and of the one for Dutch spreadsheets.
-fn exports(tab: BrowserTab) -> (List<List<Text>>, List<List<Text>>) {
-  choose_item(tab, "Export the deliveries as CSV")
-  choose_item(tab, "Export as CSV for Dutch spreadsheets")
-  files = tab.downloads().reversed()
-  (csv.rows(files[1].text(), ','), csv.rows(files[0].text(), ';'))
-}
-
 test "both exports follow the switch, and the Dutch one has a decimal comma" {
   tab = open_with(with_minimum(canal(), 2, 600, 2))
-  in_liters = exports(tab)
+  in_liters = (exported(tab), exported(tab, is_dutch: true))
   tab.click("m³/s")
-  (plain, dutch) = exports(tab)
+  (plain, dutch) = (exported(tab), exported(tab, is_dutch: true))
   expect plain[0] == dutch[0]
   expect plain.map(row => row.join("|")) == [
     "User|Priority|Demand (m³/s)|Delivery (m³/s)|Limit|Detail|Minimum (m³/s)|Minimum's priority|Minimum lacks (m³/s)",
@@ -255,13 +242,13 @@ test "both exports follow the switch, and the Dutch one has a decimal comma" {
     "Unused|||0,00|||||",
   ]
   tab.click("l/s")
-  expect exports(tab) == in_liters
+  expect (exported(tab), exported(tab, is_dutch: true)) == in_liters
 }
 
 test "the largest flow has a mark for thousands on its card, and none in the exports" {
   tab = open_in_cubic_meters(sample(1_000_000, [], [(0, 1_000_000, 0)]))
   expect tab.texts(css(".delivery")) == ["1,000.00 of 1,000.00 m³/s"]
-  (plain, dutch) = exports(tab)
+  (plain, dutch) = (exported(tab), exported(tab, is_dutch: true))
   expect plain[1][2..4] == ["1000.00", "1000.00"] and dutch[1][2..4] == ["1000,00", "1000,00"]
 }
 
@@ -287,7 +274,7 @@ test "a Dutch reader finds the same amounts in that export as an English one doe
     )
     for unit in ["l/s", "m³/s"] {
       tab.click(unit)
-      (plain, dutch) = exports(tab)
+      (plain, dutch) = (exported(tab), exported(tab, is_dutch: true))
       expect plain.size == dutch.size
       for at, row in dutch {
         expect read_in_dutch(row) == read_in_english(plain[at]) and not row.join("").has('.')
@@ -301,7 +288,7 @@ test "a Dutch reader finds the same amounts in that export as an English one doe
 test "a name's own point or comma is left alone in the exports" {
   var network = canal()
   network.channels[1].name = "St. Jan 1,5"
-  (_, dutch) = exports(open_in_cubic_meters(network))
+  dutch = exported(open_in_cubic_meters(network), is_dutch: true)
   expect dutch[2][5] == "0,80 m³/s to higher priorities, 0,30 m³/s to St. Jan 1,5"
 }
 
@@ -315,7 +302,7 @@ fn expect_one_set_of_figures(network: Network) {
   tab.click("l/s")
   (limits, shares, saved) =
     (tab.texts(css(".limit strong")), tab.texts(css(".share")), tab.stored(:unsent, "exercise"))
-  exact = exports(tab).0[1..].map(row => row[3].to_int() else panic("that's a delivery"))
+  exact = exported(tab)[1..].map(row => row[3].to_int() else panic("that's a delivery"))
   tab.click("m³/s")
   expect tab.texts(css(".limit strong")) == limits and tab.texts(css(".share")) == shares
   expect tab.stored(:unsent, "exercise") == saved and not tab.has_text(css(".workspace"), "l/s")
@@ -329,19 +316,19 @@ fn expect_one_set_of_figures(network: Network) {
       .sum(text => hundredths(text.cut(' ').0))
     == delivered
 
-  (plain, dutch) = exports(tab)
-  exported = plain[1..].map(row => hundredths(row[3]))
-  expect dutch[1..].map(row => hundredths(row[3])) == exported and exported.sum() == supply
-  for at, figure in exported { expect (figure * 10 - exact[at]).abs() < 10 }
+  (plain, dutch) = (exported(tab), exported(tab, is_dutch: true))
+  in_export = plain[1..].map(row => hundredths(row[3]))
+  expect dutch[1..].map(row => hundredths(row[3])) == in_export and in_export.sum() == supply
+  for at, figure in in_export { expect (figure * 10 - exact[at]).abs() < 10 }
 
   order = List.filled_by(network.users.size, at => at).sorted_by(at => network.users[at].column)
-  expect tab.texts(css(".delivery b")).map(hundredths) == order.map(at => exported[at])
+  expect tab.texts(css(".delivery b")).map(hundredths) == order.map(at => in_export[at])
   expect tab.texts(css(".detail")) == order.map(at => Text(plain[at + 1][5]))
 
   // A table only draws the rows that are in view.
   tab.resize(1440, 9000)
   tab.click("Channels and users")
-  expect tab.texts(css(".users td:nth-child(5)")).map(hundredths) == order.map(at => exported[at])
+  expect tab.texts(css(".users td:nth-child(5)")).map(hundredths) == order.map(at => in_export[at])
 
   tab.close()
 }
@@ -355,9 +342,5 @@ test "the line, the columns, the cards and the exports agree and add up, and not
 
 test "and so they do for one of the largest networks" {
   set_time_limit(240s)
-  largest = List
-      .filled_by(20, seed => large(u32(seed)))
-      .first_where(network => network.users.size == max_users)
-    else panic("half of them are")
-  expect_one_set_of_figures(with_drawn_minimums(largest, 1))
+  expect_one_set_of_figures(with_drawn_minimums(largest_networks()[0], 1))
 }

@@ -1,7 +1,7 @@
 import json
 import random
 import test_tabs { BrowserTab, css, open_blank_tab, open_tab }
-import ./page { carry, deliveries, names_in, open_with, polder }
+import ./page { carry, deliveries, names_in, open_with, open_with_text, polder, supply_line }
 
 with test_tabs
 
@@ -61,11 +61,11 @@ test "after any pull of the slider, what it showed last is what's saved" {
 
     last = if round % 2 == 0 { width / 2.0 } else { rng.float() * width }
     tab.point_at("Slide the river supply", last, [8.0, 300.0][rng.below(2)])
-    while_held = tab.texts(css(".sum"))
+    while_held = supply_line(tab)
     tab.pointer_up()
-    expect tab.texts(css(".sum")) == while_held
+    expect supply_line(tab) == while_held
     tab.reload()
-    expect tab.texts(css(".sum")) == while_held
+    expect supply_line(tab) == while_held
     tab.close()
   }
 }
@@ -189,9 +189,7 @@ test "a change is kept in the part of the browser's storage that outlasts a cras
 }
 
 test "what an earlier release kept is taken over at the first change, which can be undone" {
-  tab = open_tab("/")
-  tab.store(:local, "exercise", json.encode(polder()))
-  tab.reload()
+  tab = open_with_text(json.encode(polder()), area: :local)
   tab.type("Slide the river supply", "0")
 
   // A tab that still runs that release can no longer overwrite it.
@@ -203,9 +201,7 @@ test "what an earlier release kept is taken over at the first change, which can 
 }
 
 test "such an exercise still takes a change when the browser can't save" {
-  tab = open_tab("/")
-  tab.store(:local, "exercise", json.encode(polder()))
-  tab.reload()
+  tab = open_with_text(json.encode(polder()), area: :local)
   tab.set_storage_full(true)
   tab.type("Slide the river supply", "0")
   expect deliveries(tab) == "0 0 0 0 0"

@@ -1,17 +1,14 @@
 import random
 import test_tabs { BrowserTab, css, open_tab, role }
 import ./example
-import ./page { deliveries, names_in, open_with, polder }
+import ./page {
+  choose_item, deliveries, exported, names_in, open_with, open_with_text, polder, reload_with,
+}
 import ./rules/edits
 import ./rules/network { Network }
 import ./rules/samples { sample, seeded, with_minimum }
 
 with test_tabs
-
-fn choose(tab: BrowserTab, item: Str) {
-  tab.click("Exercise")
-  tab.click(item)
-}
 
 fn open_file(tab: BrowserTab, bytes: [u8]) {
   tab.add_file("plan.json", "application/json", bytes)
@@ -25,11 +22,11 @@ fn notices(tab: BrowserTab) -> List<Text> {
 
 test "a saved file brings the exercise back after it has been cleared" {
   tab = open_with(polder())
-  choose(tab, "Rename…")
+  choose_item(tab, "Rename…")
   tab.type("Name", "July")
   tab.click("Save")
-  choose(tab, "Save as a file")
-  choose(tab, "Start an empty exercise")
+  choose_item(tab, "Save as a file")
+  choose_item(tab, "Start an empty exercise")
   tab.click("Replace")
   expect deliveries(tab) == ""
   expect tab.downloads()[0].name == "July.json"
@@ -50,8 +47,8 @@ test "the largest exercise, with the longest names, opens again once it's saved"
     users: full.users.map(user => network.User { ..user, name: user.name + "💧".repeat(38) }),
   })
 
-  choose(tab, "Save as a file")
-  choose(tab, "Start an empty exercise")
+  choose_item(tab, "Save as a file")
+  choose_item(tab, "Start an empty exercise")
   tab.click("Replace")
   open_file(tab, tab.downloads()[0].body)
   expect tab.texts(css(".delivery b")) == List.filled(100, Text("100"))
@@ -59,7 +56,7 @@ test "the largest exercise, with the longest names, opens again once it's saved"
 
 test "one click on Start an empty exercise doesn't lose the only copy" {
   tab = open_with(polder())
-  choose(tab, "Start an empty exercise")
+  choose_item(tab, "Start an empty exercise")
   tab.reload()
   expect deliveries(tab) == "200 100 500 125 0"
 }
@@ -72,7 +69,7 @@ test "nothing in the menu, and no file, replaces an exercise without asking" {
   tab.press("escape")
   expect items.size >= 5
   for item in items {
-    choose(tab, item)
+    choose_item(tab, item)
     tab.press("escape")
     tab.reload()
     expect tab.screen() == board
@@ -98,15 +95,15 @@ test "a file is only said to be opened once the person has agreed" {
 
 test "the example and an empty exercise are replaced without a question" {
   tab = open_tab("/")
-  choose(tab, "Start an empty exercise")
+  choose_item(tab, "Start an empty exercise")
   expect deliveries(tab) == ""
-  choose(tab, "Load the example")
+  choose_item(tab, "Load the example")
   expect names_in(tab, 2) == "Waterworks Power station"
 }
 
 test "loading the example can be undone" {
   tab = open_with(polder())
-  choose(tab, "Load the example")
+  choose_item(tab, "Load the example")
   tab.click("Replace")
   expect names_in(tab, 2) == "Waterworks Power station"
   tab.click("Undo")
@@ -117,7 +114,7 @@ test "a file that replaces nothing is said to be open already, and Undo isn't pr
   tab = open_tab("/")
   tab.type("Slide the river supply", "9000")
   tab.type("Slide the river supply", "8000")
-  choose(tab, "Save as a file")
+  choose_item(tab, "Save as a file")
   open_file(tab, tab.downloads()[0].body)
   expect notices(tab) == ["This exercise is already open."]
   expect tab.value("River supply") == "8000"
@@ -127,7 +124,7 @@ test "the question before replacing an exercise names all that ends Undo" {
   tab = open_tab("/")
   tab.type("Slide the river supply", "9000")
   tab.type("Slide the river supply", "8000")
-  choose(tab, "Load the example")
+  choose_item(tab, "Load the example")
   expect tab.has_text(
     css("dialog"),
     "Undo can bring it back until you close or reload this page, another tab changes the exercise, or you make 200 more changes.",
@@ -169,7 +166,7 @@ test "whatever is open and whatever is opened, Undo is promised just if it bring
 test "a replaced exercise can be brought back until as many changes as the question says" {
   set_time_limit(120s)
   tab = open_with(polder())
-  choose(tab, "Start an empty exercise")
+  choose_item(tab, "Start an empty exercise")
   counts = tab.texts(css("dialog")).join("").words().filter_map(word => word.to_int())
   expect counts.size == 1
   tab.click("Replace")
@@ -217,7 +214,7 @@ fn expect_refusal(file: Str, why: Str) {
 
 test "a faulty entry is refused in a plain sentence, which says whose it is and what's wrong" {
   tab = open_with(with_farm())
-  choose(tab, "Save as a file")
+  choose_item(tab, "Save as a file")
   file = tab.downloads()[0].text()
   other = open_tab("/", browser: "another computer")
   open_file(other, file.bytes)
@@ -280,10 +277,8 @@ test "a name that ends in a full stop doesn't give the refusal two" {
 }
 
 test "an exercise with such names isn't lost if the browser already holds it" {
-  tab = open_tab("/")
   twins = json.encode(polder()).replace(`"name":"C"`, `"name":"B"`)
-  tab.store(:local, "exercise", as_first_release(twins))
-  tab.reload()
+  tab = open_with_text(as_first_release(twins), area: :local)
   expect tab.count(css(".alert")) == 0 and names_in(tab, 2) == "B B"
 }
 
@@ -291,7 +286,7 @@ test "such an exercise isn't saved as a file that wouldn't open, and the page sa
   var users = copy polder().users
   users[2].name = "B"
   tab = open_with(Network { ..polder(), users })
-  choose(tab, "Save as a file")
+  choose_item(tab, "Save as a file")
   expect tab.downloads().is_empty()
   expect tab.has_text(css(".toasts"), "two users are called B. Rename one of them, and save again.")
 }
@@ -314,11 +309,11 @@ test "any file that the page saves opens elsewhere as the same exercise" {
     held = with_drawn_names(u32(seed))
     tab = open_with(held)
     earlier = tab.downloads().size
-    choose(tab, "Save as a file")
+    choose_item(tab, "Save as a file")
     if tab.downloads().get(earlier) is some(file) {
       other = open_tab("/", browser: "computer {seed}")
       open_file(other, file.body)
-      choose(other, "Save as a file")
+      choose_item(other, "Save as a file")
       expect json.decode<Network>(other.downloads()[0].text()) == held
       other.close()
     } else {
@@ -363,9 +358,7 @@ test "the first release's file opens, and a source that its river was given does
 }
 
 test "the same goes for what the first release kept in the browser" {
-  tab = open_tab("/")
-  tab.store(:local, "exercise", as_first_release(with_stray_river()))
-  tab.reload()
+  tab = open_with_text(as_first_release(with_stray_river()), area: :local)
   expect tab.count(css(".alert")) == 0 and deliveries(tab) == "200 100 500 125 0"
   remove_first_canal(tab)
   tab.reload()
@@ -379,7 +372,7 @@ fn with_two_minimums() -> Network {
 
 test "a file keeps the minimums, and is refused if one is larger than its demand" {
   tab = open_with(with_two_minimums())
-  choose(tab, "Save as a file")
+  choose_item(tab, "Save as a file")
   file = tab.downloads()[0].text()
   other = open_tab("/", browser: "another computer")
   expect file.contains(`"minimum": 100`)
@@ -395,45 +388,32 @@ test "a file or a browser's exercise from before there were minimums opens with 
   earlier = json.encode(polder()).replace(`,"minimum":0,"minimum_column":0`, "")
   expect not earlier.contains("minimum")
   tab = open_tab("/")
-  if each(true, false) {
-    open_file(tab, earlier.bytes)
-  } else {
-    tab.store(:unsent, "exercise", earlier)
-    tab.reload()
-  }
-
+  if each(true, false) { open_file(tab, earlier.bytes) } else { reload_with(tab, earlier) }
   expect deliveries(tab) == "200 100 500 125 0" and tab.count(css(".board .minimum")) == 0
 }
 
 test "a field that the page doesn't know is no reason to lose what the browser holds" {
-  tab = open_tab("/")
-  tab.store(
-    each(:unsent, :local),
-    "exercise",
-    json.encode(polder()).replace(`"kind"`, `"x":1,"kind"`),
-  )
-  tab.reload()
+  saved = json.encode(polder()).replace(`"kind"`, `"x":1,"kind"`)
+  tab = open_with_text(saved, area: each(:unsent, :local))
   expect tab.count(css(".alert")) == 0 and deliveries(tab) == "200 100 500 125 0"
 }
 
 test "the page says when what the browser saved can't be read" {
   tab = open_tab("/")
   expect tab.count(css(".alert")) == 0
-  tab.store(:local, "exercise", "nonsense")
-  tab.reload()
+  reload_with(tab, "nonsense", area: :local)
   expect tab.has_text(css(".alert"), "couldn't be read")
 
   // An older exercise isn't passed off as the one that can't be read.
   tab.store(:local, "exercise", json.encode(polder()))
-  tab.store(:unsent, "exercise", "nonsense")
-  tab.reload()
+  reload_with(tab, "nonsense")
   expect tab.has_text(css(".alert"), "couldn't be read")
   expect names_in(tab, 2) == "Waterworks Power station"
 }
 
 test "the export has each delivery and limit, and accounts for the supply" {
   tab = open_with(polder())
-  choose(tab, "Export the deliveries as CSV")
+  choose_item(tab, "Export the deliveries as CSV")
   expect tab.downloads()[0].text().lines()[1..] == [
     "A,1,200,200,Served in full,From Canal 1,,,",
     "B,2,150,100,Narrow channel,Canal 2 is full,,,",
@@ -445,38 +425,30 @@ test "the export has each delivery and limit, and accounts for the supply" {
   ]
 }
 
-// Excel reads a file as UTF-8 only if it starts with a byte-order mark, and takes 3-4 for a date.
+// Excel takes 3-4 for a date.
 test "the export keeps a spreadsheet from garbling a name" {
   var users = copy polder().users
   (users[0].name, users[1].name, users[2].name) = ("Fryslân", "3-4", "007")
   tab = open_with(Network { ..polder(), users })
-  choose(tab, "Export the deliveries as CSV")
-  file = tab.downloads()[0]
-  expect file.body.starts_with("\u{feff}User,")
-  expect csv.rows(file.text(), ',')[1..4].map(row => copy row[0]) == ["Fryslân", "'3-4", "'007"]
+  expect exported(tab)[1..4].map(row => copy row[0]) == ["Fryslân", "'3-4", "'007"]
 }
 
-// The rows of the export for Dutch spreadsheets, which have to be those of the other export but for
-// the details' commas for thousands.
-fn dutch_rows(tab: BrowserTab) -> List<List<Text>> {
-  choose(tab, "Export the deliveries as CSV")
-  choose(tab, "Export as CSV for Dutch spreadsheets")
-  (plain, dutch) = (tab.downloads()[0], tab.downloads()[1])
-  expect plain.body.starts_with("\u{feff}User,") and dutch.body.starts_with("\u{feff}User;")
-  rows = csv.rows(dutch.text(), ';')
-  var expected = csv.rows(plain.text(), ',')
+// In l/s, the Dutch export has the other's cells, but for the details' commas for thousands.
+fn expect_same_cells(tab: BrowserTab) {
+  var expected = exported(tab)
   for edit row in expected {
     row[5] = row[5].split_text(", ").map(part => Text(part.replace(",", ""))).join(", ")
   }
 
-  expect rows == expected
-  rows
+  expect exported(tab, is_dutch: true) == expected
 }
 
 test "the export for Dutch spreadsheets has the same cells, with semicolons between them" {
   var users = copy example.dry_summer.users
   users[0].name = "Dike; north, 2"
-  rows = dutch_rows(open_with(Network { ..example.dry_summer, users }))
+  tab = open_with(Network { ..example.dry_summer, users })
+  expect_same_cells(tab)
+  rows = exported(tab, is_dutch: true)
   expect rows.size == 14 and rows.all(row => row.size == 9)
   expect rows[1]
     == ["Dike; north, 2", "1", "1100", "1100", "Served in full", "From Peat canal", "", "", ""]
@@ -485,11 +457,13 @@ test "the export for Dutch spreadsheets has the same cells, with semicolons betw
 test "it takes the same care over names, and keeps a shortage's parts in one cell" {
   base = sample(3000, [(0, 2000, 0)], [(1, 1000, 0), (1, 3000, 1)] + List.filled(5, (0, 1, 3)))
   names: List<network.Name> = ["Fryslân", "3-4", "007", "=1+1", "a;=1+1", `"b";c`, "1,50"]
-  rows = dutch_rows(open_with(Network {
+  tab = open_with(Network {
     ..base,
     users: base.users.map(user => network.User { ..user, name: names[user.id] }),
-  }))
+  })
 
+  expect_same_cells(tab)
+  rows = exported(tab, is_dutch: true)
   expect rows[1..8].map(row => copy row[0])
     == ["Fryslân", "'3-4", "'007", "'=1+1", "a;'=1+1", `"b";c`, "'1,50"]
   expect rows[2][5] == "1000 l/s to higher priorities, 1000 l/s to Canal 1"
@@ -497,10 +471,7 @@ test "it takes the same care over names, and keeps a shortage's parts in one cel
 
 test "the Dutch export's details have no comma for thousands, though the card and the other's do" {
   tab = open_with(edits.with_supply(example.dry_summer, 5000))
-  choose(tab, "Export the deliveries as CSV")
-  choose(tab, "Export as CSV for Dutch spreadsheets")
-  (plain, dutch) =
-    (csv.rows(tab.downloads()[0].text(), ','), csv.rows(tab.downloads()[1].text(), ';'))
+  (plain, dutch) = (exported(tab), exported(tab, is_dutch: true))
   expect dutch[9][0] == "Dairy pastures"
   expect dutch[9][5] == "1757 l/s to higher priorities, 43 l/s to the river"
   expect plain[9][5] == "1,757 l/s to higher priorities, 43 l/s to the river"
@@ -508,7 +479,9 @@ test "the Dutch export's details have no comma for thousands, though the card an
 }
 
 test "both exports end with the minimum, its priority and what it lacks" {
-  rows = dutch_rows(open_with(with_two_minimums()))
+  tab = open_with(with_two_minimums())
+  expect_same_cells(tab)
+  rows = exported(tab, is_dutch: true)
   expect rows.size == 14 and rows.all(row => row.size == 9)
   expect rows[0][6..].join(" | ") == "Minimum (l/s) | Minimum's priority | Minimum lacks (l/s)"
   expect rows[11].join(" | ")

@@ -1,6 +1,6 @@
 // Vital minimums, in each place where the page shows them.
 import test_tabs { BrowserTab, css, open_tab }
-import ./page { ask_about, card_of, carry, cattle, deliveries, on_card, open_with }
+import ./page { ask_about, card_of, carry, cattle, deliveries, on_card, open_with, supply_line }
 import ./rules/samples { sample, with_minimum, with_other_ids }
 
 with test_tabs
@@ -83,7 +83,7 @@ test "the cattle's drinking water comes out of priority 3" {
   tab = with_dairy_minimum()
   expect delivered(tab, ["Dairy pastures", "Greenhouses", "Pear orchards", "Paper mill"])
     == ["300", "581", "402", "313"]
-  expect tab.texts(css(".sum")) == ["6,466 delivered + 534 lost on the way + 0 unused = 7,000 l/s"]
+  expect supply_line(tab) == "6,466 delivered + 534 lost on the way + 0 unused = 7,000 l/s"
   expect totals(tab)[1] == "2,900 of 2,900 l/s" and totals(tab)[3] == "0 of 4,300 l/s"
   expect card_of(tab, "Pear orchards")
     == "Higher priority | 138 l/s to higher priorities, 360 l/s to Orchard ditch"

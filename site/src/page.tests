@@ -1,6 +1,8 @@
-// What the page tests share: a network that can be worked out by hand, and ways to read the page.
+// What the page tests share: networks that can be worked out by hand, and ways to work the page and
+// to read it.
+import csv
 import json
-import test_tabs { BrowserTab, css, open_tab }
+import test_tabs { BrowserTab, TabStorageArea, css, open_tab }
 import ./rules/network { Flow, Network }
 import ./rules/samples { sample, with_minimum }
 
@@ -22,12 +24,41 @@ pub fn cattle(supply: Flow) -> Network {
   with_minimum(sample(supply, [], [(0, 100, 1), (0, 100, 3)]), 1, 30, 0)
 }
 
-pub fn open_with(network: Network) -> BrowserTab {
+pub fn open_with(network: Network) -> BrowserTab { open_with_text(json.encode(network)) }
+
+// Opens the page in a browser that holds this text as its exercise. Earlier releases used `:local`.
+pub fn open_with_text(text: Str, area: TabStorageArea = :unsent) -> BrowserTab {
   tab = open_tab("/")
-  tab.store(:unsent, "exercise", json.encode(network))
-  tab.reload()
+  reload_with(tab, text, area: area)
   tab
 }
+
+pub fn reload_with(tab: BrowserTab, text: Str, area: TabStorageArea = :unsent) {
+  tab.store(area, "exercise", text)
+  tab.reload()
+}
+
+pub fn choose_item(tab: BrowserTab, item: Str) {
+  tab.click("Exercise")
+  tab.click(item)
+}
+
+// The rows of the export with commas, or of the one for Dutch spreadsheets.
+pub fn exported(tab: BrowserTab, is_dutch: Bool = false) -> List<List<Text>> {
+  earlier = tab.downloads().size
+  choose_item(
+    tab,
+    if is_dutch { "Export as CSV for Dutch spreadsheets" } else { "Export the deliveries as CSV" },
+  )
+  file = tab.downloads()[earlier]
+
+  // Excel reads a file as UTF-8 only if it starts with a byte-order mark.
+  expect file.body.starts_with(if is_dutch { "\u{feff}User;" } else { "\u{feff}User," })
+  csv.rows(file.text(), if is_dutch { ';' } else { ',' })
+}
+
+// The line that accounts for the supply.
+pub fn supply_line(tab: BrowserTab) -> Text { tab.texts(css(".sum")).join("") }
 
 // The text of one part of a user's card.
 pub fn on_card(tab: BrowserTab, name: Str, part: Str) -> Text {

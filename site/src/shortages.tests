@@ -1,19 +1,11 @@
 // What a shortage is said to be owed to, in each place where the page says it.
-import csv
 import test_tabs { BrowserTab, css, open_tab }
-import ./page { ask_about, card_of, carry, on_card, open_with }
+import ./page { ask_about, card_of, carry, exported, on_card, open_with, supply_line }
 import ./rules/models { parts_by_the_book, poured }
 import ./rules/network { Network }
 import ./rules/samples { sample, seeded, with_other_ids }
 
 with test_tabs
-
-fn exported(tab: BrowserTab) -> List<List<Text>> {
-  tab.click("Exercise")
-  tab.click("Export the deliveries as CSV")
-  file = tab.downloads().last() else panic("nothing was exported")
-  csv.rows(file.text(), ',')
-}
 
 // The second user's delivery and card. The export has to say the same.
 fn second_card(network: Network) -> Text {
@@ -56,7 +48,7 @@ test "water that's all lost on its way to a higher priority is owed to that prio
     == "0 | Higher priority | 1 l/s to higher priorities, 9 l/s to the river"
   tab = open_with(network)
   expect card_of(tab, "A") == "River | The supply runs out"
-  expect tab.texts(css(".sum")) == ["0 delivered + 1 lost on the way + 0 unused = 1 l/s"]
+  expect supply_line(tab) == "0 delivered + 1 lost on the way + 0 unused = 1 l/s"
 }
 
 test "a ditch that would hold a user back is named, and only called full when it is" {

@@ -1,17 +1,11 @@
 import random
 import test_tabs { BrowserTab, TabStorageArea, css, open_tab }
 import ./example
+import ./page as helpers { open_with_text, reload_with }
 
 with test_tabs
 
 const cut_short = `{"title":"Mine","channels":[`
-
-fn open_damaged(area: TabStorageArea, text: Str) -> BrowserTab {
-  tab = open_tab("/")
-  tab.store(area, "exercise", text)
-  tab.reload()
-  tab
-}
 
 fn download(tab: BrowserTab, control: Str) -> Text {
   earlier = tab.downloads().size
@@ -33,7 +27,7 @@ fn from_menu(tab: BrowserTab) -> Text? {
 fn set_supply(tab: BrowserTab, supply: Int) { tab.type("Slide the river supply", "{supply}") }
 
 test "the warning offers what can't be read, and the menu still does after a change and a reload" {
-  tab = open_damaged(each(TabStorageArea.unsent, :local), cut_short)
+  tab = open_with_text(cut_short, area: each(TabStorageArea.unsent, :local))
   expect tab.texts(css("hgroup p")) == ["Veen en Vaart, a dry August"]
   expect from_warning(tab) == cut_short and from_menu(tab) == cut_short
   set_supply(tab, 500)
@@ -46,8 +40,7 @@ test "the warning offers what can't be read, and the menu still does after a cha
 test "nothing is offered in a fresh browser, or in one whose exercises can be read" {
   tab = open_tab("/")
   expect from_menu(tab) is none
-  tab.store(:local, "exercise", json.encode(example.blank))
-  tab.reload()
+  reload_with(tab, json.encode(example.blank), area: :local)
   set_supply(tab, 500)
   tab.reload()
   expect from_menu(tab) is none
@@ -55,7 +48,7 @@ test "nothing is offered in a fresh browser, or in one whose exercises can be re
 
 test "the download isn't tidied in any way" {
   text = each("", "\u{feff} Fryslân\r\n\t💧\u{0}\n", `"text"`, json.encode(example.blank) + "}")
-  tab = open_damaged(:unsent, text)
+  tab = open_with_text(text)
   expect from_warning(tab) == text
   set_supply(tab, 500)
   tab.reload()
@@ -65,8 +58,7 @@ test "the download isn't tidied in any way" {
 test "the latest is offered, even if the same text was unreadable once before" {
   tab = open_tab("/")
   for text in ["first", "second", "first"] {
-    tab.store(:unsent, "exercise", text)
-    tab.reload()
+    reload_with(tab, text)
     expect from_warning(tab) == text and from_menu(tab) == text
     set_supply(tab, 500)
     tab.reload()
@@ -76,7 +68,7 @@ test "the latest is offered, even if the same text was unreadable once before" {
 
 test "what an earlier release set aside is offered" {
   area = each(TabStorageArea.unsent, :local)
-  tab = open_damaged(area, json.encode(example.blank))
+  tab = open_with_text(json.encode(example.blank), area: area)
   tab.store(area, "exercise.unread", "1")
   expect from_menu(tab) == "1"
   for number in 2..=10 { tab.store(area, "exercise.unread.{number}", "{number}") }
@@ -86,15 +78,14 @@ test "what an earlier release set aside is offered" {
 }
 
 test "so is one that the last release warned of, and left in the plain area" {
-  tab = open_damaged(:local, cut_short)
+  tab = open_with_text(cut_short, area: :local)
   tab.store(:local, "exercise.unread", "older")
-  tab.store(:unsent, "exercise", json.encode(example.blank))
-  tab.reload()
+  reload_with(tab, json.encode(example.blank))
   expect from_menu(tab) == cut_short
 }
 
 test "it's still offered when the browser can't save" {
-  tab = open_damaged(each(TabStorageArea.unsent, :local), cut_short)
+  tab = open_with_text(cut_short, area: each(TabStorageArea.unsent, :local))
   tab.set_storage_full(true)
   set_supply(tab, 500)
   expect from_menu(tab) == cut_short
@@ -103,7 +94,7 @@ test "it's still offered when the browser can't save" {
 }
 
 test "it's offered if Undo saves over it before this tab has heard of it" {
-  tab = open_damaged(:unsent, "older")
+  tab = open_with_text("older")
   set_supply(tab, 500)
   tab.store(:unsent, "exercise", cut_short, is_heard: false)
   tab.click("Undo")
@@ -113,7 +104,7 @@ test "it's offered if Undo saves over it before this tab has heard of it" {
 test "whatever two tabs do, both offer the latest exercise that couldn't be read" {
   set_time_limit(120s)
   var rng = random.new(1), expected: Text = "from an earlier release"
-  tabs = [open_damaged(:local, expected), open_tab("/")]
+  tabs = [open_with_text(expected, area: :local), open_tab("/")]
   for step in 1..=40 {
     tab = tabs[rng.below(2)]
     match rng.below(5) {

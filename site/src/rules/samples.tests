@@ -102,6 +102,13 @@ pub fn large(seed: u32, most_flow: Demand = max_flow) -> Network {
   )
 }
 
+// A few networks that have the most channels and users, and the largest supply.
+pub fn largest_networks() -> List<Network> {
+  List
+    .filled_by(20, seed => large(u32(seed)))
+    .filter(network => network.users.size == max_users and network.supply() == max_flow)
+}
+
 // A sample's ids are its users' positions, which would hide one that's taken for the other.
 pub fn with_other_ids(network: Network) -> Network {
   Network {

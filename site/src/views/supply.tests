@@ -1,14 +1,12 @@
 import json
 import test_tabs { BrowserTab, css, open_blank_tab }
-import ../page { deliveries, on_card, open_with, polder }
+import ../page { deliveries, on_card, open_with, polder, reload_with, supply_line }
 
 with test_tabs
 
-fn sum(tab: BrowserTab) -> Text { tab.texts(css(".sum")).join("") }
-
 test "the supply is accounted for, in figures and in the bar" {
   tab = open_with(polder())
-  expect sum(tab) == "925 delivered + 75 lost on the way + 0 unused = 1,000 l/s"
+  expect supply_line(tab) == "925 delivered + 75 lost on the way + 0 unused = 1,000 l/s"
   for at, size in [200, 600, 125, 0, 75, 0] {
     expect tab.attribute(css(".part:nth-child({at + 1})"), "style") == "flex-grow: {size};"
   }
@@ -19,7 +17,7 @@ test "a typed supply is shared, and what the channels can't carry stays unused" 
   tab.type("River supply", "2000")
   tab.press("enter")
   expect deliveries(tab) == "200 100 500 400 100"
-  expect sum(tab) == "1,300 delivered + 100 lost on the way + 600 unused = 2,000 l/s"
+  expect supply_line(tab) == "1,300 delivered + 100 lost on the way + 600 unused = 2,000 l/s"
 }
 
 test "sliding the supply down makes the river the first column's limit, and that's saved" {
@@ -33,7 +31,7 @@ test "sliding the supply down makes the river the first column's limit, and that
 test "a dry river delivers nothing" {
   tab = open_with(polder())
   tab.type("Slide the river supply", "0")
-  expect sum(tab) == "0 delivered + 0 lost on the way + 0 unused = 0 l/s"
+  expect supply_line(tab) == "0 delivered + 0 lost on the way + 0 unused = 0 l/s"
 }
 
 test "a supply that isn't a whole number in range changes nothing" {
@@ -78,12 +76,11 @@ test "a Dutch browser gets the same figures, and a number that could be read in 
   tab = open_blank_tab()
   tab.set_language("nl")
   tab.visit("/")
-  tab.store(:unsent, "exercise", json.encode(polder()))
-  tab.reload()
+  reload_with(tab, json.encode(polder()))
   for typed in ["2,000", "2.000"] {
     tab.type("River supply", typed)
     tab.press("enter")
-    expect sum(tab) == "925 delivered + 75 lost on the way + 0 unused = 1,000 l/s"
+    expect supply_line(tab) == "925 delivered + 75 lost on the way + 0 unused = 1,000 l/s"
   }
 
   tab.type("River supply", "2000")
