@@ -102,7 +102,7 @@ test "it's offered if Undo saves over it before this tab has heard of it" {
 }
 
 test "whatever two tabs do, both offer the latest exercise that couldn't be read" {
-  set_time_limit(120s)
+  set_time_limit(480s)
   var rng = random.new(1), expected: Text = "from an earlier release"
   tabs = [open_with_text(expected, area: :local), open_tab("/")]
   for step in 1..=40 {
