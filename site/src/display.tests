@@ -252,6 +252,18 @@ test "the largest flow has a mark for thousands on its card, and none in the exp
   expect plain[1][2..4] == ["1000.00", "1000.00"] and dutch[1][2..4] == ["1000,00", "1000,00"]
 }
 
+test "an export is named after the exercise, and in m³/s a short user may seem to have its demand" {
+  tab = open_in_cubic_meters(sample(1238, [], [(0, 1240, 0)]))
+  choose_item(tab, "Rename…")
+  tab.type("Name", "July")
+  tab.click("Save")
+  expect exported(tab, is_dutch: true)[1][2..4] == ["1,24", "1,24"]
+  choose_item(tab, "Export the deliveries as CSV")
+  file = tab.downloads()[1]
+  expect file.name == "July.csv"
+  expect file.text().lines()[1] == "A,1,1.24,1.24,River,The supply runs out,,,"
+}
+
 // What a Dutch reader takes each number in a row for, in thousandths. A comma is a decimal point.
 fn read_in_dutch(row: [Text]) -> List<Int> {
   thousandths(row.map(cell => Text(cell.replace(",", "."))))

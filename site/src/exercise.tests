@@ -21,6 +21,19 @@ test "Undo and Redo step through moves and supplies" {
   expect names_in(tab, 2) == "B"
 }
 
+test "Ctrl+Y redoes a change, and a new change after Undo leaves nothing to redo" {
+  tab = open_tab("/")
+  tab.type("Slide the river supply", "9000")
+  tab.click("Undo")
+  expect tab.value("River supply") == "10000"
+  tab.press("ctrl+y")
+  expect tab.value("River supply") == "9000"
+  tab.click("Undo")
+  expect not tab.is_disabled("Redo")
+  tab.type("Slide the river supply", "8000")
+  expect tab.is_disabled("Redo")
+}
+
 test "one pull of the slider shows as it goes, and is one step" {
   tab = open_with(polder())
   tab.point_at("Slide the river supply", 100.0, 8.0)

@@ -54,6 +54,16 @@ test "the largest exercise, with the longest names, opens again once it's saved"
   expect tab.texts(css(".delivery b")) == List.filled(100, Text("100"))
 }
 
+test "a file of 1,000,000 bytes opens, and one that's a byte longer is too large" {
+  tab = open_tab("/")
+  file = json.encode(polder()).pad_end(1_000_000)
+  open_file(tab, "{file} ".bytes)
+  expect notices(tab) == ["plan.json couldn't be opened as an exercise: it's too large."]
+  expect tab.is_disabled("Undo")
+  open_file(tab, file.bytes)
+  expect deliveries(tab) == "200 100 500 125 0"
+}
+
 test "one click on Start an empty exercise doesn't lose the only copy" {
   tab = open_with(polder())
   choose_item(tab, "Start an empty exercise")

@@ -2,7 +2,7 @@
 import test_tabs { BrowserTab, css, open_tab }
 import ./page { ask_about, card_of, carry, exported, on_card, open_with, supply_line }
 import ./rules/models { parts_by_the_book, poured }
-import ./rules/network { Network }
+import ./rules/network { Column, Demand, Network }
 import ./rules/samples { sample, seeded, with_other_ids }
 
 with test_tabs
@@ -35,6 +35,14 @@ test "a shortage in a shared ditch is split between the higher priority and the 
     == "30 | Higher priority | 150 l/s to higher priorities, 20 l/s to Canal 1"
   expect second_card(sample(1000, [(0, 200, 10)], [(1, 150, 0), (1, 400, 1)]))
     == "30 | Narrow channel | 150 l/s to higher priorities, 220 l/s to Canal 1"
+}
+
+test "widening a channel may bring less than is owed to it, since the next one then fills" {
+  users: List<(Size, Demand, Column)> = [(2, 150, 0), (2, 400, 1)]
+  expect second_card(sample(1000, [(0, 220, 0), (1, 200, 0)], users))
+    == "50 | Narrow channel | 150 l/s to higher priorities, 200 l/s to Canal 2"
+  expect second_card(sample(1000, [(0, 220, 0), (1, 1000, 0)], users))
+    == "70 | Narrow channel | 150 l/s to higher priorities, 180 l/s to Canal 1"
 }
 
 test "a user who's left nothing still blames the higher priority, and is told how little that is" {

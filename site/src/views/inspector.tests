@@ -1,5 +1,5 @@
 import test_tabs { BrowserTab, css, open_tab }
-import ../page { ask_about, deliveries, names_in, open_with, polder }
+import ../page { ask_about, deliveries, names_in, open_with, polder, supply_line }
 import ../rules/samples { sample }
 
 with test_tabs
@@ -26,6 +26,14 @@ test "an outranked user is told who goes first, and whose move would help most" 
   expect tab.texts(css(".helpers li")) == ["C +275", "A +250", "B +125"]
   tab.click(css(".helpers button", text: "A"))
   expect why(tab) == ["Served in full", "All 200 l/s arrive from Canal 1."]
+}
+
+test "a panel names three of the many who go first, lists four helpers, and counts the others" {
+  tab = open_with(sample(60, [], List.filled(6, (0, 10, 0)) + [(0, 100, 1)]))
+  ask_about(tab, "G")
+  expect tab.has_text(css(".reason"), "the river, which serves A, B, C and 3 others first.")
+  expect tab.texts(css(".helpers li")) == ["A +10", "B +10", "C +10", "D +10"]
+  expect tab.texts(css(".why .more")) == ["and 2 more"]
 }
 
 test "an outranked user is told if the water that goes first never arrives" {
@@ -69,6 +77,26 @@ test "trying a column changes nothing until the move is made" {
   expect deliveries(tab) == "200 100 500 125 0"
   tab.click("Move to priority 3")
   expect names_in(tab, 3) == "D C" and deliveries(tab) == "200 100 278 347 0"
+}
+
+// This is README.md's worked example.
+test "at 7,000 l/s, the example's power station would free water for five users, but not the marsh" {
+  tab = open_tab("/")
+  tab.type("River supply", "7000")
+  tab.press("enter")
+  expect supply_line(tab) == "6,463 delivered + 537 lost on the way + 0 unused = 7,000 l/s"
+  ask_about(tab, "Power station")
+  expect tab.texts(css(".transfers li")) == [
+    "Power station −1,305",
+    "Greenhouses +560",
+    "Paper mill +360",
+    "Potato fields +163",
+    "Dairy pastures +123",
+    "Pear orchards +27",
+    "Lost on the way +72",
+  ]
+  expect tab.texts(css(".bystanders li"))
+    == ["Reed marsh: held at Fen culvert, which is full and carries no water for Power station."]
 }
 
 test "a user at the bottom is tried a column higher, to show who would pay" {

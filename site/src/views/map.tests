@@ -1,5 +1,5 @@
 import test_tabs { css }
-import ../page { open_with, polder }
+import ../page { open_with, polder, supply_line }
 import ../rules/network { Network }
 import ../rules/samples { sample, with_minimum }
 
@@ -19,6 +19,13 @@ test "the map follows each branch, with its flow, its loss and its users' shares
 test "a dry river and a closed channel are marked as such" {
   tab = open_with(sample(0, [(0, 0, 0)], []))
   expect tab.texts(css(".map .flag")) == ["dry", "closed"]
+}
+
+test "what arrives is rounded down, so each channel that loses 1% of a trickle loses 1 l/s" {
+  tab = open_with(sample(100, [(0, 100, 1), (1, 100, 1), (2, 100, 1)], [(3, 10, 0)]))
+  expect tab.texts(css(".map small"))[1..]
+    == ["13 of 100 l/s, loses 1", "12 of 100 l/s, loses 1", "11 of 100 l/s, loses 1"]
+  expect supply_line(tab) == "10 delivered + 3 lost on the way + 87 unused = 100 l/s"
 }
 
 test "water is drawn as wide as the square root of its flow, and not at all where it's dry" {

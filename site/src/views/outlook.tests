@@ -53,6 +53,10 @@ test "a column that the canals leave dry is given no supply" {
     == ["500 l/s", "1,500 l/s", "stays dry, as no supply brings it water"]
 }
 
+test "a column isn't said to stay dry if just one of its users is behind a closed channel" {
+  expect headings(sample(9, [(0, 0, 0)], [(1, 500, 1), (0, 1000, 1)])) == ["1,000 l/s"]
+}
+
 test "a heading doesn't wait for a minimum that's served beside its users" {
   network = with_minimum(sample(9, [(0, 100, 0)], [(1, 500, 1), (0, 1000, 3)]), 1, 1000, 1)
   expect headings(network) == ["298 l/s", "1,100 l/s"]
