@@ -1,23 +1,12 @@
 import test_tabs { BrowserTab, css, open_tab }
-import ./page { ask_about, card_of, carry, choose_item, exported, open_with, supply_line }
-import ./rules/network { Network }
-import ./rules/samples {
-  large, largest_networks, sample, seeded, with_drawn_minimums, with_minimum,
+import ./page {
+  ask_about, canal, card_of, carry, choose_item, exported, open_in_cubic_meters, open_with,
+  supply_line,
 }
+import ./rules/network { Network }
+import ./rules/samples { largest_networks, sample, seeded, with_drawn_minimums, with_minimum }
 
 with test_tabs
-
-// River (2,000) ─┬─ Canal 1 (1,500, loses 20%): A, B
-//                └─ C
-fn canal() -> Network {
-  sample(2000, [(0, 1500, 20)], [(1, 800, 0), (1, 1500, 1), (0, 900, 2)])
-}
-
-fn open_in_cubic_meters(network: Network) -> BrowserTab {
-  tab = open_with(network)
-  tab.click("m³/s")
-  tab
-}
 
 test "the supply's line, the columns, the cards and the map are in m³/s" {
   tab = open_in_cubic_meters(canal())
@@ -218,90 +207,6 @@ test "a table sorts them as numbers" {
   tab.click("Channels and users")
   tab.click("Demand")
   expect tab.texts(css(".users td:nth-child(4)")) == ["9.00", "10.00", "1,000.00"]
-}
-
-test "both exports follow the switch, and the Dutch one has a decimal comma" {
-  tab = open_with(with_minimum(canal(), 2, 600, 2))
-  in_liters = (exported(tab), exported(tab, is_dutch: true))
-  tab.click("m³/s")
-  (plain, dutch) = (exported(tab), exported(tab, is_dutch: true))
-  expect plain[0] == dutch[0]
-  expect plain.map(row => row.join("|")) == [
-    "User|Priority|Demand (m³/s)|Delivery (m³/s)|Limit|Detail|Minimum (m³/s)|Minimum's priority|Minimum lacks (m³/s)",
-    "A|1|0.80|0.80|Served in full|From Canal 1|||",
-    "B|2|1.50|0.40|Higher priority|0.80 m³/s to higher priorities, 0.30 m³/s to Canal 1|||",
-    "C|3|0.90|0.50|Higher priority|For the whole demand: Others use the river first|0.60|3|0.10",
-    "Lost on the way|||0.30|||||",
-    "Unused|||0.00|||||",
-  ]
-  expect dutch[1..].map(row => row.join("|")) == [
-    "A|1|0,80|0,80|Served in full|From Canal 1|||",
-    "B|2|1,50|0,40|Higher priority|0,80 m³/s to higher priorities, 0,30 m³/s to Canal 1|||",
-    "C|3|0,90|0,50|Higher priority|For the whole demand: Others use the river first|0,60|3|0,10",
-    "Lost on the way|||0,30|||||",
-    "Unused|||0,00|||||",
-  ]
-  tab.click("l/s")
-  expect (exported(tab), exported(tab, is_dutch: true)) == in_liters
-}
-
-test "the largest flow has a mark for thousands on its card, and none in the exports" {
-  tab = open_in_cubic_meters(sample(1_000_000, [], [(0, 1_000_000, 0)]))
-  expect tab.texts(css(".delivery")) == ["1,000.00 of 1,000.00 m³/s"]
-  (plain, dutch) = (exported(tab), exported(tab, is_dutch: true))
-  expect plain[1][2..4] == ["1000.00", "1000.00"] and dutch[1][2..4] == ["1000,00", "1000,00"]
-}
-
-test "an export is named after the exercise, and in m³/s a short user may seem to have its demand" {
-  tab = open_in_cubic_meters(sample(1238, [], [(0, 1240, 0)]))
-  choose_item(tab, "Rename…")
-  tab.type("Name", "July")
-  tab.click("Save")
-  expect exported(tab, is_dutch: true)[1][2..4] == ["1,24", "1,24"]
-  choose_item(tab, "Export the deliveries as CSV")
-  file = tab.downloads()[1]
-  expect file.name == "July.csv"
-  expect file.text().lines()[1] == "A,1,1.24,1.24,River,The supply runs out,,,"
-}
-
-// What a Dutch reader takes each number in a row for, in thousandths. A comma is a decimal point.
-fn read_in_dutch(row: [Text]) -> List<Int> {
-  thousandths(row.map(cell => Text(cell.replace(",", "."))))
-}
-
-fn read_in_english(row: [Text]) -> List<Int> {
-  thousandths(row.map(cell => Text(cell.replace(",", ""))))
-}
-
-fn thousandths(row: [Text]) -> List<Int> {
-  row.join(" ").words().filter_map(word => ((try word.to_float()) * 1000.0).round().to_int())
-}
-
-test "a Dutch reader finds the same amounts in that export as an English one does in the other" {
-  set_time_limit(120s)
-  for seed in 0..4 {
-    big = large(u32(seed))
-    tab = open_with(
-      with_drawn_minimums(Network { ..big, users: big.users[..min(big.users.size, 12)] }, u32(seed))
-    )
-    for unit in ["l/s", "m³/s"] {
-      tab.click(unit)
-      (plain, dutch) = (exported(tab), exported(tab, is_dutch: true))
-      expect plain.size == dutch.size
-      for at, row in dutch {
-        expect read_in_dutch(row) == read_in_english(plain[at]) and not row.join("").has('.')
-      }
-    }
-
-    tab.close()
-  }
-}
-
-test "a name's own point or comma is left alone in the exports" {
-  var network = canal()
-  network.channels[1].name = "St. Jan 1,5"
-  dutch = exported(open_in_cubic_meters(network), is_dutch: true)
-  expect dutch[2][5] == "0,80 m³/s to higher priorities, 0,30 m³/s to St. Jan 1,5"
 }
 
 fn hundredths(text: Str) -> Int {

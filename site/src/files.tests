@@ -2,7 +2,8 @@ import random
 import test_tabs { BrowserTab, css, open_tab, role }
 import ./example
 import ./page {
-  choose_item, deliveries, exported, names_in, open_with, open_with_text, polder, reload_with,
+  choose_item, deliveries, names_in, open_with, open_with_text, polder, reload_with,
+  with_two_minimums,
 }
 import ./rules/edits
 import ./rules/network { Network }
@@ -375,11 +376,6 @@ test "the same goes for what the first release kept in the browser" {
   expect deliveries(tab) == "200 100 500 200 0"
 }
 
-// The example at 7,000 l/s, with minimums for Dairy pastures and Reed marsh.
-fn with_two_minimums() -> Network {
-  with_minimum(with_minimum(edits.with_supply(example.dry_summer, 7000), 8, 300, 1), 10, 100, 0)
-}
-
 test "a file keeps the minimums, and is refused if one is larger than its demand" {
   tab = open_with(with_two_minimums())
   choose_item(tab, "Save as a file")
@@ -419,83 +415,4 @@ test "the page says when what the browser saved can't be read" {
   reload_with(tab, "nonsense")
   expect tab.has_text(css(".alert"), "couldn't be read")
   expect names_in(tab, 2) == "Waterworks Power station"
-}
-
-test "the export has each delivery and limit, and accounts for the supply" {
-  tab = open_with(polder())
-  choose_item(tab, "Export the deliveries as CSV")
-  expect tab.downloads()[0].text().lines()[1..] == [
-    "A,1,200,200,Served in full,From Canal 1,,,",
-    "B,2,150,100,Narrow channel,Canal 2 is full,,,",
-    "C,2,500,500,Served in full,From Canal 3,,,",
-    "D,3,400,125,Higher priority,Others use the river first,,,",
-    "E,4,200,0,Higher priority,Others use the river first,,,",
-    "Lost on the way,,,75,,,,,",
-    "Unused,,,0,,,,,",
-  ]
-}
-
-// Excel takes 3-4 for a date.
-test "the export keeps a spreadsheet from garbling a name" {
-  var users = copy polder().users
-  (users[0].name, users[1].name, users[2].name) = ("Fryslân", "3-4", "007")
-  tab = open_with(Network { ..polder(), users })
-  expect exported(tab)[1..4].map(row => copy row[0]) == ["Fryslân", "'3-4", "'007"]
-}
-
-// In l/s, the Dutch export has the other's cells, but for the details' commas for thousands.
-fn expect_same_cells(tab: BrowserTab) {
-  var expected = exported(tab)
-  for edit row in expected {
-    row[5] = row[5].split_text(", ").map(part => Text(part.replace(",", ""))).join(", ")
-  }
-
-  expect exported(tab, is_dutch: true) == expected
-}
-
-test "the export for Dutch spreadsheets has the same cells, with semicolons between them" {
-  var users = copy example.dry_summer.users
-  users[0].name = "Dike; north, 2"
-  tab = open_with(Network { ..example.dry_summer, users })
-  expect_same_cells(tab)
-  rows = exported(tab, is_dutch: true)
-  expect rows.size == 14 and rows.all(row => row.size == 9)
-  expect rows[1]
-    == ["Dike; north, 2", "1", "1100", "1100", "Served in full", "From Peat canal", "", "", ""]
-}
-
-test "it takes the same care over names, and keeps a shortage's parts in one cell" {
-  base = sample(3000, [(0, 2000, 0)], [(1, 1000, 0), (1, 3000, 1)] + List.filled(5, (0, 1, 3)))
-  names: List<network.Name> = ["Fryslân", "3-4", "007", "=1+1", "a;=1+1", `"b";c`, "1,50"]
-  tab = open_with(Network {
-    ..base,
-    users: base.users.map(user => network.User { ..user, name: names[user.id] }),
-  })
-
-  expect_same_cells(tab)
-  rows = exported(tab, is_dutch: true)
-  expect rows[1..8].map(row => copy row[0])
-    == ["Fryslân", "'3-4", "'007", "'=1+1", "a;'=1+1", `"b";c`, "'1,50"]
-  expect rows[2][5] == "1000 l/s to higher priorities, 1000 l/s to Canal 1"
-}
-
-test "the Dutch export's details have no comma for thousands, though the card and the other's do" {
-  tab = open_with(edits.with_supply(example.dry_summer, 5000))
-  (plain, dutch) = (exported(tab), exported(tab, is_dutch: true))
-  expect dutch[9][0] == "Dairy pastures"
-  expect dutch[9][5] == "1757 l/s to higher priorities, 43 l/s to the river"
-  expect plain[9][5] == "1,757 l/s to higher priorities, 43 l/s to the river"
-  expect page.card_of(tab, "Dairy pastures").contains("1,757 l/s to higher priorities")
-}
-
-test "both exports end with the minimum, its priority and what it lacks" {
-  tab = open_with(with_two_minimums())
-  expect_same_cells(tab)
-  rows = exported(tab, is_dutch: true)
-  expect rows.size == 14 and rows.all(row => row.size == 9)
-  expect rows[0][6..].join(" | ") == "Minimum (l/s) | Minimum's priority | Minimum lacks (l/s)"
-  expect rows[11].join(" | ")
-    == "Reed marsh | 4 | 400 | 85 | Narrow channel | For the minimum: Fen culvert is full | 100 | 1 | 15"
-  expect rows[9][0] == "Dairy pastures" and rows[9][6..].join(",") == "300,2,0"
-  expect rows[1][0] == "Peat dike" and rows[1][6..].join(",") == ",,"
 }

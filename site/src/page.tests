@@ -3,6 +3,8 @@
 import csv
 import json
 import test_tabs { BrowserTab, TabStorageArea, css, open_tab }
+import ./example
+import ./rules/edits
 import ./rules/network { Flow, Network }
 import ./rules/samples { sample, with_minimum }
 
@@ -24,7 +26,24 @@ pub fn cattle(supply: Flow) -> Network {
   with_minimum(sample(supply, [], [(0, 100, 1), (0, 100, 3)]), 1, 30, 0)
 }
 
+// River (2,000) ─┬─ Canal 1 (1,500, loses 20%): A, B
+//                └─ C
+pub fn canal() -> Network {
+  sample(2000, [(0, 1500, 20)], [(1, 800, 0), (1, 1500, 1), (0, 900, 2)])
+}
+
+// The example at 7,000 l/s, with minimums for Dairy pastures and Reed marsh.
+pub fn with_two_minimums() -> Network {
+  with_minimum(with_minimum(edits.with_supply(example.dry_summer, 7000), 8, 300, 1), 10, 100, 0)
+}
+
 pub fn open_with(network: Network) -> BrowserTab { open_with_text(json.encode(network)) }
+
+pub fn open_in_cubic_meters(network: Network) -> BrowserTab {
+  tab = open_with(network)
+  tab.click("m³/s")
+  tab
+}
 
 // Opens the page in a browser that holds this text as its exercise. Earlier releases used `:local`.
 pub fn open_with_text(text: Str, area: TabStorageArea = :unsent) -> BrowserTab {

@@ -1,5 +1,5 @@
 // What a shortage is said to be owed to, in each place where the page says it.
-import test_tabs { BrowserTab, css, open_tab }
+import test_tabs { css, open_tab }
 import ./page { ask_about, card_of, carry, exported, on_card, open_with, supply_line }
 import ./rules/models { parts_by_the_book, poured }
 import ./rules/network { Column, Demand, Network }

@@ -6,15 +6,27 @@ import ./rules/units { Unit }
 
 pub fn liters(flow: Int) -> Text { "{flow.with_commas()} l/s" }
 
+// The ways to write a number. A thousand cubic meters is 1,000.00, 1000.00 or 1000,00.
+pub table Notation | marks_thousands: Bool | decimal_mark: Str {
+  page             | true                  | "."
+  plain            | false                 | "."
+  dutch            | false                 | ","
+}
+
+fn Notation.whole(self, count: Int) -> Text {
+  if @marks_thousands { count.with_commas() } else { "{count}" }
+}
+
 // An amount that isn't rounded yet is rounded by itself, so take one that's part of a sum from
 // rules/figures.
-pub fn number(amount: Int, unit: Unit) -> Text {
+pub fn number(amount: Int, unit: Unit, notation: Notation = :page) -> Text {
   require amount >= 0
 
   figure = unit.round(amount)
   match unit {
-    :liters => figure.with_commas()
-    :cubic_meters => "{(figure / 1000).with_commas()}.{(figure % 1000 / 10).zero_pad(2)}"
+    :liters => notation.whole(figure)
+    :cubic_meters =>
+      "{notation.whole(figure / 1000)}{notation.decimal_mark}{(figure % 1000 / 10).zero_pad(2)}"
   }
 }
 
@@ -122,6 +134,9 @@ expect [percent(0, 9), percent(1, 900), percent(2, 3), percent(899, 900), percen
 
 expect [0, 3, 50, 1100, 1238, 999_996].map(amount => number(amount, :cubic_meters))
   == ["0.00", "0.01", "0.05", "1.10", "1.24", "1,000.00"]
+
+expect Notation.all.map(notation => number(1_000_000, :cubic_meters, notation: notation))
+  == ["1,000.00", "1000.00", "1000,00"]
 
 test "a figure in m³/s has two decimals, and is less than 0.01 from the amount" (
   flow: network.Flow,

@@ -1,5 +1,5 @@
 import test_tabs { BrowserTab, css }
-import ../page { carry, deliveries, on_card, open_with, polder }
+import ../page { carry, deliveries, open_with, polder }
 import ../rules/network { Column, Demand }
 import ../rules/samples { sample, with_other_ids }
 

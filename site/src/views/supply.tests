@@ -1,5 +1,5 @@
 import json
-import test_tabs { BrowserTab, css, open_blank_tab }
+import test_tabs { css, open_blank_tab }
 import ../page { deliveries, on_card, open_with, polder, reload_with, supply_line }
 
 with test_tabs

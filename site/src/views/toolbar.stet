@@ -4,6 +4,7 @@ import uploads
 import widgets/menus { MenuItem }
 import ../example
 import ../exercise
+import ../exports
 import ../files
 import ../rules/network { Network }
 import ../unreadable
@@ -56,10 +57,8 @@ view ExerciseMenu() {
     view label() { "Exercise" <Icon name={icons.chevron_down}/> }
     <MenuItem on.click={exercise.open_form(:title)}>"Rename…"</MenuItem>
     <MenuItem on.click={files.save()}>"Save as a file"</MenuItem>
-    <MenuItem on.click={files.export_deliveries(',')}>"Export the deliveries as CSV"</MenuItem>
-    <MenuItem on.click={files.export_deliveries(';')}>
-      "Export as CSV for Dutch spreadsheets"
-    </MenuItem>
+    <MenuItem on.click={exports.download(:english)}>"Export the deliveries as CSV"</MenuItem>
+    <MenuItem on.click={exports.download(:dutch)}>"Export as CSV for Dutch spreadsheets"</MenuItem>
     if unreadable.latest is not none {
       <MenuItem on.click={files.download_unreadable()}>"Download the unreadable exercise"</MenuItem>
     }
