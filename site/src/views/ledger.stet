@@ -1,13 +1,14 @@
 // All that was entered and all that follows from it, in two tables to sort and edit from.
 import fields
-import extra/data_table { column }
-import ../display
+import extra/data_table { Width }
+import ../display { number }
 import ../exercise
 import ../rules/network { river }
 import ../rules/outline
 import ../words
 import ./forms
 
+// A line holds its figures in l/s, so that they sort as numbers.
 pub data ChannelLine {
   at: Size,
   name: Text,
@@ -20,6 +21,29 @@ pub data ChannelLine {
 }
 
 pub ChannelLine is fields.Fields
+
+// A column is named after the field that it shows and sorts by.
+table ChannelColumn | label: Str | width: Width? | is_number: Bool {
+  name              | "Channel"  | none          | false
+  source            | "Source"   | none          | false
+  capacity          | "Capacity" | 100           | true
+  flow              | "Enters"   | 100           | true
+  room              | "Room"     | 100           | true
+  loss_percent      | "Loss, %"  | 100           | true
+  lost              | "Lost"     | 100           | true
+}
+
+fn ChannelLine.text_in(self, column: ChannelColumn) -> Text {
+  match column {
+    :name => @name
+    :source => @source
+    :capacity => number(@capacity)
+    :flow => number(@flow)
+    :room => number(@room)
+    :loss_percent => "{@loss_percent}"
+    :lost => number(@lost)
+  }
+}
 
 pub data UserLine {
   at: Size,
@@ -37,6 +61,34 @@ pub data UserLine {
 
 pub UserLine is fields.Fields
 
+table UserColumn   | label: Str     | width: Width | is_number: Bool {
+  name             | "User"         | 104          | false
+  source           | "Source"       | 96           | false
+  priority         | "Priority"     | 68           | true
+  demand           | "Demand"       | 78           | true
+  delivery         | "Delivery"     | 76           | true
+  shortage         | "Short"        | 70           | true
+  limit            | "Limit"        | 76           | false
+  minimum          | "Minimum"      | 82           | true
+  minimum_priority | "Its priority" | 86           | true
+  lack             | "Lacks"        | 70           | true
+}
+
+fn UserLine.text_in(self, column: UserColumn) -> Text {
+  match column {
+    :name => @name
+    :source => @source
+    :priority => "{@priority}"
+    :demand => number(@demand)
+    :delivery => number(@delivery)
+    :shortage => number(@shortage)
+    :limit => @limit
+    :minimum => number(@minimum else return "")
+    :minimum_priority => "{@minimum_priority else return ""}"
+    :lack => number(@lack else return "")
+  }
+}
+
 pub view Ledger() {
   <section class="sheet panel">
     <header>
@@ -52,15 +104,8 @@ pub view Ledger() {
 }
 
 view ChannelTable() {
-  live columns = [
-    name_column("name", "Channel"),
-    name_column("source", "Source"),
-    number_column("capacity", "Capacity"),
-    number_column("flow", "Enters"),
-    number_column("room", "Room"),
-    number_column("loss_percent", "Loss, %"),
-    number_column("lost", "Lost"),
-  ]
+  live columns =
+    ChannelColumn.all.map(it => table_column(it.name, it.label, it.width, it.is_number))
   live lines =
     outline.channels(exercise.network).filter(at => at != river).map(at => channel_line(at))
   live table = data_table.table(@lines, line => "{line.at}", @columns, is_paged: false)
@@ -72,33 +117,20 @@ view ChannelTable() {
     class="channels in-pane"
   >
     view cell(line, field) {
-      match field {
-        "name" => <button
-          class="link"
-          aria-label="Edit {line.name}"
-          on.click={forms.edit_channel(line.at)}
-        >
-          {line.name}
+      column = ChannelColumn.from_name(field) else panic("the table has no other columns")
+      if column == :name {
+        <button class="link" aria-label="Edit {line.name}" on.click={forms.edit_channel(line.at)}>
+          {line.text_in(column)}
         </button>
-        else => "{written(@table.cell_text(line, field), field)}"
+      } else {
+        {line.text_in(column)}
       }
     }
   </data_table.Table>
 }
 
 view UserTable() {
-  live columns = [
-    name_column("name", "User", width: 104),
-    name_column("source", "Source", width: 96),
-    number_column("priority", "Priority", width: 68),
-    number_column("demand", "Demand", width: 78),
-    number_column("delivery", "Delivery", width: 76),
-    number_column("shortage", "Short", width: 70),
-    column("limit", "Limit", width: 76, cell_class: "wrap"),
-    number_column("minimum", "Minimum", width: 82),
-    number_column("minimum_priority", "Its priority", width: 86),
-    number_column("lack", "Lacks", width: 70),
-  ]
+  live columns = UserColumn.all.map(it => table_column(it.name, it.label, it.width, it.is_number))
   live lines = List.filled_by(exercise.network.users.size, at => user_line(at))
   live table = data_table.table(
     @lines,
@@ -115,39 +147,24 @@ view UserTable() {
     class="users in-pane"
   >
     view cell(line, field) {
-      match field {
-        "name" => <button
-          class="link"
-          aria-label="Edit {line.name}"
-          on.click={forms.edit_user(line.at)}
-        >
-          {line.name}
+      column = UserColumn.from_name(field) else panic("the table has no other columns")
+      if column == :name {
+        <button class="link" aria-label="Edit {line.name}" on.click={forms.edit_user(line.at)}>
+          {line.text_in(column)}
         </button>
-        else => "{written(@table.cell_text(line, field), field)}"
+      } else {
+        {line.text_in(column)}
       }
     }
   </data_table.Table>
 }
 
-fn name_column(field: Str, label: Str, width: data_table.Width? = none) -> data_table.Column {
-  column(field, label, width: width, cell_class: "wrap")
-}
-
-fn number_column(field: Str, label: Str, width: data_table.Width = 100) -> data_table.Column {
-  column(field, label, width: width, numeric: true)
-}
-
-const water_fields: List<Text> = [
-  "capacity", "flow", "room", "lost", "demand", "delivery", "shortage", "minimum", "lack",
-]
-
-// The lines hold their figures in l/s, so that they sort as numbers.
-fn written(text: Str, field: Str) -> Text {
-  if water_fields.has(field) and text.to_int() is some(figure) {
-    display.number(figure)
-  } else {
-    text
+fn table_column(field: Str, label: Str, width: Width?, is_number: Bool) -> data_table.Column {
+  if is_number {
+    return data_table.column(field, label, width: width, numeric: true)
   }
+
+  data_table.column(field, label, width: width, cell_class: "wrap")
 }
 
 fn channel_line(at: Size) -> ChannelLine {
