@@ -1,16 +1,15 @@
 // The planning exercise that's open, and the water that follows from it.
-import storage
 import extra/sortable
 import extra/undo
 import widgets/dialog
 import widgets/toasts
+import ./browser_storage
 import ./example
 import ./rules/allocation { Allocation }
 import ./rules/edits
 import ./rules/limits
 import ./rules/network { Column, Flow, Network, column_count }
 import ./rules/what_if { Trial }
-import ./unreadable
 
 pub table Pane | label: Str {
   board        | "Priority board"
@@ -24,21 +23,11 @@ pub type Topic = overview | user(id: Size) | moved(id: Size, from: Column)
 // The form that's open, and the position of what it edits, which is none for something new.
 pub type Form = user(at: Size?) | channel(at: Size?) | title
 
-// This area outlasts a crash of the browser, which can take a minute of saves from the plain one.
-live saved =
-  storage.slot("exercise", example.dry_summer, area: :unsent, on.outside_change: follow_other_tab())
+live stored = browser_storage.exercise(on.outside_change: follow_other_tab())
 
-// Earlier releases kept the exercise in the plain area. That's used until the first change here.
-live saved_before = storage.slot(
-  "exercise",
-  example.dry_summer,
-  on.outside_change: if not @has_saved { follow_other_tab() },
-)
-
-live has_saved = @saved.found is not none or @saved.is_unreadable
-
-pub live network = if @has_saved { @saved.value } else { @saved_before.value }
-pub live is_unreadable = if @has_saved { @saved.is_unreadable } else { @saved_before.is_unreadable }
+pub live network = @stored.network
+pub live is_unreadable = @stored.is_unreadable
+pub live latest_unreadable = @stored.latest_unreadable
 
 pub var history = undo.History<Network>.new(max_steps: 200)
 pub var pane = Pane.board
@@ -104,12 +93,7 @@ fn change_to(next: Network) {
   @tried_supply = none
   if next == @network { return }
   @history.record(@network)
-  save(next)
-}
-
-fn save(version: Network) {
-  unreadable.set_aside()
-  @saved.set(version)
+  @stored.save(next)
 }
 
 pub fn undo_step() {
@@ -124,7 +108,7 @@ pub fn redo_step() {
 
 fn return_to(version: Network) {
   @tried_supply = none
-  save(version)
+  @stored.save(version)
   if @topic is :moved(_, _) { @topic = :overview }
 }
 

@@ -1,7 +1,7 @@
 import json
 import random
 import test_tabs { BrowserTab, css, open_blank_tab, open_tab }
-import ./page { carry, deliveries, names_in, open_with, open_with_text, polder, supply_line }
+import ./page { carry, deliveries, names_in, open_with, polder, supply_line }
 
 with test_tabs
 
@@ -185,37 +185,4 @@ test "a change in another tab shows here, and can't be undone from here" {
   other = open_tab("/")
   other.type("Slide the river supply", "0")
   expect deliveries(tab) == "0 0 0 0 0" and tab.is_disabled("Undo")
-}
-
-test "the board still works when the browser can't save" {
-  tab = open_with(polder())
-  tab.set_storage_full(true)
-  tab.type("Slide the river supply", "0")
-  expect deliveries(tab) == "0 0 0 0 0"
-}
-
-// A test can't kill the browser, so this one looks where the change is kept.
-test "a change is kept in the part of the browser's storage that outlasts a crash" {
-  tab = open_with(polder())
-  tab.type("Slide the river supply", "500")
-  expect tab.stored(:unsent, "exercise") == json.encode(edits.with_supply(polder(), 500))
-}
-
-test "what an earlier release kept is taken over at the first change, which can be undone" {
-  tab = open_with_text(json.encode(polder()), area: :local)
-  tab.type("Slide the river supply", "0")
-
-  // A tab that still runs that release can no longer overwrite it.
-  tab.store(:local, "exercise", json.encode(example.blank))
-  expect deliveries(tab) == "0 0 0 0 0"
-  tab.click("Undo")
-  tab.reload()
-  expect deliveries(tab) == "200 100 500 125 0"
-}
-
-test "such an exercise still takes a change when the browser can't save" {
-  tab = open_with_text(json.encode(polder()), area: :local)
-  tab.set_storage_full(true)
-  tab.type("Slide the river supply", "0")
-  expect deliveries(tab) == "0 0 0 0 0"
 }

@@ -5,7 +5,6 @@ import widgets/toasts
 import ./exercise
 import ./exercise_file
 import ./rules/names
-import ./unreadable
 
 // The largest exercise is a small part of this, so anything bigger isn't worth reading.
 const most_bytes = 1_000_000
@@ -24,7 +23,7 @@ pub fn save() {
 }
 
 pub fn download_unreadable() {
-  Files.download(File([unreadable.latest else return], "Unreadable exercise.json"))
+  Files.download(File([exercise.latest_unreadable else return], "Unreadable exercise.json"))
 }
 
 pub action open(file: File) {

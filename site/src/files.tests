@@ -2,8 +2,8 @@ import random
 import test_tabs { BrowserTab, css, open_tab, role }
 import ./example
 import ./page {
-  choose_item, deliveries, names_in, open_with, open_with_text, polder, reload_with,
-  with_two_minimums,
+  as_first_release, choose_item, deliveries, names_in, open_channel, open_with, polder, reload_with,
+  with_stray_river, with_two_minimums,
 }
 import ./rules/edits
 import ./rules/network { Network }
@@ -287,12 +287,6 @@ test "a name that ends in a full stop doesn't give the refusal two" {
   expect_refusal(file, "two users are called Hoek B.V.")
 }
 
-test "an exercise with such names isn't lost if the browser already holds it" {
-  twins = json.encode(polder()).replace(`"name":"C"`, `"name":"B"`)
-  tab = open_with_text(as_first_release(twins), area: :local)
-  expect tab.count(css(".alert")) == 0 and names_in(tab, 2) == "B B"
-}
-
 test "such an exercise isn't saved as a file that wouldn't open, and the page says what to do" {
   var users = copy polder().users
   users[2].name = "B"
@@ -338,21 +332,6 @@ test "any file that the page saves opens elsewhere as the same exercise" {
   expect 0 < refused < 10
 }
 
-fn with_stray_river() -> Text {
-  json.encode(polder()).replace(`"River","source":0`, `"River","source":7`)
-}
-
-// The first release wrote no version.
-fn as_first_release(saved: Str) -> Text {
-  expect saved.contains(`"stet_version":2,`)
-  saved.replace(`"stet_version":2,`, "")
-}
-
-fn remove_first_canal(tab: BrowserTab) {
-  tab.click(css(".map .name", text: "Canal 1"))
-  tab.click("Remove")
-}
-
 test "a file whose river has a source is refused" {
   tab = open_with(polder())
   open_file(tab, with_stray_river().bytes)
@@ -364,15 +343,8 @@ test "the first release's file opens, and a source that its river was given does
   tab = open_tab("/")
   open_file(tab, as_first_release(with_stray_river()).bytes)
   expect deliveries(tab) == "200 100 500 125 0"
-  remove_first_canal(tab)
-  expect deliveries(tab) == "200 100 500 200 0"
-}
-
-test "the same goes for what the first release kept in the browser" {
-  tab = open_with_text(as_first_release(with_stray_river()), area: :local)
-  expect tab.count(css(".alert")) == 0 and deliveries(tab) == "200 100 500 125 0"
-  remove_first_canal(tab)
-  tab.reload()
+  open_channel(tab, "Canal 1")
+  tab.click("Remove")
   expect deliveries(tab) == "200 100 500 200 0"
 }
 
@@ -396,23 +368,4 @@ test "a file or a browser's exercise from before there were minimums opens with 
   tab = open_tab("/")
   if each(true, false) { open_file(tab, earlier.bytes) } else { reload_with(tab, earlier) }
   expect deliveries(tab) == "200 100 500 125 0" and tab.count(css(".board .minimum")) == 0
-}
-
-test "a field that the page doesn't know is no reason to lose what the browser holds" {
-  saved = json.encode(polder()).replace(`"kind"`, `"x":1,"kind"`)
-  tab = open_with_text(saved, area: each(:unsent, :local))
-  expect tab.count(css(".alert")) == 0 and deliveries(tab) == "200 100 500 125 0"
-}
-
-test "the page says when what the browser saved can't be read" {
-  tab = open_tab("/")
-  expect tab.count(css(".alert")) == 0
-  reload_with(tab, "nonsense", area: :local)
-  expect tab.has_text(css(".alert"), "couldn't be read")
-
-  // An older exercise isn't passed off as the one that can't be read.
-  tab.store(:local, "exercise", json.encode(polder()))
-  reload_with(tab, "nonsense")
-  expect tab.has_text(css(".alert"), "couldn't be read")
-  expect names_in(tab, 2) == "Waterworks Power station"
 }

@@ -37,6 +37,11 @@ pub fn with_two_minimums() -> Network {
   with_minimum(with_minimum(edits.with_supply(example.dry_summer, 7000), 8, 300, 1), 10, 100, 0)
 }
 
+// The polder as a file, in which the river has a source.
+pub fn with_stray_river() -> Text {
+  json.encode(polder()).replace(`"River","source":0`, `"River","source":7`)
+}
+
 pub fn open_with(network: Network) -> BrowserTab { open_with_text(json.encode(network)) }
 
 pub fn open_in_cubic_meters(network: Network) -> BrowserTab {
@@ -55,6 +60,12 @@ pub fn open_with_text(text: Str, area: TabStorageArea = :unsent) -> BrowserTab {
 pub fn reload_with(tab: BrowserTab, text: Str, area: TabStorageArea = :unsent) {
   tab.store(area, "exercise", text)
   tab.reload()
+}
+
+// The first release wrote no version.
+pub fn as_first_release(saved: Str) -> Text {
+  expect saved.contains(`"stet_version":2,`)
+  saved.replace(`"stet_version":2,`, "")
 }
 
 pub fn choose_item(tab: BrowserTab, item: Str) {
@@ -101,5 +112,7 @@ pub fn carry(tab: BrowserTab, name: Str, columns: Int) {
   tab.press_in("Move {name}", "space")
   for _ in 0..columns { tab.press("right") }
 }
+
+pub fn open_channel(tab: BrowserTab, name: Str) { tab.click(css(".map .name", text: name)) }
 
 pub fn ask_about(tab: BrowserTab, name: Str) { tab.click(css("[data-user='{name}'] .name")) }

@@ -1,10 +1,8 @@
 import test_tabs { BrowserTab, css, open_tab }
-import ../page { ask_about, cattle, deliveries, names_in, on_card, open_with, polder }
+import ../page { ask_about, cattle, deliveries, names_in, on_card, open_channel, open_with, polder }
 import ../rules/samples { sample, with_minimum, with_other_ids }
 
 with test_tabs
-
-fn open_channel(tab: BrowserTab, name: Str) { tab.click(css(".map .name", text: name)) }
 
 fn is_open(tab: BrowserTab) -> Bool { tab.count(css("dialog form")) == 1 }
 

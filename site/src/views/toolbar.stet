@@ -7,7 +7,6 @@ import ../exercise
 import ../exports
 import ../files
 import ../rules/network { Network }
-import ../unreadable
 import ./forms
 
 pub view Toolbar() {
@@ -59,7 +58,7 @@ view ExerciseMenu() {
     <MenuItem on.click={files.save()}>"Save as a file"</MenuItem>
     <MenuItem on.click={exports.download(:english)}>"Export the deliveries as CSV"</MenuItem>
     <MenuItem on.click={exports.download(:dutch)}>"Export as CSV for Dutch spreadsheets"</MenuItem>
-    if unreadable.latest is not none {
+    if exercise.latest_unreadable is not none {
       <MenuItem on.click={files.download_unreadable()}>"Download the unreadable exercise"</MenuItem>
     }
     <hr/>

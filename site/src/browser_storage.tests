@@ -1,9 +1,80 @@
 import random
 import test_tabs { BrowserTab, TabStorageArea, css, open_tab }
 import ./example
-import ./page as helpers { open_with_text, reload_with }
+import ./page as helpers {
+  as_first_release, deliveries, names_in, open_channel, open_with, open_with_text, polder,
+  reload_with, with_stray_river,
+}
+import ./rules/edits
 
 with test_tabs
+
+// A test can't kill the browser, so this one looks where the change is kept.
+test "a change is kept in the part of the browser's storage that outlasts a crash" {
+  tab = open_with(polder())
+  tab.type("Slide the river supply", "500")
+  expect tab.stored(:unsent, "exercise") == json.encode(edits.with_supply(polder(), 500))
+}
+
+test "the board still works when the browser can't save" {
+  tab = open_with(polder())
+  tab.set_storage_full(true)
+  tab.type("Slide the river supply", "0")
+  expect deliveries(tab) == "0 0 0 0 0"
+}
+
+test "what an earlier release kept is taken over at the first change, which can be undone" {
+  tab = open_with_text(json.encode(polder()), area: :local)
+  tab.type("Slide the river supply", "0")
+
+  // A tab that still runs that release can no longer overwrite it.
+  tab.store(:local, "exercise", json.encode(example.blank))
+  expect deliveries(tab) == "0 0 0 0 0"
+  tab.click("Undo")
+  tab.reload()
+  expect deliveries(tab) == "200 100 500 125 0"
+}
+
+test "such an exercise still takes a change when the browser can't save" {
+  tab = open_with_text(json.encode(polder()), area: :local)
+  tab.set_storage_full(true)
+  tab.type("Slide the river supply", "0")
+  expect deliveries(tab) == "0 0 0 0 0"
+}
+
+test "the same goes for what the first release kept in the browser" {
+  tab = open_with_text(as_first_release(with_stray_river()), area: :local)
+  expect tab.count(css(".alert")) == 0 and deliveries(tab) == "200 100 500 125 0"
+  open_channel(tab, "Canal 1")
+  tab.click("Remove")
+  tab.reload()
+  expect deliveries(tab) == "200 100 500 200 0"
+}
+
+test "an exercise with such names isn't lost if the browser already holds it" {
+  twins = json.encode(polder()).replace(`"name":"C"`, `"name":"B"`)
+  tab = open_with_text(as_first_release(twins), area: :local)
+  expect tab.count(css(".alert")) == 0 and names_in(tab, 2) == "B B"
+}
+
+test "a field that the page doesn't know is no reason to lose what the browser holds" {
+  saved = json.encode(polder()).replace(`"kind"`, `"x":1,"kind"`)
+  tab = open_with_text(saved, area: each(:unsent, :local))
+  expect tab.count(css(".alert")) == 0 and deliveries(tab) == "200 100 500 125 0"
+}
+
+test "the page says when what the browser saved can't be read" {
+  tab = open_tab("/")
+  expect tab.count(css(".alert")) == 0
+  reload_with(tab, "nonsense", area: :local)
+  expect tab.has_text(css(".alert"), "couldn't be read")
+
+  // An older exercise isn't passed off as the one that can't be read.
+  tab.store(:local, "exercise", json.encode(polder()))
+  reload_with(tab, "nonsense")
+  expect tab.has_text(css(".alert"), "couldn't be read")
+  expect names_in(tab, 2) == "Waterworks Power station"
+}
 
 const cut_short = `{"title":"Mine","channels":[`
 
