@@ -4,7 +4,8 @@ import widgets/shortcuts
 import widgets/tabs
 import widgets/toasts
 import widgets/tooltips
-import ./exercise { Pane }
+import ./exercise
+import ./screen { Pane }
 import ./files
 import ./views/board { Board }
 import ./views/findings { Findings }
@@ -69,13 +70,13 @@ view Desk() {
       id="panes"
       aria-label="Views"
       items={Pane.all}
-      selected={exercise.pane}
-      on.select={exercise.show_pane(value)}
+      selected={screen.pane}
+      on.select={screen.show_pane(value)}
     >
       view label(pane) { {pane.label} }
     </tabs.Tabs>
     <tabs.Panel id="panes" class="pane">
-      match exercise.pane {
+      match screen.pane {
         :board => {
           <Board/>
           <Findings/>

@@ -2,8 +2,8 @@
 import browser
 import csv
 import ./display
-import ./exercise
 import ./rules/units { Unit }
+import ./water
 import ./words { Notation }
 
 // A spreadsheet that expects semicolons also expects a decimal comma.
@@ -37,7 +37,7 @@ fn Row.cells(self) -> List<Text> {
 }
 
 pub fn download(dialect: Dialect) {
-  network = exercise.shown.network
+  network = water.shown.network
   var out = csv.Writer.for_people(dialect.separator, [:words])
   out.write_row(headings(display.unit).cells())
   for at in 0..network.users.size { out.write_row(user_row(at, dialect).cells()) }
@@ -65,8 +65,8 @@ fn headings(unit: Unit) -> Row {
 }
 
 fn user_row(at: Size, dialect: Dialect) -> Row {
-  network = exercise.shown.network
-  (user, cause, shown) = (network.users[at], exercise.causes[at], display.plan.users[at])
+  network = water.shown.network
+  (user, cause, shown) = (network.users[at], water.causes[at], display.plan.users[at])
   detail = words.detail_lines(network, user, cause, shown.owed, figure => amount(figure, dialect))
   var row = Row {
     name: user.name,

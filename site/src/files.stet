@@ -4,6 +4,7 @@ import json
 import widgets/toasts
 import ./exercise
 import ./exercise_file
+import ./replacing
 import ./rules/names
 
 // The largest exercise is a small part of this, so anything bigger isn't worth reading.
@@ -33,7 +34,7 @@ pub action open(file: File) {
   if Files.size(file) > most_bytes { return refuse(name, "it's too large") }
   text = await Files.read_text(file) else return refuse(name, "it isn't text")
   opened = exercise_file.read(text) catch refusal { return refuse(name, refusal.why) }
-  match await exercise.open(opened) {
+  match await replacing.open(opened) {
     :replaced => toasts.show("Opened {name}. Undo brings back what was here.", kind: :success)
     :already_open => toasts.show("This exercise is already open.")
     :declined => {}

@@ -1,9 +1,11 @@
 // The priority columns, and a card for each user.
 import extra/sortable
+import ../cards
 import ../display { number, part_of_whole, with_unit }
-import ../exercise
 import ../rules/network { Column, column_count }
 import ../rules/portions
+import ../screen
+import ../water
 import ../words { percent }
 import ./symbols { BelowIcon, Change, KindIcon, LimitIcon, Minimum, tone }
 
@@ -15,7 +17,7 @@ pub view Board() {
 
 view PriorityColumn(column: Column) {
   live total = display.plan.columns[column]
-  live is_empty = exercise.shown.network.users.all(
+  live is_empty = water.shown.network.users.all(
     user => user.column != column and portions.portion(user, column) == 0
   )
 
@@ -27,12 +29,7 @@ view PriorityColumn(column: Column) {
         if @is_empty { "Drop a card here" } else { {part_of_whole(@total)} }
       </p>
     </header>
-    <sortable.Column
-      board={exercise.board}
-      index={column}
-      label="Priority {column + 1}"
-      class="cards"
-    >
+    <sortable.Column board={cards.board} index={column} label="Priority {column + 1}" class="cards">
       view row(user) { <Card id={user.id}/> }
     </sortable.Column>
     <ServedMinimums column={column}/>
@@ -41,7 +38,7 @@ view PriorityColumn(column: Column) {
 
 // These come after the cards, so that none shifts under a held card when the list changes.
 view ServedMinimums(column: Column) {
-  live users = exercise.shown.network.users.filter(
+  live users = water.shown.network.users.filter(
     user => portions.is_split(user) and user.minimum_column == column
   )
 
@@ -51,10 +48,10 @@ view ServedMinimums(column: Column) {
     <h3>"Minimums served here"</h3>
     <ul>
       for user in @users {
-        at = exercise.shown.network.position_of(user.id) else continue
+        at = water.shown.network.position_of(user.id) else continue
         <li>
-          if exercise.shown.lack(at) > 0 { <BelowIcon/> }
-          <button class="link" on.click={exercise.ask_about(user.id)}>{user.name}</button>
+          if water.shown.lack(at) > 0 { <BelowIcon/> }
+          <button class="link" on.click={screen.ask_about(user.id)}>{user.name}</button>
           <span class="served">" {part_of_whole(display.plan.users[at].minimum)}"</span>
         </li>
       }
@@ -63,17 +60,17 @@ view ServedMinimums(column: Column) {
 }
 
 view Card(id: Size) {
-  network = exercise.shown.network
+  network = water.shown.network
   at = network.position_of(id) else return
-  (user, delivery, cause) = (network.users[at], exercise.shown.delivery(at), exercise.causes[at])
+  (user, delivery, cause) = (network.users[at], water.shown.delivery(at), water.causes[at])
   shown = display.plan.users[at]
 
   <article
     class="user {tone(cause.limit)}"
-    class.subject={exercise.subject == at}
-    class.below={exercise.shown.lack(at) > 0}
+    class.subject={water.subject == at}
+    class.below={water.shown.lack(at) > 0}
     data-user={user.name}
-    on.click={exercise.ask_about(id)}
+    on.click={screen.ask_about(id)}
   >
     <h3>
       <KindIcon kind={user.kind}/><button class="plain name">{user.name}</button>

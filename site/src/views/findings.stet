@@ -1,9 +1,12 @@
 // The panel under the board, which says who gains from a move.
 import icons { Icon }
+import ../cards
 import ../display
 import ../exercise
 import ../rules/figures
 import ../rules/what_if { Trial, last_column }
+import ../screen
+import ../water
 import ../words { priority }
 import ./effect { EffectOf }
 import ./forms
@@ -14,9 +17,9 @@ const most_gainers_listed = 4
 
 pub view Findings() {
   <section id="findings" class="findings sheet panel" aria-label="Who gains" tabindex="-1">
-    if exercise.current_move is some(trial) {
+    if water.current_move is some(trial) {
       <MoveReport trial={trial}/>
-    } else if exercise.subject is some(at) {
+    } else if water.subject is some(at) {
       <Inspector at={at} key={exercise.network.users[at].id}/>
     } else if exercise.network.users.is_empty() {
       <FirstSteps/>
@@ -30,9 +33,9 @@ view MoveReport(trial: Trial) {
   name = exercise.network.users[trial.mover].name
 
   <header>
-    if exercise.held is none {
+    if cards.held is none {
       <h2>"{name} moved from {priority(trial.from)} to {priority(trial.to)}"</h2>
-      <button class="ghost small" on.click={exercise.show_overview()}>
+      <button class="ghost small" on.click={screen.show_topic(:overview)}>
         <Icon name={icons.x}/>"Close"
       </button>
     } else {
@@ -58,21 +61,21 @@ view FirstSteps() {
 }
 
 view Overview() {
-  live idle = exercise.demotions.filter(trial => is_idle(trial)).map(trial => trial.mover)
+  live idle = water.demotions.filter(trial => is_idle(trial)).map(trial => trial.mover)
 
   <header>
     <h2>"Who would gain if a user moved down to {priority(last_column)}?"</h2>
     <p class="hint">"Drag a card to try any move, or click one to ask about it."</p>
   </header>
-  if exercise.demotions.is_empty() {
+  if water.demotions.is_empty() {
     <p class="muted">"There's nobody above {priority(last_column)} to move down."</p>
-  } else if exercise.demotions.all(trial => trial.effect.gainers().is_empty()) {
+  } else if water.demotions.all(trial => trial.effect.gainers().is_empty()) {
     <p class="muted">
       "Nobody would. No single move down brings anyone more water at this supply."
     </p>
   } else {
     <ul class="demotions">
-      for trial in exercise.demotions {
+      for trial in water.demotions {
         if not is_idle(trial) { <li><Demotion trial={trial}/></li> }
       }
       if not @idle.is_empty() { <li><IdleMovers movers={@idle}/></li> }
@@ -89,7 +92,7 @@ view IdleMovers(movers: [Size]) {
       if row > 0 {
         if row < movers.size - 1 { ", " } else { " and " }
       }
-      <button class="link" on.click={exercise.ask_about(user.id)}>{user.name}</button>
+      <button class="link" on.click={screen.ask_about(user.id)}>{user.name}</button>
     }
     " would give up " <b>"nothing"</b> ". Nobody gains."
   </p>
@@ -100,7 +103,7 @@ view Demotion(trial: Trial) {
   gainers = trial.effect.gainers()
   changes = figures.of_move(trial, display.unit).changes
 
-  <button class="plain demotion" on.click={exercise.ask_about(users[trial.mover].id)}>
+  <button class="plain demotion" on.click={screen.ask_about(users[trial.mover].id)}>
     <span class="mover">
       <KindIcon kind={users[trial.mover].kind}/><span>{users[trial.mover].name}</span>
     </span>

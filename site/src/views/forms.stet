@@ -9,6 +9,7 @@ import ../rules/network {
   max_users, river,
 }
 import ../rules/outline
+import ../screen
 import ../words
 
 pub fn add_user() {
@@ -16,7 +17,7 @@ pub fn add_user() {
     return toasts.show("An exercise can have at most {max_users} users.")
   }
 
-  exercise.open_form(:user(none))
+  screen.open_form(:user(none))
 }
 
 pub fn add_channel() {
@@ -24,15 +25,15 @@ pub fn add_channel() {
     return toasts.show("An exercise can have at most {max_channels} channels.")
   }
 
-  exercise.open_form(:channel(none))
+  screen.open_form(:channel(none))
 }
 
-pub fn edit_user(at: Size) { exercise.open_form(:user(at)) }
+pub fn edit_user(at: Size) { screen.open_form(:user(at)) }
 
-pub fn edit_channel(at: Size) { exercise.open_form(:channel(at)) }
+pub fn edit_channel(at: Size) { screen.open_form(:channel(at)) }
 
 pub view OpenForm() {
-  form = exercise.form else return
+  form = screen.form else return
 
   match form {
     :user(at) => <UserForm key={form} saved={at.map(position => exercise.network.users[position])}/>
@@ -191,7 +192,7 @@ view ChannelForm(at: Size?, saved: Channel?) {
 
 // A click outside doesn't close it, so a slip of the mouse can't lose what has been typed.
 view FormDialog(title: Str, can_remove: Bool, on.save, on.remove, children: view()) {
-  <dialog.AlertDialog role="dialog" aria-label={title} on.close={exercise.close_form()}>
+  <dialog.AlertDialog role="dialog" aria-label={title} on.close={screen.close_form()}>
     <form on.submit={on.save()}>
       <h2>{title}</h2>
       children()
@@ -199,7 +200,7 @@ view FormDialog(title: Str, can_remove: Bool, on.save, on.remove, children: view
         if can_remove {
           <button type="button" class="ghost danger remove" on.click={on.remove()}>"Remove"</button>
         }
-        <button type="button" on.click={exercise.close_form()}>"Cancel"</button>
+        <button type="button" on.click={screen.close_form()}>"Cancel"</button>
         <button class="primary">"Save"</button>
       </footer>
     </form>

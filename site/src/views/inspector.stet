@@ -6,6 +6,8 @@ import ../rules/figures
 import ../rules/limits { Cause }
 import ../rules/network { Column, User, column_count }
 import ../rules/what_if { last_column }
+import ../screen
+import ../water
 import ../words { priority }
 import ./effect { EffectOf }
 import ./forms
@@ -15,7 +17,7 @@ const most_helpers_listed = 4
 
 pub view Inspector(at: Size) {
   user = exercise.network.users[at]
-  cause = exercise.causes[at]
+  cause = water.causes[at]
   limit = cause.limit
   owed = display.plan.users[at].owed
 
@@ -24,7 +26,7 @@ pub view Inspector(at: Size) {
     <button class="ghost small" on.click={forms.edit_user(at)}>
       <Icon name={icons.pencil}/>"Edit"
     </button>
-    <button class="ghost small" on.click={exercise.show_overview()}>
+    <button class="ghost small" on.click={screen.show_topic(:overview)}>
       <Icon name={icons.x}/>"Close"
     </button>
   </header>
@@ -53,7 +55,7 @@ fn verdict(user: User, cause: Cause, shortage: Int) -> Text {
 }
 
 fn reason(at: Size, cause: Cause) -> Text {
-  network = exercise.settled.network
+  network = water.settled.network
   user = network.users[at]
   match cause.limit {
     :served => "All {with_unit(display.plan.users[at].demand.whole)} arrive from {words.place(network, user.channel)}."
@@ -61,7 +63,7 @@ fn reason(at: Size, cause: Cause) -> Text {
       "The river has too little for {priority(cause.column)}. No lower priority gets any."
     :narrow_channel(full) => "{words.place(network, full)} can carry only {with_unit(display.plan.channels[full].capacity.whole)}, so more water in the river wouldn't help."
     :higher_priority(full) => {
-      ahead = limits.higher_users(exercise.settled, at, full, cause.column)
+      ahead = limits.higher_users(water.settled, at, full, cause.column)
       if ahead.is_empty() {
         return "There's no more to be had from {words.place(network, full)}. What it carries for higher priorities is all lost on the way."
       }
@@ -73,7 +75,7 @@ fn reason(at: Size, cause: Cause) -> Text {
 }
 
 view Helpers(at: Size) {
-  live helpful = what_if.helpful_to(at, exercise.demotions)
+  live helpful = what_if.helpful_to(at, water.demotions)
 
   if @helpful.is_empty() {
     <p class="no-help">"Moving any one other user down wouldn't help."</p>
@@ -85,9 +87,7 @@ view Helpers(at: Size) {
     for trial in @helpful[..min(@helpful.size, most_helpers_listed)] {
       helper_user = exercise.network.users[trial.mover]
       <li>
-        <button class="link" on.click={exercise.ask_about(helper_user.id)}>
-          {helper_user.name}
-        </button>
+        <button class="link" on.click={screen.ask_about(helper_user.id)}>{helper_user.name}</button>
         <Amount change={figures.of_move(trial, display.unit).changes[at]}/>
       </li>
     }
@@ -106,7 +106,7 @@ view WhatIf(at: Size) {
   }
 
   live user = exercise.network.users[at]
-  live trial = what_if.try_move(exercise.settled, at, @to)
+  live trial = what_if.try_move(water.settled, at, @to)
 
   <div class="what-if">
     <div class="choice">

@@ -5,6 +5,7 @@ import ../display { number }
 import ../exercise
 import ../rules/network { river }
 import ../rules/outline
+import ../water
 import ../words
 import ./forms
 
@@ -168,7 +169,7 @@ fn table_column(field: Str, label: Str, width: Width?, is_number: Bool) -> data_
 }
 
 fn channel_line(at: Size) -> ChannelLine {
-  shared = exercise.shown
+  shared = water.shown
   (channel, shown) = (shared.network.channels[at], display.plan.channels[at])
   ChannelLine {
     at,
@@ -183,7 +184,7 @@ fn channel_line(at: Size) -> ChannelLine {
 }
 
 fn user_line(at: Size) -> UserLine {
-  shared = exercise.shown
+  shared = water.shown
   (user, shown) = (shared.network.users[at], display.plan.users[at])
   has_minimum = user.minimum > 0
   UserLine {
@@ -194,7 +195,7 @@ fn user_line(at: Size) -> UserLine {
     demand: shown.demand.whole,
     delivery: shown.demand.part,
     shortage: shown.demand.rest,
-    limit: words.limit_title(exercise.causes[at].limit),
+    limit: words.limit_title(water.causes[at].limit),
     minimum: if has_minimum { shown.minimum.whole } else { none },
     minimum_priority: if has_minimum { user.minimum_column + 1 } else { none },
     lack: if has_minimum { shown.minimum.rest } else { none },

@@ -3,13 +3,15 @@ import ../display
 import ../exercise
 import ../rules/network { river }
 import ../rules/outline
+import ../screen
+import ../water
 import ../words { percent }
 import ./forms
 import ./symbols { BelowIcon, Change, KindIcon, tone }
 import ./waterways { Waterways, height_of, margin }
 
 pub view CanalMap() {
-  live rows = outline.rows(exercise.shown.network)
+  live rows = outline.rows(water.shown.network)
   live places = waterways.spots(@rows)
   live spread = waterways.spread(@places)
 
@@ -35,7 +37,7 @@ pub view CanalMap() {
 }
 
 view ChannelLabel(channel: Size) {
-  shared = exercise.shown
+  shared = water.shown
   here = shared.network.channels[channel]
   shown = display.plan.channels[channel]
   is_full = shared.is_full(channel)
@@ -61,21 +63,21 @@ view ChannelLabel(channel: Size) {
 }
 
 view UserLabel(at: Size) {
-  user = exercise.shown.network.users[at]
-  is_below = exercise.shown.lack(at) > 0
+  user = water.shown.network.users[at]
+  is_below = water.shown.lack(at) > 0
 
   <button
-    class="plain stop user {tone(exercise.causes[at].limit)} column-{user.column + 1}"
-    class.subject={exercise.subject == at}
+    class="plain stop user {tone(water.causes[at].limit)} column-{user.column + 1}"
+    class.subject={water.subject == at}
     class.below={is_below}
-    on.click={exercise.ask_about(user.id)}
+    on.click={screen.ask_about(user.id)}
   >
     <span class="node">
       if is_below { <BelowIcon/> } else { <KindIcon kind={user.kind}/> }
     </span>
     <span class="words"><span class="name" title={user.name}>{user.name}</span></span>
     <Change user={at}/>
-    <span class="share">{percent(exercise.shown.delivery(at), user.demand)}</span>
+    <span class="share">{percent(water.shown.delivery(at), user.demand)}</span>
     <span class="rank" role="img" aria-label={words.priority(user.column)}>
       "{user.column + 1}"
     </span>

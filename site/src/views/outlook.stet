@@ -7,6 +7,7 @@ import ../rules/minimums
 import ../rules/needs
 import ../rules/network { Column, Flow, column_count, max_flow }
 import ../rules/outlook { Reading }
+import ../water
 import ../words { percent }
 import ./symbols { BelowIcon, tone }
 
@@ -14,7 +15,7 @@ pub view Outlook() {
   live top = outlook.top_supply(exercise.network)
   live readings = outlook.readings(exercise.network, @top)
   live flooded = outlook.at_largest_supply(exercise.network)
-  live supply = exercise.shown.network.supply()
+  live supply = water.shown.network.supply()
 
   <section class="outlook sheet panel">
     <header>
@@ -100,8 +101,8 @@ view ColumnStrips(column: Column, flooded: Allocation, readings: [Reading], top:
         ></span>
       }
     </div>
-    <span class="share {tone(exercise.causes[at].limit)}">
-      {percent(exercise.shown.delivery(at), user.demand)}
+    <span class="share {tone(water.causes[at].limit)}">
+      {percent(water.shown.delivery(at), user.demand)}
     </span>
   }
 }

@@ -6,13 +6,15 @@ import ../rules/minimums
 import ../rules/network { Flow, max_flow }
 import ../rules/outlook
 import ../rules/units { Unit }
+import ../slider
+import ../water
 import ../words { liters }
 import ./symbols { BelowIcon }
 
 const accepted = "Enter a whole number from 0 to {liters(max_flow)}."
 
 pub view Supply() {
-  live supply = exercise.shown.network.supply()
+  live supply = water.shown.network.supply()
 
   // A field that holds a Flow would refuse a larger number itself, without saying what it accepts.
   live written: Int = @supply
@@ -40,7 +42,7 @@ pub view Supply() {
 }
 
 view Slider() {
-  live supply = exercise.shown.network.supply()
+  live supply = water.shown.network.supply()
   live top = outlook.top_supply(exercise.network)
 
   // A touch moves the knob at once, and is canceled if it turns out to scroll the page. The browser
@@ -48,7 +50,7 @@ view Slider() {
   var canceled_pulls = 0
 
   fn cancel_pull() {
-    exercise.forget_tried_supply()
+    slider.forget_tried_supply()
     @canceled_pulls += 1
   }
 
@@ -61,7 +63,7 @@ view Slider() {
     max={@top}
     step={step_for(@top)}
     value={@supply}
-    on.input={exercise.try_supply(value)}
+    on.input={slider.try_supply(value)}
     on.pointerup={exercise.set_supply(@supply)}
     on.pointercancel={cancel_pull()}
     on.change={exercise.set_supply(value)}
@@ -95,7 +97,7 @@ fn step_for(top: Flow) -> Int {
 }
 
 view BalanceBar(supply: Flow) {
-  live balance = exercise.shown.balance()
+  live balance = water.shown.balance()
 
   <div class="balance">
     <div class="bar" aria-hidden="true">
@@ -123,7 +125,7 @@ view BalanceBar(supply: Flow) {
 }
 
 view BelowCount() {
-  live count = minimums.users_below(exercise.shown).size
+  live count = minimums.users_below(water.shown).size
 
   <p class="below-count" class.below={@count > 0} role="status">
     if @count > 0 { <BelowIcon/> }

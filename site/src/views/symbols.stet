@@ -1,9 +1,9 @@
 // The icons and tones that mean the same thing all over the page.
 import icons { Icon }
 import ../display { with_unit }
-import ../exercise
 import ../rules/limits { Limit }
 import ../rules/network { Kind }
+import ../water
 import ../words
 
 pub view KindIcon(kind: Kind) {
@@ -44,7 +44,7 @@ pub view BelowIcon() {
 
 // A user's minimum, and how it fares.
 pub view Minimum(at: Size) {
-  (user, lack) = (exercise.shown.network.users[at], exercise.shown.lack(at))
+  (user, lack) = (water.shown.network.users[at], water.shown.lack(at))
   shown = display.plan.users[at].minimum
 
   <p class="minimum" class.below={lack > 0}>
@@ -62,7 +62,7 @@ pub view Minimum(at: Size) {
 
 // What a user gains or loses by the move that's being made, or was just made.
 pub view Change(user: Size) {
-  change = exercise.current_move?.effect.changes.get(user) else return
+  change = water.current_move?.effect.changes.get(user) else return
   figure = display.move?.changes.get(user) else return
 
   if change != 0 { <Amount change={figure} class="change"/> }

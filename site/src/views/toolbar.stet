@@ -6,7 +6,9 @@ import ../example
 import ../exercise
 import ../exports
 import ../files
+import ../replacing
 import ../rules/network { Network }
+import ../screen
 import ./forms
 
 pub view Toolbar() {
@@ -54,7 +56,7 @@ pub view Toolbar() {
 view ExerciseMenu() {
   <menus.Menu class="ghost">
     view label() { "Exercise" <Icon name={icons.chevron_down}/> }
-    <MenuItem on.click={exercise.open_form(:title)}>"Rename…"</MenuItem>
+    <MenuItem on.click={screen.open_form(:title)}>"Rename…"</MenuItem>
     <MenuItem on.click={files.save()}>"Save as a file"</MenuItem>
     <MenuItem on.click={exports.download(:english)}>"Export the deliveries as CSV"</MenuItem>
     <MenuItem on.click={exports.download(:dutch)}>"Export as CSV for Dutch spreadsheets"</MenuItem>
@@ -70,5 +72,5 @@ view ExerciseMenu() {
 action start_from(other: Network) {
   skip if running
 
-  _ = await exercise.open(other)
+  _ = await replacing.open(other)
 }

@@ -3,6 +3,7 @@ import ../exercise
 import ../rules/allocation { Allocation }
 import ../rules/outline { Row }
 import ../rules/outlook
+import ../water
 
 const user_height = 29.0
 const channel_height = 44.0
@@ -80,7 +81,7 @@ fn route_to(user: Size, rows: [Row], places: [Spot]) -> Text {
 }
 
 pub view Waterways(rows: [Row], places: [Spot]) {
-  live all = reaches(exercise.shown, rows, places)
+  live all = reaches(water.shown, rows, places)
   live widest = outlook.top_supply(exercise.network)
   live height = rows.sum(row => height_of(row))
 
@@ -98,11 +99,11 @@ pub view Waterways(rows: [Row], places: [Spot]) {
       <path class="stream" d={reach.path} stroke-width={width_of(reach.flow, @widest)}/>
     }
     // The ripples run for a while after each change, and then rest, which spares the battery.
-    <g key={exercise.shown.water.flows}>
+    <g key={water.shown.water.flows}>
       for at, reach in @all key at {
         if reach.flow > 0 { <path class="ripple" d={reach.path}/> }
       }
     </g>
-    if exercise.subject is some(user) { <path class="route" d={route_to(user, rows, places)}/> }
+    if water.subject is some(user) { <path class="route" d={route_to(user, rows, places)}/> }
   </svg>
 }
