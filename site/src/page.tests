@@ -73,6 +73,16 @@ pub fn choose_item(tab: BrowserTab, item: Str) {
   tab.click(item)
 }
 
+pub fn open_file(tab: BrowserTab, bytes: [u8]) {
+  tab.add_file("plan.json", "application/json", bytes)
+  tab.type(css("input[type=file]"), "plan.json")
+}
+
+// Each notice, without its button.
+pub fn notices(tab: BrowserTab) -> List<Text> {
+  tab.texts(css(".toasts > *")).map(notice => Text(notice.replace(" ×", "")))
+}
+
 // The rows of the export with commas, or of the one for Dutch spreadsheets.
 pub fn exported(tab: BrowserTab, is_dutch: Bool = false) -> List<List<Text>> {
   earlier = tab.downloads().size
