@@ -135,7 +135,7 @@ test "the page shows the models' answers for the largest networks" {
   }
 }
 
-test "and for one of them with minimums" {
+test "the page shows the model's deliveries, and who's below a minimum, for a largest network" {
   set_time_limit(120s)
   network = with_drawn_minimums(largest_networks()[0], 1)
   tab = open_with(network)

@@ -35,14 +35,14 @@ test "what an earlier release kept is taken over at the first change, which can 
   expect deliveries(tab) == "200 100 500 125 0"
 }
 
-test "such an exercise still takes a change when the browser can't save" {
+test "what an earlier release kept still takes a change when the browser can't save" {
   tab = open_with_text(json.encode(polder()), area: :local)
   tab.set_storage_full(true)
   tab.type("Slide the river supply", "0")
   expect deliveries(tab) == "0 0 0 0 0"
 }
 
-test "the same goes for what the first release kept in the browser" {
+test "what the first release kept in the browser opens, even if its river was given a source" {
   tab = open_with_text(as_first_release(with_stray_river()), area: :local)
   expect tab.count(css(".alert")) == 0 and deliveries(tab) == "200 100 500 125 0"
   open_channel(tab, "Canal 1")
@@ -51,7 +51,7 @@ test "the same goes for what the first release kept in the browser" {
   expect deliveries(tab) == "200 100 500 200 0"
 }
 
-test "an exercise with such names isn't lost if the browser already holds it" {
+test "an exercise that repeats a name isn't lost if the browser already holds it" {
   twins = json.encode(polder()).replace(`"name":"C"`, `"name":"B"`)
   tab = open_with_text(as_first_release(twins), area: :local)
   expect tab.count(css(".alert")) == 0 and names_in(tab, 2) == "B B"
@@ -108,7 +108,7 @@ test "the warning offers what can't be read, and the menu still does after a cha
   expect from_menu(tab) == cut_short
 }
 
-test "nothing is offered in a fresh browser, or in one whose exercises can be read" {
+test "no unreadable exercise is offered in a fresh browser, or if all that it holds can be read" {
   tab = open_tab("/")
   expect from_menu(tab) is none
   reload_with(tab, json.encode(example.blank), area: :local)
@@ -117,7 +117,7 @@ test "nothing is offered in a fresh browser, or in one whose exercises can be re
   expect from_menu(tab) is none
 }
 
-test "the download isn't tidied in any way" {
+test "the download of an unreadable exercise isn't tidied in any way" {
   text = each("", "\u{feff} Fryslân\r\n\t💧\u{0}\n", `"text"`, json.encode(example.blank) + "}")
   tab = open_with_text(text)
   expect from_warning(tab) == text
@@ -126,7 +126,7 @@ test "the download isn't tidied in any way" {
   expect from_menu(tab) == text
 }
 
-test "the latest is offered, even if the same text was unreadable once before" {
+test "the latest unreadable exercise is offered, even if its text was unreadable once before" {
   tab = open_tab("/")
   for text in ["first", "second", "first"] {
     reload_with(tab, text)
@@ -137,7 +137,7 @@ test "the latest is offered, even if the same text was unreadable once before" {
   }
 }
 
-test "what an earlier release set aside is offered" {
+test "an unreadable exercise that an earlier release set aside is offered" {
   area = each(TabStorageArea.unsent, :local)
   tab = open_with_text(json.encode(example.blank), area: area)
   tab.store(area, "exercise.unread", "1")
@@ -148,14 +148,14 @@ test "what an earlier release set aside is offered" {
   expect from_menu(tab) == "10"
 }
 
-test "so is one that the last release warned of, and left in the plain area" {
+test "an unreadable exercise that an earlier release only warned of, in :local, is offered" {
   tab = open_with_text(cut_short, area: :local)
   tab.store(:local, "exercise.unread", "older")
   reload_with(tab, json.encode(example.blank))
   expect from_menu(tab) == cut_short
 }
 
-test "it's still offered when the browser can't save" {
+test "an unreadable exercise is still offered when the browser can't save" {
   tab = open_with_text(cut_short, area: each(TabStorageArea.unsent, :local))
   tab.set_storage_full(true)
   set_supply(tab, 500)
@@ -164,7 +164,7 @@ test "it's still offered when the browser can't save" {
   expect from_warning(tab) == cut_short
 }
 
-test "it's offered if Undo saves over it before this tab has heard of it" {
+test "an unreadable exercise is offered if Undo saves over it before this tab has heard of it" {
   tab = open_with_text("older")
   set_supply(tab, 500)
   tab.store(:unsent, "exercise", cut_short, is_heard: false)

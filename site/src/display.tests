@@ -20,7 +20,7 @@ test "the supply's line, the columns, the cards and the map are in m³/s" {
     == ["River 2.00 of 2.00 m³/s used up", "Canal 1 1.50 of 1.50 m³/s, loses 0.30 full"]
 }
 
-test "so is a user's panel" {
+test "a user's panel follows the switch to m³/s" {
   tab = open_in_cubic_meters(canal())
   ask_about(tab, "B")
   expect tab.texts(css(".verdict, .owed"))
@@ -59,7 +59,7 @@ test "what's typed stays in l/s, and says so" {
   expect tab.value("Capacity, in l/s") == "1500" and tab.has_text(css("dialog"), "1,000,000 l/s")
 }
 
-test "the choice isn't undone, and outlasts a reload and another exercise" {
+test "the choice of unit isn't undone, and outlasts a reload and another exercise" {
   tab = open_in_cubic_meters(canal())
   expect tab.is_disabled("Undo")
   tab.type("River supply", "3000")
@@ -77,7 +77,7 @@ test "the choice isn't undone, and outlasts a reload and another exercise" {
   expect supply_line(tab) == "9.18 delivered + 0.82 lost on the way + 0.00 unused = 10.00 m³/s"
 }
 
-test "it isn't saved in a file, and a browser that has never chosen shows l/s" {
+test "the unit isn't saved in a file, and a browser that has never chosen shows l/s" {
   tab = open_in_cubic_meters(canal())
   choose_item(tab, "Save as a file")
   expect supply_line(open_tab("/", browser: "another computer")).ends_with("= 10,000 l/s")
@@ -87,7 +87,7 @@ test "it isn't saved in a file, and a browser that has never chosen shows l/s" {
   expect supply_line(tab) == "1,700 delivered + 300 lost on the way + 0 unused = 2,000 l/s"
 }
 
-test "another tab follows the choice, and keeps its open form and its Undo" {
+test "another tab follows the choice of unit, and keeps its open form and its Undo" {
   tab = open_with(canal())
   tab.type("Slide the river supply", "1000")
   tab.click("Add user")
@@ -97,14 +97,14 @@ test "another tab follows the choice, and keeps its open form and its Undo" {
   expect supply_line(tab).ends_with("= 2.00 m³/s")
 }
 
-test "a choice that can't be read gives l/s, and leaves the exercise alone" {
+test "a saved unit that can't be read gives l/s, and leaves the exercise alone" {
   tab = open_with(canal())
   tab.store(:local, "unit", "gallons")
   tab.reload()
   expect supply_line(tab).ends_with("= 2,000 l/s") and tab.count(css(".alert")) == 0
 }
 
-test "the switch still works when the browser's storage is full" {
+test "the switch of unit still works when the browser's storage is full" {
   tab = open_with(canal())
   tab.set_storage_full(true)
   tab.click("m³/s")
@@ -178,7 +178,7 @@ test "a supply that's needed is rounded up, so that it's enough" {
   expect tab.texts(css(".enough")) == ["gets all that the canals can bring at 2.11 m³/s"]
 }
 
-test "what no supply can meet is in m³/s too" {
+test "a minimum or a column that no supply can serve is described in m³/s" {
   network = sample(5, [(0, 500, 0)], [(1, 900, 0), (0, 1_000_000, 1)])
   tab = open_in_cubic_meters(with_minimum(network, 0, 503, 0))
   tab.click("As the river falls")
@@ -202,7 +202,7 @@ test "both tables have their water in m³/s, and their other numbers as they wer
   expect cells(tab, "C") == "C | River | 3 | 900 | 500 | 400 | Higher priority | 600 | 3 | 100"
 }
 
-test "a table sorts them as numbers" {
+test "a table sorts figures in m³/s as numbers" {
   tab = open_in_cubic_meters(sample(0, [], [(0, 10_000, 0), (0, 1_000_000, 0), (0, 9_000, 0)]))
   tab.click("Channels and users")
   tab.click("Demand")
@@ -257,7 +257,7 @@ test "the line, the columns, the cards and the exports agree and add up, and not
   }
 }
 
-test "and so they do for one of the largest networks" {
+test "in a largest network, the line, the columns, the cards and the exports agree and add up" {
   set_time_limit(240s)
   expect_one_set_of_figures(with_drawn_minimums(largest_networks()[0], 1))
 }

@@ -73,7 +73,7 @@ test "whichever field of an entry is damaged, a refusal says whose it is, and na
   }
 }
 
-test "a damaged field of the exercise itself is named too" {
+test "a refusal names a damaged field of the exercise itself" {
   file = saved(example.dry_summer, each(false, true))
   damage = each_damage()
   for member in file.root().entries() {
@@ -132,7 +132,7 @@ test "the river's source isn't blamed in a file of the first release, where any 
   expect refusal_of(file.replace(`"id":1`, `"id":0`)) == "A and B have the same id"
 }
 
-test "a file that's wrong as a whole is refused in plain words too" {
+test "a file that's wrong as a whole is refused in plain words" {
   user = `{"id":0,"name":"A","kind":"farm","channel":0,"demand":1,"column":0},`
   channel = `{"name":"A","source":0,"capacity":1,"loss_percent":0},`
   deep = "[".repeat(5000) + "]".repeat(5000)

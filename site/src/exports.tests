@@ -52,7 +52,7 @@ test "the export for Dutch spreadsheets has the same cells, with semicolons betw
     == ["Dike; north, 2", "1", "1100", "1100", "Served in full", "From Peat canal", "", "", ""]
 }
 
-test "it takes the same care over names, and keeps a shortage's parts in one cell" {
+test "the Dutch export keeps names from being garbled, and a shortage's parts in one cell" {
   base = sample(3000, [(0, 2000, 0)], [(1, 1000, 0), (1, 3000, 1)] + List.filled(5, (0, 1, 3)))
   names: List<network.Name> = ["Fryslân", "3-4", "007", "=1+1", "a;=1+1", `"b";c`, "1,50"]
   tab = open_with(Network {

@@ -43,7 +43,7 @@ test "the largest exercise, with the longest names, opens again once it's saved"
   expect tab.texts(css(".delivery b")) == List.filled(100, Text("100"))
 }
 
-test "such an exercise isn't saved as a file that wouldn't open, and the page says what to do" {
+test "an exercise that repeats a name isn't saved as a file, and the page says what to do" {
   var users = copy polder().users
   users[2].name = "B"
   tab = open_with(Network { ..polder(), users })

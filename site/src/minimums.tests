@@ -207,7 +207,7 @@ test "a card that leaves its minimum's column is split, and is whole again when 
   expect deliveries(tab) == "60 60" and tab.count(css(".served-minimums")) == 0
 }
 
-test "a move names every one of them, however many" {
+test "a move names everyone who crosses a minimum, however many there are" {
   var network = sample(60, [], [(0, 60, 0)] + List.filled(6, (0, 10, 1)))
   for at in 0..7 { network = with_minimum(network, at, 5, 3) }
 

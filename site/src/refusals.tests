@@ -69,7 +69,7 @@ test "a faulty entry is refused in a plain sentence, which says whose it is and 
   expect_refusal(file.replace(good, bad), why)
 }
 
-test "so is one in the first release's file, with nothing said of upgrading" {
+test "a faulty entry in the first release's file is named, with nothing said of upgrading" {
   file = """
     \{"title": "Old", "channels": [\{"name": "River", "source": 0, "capacity": 900, "loss_percent": 0}],
     "users": [

@@ -80,7 +80,7 @@ test "the table of users has the card's limit" {
   expect tab.texts(css(".users tbody td")).filter(text => text != "").last() == "Higher priority"
 }
 
-test "the parts follow a held card" {
+test "a shortage's parts follow a held card" {
   tab = open_with(sample(100, [], [(0, 40, 0), (0, 140, 2), (0, 30, 1)]))
   expect card_of(tab, "B") == "Higher priority | 70 l/s to higher priorities, 40 l/s to the river"
   carry(tab, "A", 3)
@@ -90,7 +90,7 @@ test "the parts follow a held card" {
 }
 
 // The scale ends at 3,000, so the middle of the slider is 1,500.
-test "the parts follow the slider while it's held, on the card and in the panel" {
+test "a shortage's parts follow the slider while it's held, on the card and in the panel" {
   tab = open_with(sample(2000, [], [(0, 1000, 0), (0, 1700, 1)]))
   ask_about(tab, "B")
   middle = tab.bounding_box("Slide the river supply").width / 2.0

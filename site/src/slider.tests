@@ -83,7 +83,7 @@ test "a swipe that begins on the slider scrolls the page, and leaves the supply 
   expect_untouched(tab)
 }
 
-test "a touch on the slider that's canceled leaves the supply alone too" {
+test "a touch on the slider that's canceled leaves the supply alone" {
   tab = open_on_phone()
   tab.finger_down(slider, 30.0, 12.0)
   tab.cancel_touch()

@@ -28,7 +28,7 @@ test "a user's trickle shows, but unused water of a few liters is rounded like a
 }
 
 // Waterworks frees 410 l/s, of which Paper mill gains 360 and Potato fields 46, and 4 are lost.
-test "nor does a loss of a few liters push a gain off its nearest figure" {
+test "a move's loss of a few liters doesn't push a gain off its nearest figure" {
   shown = of_move(what_if.try_move(Allocation(example.dry_summer), 3, 3), :cubic_meters)
   expect (shown.changes[3], shown.changes[7], shown.changes[9], shown.lost) == (-410, 360, 50, 0)
 }
@@ -100,7 +100,11 @@ test "a plan's figures are near its amounts, agree with each other and add up" (
   }
 }
 
-test "so do a move's, up or down" (seed: u32, pick: u8, to: Column) {
+test "a move's figures are near its changes and add up, whether it's up or down" (
+  seed: u32,
+  pick: u8,
+  to: Column,
+) {
   set_time_limit(120s)
   for network in [seeded(seed), large(seed)] {
     shared = Allocation(with_drawn_minimums(network, seed))

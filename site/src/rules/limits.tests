@@ -156,7 +156,9 @@ test "the cards of users with minimums follow the written rule" (
   }
 }
 
-test "so do those of large networks with up to 100 portions" (seed: u32) {
+test "the cards of large networks with minimums follow the written rule, for up to 100 portions" (
+  seed: u32,
+) {
   set_time_limit(120s)
   plain = large(seed)
   network =

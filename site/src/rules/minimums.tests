@@ -10,7 +10,7 @@ test "the least supply counts all that's served before a minimum is met" {
   expect least_supply(with_minimum(example.dry_summer, 8, 300, 1)) == 5546
 }
 
-test "it may be anything from nothing to the largest supply, and is none beyond that" {
+test "the least supply may be anything from nothing to the largest, and is none beyond that" {
   users: List<(Size, network.Demand, network.Column)> = [(0, 999_999, 0), (0, 5, 3)]
   expect least_supply(sample(9, [], users)) == 0
   expect least_supply(with_minimum(sample(9, [], users), 0, 1, 0)) == 1
@@ -23,7 +23,10 @@ fn is_met(network: Network, supply: Flow) -> Bool {
   List.filled_by(deliveries.size, at => at).all(at => deliveries[at] >= network.users[at].minimum)
 }
 
-test "by the slow model, it meets every minimum, and a liter less doesn't" (seed: u32, pick: u8) {
+test "by the slow model, the least supply meets every minimum, and a liter less doesn't" (
+  seed: u32,
+  pick: u8,
+) {
   set_time_limit(120s)
   big = large(seed)
   at = Size(pick) % big.users.size

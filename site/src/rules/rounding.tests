@@ -15,7 +15,7 @@ test "the nearest figures are kept if they add up" {
   expect side_by_side([], 0) == []
 }
 
-test "otherwise the amount that's closest to halfway is rounded the other way" {
+test "if the nearest figures don't add up, the amount closest to halfway is rounded the other way" {
   expect side_by_side([103, 104, 103], 310) == [100, 110, 100]
   expect side_by_side([107, 107, 106], 320) == [110, 110, 100]
   expect side_by_side([-106, 57, 58, -9], 0) == [-110, 60, 60, -10]

@@ -64,7 +64,9 @@ test "networks of up to 60 channels and 100 users are shared as if liter by lite
   expect share(network) == liter_by_liter(network)
 }
 
-test "so are flows of up to 1,000,000 l/s, by a model that searches for each delivery" (seed: u32) {
+test "flows of up to 1,000,000 l/s are shared as by a model that searches for each delivery" (
+  seed: u32,
+) {
   set_time_limit(120s)
   network = large(seed)
   expect share(network).deliveries.map(delivery => Int(delivery)) == by_search(network)
@@ -81,7 +83,10 @@ test "taking the lower columns off the board changes nothing for the higher ones
     == without_lower.users.map(user => everybody.deliveries[user.id])
 }
 
-test "nor does it in a large network" (seed: u32, last: Column) {
+test "taking the lower columns off a large network changes nothing for the higher ones" (
+  seed: u32,
+  last: Column,
+) {
   set_time_limit(120s)
   network = large(seed)
   everybody = share(network)
@@ -123,7 +128,9 @@ test "portions are shared as if each were a user, liter by liter" (
   }
 }
 
-test "so are the portions of large networks, by both models" (seed: u32) {
+test "the portions of large networks are shared as if each were a user, by both models" (
+  seed: u32,
+) {
   set_time_limit(120s)
   trickle = with_drawn_minimums(large(seed, most_flow: 300), seed)
   expect share(trickle) == liter_by_liter(trickle)

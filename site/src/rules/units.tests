@@ -14,7 +14,7 @@ test "a demand that's met is shown as its delivery, whichever way that was round
   }
 }
 
-test "one that isn't met keeps its nearest figure, unless the shortage would be too far off" {
+test "a demand that isn't met keeps its nearest figure, unless the shortage would be too far off" {
   expect cubic.fill(404, 400, 1496) == Fill { part: 400, whole: 1500, rest: 1100 }
   expect cubic.fill(404, 410, 1504) == Fill { part: 410, whole: 1510, rest: 1100 }
 }

@@ -33,7 +33,7 @@ test "those who would give up nothing share the last row, where each can be clic
   expect heading(other) == "E"
 }
 
-test "that row names them all, and is left out if there are none" {
+test "the row of those who'd give up nothing names them all, and is left out if there are none" {
   tab = open_with(sample(9, [], [(0, 9, 0)] + List.filled(6, (0, 9, 2))))
   expect tab.texts(css(".idle button")) == ["B", "C", "D", "E", "F", "G"]
   expect open_with(polder()).count(css(".idle")) == 0
@@ -48,7 +48,7 @@ test "a user who would give up water keeps its own row, even if nobody gains" {
 }
 
 // All 5 l/s that A is sent are lost on the way.
-test "so does one who would give up nothing, if somebody gains" {
+test "a user who would give up nothing keeps its own row if somebody gains" {
   tab = open_with(sample(5, [(0, 99, 90)], [(1, 5, 0), (0, 5, 1)]))
   expect tab.texts(css(".demotions li"))
     == ["A would give up nothing B +5", "B would give up nothing. Nobody gains."]
@@ -94,7 +94,7 @@ test "nobody is said to take freed water that's all lost on the way" {
   expect tab.texts(css(".bystanders li")) == ["B: all the freed water is lost on the way."]
 }
 
-test "the report follows the supply" {
+test "a move's report follows the supply" {
   tab = open_with(polder())
   carry(tab, "C", 2)
   tab.press("space")

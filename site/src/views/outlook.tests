@@ -113,7 +113,7 @@ test "if no supply meets them all, the outlook names who stays below, and what h
   ]
 }
 
-test "that may be a closed channel, or the river at its largest, though it's dry now" {
+test "a minimum may be held back by a closed channel, or by a dry river even at its largest" {
   network = sample(0, [(0, 0, 0)], [(0, 999_999, 0), (0, 9, 3), (1, 9, 3)])
   tab = open_with(with_minimum(with_minimum(network, 1, 5, 1), 2, 9, 0))
   tab.click("As the river falls")

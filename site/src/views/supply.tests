@@ -56,7 +56,7 @@ test "a supply that's out of range is told what's accepted, and the ends of the 
   }
 }
 
-test "so is one that isn't a whole number" {
+test "a supply that isn't a whole number is told what's accepted" {
   tab = open_with(polder())
   hint = "Enter a whole number from 0 to 1,000,000 l/s."
   expect not tab.is_visible(hint)
