@@ -3,42 +3,67 @@
 // the browser holds doesn't come through here, since an unknown field is no reason to lose that.
 import json { Node }
 import ./rules/names
-import ./rules/network { Network, max_channels, max_users, river }
+import ./rules/network {
+  Kind, Network, column_count, max_channels, max_flow, max_loss_percent, max_name_length, max_users,
+  river,
+}
 
 // `why` follows "plan.json couldn't be opened as an exercise:", and has no full stop.
 pub data Refusal { why: Text }
 
-// Each field by its name in the file, what a refusal calls it, and what it must be.
-table Field      | label: Str         | must_be: Str {
-  stet_version   | "version"          | "one that this release of the page can read"
-  title          | "title"            | "text of up to 40 characters that isn't blank"
-  channels       | "list of channels" | "in square brackets"
-  users          | "list of users"    | "in square brackets"
-  name           | "name"             | "text of up to 40 characters that isn't blank"
-  source         | "source"           | "the number of an earlier channel, counted from 0"
-  capacity       | "capacity"         | "a whole number from 0 to 1,000,000"
-  loss_percent   | "loss"             | "a whole number from 0 to 99"
-  id             | "id"               | "a whole number from 0 up, and not a huge one"
-  kind           | "kind"             | "dike, nature, farm, industry or town"
-  channel        | "channel"          | "the number of one of the file's channels, counted from 0"
-  demand         | "demand"           | "a whole number from 1 to 1,000,000"
-  column         | "column"           | "a whole number from 0 to 3, for priority 1 to 4"
-  place          | "place"            | "a whole number from 0 up, and not a huge one"
-  minimum        | "minimum"          | "a whole number from 0 to its demand"
-  minimum_column | "minimum's column" | "a whole number from 0 to 3, for priority 1 to 4"
-}
+type Holder = exercise | channel | user
 
 // The file's two lists, and what one entry of each is.
-table Listing | noun: Str {
-  channels    | "channel"
-  users       | "user"
+table Listing | entry: Holder {
+  channels    | :channel
+  users       | :user
 }
 
-fn Listing.fields(self) -> List<Field> {
+// Each field by its name in the file, what may have it, and what a refusal calls it.
+table Field      | holders: List<Holder> | label: Str {
+  stet_version   | [:exercise]           | "version"
+  title          | [:exercise]           | "title"
+  channels       | [:exercise]           | "list of channels"
+  users          | [:exercise]           | "list of users"
+  name           | [:channel, :user]     | "name"
+  source         | [:channel]            | "source"
+  capacity       | [:channel]            | "capacity"
+  loss_percent   | [:channel]            | "loss"
+  id             | [:user]               | "id"
+  kind           | [:user]               | "kind"
+  channel        | [:user]               | "channel"
+  demand         | [:user]               | "demand"
+  column         | [:user]               | "column"
+  place          | [:user]               | "place"
+  minimum        | [:user]               | "minimum"
+  minimum_column | [:user]               | "minimum's column"
+}
+
+// What a field must be.
+fn Field.allowed(self) -> Text {
   match self {
-    :channels => [:name, :source, :capacity, :loss_percent]
-    :users => [:id, :name, :kind, :channel, :demand, :column, :place, :minimum, :minimum_column]
+    :stet_version => "one that this release of the page can read"
+    :title | :name => "text of up to {max_name_length} characters that isn't blank"
+    :channels | :users => "in square brackets"
+    :source => "the number of an earlier channel, counted from 0"
+    :capacity => whole_number(0, max_flow)
+    :loss_percent => whole_number(0, max_loss_percent)
+    :id | :place => "a whole number from 0 up, and not a huge one"
+    :kind => one_of(Kind.all.map(kind => Text(kind.name)))
+    :channel => "the number of one of the file's channels, counted from 0"
+    :demand => whole_number(1, max_flow)
+    :column | :minimum_column =>
+      "{whole_number(0, column_count - 1)}, for priority 1 to {column_count}"
+    :minimum => "a whole number from 0 to its demand"
   }
+}
+
+fn whole_number(least: Int, most: Int) -> Text {
+  "a whole number from {least} to {most.with_commas()}"
+}
+
+fn one_of(choices: [Text]) -> Text {
+  "{choices[..choices.size - 1].join(", ")} or {choices[choices.size - 1]}"
 }
 
 pub fn read(text: Str) -> Network {
@@ -71,13 +96,11 @@ fn explain(file: Node, error: json.Error) -> Text {
 
 // The first field that's unknown or repeated.
 fn stray_field(file: Node) -> Text? {
-  if stray_in(file, [:stet_version, :title, :channels, :users]) is some(stray) {
-    return "it has {stray}"
-  }
+  if stray_in(file, :exercise) is some(stray) { return "it has {stray}" }
 
   for listing in Listing.all {
     for at, entry in entries(file, listing) {
-      if stray_in(entry, listing.fields()) is some(stray) {
+      if stray_in(entry, listing.entry) is some(stray) {
         return "{who(file, listing, at)} has {stray}"
       }
     }
@@ -86,11 +109,11 @@ fn stray_field(file: Node) -> Text? {
   none
 }
 
-fn stray_in(holder: Node, known: [Field]) -> Text? {
+fn stray_in(node: Node, holder: Holder) -> Text? {
   var seen = List<Field>()
-  for member in try holder.as_object() {
+  for member in try node.as_object() {
     quoted = json.quote(member.name)
-    field = known.first_where(other => other.name == member.name)
+    field = Field.all.first_where(known => known.name == member.name and known.holders.has(holder))
       else return "a field {quoted} that the page doesn't know"
     if seen.has(field) { return "the field {quoted} twice" }
     seen.push(field)
@@ -118,7 +141,7 @@ fn fault_in(whose: Str, field: Field, error: json.Error) -> Text {
   if error.cause == :missing { "{whose} {field.label} is missing" } else { must_be(whose, field) }
 }
 
-fn must_be(whose: Str, field: Field) -> Text { "{whose} {field.label} must be {field.must_be}" }
+fn must_be(whose: Str, field: Field) -> Text { "{whose} {field.label} must be {field.allowed()}" }
 
 // Which of Network's other rules is broken, where each value would do by itself.
 fn wrong_whole(file: Node) -> Text? {
@@ -159,5 +182,5 @@ fn who(file: Node, listing: Listing, at: Int) -> Text {
   var others =
     entries(file, listing).map(entry => Text(entry.at(Field.name.name).as_text() else ""))
   own = others.remove(at)
-  if names.usable_name(own, others) is some(name) { name } else { "{listing.noun} {at + 1}" }
+  if names.usable_name(own, others) is some(name) { name } else { "{listing.entry.name} {at + 1}" }
 }

@@ -18,6 +18,27 @@ fn saved(network: Network, is_old: Bool) -> json.Tree {
   file
 }
 
+test "the table of fields has just those that the page saves" {
+  file = saved(example.dry_summer, false)
+  for (holder, node) in [
+    (Holder.exercise, file.root()),
+    (Holder.channel, file.at("channels").item(0)),
+    (Holder.user, file.at("users").item(0)),
+  ] {
+    listed = Field.all.filter(field => field.holders.has(holder)).map(field => Text(field.name))
+    expect listed.sorted() == node.entries().map(member => Text(member.name)).sorted()
+  }
+}
+
+test "a refusal spells out the limits on a name, a kind, a capacity and a column" {
+  expect [Field.name, :kind, :capacity, :column].map(field => field.allowed()) == [
+    "text of up to 40 characters that isn't blank",
+    "dike, nature, farm, industry or town",
+    "a whole number from 0 to 1,000,000",
+    "a whole number from 0 to 3, for priority 1 to 4",
+  ]
+}
+
 type Damage = misspelled | left_out | given_twice | set_to(Text)
 
 fn each_damage() -> Damage {

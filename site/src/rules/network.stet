@@ -1,4 +1,7 @@
 // What staff enter: a branching network of channels, and the users who draw from it.
+//
+// These types are also what a file holds, so a new field of Network, Channel or User needs a row in
+// exercise_file.stet's `Field`. Without one, the page would refuse the files that it saves.
 import json { Json }
 
 // All water is counted in whole liters a second, so that every total is exact. The most is about
@@ -9,12 +12,16 @@ pub const max_flow = 1_000_000
 pub const max_channels = 60
 pub const max_users = 100
 
+pub const max_loss_percent = 99
+pub const max_name_length = 40
+
 pub type Flow = Int where 0 <= it <= max_flow, "Enter a whole number from 0 to 1,000,000."
 pub type Demand = Int where 1 <= it <= max_flow, "Enter a whole number from 1 to 1,000,000."
-pub type LossPercent = Int where 0 <= it <= 99, "Enter a whole number from 0 to 99."
+pub type LossPercent = Int where 0 <= it <= max_loss_percent, "Enter a whole number from 0 to 99."
 
 pub type Name = Text
-  where not it.is_blank() and it.char_count() <= 40, "Enter a name of up to 40 characters."
+  where not it.is_blank() and it.char_count() <= max_name_length,
+    "Enter a name of up to 40 characters."
 
 // A column of the board. Column 0 is served first, so a larger number is a lower priority.
 pub const column_count = 4
