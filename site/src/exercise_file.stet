@@ -2,10 +2,11 @@
 // The Network type decides which values will do, and this puts its refusals in plain words. What
 // the browser holds doesn't come through here, since an unknown field is no reason to lose that.
 import json { Node }
+import ./rules/flaws
 import ./rules/names
 import ./rules/network {
-  Kind, Network, column_count, max_channels, max_flow, max_loss_percent, max_name_length, max_users,
-  river,
+  Channel, Kind, Network, User, column_count, max_channels, max_flow, max_loss_percent,
+  max_name_length, max_users, river,
 }
 
 // `why` follows "plan.json couldn't be opened as an exercise:", and has no full stop.
@@ -127,14 +128,25 @@ fn wrong_value(file: Node, error: json.Error) -> Text? {
   if Field.from_name(error.path) is some(field) { return fault_in("its", field, error) }
   (list, some(rest)) = error.path.cut('[') else return none
   (index, some(inside)) = rest.cut(']') else return none
-  owner = who(file, try Listing.from_name(list), try index.to_int())
+  (listing, at) = (try Listing.from_name(list), try index.to_int())
+  owner = who(file, listing, at)
   if inside.strip_prefix(".") is some(field) {
     return fault_in("{owner}'s", try Field.from_name(field), error)
   }
 
-  // User's `where` is the only rule about an entry as a whole.
-  if error.has_own_message() { return "{owner}'s minimum is larger than its demand" }
+  if broken_rule(file.at(list).item(at), listing) is some(phrase) { return "{owner}'s {phrase}" }
   "{owner} must be a set of fields in curly brackets"
+}
+
+// The phrase of a `where` that an entry as a whole breaks. The entry is read again by itself, since
+// the error for a whole file of the first release adds a remark about upgrading.
+fn broken_rule(entry: Node, listing: Listing) -> Text? {
+  error = try match listing {
+    :channels => json.find_read_error<Channel>(entry.json())
+    :users => json.find_read_error<User>(entry.json())
+  }
+
+  if error.has_own_message() { "{error.reason}" } else { none }
 }
 
 fn fault_in(whose: Str, field: Field, error: json.Error) -> Text {
@@ -143,38 +155,27 @@ fn fault_in(whose: Str, field: Field, error: json.Error) -> Text {
 
 fn must_be(whose: Str, field: Field) -> Text { "{whose} {field.label} must be {field.allowed()}" }
 
-// Which of Network's other rules is broken, where each value would do by itself.
+// Which of Network's other rules is broken, where each entry would do by itself.
 fn wrong_whole(file: Node) -> Text? {
-  sources = try numbers(file, :channels, :source)
-  ids = try numbers(file, :users, :id)
-  if sources.is_empty() { return "its list of channels must begin with the river" }
-  for at, source in sources {
-    if at != river and source >= at { return must_be("{who(file, :channels, at)}'s", :source) }
+  channels = file.at(Listing.channels.name).decode<List<Channel>>() catch _ { return none }
+  users = file.at(Listing.users.name).decode<List<User>>() catch _ { return none }
+  match try flaws.first_flaw(channels, users) {
+    :no_river => "its list of channels must begin with the river"
+    :late_source(at) => must_be("{who(file, :channels, at)}'s", :source)
+    :no_such_channel(at) => must_be("{who(file, :users, at)}'s", :channel)
+    :same_id(first, second) =>
+      "{who(file, :users, first)} and {who(file, :users, second)} have the same id"
+    :river_has_loss => must_be_zero(file, :loss_percent)
+    :river_has_source => must_be_zero(file, :source)
   }
+}
 
-  for at, channel in try numbers(file, :users, :channel) {
-    if channel >= sources.size { return must_be("{who(file, :users, at)}'s", :channel) }
-    if ids[..at].find(ids[at]) is some(first) {
-      return "{who(file, :users, first)} and {who(file, :users, at)} have the same id"
-    }
-  }
-
-  // The river's source comes last, since any will do in a file of the first release.
-  for field in [Field.loss_percent, :source] {
-    if (try numbers(file, :channels, field))[river] != 0 {
-      return "{who(file, :channels, river)}'s {field.label} must be 0, since the first channel is the river"
-    }
-  }
-
-  none
+fn must_be_zero(file: Node, field: Field) -> Text {
+  "{who(file, :channels, river)}'s {field.label} must be 0, since the first channel is the river"
 }
 
 fn entries(file: Node, listing: Listing) -> List<Node> {
   (file.at(listing.name).as_list() else json.no_items).list()
-}
-
-fn numbers(file: Node, listing: Listing, field: Field) -> List<Int>? {
-  file.at(listing.name).list(f: entry => entry.at(field.name).decode<Int>()) catch _ { none }
 }
 
 // An entry's name, or its place in the list if the name is faulty or another has it too.

@@ -41,6 +41,9 @@ pub data Channel { name: Name, source: Size, capacity: Flow, loss_percent: LossP
 
 // A user draws at the end of a channel. `column` is its card's, and `place` only orders the cards
 // within that. A vital minimum of 0 is none.
+//
+// A rule here or on Channel needs a phrase, which a file's refusal puts after the name, as in
+// "Farm's minimum is larger than its demand".
 pub data User {
   key id: Size,
   name: Name,
@@ -51,23 +54,26 @@ pub data User {
   place: Size = 0,
   minimum: Flow = 0,
   minimum_column: Column = 0,
-} where minimum <= demand, "must not have a minimum that's larger than its demand"
+} where minimum <= demand, "minimum is larger than its demand"
+
+pub Channel is Json
+pub User is Json
 
 // The river is the first channel, and its capacity is the available supply. That way the river and
 // a narrow channel are the same kind of limit. It's its own source.
 pub const river: Size = 0
 
+// A new rule here needs a case in flaws.stet too, so that a file's refusal can say who breaks it.
 pub data Network { title: Name, channels: List<Channel>, users: List<User> }
-  where 1 <= channels.size <= max_channels + 1, "must have a river, and at most 60 channels",
-    users.size <= max_users, "must have at most 100 users",
-    channels[river].loss_percent == 0, "must have a river that loses nothing",
-    channels[river].source == river, "must have a river whose source is 0",
+  where 1 <= channels.size <= max_channels + 1,
+    users.size <= max_users,
+    channels[river].loss_percent == 0,
+    channels[river].source == river,
     every at in 1..channels.size { channels[at].source < at },
-    "must list each channel after its source",
-    every user in users { user.channel < channels.size }, "must have every user on a channel",
+    every user in users { user.channel < channels.size },
     every later in 0..users.size {
       every at in 0..later { users[at].id != users[later].id }
-    }, "must give each user a different id"
+    }
 
 pub Network is Json {
   is_saved = true
@@ -83,15 +89,14 @@ pub Network is Json {
 // What a browser or a file may hold from before the river's source was checked. That number never
 // meant anything, so it's reset, and the exercise is kept.
 data NetworkV1 { title: Name, channels: List<Channel>, users: List<User> }
-  where 1 <= channels.size <= max_channels + 1, "must have a river, and at most 60 channels",
-    users.size <= max_users, "must have at most 100 users",
-    channels[river].loss_percent == 0, "must have a river that loses nothing",
+  where 1 <= channels.size <= max_channels + 1,
+    users.size <= max_users,
+    channels[river].loss_percent == 0,
     every at in 1..channels.size { channels[at].source < at },
-    "must list each channel after its source",
-    every user in users { user.channel < channels.size }, "must have every user on a channel",
+    every user in users { user.channel < channels.size },
     every later in 0..users.size {
       every at in 0..later { users[at].id != users[later].id }
-    }, "must give each user a different id"
+    }
 
 pub NetworkV1 is Json
 
