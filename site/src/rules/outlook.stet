@@ -27,9 +27,11 @@ pub fn top_supply(network: Network) -> Flow {
   min(top, max_flow)
 }
 
-// The supply from which the portions in this column, and in those above it, get all that the canals
-// can bring them. It's none if the river would hold one of them back even at the largest supply.
-fn enough_for(network: Network, column: Column) -> Flow? {
+// The supply at which the chart's curves bend, because the portions in this column and above it can
+// take no more, and the next column begins to fill. It's none if the river would hold one of them
+// back even at the largest supply. This only picks readings. A column's heading comes from
+// needs.stet, and goes by cards and not by portions.
+fn bend_after(network: Network, column: Column) -> Flow? {
   users = network.users.filter_map(user => down_to(user, column))
   flooded = at_largest_supply(Network { ..network, users })
   for user in 0..users.size {
@@ -51,14 +53,14 @@ pub data Reading { supply: Flow, deliveries: List<Flow> }
 
 const even_steps = 48
 
-// Readings from a dry river up to `top`, in order. Those where a column has just enough are among
-// them, since the curves turn sharply there.
+// Readings from a dry river up to `top`, in order. The bend after each column is among them, since
+// even steps would cut its corner.
 pub fn readings(network: Network, top: Flow) -> List<Reading> {
   var supplies = Set<Flow>()
   for step in 0..=even_steps { supplies.add(top * step / even_steps) }
 
   for column in 0..column_count {
-    if enough_for(network, column) is some(enough) { supplies.add(min(enough, top)) }
+    if bend_after(network, column) is some(bend) { supplies.add(min(bend, top)) }
   }
 
   var found = List<Reading>()

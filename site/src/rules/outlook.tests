@@ -12,9 +12,9 @@ test "a scale of supplies ends at a round number that covers the supply" {
   expect top_supply(sample(10, [], [(0, 999_999, 0)])) == 1_000_000
 }
 
-test "a column has enough once it and those above it can take no more" {
+test "the chart bends where a column and those above it can take no more" {
   network = sample(5, [(0, 500, 20), (0, 30, 0)], [(1, 200, 0), (2, 900, 2), (0, 7, 3)])
-  expect List.filled_by(4, column => enough_for(network, column)) == [250, 250, 280, 287]
+  expect List.filled_by(4, column => bend_after(network, column)) == [250, 250, 280, 287]
 }
 
 test "more water in the river never hurts anybody, and never helps one behind a narrow channel" (
@@ -29,15 +29,15 @@ test "more water in the river never hurts anybody, and never helps one behind a 
   }
 }
 
-test "a column that has enough gains nothing from more, and leaves nothing for the lower ones" (
+test "at the bend after a column, it has all that it can get, and the lower ones have nothing" (
   seed: u32,
   column: Column,
 ) {
   set_time_limit(120s)
   network = large(seed)
-  enough = enough_for(network, column) else return
+  bend = bend_after(network, column) else return
   (water, flooded) =
-    (share(edits.with_supply(network, enough)), share(edits.with_supply(network, max_flow)))
+    (share(edits.with_supply(network, bend)), share(edits.with_supply(network, max_flow)))
   for at, user in network.users {
     if user.column <= column {
       expect water.deliveries[at] == flooded.deliveries[at]
@@ -47,18 +47,18 @@ test "a column that has enough gains nothing from more, and leaves nothing for t
   }
 }
 
-test "a supply is only called enough if the river holds nobody back at it" (
+test "there's a bend after a column just if the river then holds back nobody in it or above it" (
   seed: u32,
   column: Column,
 ) {
   set_time_limit(120s)
   network = large(seed)
-  enough = enough_for(network, column)
-  shared = Allocation(edits.with_supply(network, enough else max_flow))
+  bend = bend_after(network, column)
+  shared = Allocation(edits.with_supply(network, bend else max_flow))
   held_by_river = List
     .filled_by(network.users.size, at => at)
     .filter(at => network.users[at].column <= column and shared.held_at(at) == river)
-  expect held_by_river.is_empty() == (enough is not none)
+  expect held_by_river.is_empty() == (bend is not none)
 }
 
 test "the chart of a large network runs from a dry river to its top, and no share ever falls" {
@@ -74,18 +74,18 @@ test "the chart of a large network runs from a dry river to its top, and no shar
   }
 }
 
-test "a column's need counts the minimums that it serves, and not those served above it twice" {
+test "the bend after a column counts each minimum once, in the column that serves it" {
   network = with_minimum(sample(5, [], [(0, 100, 0), (0, 100, 3)]), 1, 30, 1)
-  expect List.filled_by(4, column => enough_for(network, column)) == [100, 130, 130, 200]
+  expect List.filled_by(4, column => bend_after(network, column)) == [100, 130, 130, 200]
 }
 
-test "with minimums too, a column that has enough has all that it would ever get" (
+test "with minimums, a column's portions have all that they can get at the bend after it" (
   seed: u32,
   column: Column,
 ) {
   network = with_drawn_minimums(seeded(seed), seed)
-  enough = enough_for(network, column) else panic("these users ask for little")
-  totals = Allocation(edits.with_supply(network, enough)).balance().by_column
+  bend = bend_after(network, column) else panic("these users ask for little")
+  totals = Allocation(edits.with_supply(network, bend)).balance().by_column
   expect totals[..column + 1] == at_largest_supply(network).balance().by_column[..column + 1]
   expect totals[column + 1..].sum() == 0
 }
