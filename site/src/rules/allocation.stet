@@ -78,9 +78,9 @@ pub fn Allocation.balance(self) -> Balance {
 
   var by_column = List.filled(column_count, 0), lost = 0
   for at, user in @network.users {
-    apart = if portions.is_split(user) { min(@delivery(at), user.minimum) } else { 0 }
-    by_column[user.minimum_column] += apart
-    by_column[user.column] += @delivery(at) - apart
+    division = portions.divide(user, @delivery(at))
+    by_column[division.minimum_column] += division.to_minimum
+    by_column[user.column] += division.to_remainder
   }
 
   for channel in 0..@network.channels.size {

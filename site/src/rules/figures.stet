@@ -90,11 +90,6 @@ fn column_demand(shared: Allocation, column: Column) -> Int {
   shared.network.users.sum(user => Int(portions.portion(user, column)))
 }
 
-// The part of a delivery that counts toward the user's minimum.
-fn vital(shared: Allocation, at: Size) -> Int {
-  min(shared.delivery(at), shared.network.users[at].minimum)
-}
-
 fn of_user(
   shared: Allocation,
   at: Size,
@@ -105,7 +100,8 @@ fn of_user(
 ) -> UserFigures {
   user = shared.network.users[at]
   demand = unit.fill(shared.delivery(at), delivery, user.demand)
-  minimum = unit.fill(vital(shared, at), vital_part, user.minimum)
+  minimum =
+    unit.fill(portions.divide(user, shared.delivery(at)).to_minimum, vital_part, user.minimum)
   is_whole_shortage = cause.to_higher + cause.to_place == shared.shortage(at)
   short = if is_whole_shortage { demand.rest } else { minimum.rest }
   UserFigures { demand, minimum, owed: unit.split(cause.to_higher, cause.to_place, short) }
@@ -160,16 +156,17 @@ fn user_links(shared: Allocation) -> List<Link> {
     must_show: true,
   })
 
+  divisions = List.filled_by(users.size, at => portions.divide(users[at], shared.delivery(at)))
   minimums = List.filled_by(users.size, at => Link {
     from: first_user + at,
-    to: first_column + min(users[at].minimum_column, users[at].column),
-    amount: vital(shared, at),
+    to: first_column + divisions[at].minimum_column,
+    amount: divisions[at].to_minimum,
   })
 
   remainders = List.filled_by(users.size, at => Link {
     from: first_user + at,
     to: first_column + users[at].column,
-    amount: shared.delivery(at) - vital(shared, at),
+    amount: divisions[at].to_remainder,
   })
 
   deliveries + minimums + remainders

@@ -79,6 +79,11 @@ fn cause_of(shared: Allocation, user: Size, unopposed: Allocation) -> Cause {
 const front: Column = 1
 
 // Each user's portion in this column is served before all the rest of what anybody asks for.
+//
+// Moving the cards wouldn't do, since a portion may be just a minimum or a remainder. But a minimum
+// is the way to have any part of a demand served apart, so the portion is made into one. The user's
+// real minimum is then part of that or of the rest, and each user keeps its position and its
+// demand.
 fn with_column_first(network: Network, first: Column) -> Network {
   claim result.channels == network.channels and result.users.size == network.users.size
   claim every at, was in network.users {
@@ -96,10 +101,13 @@ fn with_column_first(network: Network, first: Column) -> Network {
   }
 }
 
-fn with_minimum_ahead(network: Network, at: Size, user: User) -> Network {
-  var users = copy network.users
+// For a remainder that goes first, its user's own minimum has to stay ahead of it. `column_first`
+// is from `with_column_first`, and `user` is as it was before that. It gets its real minimum back,
+// in the column before `front`, and its card goes to `front`, beside the others' portions.
+fn with_minimum_ahead(column_first: Network, at: Size, user: User) -> Network {
+  var users = copy column_first.users
   users[at] = User { ..user, minimum_column: front - 1, column: front }
-  Network { ..network, users }
+  Network { ..column_first, users }
 }
 
 // The other users who receive water through the channel in a column above this one.

@@ -1,7 +1,7 @@
 // How the same plan fares at other supplies.
 import ./allocation { Allocation }
 import ./edits
-import ./network { Column, Flow, Network, User, column_count, max_flow, river }
+import ./network { Column, Flow, Network, column_count, max_flow, river }
 import ./portions
 import ./sharing { share }
 
@@ -32,20 +32,13 @@ pub fn top_supply(network: Network) -> Flow {
 // back even at the largest supply. This only picks readings. A column's heading comes from
 // needs.stet, and goes by cards and not by portions.
 fn bend_after(network: Network, column: Column) -> Flow? {
-  users = network.users.filter_map(user => down_to(user, column))
+  users = network.users.filter_map(user => portions.down_to(user, column))
   flooded = at_largest_supply(Network { ..network, users })
   for user in 0..users.size {
     if flooded.held_at(user) == river { return none }
   }
 
   flooded.flow(river)
-}
-
-// The user without what it asks for below this column. It's none if that leaves nothing.
-fn down_to(user: User, column: Column) -> User? {
-  if user.column <= column { return user }
-  if not portions.is_split(user) or user.minimum_column > column { return none }
-  User { ..user, demand: user.minimum, column: user.minimum_column }
 }
 
 // What each user would receive at one supply.

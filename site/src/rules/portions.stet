@@ -1,6 +1,6 @@
 // How a user's demand is divided over the columns. Its portions draw at the same place, so a later
 // one gets nothing while an earlier one is short, and one delivery says what each has received.
-import ./network { Column, Flow, User, column_count }
+import ./network { Column, Demand, Flow, User, column_count }
 
 // Whether the minimum is served apart from the remainder, in a column of its own.
 pub fn is_split(user: User) -> Bool { user.minimum > 0 and user.minimum_column < user.column }
@@ -30,6 +30,25 @@ pub fn served(user: User, delivery: Flow, column: Column) -> Flow {
   claim result == received_in(user, delivery, column)
 
   (delivery - demand_above(user, column)).clamp(0, portion(user, column))
+}
+
+// A delivery's first liters count toward the minimum, and are served in `minimum_column`. That's
+// the card's column if the user isn't split. The remainder is always served in the card's.
+pub data Division { to_minimum: Flow, minimum_column: Column, to_remainder: Flow }
+
+pub fn divide(user: User, delivery: Flow) -> Division {
+  to_minimum = min(delivery, user.minimum)
+  Division {
+    to_minimum,
+    minimum_column: min(user.minimum_column, user.column),
+    to_remainder: delivery - to_minimum,
+  }
+}
+
+// The user without what it asks for below this column. It's none if that leaves nothing.
+pub fn down_to(user: User, last: Column) -> User? {
+  demand = try Demand.of(demand_above(user, last) + portion(user, last))
+  User { ..user, demand, column: min(user.column, last) }
 }
 
 // The column of the first portion that a delivery leaves short, or else of the last one.
