@@ -1,4 +1,5 @@
 // How the page writes its figures and its findings.
+import ./rules/figures { Owed }
 import ./rules/limits { Cause, Limit }
 import ./rules/network { Column, Network, User, river }
 import ./rules/portions
@@ -91,14 +92,12 @@ pub fn limit_title(limit: Limit) -> Str {
 
 // Both parts of a shortage, as the two lines of one phrase. It's none unless both are above 0.
 // `owed` has their figures, and `write` gives a figure with its unit.
-pub fn parts(
-  network: Network,
-  cause: Cause,
-  owed: (Int, Int),
-  write: fn(Int) -> Text,
-) -> List<Text>? {
+pub fn parts(network: Network, cause: Cause, owed: Owed, write: fn(Int) -> Text) -> List<Text>? {
   if cause.to_higher == 0 { return none }
-  ["{write(owed.0)} to higher priorities,", "{write(owed.1)} to {place(network, try cause.place)}"]
+  [
+    "{write(owed.to_higher)} to higher priorities,",
+    "{write(owed.to_place)} to {place(network, try cause.place)}",
+  ]
 }
 
 // Which portion a limit is about. It's none for a user who has no minimum, or isn't short.
@@ -113,7 +112,7 @@ pub fn detail_lines(
   network: Network,
   user: User,
   cause: Cause,
-  owed: (Int, Int),
+  owed: Owed,
   write: fn(Int) -> Text,
 ) -> List<Text> {
   lines = parts(network, cause, owed, write) else [limit_detail(network, user, cause.limit)]

@@ -9,8 +9,13 @@ import ./rounding { Link, intake, outlet }
 import ./units { Fill, Unit }
 import ./what_if { Trial }
 
-// `owed` has the two parts of the shortage that the user's card explains.
-pub data UserFigures { demand: Fill, minimum: Fill, owed: (Int, Int) }
+// The figures for the two parts of a shortage, which a `Cause` has under the same names.
+pub data Owed { to_higher: Int, to_place: Int }
+
+pub fn Owed.total(self) -> Int { @to_higher + @to_place }
+
+// `owed` is about the shortage that the user's card explains.
+pub data UserFigures { demand: Fill, minimum: Fill, owed: Owed }
 
 pub data ChannelFigures { capacity: Fill, loss: Int }
 
@@ -104,7 +109,8 @@ fn of_user(
     unit.fill(portions.divide(user, shared.delivery(at)).to_minimum, vital_part, user.minimum)
   is_whole_shortage = cause.to_higher + cause.to_place == shared.shortage(at)
   short = if is_whole_shortage { demand.rest } else { minimum.rest }
-  UserFigures { demand, minimum, owed: unit.split(cause.to_higher, cause.to_place, short) }
+  (to_higher, to_place) = unit.split(cause.to_higher, cause.to_place, short)
+  UserFigures { demand, minimum, owed: Owed { to_higher, to_place } }
 }
 
 // A plan's water runs through the channels to the users, and is then gathered into the columns and
@@ -233,9 +239,9 @@ spec fn is_true_of_user(
   unit.is_fill_of(shown.demand, delivery, user.demand)
     and unit.is_fill_of(shown.minimum, min(delivery, user.minimum), user.minimum)
     and if short == user.demand - delivery or short == user.minimum - delivery {
-      unit.is_figure_of(shown.owed.0, cause.to_higher)
-        and unit.is_figure_of(shown.owed.1, cause.to_place)
-        and unit.is_figure_of(shown.owed.0 + shown.owed.1, short)
-        and (shown.owed.0 + shown.owed.1 == 0) == (short == 0)
+      unit.is_figure_of(shown.owed.to_higher, cause.to_higher)
+        and unit.is_figure_of(shown.owed.to_place, cause.to_place)
+        and unit.is_figure_of(shown.owed.to_higher + shown.owed.to_place, short)
+        and (shown.owed.to_higher + shown.owed.to_place == 0) == (short == 0)
     }
 }

@@ -68,9 +68,10 @@ fn expect_true_figures(network: Network, unit: Unit) {
       own.minimum.whole <= own.demand.part
     }
 
-    expect is_near(own.owed.0, cause.to_higher, unit) and is_near(own.owed.1, cause.to_place, unit)
+    expect is_near(own.owed.to_higher, cause.to_higher, unit)
+      and is_near(own.owed.to_place, cause.to_place, unit)
     is_about_minimum = portions.is_split(user) and shared.lack(at) > 0
-    expect own.owed.0 + own.owed.1
+    expect own.owed.to_higher + own.owed.to_place
       == if is_about_minimum { own.minimum.rest } else { own.demand.rest }
 
     apart = if portions.is_split(user) { own.minimum.part } else { 0 }

@@ -33,7 +33,7 @@ pub view Inspector(at: Size) {
   <div class="parts">
     <div class="why {tone(limit)}">
       <p class="verdict">
-        <LimitIcon limit={limit}/><span>{verdict(user, cause, owed.0 + owed.1)}</span>
+        <LimitIcon limit={limit}/><span>{verdict(user, cause, owed.total())}</span>
       </p>
       if words.parts(exercise.network, cause, owed, with_unit) is some(lines) {
         <p class="owed">
