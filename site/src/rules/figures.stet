@@ -50,44 +50,26 @@ pub fn of_plan(shared: Allocation, causes: [Cause], unit: Unit) -> Figures {
   claim result.users.size == shared.network.users.size
   claim every at, shown in result.users { is_true_of_user(shown, shared, at, causes[at], unit) }
 
-  (channels, users, balance) = (shared.network.channels, shared.network.users, shared.balance())
-  supply = unit.round(shared.network.supply())
-  junction_count = first_channel + channels.size + users.size
-  links = total_links(balance) + channel_links(shared) + user_links(shared)
-  rounded = rounding.balanced(links, junction_count, supply, unit)
-
-  (unused, delivered, lost) = (rounded[0], rounded[1], rounded[2])
-  of_columns = rounded[3..]
-  of_channels = of_columns[column_count..]
-  of_users = of_channels[2 * channels.size..]
-
-  columns = List.filled_by(
-    column_count,
-    column => unit.fill(
-      balance.by_column[column],
-      of_columns[column],
-      column_demand(shared, column),
-    ),
-  )
-  var channel_figures = List.filled_by(channels.size, at => ChannelFigures {
-    capacity: unit.fill(shared.flow(at), of_channels[at], channels[at].capacity),
-    loss: of_channels[channels.size + at],
-  })
-
-  // The river's capacity is the supply, and its room is the unused water.
-  channel_figures[river].capacity = Fill { part: of_channels[river], whole: supply, rest: unused }
-  user_figures = List.filled_by(
-    users.size,
-    at => of_user(shared, at, causes[at], of_users[at], of_users[users.size + at], unit),
-  )
+  balance = shared.balance()
+  rounded = round_together(shared, balance, unit)
   Figures {
-    supply,
-    delivered,
-    lost,
-    unused,
-    columns,
-    channels: channel_figures,
-    users: user_figures,
+    supply: rounded.supply,
+    delivered: rounded.delivered,
+    lost: rounded.lost,
+    unused: rounded.unused,
+    columns: List.filled_by(
+      column_count,
+      column => unit.fill(
+        balance.by_column[column],
+        rounded.columns[column],
+        column_demand(shared, column),
+      ),
+    ),
+    channels: List.filled_by(
+      shared.network.channels.size,
+      at => of_channel(shared, at, rounded, unit),
+    ),
+    users: List.filled_by(causes.size, at => of_user(shared, at, causes[at], rounded, unit)),
   }
 }
 
@@ -95,22 +77,45 @@ fn column_demand(shared: Allocation, column: Column) -> Int {
   shared.network.users.sum(user => Int(portions.portion(user, column)))
 }
 
+fn of_channel(shared: Allocation, at: Size, rounded: Rounded, unit: Unit) -> ChannelFigures {
+  // The river's capacity is the supply, and its room is the unused water.
+  capacity = if at == river {
+    Fill { part: rounded.flows[at], whole: rounded.supply, rest: rounded.unused }
+  } else {
+    unit.fill(shared.flow(at), rounded.flows[at], shared.network.channels[at].capacity)
+  }
+
+  ChannelFigures { capacity, loss: rounded.losses[at] }
+}
+
 fn of_user(
   shared: Allocation,
   at: Size,
   cause: Cause,
-  delivery: Int,
-  vital_part: Int,
+  rounded: Rounded,
   unit: Unit,
 ) -> UserFigures {
-  user = shared.network.users[at]
-  demand = unit.fill(shared.delivery(at), delivery, user.demand)
+  (user, delivery) = (shared.network.users[at], shared.delivery(at))
+  demand = unit.fill(delivery, rounded.deliveries[at], user.demand)
   minimum =
-    unit.fill(portions.divide(user, shared.delivery(at)).to_minimum, vital_part, user.minimum)
+    unit.fill(portions.divide(user, delivery).to_minimum, rounded.to_minimums[at], user.minimum)
   is_whole_shortage = cause.to_higher + cause.to_place == shared.shortage(at)
   short = if is_whole_shortage { demand.rest } else { minimum.rest }
   (to_higher, to_place) = unit.split(cause.to_higher, cause.to_place, short)
   UserFigures { demand, minimum, owed: Owed { to_higher, to_place } }
+}
+
+// The figures that have to add up. A list has one for each column, channel or user.
+data Rounded {
+  supply: Int,
+  unused: Int,
+  delivered: Int,
+  lost: Int,
+  columns: List<Int>,
+  flows: List<Int>,
+  losses: List<Int>,
+  deliveries: List<Int>,
+  to_minimums: List<Int>,
 }
 
 // A plan's water runs through the channels to the users, and is then gathered into the columns and
@@ -120,62 +125,85 @@ const all_lost: Size = 3
 const first_column: Size = 4
 const first_channel: Size = first_column + column_count
 
-// What's unused, delivered and lost, and then what's served in each column.
-fn total_links(balance: Balance) -> List<Link> {
-  totals: List<Link> = [
-    Link { from: intake, to: outlet, amount: balance.unused },
-    Link { from: all_delivered, to: outlet, amount: balance.delivered() },
-    Link { from: all_lost, to: outlet, amount: balance.lost },
-  ]
-  totals + List.filled_by(column_count, column => Link {
+fn round_together(shared: Allocation, balance: Balance, unit: Unit) -> Rounded {
+  (channels, users) = (shared.network.channels, shared.network.users)
+  first_user = first_channel + channels.size
+  divisions = List.filled_by(users.size, at => portions.divide(users[at], shared.delivery(at)))
+
+  // In a tie, the link that's added first gets the larger figure.
+  var links = List<Link>()
+  unused = add_link(edit links, Link { from: intake, to: outlet, amount: balance.unused })
+  delivered =
+    add_link(edit links, Link { from: all_delivered, to: outlet, amount: balance.delivered() })
+  lost = add_link(edit links, Link { from: all_lost, to: outlet, amount: balance.lost })
+  columns = add_links(edit links, column_count, column => Link {
     from: first_column + column,
     to: all_delivered,
     amount: balance.by_column[column],
   })
-}
 
-// What enters each channel, and then what each loses.
-fn channel_links(shared: Allocation) -> List<Link> {
-  channels = shared.network.channels
-  flows = List.filled_by(channels.size, at => Link {
+  flows = add_links(edit links, channels.size, at => Link {
     from: if at == river { intake } else { first_channel + channels[at].source },
     to: first_channel + at,
     amount: shared.flow(at),
   })
 
-  losses = List.filled_by(channels.size, at => Link {
+  losses = add_links(edit links, channels.size, at => Link {
     from: first_channel + at,
     to: all_lost,
     amount: shared.loss(at),
   })
 
-  flows + losses
-}
-
-// Each delivery, then the part of each that's for a minimum, and then the rest of each.
-fn user_links(shared: Allocation) -> List<Link> {
-  (users, first_user) = (shared.network.users, first_channel + shared.network.channels.size)
-  deliveries = List.filled_by(users.size, at => Link {
+  deliveries = add_links(edit links, users.size, at => Link {
     from: first_channel + users[at].channel,
     to: first_user + at,
     amount: shared.delivery(at),
     must_show: true,
   })
 
-  divisions = List.filled_by(users.size, at => portions.divide(users[at], shared.delivery(at)))
-  minimums = List.filled_by(users.size, at => Link {
+  to_minimums = add_links(edit links, users.size, at => Link {
     from: first_user + at,
     to: first_column + divisions[at].minimum_column,
     amount: divisions[at].to_minimum,
   })
 
-  remainders = List.filled_by(users.size, at => Link {
+  // A remainder's figure isn't shown, but the columns wouldn't add up without it.
+  _ = add_links(edit links, users.size, at => Link {
     from: first_user + at,
     to: first_column + users[at].column,
     amount: divisions[at].to_remainder,
   })
 
-  deliveries + minimums + remainders
+  supply = unit.round(shared.network.supply())
+  figures = rounding.balanced(links, first_user + users.size, supply, unit)
+  Rounded {
+    supply,
+    unused: figures[unused],
+    delivered: figures[delivered],
+    lost: figures[lost],
+    columns: columns.within(figures),
+    flows: flows.within(figures),
+    losses: losses.within(figures),
+    deliveries: deliveries.within(figures),
+    to_minimums: to_minimums.within(figures),
+  }
+}
+
+// Returns the link's position, which will be its figure's too.
+fn add_link(edit links: List<Link>, link: Link) -> Size {
+  links.push(link)
+  links.size - 1
+}
+
+// The positions of some links that were added together.
+data Span { start: Size, end: Size }
+
+fn Span.within(self, figures: [Int]) -> List<Int> { figures[@start..@end] }
+
+fn add_links(edit links: List<Link>, count: Size, link_for: fn(Size) -> Link) -> Span {
+  start = links.size
+  links.append(List.filled_by(count, at => link_for(at)))
+  Span { start, end: links.size }
 }
 
 // Each user's gain, and the change in what's lost on the way.
