@@ -1,3 +1,4 @@
+// The helpers get another name here, since browser_storage.stet imports Stet's own `page`.
 import random
 import test_tabs { BrowserTab, TabStorageArea, css, open_tab }
 import ./example
